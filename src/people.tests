@@ -1,4 +1,4 @@
-import test_tabs { open_tab }
+import test_tabs { css }
 import server/scenarios { TestClient, anonymous, checkpoint }
 import ./account { mailed_code, signed_in }
 import ./main { play }
@@ -9,45 +9,65 @@ import ./roles { Role }
 // Returns someone whom the admin has invited, and their account's id.
 pub fn invited(name: Str, role: Role = :member) -> (TestClient, Text) {
   (admin, since) = (signed_in("admin"), checkpoint())
-  admin.send(Server.people.invite(name, "{name}@example.com", role))
+  _ = admin.send(Server.people.invite("{name}@example.com"))
   anonymous().send(Server.reset.set_password(mailed_code(name, since), "a-password"))
-  (signed_in(name), id_of(admin, name))
+  id = id_of(admin, name)
+  if role is not :member { admin.send(Server.people.set_role(id, role)) }
+  (signed_in(name), id)
 }
+
+pub fn joined(name: Str, role: Role = :member) -> TestClient { invited(name, role).0 }
 
 fn id_of(staff: TestClient, name: Str) -> Text {
   everyone = staff.send(Server.people.list())
   copy (everyone.first_where(it => it.email == "{name}@example.com") else panic("not listed")).id
 }
 
-test "an admin invites someone as staff, demotes them, and disables them"
+test "an admin invites someone, makes them a moderator, and disables them"
     with scenarios, test_tabs {
   play(() => {
-    (office, since) = (signed_in("admin").open_tab("/account"), checkpoint())
+    (office, since) = (signed_in("admin").open_tab("/"), checkpoint())
     office.click("Account")
     office.click("People")
-    office.type("Their name", "ann")
-    office.type("Their email", "ann@example.com")
-    office.type("Their role", "staff")
+    office.type(
+      "Email addresses",
+      "ann@example.com, bo@example.com\nAnn@example.com; admin@example.com",
+    )
     office.click("Invite")
+    expect office.is_visible("Invited 2 people.")
     anonymous().send(Server.reset.set_password(mailed_code("ann", since), "a-password"))
 
     ann = signed_in("ann")
-    expect ann.send(Server.people.list()).size == 2
-    office.click("Make ann@example.com member")
-    expect ann.send(Server.people.list()) fails e and e.kind is :forbidden
-    office.click("Disable ann@example.com")
-    expect ann.send(Server.people.list()) fails e and e.kind is :signed_out
+    office.click("Change ann@example.com")
+    office.click("Make moderator")
+    expect ann.send(Server.account.my_role()) is :moderator
+    expect office.texts(css("td .status")) == ["Active", "Active", "Invited"]
+    office.click("Change ann@example.com")
+    office.click("Disable")
+    expect ann.send(Server.account.my_role()) fails e and e.kind is :signed_out
+    office.click("Change bo@example.com")
+    office.click("Withdraw invitation")
+    expect office.texts(css("td .status")) == ["Active", "Disabled"]
   })
 }
 
-test "staff can't give a role, or change their equals or an admin" with scenarios {
+test "nobody is invited from a list that has a mistake in it" with scenarios {
   play(() => {
-    ((ann, _), _) = (invited("ann", :staff), invited("bo", :staff))
-    inviting = Server.people.invite("cy", "cy@example.com", :staff)
-    expect ann.send(inviting) fails e and e.kind is :forbidden
-    for person in ann.send(Server.people.list()) {
-      expect ann.send(Server.people.set_disabled(person.id, true)) fails e and e.kind is :forbidden
-    }
+    admin = signed_in("admin")
+    expect admin.send(Server.people.invite("ann@example.com bo")) fails e
+      and e.message == "“bo” isn't an email address."
+    expect admin.send(Server.people.invite(" , ")) fails e and e.kind is :invalid
+    expect admin.send(Server.people.list()).size == 1
+  })
+}
+
+test "a moderator can't list, invite, promote or disable anyone" with scenarios {
+  play(() => {
+    (mo, (_, id)) = (joined("mo", :moderator), invited("ann"))
+    expect mo.send(Server.people.list()) fails e and e.kind is :forbidden
+    expect mo.send(Server.people.invite("cy@example.com")) fails e and e.kind is :forbidden
+    expect mo.send(Server.people.set_role(id, :moderator)) fails e and e.kind is :forbidden
+    expect mo.send(Server.people.set_disabled(id, true)) fails e and e.kind is :forbidden
   })
 }
 

@@ -1,7 +1,7 @@
 import test_tabs
 import server/scenarios { anonymous }
-import ./account { joined }
 import ./main { play }
+import ./people { joined }
 
 test "a new forum is empty, and a visitor can't look" with scenarios, test_tabs {
   play(() => {

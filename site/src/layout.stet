@@ -2,6 +2,7 @@
 import icons { Icon }
 import router
 import widgets/menus
+import widgets/toasts
 import ../../src/account
 import ./sign_in { SignInAgain }
 
@@ -24,7 +25,7 @@ pub view Doorway(children: view()) in Layout { <main class="flow narrow">childre
 // Goes around the screens that need an account. It doesn't say whose that is, so that a screenshot
 // of a thread doesn't name the person who took it.
 pub view Shell(children: view()) in Layout {
-  live is_staff = await Server.account.is_staff()
+  live role = await Server.account.my_role()
 
   task live { await Server.follow_changes() }
 
@@ -37,10 +38,11 @@ pub view Shell(children: view()) in Layout {
           "Threads"
         </a>
       </nav>
-      <div class="row"><AccountMenu may_manage_people={@is_staff}/></div>
+      <div class="row"><AccountMenu may_manage_people={@role is :admin}/></div>
     </header>
     <main class="flow">children()</main>
   </div>
+  <toasts.ToastList/>
 }
 
 fn is_in(section: Str) -> Bool { (router.segments().first() else "threads") == section }
