@@ -44,6 +44,7 @@ fn set_up_users(name: Str) -> Customer {
   expect signed_out.post("/_calls/sign_out", "").status() == 204
   (leaver, leaver_id) = invited("left-{name}", :admin)
   admin.send(Server.people.set_disabled(leaver_id, true))
+  _ = admin.send(Server.people.invite("new-{name}@example.com"))
   Customer {
     people: [user],
     staff: [copy admin],
