@@ -1,16 +1,64 @@
 // What has been said in the forum. No row here names an account, so nothing that's worked out from
-// these tables can give a person away.
+// these tables can give a person away. What ties people to them is in diaries.stet.
 import server/store
+import ../share/aliases { Alias }
+import ../share/post_ids { PostId }
 import ../share/topics { Topic }
 
 // A form shows the message that follows each `where`.
 pub type Title = Text
   where not it.is_blank() and it.char_count() <= 140, "Enter a title of up to 140 characters."
 
-pub data Thread { title: Title, topic: Topic }
+pub type PostText = Text
+  where not it.is_blank() and it.char_count() <= 5_000,
+    "Write something, in up to 5,000 characters."
+
+// `active_hour` is that of its latest post.
+pub data Thread { title: Title, topic: Topic, active_hour: Moment }
+
+pub data Post {
+  alias: Alias,
+  text: PostText,
+  hour: Moment,
+  reply_to: Int? = none,  // the number of an earlier post in its thread
+}
+
+pub data PostIndexes { alias: store.Index<(Int, Int, Int)> }
+
+pub PostIndexes is store.Indexes<PostId, Post> {
+  fn add_keys(edit self, _id: PostId, post: Post) { @alias.add(key_of(post.alias)) }
+}
+
+fn key_of(alias: Alias) -> (Int, Int, Int) { (Int(alias.color), Int(alias.animal), alias.round) }
 
 pub type Forum {
   pub threads: store.Table<Int, Thread> = store.Table(),  // numbered from 1
+  pub posts: store.Table<PostId, Post, store.InMemory, PostIndexes> = store.Table(),
 }
 
 pub Forum is store.Tables
+
+pub fn Forum.posts_in(self, thread: Int) -> List<(PostId, Post)> {
+  @posts.all().under(thread).to_list()
+}
+
+pub fn Forum.post_count(self, thread: Int) -> Int { @posts.count_under(thread) }
+
+// The aliases in a thread, in the order that they first wrote.
+pub fn Forum.aliases_in(self, thread: Int) -> List<Alias> {
+  var aliases = List<Alias>()
+  for (_, post) in @posts_in(thread) {
+    if not aliases.has(post.alias) { aliases.push(post.alias) }
+  }
+
+  aliases
+}
+
+pub fn Forum.has_alias(self, alias: Alias) -> Bool {
+  @posts.count_by(it => it.alias, key_of(alias)) > 0
+}
+
+// A post's exact time could be matched with who was at their desk, so only its hour is kept.
+pub fn hour_of(moment: Moment) -> Moment {
+  moment - Duration.from_ms(moment.ms().floor_mod(1h.ms()))
+}

@@ -3,10 +3,12 @@
 import server/members
 import server/saved_state
 import server/store
+import ./diaries { Diaries }
 import ./forum { Forum }
+import ./post_rules
 import ./roles { Role }
 
-pub type State { pub forum: Forum = Forum {} }
+pub type State { pub forum: Forum = Forum {}, pub diaries: Diaries = Diaries() }
 
 pub State is store.Tables
 
@@ -26,5 +28,35 @@ pub State is saved_state.Stored {
   keeps_jobs = true
   staff_role = Role.admin.rank  // Only admins may call an export that takes `Staff`.
 
-  fn rules(_before: State, _after: State, edit _tx: saved_state.Tx) {}
+  // This runs after every change, and if a rule is broken, nothing is saved. Each `proved require`
+  // has `stet prove` show that no mutation ever breaks that rule.
+  fn rules(before: State, after: State, edit tx: saved_state.Tx) {
+    own_diary = tx.keeps_rule(
+      "nobody writes in another's diary",
+      after.diaries.others_are_untouched(before.diaries, tx),
+    )
+    proved require own_diary
+
+    one_alias = tx.keeps_rule(
+      "a person keeps one alias throughout a thread",
+      post_rules.aliases_are_kept(before, after, tx),
+    )
+    proved require one_alias
+
+    unused_alias = tx.keeps_rule(
+      "a new alias has never been used",
+      post_rules.new_aliases_are_unused(before, after, tx),
+    )
+    proved require unused_alias
+
+    signed = tx.keeps_rule(
+      "a post is signed with its writer's alias",
+      post_rules.posts_are_signed_by_their_writer(before, after, tx),
+    )
+    proved require signed
+
+    not_rewritten =
+      tx.keeps_rule("nobody rewrites a post", post_rules.nothing_is_rewritten(before, after))
+    proved require not_rewritten
+  }
 }

@@ -1,0 +1,7 @@
+// A thread's id, and the post's number in it, from 1. One count for the whole forum would show
+// which posts in different threads were written in one sitting.
+pub type PostId = (Int, Int)
+
+pub fn thread_of(id: PostId) -> Int { id.0 }
+pub fn number_of(id: PostId) -> Int { id.1 }
+pub fn opening_of(thread: Int) -> PostId { (thread, 1) }

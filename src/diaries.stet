@@ -1,0 +1,30 @@
+// Everything that ties an account to the forum is in that account's diary. The table is private to
+// this file, and nothing here takes an account's id. So a request can open its caller's diary, and
+// there's no way for any code to ask who is behind an alias.
+import server/backend { Tx, User }
+import server/store
+import ../share/aliases { Alias }
+
+pub data Diary {
+  aliases: Map<Int, Alias> = Map(),  // by thread
+}
+
+pub fn Diary.wears(self, thread: Int, alias: Alias) -> Bool { @aliases.get(thread) == alias }
+
+pub type Diaries { by_account: store.Table<Text, Diary> = store.Table() }
+
+pub Diaries is store.Tables { may edit }
+
+pub fn Diaries.new() -> Diaries { Diaries {} }
+
+// The diary of whoever is calling a query.
+pub fn Diaries.of_reader(self, user: User) -> Diary { @by_account.get(user.id) else Diary {} }
+
+// The diary of whoever is making a change.
+pub fn Diaries.of_actor(self, tx: Tx) -> Diary { @by_account.get(tx.user_id) else Diary {} }
+
+pub fn Diaries.save(edit self, tx: Tx, take diary: Diary) { @by_account.put(tx.user_id, diary) }
+
+pub fn Diaries.others_are_untouched(self, before: Diaries, tx: Tx) -> Bool {
+  @by_account.all_changes(before.by_account, (account, _, _) => account == tx.user_id)
+}

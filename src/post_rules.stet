@@ -1,0 +1,38 @@
+// The rules about aliases and posts, each of which compares the State before a change with the
+// State after it. `State.rules` enforces them.
+import server/backend { Tx }
+import ../share/post_ids { thread_of }
+import ./state { State }
+
+pub fn aliases_are_kept(before: State, after: State, tx: Tx) -> Bool {
+  diary = after.diaries.of_actor(tx)
+  before.diaries.of_actor(tx).aliases.all((thread, alias) => diary.wears(thread, alias))
+}
+
+// A new alias has to sign a post in the same change, or two people could each be holding it.
+pub fn new_aliases_are_unused(before: State, after: State, tx: Tx) -> Bool {
+  old_diary = before.diaries.of_actor(tx)
+  after.diaries.of_actor(tx).aliases.all((thread, alias) => {
+    old_diary.wears(thread, alias)
+      or (not before.forum.has_alias(alias) and after.forum.has_alias(alias))
+  })
+}
+
+pub fn posts_are_signed_by_their_writer(before: State, after: State, tx: Tx) -> Bool {
+  diary = after.diaries.of_actor(tx)
+  after.forum.posts.all_changes(before.forum.posts, (id, old_post, new_post) => {
+    old_post is not none or (new_post is some(post) and diary.wears(thread_of(id), post.alias))
+  })
+}
+
+pub fn nothing_is_rewritten(before: State, after: State) -> Bool {
+  keeps_titles = after.forum.threads.all_changes(
+    before.forum.threads,
+    (_, old_thread, new_thread) => { old_thread is none or new_thread?.title == old_thread?.title },
+  )
+
+  keeps_titles and after.forum.posts.all_changes(before.forum.posts, (_, old_post, new_post) => {
+    was = old_post else return true
+    new_post is some(post) and post.alias == was.alias and post.text == was.text
+  })
+}

@@ -1,0 +1,43 @@
+import ./state { anns_post, broken_rule, edit_diary, force_post, force_post_as, fox, heron, sample }
+
+test "nobody writes in another's diary" {
+  expect broken_rule(sample(), "bo", :member, db => force_post_as(edit db, "bo", 1, fox)) == ""
+  expect broken_rule(sample(), "cy", :admin, db => force_post_as(edit db, "bo", 1, fox))
+    == "nobody writes in another's diary"
+}
+
+test "a person keeps one alias throughout a thread" {
+  rule = "a person keeps one alias throughout a thread"
+  expect broken_rule(sample(), "ann", :member, db => force_post_as(edit db, "ann", 1, fox)) == rule
+  expect broken_rule(sample(), "ann", :member, db => force_post(edit db, 1, heron)) == ""
+}
+
+test "an alias can't be taken from another, worn again, or held for later" {
+  rule = "a new alias has never been used"
+  expect broken_rule(sample(), "bo", :member, db => force_post_as(edit db, "bo", 1, heron)) == rule
+  expect broken_rule(sample(), "ann", :member, db => force_post_as(edit db, "ann", 2, heron))
+    == rule
+  held = broken_rule(sample(), "bo", :member, db => {
+    edit_diary(edit db, "bo", diary => { diary.aliases[1] = fox })
+  })
+
+  expect held == rule
+}
+
+test "a post is signed with its writer's alias in that thread" {
+  rule = "a post is signed with its writer's alias"
+  expect broken_rule(sample(), "bo", :admin, db => force_post(edit db, 1, heron)) == rule
+  expect broken_rule(sample(), "ann", :member, db => force_post(edit db, 2, heron)) == rule
+}
+
+test "not even its writer can rewrite or erase a post" {
+  way = each(0..4)
+  broken = broken_rule(sample(), "ann", :admin, db => match way {
+    0 => _ = db.forum.posts.update(anns_post, post => { post.text = "Goodbye" })
+    1 => _ = db.forum.posts.update(anns_post, post => { post.alias = fox })
+    2 => _ = db.forum.threads.update(1, thread => { thread.title = "Perks" })
+    else => db.forum.posts.remove(anns_post)
+  })
+
+  expect broken == "nobody rewrites a post"
+}

@@ -1,0 +1,60 @@
+// Starting a thread, and replying in one.
+import server/backend { Tx }
+import ../share/aliases { Alias }
+import ../share/post_ids { PostId }
+import ../share/topics { Topic }
+import ./access
+import ./alias_draw
+import ./forum { hour_of, Post, PostText, Thread, Title }
+import ./state { State }
+
+// Returns the new thread's id.
+export mutation start(
+  edit db: State,
+  edit tx: Tx,
+  title: Title,
+  topic: Topic,
+  text: PostText,
+) -> Int {
+  thread = db.forum.threads.size() + 1
+  db.forum.threads.insert(thread, Thread { title, topic, active_hour: hour_of(tx.now) })
+  _ = add_post(edit db, edit tx, thread, text, none)
+  thread
+}
+
+export mutation reply(
+  edit db: State,
+  edit tx: Tx,
+  thread: Int,
+  reply_to: Int?,
+  text: PostText,
+) -> PostId {
+  saved = access.thread(db.forum, thread)
+  if reply_to is some(number) { _ = access.post(db.forum, (thread, number)) }
+  db.forum.threads.put(thread, Thread { ..saved, active_hour: hour_of(tx.now) })
+  add_post(edit db, edit tx, thread, text, reply_to)
+}
+
+fn add_post(edit db: State, edit tx: Tx, thread: Int, text: PostText, reply_to: Int?) -> PostId {
+  alias = alias_in(edit db, edit tx, thread)
+  id = (thread, db.forum.post_count(thread) + 1)
+  db.forum.posts.insert(id, Post { alias, text, hour: hour_of(tx.now), reply_to })
+  id
+}
+
+// Returns the caller's alias in a thread, and draws one if they're new to it.
+fn alias_in(edit db: State, edit tx: Tx, thread: Int) -> Alias {
+  var diary = db.diaries.of_actor(tx)
+  if diary.aliases.get(thread) is some(worn) { return worn }
+
+  others = db.forum.aliases_in(thread)
+  alias = alias_draw.draw(random_seed(edit tx), others, choice => db.forum.has_alias(choice))
+  diary.aliases[thread] = alias
+  db.diaries.save(tx, diary)
+  alias
+}
+
+// A transaction can't ask for a random number, but the last 18 of an id's 32 hex digits are one.
+fn random_seed(edit tx: Tx) -> Int {
+  tx.new_id()[20..].parse_digits(16) else panic("an id is in hex")
+}
