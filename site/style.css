@@ -3,10 +3,46 @@
 /* The build works out the page's colors from this one. `stet doc PAGE-PARTS.look` has the other settings, and the classes. */
 @palette { color: #6b3fa0; gray: warm }
 
+:root { --radius: 10px; --font-size: 15px; --font-heading: "Iowan Old Style", Charter, Georgia, serif }
+
+/* The frame */
+body { background: var(--sidebar) }
+h1 { font-size: 2rem; overflow-wrap: anywhere }
+.shell > main { width: 100%; max-width: 68rem; margin-inline: auto }
+.with-aside { display: grid; grid-template-columns: minmax(0, 1fr) 17rem; gap: 1.75rem; align-items: start }
+@media (max-width: 56rem) { .with-aside { grid-template-columns: minmax(0, 1fr) } }
+aside { display: grid; gap: 1.5rem }
+aside section { display: grid; gap: 0.6rem }
+aside h2 { font-size: 1.15rem }
+aside p, aside .card ul { color: var(--muted-foreground); font-size: 0.875rem }
+aside .card ul { display: grid; gap: 0.4rem; padding-inline-start: 1.1rem }
+.back { display: inline-flex; gap: 0.35rem; align-items: center; text-decoration: none }
+textarea { min-height: 5.5rem }
+textarea.tall { min-height: 12rem }
+
+/* Masks */
+.mask { flex: none; width: var(--mask-size, 2.5rem); height: var(--mask-size, 2.5rem) }
+@media (prefers-color-scheme: dark) { .mask { filter: brightness(1.35) } }
+aside .card { --mask-size: 4rem }
+.voices { --mask-size: 1.9rem; display: grid; gap: 0.5rem; padding: 0 }
+.voices li { display: flex; gap: 0.6rem; align-items: center }
+
+/* A thread */
+.thread-heading { display: grid; gap: 0.6rem; justify-items: start }
+.post { display: grid; grid-template-columns: minmax(0, 1fr); gap: 0.7rem; padding: 1rem 1.25rem; scroll-margin: 5rem }
+.post:target { border-color: var(--ring) }
+.post > header, .post > footer { display: flex; flex-wrap: wrap; gap: 0.5rem; align-items: center }
+.words { font-size: 1rem; line-height: 1.6; white-space: pre-wrap; overflow-wrap: anywhere }
+.answered {
+  overflow: hidden; padding-inline-start: 0.7rem; border-inline-start: 3px solid var(--border);
+  color: var(--muted-foreground); font-size: 0.875rem; text-decoration: none; text-overflow: ellipsis; white-space: nowrap;
+}
+.reply { --mask-size: 2rem; gap: 0.75rem }
+
+/* Signing in */
 .sign-in { width: 100%; max-width: 24rem; margin-inline: auto }
 .signed-out { visibility: hidden }
 .sign-in-again { width: 26rem; border: 0; background: none; box-shadow: none }
 .sign-in-again[open] { display: grid; gap: 1rem }
 .sign-in-again > .row { order: -1 }
 .sign-in-again::backdrop { background: var(--background) }
-fieldset[name=code] { display: contents }

@@ -11,6 +11,7 @@ import ./people { invited, joined }
 test "each route keeps users apart" with scenarios {
   set_time_limit(5m)
   access_test.run(play, set_up_users, [
+    :shared("/_calls/discussion/*"),
     :shared("/_calls/posting/*"),
     :shared("/_calls/reset/*"),
     :shared("/_calls/threads/*"),

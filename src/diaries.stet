@@ -4,12 +4,16 @@
 import server/backend { Tx, User }
 import server/store
 import ../share/aliases { Alias }
+import ../share/post_ids { PostId, thread_of }
+import ./forum { Post }
 
 pub data Diary {
   aliases: Map<Int, Alias> = Map(),  // by thread
 }
 
 pub fn Diary.wears(self, thread: Int, alias: Alias) -> Bool { @aliases.get(thread) == alias }
+
+pub fn Diary.wrote(self, id: PostId, post: Post) -> Bool { @wears(thread_of(id), post.alias) }
 
 pub type Diaries { by_account: store.Table<Text, Diary> = store.Table() }
 

@@ -1,7 +1,6 @@
 // The rules about aliases and posts, each of which compares the State before a change with the
 // State after it. `State.rules` enforces them.
 import server/backend { Tx }
-import ../share/post_ids { thread_of }
 import ./state { State }
 
 pub fn aliases_are_kept(before: State, after: State, tx: Tx) -> Bool {
@@ -21,7 +20,7 @@ pub fn new_aliases_are_unused(before: State, after: State, tx: Tx) -> Bool {
 pub fn posts_are_signed_by_their_writer(before: State, after: State, tx: Tx) -> Bool {
   diary = after.diaries.of_actor(tx)
   after.forum.posts.all_changes(before.forum.posts, (id, old_post, new_post) => {
-    old_post is not none or (new_post is some(post) and diary.wears(thread_of(id), post.alias))
+    old_post is not none or (new_post is some(post) and diary.wrote(id, post))
   })
 }
 

@@ -4,9 +4,11 @@ import calls { CallError }
 import site
 import ./account_screen
 import ./layout { Layout }
+import ./new_thread_screen
 import ./people_screen
 import ./reset_screens
 import ./sign_in { SignInForm }
+import ./thread_screen
 import ./threads_screen
 
 // The page's settings, which an ordinary app leaves as they are.

@@ -1,0 +1,59 @@
+// The form that starts a thread.
+import router
+import ../../share/topics { Topic }
+import ../../src/posting
+import ./layout { Field, Shell }
+import ./mask { UnknownMask }
+import ./parts { LongField }
+
+view NewThreadScreen(topic: Topic = :other) at "/new" in Shell {
+  <title>"Start a thread"</title>
+  <h1>"Start a thread"</h1>
+  <div class="with-aside">
+    <NewThreadForm topic={topic}/>
+    <aside>
+      <section class="card">
+        <UnknownMask/>
+        <h2>"You'll get a new mask"</h2>
+        <p>"It hides your account, but not what you say."</p>
+        <ul>
+          <li>"Leave out details that only you could know."</li>
+          <li>"Round any numbers, and blur any dates."</li>
+          <li>"Skip the phrases that people know you by."</li>
+          <li>"Don't mention your other threads."</li>
+        </ul>
+      </section>
+    </aside>
+  </div>
+}
+
+view NewThreadForm(topic: Topic) {
+  <form
+    class="card"
+    key={1}
+    on.submit={
+      id = await Server.posting.start(form)
+      router.replace("/threads/{id}")
+    }
+  >
+    <Field
+      label="Title"
+      name="title"
+      placeholder="What's hard to say out loud?"
+      required
+      autocomplete="off"
+      autofocus
+    />
+    <label>
+      "Topic"
+      <select name="topic" value={topic.name}>
+        for choice in Topic.all { <option value={choice.name}>{choice.label}</option> }
+      </select>
+    </label>
+    <LongField label="Your post" name="text" class="tall" required autocomplete="off"/>
+    <footer>
+      <button class="primary">"Post thread"</button>
+      <button type="button" class="ghost" on.click={router.push("/")}>"Cancel"</button>
+    </footer>
+  </form>
+}

@@ -1,0 +1,30 @@
+// Small pieces that several screens draw.
+import locale
+import ../../share/topics { Topic }
+
+var now = Clock.now()
+
+task keep_time {
+  loop {
+    await sleep(1m)
+    @now = Clock.now()
+  }
+}
+
+// A day, and never the time of day, which could be matched with who was at their desk.
+pub view Day(at: Moment) {
+  if @now - at < 144h
+      and locale.local_date(at) is some(day)
+      and locale.local_date(@now) is some(today) {
+    <time>{locale.relative_date(day, max(day, today))}</time>
+  } else {
+    <time>{locale.moment_date(at)}</time>
+  }
+}
+
+pub view TopicBadge(topic: Topic) { <span class="badge topic {topic.hue}">{topic.label}</span> }
+
+// Like `layout.Field`, for text of several lines.
+pub view LongField(label: Str, ...textarea) {
+  <div><label>{label} <textarea ...></textarea></label></div>
+}

@@ -1,0 +1,131 @@
+// One thread, with the form for replying in it.
+import icons { Icon }
+import ../../share/post_ids { number_of }
+import ../../src/discussion { ShownPost }
+import ../../src/posting
+import ../../src/shown { Mask }
+import ./layout { Shell }
+import ./mask { MaskPicture, UnknownMask }
+import ./parts { TopicBadge }
+import ./post_card { PostCard }
+
+view ThreadScreen(id: Int) at "/threads/{id}" in Shell {
+  live thread = await Server.discussion.read(id)
+  live my_mask = @thread.posts.first_where(post => post.is_mine)?.mask
+  var reply_to: Int? = none
+
+  <title>{@thread.title}</title>
+  <div class="thread-heading">
+    <a href="/" class="back"><Icon name={icons.arrow_left}/>"All threads"</a>
+    <h1>{@thread.title}</h1>
+    <TopicBadge topic={@thread.topic}/>
+  </div>
+  <div class="with-aside">
+    <div class="stack">
+      for post in @thread.posts {
+        <PostCard
+          post={post}
+          answered={numbered(@thread.posts, post.reply_to)}
+          is_by_starter={@thread.posts.first()?.mask == post.mask}
+          on.reply={
+            @reply_to = number_of(post.id)
+            Window.focus("reply")
+          }
+        />
+      }
+      <ReplyForm
+        thread={id}
+        my_mask={@my_mask}
+        answered={numbered(@thread.posts, @reply_to)}
+        on.done={@reply_to = none}
+      />
+    </div>
+    <aside>
+      <MyMask mask={@my_mask}/>
+      <Voices posts={@thread.posts}/>
+    </aside>
+  </div>
+}
+
+fn numbered(posts: [ShownPost], number: Int?) -> ShownPost? { posts.get((try number) - 1) }
+
+view ReplyForm(thread: Int, my_mask: Mask?, answered: ShownPost?, on.done) {
+  <form
+    class="card reply"
+    key={thread}
+    on.submit={
+      _ = await Server.posting.reply(thread, answered.map(post => number_of(post.id)), form)
+      form.reset()
+      on.done()
+    }
+  >
+    if answered is some(post) {
+      <p class="row muted">
+        "Replying to {post.mask.name}"
+        <button
+          type="button"
+          class="ghost icon small"
+          aria-label="Reply to everyone instead"
+          on.click={on.done()}
+        >
+          <Icon name={icons.x}/>
+        </button>
+      </p>
+    }
+    <div>
+      <textarea
+        id="reply"
+        name="text"
+        aria-label="Your reply"
+        placeholder="Add your voice…"
+        required
+        autocomplete="off"
+      ></textarea>
+    </div>
+    <div class="row">
+      if my_mask is some(mask) {
+        <MaskPicture mask={mask}/>
+        <span class="muted">"As {mask.name}"</span>
+      } else {
+        <UnknownMask/>
+        <span class="muted">"Under a new mask"</span>
+      }
+      <button class="primary end">"Post reply"</button>
+    </div>
+  </form>
+}
+
+view MyMask(mask: Mask?) {
+  <section class="card my-mask">
+    if mask is some(mine) {
+      <MaskPicture mask={mine}/>
+      <h2>"You're {mine.name} here"</h2>
+      <p>"Only you can see that. In any other thread, you're someone else."</p>
+    } else {
+      <UnknownMask/>
+      <h2>"You have no mask here yet"</h2>
+      <p>"You'll get one when you reply, and keep it for this thread only."</p>
+    }
+  </section>
+}
+
+view Voices(posts: [ShownPost]) {
+  <section>
+    <h2>"In this thread"</h2>
+    <ul class="voices">
+      for (mask, count) in post_counts(posts) key mask.name {
+        <li>
+          <MaskPicture mask={mask}/>
+          <span>{mask.name}</span>
+          <small class="muted end">{count.with_noun("post", "posts")}</small>
+        </li>
+      }
+    </ul>
+  </section>
+}
+
+fn post_counts(posts: [ShownPost]) -> List<(Mask, Int)> {
+  var counts = Map<Mask, Int>()
+  for post in posts { counts.get_or_insert(post.mask, 0) += 1 }
+  counts.map((mask, count) => (mask, count))
+}

@@ -1,0 +1,40 @@
+// One thread, as its reader sees it.
+import server/backend { User }
+import ../share/post_ids { PostId }
+import ../share/topics { Topic }
+import ./access { Viewer }
+import ./forum { Forum, Post }
+import ./shown { Mask }
+import ./state { State }
+
+pub data ShownPost {
+  key id: PostId,
+  mask: Mask,
+  text: Text,
+  hour: Moment,
+  reply_to: Int?,
+  is_mine: Bool,
+}
+
+pub data Discussion { id: Int, title: Text, topic: Topic, posts: List<ShownPost> }
+
+export query read(user: User, db: State, id: Int) -> Discussion {
+  discussion(db.forum, access.reader(db.diaries, user), id)
+}
+
+fn discussion(forum: Forum, viewer: Viewer, id: Int) -> Discussion {
+  thread = access.thread(forum, id)
+  posts = forum.posts_in(id).map(((post_id, post)) => shown_post(viewer, post_id, post))
+  Discussion { id, title: thread.title, topic: thread.topic, posts }
+}
+
+fn shown_post(viewer: Viewer, id: PostId, post: Post) -> ShownPost {
+  ShownPost {
+    id,
+    mask: Mask(post.alias),
+    text: post.text,
+    hour: post.hour,
+    reply_to: post.reply_to,
+    is_mine: viewer.diary.wrote(id, post),
+  }
+}
