@@ -27,6 +27,27 @@ aside .card { --mask-size: 4rem }
 .voices { --mask-size: 1.9rem; display: grid; gap: 0.5rem; padding: 0 }
 .voices li { display: flex; gap: 0.6rem; align-items: center }
 
+/* Lists of threads */
+#top { scroll-margin: 10rem }
+.filters { display: flex; flex-wrap: wrap; gap: 0.75rem }
+.filters > input { flex: 1 1 14rem; width: auto }
+.chips { display: flex; flex-basis: 100%; gap: 0.4rem; margin: -3px; padding: 3px; overflow-x: auto }
+.chips > button { flex: none; border-radius: 2rem }
+.chips > [aria-pressed=true] { border-color: transparent; background: var(--foreground); color: var(--background) }
+.rows { padding: 0; overflow: hidden }
+.rows > li { --mask-size: 3rem; position: relative; display: flex; gap: 1rem; padding: 1.1rem 1.25rem }
+.rows > li + li { border-top: 1px solid var(--border) }
+.rows > li:hover { background: var(--muted) }
+.rows > li > .mask + div { display: grid; flex: 1; gap: 0.35rem; min-width: 0; overflow-wrap: anywhere }
+.rows h2 { font-size: 1.2rem }
+.rows h2 a { color: inherit; text-decoration: none }
+.rows h2 a::after { content: ""; position: absolute; inset: 0 }
+.excerpt { display: -webkit-box; -webkit-box-orient: vertical; -webkit-line-clamp: 2; overflow: hidden; color: var(--muted-foreground) }
+.details { display: flex; flex-wrap: wrap; gap: 0.25rem 1rem; align-items: center; color: var(--muted-foreground); font-size: 0.82rem }
+.details > span { display: inline-flex; gap: 0.3rem; align-items: center }
+.crowd { --mask-size: 2rem; width: 10rem; align-self: center; text-align: end; white-space: nowrap }
+.crowd > * { display: inline-block; margin-inline-start: 1px; vertical-align: middle }
+
 /* A thread */
 .thread-heading { display: grid; gap: 0.6rem; justify-items: start }
 .post { display: grid; grid-template-columns: minmax(0, 1fr); gap: 0.7rem; padding: 1rem 1.25rem; scroll-margin: 5rem }

@@ -8,3 +8,12 @@ pub data Mask { key name: Text, color: Color, feature: Feature }
 pub fn Mask.new(alias: Alias) -> Mask {
   Mask { name: alias.name(), color: alias.color, feature: alias.animal.feature }
 }
+
+const excerpt_bytes = 280
+
+pub fn excerpt(text: Str) -> Text {
+  if text.size <= excerpt_bytes { text } else { "{text.first_bytes(excerpt_bytes).trim()}…" }
+}
+
+expect excerpt("a".repeat(280)) == "a".repeat(280)
+expect excerpt("€".repeat(100)) == "€".repeat(93) + "…"

@@ -1,11 +1,65 @@
-import test_tabs
-import server/scenarios { anonymous }
+import test_tabs { css }
+import server/scenarios { anonymous, wait }
+import ./discussion { alias_on }
 import ./main { play }
 import ./people { joined }
+import ./posting { replied, started }
 
 test "a new forum is empty, and a visitor can't look" with scenarios, test_tabs {
   play(() => {
     expect joined("ann").open_tab("/").is_visible("Nobody has said anything yet.")
-    expect anonymous().send(Server.threads.list()) fails e and e.kind is :signed_out
+    expect anonymous().send(Server.threads.list(none, "", :active, 1)) fails e
+      and e.kind is :signed_out
+  })
+}
+
+test "the list shows who started each thread and its replies, by latest activity or by age"
+    with scenarios, test_tabs {
+  play(() => {
+    (ann, bo) = (joined("ann"), joined("bo"))
+    (pay, desks) = (started(ann, "Raises", "Frozen?"), started(bo, "Desks", "Too few."))
+    wait(1h)
+    for writer in [copy bo, copy ann, copy bo] { _ = replied(writer, pay) }
+
+    tab = bo.open_tab("/")
+    expect tab.texts(css(".rows h2")) == ["Raises", "Desks"]
+    expect tab.texts(css(".excerpt")) == ["Frozen?", "Too few."]
+    expect tab.texts(css(".alias")) == [alias_on(bo, pay), alias_on(bo, desks)]
+    expect tab.texts(css(".replies")) == ["3 replies", "0 replies"]
+    expect tab.attribute(css("li:first-child .crowd"), "aria-label") == "2 voices"
+    tab.click("Newest")
+    expect tab.texts(css(".rows h2")) == ["Desks", "Raises"]
+  })
+}
+
+test "a search needs every word, in the title or any post, and a topic narrows it"
+    with scenarios, test_tabs {
+  play(() => {
+    ann = joined("ann")
+    _ = replied(ann, started(ann, "Café prices"), "Lunch has doubled.")
+    _ = ann.send(Server.posting.start("No time for lunch", :workload, "Meetings."))
+
+    tab = ann.open_tab("/")
+    tab.type("Search", "DOUBLED cafe")
+    expect tab.texts(css(".rows h2")) == ["Café prices"]
+    tab.type("Search", "lunch")
+    expect tab.texts(css(".rows h2")) == ["No time for lunch", "Café prices"]
+    tab.click("Workload")
+    expect tab.texts(css(".rows h2")) == ["No time for lunch"]
+    tab.type("Search", "lunch doubled")
+    expect tab.is_visible("No thread matches. You could start it.")
+  })
+}
+
+test "the second page starts where the first one ends" with scenarios, test_tabs {
+  play(() => {
+    ann = joined("ann")
+    for number in 1..=22 { _ = started(ann, "{number}") }
+    tab = ann.open_tab("/")
+    expect tab.texts(css(".rows h2")) == List.filled_by(20, i => "{22 - i}")
+    tab.click("Next page")
+    expect tab.texts(css(".rows h2")) == ["2", "1"]
+    expect ann.send(Server.threads.list(none, "", :newest, 99)).page == 2
+    expect ann.send(Server.threads.list(none, "", :newest, -5)).page == 1
   })
 }
