@@ -8,14 +8,14 @@
 /* The frame */
 body { background: var(--sidebar) }
 h1 { font-size: 2rem; overflow-wrap: anywhere }
-.shell > main { width: 100%; max-width: 68rem; margin-inline: auto }
-.with-aside { display: grid; grid-template-columns: minmax(0, 1fr) 17rem; gap: 1.75rem; align-items: start }
+.with-aside { margin-top: 1.25rem; display: grid; grid-template-columns: minmax(0, 1fr) 17rem; gap: 1.75rem; align-items: start }
 @media (max-width: 56rem) { .with-aside { grid-template-columns: minmax(0, 1fr) } }
 aside { display: grid; gap: 1.5rem }
 aside section { display: grid; gap: 0.6rem }
 aside h2 { font-size: 1.15rem }
 aside p, aside .card ul { color: var(--muted-foreground); font-size: 0.875rem }
 aside .card ul { display: grid; gap: 0.4rem; padding-inline-start: 1.1rem }
+:is(aside section, .thread-heading, .post, .rows div) > :is(h1, h2, p, ul, header, footer) { margin-block: 0 }
 .back { display: inline-flex; gap: 0.35rem; align-items: center; text-decoration: none }
 textarea { min-height: 5.5rem }
 textarea.tall { min-height: 12rem }
@@ -53,7 +53,9 @@ aside .card { --mask-size: 4rem }
 .post { display: grid; grid-template-columns: minmax(0, 1fr); gap: 0.7rem; padding: 1rem 1.25rem; scroll-margin: 5rem }
 .post:target { border-color: var(--ring) }
 .post > header, .post > footer { display: flex; flex-wrap: wrap; gap: 0.5rem; align-items: center }
-.words { font-size: 1rem; line-height: 1.6; white-space: pre-wrap; overflow-wrap: anywhere }
+.post > footer { justify-content: start; padding: 0 }
+.post > footer > .ghost { color: var(--muted-foreground) }
+.words { max-width: none; font-size: 1rem; line-height: 1.6; white-space: pre-wrap; overflow-wrap: anywhere }
 .answered {
   overflow: hidden; padding-inline-start: 0.7rem; border-inline-start: 3px solid var(--border);
   color: var(--muted-foreground); font-size: 0.875rem; text-decoration: none; text-overflow: ellipsis; white-space: nowrap;
