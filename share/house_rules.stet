@@ -4,10 +4,10 @@ pub const strikes_for_a_pause = 3
 pub const pause_length = 168h
 
 // The grounds for a report or a strike.
-pub table Ground | label: Str | rule: Str {
-  attack | "Personal attack" | "Criticize decisions as hard as you like, but don't insult people."
-  harassment | "Harassment" | "No threats, no hounding, and no contempt for who someone is."
-  unmasking | "Unmasking" | "Don't guess or hint at who is behind an alias."
-  private_matters | "Private matters" | "Keep other people's health, pay and home lives out of it."
-  disruption | "Spam or disruption" | "Don't flood a thread, or drag it off its subject."
+pub table Ground  | label: Str           | rule: Str {
+  attack          | "Personal attack"    | "Criticize decisions as hard as you like, but don't insult people."
+  harassment      | "Harassment"         | "No threats, no hounding, and no contempt for who someone is."
+  unmasking       | "Unmasking"          | "Don't guess or hint at who is behind an alias."
+  private_matters | "Private matters"    | "Keep other people's health, pay and home lives out of it."
+  disruption      | "Spam or disruption" | "Don't flood a thread, or drag it off its subject."
 }

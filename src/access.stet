@@ -14,6 +14,10 @@ pub fn reader(diaries: Diaries, user: User) -> Viewer {
   Viewer { is_moderator: user.role >= Role.moderator.rank, diary: diaries.of_reader(user) }
 }
 
+pub fn actor(diaries: Diaries, tx: Tx) -> Viewer {
+  Viewer { is_moderator: tx.role >= Role.moderator.rank, diary: diaries.of_actor(tx) }
+}
+
 // Every member may read every thread.
 pub fn thread(forum: Forum, id: Int) -> Thread {
   forum.threads.get(id) else fail calls.not_found("There's no such thread.")
@@ -21,4 +25,31 @@ pub fn thread(forum: Forum, id: Int) -> Thread {
 
 pub fn post(forum: Forum, id: PostId) -> Post {
   forum.posts.get(id) else fail calls.not_found("There's no such post.")
+}
+
+pub fn check_may_post(forum: Forum, viewer: Viewer, now: Moment) {
+  if viewer.diary.standing(forum, now).paused_until is not none {
+    fail calls.forbidden(
+      "Your posting is paused after three strikes. Your strikes page says when that ends."
+    )
+  }
+}
+
+pub type Action = | moderate
+
+// Why an action is refused, or none if it's allowed. The first row that matches wins.
+table refusal(action: Action, is_writer: Bool, is_moderator: Bool) -> Str? {
+  :moderate | _     | false => "Only moderators can do that."
+  :moderate | true  | true  => "This is your own post, so it's for another moderator. Only you are told that."
+  :moderate | false | true  => none
+}
+
+// Returns the post if the viewer may do `action` to it. Otherwise the page shows why they may not.
+pub fn post_to(action: Action, forum: Forum, viewer: Viewer, id: PostId) -> Post {
+  found = post(forum, id)
+  if refusal(action, viewer.diary.wrote(id, found), viewer.is_moderator) is some(why) {
+    fail calls.forbidden(why)
+  }
+
+  found
 }

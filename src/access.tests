@@ -3,7 +3,9 @@ import server/scenarios { anonymous }
 import server/two_worlds
 import ./account { signed_in }
 import ./main { play }
+import ./moderation { struck }
 import ./people { invited, joined }
+import ./posting { started }
 
 // This fails if a user can see or change what's another's, or use what's only for staff. It finds
 // each export by itself, so keep it when you replace the example. If the app is meant to share
@@ -47,10 +49,11 @@ fn set_up_users(name: Str) -> Customer {
   (leaver, leaver_id) = invited("left-{name}", :admin)
   admin.send(Server.people.set_disabled(leaver_id, true))
   _ = admin.send(Server.people.invite("new-{name}@example.com"))
+  _ = struck(admin, started(user, "By {name}"))
   Customer {
     people: [user],
     staff: [copy admin],
-    staff_only: ["/_calls/people/*"],
+    staff_only: ["/_calls/moderation/*", "/_calls/people/*"],
     refused: [(signed_out, needs_an_account), (leaver, needs_an_account)],
   }
 }

@@ -5,15 +5,29 @@ import server/backend { Tx, User }
 import server/store
 import ../share/aliases { Alias }
 import ../share/post_ids { PostId, thread_of }
-import ./forum { Post }
+import ./forum { Forum, Post }
+import ./standing { Standing, StrikeDates }
+import ./strikes { Strike }
 
 pub data Diary {
   aliases: Map<Int, Alias> = Map(),  // by thread
+  struck: Set<PostId> = Set(),       // as a moderator
 }
 
 pub fn Diary.wears(self, thread: Int, alias: Alias) -> Bool { @aliases.get(thread) == alias }
 
 pub fn Diary.wrote(self, id: PostId, post: Post) -> Bool { @wears(thread_of(id), post.alias) }
+
+// The strikes that this person has been given, under all of their aliases.
+pub fn Diary.strikes(self, forum: Forum) -> List<(PostId, Strike)> {
+  in_my_threads = @aliases.keys().flat_map(thread => forum.strikes.all().under(thread).to_list())
+  in_my_threads.filter(((id, _)) => forum.posts.get(id) is some(post) and @wrote(id, post))
+}
+
+pub fn Diary.standing(self, forum: Forum, now: Moment) -> Standing {
+  dates = @strikes(forum).map(((post, strike)) => StrikeDates { post, given: strike.given })
+  standing.work_out(dates, now)
+}
 
 pub type Diaries { by_account: store.Table<Text, Diary> = store.Table() }
 

@@ -4,6 +4,7 @@ import server/store
 import ../share/aliases { Alias }
 import ../share/post_ids { PostId }
 import ../share/topics { Topic }
+import ./strikes { Strike }
 
 // A form shows the message that follows each `where`.
 pub type Title = Text
@@ -34,6 +35,7 @@ fn key_of(alias: Alias) -> (Int, Int, Int) { (Int(alias.color), Int(alias.animal
 pub type Forum {
   pub threads: store.Table<Int, Thread> = store.Table(),  // numbered from 1
   pub posts: store.Table<PostId, Post, store.InMemory, PostIndexes> = store.Table(),
+  pub strikes: store.Table<PostId, Strike> = store.Table(),
 }
 
 pub Forum is store.Tables

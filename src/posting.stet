@@ -16,6 +16,7 @@ export mutation start(
   topic: Topic,
   text: PostText,
 ) -> Int {
+  access.check_may_post(db.forum, access.actor(db.diaries, tx), tx.now)
   thread = db.forum.threads.size() + 1
   db.forum.threads.insert(thread, Thread { title, topic, active_hour: hour_of(tx.now) })
   _ = add_post(edit db, edit tx, thread, text, none)
@@ -29,6 +30,7 @@ export mutation reply(
   reply_to: Int?,
   text: PostText,
 ) -> PostId {
+  access.check_may_post(db.forum, access.actor(db.diaries, tx), tx.now)
   saved = access.thread(db.forum, thread)
   if reply_to is some(number) { _ = access.post(db.forum, (thread, number)) }
   db.forum.threads.put(thread, Thread { ..saved, active_hour: hour_of(tx.now) })

@@ -7,6 +7,7 @@ import ./diaries { Diaries }
 import ./forum { Forum }
 import ./post_rules
 import ./roles { Role }
+import ./strike_rules
 
 pub type State { pub forum: Forum = Forum {}, pub diaries: Diaries = Diaries() }
 
@@ -58,5 +59,23 @@ pub State is saved_state.Stored {
     not_rewritten =
       tx.keeps_rule("nobody rewrites a post", post_rules.nothing_is_rewritten(before, after))
     proved require not_rewritten
+
+    judged_fairly = tx.keeps_rule(
+      "only a moderator who didn't write a post judges it",
+      strike_rules.only_moderators_judge(before, after, tx),
+    )
+    proved require judged_fairly
+
+    counted_once = tx.keeps_rule(
+      "a post's strike is only counted once",
+      strike_rules.strikes_keep_their_date(before, after, tx),
+    )
+    proved require counted_once
+
+    pause_holds = tx.keeps_rule(
+      "nobody posts while they're paused",
+      strike_rules.the_paused_do_not_post(before, after, tx),
+    )
+    proved require pause_holds
   }
 }

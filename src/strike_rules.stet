@@ -1,0 +1,31 @@
+// The rules about strikes, each of which compares the State before a change with the State after
+// it. `State.rules` enforces them.
+import server/backend { Tx }
+import ../share/post_ids { PostId }
+import ./roles { Role }
+import ./state { State }
+
+pub fn is_writer(db: State, tx: Tx, id: PostId) -> Bool {
+  db.forum.posts.get(id) is some(post) and db.diaries.of_actor(tx).wrote(id, post)
+}
+
+pub fn may_moderate(db: State, tx: Tx, id: PostId) -> Bool {
+  tx.role >= Role.moderator.rank and db.forum.posts.has(id) and not is_writer(db, tx, id)
+}
+
+pub fn only_moderators_judge(before: State, after: State, tx: Tx) -> Bool {
+  after.forum.strikes.all_changes(before.forum.strikes, (id, _, _) => may_moderate(before, tx, id))
+}
+
+// A post has room for just one strike. It would still count again if it were given a later date.
+pub fn strikes_keep_their_date(before: State, after: State, tx: Tx) -> Bool {
+  after.forum.strikes.all_changes(before.forum.strikes, (_, old_strike, new_strike) => {
+    new_strike is some(strike) and strike.given == (old_strike?.given else tx.now)
+  })
+}
+
+pub fn the_paused_do_not_post(before: State, after: State, tx: Tx) -> Bool {
+  adds_no_post =
+    after.forum.posts.all_changes(before.forum.posts, (_, old_post, _) => old_post is not none)
+  adds_no_post or before.diaries.of_actor(tx).standing(before.forum, tx.now).paused_until is none
+}

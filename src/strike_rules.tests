@@ -1,0 +1,47 @@
+import ./state { anns_post, broken_rule, force_post, force_post_as, fox, heron, sample }
+import ./strikes { Reason, Strike }
+
+fn strike_given(given: Moment = Moment.epoch()) -> Strike {
+  Strike { given, reasons: [Reason { ground: :attack, note: "Rude." }] }
+}
+
+fn with_strikes(count: Int) -> State {
+  var db = sample()
+  for number in 1..=count {
+    force_post(edit db, 1, heron)
+    db.forum.strikes.put((1, number), strike_given())
+  }
+
+  db
+}
+
+test "only a moderator gives a strike, and never to their own post" {
+  rule = "only a moderator who didn't write a post judges it"
+  (account, role, expected) =
+    each(("mo", Role.moderator, ""), ("bo", Role.member, rule), ("ann", Role.admin, rule))
+  expect broken_rule(sample(), account, role, db => db.forum.strikes.put(anns_post, strike_given()))
+    == expected
+}
+
+test "a strike can't be given a new date, or be erased and given again" {
+  rule = "a post's strike is only counted once"
+  later = strike_given(given: Moment.epoch() + 1h)
+  expect broken_rule(
+    with_strikes(each(0, 1)),
+    "mo",
+    :admin,
+    db => db.forum.strikes.put(anns_post, later),
+  ) == rule
+  expect broken_rule(with_strikes(1), "mo", :admin, db => db.forum.strikes.remove(anns_post))
+    == rule
+}
+
+test "nobody posts while they're paused, under an old alias or a new one" {
+  rule = "nobody posts while they're paused"
+  expect broken_rule(with_strikes(2), "ann", :member, db => force_post(edit db, 1, heron)) == ""
+  expect broken_rule(with_strikes(3), "ann", :admin, db => force_post(edit db, 1, heron)) == rule
+  expect broken_rule(with_strikes(3), "ann", :member, db => force_post_as(edit db, "ann", 2, fox))
+    == rule
+  expect broken_rule(with_strikes(3), "bo", :member, db => force_post_as(edit db, "bo", 1, fox))
+    == ""
+}
