@@ -6,6 +6,7 @@ import ../share/post_ids { PostId }
 import ./diaries { Diaries, Diary }
 import ./forum { Forum, Post, Thread }
 import ./roles { Role }
+import ./strikes { Strike }
 
 // All that's known of whoever is calling. Only this file can make one.
 pub check Viewer { pub readonly is_moderator: Bool, pub readonly diary: Diary }
@@ -27,6 +28,12 @@ pub fn post(forum: Forum, id: PostId) -> Post {
   forum.posts.get(id) else fail calls.not_found("There's no such post.")
 }
 
+// Returns none if the post has no strike, or if the viewer may not know whether it has.
+pub fn strike(forum: Forum, viewer: Viewer, id: PostId) -> Strike? {
+  found = try forum.posts.get(id)
+  if viewer.is_moderator or viewer.diary.wrote(id, found) { forum.strikes.get(id) } else { none }
+}
+
 pub fn check_may_post(forum: Forum, viewer: Viewer, now: Moment) {
   if viewer.diary.standing(forum, now).paused_until is not none {
     fail calls.forbidden(
@@ -42,6 +49,11 @@ table refusal(action: Action, is_writer: Bool, is_moderator: Bool) -> Str? {
   :moderate | _     | false => "Only moderators can do that."
   :moderate | true  | true  => "This is your own post, so it's for another moderator. Only you are told that."
   :moderate | false | true  => none
+}
+
+// A thread's screen asks this, so it offers only what the server would allow.
+pub fn may(action: Action, viewer: Viewer, id: PostId, found: Post) -> Bool {
+  refusal(action, viewer.diary.wrote(id, found), viewer.is_moderator) is none
 }
 
 // Returns the post if the viewer may do `action` to it. Otherwise the page shows why they may not.

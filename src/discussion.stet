@@ -14,6 +14,8 @@ pub data ShownPost {
   hour: Moment,
   reply_to: Int?,
   is_mine: Bool,
+  has_strike: Bool,
+  may_moderate: Bool,
 }
 
 pub data Discussion { id: Int, title: Text, topic: Topic, posts: List<ShownPost> }
@@ -24,11 +26,11 @@ export query read(user: User, db: State, id: Int) -> Discussion {
 
 fn discussion(forum: Forum, viewer: Viewer, id: Int) -> Discussion {
   thread = access.thread(forum, id)
-  posts = forum.posts_in(id).map(((post_id, post)) => shown_post(viewer, post_id, post))
+  posts = forum.posts_in(id).map(((post_id, post)) => shown_post(forum, viewer, post_id, post))
   Discussion { id, title: thread.title, topic: thread.topic, posts }
 }
 
-fn shown_post(viewer: Viewer, id: PostId, post: Post) -> ShownPost {
+fn shown_post(forum: Forum, viewer: Viewer, id: PostId, post: Post) -> ShownPost {
   ShownPost {
     id,
     mask: Mask(post.alias),
@@ -36,5 +38,7 @@ fn shown_post(viewer: Viewer, id: PostId, post: Post) -> ShownPost {
     hour: post.hour,
     reply_to: post.reply_to,
     is_mine: viewer.diary.wrote(id, post),
+    has_strike: access.strike(forum, viewer, id) is not none,
+    may_moderate: access.may(:moderate, viewer, id, post),
   }
 }

@@ -5,6 +5,7 @@ import ./account
 import ./account_mail
 import ./discussion
 import ./moderation
+import ./my_strikes
 import ./people
 import ./posting
 import ./reset
@@ -23,6 +24,7 @@ pub fn add(edit router: backend.Router) {
   account.add_routes(edit router)
   discussion.add_routes(edit router)
   moderation.add_routes(edit router)
+  my_strikes.add_routes(edit router)
   people.add_routes(edit router)
   posting.add_routes(edit router)
   reset.add_routes(edit router)

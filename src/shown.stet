@@ -1,12 +1,40 @@
 // What several screens are sent. These are kept apart from the saved types, so that a field which
 // is added to one of those isn't sent by mistake.
 import ../share/aliases { Alias, Color, Feature }
+import ../share/house_rules { Ground }
+import ../share/post_ids { PostId, thread_of }
+import ./access
+import ./forum { Forum }
+import ./strikes { Strike }
 
 // An alias, and how to draw it.
 pub data Mask { key name: Text, color: Color, feature: Feature }
 
 pub fn Mask.new(alias: Alias) -> Mask {
   Mask { name: alias.name(), color: alias.color, feature: alias.animal.feature }
+}
+
+// A post outside its thread, whose title it has.
+pub data Quote { id: PostId, mask: Mask, title: Text, text: Text }
+
+pub fn Quote.new(forum: Forum, id: PostId) -> Quote {
+  post = access.post(forum, id)
+  Quote {
+    id,
+    mask: Mask(post.alias),
+    title: access.thread(forum, thread_of(id)).title,
+    text: post.text,
+  }
+}
+
+pub data ShownReason { ground: Ground, note: Text }
+pub data ShownStrike { given: Moment, reasons: List<ShownReason> }
+
+pub fn ShownStrike.new(strike: Strike) -> ShownStrike {
+  ShownStrike {
+    given: strike.given,
+    reasons: strike.reasons.map(reason => ShownReason { ground: reason.ground, note: reason.note }),
+  }
 }
 
 const excerpt_bytes = 280

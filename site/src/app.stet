@@ -4,6 +4,7 @@ import calls { CallError }
 import site
 import ./account_screen
 import ./layout { Layout }
+import ./my_strikes_screen
 import ./new_thread_screen
 import ./people_screen
 import ./reset_screens

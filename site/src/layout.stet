@@ -33,9 +33,11 @@ pub view Shell(children: view()) in Layout {
     <header>
       <a class="brand" href="/"><Icon name={icons.venetian_mask}/>"A New Mask"</a>
       <nav>
-        <a href="/" aria-current={if is_in("threads") { "page" }}>
-          <Icon name={icons.messages_square}/>
-          "Threads"
+        <a href="/" aria-current={current("threads")}>
+          <Icon name={icons.messages_square}/>"Threads"
+        </a>
+        <a href="/strikes" aria-current={current("strikes")}>
+          <Icon name={icons.scale}/>"Your strikes"
         </a>
       </nav>
       <div class="row"><AccountMenu may_manage_people={@role is :admin}/></div>
@@ -45,7 +47,9 @@ pub view Shell(children: view()) in Layout {
   <toasts.ToastList/>
 }
 
-fn is_in(section: Str) -> Bool { (router.segments().first() else "threads") == section }
+fn current(section: Str) -> Str? {
+  if (router.segments().first() else "threads") == section { "page" } else { none }
+}
 
 view AccountMenu(may_manage_people: Bool) {
   <menus.Menu class="ghost" aria-label="Account">

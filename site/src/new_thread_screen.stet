@@ -1,16 +1,21 @@
 // The form that starts a thread.
 import router
 import ../../share/topics { Topic }
+import ../../src/my_strikes
 import ../../src/posting
 import ./layout { Field, Shell }
 import ./mask { UnknownMask }
 import ./parts { LongField }
+import ./strike_parts { PauseNotice }
 
 view NewThreadScreen(topic: Topic = :other) at "/new" in Shell {
+  live paused_until = await Server.my_strikes.paused_until()
+
   <title>"Start a thread"</title>
   <h1>"Start a thread"</h1>
+  <PauseNotice until={@paused_until}/>
   <div class="with-aside">
-    <NewThreadForm topic={topic}/>
+    <NewThreadForm topic={topic} is_paused={@paused_until is not none}/>
     <aside>
       <section class="card">
         <UnknownMask/>
@@ -27,11 +32,12 @@ view NewThreadScreen(topic: Topic = :other) at "/new" in Shell {
   </div>
 }
 
-view NewThreadForm(topic: Topic) {
+view NewThreadForm(topic: Topic, is_paused: Bool) {
   <form
     class="card"
     key={1}
     on.submit={
+      // allow(unchecked-edit): the topic is only a suggestion, and the form replaces nothing.
       id = await Server.posting.start(form)
       router.replace("/threads/{id}")
     }
@@ -52,8 +58,8 @@ view NewThreadForm(topic: Topic) {
     </label>
     <LongField label="Your post" name="text" class="tall" required autocomplete="off"/>
     <footer>
-      <button class="primary">"Post thread"</button>
       <button type="button" class="ghost" on.click={router.push("/")}>"Cancel"</button>
+      <button class="primary" disabled={is_paused}>"Post thread"</button>
     </footer>
   </form>
 }

@@ -4,6 +4,7 @@ import ../../share/post_ids { number_of }
 import ../../src/discussion { ShownPost }
 import ./mask { MaskPicture }
 import ./parts { Day }
+import ./post_menu { PostMenu }
 
 pub view PostCard(post: ShownPost, answered: ShownPost?, is_by_starter: Bool, on.reply) {
   live number = number_of(post.id)
@@ -14,6 +15,7 @@ pub view PostCard(post: ShownPost, answered: ShownPost?, is_by_starter: Bool, on
       <strong class="alias">{post.mask.name}</strong>
       if is_by_starter { <span class="badge">"Started this"</span> }
       if post.is_mine { <span class="badge primary">"You"</span> }
+      if post.has_strike { <span class="badge danger">"Strike"</span> }
       <small class="muted end"><Day at={post.hour}/></small>
     </header>
     if answered is some(earlier) {
@@ -28,6 +30,7 @@ pub view PostCard(post: ShownPost, answered: ShownPost?, is_by_starter: Bool, on
         <Icon name={icons.reply}/>
         "Reply"
       </button>
+      <PostMenu post={post}/>
     </footer>
   </article>
 }

@@ -2,15 +2,18 @@
 import icons { Icon }
 import ../../share/post_ids { number_of }
 import ../../src/discussion { ShownPost }
+import ../../src/my_strikes
 import ../../src/posting
 import ../../src/shown { Mask }
 import ./layout { Shell }
 import ./mask { MaskPicture, UnknownMask }
 import ./parts { TopicBadge }
 import ./post_card { PostCard }
+import ./strike_parts { PauseNotice }
 
 view ThreadScreen(id: Int) at "/threads/{id}" in Shell {
   live thread = await Server.discussion.read(id)
+  live paused_until = await Server.my_strikes.paused_until()
   live my_mask = @thread.posts.first_where(post => post.is_mine)?.mask
   var reply_to: Int? = none
 
@@ -33,10 +36,12 @@ view ThreadScreen(id: Int) at "/threads/{id}" in Shell {
           }
         />
       }
+      <PauseNotice until={@paused_until}/>
       <ReplyForm
         thread={id}
         my_mask={@my_mask}
         answered={numbered(@thread.posts, @reply_to)}
+        is_paused={@paused_until is not none}
         on.done={@reply_to = none}
       />
     </div>
@@ -49,7 +54,7 @@ view ThreadScreen(id: Int) at "/threads/{id}" in Shell {
 
 fn numbered(posts: [ShownPost], number: Int?) -> ShownPost? { posts.get((try number) - 1) }
 
-view ReplyForm(thread: Int, my_mask: Mask?, answered: ShownPost?, on.done) {
+view ReplyForm(thread: Int, my_mask: Mask?, answered: ShownPost?, is_paused: Bool, on.done) {
   <form
     class="card reply"
     key={thread}
@@ -90,7 +95,7 @@ view ReplyForm(thread: Int, my_mask: Mask?, answered: ShownPost?, on.done) {
         <UnknownMask/>
         <span class="muted">"Under a new mask"</span>
       }
-      <button class="primary end">"Post reply"</button>
+      <button class="primary end" disabled={is_paused}>"Post reply"</button>
     </div>
   </form>
 }

@@ -1,0 +1,60 @@
+// A writer's own strikes, and whether they're paused.
+import icons { Icon }
+import locale
+import ../../share/house_rules { strikes_for_a_pause }
+import ../../src/my_strikes { MyStrike }
+import ./layout { Shell }
+import ./strike_parts { QuotedPost, StrikeStory }
+
+view MyStrikesScreen() at "/strikes" in Shell {
+  live record = await Server.my_strikes.record()
+
+  <title>"Your strikes"</title>
+  <header>
+    <hgroup>
+      <h1>"Your strikes"</h1>
+      <p>"Only you can see this page. Moderators see each strike by itself, under its alias."</p>
+    </hgroup>
+  </header>
+  <Tally count={@record.strikes.count(mine => mine.counts)} paused_until={@record.paused_until}/>
+  if @record.strikes.is_empty() {
+    <p class="empty">"None of your posts has ever had a strike."</p>
+  }
+  for mine in @record.strikes key mine.post.id { <MyStrikeCard mine={mine}/> }
+}
+
+view Tally(count: Int, paused_until: Moment?) {
+  <div class="card tally">
+    <div class="pips" aria-hidden="true">
+      for i in 0..strikes_for_a_pause {
+        <span class.struck={i < count}>
+          if i < count { <Icon name={icons.x}/> }
+        </span>
+      }
+    </div>
+    <hgroup>
+      if paused_until is some(end) {
+        <h2>"Your posting is paused until {locale.date_time(end)}"</h2>
+        <p>
+          "Nobody else is told. You can still read, and contest each strike. Afterward you start again from none."
+        </p>
+      } else {
+        <h2>"{count} of {strikes_for_a_pause} strikes"</h2>
+        <p>"Strikes add up across all your aliases. The third pauses your posting for a week."</p>
+      }
+    </hgroup>
+  </div>
+}
+
+view MyStrikeCard(mine: MyStrike) {
+  <article class="card post">
+    <QuotedPost post={mine.post}>
+      if mine.counts {
+        <span class="badge danger">"Counts"</span>
+      } else {
+        <span class="badge">"Served"</span>
+      }
+    </QuotedPost>
+    <StrikeStory strike={mine.strike}/>
+  </article>
+}

@@ -1,0 +1,42 @@
+// The form with which a moderator gives a strike.
+import widgets/dialog
+import widgets/toasts
+import ../../share/house_rules { Ground }
+import ../../share/post_ids { PostId }
+import ../../src/moderation
+import ./parts { LongField }
+
+pub view StrikeDialog(id: PostId, alias: Str, on.close) {
+  <dialog.AlertDialog aria-label="Strike for {alias}" on.close={on.close()}>
+    <form
+      on.submit={
+        await Server.moderation.give_strike(id, form)
+        toasts.show("Strike given.", kind: :success)
+        await on.close()
+      }
+    >
+      <h2>"Give {alias} a strike"</h2>
+      <GroundPicker/>
+      <LongField label="Reason, which the writer will read" name="note" required/>
+      <p class="muted">
+        "You won't learn who this is, or whether it's their third. They won't be told who you are."
+      </p>
+      <footer>
+        <button type="button" on.click={on.close()}>"Cancel"</button>
+        <button class="danger">"Give strike"</button>
+      </footer>
+    </form>
+  </dialog.AlertDialog>
+}
+
+pub view GroundPicker() {
+  <fieldset class="grounds">
+    <legend>"Which house rule does it break?"</legend>
+    for ground in Ground.all {
+      <label>
+        <input type="radio" name="ground" value={ground.name} aria-label={ground.label} required/>
+        <span>{ground.label} <small>{ground.rule}</small></span>
+      </label>
+    }
+  </fieldset>
+}

@@ -1,0 +1,74 @@
+import test_tabs { css }
+import server/scenarios { wait }
+import ./discussion { alias_on, post_as_seen }
+import ./main { play }
+import ./moderation { struck }
+import ./people { joined }
+import ./posting { replied, started }
+
+test "a moderator gives a strike, which its writer sees and other members don't"
+    with scenarios, test_tabs {
+  play(() => {
+    (ann, bo) = (joined("ann"), joined("bo"))
+    rude = replied(ann, started(bo, "Pay"), "You fool.")
+    desk = joined("mo", :moderator).open_tab("/threads/1")
+    desk.click("More for post 2")
+    desk.click("Give a strike…")
+    desk.click("Harassment")
+    desk.type("Reason, which the writer will read", "Leave them alone.")
+    desk.click("Give strike")
+    expect desk.texts(css("#post-2 .badge")) == ["Strike"]
+    _ = struck(joined("mi", :moderator), rude, "And it's rude.")
+
+    tab = ann.open_tab("/strikes")
+    expect tab.is_visible("1 of 3 strikes") and tab.count(css(".pips .struck")) == 1
+    expect tab.texts(css(".alias")) == [alias_on(ann, rude)]
+      and tab.texts(css(".words")) == ["You fool."]
+    expect tab.texts(css(".story strong"))
+      == ["Strike: Harassment", "Another moderator: Personal attack"]
+    expect tab.texts(css(".story p")) == ["Leave them alone.", "And it's rude."]
+    expect post_as_seen(ann, rude).has_strike and not post_as_seen(bo, rude).has_strike
+    expect bo.open_tab("/strikes").is_visible("None of your posts has ever had a strike.")
+  })
+}
+
+test "a paused writer is told until when, and starts again from none" with scenarios, test_tabs {
+  play(() => {
+    (ann, mo) = (joined("ann"), joined("mo", :moderator))
+    posts = ["A", "B", "C", "D"].map(title => started(ann, title))
+    for id in posts[1..] {
+      _ = struck(mo, id)
+      wait(1s)
+    }
+
+    tab = ann.open_tab(each("/threads/1", "/new"))
+    expect tab.is_disabled(css("form .primary"))
+    tab.click("See why")
+    expect tab.has_text(css(".tally"), "Your posting is paused until Mar 8, 2027, 9:00")
+    expect tab.count(css(".pips .struck")) == 3
+    tab.close()
+
+    wait(168h)
+    _ = struck(mo, posts[0])
+    later = ann.open_tab("/strikes")
+    expect later.is_visible("1 of 3 strikes")
+    expect later.texts(css(".byline a")) == ["A", "D", "C", "B"]
+    expect later.texts(css(".post .badge")) == ["Counts", "Served", "Served", "Served"]
+  })
+}
+
+test "a reply that the third strike overtakes is refused, and what was typed stays"
+    with scenarios, test_tabs {
+  play(() => {
+    (ann, mo) = (joined("ann"), joined("mo", :moderator))
+    posts = ["A", "B", "C"].map(title => started(ann, title))
+    tab = ann.open_tab("/threads/1")
+    tab.type("Your reply", "One more thing")
+    tab.set_network(:late_request(3s))
+    tab.click("Post reply")
+    for id in posts { _ = struck(mo, id) }
+    wait(10s)
+    expect tab.has_text(css("body"), "Your posting is paused after three strikes.")
+    expect tab.count(css(".post")) == 1 and tab.value("Your reply") == "One more thing"
+  })
+}
