@@ -3,6 +3,15 @@
 pub const strikes_for_a_pause = 3
 pub const pause_length = 168h
 
+// How long a moderator who gave a strike has to leave its contest to the others.
+pub const second_opinion_time = 48h
+
+// A contest that's held back reaches the moderators after a random time between these.
+pub const shortest_hold = 2h
+pub const longest_hold = 24h
+
+pub type Verdict = upheld | lifted
+
 // The grounds for a report or a strike.
 pub table Ground  | label: Str           | rule: Str {
   attack          | "Personal attack"    | "Criticize decisions as hard as you like, but don't insult people."

@@ -2,6 +2,7 @@
 // test the caller themselves.
 import calls
 import server/backend { Tx, User }
+import ../share/house_rules { second_opinion_time }
 import ../share/post_ids { PostId }
 import ./diaries { Diaries, Diary }
 import ./forum { Forum, Post, Thread }
@@ -13,6 +14,12 @@ pub check Viewer { pub readonly is_moderator: Bool, pub readonly diary: Diary }
 
 pub fn reader(diaries: Diaries, user: User) -> Viewer {
   Viewer { is_moderator: user.role >= Role.moderator.rank, diary: diaries.of_reader(user) }
+}
+
+pub fn moderator(diaries: Diaries, user: User) -> Viewer {
+  viewer = reader(diaries, user)
+  if not viewer.is_moderator { fail calls.forbidden("Only moderators can see that.") }
+  viewer
 }
 
 pub fn actor(diaries: Diaries, tx: Tx) -> Viewer {
@@ -42,10 +49,12 @@ pub fn check_may_post(forum: Forum, viewer: Viewer, now: Moment) {
   }
 }
 
-pub type Action = | moderate
+pub type Action = contest | moderate
 
 // Why an action is refused, or none if it's allowed. The first row that matches wins.
 table refusal(action: Action, is_writer: Bool, is_moderator: Bool) -> Str? {
+  :contest  | true  | _     => none
+  :contest  | false | _     => "That isn't your post."
   :moderate | _     | false => "Only moderators can do that."
   :moderate | true  | true  => "This is your own post, so it's for another moderator. Only you are told that."
   :moderate | false | true  => none
@@ -64,4 +73,12 @@ pub fn post_to(action: Action, forum: Forum, viewer: Viewer, id: PostId) -> Post
   }
 
   found
+}
+
+// Whether this moderator has to leave upholding a strike to the others. It goes by the clock, and
+// not by who else could decide, since that would show when another moderator is the writer.
+pub fn needs_second_opinion(viewer: Viewer, id: PostId, contested: Strike, now: Moment) -> Bool {
+  viewer.diary.struck.has(id)
+    and contested.contest is some(contest)
+    and now < contest.arrives + second_opinion_time
 }

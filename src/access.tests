@@ -53,7 +53,7 @@ fn set_up_users(name: Str) -> Customer {
   Customer {
     people: [user],
     staff: [copy admin],
-    staff_only: ["/_calls/moderation/*", "/_calls/people/*"],
+    staff_only: ["/_calls/desk/*", "/_calls/moderation/*", "/_calls/people/*"],
     refused: [(signed_out, needs_an_account), (leaver, needs_an_account)],
   }
 }

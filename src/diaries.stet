@@ -25,7 +25,8 @@ pub fn Diary.strikes(self, forum: Forum) -> List<(PostId, Strike)> {
 }
 
 pub fn Diary.standing(self, forum: Forum, now: Moment) -> Standing {
-  dates = @strikes(forum).map(((post, strike)) => StrikeDates { post, given: strike.given })
+  dates = @strikes(forum)
+    .map(((post, strike)) => StrikeDates { post, given: strike.given, lifted: strike.lifted_at() })
   standing.work_out(dates, now)
 }
 

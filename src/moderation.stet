@@ -1,11 +1,12 @@
 // What moderators do. None of it looks up who wrote a post, so no answer can depend on that.
-import calls
+import calls { Seen }
 import server/backend { Tx }
-import ../share/house_rules { Ground }
+import ../share/house_rules { Ground, Verdict }
 import ../share/post_ids { PostId }
-import ./access
+import ./access { Viewer }
+import ./shown { ShownStrike }
 import ./state { State }
-import ./strikes { Note, Reason, Strike }
+import ./strikes { Note, Reason, Ruling, Strike }
 
 export mutation give_strike(edit db: State, edit tx: Tx, id: PostId, ground: Ground, note: Note) {
   viewer = access.actor(db.diaries, tx)
@@ -16,6 +17,7 @@ export mutation give_strike(edit db: State, edit tx: Tx, id: PostId, ground: Gro
 
   reason = Reason { ground, note }
   if db.forum.strikes.get(id) is some(earlier) {
+    if earlier.ruling is some(ruling) { fail already_decided(ruling) }
     db.forum.strikes.put(id, Strike { ..earlier, reasons: earlier.reasons + [reason] })
   } else {
     db.forum.strikes.insert(id, Strike { given: tx.now, reasons: [reason] })
@@ -24,4 +26,39 @@ export mutation give_strike(edit db: State, edit tx: Tx, id: PostId, ground: Gro
   var diary = copy viewer.diary
   diary.struck.add(id)
   db.diaries.save(tx, diary)
+}
+
+// A strike can be lifted at any time, even with no contest or after one has failed.
+export mutation decide(
+  edit db: State,
+  edit tx: Tx,
+  id: PostId,
+  seen: Seen<ShownStrike>,
+  verdict: Verdict,
+  note: Note,
+) {
+  viewer = access.actor(db.diaries, tx)
+  _ = access.post_to(:moderate, db.forum, viewer, id)
+  saved = db.forum.strikes.get(id) else fail calls.invalid("That post has no strike.")
+  if saved.ruling is some(ruling) and (ruling.verdict is :lifted or verdict is :upheld) {
+    fail already_decided(ruling)
+  }
+
+  strike = saved.as_moderators_see_it(tx.now)
+  seen.check_unchanged(ShownStrike(strike))
+  if verdict is :upheld { check_may_uphold(viewer, id, strike, tx.now) }
+  db.forum.strikes.put(id, Strike { ..saved, ruling: Ruling { verdict, note, at: tx.now } })
+}
+
+fn check_may_uphold(viewer: Viewer, id: PostId, strike: Strike, now: Moment) {
+  if strike.contest is none { fail calls.invalid("This strike hasn't been contested.") }
+  if access.needs_second_opinion(viewer, id, strike, now) {
+    fail calls.forbidden(
+      "You gave this strike, so the other moderators have two days to decide it first."
+    )
+  }
+}
+
+fn already_decided(ruling: Ruling) -> calls.CallError {
+  calls.invalid("This post's strike has already been {ruling.verdict.name}.")
 }

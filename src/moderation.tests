@@ -1,12 +1,24 @@
 import tasks
 import server/scenarios { TestClient, kill, start, wait }
 import ./main { play }
+import ./my_strikes { contested }
 import ./people { joined }
 import ./posting { replied, started }
+import ./desk
 
 pub fn struck(moderator: TestClient, id: PostId, note: Str = "That's an insult.") -> PostId {
   moderator.send(Server.moderation.give_strike(id, :attack, note))
   id
+}
+
+pub fn strike_on(moderator: TestClient, id: PostId) -> ShownStrike {
+  moderator.send(Server.desk.case(id)).strike else panic("it has no strike")
+}
+
+pub fn ruled(moderator: TestClient, id: PostId, verdict: Verdict) {
+  moderator.send(
+    Server.moderation.decide(id, Seen.of(strike_on(moderator, id)), verdict, "I've read it again.")
+  )
 }
 
 // Tries to reply in the first thread.
@@ -75,5 +87,59 @@ test "a strike takes a moderator, someone else's post and a reason" with scenari
       .post("/_calls/moderation/give_strike", `{"id":[1,1],"ground":"attack","note":" "}`)
     expect no_reason.contains("Say why")
     expect struck(mo, struck(mo, anns)) fails e and e.message.starts_with("You've already")
+  })
+}
+
+test "a paused writer contests, and the pause ends only when a strike is lifted" with scenarios {
+  play(() => {
+    (ann, mo, mi) = (joined("ann"), joined("mo", :moderator), joined("mi", :moderator))
+    posts = ["A", "B", "C"].map(title => struck(mo, started(ann, title)))
+    for id in posts { _ = contested(ann, id) }
+    ruled(mi, posts[0], :upheld)
+    expect is_paused(ann)
+    ruled(mo, posts[1], :lifted)
+    expect not is_paused(ann)
+    expect struck(mi, posts[1]) fails e
+      and e.message == "This post's strike has already been lifted."
+    expect ruled(mi, posts[1], :upheld) fails e and e.message.ends_with("already been lifted.")
+  })
+}
+
+test "whoever gave a strike leaves two days for a second opinion, and its writer never decides"
+    with scenarios {
+  play(() => {
+    (mo, mi) = (joined("mo", :moderator), joined("mi", :moderator))
+    id = struck(mo, started(mi, "Pay"))
+    expect ruled(mo, id, :upheld) fails e and e.message == "This strike hasn't been contested."
+    wait(72h)
+    _ = contested(mi, id)
+    expect ruled(mi, id, :lifted) fails e and e.message.starts_with("This is your own post")
+    lifting = Server.moderation.decide(id, Seen.of(strike_on(mo, id)), :lifted, "Fine.")
+    expect joined("bo").send(lifting) fails e and e.kind is :forbidden
+    wait(48h - 1m)
+    expect ruled(mo, id, :upheld) fails e and e.message.starts_with("You gave this strike")
+    wait(1m)
+    ruled(mo, id, :upheld)
+    ruled(mo, id, :lifted)
+  })
+}
+
+test "of two moderators who decide a contest at once, the second is refused" with scenarios {
+  play(() => {
+    simulate(only: [], () => {
+      (ann, mo) = (joined("ann"), joined("mo", :moderator))
+      judges = [joined("mi", :moderator), joined("mu", :moderator)]
+      id = contested(ann, struck(mo, started(ann, "Pay")))
+      seen = strike_on(mo, id)
+      replies = tasks.map_index(
+        2,
+        i => judges[i].post_call(
+          Server.moderation.decide(id, Seen.of(seen), Verdict.all[i], "So.")
+        ),
+      )
+      saved = strike_on(mo, id).ruling?.verdict
+      for i, reply in replies { expect (reply.status() == 200) == (saved == Verdict.all[i]) }
+      expect saved is not none
+    })
   })
 }

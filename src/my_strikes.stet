@@ -1,9 +1,14 @@
 // A writer's own strikes. Nobody else can see them together.
-import server/backend { Now, User }
+import calls
+import server/backend { Now, Tx, User }
+import ../share/house_rules { longest_hold, shortest_hold }
+import ../share/post_ids { PostId }
 import ./access { Viewer }
+import ./chance
 import ./forum { Forum }
 import ./shown { Quote, ShownStrike }
 import ./state { State }
+import ./strikes { Contest, Note }
 
 pub data MyStrike { post: Quote, strike: ShownStrike, counts: Bool }
 
@@ -28,4 +33,23 @@ fn record_of(forum: Forum, viewer: Viewer, now: Moment) -> Record {
   })
 
   Record { paused_until: standing.paused_until, strikes }
+}
+
+// A pause doesn't stop this. Contests that arrive together suggest one writer, so each can be held
+// back for a random time.
+export mutation contest(edit db: State, edit tx: Tx, id: PostId, text: Note, hold_back: Bool) {
+  _ = access.post_to(:contest, db.forum, access.actor(db.diaries, tx), id)
+  var strike = db.forum.strikes.get(id) else fail calls.invalid("That post has no strike.")
+  if strike.contest is not none { fail calls.invalid("You've already contested this strike.") }
+  if strike.ruling is not none { fail calls.invalid("This strike has already been lifted.") }
+
+  delay = if hold_back { random_hold(chance.seed(edit tx)) } else { 0s }
+  strike.contest = Contest { text, arrives: tx.now + delay }
+  db.forum.strikes.put(id, strike)
+}
+
+fn random_hold(seed: Int) -> Duration {
+  claim 2h <= result <= 24h
+
+  shortest_hold + Duration.from_ms(seed.floor_mod((longest_hold - shortest_hold).ms()))
 }

@@ -1,10 +1,48 @@
 import test_tabs { css }
-import server/scenarios { wait }
+import server/scenarios { TestClient, wait }
 import ./discussion { alias_on, post_as_seen }
 import ./main { play }
-import ./moderation { struck }
+import ./moderation { ruled, strike_on, struck }
 import ./people { joined }
 import ./posting { replied, started }
+
+pub fn contested(writer: TestClient, id: PostId, hold_back: Bool = false) -> PostId {
+  writer.send(Server.my_strikes.contest(id, "It was about the policy.", hold_back))
+  id
+}
+
+test "a strike is contested once, by its writer, unless it has been lifted" with scenarios {
+  play(() => {
+    (ann, bo, mo) = (joined("ann"), joined("bo"), joined("mo", :moderator))
+    (clean, rude, forgiven) =
+      (started(ann, "A"), struck(mo, started(ann, "B")), struck(mo, started(ann, "C")))
+    ruled(mo, forgiven, :lifted)
+    for id in [clean, rude] {
+      expect contested(bo, id) fails e and e.message == "That isn't your post."
+    }
+
+    expect contested(ann, clean) fails e and e.message == "That post has no strike."
+    expect contested(ann, forgiven) fails e and e.message == "This strike has already been lifted."
+    _ = contested(ann, rude)
+    expect contested(ann, rude) fails e and e.message == "You've already contested this strike."
+  })
+}
+
+test "contests that are held back reach the moderators apart, and within a day" with scenarios {
+  play(() => {
+    (ann, mo) = (joined("ann"), joined("mo", :moderator))
+    posts = ["A", "B", "C", "D", "E"].map(title => started(ann, title))
+    for id in posts { _ = contested(ann, struck(mo, id), hold_back: true) }
+    var arrived_by_hour = List<Int>()
+    for _ in 0..24 {
+      wait(1h)
+      arrived_by_hour.push(posts.count(id => strike_on(mo, id).contest is not none))
+    }
+
+    expect arrived_by_hour[0] == 0 and arrived_by_hour[23] == 5
+    expect arrived_by_hour.any(count => 0 < count < 5)
+  })
+}
 
 test "a moderator gives a strike, which its writer sees and other members don't"
     with scenarios, test_tabs {

@@ -5,6 +5,7 @@ import ../share/post_ids { PostId }
 import ../share/topics { Topic }
 import ./access
 import ./alias_draw
+import ./chance
 import ./forum { hour_of, Post, PostText, Thread, Title }
 import ./state { State }
 
@@ -50,13 +51,8 @@ fn alias_in(edit db: State, edit tx: Tx, thread: Int) -> Alias {
   if diary.aliases.get(thread) is some(worn) { return worn }
 
   others = db.forum.aliases_in(thread)
-  alias = alias_draw.draw(random_seed(edit tx), others, choice => db.forum.has_alias(choice))
+  alias = alias_draw.draw(chance.seed(edit tx), others, choice => db.forum.has_alias(choice))
   diary.aliases[thread] = alias
   db.diaries.save(tx, diary)
   alias
-}
-
-// A transaction can't ask for a random number, but the last 18 of an id's 32 hex digits are one.
-fn random_seed(edit tx: Tx) -> Int {
-  tx.new_id()[20..].parse_digits(16) else panic("an id is in hex")
 }

@@ -1,7 +1,7 @@
 // What several screens are sent. These are kept apart from the saved types, so that a field which
 // is added to one of those isn't sent by mistake.
 import ../share/aliases { Alias, Color, Feature }
-import ../share/house_rules { Ground }
+import ../share/house_rules { Ground, Verdict }
 import ../share/post_ids { PostId, thread_of }
 import ./access
 import ./forum { Forum }
@@ -28,12 +28,22 @@ pub fn Quote.new(forum: Forum, id: PostId) -> Quote {
 }
 
 pub data ShownReason { ground: Ground, note: Text }
-pub data ShownStrike { given: Moment, reasons: List<ShownReason> }
+pub data ShownRuling { verdict: Verdict, note: Text, at: Moment }
+
+// This leaves out when the contest was made, which could be matched with another's.
+pub data ShownStrike {
+  given: Moment,
+  reasons: List<ShownReason>,
+  contest: Text?,
+  ruling: ShownRuling?,
+}
 
 pub fn ShownStrike.new(strike: Strike) -> ShownStrike {
   ShownStrike {
     given: strike.given,
     reasons: strike.reasons.map(reason => ShownReason { ground: reason.ground, note: reason.note }),
+    contest: strike.contest?.text,
+    ruling: strike.ruling.map(it => ShownRuling { verdict: it.verdict, note: it.note, at: it.at }),
   }
 }
 

@@ -77,5 +77,17 @@ pub State is saved_state.Stored {
       strike_rules.the_paused_do_not_post(before, after, tx),
     )
     proved require pause_holds
+
+    contested_once = tx.keeps_rule(
+      "only its writer contests a strike, and only once",
+      strike_rules.only_writers_contest(before, after, tx),
+    )
+    proved require contested_once
+
+    stays_lifted = tx.keeps_rule(
+      "a lifted strike stays lifted",
+      strike_rules.lifted_strikes_stay_lifted(before, after),
+    )
+    proved require stays_lifted
   }
 }

@@ -14,7 +14,20 @@ pub fn may_moderate(db: State, tx: Tx, id: PostId) -> Bool {
 }
 
 pub fn only_moderators_judge(before: State, after: State, tx: Tx) -> Bool {
-  after.forum.strikes.all_changes(before.forum.strikes, (id, _, _) => may_moderate(before, tx, id))
+  after.forum.strikes.all_changes(before.forum.strikes, (id, was, strike) => {
+    (strike?.reasons == was?.reasons and strike?.ruling == was?.ruling)
+      or may_moderate(before, tx, id)
+  })
+}
+
+pub fn only_writers_contest(before: State, after: State, tx: Tx) -> Bool {
+  after.forum.strikes.all_changes(before.forum.strikes, (id, was, strike) => {
+    strike?.contest == was?.contest or (was?.contest is none and is_writer(before, tx, id))
+  })
+}
+
+pub fn lifted_strikes_stay_lifted(before: State, after: State) -> Bool {
+  after.forum.strikes.all_old_rows(before.forum.strikes, was => was.ruling?.verdict != :lifted)
 }
 
 // A post has room for just one strike. It would still count again if it were given a later date.

@@ -1,5 +1,5 @@
 import ./state { anns_post, broken_rule, force_post, force_post_as, fox, heron, sample }
-import ./strikes { Reason, Strike }
+import ./strikes { Contest, Reason, Ruling, Strike }
 
 fn strike_given(given: Moment = Moment.epoch()) -> Strike {
   Strike { given, reasons: [Reason { ground: :attack, note: "Rude." }] }
@@ -44,4 +44,35 @@ test "nobody posts while they're paused, under an old alias or a new one" {
     == rule
   expect broken_rule(with_strikes(3), "bo", :member, db => force_post_as(edit db, "bo", 1, fox))
     == ""
+}
+
+fn force_contest(edit db: State, text: Str) {
+  _ = db.forum.strikes.update(anns_post, strike => {
+    strike.contest = Contest { text, arrives: Moment.epoch() }
+  })
+}
+
+fn force_ruling(edit db: State, ruling: Ruling?) {
+  _ = db.forum.strikes.update(anns_post, strike => { strike.ruling = ruling })
+}
+
+const lifting = Ruling { verdict: :lifted, note: "Sorry.", at: Moment.epoch() }
+
+test "only its writer contests a strike, and only once" {
+  rule = "only its writer contests a strike, and only once"
+  var before = with_strikes(1)
+  expect broken_rule(before, "ann", :member, db => force_contest(edit db, "No")) == ""
+  expect broken_rule(before, "mo", :admin, db => force_contest(edit db, "No")) == rule
+  force_contest(edit before, "No")
+  expect broken_rule(before, "ann", :member, db => force_contest(edit db, "Never")) == rule
+}
+
+test "a writer can't lift their own strike, and nobody can bring a lifted one back" {
+  var before = with_strikes(1)
+  expect broken_rule(before, "mo", :moderator, db => force_ruling(edit db, lifting)) == ""
+  expect broken_rule(before, "ann", :admin, db => force_ruling(edit db, lifting))
+    == "only a moderator who didn't write a post judges it"
+  force_ruling(edit before, lifting)
+  expect broken_rule(before, "mo", :admin, db => force_ruling(edit db, none))
+    == "a lifted strike stays lifted"
 }

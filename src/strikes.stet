@@ -1,10 +1,31 @@
 // A strike as it's saved. It belongs to a post, and names neither the writer nor the moderator.
-import ../share/house_rules { Ground }
+import ../share/house_rules { Ground, Verdict }
 
 pub type Note = Text
   where not it.is_blank() and it.char_count() <= 1_000, "Say why, in up to 1,000 characters."
 
 pub data Reason { ground: Ground, note: Note }
 
+// Moderators know nothing of a contest until it `arrives`.
+pub data Contest { text: Note, arrives: Moment }
+
+pub data Ruling { verdict: Verdict, note: Note, at: Moment }
+
 // However many moderators strike a post, it has one Strike, with a reason from each.
-pub data Strike { given: Moment, reasons: List<Reason> } where reasons.size >= 1
+pub data Strike {
+  given: Moment,
+  reasons: List<Reason>,
+  contest: Contest? = none,
+  ruling: Ruling? = none,
+} where reasons.size >= 1
+
+pub fn Strike.lifted_at(self) -> Moment? {
+  if @ruling is some(ruling) and ruling.verdict is :lifted { ruling.at } else { none }
+}
+
+pub fn Strike.as_moderators_see_it(self, now: Moment) -> Strike {
+  is_held = @contest is some(contest) and now < contest.arrives
+  if is_held { Strike { ..self, contest: none } } else { self }
+}
+
+pub fn Strike.awaits_ruling(self) -> Bool { @contest is not none and @ruling is none }
