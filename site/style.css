@@ -68,7 +68,7 @@ aside .card { --mask-size: 4rem }
 .story { display: grid; gap: 0.9rem; margin: 0; padding: 0.9rem 1rem; border-radius: var(--radius); background: var(--muted) }
 .story li { display: grid; grid-template-columns: auto minmax(0, 1fr); gap: 0.7rem }
 .story svg { margin-top: 0.15rem; color: var(--muted-foreground) }
-.story :is(time, small) { margin-inline-start: 0.6rem; color: var(--muted-foreground); font-size: 0.82rem }
+.story small { margin-inline-start: 0.6rem; color: var(--muted-foreground); font-size: 0.82rem }
 .story p { margin: 0.1rem 0 0; white-space: pre-wrap; overflow-wrap: anywhere }
 .tally { display: flex; flex-wrap: wrap; gap: 1rem 1.5rem; align-items: center }
 .tally hgroup { flex: 1 1 16rem; margin: 0 }
@@ -76,7 +76,7 @@ aside .card { --mask-size: 4rem }
 .pips span { display: grid; place-items: center; width: 2.75rem; height: 2.75rem; border: 2px dashed var(--input); border-radius: 50% }
 .pips .struck { border: 0; background: var(--destructive-fill); color: var(--destructive-foreground) }
 .grounds { display: grid; gap: 0.5rem }
-.grounds small { display: block; color: var(--muted-foreground) }
+.choice small { display: block; color: var(--muted-foreground) }
 
 /* Signing in */
 .sign-in { width: 100%; max-width: 24rem; margin-inline: auto }

@@ -10,7 +10,8 @@ import ./shown { Quote, ShownStrike }
 import ./state { State }
 import ./strikes { Contest, Note }
 
-pub data MyStrike { post: Quote, strike: ShownStrike, counts: Bool }
+// `held_until` is set while its contest hasn't reached the moderators.
+pub data MyStrike { post: Quote, strike: ShownStrike, counts: Bool, held_until: Moment? }
 
 // The newest strike comes first.
 pub data Record { paused_until: Moment?, strikes: List<MyStrike> }
@@ -30,6 +31,7 @@ fn record_of(forum: Forum, viewer: Viewer, now: Moment) -> Record {
     post: Quote(forum, id),
     strike: ShownStrike(strike),
     counts: standing.counted.has(id),
+    held_until: strike.held_until(now),
   })
 
   Record { paused_until: standing.paused_until, strikes }
@@ -37,7 +39,7 @@ fn record_of(forum: Forum, viewer: Viewer, now: Moment) -> Record {
 
 // A pause doesn't stop this. Contests that arrive together suggest one writer, so each can be held
 // back for a random time.
-export mutation contest(edit db: State, edit tx: Tx, id: PostId, text: Note, hold_back: Bool) {
+export mutation contest(edit db: State, edit tx: Tx, id: PostId, hold_back: Bool, text: Note) {
   _ = access.post_to(:contest, db.forum, access.actor(db.diaries, tx), id)
   var strike = db.forum.strikes.get(id) else fail calls.invalid("That post has no strike.")
   if strike.contest is not none { fail calls.invalid("You've already contested this strike.") }

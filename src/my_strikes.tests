@@ -7,7 +7,7 @@ import ./people { joined }
 import ./posting { replied, started }
 
 pub fn contested(writer: TestClient, id: PostId, hold_back: Bool = false) -> PostId {
-  writer.send(Server.my_strikes.contest(id, "It was about the policy.", hold_back))
+  writer.send(Server.my_strikes.contest(id, hold_back, "It was about the policy."))
   id
 }
 
@@ -108,5 +108,30 @@ test "a reply that the third strike overtakes is refused, and what was typed sta
     wait(10s)
     expect tab.has_text(css("body"), "Your posting is paused after three strikes.")
     expect tab.count(css(".post")) == 1 and tab.value("Your reply") == "One more thing"
+  })
+}
+
+test "a writer contests each strike under its own alias, and reads the answer"
+    with scenarios, test_tabs {
+  play(() => {
+    (ann, mo) = (joined("ann"), joined("mo", :moderator))
+    (pay, desks) = (struck(mo, started(ann, "Pay")), struck(mo, started(ann, "Desks")))
+    tab = ann.open_tab("/strikes")
+    for id in [pay, desks] {
+      tab.click("Contest as {alias_on(ann, id)}")
+      expect tab.is_checked("Hold it back") == (id == desks)
+      tab.type("Why is this strike wrong?", "It was fair comment.")
+      tab.click("Send contest")
+      expect tab.is_visible("Contested by {alias_on(ann, id)}")
+    }
+
+    expect strike_on(mo, pay).contest == "It was fair comment."
+      and strike_on(mo, desks).contest is none
+    expect tab.count(css(".held")) == 1 and tab.is_visible("2 of 3 strikes")
+    ruled(mo, pay, :lifted)
+    wait(3s)
+    expect tab.is_visible("A moderator lifted the strike") and tab.is_visible("I've read it again.")
+    expect tab.is_visible("1 of 3 strikes")
+      and tab.texts(css(".post .badge")) == ["Counts", "Lifted"]
   })
 }

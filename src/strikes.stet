@@ -23,9 +23,12 @@ pub fn Strike.lifted_at(self) -> Moment? {
   if @ruling is some(ruling) and ruling.verdict is :lifted { ruling.at } else { none }
 }
 
+pub fn Strike.held_until(self, now: Moment) -> Moment? {
+  if @contest is some(contest) and now < contest.arrives { contest.arrives } else { none }
+}
+
 pub fn Strike.as_moderators_see_it(self, now: Moment) -> Strike {
-  is_held = @contest is some(contest) and now < contest.arrives
-  if is_held { Strike { ..self, contest: none } } else { self }
+  if @held_until(now) is none { self } else { Strike { ..self, contest: none } }
 }
 
 pub fn Strike.awaits_ruling(self) -> Bool { @contest is not none and @ruling is none }

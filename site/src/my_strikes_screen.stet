@@ -3,11 +3,13 @@ import icons { Icon }
 import locale
 import ../../share/house_rules { strikes_for_a_pause }
 import ../../src/my_strikes { MyStrike }
+import ./contest_dialog { ContestDialog }
 import ./layout { Shell }
 import ./strike_parts { QuotedPost, StrikeStory }
 
 view MyStrikesScreen() at "/strikes" in Shell {
   live record = await Server.my_strikes.record()
+  live has_contested = @record.strikes.any(mine => mine.strike.contest is not none)
 
   <title>"Your strikes"</title>
   <header>
@@ -20,7 +22,7 @@ view MyStrikesScreen() at "/strikes" in Shell {
   if @record.strikes.is_empty() {
     <p class="empty">"None of your posts has ever had a strike."</p>
   }
-  for mine in @record.strikes key mine.post.id { <MyStrikeCard mine={mine}/> }
+  for mine in @record.strikes key mine.post.id { <MyStrikeCard mine={mine} suggests_holding={@has_contested}/> }
 }
 
 view Tally(count: Int, paused_until: Moment?) {
@@ -46,15 +48,32 @@ view Tally(count: Int, paused_until: Moment?) {
   </div>
 }
 
-view MyStrikeCard(mine: MyStrike) {
+view MyStrikeCard(mine: MyStrike, suggests_holding: Bool) {
+  live alias = mine.post.mask.name
+  var is_contesting = false
+
   <article class="card post">
     <QuotedPost post={mine.post}>
       if mine.counts {
         <span class="badge danger">"Counts"</span>
+      } else if mine.strike.ruling?.verdict == :lifted {
+        <span class="badge success">"Lifted"</span>
       } else {
         <span class="badge">"Served"</span>
       }
     </QuotedPost>
-    <StrikeStory strike={mine.strike}/>
+    <StrikeStory strike={mine.strike} alias={@alias}/>
+    if mine.strike.ruling is none {
+      if mine.held_until is some(arrival) {
+        <p class="muted held">"Your contest is held back until {locale.date_time(arrival)}."</p>
+      } else if mine.strike.contest is none {
+        <footer>
+          <button on.click={@is_contesting = true}><Icon name={icons.hand}/>"Contest as {@alias}"</button>
+        </footer>
+      }
+    }
   </article>
+  if @is_contesting {
+    <ContestDialog post={mine.post} suggests_holding={suggests_holding} on.close={@is_contesting = false}/>
+  }
 }

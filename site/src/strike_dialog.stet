@@ -33,7 +33,7 @@ pub view GroundPicker() {
   <fieldset class="grounds">
     <legend>"Which house rule does it break?"</legend>
     for ground in Ground.all {
-      <label>
+      <label class="choice">
         <input type="radio" name="ground" value={ground.name} aria-label={ground.label} required/>
         <span>{ground.label} <small>{ground.rule}</small></span>
       </label>

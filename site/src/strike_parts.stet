@@ -19,24 +19,32 @@ pub view QuotedPost(post: Quote, children: view()) {
   <p class="words">{post.text}</p>
 }
 
-pub view StrikeStory(strike: ShownStrike) {
+pub view StrikeStory(strike: ShownStrike, alias: Str) {
   <ol class="story">
     for i, reason in strike.reasons key i {
-      <li>
-        <Icon name={icons.gavel}/>
-        <div>
-          if i == 0 {
-            <strong>"Strike: {reason.ground.label}"</strong>
-            <Day at={strike.given}/>
-          } else {
-            <strong>"Another moderator: {reason.ground.label}"</strong>
-            <small>"still one strike"</small>
-          }
-          <p>{reason.note}</p>
-        </div>
-      </li>
+      lead = if i == 0 { "Strike" } else { "Another moderator" }
+      <Step icon={icons.gavel} heading="{lead}: {reason.ground.label}" text={reason.note}>
+        if i == 0 { <Day at={strike.given}/> } else { "still one strike" }
+      </Step>
+    }
+    if strike.contest is some(contest) {
+      <Step icon={icons.hand} heading="Contested by {alias}" text={contest}>
+        if strike.ruling is none { "not decided yet" }
+      </Step>
+    }
+    if strike.ruling is some(ruling) {
+      <Step icon={icons.scale} heading="A moderator {ruling.verdict.name} the strike" text={ruling.note}>
+        <Day at={ruling.at}/>
+      </Step>
     }
   </ol>
+}
+
+view Step(icon: icons.Drawing, heading: Str, text: Str, children: view()) {
+  <li>
+    <Icon name={icon}/>
+    <div><strong>{heading}</strong><small>children()</small><p>{text}</p></div>
+  </li>
 }
 
 pub view PauseNotice(until: Moment?) {
