@@ -1,9 +1,6 @@
 // Signing in, and a user's own account. Nobody joins by themselves: see people.stet.
 import server/backend { Password, Session, User }
-import ./roles { Role }
 import ./state { database }
-
-export query my_role(user: User) -> Role { roles.with_rank(user.role) }
 
 export mutation sign_in(edit session: Session, email: Text, password: Password) by anyone {
   safe to repeat

@@ -4,7 +4,7 @@ import server/store
 import ../share/aliases { Alias }
 import ../share/post_ids { PostId }
 import ../share/topics { Topic }
-import ./strikes { Strike }
+import ./strikes { Strike, StrikeIndexes }
 
 // A form shows the message that follows each `where`.
 pub type Title = Text
@@ -35,7 +35,7 @@ fn key_of(alias: Alias) -> (Int, Int, Int) { (Int(alias.color), Int(alias.animal
 pub type Forum {
   pub threads: store.Table<Int, Thread> = store.Table(),  // numbered from 1
   pub posts: store.Table<PostId, Post, store.InMemory, PostIndexes> = store.Table(),
-  pub strikes: store.Table<PostId, Strike> = store.Table(),
+  pub strikes: store.Table<PostId, Strike, store.InMemory, StrikeIndexes> = store.Table(),
 }
 
 pub Forum is store.Tables
@@ -58,6 +58,11 @@ pub fn Forum.aliases_in(self, thread: Int) -> List<Alias> {
 
 pub fn Forum.has_alias(self, alias: Alias) -> Bool {
   @posts.count_by(it => it.alias, key_of(alias)) > 0
+}
+
+// These are in the order of their threads. The order in which they came could link two contests.
+pub fn Forum.awaiting_moderators(self, now: Moment) -> List<PostId> {
+  @strikes.all_by(it => it.open_contest).through(now).keys().sorted()
 }
 
 // A post's exact time could be matched with who was at their desk, so only its hour is kept.

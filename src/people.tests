@@ -5,6 +5,7 @@ import ./main { play }
 import ./people
 import ./reset
 import ./roles { Role }
+import ./nav
 
 // Returns someone whom the admin has invited, and their account's id.
 pub fn invited(name: Str, role: Role = :member) -> (TestClient, Text) {
@@ -40,11 +41,11 @@ test "an admin invites someone, makes them a moderator, and disables them"
     ann = signed_in("ann")
     office.click("Change ann@example.com")
     office.click("Make moderator")
-    expect ann.send(Server.account.my_role()) is :moderator
+    expect ann.send(Server.nav.summary()).waiting == 0
     expect office.texts(css("td .status")) == ["Active", "Active", "Invited"]
     office.click("Change ann@example.com")
     office.click("Disable")
-    expect ann.send(Server.account.my_role()) fails e and e.kind is :signed_out
+    expect ann.send(Server.nav.summary()) fails e and e.kind is :signed_out
     office.click("Change bo@example.com")
     office.click("Withdraw invitation")
     expect office.texts(css("td .status")) == ["Active", "Disabled"]

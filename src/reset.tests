@@ -3,6 +3,7 @@ import server/scenarios { anonymous, checkpoint }
 import ./account { mailed_code, sign_in_by_form }
 import ./main { play }
 import ./people { joined }
+import ./nav
 
 test "a mailed link replaces a forgotten password, and works once" with scenarios, test_tabs {
   play(() => {
@@ -18,7 +19,7 @@ test "a mailed link replaces a forgotten password, and works once" with scenario
     tab.click("Sign in with it")
     sign_in_by_form(tab, "ann", "another-password")
     expect tab.is_visible("Account")
-    expect old_session.send(Server.account.my_role()) fails e and e.kind is :signed_out
+    expect old_session.send(Server.nav.summary()) fails e and e.kind is :signed_out
     expect anonymous().send(Server.reset.set_password(code, "a-third-password")) fails _
   })
 }

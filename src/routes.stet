@@ -7,6 +7,7 @@ import ./desk
 import ./discussion
 import ./moderation
 import ./my_strikes
+import ./nav
 import ./people
 import ./posting
 import ./reset
@@ -27,6 +28,7 @@ pub fn add(edit router: backend.Router) {
   discussion.add_routes(edit router)
   moderation.add_routes(edit router)
   my_strikes.add_routes(edit router)
+  nav.add_routes(edit router)
   people.add_routes(edit router)
   posting.add_routes(edit router)
   reset.add_routes(edit router)

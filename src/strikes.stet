@@ -1,5 +1,7 @@
 // A strike as it's saved. It belongs to a post, and names neither the writer nor the moderator.
+import server/store
 import ../share/house_rules { Ground, Verdict }
+import ../share/post_ids { PostId }
 
 pub type Note = Text
   where not it.is_blank() and it.char_count() <= 1_000, "Say why, in up to 1,000 characters."
@@ -31,4 +33,12 @@ pub fn Strike.as_moderators_see_it(self, now: Moment) -> Strike {
   if @held_until(now) is none { self } else { Strike { ..self, contest: none } }
 }
 
-pub fn Strike.awaits_ruling(self) -> Bool { @contest is not none and @ruling is none }
+pub data StrikeIndexes { open_contest: store.Index<Moment> }
+
+pub StrikeIndexes is store.Indexes<PostId, Strike> {
+  fn add_keys(edit self, _id: PostId, strike: Strike) {
+    if strike.contest is some(contest) and strike.ruling is none {
+      @open_contest.add(contest.arrives)
+    }
+  }
+}

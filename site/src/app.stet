@@ -4,6 +4,7 @@ import calls { CallError }
 import site
 import ./account_screen
 import ./layout { Layout }
+import ./moderation_screens
 import ./my_strikes_screen
 import ./new_thread_screen
 import ./people_screen

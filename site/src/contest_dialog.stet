@@ -15,7 +15,9 @@ pub view ContestDialog(post: Quote, suggests_holding: Bool, on.close) {
       }
     >
       <h2>"Contest as {post.mask.name}"</h2>
-      <p class="muted">"Moderators see only this alias and this strike. Don't mention your other strikes or a pause, which could link your aliases."</p>
+      <p class="muted">
+        "Moderators see only this alias and this strike. Don't mention your other strikes or a pause, which could link your aliases."
+      </p>
       <LongField label="Why is this strike wrong?" name="text" required autocomplete="off"/>
       <label class="choice">
         <input type="checkbox" aria-label="Hold it back" checked={edit @hold_back}/>

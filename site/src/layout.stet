@@ -3,7 +3,7 @@ import icons { Icon }
 import router
 import widgets/menus
 import widgets/toasts
-import ../../src/account
+import ../../src/nav
 import ./sign_in { SignInAgain }
 
 // Goes around every screen.
@@ -25,7 +25,7 @@ pub view Doorway(children: view()) in Layout { <main class="flow narrow">childre
 // Goes around the screens that need an account. It doesn't say whose that is, so that a screenshot
 // of a thread doesn't name the person who took it.
 pub view Shell(children: view()) in Layout {
-  live role = await Server.account.my_role()
+  live summary = await Server.nav.summary()
 
   task live { await Server.follow_changes() }
 
@@ -39,8 +39,15 @@ pub view Shell(children: view()) in Layout {
         <a href="/strikes" aria-current={current("strikes")}>
           <Icon name={icons.scale}/>"Your strikes"
         </a>
+        if @summary.waiting is some(waiting) {
+          <a href="/moderation" aria-current={current("moderation")}>
+            <Icon name={icons.gavel}/>
+            "Moderation"
+            if waiting > 0 { <span class="badge primary count">"{waiting}"</span> }
+          </a>
+        }
       </nav>
-      <div class="row"><AccountMenu may_manage_people={@role is :admin}/></div>
+      <div class="row"><AccountMenu may_manage_people={@summary.is_admin}/></div>
     </header>
     <main class="flow">children()</main>
   </div>

@@ -22,7 +22,9 @@ view MyStrikesScreen() at "/strikes" in Shell {
   if @record.strikes.is_empty() {
     <p class="empty">"None of your posts has ever had a strike."</p>
   }
-  for mine in @record.strikes key mine.post.id { <MyStrikeCard mine={mine} suggests_holding={@has_contested}/> }
+  for mine in @record.strikes key mine.post.id {
+    <MyStrikeCard mine={mine} suggests_holding={@has_contested}/>
+  }
 }
 
 view Tally(count: Int, paused_until: Moment?) {
@@ -68,12 +70,18 @@ view MyStrikeCard(mine: MyStrike, suggests_holding: Bool) {
         <p class="muted held">"Your contest is held back until {locale.date_time(arrival)}."</p>
       } else if mine.strike.contest is none {
         <footer>
-          <button on.click={@is_contesting = true}><Icon name={icons.hand}/>"Contest as {@alias}"</button>
+          <button on.click={@is_contesting = true}>
+            <Icon name={icons.hand}/>"Contest as {@alias}"
+          </button>
         </footer>
       }
     }
   </article>
   if @is_contesting {
-    <ContestDialog post={mine.post} suggests_holding={suggests_holding} on.close={@is_contesting = false}/>
+    <ContestDialog
+      post={mine.post}
+      suggests_holding={suggests_holding}
+      on.close={@is_contesting = false}
+    />
   }
 }

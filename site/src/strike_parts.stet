@@ -33,7 +33,11 @@ pub view StrikeStory(strike: ShownStrike, alias: Str) {
       </Step>
     }
     if strike.ruling is some(ruling) {
-      <Step icon={icons.scale} heading="A moderator {ruling.verdict.name} the strike" text={ruling.note}>
+      <Step
+        icon={icons.scale}
+        heading="A moderator {ruling.verdict.name} the strike"
+        text={ruling.note}
+      >
         <Day at={ruling.at}/>
       </Step>
     }

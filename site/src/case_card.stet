@@ -1,0 +1,84 @@
+// A post with all that moderators know of it, and what they can do about it. The buttons are the
+// same on a moderator's own post, so that sharing this screen doesn't give them away. The server
+// refuses those.
+import calls
+import widgets/dialog
+import widgets/toasts
+import ../../share/house_rules { Verdict }
+import ../../share/post_ids { PostId }
+import ../../src/desk { Case }
+import ../../src/moderation
+import ../../src/shown { ShownStrike }
+import ./parts { LongField }
+import ./strike_dialog { StrikeDialog }
+import ./strike_parts { QuotedPost, StrikeStory }
+
+pub view CaseCard(case: Case) {
+  <article class="card post">
+    <QuotedPost post={case.post}/>
+    if case.strike is some(strike) {
+      <StrikeStory strike={strike} alias={case.post.mask.name}/>
+    }
+    <CaseButtons case={case}/>
+    if case.needs_second_opinion and case.strike?.ruling is none {
+      <small class="muted">
+        "You gave this strike, so for two days only another moderator can uphold it."
+      </small>
+    }
+  </article>
+}
+
+view CaseButtons(case: Case) {
+  live id = case.post.id
+  live ruling = case.strike?.ruling
+  var is_striking = false
+  var chosen: Verdict? = none
+
+  <footer>
+    if case.strike is some(strike) {
+      if @ruling?.verdict != :lifted { <button on.click={@chosen = :lifted}>"Lift…"</button> }
+      if @ruling is none and strike.contest is not none {
+        <button disabled={case.needs_second_opinion} on.click={@chosen = :upheld}>"Uphold…"</button>
+      }
+    }
+    if @ruling is none and not case.i_struck {
+      <button on.click={@is_striking = true}>
+        if case.strike is none { "Give a strike…" } else { "Add your reason…" }
+      </button>
+    }
+  </footer>
+  if @is_striking {
+    <StrikeDialog id={@id} alias={case.post.mask.name} on.close={@is_striking = false}/>
+  }
+  if @chosen is some(verdict) and case.strike is some(strike) {
+    <RulingDialog id={@id} strike={strike} verdict={verdict} on.close={@chosen = none}/>
+  }
+}
+
+view RulingDialog(id: PostId, strike: ShownStrike, verdict: Verdict, on.close) {
+  live decision = calls.deciding_on(strike)
+  live verb = if verdict is :lifted { "Lift" } else { "Uphold" }
+
+  <dialog.AlertDialog aria-label="{@verb} this strike" on.close={on.close()}>
+    <form
+      on.submit={
+        await Server.moderation.decide(id, @decision.seen, verdict, form)
+        toasts.show("Strike {verdict.name}.", kind: :success)
+        await on.close()
+      }
+    >
+      <h2>"{@verb} this strike"</h2>
+      <p class="muted">
+        match verdict {
+          :lifted => "It stops counting at once, and this post can't be given another."
+          :upheld => "It goes on counting, and can't be contested again."
+        }
+      </p>
+      <LongField label="Reason, which the writer will read" name="note" required/>
+      <footer>
+        <button type="button" on.click={on.close()}>"Cancel"</button>
+        <button class="primary">"{@verb} strike"</button>
+      </footer>
+    </form>
+  </dialog.AlertDialog>
+}

@@ -1,0 +1,89 @@
+import test_tabs { BrowserTab, css }
+import server/scenarios { wait }
+import ./discussion { alias_on }
+import ./main { play }
+import ./moderation { ruled, strike_on, struck }
+import ./my_strikes { contested }
+import ./people { joined }
+import ./posting { started }
+import ./nav
+
+fn begin_ruling(tab: BrowserTab, verb: Str) {
+  tab.click("{verb}…")
+  tab.type("Reason, which the writer will read", "I've read the thread.")
+}
+
+test "a contest waits in the queue until a second moderator upholds it" with scenarios, test_tabs {
+  play(() => {
+    (ann, mo, mi) = (joined("ann"), joined("mo", :moderator), joined("mi", :moderator))
+    _ = struck(mo, started(ann, "Not contested"))
+    _ = contested(ann, struck(mo, started(ann, "Held")), hold_back: true)
+    id = contested(ann, struck(mo, started(ann, "Pay")))
+    (first, second) = (mo.open_tab("/moderation"), mi.open_tab("/moderation"))
+    expect first.is_disabled("Uphold…") and first.is_visible("Waiting (1)")
+    expect second.texts(css(".alias")) == [alias_on(ann, id)]
+      and second.texts(css("nav .count")) == ["1"]
+    expect second.texts(css(".story p")) == ["That's an insult.", "It was about the policy."]
+
+    begin_ruling(second, "Uphold")
+    second.click("Uphold strike")
+    wait(3s)
+    expect strike_on(mo, id).ruling?.verdict == :upheld
+    expect first.is_visible("Nothing is waiting for a moderator.")
+      and first.count(css("nav .count")) == 0
+  })
+}
+
+test "the log has every strike, newest first, and leads to where one is lifted"
+    with scenarios, test_tabs {
+  play(() => {
+    (ann, mo, mi) = (joined("ann"), joined("mo", :moderator), joined("mi", :moderator))
+    posts = ["A", "B", "C", "D"].map(title => started(ann, title))
+    for id in posts.reversed() {
+      _ = struck(mo, id)
+      wait(1s)
+    }
+
+    for i in 0..3 { _ = contested(ann, posts[i], hold_back: i == 0) }
+    ruled(mi, posts[2], :upheld)
+    ruled(mi, posts[3], :lifted)
+
+    tab = mo.open_tab("/moderation")
+    tab.click("All strikes")
+    expect tab.texts(css(".row-link")) == posts.map(id => alias_on(mo, id))
+    expect tab.texts(css("td .status")) == ["Given", "Contested", "Upheld", "Lifted"]
+    tab.click(css(".row-link", text: alias_on(mo, posts[0])))
+    begin_ruling(tab, "Lift")
+    tab.click("Lift strike")
+    expect tab.is_visible("A moderator lifted the strike") and not tab.is_visible("Lift…")
+  })
+}
+
+test "a moderator whose screen is behind doesn't overrule another unawares"
+    with scenarios, test_tabs {
+  play(() => {
+    (ann, mo, mi) = (joined("ann"), joined("mo", :moderator), joined("mi", :moderator))
+    id = contested(ann, struck(mo, started(ann, "Pay")))
+    tab = mo.open_tab("/moderation/1/1")
+    begin_ruling(tab, "Lift")
+    tab.set_network(:late_request(3s))
+    tab.click("Lift strike")
+    ruled(mi, id, :upheld)
+    wait(10s)
+    expect tab.has_text(css("body"), "changed since")
+    expect strike_on(mo, id).ruling?.verdict == :upheld
+  })
+}
+
+test "a member has no way into moderation" with scenarios, test_tabs {
+  play(() => {
+    ann = joined("ann")
+    id = started(ann, "Pay")
+    expect not ann.open_tab("/").is_visible("Moderation")
+    expect ann.open_tab("/moderation").is_visible("Only moderators can see that.")
+    expect ann.send(Server.desk.case(id)) fails e and e.kind is :forbidden
+    expect ann.send(Server.desk.log()) fails e and e.kind is :forbidden
+    expect ann.send(Server.desk.waiting()) fails e and e.kind is :forbidden
+    expect ann.send(Server.nav.summary()).waiting is none
+  })
+}

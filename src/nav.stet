@@ -1,0 +1,16 @@
+// What the bar at the top of every screen shows.
+import server/backend { Now, User }
+import ./access
+import ./roles
+import ./state { State }
+
+// `waiting` counts the moderators' queue, and is none for anyone else.
+pub data Summary { is_admin: Bool, waiting: Int? }
+
+export query summary(user: User, db: State, now: Now) -> Summary {
+  viewer = access.reader(db.diaries, user)
+  Summary {
+    is_admin: roles.with_rank(user.role) is :admin,
+    waiting: if viewer.is_moderator { db.forum.awaiting_moderators(now).size } else { none },
+  }
+}
