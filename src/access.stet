@@ -49,10 +49,12 @@ pub fn check_may_post(forum: Forum, viewer: Viewer, now: Moment) {
   }
 }
 
-pub type Action = contest | moderate
+pub type Action = report | contest | moderate
 
 // Why an action is refused, or none if it's allowed. The first row that matches wins.
 table refusal(action: Action, is_writer: Bool, is_moderator: Bool) -> Str? {
+  :report   | true  | _     => "That's your own post."
+  :report   | false | _     => none
   :contest  | true  | _     => none
   :contest  | false | _     => "That isn't your post."
   :moderate | _     | false => "Only moderators can do that."

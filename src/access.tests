@@ -16,6 +16,7 @@ test "each route keeps users apart" with scenarios {
     :shared("/_calls/discussion/*"),
     :shared("/_calls/nav/*"),
     :shared("/_calls/posting/*"),
+    :shared("/_calls/reports/send"),
     :shared("/_calls/reset/*"),
     :shared("/_calls/threads/*"),
   ])
@@ -54,7 +55,9 @@ fn set_up_users(name: Str) -> Customer {
   Customer {
     people: [user],
     staff: [copy admin],
-    staff_only: ["/_calls/desk/*", "/_calls/moderation/*", "/_calls/people/*"],
+    staff_only: [
+      "/_calls/desk/*", "/_calls/moderation/*", "/_calls/people/*", "/_calls/reports/dismiss",
+    ],
     refused: [(signed_out, needs_an_account), (leaver, needs_an_account)],
   }
 }

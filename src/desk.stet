@@ -2,6 +2,7 @@
 // moderators could find them by comparing screens.
 import fields
 import server/backend { Now, User }
+import ../share/house_rules { Ground }
 import ../share/post_ids { PostId }
 import ./access { Viewer }
 import ./forum { Forum }
@@ -10,7 +11,13 @@ import ./state { State }
 import ./strikes { Strike }
 
 // A post, and all that moderators know of it.
-pub data Case { post: Quote, strike: ShownStrike?, i_struck: Bool, needs_second_opinion: Bool }
+pub data Case {
+  post: Quote,
+  reports: List<Ground>,
+  strike: ShownStrike?,
+  i_struck: Bool,
+  needs_second_opinion: Bool,
+}
 
 export query case(user: User, db: State, now: Now, id: PostId) -> Case {
   case_of(db.forum, access.moderator(db.diaries, user), id, now)
@@ -28,6 +35,7 @@ fn case_of(forum: Forum, viewer: Viewer, id: PostId, now: Moment) -> Case {
   strike = access.strike(forum, viewer, id)?.as_moderators_see_it(now)
   Case {
     post: Quote(forum, id),
+    reports: forum.reports_of(id),
     strike: strike.map(it => ShownStrike(it)),
     i_struck: viewer.diary.struck.has(id),
     needs_second_opinion: strike is some(it) and access.needs_second_opinion(viewer, id, it, now),

@@ -11,7 +11,8 @@ import ./strikes { Strike }
 
 pub data Diary {
   aliases: Map<Int, Alias> = Map(),  // by thread
-  struck: Set<PostId> = Set(),       // as a moderator
+  reported: Set<PostId> = Set(),
+  struck: Set<PostId> = Set(),  // as a moderator
 }
 
 pub fn Diary.wears(self, thread: Int, alias: Alias) -> Bool { @aliases.get(thread) == alias }

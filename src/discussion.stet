@@ -14,6 +14,7 @@ pub data ShownPost {
   hour: Moment,
   reply_to: Int?,
   is_mine: Bool,
+  i_reported: Bool,
   has_strike: Bool,
   may_moderate: Bool,
 }
@@ -38,6 +39,7 @@ fn shown_post(forum: Forum, viewer: Viewer, id: PostId, post: Post) -> ShownPost
     hour: post.hour,
     reply_to: post.reply_to,
     is_mine: viewer.diary.wrote(id, post),
+    i_reported: viewer.diary.reported.has(id),
     has_strike: access.strike(forum, viewer, id) is not none,
     may_moderate: access.may(:moderate, viewer, id, post),
   }

@@ -2,6 +2,7 @@
 // these tables can give a person away. What ties people to them is in diaries.stet.
 import server/store
 import ../share/aliases { Alias }
+import ../share/house_rules { Ground }
 import ../share/post_ids { PostId }
 import ../share/topics { Topic }
 import ./strikes { Strike, StrikeIndexes }
@@ -36,6 +37,7 @@ pub type Forum {
   pub threads: store.Table<Int, Thread> = store.Table(),  // numbered from 1
   pub posts: store.Table<PostId, Post, store.InMemory, PostIndexes> = store.Table(),
   pub strikes: store.Table<PostId, Strike, store.InMemory, StrikeIndexes> = store.Table(),
+  pub reports: store.Table<PostId, List<Ground>> = store.Table(),  // only those that are open
 }
 
 pub Forum is store.Tables
@@ -60,9 +62,12 @@ pub fn Forum.has_alias(self, alias: Alias) -> Bool {
   @posts.count_by(it => it.alias, key_of(alias)) > 0
 }
 
+pub fn Forum.reports_of(self, id: PostId) -> List<Ground> { @reports.get(id) else [] }
+
 // These are in the order of their threads. The order in which they came could link two contests.
 pub fn Forum.awaiting_moderators(self, now: Moment) -> List<PostId> {
-  @strikes.all_by(it => it.open_contest).through(now).keys().sorted()
+  contested = @strikes.all_by(it => it.open_contest).through(now).keys()
+  (@reports.all().keys() + contested.filter(id => not @reports.has(id))).sorted()
 }
 
 // A post's exact time could be matched with who was at their desk, so only its hour is kept.

@@ -23,6 +23,7 @@ export mutation give_strike(edit db: State, edit tx: Tx, id: PostId, ground: Gro
     db.forum.strikes.insert(id, Strike { given: tx.now, reasons: [reason] })
   }
 
+  db.forum.reports.remove(id)
   var diary = copy viewer.diary
   diary.struck.add(id)
   db.diaries.save(tx, diary)

@@ -10,6 +10,7 @@ import ./my_strikes
 import ./nav
 import ./people
 import ./posting
+import ./reports
 import ./reset
 import ./state { database }
 import ./threads
@@ -31,6 +32,7 @@ pub fn add(edit router: backend.Router) {
   nav.add_routes(edit router)
   people.add_routes(edit router)
   posting.add_routes(edit router)
+  reports.add_routes(edit router)
   reset.add_routes(edit router)
   threads.add_routes(edit router)
   backend.add_sign_out(edit router, database)

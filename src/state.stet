@@ -89,5 +89,11 @@ pub State is saved_state.Stored {
       strike_rules.lifted_strikes_stay_lifted(before, after),
     )
     proved require stays_lifted
+
+    reports_heard = tx.keeps_rule(
+      "only a moderator who didn't write a post clears its reports",
+      strike_rules.only_moderators_clear_reports(before, after, tx),
+    )
+    proved require reports_heard
   }
 }

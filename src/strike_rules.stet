@@ -42,3 +42,9 @@ pub fn the_paused_do_not_post(before: State, after: State, tx: Tx) -> Bool {
     after.forum.posts.all_changes(before.forum.posts, (_, old_post, _) => old_post is not none)
   adds_no_post or before.diaries.of_actor(tx).standing(before.forum, tx.now).paused_until is none
 }
+
+pub fn only_moderators_clear_reports(before: State, after: State, tx: Tx) -> Bool {
+  after.forum.reports.all_changes(before.forum.reports, (id, was, reports) => {
+    (reports?.size else 0) > (was?.size else 0) or may_moderate(before, tx, id)
+  })
+}

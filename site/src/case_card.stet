@@ -2,12 +2,14 @@
 // same on a moderator's own post, so that sharing this screen doesn't give them away. The server
 // refuses those.
 import calls
+import icons { Icon }
 import widgets/dialog
 import widgets/toasts
-import ../../share/house_rules { Verdict }
+import ../../share/house_rules { Ground, Verdict }
 import ../../share/post_ids { PostId }
 import ../../src/desk { Case }
 import ../../src/moderation
+import ../../src/reports
 import ../../src/shown { ShownStrike }
 import ./parts { LongField }
 import ./strike_dialog { StrikeDialog }
@@ -16,6 +18,7 @@ import ./strike_parts { QuotedPost, StrikeStory }
 pub view CaseCard(case: Case) {
   <article class="card post">
     <QuotedPost post={case.post}/>
+    if not case.reports.is_empty() { <Reports grounds={case.reports}/> }
     if case.strike is some(strike) {
       <StrikeStory strike={strike} alias={case.post.mask.name}/>
     }
@@ -28,9 +31,21 @@ pub view CaseCard(case: Case) {
   </article>
 }
 
+view Reports(grounds: [Ground]) {
+  <div class="row reports">
+    for ground in Ground.all if grounds.has(ground) {
+      count = grounds.count(it => it == ground)
+      <span class="badge warning">
+        <Icon name={icons.flag}/>"{ground.label}: {count.with_noun("report", "reports")}"
+      </span>
+    }
+  </div>
+}
+
 view CaseButtons(case: Case) {
   live id = case.post.id
   live ruling = case.strike?.ruling
+  live dismissal = calls.deciding_on(case.reports)
   var is_striking = false
   var chosen: Verdict? = none
 
@@ -44,6 +59,11 @@ view CaseButtons(case: Case) {
     if @ruling is none and not case.i_struck {
       <button on.click={@is_striking = true}>
         if case.strike is none { "Give a strike…" } else { "Add your reason…" }
+      </button>
+    }
+    if not case.reports.is_empty() {
+      <button on.click={await Server.reports.dismiss(@id, @dismissal.seen)}>
+        "Dismiss reports"
       </button>
     }
   </footer>

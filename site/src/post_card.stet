@@ -30,7 +30,7 @@ pub view PostCard(post: ShownPost, answered: ShownPost?, is_by_starter: Bool, on
         <Icon name={icons.reply}/>
         "Reply"
       </button>
-      <PostMenu post={post}/>
+      if not post.is_mine { <PostMenu post={post}/> }
     </footer>
   </article>
 }

@@ -1,22 +1,59 @@
 // The rarer things that a reader may do about a post.
 import icons { Icon }
+import widgets/dialog
 import widgets/menus
-import ../../share/post_ids { number_of }
+import widgets/toasts
+import ../../share/post_ids { number_of, PostId, thread_of }
 import ../../src/discussion { ShownPost }
-import ./strike_dialog { StrikeDialog }
+import ../../src/reports
+import ./strike_dialog { GroundPicker, StrikeDialog }
 
 pub view PostMenu(post: ShownPost) {
+  live number = number_of(post.id)
+  var is_reporting = false
   var is_striking = false
 
-  if post.may_moderate {
-    <menus.Menu class="ghost icon small end" aria-label="More for post {number_of(post.id)}">
-      view label() { <Icon name={icons.ellipsis}/> }
-      <menus.MenuItem on.click={@is_striking = true}>
-        <Icon name={icons.gavel}/>"Give a strike…"
-      </menus.MenuItem>
-    </menus.Menu>
+  <menus.Menu class="ghost icon small end" aria-label="More for post {@number}">
+    view label() { <Icon name={icons.ellipsis}/> }
+    <menus.MenuItem disabled={post.i_reported} on.click={@is_reporting = true}>
+      <Icon name={icons.flag}/>
+      if post.i_reported { "You've reported this" } else { "Report…" }
+    </menus.MenuItem>
+    if post.may_moderate {
+      if not post.has_strike {
+        <menus.MenuItem on.click={@is_striking = true}>
+          <Icon name={icons.gavel}/>"Give a strike…"
+        </menus.MenuItem>
+      }
+      <menus.MenuLink href="/moderation/{thread_of(post.id)}/{@number}">
+        <Icon name={icons.scale}/>"Open in moderation"
+      </menus.MenuLink>
+    }
+  </menus.Menu>
+  if @is_reporting {
+    <ReportDialog id={post.id} on.close={@is_reporting = false}/>
   }
   if @is_striking {
     <StrikeDialog id={post.id} alias={post.mask.name} on.close={@is_striking = false}/>
   }
+}
+
+view ReportDialog(id: PostId, on.close) {
+  <dialog.Dialog aria-label="Report this post" on.close={on.close()}>
+    <form
+      on.submit={
+        await Server.reports.send(id, form)
+        toasts.show("Reported. A moderator will take a look.", kind: :success)
+        await on.close()
+      }
+    >
+      <h2>"Report this post"</h2>
+      <GroundPicker/>
+      <p class="muted">"Neither the moderators nor the writer will know that it was you."</p>
+      <footer>
+        <button type="button" on.click={on.close()}>"Cancel"</button>
+        <button class="primary">"Send report"</button>
+      </footer>
+    </form>
+  </dialog.Dialog>
 }

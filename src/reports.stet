@@ -1,0 +1,26 @@
+// Members point moderators to a post. A report is only a choice of house rule, with no words that
+// could show who sent it.
+import calls { Seen }
+import server/backend { Tx }
+import ../share/house_rules { Ground }
+import ../share/post_ids { PostId }
+import ./access
+import ./state { State }
+
+export mutation send(edit db: State, edit tx: Tx, id: PostId, ground: Ground) {
+  viewer = access.actor(db.diaries, tx)
+  _ = access.post_to(:report, db.forum, viewer, id)
+  if viewer.diary.reported.has(id) { fail calls.invalid("You've already reported this post.") }
+  db.forum.reports.put(id, db.forum.reports_of(id) + [ground])
+
+  var diary = copy viewer.diary
+  diary.reported.add(id)
+  db.diaries.save(tx, diary)
+}
+
+// `seen` keeps a moderator from dismissing a report that they haven't read.
+export mutation dismiss(edit db: State, edit tx: Tx, id: PostId, seen: Seen<List<Ground>>) {
+  _ = access.post_to(:moderate, db.forum, access.actor(db.diaries, tx), id)
+  seen.check_unchanged(db.forum.reports_of(id))
+  db.forum.reports.remove(id)
+}

@@ -1,0 +1,57 @@
+import test_tabs { css }
+import server/scenarios
+import ./main { play }
+import ./moderation { struck }
+import ./my_strikes { contested }
+import ./people { joined }
+import ./posting { started }
+import ./desk
+
+test "a report reaches the moderators, who can dismiss it" with scenarios, test_tabs {
+  play(() => {
+    id = started(joined("ann"), "Pay")
+    tab = joined("bo").open_tab("/threads/1")
+    tab.click("More for post 1")
+    tab.click("Report…")
+    tab.click("Unmasking")
+    tab.click("Send report")
+    tab.click("More for post 1")
+    expect tab.is_disabled("You've reported this")
+    for name in ["cy", "di"] { joined(name).send(Server.reports.send(id, :attack)) }
+
+    queue = joined("mo", :moderator).open_tab("/moderation")
+    expect queue.texts(css(".reports .badge"))
+      == ["Personal attack: 2 reports", "Unmasking: 1 report"]
+    queue.click("Dismiss reports")
+    expect queue.is_visible("Nothing is waiting for a moderator.")
+  })
+}
+
+test "a strike answers a post's reports, and a post is only in the queue once" with scenarios {
+  play(() => {
+    (ann, mo) = (joined("ann"), joined("mo", :moderator))
+    id = started(ann, "Pay")
+    joined("bo").send(Server.reports.send(id, :attack))
+    _ = struck(mo, id)
+    expect mo.send(Server.desk.waiting()).is_empty()
+    joined("cy").send(Server.reports.send(contested(ann, id), :attack))
+    expect mo.send(Server.desk.waiting()).size == 1
+  })
+}
+
+test "each person reports once, and only another moderator dismisses what they've read"
+    with scenarios {
+  play(() => {
+    (bo, mo, mi) = (joined("bo"), joined("mo", :moderator), joined("mi", :moderator))
+    id = started(mi, "Pay")
+    (report, dismissal) =
+      (Server.reports.send(id, :attack), Server.reports.dismiss(id, Seen.of([:attack])))
+    bo.send(report)
+    expect bo.send(report) fails e and e.message == "You've already reported this post."
+    expect mi.send(report) fails e and e.message == "That's your own post."
+    expect bo.send(dismissal) fails e and e.kind is :forbidden
+    expect mi.send(dismissal) fails e and e.kind is :forbidden
+    joined("cy").send(report)
+    expect mo.send(dismissal) fails e and e.code == "changed_elsewhere"
+  })
+}
