@@ -3,7 +3,7 @@
 import calls
 import server/backend { Tx, User }
 import ../share/house_rules { second_opinion_time }
-import ../share/post_ids { PostId }
+import ../share/post_ids { opening_of, PostId }
 import ./diaries { Diaries, Diary }
 import ./forum { Forum, Post, Thread }
 import ./roles { Role }
@@ -35,6 +35,21 @@ pub fn post(forum: Forum, id: PostId) -> Post {
   forum.posts.get(id) else fail calls.not_found("There's no such post.")
 }
 
+// A thread's title goes with its opening post, if that's withdrawn or hidden.
+pub fn title(forum: Forum, id: Int) -> Text {
+  if post(forum, opening_of(id)).is_shown() { thread(forum, id).title } else { "Untitled thread" }
+}
+
+// Moderators can't read a withdrawn post unless it had come to their notice first.
+pub fn post_on_record(forum: Forum, id: PostId) -> Post {
+  found = post(forum, id)
+  if found.is_withdrawn and not forum.strikes.has(id) and not forum.reports.has(id) {
+    fail calls.not_found("That post has been withdrawn.")
+  }
+
+  found
+}
+
 // Returns none if the post has no strike, or if the viewer may not know whether it has.
 pub fn strike(forum: Forum, viewer: Viewer, id: PostId) -> Strike? {
   found = try forum.posts.get(id)
@@ -49,20 +64,20 @@ pub fn check_may_post(forum: Forum, viewer: Viewer, now: Moment) {
   }
 }
 
-pub type Action = report | contest | moderate
+pub type Action = report | withdraw | contest | moderate
 
 // Why an action is refused, or none if it's allowed. The first row that matches wins.
 table refusal(action: Action, is_writer: Bool, is_moderator: Bool) -> Str? {
-  :report   | true  | _     => "That's your own post."
-  :report   | false | _     => none
-  :contest  | true  | _     => none
-  :contest  | false | _     => "That isn't your post."
-  :moderate | _     | false => "Only moderators can do that."
-  :moderate | true  | true  => "This is your own post, so it's for another moderator. Only you are told that."
-  :moderate | false | true  => none
+  :report               | true  | _     => "That's your own post."
+  :report               | false | _     => none
+  :withdraw or :contest | true  | _     => none
+  :withdraw or :contest | false | _     => "That isn't your post."
+  :moderate             | _     | false => "Only moderators can do that."
+  :moderate             | true  | true  => "This is your own post, so it's for another moderator. Only you are told that."
+  :moderate             | false | true  => none
 }
 
-// A thread's screen asks this, so it offers only what the server would allow.
+// A thread's screen asks this of each post that it shows, to offer only what would be allowed.
 pub fn may(action: Action, viewer: Viewer, id: PostId, found: Post) -> Bool {
   refusal(action, viewer.diary.wrote(id, found), viewer.is_moderator) is none
 }
@@ -74,7 +89,11 @@ pub fn post_to(action: Action, forum: Forum, viewer: Viewer, id: PostId) -> Post
     fail calls.forbidden(why)
   }
 
-  found
+  match action {
+    :report if not found.is_shown() => fail calls.invalid("That post is no longer shown.")
+    :moderate => post_on_record(forum, id)
+    else => found
+  }
 }
 
 // Whether this moderator has to leave upholding a strike to the others. It goes by the clock, and

@@ -70,11 +70,12 @@ export query log(user: User, db: State, now: Now) -> List<LogRow> {
 fn log_rows(forum: Forum, now: Moment) -> List<LogRow> {
   rows = forum.strikes.all().to_list().map(((id, strike)) => {
     (thread, number) = id
+    post = Quote(forum, id)
     LogRow {
       thread,
       number,
-      alias: access.post(forum, id).alias.name(),
-      title: access.thread(forum, thread).title,
+      alias: post.mask.name,
+      title: post.title,
       ground: strike.reasons[0].ground.label,
       stage: stage_of(strike.as_moderators_see_it(now)),
       given: strike.given,

@@ -7,10 +7,12 @@ import ./forum { Forum, Post }
 import ./shown { Mask }
 import ./state { State }
 
+pub type Body = words(Text) | withdrawn | hidden
+
 pub data ShownPost {
   key id: PostId,
   mask: Mask,
-  text: Text,
+  body: Body,
   hour: Moment,
   reply_to: Int?,
   is_mine: Bool,
@@ -28,14 +30,14 @@ export query read(user: User, db: State, id: Int) -> Discussion {
 fn discussion(forum: Forum, viewer: Viewer, id: Int) -> Discussion {
   thread = access.thread(forum, id)
   posts = forum.posts_in(id).map(((post_id, post)) => shown_post(forum, viewer, post_id, post))
-  Discussion { id, title: thread.title, topic: thread.topic, posts }
+  Discussion { id, title: access.title(forum, id), topic: thread.topic, posts }
 }
 
 fn shown_post(forum: Forum, viewer: Viewer, id: PostId, post: Post) -> ShownPost {
   ShownPost {
     id,
     mask: Mask(post.alias),
-    text: post.text,
+    body: body_of(post),
     hour: post.hour,
     reply_to: post.reply_to,
     is_mine: viewer.diary.wrote(id, post),
@@ -43,4 +45,8 @@ fn shown_post(forum: Forum, viewer: Viewer, id: PostId, post: Post) -> ShownPost
     has_strike: access.strike(forum, viewer, id) is not none,
     may_moderate: access.may(:moderate, viewer, id, post),
   }
+}
+
+fn body_of(post: Post) -> Body {
+  if post.is_withdrawn { :withdrawn } else if post.is_hidden { :hidden } else { :words(post.text) }
 }

@@ -22,8 +22,12 @@ pub data Post {
   alias: Alias,
   text: PostText,
   hour: Moment,
-  reply_to: Int? = none,  // the number of an earlier post in its thread
+  reply_to: Int? = none,       // the number of an earlier post in its thread
+  is_withdrawn: Bool = false,  // by its writer
+  is_hidden: Bool = false,     // by a moderator
 }
+
+pub fn Post.is_shown(self) -> Bool { not @is_withdrawn and not @is_hidden }
 
 pub data PostIndexes { alias: store.Index<(Int, Int, Int)> }
 

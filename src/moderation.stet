@@ -4,13 +4,21 @@ import server/backend { Tx }
 import ../share/house_rules { Ground, Verdict }
 import ../share/post_ids { PostId }
 import ./access { Viewer }
+import ./forum { Post }
 import ./shown { ShownStrike }
 import ./state { State }
 import ./strikes { Note, Reason, Ruling, Strike }
 
-export mutation give_strike(edit db: State, edit tx: Tx, id: PostId, ground: Ground, note: Note) {
+export mutation give_strike(
+  edit db: State,
+  edit tx: Tx,
+  id: PostId,
+  ground: Ground,
+  note: Note,
+  also_hide: Bool = false,
+) {
   viewer = access.actor(db.diaries, tx)
-  _ = access.post_to(:moderate, db.forum, viewer, id)
+  post = access.post_to(:moderate, db.forum, viewer, id)
   if viewer.diary.struck.has(id) {
     fail calls.invalid("You've already given this post a strike.")
   }
@@ -23,10 +31,16 @@ export mutation give_strike(edit db: State, edit tx: Tx, id: PostId, ground: Gro
     db.forum.strikes.insert(id, Strike { given: tx.now, reasons: [reason] })
   }
 
+  if also_hide { db.forum.posts.put(id, Post { ..post, is_hidden: true }) }
   db.forum.reports.remove(id)
   var diary = copy viewer.diary
   diary.struck.add(id)
   db.diaries.save(tx, diary)
+}
+
+export mutation set_hidden(edit db: State, edit tx: Tx, id: PostId, is_hidden: Bool) {
+  post = access.post_to(:moderate, db.forum, access.actor(db.diaries, tx), id)
+  db.forum.posts.put(id, Post { ..post, is_hidden })
 }
 
 // A strike can be lifted at any time, even with no contest or after one has failed.

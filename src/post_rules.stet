@@ -2,6 +2,7 @@
 // State after it. `State.rules` enforces them.
 import server/backend { Tx }
 import ./state { State }
+import ./strike_rules { is_writer, may_moderate }
 
 pub fn aliases_are_kept(before: State, after: State, tx: Tx) -> Bool {
   diary = after.diaries.of_actor(tx)
@@ -33,5 +34,19 @@ pub fn nothing_is_rewritten(before: State, after: State) -> Bool {
   keeps_titles and after.forum.posts.all_changes(before.forum.posts, (_, old_post, new_post) => {
     was = old_post else return true
     new_post is some(post) and post.alias == was.alias and post.text == was.text
+  })
+}
+
+pub fn only_writers_withdraw(before: State, after: State, tx: Tx) -> Bool {
+  after.forum.posts.all_changes(before.forum.posts, (id, old_post, new_post) => {
+    was = old_post else return true
+    new_post?.is_withdrawn == was.is_withdrawn or is_writer(before, tx, id)
+  })
+}
+
+pub fn only_moderators_hide(before: State, after: State, tx: Tx) -> Bool {
+  after.forum.posts.all_changes(before.forum.posts, (id, old_post, new_post) => {
+    was = old_post else return true
+    new_post?.is_hidden == was.is_hidden or may_moderate(before, tx, id)
   })
 }

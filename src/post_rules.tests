@@ -1,3 +1,4 @@
+import ./roles { Role }
 import ./state { anns_post, broken_rule, edit_diary, force_post, force_post_as, fox, heron, sample }
 
 test "nobody writes in another's diary" {
@@ -40,4 +41,18 @@ test "not even its writer can rewrite or erase a post" {
   })
 
   expect broken == "nobody rewrites a post"
+}
+
+test "only its writer withdraws a post, and only another moderator hides it" {
+  (account, role) = each(("ann", Role.admin), ("bo", Role.member), ("mo", Role.moderator))
+  withdrawing = broken_rule(sample(), account, role, db => {
+    _ = db.forum.posts.update(anns_post, post => { post.is_withdrawn = true })
+  })
+
+  hiding = broken_rule(sample(), account, role, db => {
+    _ = db.forum.posts.update(anns_post, post => { post.is_hidden = true })
+  })
+
+  expect (withdrawing == "") == (account == "ann")
+  expect (hiding == "") == (account == "mo")
 }

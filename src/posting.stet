@@ -38,6 +38,12 @@ export mutation reply(
   add_post(edit db, edit tx, thread, text, reply_to)
 }
 
+// A pause doesn't stop this, since the post may give its writer away.
+export mutation withdraw(edit db: State, edit tx: Tx, id: PostId) {
+  post = access.post_to(:withdraw, db.forum, access.actor(db.diaries, tx), id)
+  db.forum.posts.put(id, Post { ..post, is_withdrawn: true })
+}
+
 fn add_post(edit db: State, edit tx: Tx, thread: Int, text: PostText, reply_to: Int?) -> PostId {
   alias = alias_in(edit db, edit tx, thread)
   id = (thread, db.forum.post_count(thread) + 1)

@@ -1,6 +1,14 @@
+import calls { Seen }
+import test_tabs { css }
 import server/scenarios { TestClient }
+import ./desk
+import ./discussion { post_as_seen }
 import ./main { play }
+import ./moderation { struck }
+import ./my_strikes
 import ./people { joined }
+import ./reports
+import ./threads
 
 // Starts a thread, and returns its opening post's id.
 pub fn started(writer: TestClient, title: Str, text: Str = "Is it just me?") -> PostId {
@@ -28,5 +36,72 @@ test "a reply needs a thread and a post that exist" with scenarios {
       and e.message == "There's no such thread."
     expect ann.send(Server.posting.reply(1, 2, "Hi")) fails e
       and e.message == "There's no such post."
+  })
+}
+
+test "a withdrawn post and its title reach nobody, not even by a search" with scenarios, test_tabs {
+  play(() => {
+    (ann, bo, mo) = (joined("ann"), joined("bo"), joined("mo", :moderator))
+    id = started(ann, "Zebra crossing", "I sit by the zebra print.")
+    _ = struck(mo, bo.send(Server.posting.reply(1, 1, "Careful.")))
+    expect mo.send(Server.posting.withdraw(id)) fails e and e.message == "That isn't your post."
+    tab = ann.open_tab("/threads/1")
+    tab.click("Withdraw post 1")
+    tab.click("Withdraw it")
+    expect tab.texts(css(".words")) == ["Withdrawn by its writer.", "Careful."]
+
+    replies = [
+      mo.post_call(Server.threads.list(none, "", :active, 1)),
+      mo.post_call(Server.discussion.read(1)),
+      mo.post_call(Server.desk.log()),
+      bo.post_call(Server.my_strikes.record()),
+    ]
+    for reply in replies {
+      expect reply.contains("Untitled thread") and not reply.contains("ebra")
+    }
+
+    expect mo.send(Server.threads.list(none, "zebra", :active, 1)).threads.is_empty()
+    expect mo.send(Server.desk.case(id)) fails e and e.message == "That post has been withdrawn."
+    expect struck(mo, id) fails e and e.message == "That post has been withdrawn."
+    expect mo.send(Server.reports.send(id, :attack)) fails e
+      and e.message == "That post is no longer shown."
+  })
+}
+
+test "withdrawing a reported post doesn't dodge its strike" with scenarios {
+  play(() => {
+    (ann, mo) = (joined("ann"), joined("mo", :moderator))
+    id = started(ann, "Fools", "All of them.")
+    joined("bo").send(Server.reports.send(id, :attack))
+    ann.send(Server.posting.withdraw(id))
+    expect mo.send(Server.threads.list(none, "", :active, 1)).threads.is_empty()
+    quote = mo.send(Server.desk.case(id)).post
+    expect quote.title == "Fools" and quote.text == "All of them."
+    _ = struck(mo, id)
+    expect ann.send(Server.my_strikes.record()).strikes[0].counts
+  })
+}
+
+test "a moderator hides a post and shows it again, and its writer can't" with scenarios, test_tabs {
+  play(() => {
+    (mi, bo, mo) = (joined("mi", :moderator), joined("bo"), joined("mo", :moderator))
+    id = replied(mi, started(bo, "Pay"), "That's Sam.")
+    tab = mo.open_tab("/threads/1")
+    tab.click("More for post 2")
+    tab.click("Hide post")
+    expect post_as_seen(bo, id).body is :hidden
+    for other in [copy mi, copy bo] {
+      expect other.send(Server.moderation.set_hidden(id, false)) fails e and e.kind is :forbidden
+    }
+
+    tab.click("Open in moderation")
+    tab.click("Show post again")
+    expect post_as_seen(bo, id).body == :words("That's Sam.")
+    tab.click("Give a strike…")
+    tab.click("Unmasking")
+    tab.type("Reason, which the writer will read", "No guessing.")
+    tab.click("Hide the post too")
+    tab.click("Give strike")
+    expect post_as_seen(bo, id).body is :hidden
   })
 }

@@ -2,7 +2,7 @@
 // is added to one of those isn't sent by mistake.
 import ../share/aliases { Alias, Color, Feature }
 import ../share/house_rules { Ground, Verdict }
-import ../share/post_ids { PostId, thread_of }
+import ../share/post_ids { PostId }
 import ./access
 import ./forum { Forum }
 import ./strikes { Strike }
@@ -14,17 +14,32 @@ pub fn Mask.new(alias: Alias) -> Mask {
   Mask { name: alias.name(), color: alias.color, feature: alias.animal.feature }
 }
 
-// A post outside its thread, whose title it has.
-pub data Quote { id: PostId, mask: Mask, title: Text, text: Text }
+// A post outside its thread, for its writer or a moderator. They can read it even if it's hidden.
+pub data Quote {
+  id: PostId,
+  mask: Mask,
+  title: Text,
+  text: Text,
+  is_withdrawn: Bool,
+  is_hidden: Bool,
+}
 
 pub fn Quote.new(forum: Forum, id: PostId) -> Quote {
-  post = access.post(forum, id)
+  post = access.post_on_record(forum, id)
   Quote {
     id,
     mask: Mask(post.alias),
-    title: access.thread(forum, thread_of(id)).title,
+    title: title_for(forum, id),
     text: post.text,
+    is_withdrawn: post.is_withdrawn,
+    is_hidden: post.is_hidden,
   }
+}
+
+// Whoever may read an opening post may read the title that was written with it.
+fn title_for(forum: Forum, id: PostId) -> Text {
+  (thread, number) = id
+  if number == 1 { access.thread(forum, thread).title } else { access.title(forum, thread) }
 }
 
 pub data ShownReason { ground: Ground, note: Text }

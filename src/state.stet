@@ -95,5 +95,17 @@ pub State is saved_state.Stored {
       strike_rules.only_moderators_clear_reports(before, after, tx),
     )
     proved require reports_heard
+
+    own_withdrawal = tx.keeps_rule(
+      "only its writer withdraws a post",
+      post_rules.only_writers_withdraw(before, after, tx),
+    )
+    proved require own_withdrawal
+
+    hidden_fairly = tx.keeps_rule(
+      "only a moderator who didn't write a post hides or restores it",
+      post_rules.only_moderators_hide(before, after, tx),
+    )
+    proved require hidden_fairly
   }
 }

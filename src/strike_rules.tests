@@ -76,3 +76,11 @@ test "a writer can't lift their own strike, and nobody can bring a lifted one ba
   expect broken_rule(before, "mo", :admin, db => force_ruling(edit db, none))
     == "a lifted strike stays lifted"
 }
+
+test "only another moderator clears a post's reports" {
+  (account, role) = each(("ann", Role.admin), ("bo", Role.member), ("mo", Role.moderator))
+  var before = sample()
+  before.forum.reports.put(anns_post, [:attack])
+  broken = broken_rule(before, account, role, db => db.forum.reports.remove(anns_post))
+  expect (broken == "") == (account == "mo")
+}

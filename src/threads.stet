@@ -37,7 +37,9 @@ export query list(db: State, topic: Topic?, search: Search, order: Order, page: 
   words = text_search.fold(search).words().list().map(word => Text(word))
   var found = forum.threads.all().reversed().to_list()
   found.retain(
-    ((id, thread)) => (topic is none or topic == thread.topic) and mentions(forum, id, words)
+    ((id, thread)) => (topic is none or topic == thread.topic)
+      and has_shown_posts(forum, id)
+      and mentions(forum, id, words)
   )
   found.sort_by(((id, thread)) => -rank(id, thread, order))
 
@@ -60,11 +62,20 @@ fn rank(id: Int, thread: Thread, order: Order) -> Int {
   }
 }
 
-// Whether each of these folded words is somewhere in the thread.
+fn has_shown_posts(forum: Forum, id: Int) -> Bool {
+  for row in forum.posts.all().under(id) {
+    if row.read(post => post.is_shown()) { return true }
+  }
+
+  false
+}
+
+// Whether each of these folded words is somewhere in what the thread shows.
 fn mentions(forum: Forum, id: Int, words: [Text]) -> Bool {
   if words.is_empty() { return true }
-  texts = forum.posts_in(id).map(((_, post)) => Text(post.text))
-  whole = text_search.fold("{access.thread(forum, id).title} {texts.join(" ")}")
+  texts =
+    forum.posts_in(id).filter(((_, post)) => post.is_shown()).map(((_, post)) => Text(post.text))
+  whole = text_search.fold("{access.title(forum, id)} {texts.join(" ")}")
   words.all(word => whole.contains(word))
 }
 
@@ -73,9 +84,9 @@ fn summary(forum: Forum, id: Int, thread: Thread) -> Summary {
   opening = access.post(forum, opening_of(id))
   Summary {
     id,
-    title: thread.title,
+    title: access.title(forum, id),
     topic: thread.topic,
-    excerpt: shown.excerpt(opening.text),
+    excerpt: if opening.is_shown() { shown.excerpt(opening.text) } else { "" },
     masks: aliases[..min(max_masks_shown, aliases.size)].map(alias => Mask(alias)),
     voices: aliases.size,
     replies: forum.post_count(id) - 1,

@@ -66,6 +66,14 @@ view CaseButtons(case: Case) {
         "Dismiss reports"
       </button>
     }
+    if not case.post.is_withdrawn {
+      <button
+        class="ghost end"
+        on.click={await Server.moderation.set_hidden(@id, not case.post.is_hidden)}
+      >
+        if case.post.is_hidden { "Show post again" } else { "Hide post" }
+      </button>
+    }
   </footer>
   if @is_striking {
     <StrikeDialog id={@id} alias={case.post.mask.name} on.close={@is_striking = false}/>

@@ -1,7 +1,9 @@
 // A post in its thread, with what the reader may do about it.
 import icons { Icon }
-import ../../share/post_ids { number_of }
-import ../../src/discussion { ShownPost }
+import widgets/dialog
+import ../../share/post_ids { number_of, PostId, thread_of }
+import ../../src/discussion { Body, ShownPost }
+import ../../src/posting
 import ./mask { MaskPicture }
 import ./parts { Day }
 import ./post_menu { PostMenu }
@@ -21,16 +23,49 @@ pub view PostCard(post: ShownPost, answered: ShownPost?, is_by_starter: Bool, on
     if answered is some(earlier) {
       <a class="answered" href="#post-{number_of(earlier.id)}">
         <strong>"{earlier.mask.name}: "</strong>
-        {earlier.text}
+        {text_of(earlier.body)}
       </a>
     }
-    <p class="words">{post.text}</p>
-    <footer>
-      <button class="ghost small" aria-label="Reply to post {@number}" on.click={on.reply()}>
-        <Icon name={icons.reply}/>
-        "Reply"
-      </button>
-      if not post.is_mine { <PostMenu post={post}/> }
-    </footer>
+    <p class="words" class.gone={post.body is not :words(_)}>{text_of(post.body)}</p>
+    if post.body is :words(_) {
+      <footer>
+        <button class="ghost small" aria-label="Reply to post {@number}" on.click={on.reply()}>
+          <Icon name={icons.reply}/>
+          "Reply"
+        </button>
+        if post.is_mine { <WithdrawButton id={post.id}/> } else { <PostMenu post={post}/> }
+      </footer>
+    } else if post.body is :hidden and post.may_moderate {
+      <footer><a href="/moderation/{thread_of(post.id)}/{@number}">"Open in moderation"</a></footer>
+    }
   </article>
+}
+
+fn text_of(body: Body) -> Text {
+  match body {
+    :words(text) => text
+    :withdrawn => "Withdrawn by its writer."
+    :hidden => "Hidden by a moderator."
+  }
+}
+
+view WithdrawButton(id: PostId) {
+  action withdraw() {
+    skip if running
+
+    detail =
+      "This can't be undone. If it has a strike or an open report, moderators can still read it."
+    if await dialog.confirm(
+      "Withdraw this post?",
+      detail: detail,
+      accept: "Withdraw it",
+      is_destructive: true,
+    ) {
+      await Server.posting.withdraw(id)
+    }
+  }
+
+  <button class="ghost small end" aria-label="Withdraw post {number_of(id)}" on.click={withdraw()}>
+    "Withdraw"
+  </button>
 }

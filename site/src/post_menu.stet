@@ -5,6 +5,7 @@ import widgets/menus
 import widgets/toasts
 import ../../share/post_ids { number_of, PostId, thread_of }
 import ../../src/discussion { ShownPost }
+import ../../src/moderation
 import ../../src/reports
 import ./strike_dialog { GroundPicker, StrikeDialog }
 
@@ -25,6 +26,9 @@ pub view PostMenu(post: ShownPost) {
           <Icon name={icons.gavel}/>"Give a strike…"
         </menus.MenuItem>
       }
+      <menus.MenuItem on.click={await Server.moderation.set_hidden(post.id, true)}>
+        <Icon name={icons.eye_off}/>"Hide post"
+      </menus.MenuItem>
       <menus.MenuLink href="/moderation/{thread_of(post.id)}/{@number}">
         <Icon name={icons.scale}/>"Open in moderation"
       </menus.MenuLink>

@@ -18,6 +18,7 @@ pub view StrikeDialog(id: PostId, alias: Str, on.close) {
       <h2>"Give {alias} a strike"</h2>
       <GroundPicker/>
       <LongField label="Reason, which the writer will read" name="note" required/>
+      <label><input type="checkbox" name="also_hide"/>"Hide the post too"</label>
       <p class="muted">
         "You won't learn who this is, or whether it's their third. They won't be told who you are."
       </p>

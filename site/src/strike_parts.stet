@@ -14,6 +14,11 @@ pub view QuotedPost(post: Quote, children: view()) {
       <strong class="alias">{post.mask.name}</strong>
       <a href="/threads/{thread_of(post.id)}#post-{number_of(post.id)}">{post.title}</a>
     </div>
+    if post.is_withdrawn {
+      <span class="badge">"Withdrawn"</span>
+    } else if post.is_hidden {
+      <span class="badge">"Hidden"</span>
+    }
     children()
   </header>
   <p class="words">{post.text}</p>
