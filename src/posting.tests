@@ -103,5 +103,6 @@ test "a moderator hides a post and shows it again, and its writer can't" with sc
     tab.click("Hide the post too")
     tab.click("Give strike")
     expect post_as_seen(bo, id).body is :hidden
+    expect mi.open_tab("/threads/1").is_enabled("Withdraw post 2")
   })
 }

@@ -35,6 +35,8 @@ pub view PostCard(post: ShownPost, answered: ShownPost?, is_by_starter: Bool, on
         </button>
         if post.is_mine { <WithdrawButton id={post.id}/> } else { <PostMenu post={post}/> }
       </footer>
+    } else if post.body is :hidden and post.is_mine {
+      <footer><WithdrawButton id={post.id}/></footer>
     } else if post.body is :hidden and post.may_moderate {
       <footer><a href="/moderation/{thread_of(post.id)}/{@number}">"Open in moderation"</a></footer>
     }
