@@ -56,6 +56,9 @@ aside .card { --mask-size: 4rem }
 .post > footer { justify-content: start; padding: 0 }
 .post > footer > .ghost { color: var(--muted-foreground) }
 .words { max-width: none; font-size: 1rem; line-height: 1.6; white-space: pre-wrap; overflow-wrap: anywhere }
+.words.gone { color: var(--muted-foreground); font-style: italic }
+.post .agree[aria-pressed=true] { background: var(--selected); color: var(--primary-text) }
+.agree:disabled { opacity: 1 }
 .answered {
   overflow: hidden; padding-inline-start: 0.7rem; border-inline-start: 3px solid var(--border);
   color: var(--muted-foreground); font-size: 0.875rem; text-decoration: none; text-overflow: ellipsis; white-space: nowrap;

@@ -64,12 +64,12 @@ pub fn check_may_post(forum: Forum, viewer: Viewer, now: Moment) {
   }
 }
 
-pub type Action = report | withdraw | contest | moderate
+pub type Action = agree | report | withdraw | contest | moderate
 
 // Why an action is refused, or none if it's allowed. The first row that matches wins.
 table refusal(action: Action, is_writer: Bool, is_moderator: Bool) -> Str? {
-  :report               | true  | _     => "That's your own post."
-  :report               | false | _     => none
+  :agree or :report     | true  | _     => "That's your own post."
+  :agree or :report     | false | _     => none
   :withdraw or :contest | true  | _     => none
   :withdraw or :contest | false | _     => "That isn't your post."
   :moderate             | _     | false => "Only moderators can do that."
@@ -90,7 +90,7 @@ pub fn post_to(action: Action, forum: Forum, viewer: Viewer, id: PostId) -> Post
   }
 
   match action {
-    :report if not found.is_shown() => fail calls.invalid("That post is no longer shown.")
+    :agree | :report if not found.is_shown() => fail calls.invalid("That post is no longer shown.")
     :moderate => post_on_record(forum, id)
     else => found
   }

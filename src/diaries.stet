@@ -11,6 +11,7 @@ import ./strikes { Strike }
 
 pub data Diary {
   aliases: Map<Int, Alias> = Map(),  // by thread
+  agreed: Set<PostId> = Set(),
   reported: Set<PostId> = Set(),
   struck: Set<PostId> = Set(),  // as a moderator
 }

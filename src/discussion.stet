@@ -15,7 +15,9 @@ pub data ShownPost {
   body: Body,
   hour: Moment,
   reply_to: Int?,
+  agreements: Int,
   is_mine: Bool,
+  i_agree: Bool,
   i_reported: Bool,
   has_strike: Bool,
   may_moderate: Bool,
@@ -40,7 +42,9 @@ fn shown_post(forum: Forum, viewer: Viewer, id: PostId, post: Post) -> ShownPost
     body: body_of(post),
     hour: post.hour,
     reply_to: post.reply_to,
+    agreements: post.agreements,
     is_mine: viewer.diary.wrote(id, post),
+    i_agree: viewer.diary.agreed.has(id),
     i_reported: viewer.diary.reported.has(id),
     has_strike: access.strike(forum, viewer, id) is not none,
     may_moderate: access.may(:moderate, viewer, id, post),

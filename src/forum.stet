@@ -22,7 +22,8 @@ pub data Post {
   alias: Alias,
   text: PostText,
   hour: Moment,
-  reply_to: Int? = none,       // the number of an earlier post in its thread
+  reply_to: Int? = none,  // the number of an earlier post in its thread
+  agreements: Int = 0,
   is_withdrawn: Bool = false,  // by its writer
   is_hidden: Bool = false,     // by a moderator
 }

@@ -50,3 +50,13 @@ pub fn only_moderators_hide(before: State, after: State, tx: Tx) -> Bool {
     new_post?.is_hidden == was.is_hidden or may_moderate(before, tx, id)
   })
 }
+
+// A post's count moves only with the mark in the caller's diary, which is either there or not.
+pub fn agreements_count_once(before: State, after: State, tx: Tx) -> Bool {
+  (agreed, agrees) = (before.diaries.of_actor(tx).agreed, after.diaries.of_actor(tx).agreed)
+  after.forum.posts.all_changes(before.forum.posts, (id, old_post, new_post) => {
+    others_before = i128(old_post?.agreements else 0) - (if agreed.has(id) { 1 } else { 0 })
+    others_after = i128(new_post?.agreements else 0) - (if agrees.has(id) { 1 } else { 0 })
+    others_after == others_before
+  })
+}

@@ -56,3 +56,11 @@ test "only its writer withdraws a post, and only another moderator hides it" {
   expect (withdrawing == "") == (account == "ann")
   expect (hiding == "") == (account == "mo")
 }
+
+test "nobody adds to a post's agreements without it going in their diary" {
+  broken = broken_rule(sample(), "bo", :member, db => {
+    _ = db.forum.posts.update(anns_post, post => { post.agreements += 1 })
+  })
+
+  expect broken == "a person counts once among those who agree"
+}

@@ -3,6 +3,7 @@ import server/backend
 import server/http
 import ./account
 import ./account_mail
+import ./agreeing
 import ./desk
 import ./discussion
 import ./moderation
@@ -25,6 +26,7 @@ pub fn config() -> http.Config {
 // A file's add_routes serves its queries and mutations.
 pub fn add(edit router: backend.Router) {
   account.add_routes(edit router)
+  agreeing.add_routes(edit router)
   desk.add_routes(edit router)
   discussion.add_routes(edit router)
   moderation.add_routes(edit router)

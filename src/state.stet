@@ -107,5 +107,11 @@ pub State is saved_state.Stored {
       post_rules.only_moderators_hide(before, after, tx),
     )
     proved require hidden_fairly
+
+    agreed_once = tx.keeps_rule(
+      "a person counts once among those who agree",
+      post_rules.agreements_count_once(before, after, tx),
+    )
+    proved require agreed_once
   }
 }

@@ -14,6 +14,7 @@ const max_masks_shown = 5
 pub table Order | label: Str {
   active        | "Active"
   newest        | "Newest"
+  agreed        | "Most agreed"
 }
 
 pub type Search = Text where it.char_count() <= 100, "Search for up to 100 characters."
@@ -27,6 +28,7 @@ pub data Summary {
   masks: List<Mask>,
   voices: Int,
   replies: Int,
+  agreements: Int,
   active_hour: Moment,
 }
 
@@ -41,7 +43,7 @@ export query list(db: State, topic: Topic?, search: Search, order: Order, page: 
       and has_shown_posts(forum, id)
       and mentions(forum, id, words)
   )
-  found.sort_by(((id, thread)) => -rank(id, thread, order))
+  found.sort_by(((id, thread)) => -rank(forum, id, thread, order))
 
   page_count = max(1, found.size.ceil_div(page_size))
   shown_page = page.clamp(1, page_count)
@@ -55,10 +57,11 @@ export query list(db: State, topic: Topic?, search: Search, order: Order, page: 
 }
 
 // The highest comes first, and the newest of those that tie.
-fn rank(id: Int, thread: Thread, order: Order) -> Int {
+fn rank(forum: Forum, id: Int, thread: Thread, order: Order) -> Int {
   match order {
     :active => thread.active_hour.ms()
     :newest => id
+    :agreed => access.post(forum, opening_of(id)).agreements
   }
 }
 
@@ -90,6 +93,7 @@ fn summary(forum: Forum, id: Int, thread: Thread) -> Summary {
     masks: aliases[..min(max_masks_shown, aliases.size)].map(alias => Mask(alias)),
     voices: aliases.size,
     replies: forum.post_count(id) - 1,
+    agreements: opening.agreements,
     active_hour: thread.active_hour,
   }
 }

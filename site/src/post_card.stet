@@ -2,6 +2,7 @@
 import icons { Icon }
 import widgets/dialog
 import ../../share/post_ids { number_of, PostId, thread_of }
+import ../../src/agreeing
 import ../../src/discussion { Body, ShownPost }
 import ../../src/posting
 import ./mask { MaskPicture }
@@ -29,6 +30,7 @@ pub view PostCard(post: ShownPost, answered: ShownPost?, is_by_starter: Bool, on
     <p class="words" class.gone={post.body is not :words(_)}>{text_of(post.body)}</p>
     if post.body is :words(_) {
       <footer>
+        <AgreeButton post={post}/>
         <button class="ghost small" aria-label="Reply to post {@number}" on.click={on.reply()}>
           <Icon name={icons.reply}/>
           "Reply"
@@ -49,6 +51,19 @@ fn text_of(body: Body) -> Text {
     :withdrawn => "Withdrawn by its writer."
     :hidden => "Hidden by a moderator."
   }
+}
+
+view AgreeButton(post: ShownPost) {
+  <button
+    class="ghost small agree"
+    aria-pressed={post.i_agree}
+    disabled={post.is_mine}
+    on.click={await Server.agreeing.set(post.id, not post.i_agree)}
+  >
+    <Icon name={icons.heart_handshake}/>
+    "Same here"
+    if post.agreements > 0 { <b>"{post.agreements}"</b> }
+  </button>
 }
 
 view WithdrawButton(id: PostId) {

@@ -90,6 +90,11 @@ view ThreadRow(thread: Summary) {
         <span class="replies">
           <Icon name={icons.message_circle}/>{thread.replies.with_noun("reply", "replies")}
         </span>
+        if thread.agreements > 0 {
+          <span class="agreements">
+            <Icon name={icons.heart_handshake}/>"{thread.agreements} same here"
+          </span>
+        }
         <span><Icon name={icons.calendar}/><Day at={thread.active_hour}/></span>
       </p>
     </div>
