@@ -24,6 +24,11 @@ textarea.tall { min-height: 12rem }
 .mask { flex: none; width: var(--mask-size, 2.5rem); height: var(--mask-size, 2.5rem) }
 @media (prefers-color-scheme: dark) { .mask { filter: brightness(1.35) } }
 aside .card { --mask-size: 4rem }
+.mask-wall { --mask-size: 6rem; display: grid; grid-template-columns: repeat(auto-fill, minmax(16rem, 1fr)); gap: 1rem; padding: 0 }
+.mask-wall li { position: relative; display: flex; flex-direction: column; gap: 0.5rem; align-items: center; margin: 0; text-align: center }
+.mask-wall li:hover { border-color: var(--ring) }
+.mask-wall li > * { margin: 0 }
+.mask-wall a { color: inherit; text-decoration: none; overflow-wrap: anywhere }
 .voices { --mask-size: 1.9rem; display: grid; gap: 0.5rem; padding: 0 }
 .voices li { display: flex; gap: 0.6rem; align-items: center }
 
@@ -41,7 +46,7 @@ aside .card { --mask-size: 4rem }
 .rows > li > .mask + div { display: grid; flex: 1; gap: 0.35rem; min-width: 0; overflow-wrap: anywhere }
 .rows h2 { font-size: 1.2rem }
 .rows h2 a { color: inherit; text-decoration: none }
-.rows h2 a::after { content: ""; position: absolute; inset: 0 }
+.rows h2 a::after, .mask-wall a::after { content: ""; position: absolute; inset: 0 }
 .excerpt { display: -webkit-box; -webkit-box-orient: vertical; -webkit-line-clamp: 2; overflow: hidden; color: var(--muted-foreground) }
 .details { display: flex; flex-wrap: wrap; gap: 0.25rem 1rem; align-items: center; color: var(--muted-foreground); font-size: 0.82rem }
 .details > span { display: inline-flex; gap: 0.3rem; align-items: center }

@@ -7,6 +7,7 @@ import ./agreeing
 import ./desk
 import ./discussion
 import ./moderation
+import ./my_masks
 import ./my_strikes
 import ./nav
 import ./people
@@ -30,6 +31,7 @@ pub fn add(edit router: backend.Router) {
   desk.add_routes(edit router)
   discussion.add_routes(edit router)
   moderation.add_routes(edit router)
+  my_masks.add_routes(edit router)
   my_strikes.add_routes(edit router)
   nav.add_routes(edit router)
   people.add_routes(edit router)

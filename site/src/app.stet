@@ -5,6 +5,7 @@ import site
 import ./account_screen
 import ./layout { Layout }
 import ./moderation_screens
+import ./my_masks_screen
 import ./my_strikes_screen
 import ./new_thread_screen
 import ./people_screen

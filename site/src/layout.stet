@@ -37,6 +37,7 @@ pub view Shell(children: view()) in Layout {
         <a href="/" aria-current={current("threads")}>
           <Icon name={icons.messages_square}/>"Threads"
         </a>
+        <a href="/masks" aria-current={current("masks")}><Icon name={icons.drama}/>"Your masks"</a>
         <a href="/strikes" aria-current={current("strikes")}>
           <Icon name={icons.scale}/>"Your strikes"
         </a>
