@@ -16,6 +16,7 @@ aside h2 { font-size: 1.15rem }
 aside p, aside .card ul { color: var(--muted-foreground); font-size: 0.875rem }
 aside .card ul { display: grid; gap: 0.4rem; padding-inline-start: 1.1rem }
 :is(aside section, .thread-heading, .post, .rows div) > :is(h1, h2, p, ul, header, footer) { margin-block: 0 }
+.news { width: 0.5rem; height: 0.5rem; border-radius: 50%; background: var(--primary) }
 .back { display: inline-flex; gap: 0.35rem; align-items: center; text-decoration: none }
 textarea { min-height: 5.5rem }
 textarea.tall { min-height: 12rem }

@@ -14,6 +14,7 @@ pub data Diary {
   agreed: Set<PostId> = Set(),
   reported: Set<PostId> = Set(),
   struck: Set<PostId> = Set(),  // as a moderator
+  news_read: Size = 0,          // what `news_count` was when they last looked at their strikes
 }
 
 pub fn Diary.wears(self, thread: Int, alias: Alias) -> Bool { @aliases.get(thread) == alias }
@@ -30,6 +31,15 @@ pub fn Diary.standing(self, forum: Forum, now: Moment) -> Standing {
   dates = @strikes(forum)
     .map(((post, strike)) => StrikeDates { post, given: strike.given, lifted: strike.lifted_at() })
   standing.work_out(dates, now)
+}
+
+// This goes up whenever one of their strikes is given, upheld or lifted.
+pub fn Diary.news_count(self, forum: Forum) -> Int {
+  @strikes(forum).sum(((_, strike)) => match strike.ruling?.verdict {
+    none => 1
+    some(:upheld) => 2
+    some(:lifted) => 3
+  })
 }
 
 pub type Diaries { by_account: store.Table<Text, Diary> = store.Table() }

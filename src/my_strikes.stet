@@ -14,7 +14,7 @@ import ./strikes { Contest, Note }
 pub data MyStrike { post: Quote, strike: ShownStrike, counts: Bool, held_until: Moment? }
 
 // The newest strike comes first.
-pub data Record { paused_until: Moment?, strikes: List<MyStrike> }
+pub data Record { paused_until: Moment?, strikes: List<MyStrike>, news_count: Int, has_news: Bool }
 
 export query record(user: User, db: State, now: Now) -> Record {
   record_of(db.forum, access.reader(db.diaries, user), now)
@@ -34,7 +34,22 @@ fn record_of(forum: Forum, viewer: Viewer, now: Moment) -> Record {
     held_until: strike.held_until(now),
   })
 
-  Record { paused_until: standing.paused_until, strikes }
+  news_count = viewer.diary.news_count(forum)
+  Record {
+    paused_until: standing.paused_until,
+    strikes,
+    news_count,
+    has_news: news_count > viewer.diary.news_read,
+  }
+}
+
+// The page passes the count that it showed, so that a strike which has come since stays unread.
+export mutation mark_read(edit db: State, edit tx: Tx, news_count: Size) {
+  var diary = db.diaries.of_actor(tx)
+  if diary.news_read < news_count <= diary.news_count(db.forum) {
+    diary.news_read = news_count
+    db.diaries.save(tx, diary)
+  }
 }
 
 // A pause doesn't stop this. Contests that arrive together suggest one writer, so each can be held

@@ -1,5 +1,5 @@
 import test_tabs { css }
-import server/scenarios { TestClient, wait }
+import server/scenarios { TestClient, becomes_true, wait }
 import ./discussion { alias_on, post_as_seen }
 import ./main { play }
 import ./moderation { ruled, strike_on, struck }
@@ -133,5 +133,23 @@ test "a writer contests each strike under its own alias, and reads the answer"
     expect tab.is_visible("A moderator lifted the strike") and tab.is_visible("I've read it again.")
     expect tab.is_visible("1 of 3 strikes")
       and tab.texts(css(".post .badge")) == ["Counts", "Lifted"]
+  })
+}
+
+test "a dot tells a writer of each strike and ruling, until they've looked"
+    with scenarios, test_tabs {
+  play(() => {
+    (ann, mo) = (joined("ann"), joined("mo", :moderator))
+    id = started(ann, "Pay")
+    ann.send(Server.my_strikes.mark_read(99))
+    tab = ann.open_tab("/")
+    expect tab.count(css(".news")) == 0
+    _ = struck(mo, id)
+    wait(4s)
+    tab.click(css(".news"))
+    expect tab.address() == "/strikes" and becomes_true(3s, () => tab.count(css(".news")) == 0)
+    tab.click("Threads")
+    ruled(mo, id, :lifted)
+    expect becomes_true(3s, () => tab.count(css(".news")) == 1)
   })
 }

@@ -5,12 +5,13 @@ import ./roles
 import ./state { State }
 
 // `waiting` counts the moderators' queue, and is none for anyone else.
-pub data Summary { is_admin: Bool, waiting: Int? }
+pub data Summary { is_admin: Bool, has_strike_news: Bool, waiting: Int? }
 
 export query summary(user: User, db: State, now: Now) -> Summary {
   viewer = access.reader(db.diaries, user)
   Summary {
     is_admin: roles.with_rank(user.role) is :admin,
+    has_strike_news: viewer.diary.news_count(db.forum) > viewer.diary.news_read,
     waiting: if viewer.is_moderator { db.forum.awaiting_moderators(now).size } else { none },
   }
 }

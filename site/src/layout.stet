@@ -39,7 +39,11 @@ pub view Shell(children: view()) in Layout {
         </a>
         <a href="/masks" aria-current={current("masks")}><Icon name={icons.drama}/>"Your masks"</a>
         <a href="/strikes" aria-current={current("strikes")}>
-          <Icon name={icons.scale}/>"Your strikes"
+          <Icon name={icons.scale}/>
+          "Your strikes"
+          if @summary.has_strike_news {
+            <span class="news" role="img" aria-label="has news"></span>
+          }
         </a>
         if @summary.waiting is some(waiting) {
           <a href="/moderation" aria-current={current("moderation")}>

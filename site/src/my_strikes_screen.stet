@@ -11,6 +11,12 @@ view MyStrikesScreen() at "/strikes" in Shell {
   live record = await Server.my_strikes.record()
   live has_contested = @record.strikes.any(mine => mine.strike.contest is not none)
 
+  task mark_read {
+    restart on @record.news_count
+
+    if @record.has_news { await Server.my_strikes.mark_read(@record.news_count) }
+  }
+
   <title>"Your strikes"</title>
   <header>
     <hgroup>
