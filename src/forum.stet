@@ -67,6 +67,12 @@ pub fn Forum.has_alias(self, alias: Alias) -> Bool {
   @posts.count_by(it => it.alias, key_of(alias)) > 0
 }
 
+pub fn Forum.add_post(edit self, id: PostId, post: Post) {
+  claim @has_alias(post.alias)
+
+  @posts.insert(id, post)
+}
+
 pub fn Forum.reports_of(self, id: PostId) -> List<Ground> { @reports.get(id) else [] }
 
 // These are in the order of their threads. The order in which they came could link two contests.

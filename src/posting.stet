@@ -6,7 +6,7 @@ import ../share/topics { Topic }
 import ./access
 import ./alias_draw
 import ./chance
-import ./forum { hour_of, Post, PostText, Thread, Title }
+import ./forum { Forum, hour_of, Post, PostText, Thread, Title }
 import ./state { State }
 
 // Returns the new thread's id.
@@ -47,7 +47,7 @@ export mutation withdraw(edit db: State, edit tx: Tx, id: PostId) {
 fn add_post(edit db: State, edit tx: Tx, thread: Int, text: PostText, reply_to: Int?) -> PostId {
   alias = alias_in(edit db, edit tx, thread)
   id = (thread, db.forum.post_count(thread) + 1)
-  db.forum.posts.insert(id, Post { alias, text, hour: hour_of(tx.now), reply_to })
+  db.forum.add_post(id, Post { alias, text, hour: hour_of(tx.now), reply_to })
   id
 }
 
@@ -56,9 +56,14 @@ fn alias_in(edit db: State, edit tx: Tx, thread: Int) -> Alias {
   var diary = db.diaries.of_actor(tx)
   if diary.aliases.get(thread) is some(worn) { return worn }
 
-  others = db.forum.aliases_in(thread)
-  alias = alias_draw.draw(chance.seed(edit tx), others, choice => db.forum.has_alias(choice))
+  alias = unused_alias(db.forum, thread, chance.seed(edit tx))
   diary.aliases[thread] = alias
   db.diaries.save(tx, diary)
   alias
+}
+
+fn unused_alias(forum: Forum, thread: Int, seed: Int) -> Alias {
+  claim not forum.has_alias(result)
+
+  alias_draw.draw(seed, forum.aliases_in(thread), choice => forum.has_alias(choice))
 }

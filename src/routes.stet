@@ -17,12 +17,8 @@ import ./reset
 import ./state { database }
 import ./threads
 
-// To keep one user from filling the server, add `calls_per_tenant` (`stet doc OVERLOAD`).
-pub fn config() -> http.Config {
-  http.Config {
-    logged_params: ["id"],  // The log shows each mutation's id, so it mustn't be a secret.
-  }
-}
+// An audit line would log which account posted, and when, which is enough to unmask them.
+pub fn config() -> http.Config { http.Config { audit_before_write: false } }
 
 // A file's add_routes serves its queries and mutations.
 pub fn add(edit router: backend.Router) {

@@ -1,0 +1,116 @@
+// Each `two_worlds` test plays a scene twice, changing only a secret. The outsiders then try every
+// query and mutation, including any that's added later, and it fails if a reply differs by a byte.
+import test_tabs
+import server/scenarios { Reply, TestClient, checkpoint }
+import server/two_worlds
+import ./account { signed_in }
+import ./agreeing
+import ./main { play }
+import ./moderation { is_paused, ruled, struck }
+import ./people { invited, joined }
+import ./posting { replied, started }
+import ./reports
+
+test "not even an admin can tell who is behind an alias, or which go together" with scenarios {
+  set_time_limit(5m)
+  two_worlds.run(play, worlds => {
+    (ann, bo, cy, admin) = (joined("ann"), joined("bo"), joined("cy"), signed_in("admin"))
+    _ = struck(admin, started(ann, "Pay"))
+    starting = Server.posting.start("Desks", :culture, "Too few.")
+    _ = worlds.secretly_either(
+      owner: ann,
+      outsiders: [copy admin, cy],
+      () => ann.post_call(starting),
+      () => bo.post_call(starting),
+    )
+    ruled(admin, struck(admin, (2, 1)), :lifted)
+  })
+}
+
+test "nobody else can tell that a strike was someone's third" with scenarios {
+  set_time_limit(5m)
+  two_worlds.run(play, worlds => {
+    (ann, bo, admin) = (joined("ann"), joined("bo"), signed_in("admin"))
+    for title in ["Pay", "Desks"] { _ = struck(admin, started(ann, title)) }
+    _ = worlds.secretly_either(
+      owner: ann,
+      outsiders: [copy admin],
+      () => post_twice(ann),
+      () => post_twice(bo),
+    )
+
+    // In just one of the worlds, these pause Ann, free her, and pause her again.
+    ruled(admin, struck(admin, (3, 1)), :lifted)
+    _ = struck(admin, (3, 2))
+  })
+}
+
+fn post_twice(writer: TestClient) -> Reply {
+  (thread, _) = started(writer, "Lunch")
+  writer.post_call(Server.posting.reply(thread, none, "It's too short."))
+}
+
+test "other members can't tell that a post has a strike" with scenarios {
+  set_time_limit(5m)
+  two_worlds.run(play, worlds => {
+    (ann, bo, mo) = (joined("ann"), joined("bo"), joined("mo", :moderator))
+    striking = Server.moderation.give_strike(started(ann, "Pay"), :attack, "Rude.")
+    _ = worlds.secretly(owner: ann, outsiders: [bo], () => mo.post_call(striking))
+  })
+}
+
+test "a moderator can't tell that a contest is being held back" with scenarios {
+  set_time_limit(5m)
+  two_worlds.run(play, worlds => {
+    (ann, mo) = (joined("ann"), joined("mo", :moderator))
+    id = struck(mo, started(ann, "Pay"))
+    _ = worlds.secretly(
+      owner: ann,
+      outsiders: [copy mo],
+      () => ann.post_call(Server.my_strikes.contest(id, true, "Unfair.")),
+    )
+    expect ruled(mo, id, :upheld) fails e and e.message == "This strike hasn't been contested."
+  })
+}
+
+test "nobody can tell who agreed with a post, reported it or gave it a strike" with scenarios {
+  set_time_limit(5m)
+  two_worlds.run(play, worlds => {
+    (ann, mo, mi) = (joined("ann"), joined("mo", :moderator), joined("mi", :moderator))
+    id = started(ann, "Pay")
+    _ = worlds.secretly_either(
+      owner: mo,
+      outsiders: [ann, signed_in("admin")],
+      () => react(mo, id),
+      () => react(mi, id),
+    )
+  })
+}
+
+fn react(moderator: TestClient, id: PostId) -> Reply {
+  moderator.send(Server.agreeing.set(struck(moderator, id), true))
+  moderator.post_call(Server.reports.send(id, :attack))
+}
+
+test "the server's log doesn't say who posted, or who was refused for being paused" with scenarios {
+  play(() => {
+    ((ann, account), mo) = (invited("ann"), joined("mo", :moderator))
+    since = checkpoint()
+    for title in ["A", "B", "C"] { _ = struck(mo, started(ann, title)) }
+    expect is_paused(ann)
+    expect not since.was_logged(account)
+
+    // A sign-in is logged, which shows that this test would find the account's id.
+    _ = signed_in("ann")
+    expect since.was_logged(account)
+  })
+}
+
+test "a half-written post isn't left on the device" with scenarios, test_tabs {
+  play(() => {
+    tab = joined("ann").open_tab("/new")
+    tab.type("Your post", "My manager")
+    tab.reload()
+    expect tab.value("Your post") == "" and not tab.screen().contains("My manager")
+  })
+}
