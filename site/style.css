@@ -87,7 +87,24 @@ aside .card { --mask-size: 4rem }
 .grounds { display: grid; gap: 0.5rem }
 .choice small { display: block; color: var(--muted-foreground) }
 
+/* The guide */
+.promises { display: grid; grid-column: 1 / -1; grid-template-columns: repeat(auto-fit, minmax(15rem, 1fr)); gap: 2rem; padding: 0 }
+.promises li { display: grid; gap: 0.4rem; align-content: start; margin: 0 }
+.promises li > * { margin: 0 }
+.promises svg { width: 1.75rem; height: 1.75rem; color: var(--primary-text) }
+.promises p { color: var(--muted-foreground) }
+
 /* Signing in */
+.welcome {
+  display: grid; grid-template-columns: minmax(0, 1fr) 23rem; gap: 4rem; align-content: center; align-items: center;
+  max-width: 68rem; min-height: 100dvh; margin-inline: auto; padding: 2rem 1.25rem;
+}
+@media (max-width: 56rem) { .welcome { grid-template-columns: minmax(0, 1fr); gap: 2rem } }
+.welcome h1 { font-size: clamp(2.25rem, 6vw, 3.75rem); line-height: 1.05 }
+.lead { color: var(--muted-foreground); font-size: 1.2rem }
+.parade { display: grid; grid-template-columns: repeat(5, minmax(0, 5.5rem)); gap: 0.6rem; padding: 0 }
+.parade li { display: grid; gap: 0.4rem; align-content: start; margin: 0; color: var(--muted-foreground); font-size: 0.75rem; text-align: center }
+.parade .mask { width: 100%; height: auto }
 .sign-in { width: 100%; max-width: 24rem; margin-inline: auto }
 .signed-out { visibility: hidden }
 .sign-in-again { width: 26rem; border: 0; background: none; box-shadow: none }

@@ -3,6 +3,7 @@
 import calls { CallError }
 import site
 import ./account_screen
+import ./guide_screen
 import ./layout { Layout }
 import ./moderation_screens
 import ./my_masks_screen
@@ -10,9 +11,9 @@ import ./my_strikes_screen
 import ./new_thread_screen
 import ./people_screen
 import ./reset_screens
-import ./sign_in { SignInForm }
 import ./thread_screen
 import ./threads_screen
+import ./welcome { Welcome }
 
 // The page's settings, which an ordinary app leaves as they are.
 const config = site.Config {}
@@ -22,7 +23,7 @@ const config = site.Config {}
 view ErrorPage(error: CallError) at else in Layout {
   // If a session has just ended, the layout is already offering a sign-in.
   if error.kind is :signed_out and not Server.session_ended {
-    <SignInForm/>
+    <Welcome/>
   } else {
     <main class="flow narrow">
       <h1>{error.message}</h1>

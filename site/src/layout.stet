@@ -52,6 +52,7 @@ pub view Shell(children: view()) in Layout {
             if waiting > 0 { <span class="badge primary count">"{waiting}"</span> }
           </a>
         }
+        <a href="/guide" aria-current={current("guide")}><Icon name={icons.book_open}/>"Guide"</a>
       </nav>
       <div class="row"><AccountMenu may_manage_people={@summary.is_admin}/></div>
     </header>
