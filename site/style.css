@@ -15,7 +15,10 @@ aside section { display: grid; gap: 0.6rem }
 aside h2 { font-size: 1.15rem }
 aside p, aside .card ul { color: var(--muted-foreground); font-size: 0.875rem }
 aside .card ul { display: grid; gap: 0.4rem; padding-inline-start: 1.1rem }
-:is(aside section, .thread-heading, .post, .rows div) > :is(h1, h2, p, ul, header, footer) { margin-block: 0 }
+:is(aside section, .thread-heading, .post, .rows div) > :is(h1, h2, p, ul, header, footer, .row, .answered) { margin-block: 0 }
+dialog:has(> form) { width: 34rem }
+dialog > form > p { margin-block: 0 }
+nav .count { background: var(--primary); color: var(--primary-foreground) }
 .news { width: 0.5rem; height: 0.5rem; border-radius: 50%; background: var(--primary) }
 .back { display: inline-flex; gap: 0.35rem; align-items: center; text-decoration: none }
 textarea { min-height: 5.5rem }
@@ -61,7 +64,7 @@ aside .card { --mask-size: 4rem }
 .post > header, .post > footer { display: flex; flex-wrap: wrap; gap: 0.5rem; align-items: center }
 .post > footer { justify-content: start; padding: 0 }
 .post > footer > .ghost { color: var(--muted-foreground) }
-.words { max-width: none; font-size: 1rem; line-height: 1.6; white-space: pre-wrap; overflow-wrap: anywhere }
+.words { max-width: 80ch; font-size: 1rem; line-height: 1.6; white-space: pre-wrap; overflow-wrap: anywhere }
 .words.gone { color: var(--muted-foreground); font-style: italic }
 .post .agree[aria-pressed=true] { background: var(--selected); color: var(--primary-text) }
 .agree:disabled { opacity: 1 }

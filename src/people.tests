@@ -30,6 +30,7 @@ test "an admin invites someone, makes them a moderator, and disables them"
     (office, since) = (signed_in("admin").open_tab("/"), checkpoint())
     office.click("Account")
     office.click("People")
+    office.click("Invite colleagues")
     office.type(
       "Email addresses",
       "ann@example.com, bo@example.com\nAnn@example.com; admin@example.com",

@@ -5,8 +5,8 @@ import ./layout { Field, Shell }
 view AccountScreen() at "/account" in Shell {
   var is_changed = false
 
-  <title>"Your account"</title>
-  <h1>"Your account"</h1>
+  <title>"Your password"</title>
+  <h1>"Your password"</h1>
   <form
     class="card"
     on.submit={

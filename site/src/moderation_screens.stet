@@ -47,16 +47,18 @@ view StrikeLog(rows: List<LogRow>) {
   ]
   live table = data_table.table(rows, row => "{row.thread}/{row.number}", @columns)
 
-  <DataTable table={@table} label="Strikes" empty="No strike has been given.">
-    view cell(row, field) {
-      match field {
-        "alias" => <a class="row-link" href="/moderation/{row.thread}/{row.number}">{row.alias}</a>
-        "stage" => <span class="status {row.stage.tone}">{row.stage.label}</span>
-        "given" => <Day at={row.given}/>
-        else => "{@table.cell_text(row, field)}"
+  <div class="card">
+    <DataTable table={@table} label="Strikes" empty="No strike has been given.">
+      view cell(row, field) {
+        match field {
+          "alias" => <a class="row-link" href="/moderation/{row.thread}/{row.number}">{row.alias}</a>
+          "stage" => <span class="status {row.stage.tone}">{row.stage.label}</span>
+          "given" => <Day at={row.given}/>
+          else => "{@table.cell_text(row, field)}"
+        }
       }
-    }
-  </DataTable>
+    </DataTable>
+  </div>
 }
 
 view CaseScreen(thread: Int, number: Int) at "/moderation/{thread}/{number}" in Shell {

@@ -1,11 +1,13 @@
 // The admins' list of accounts. For anyone else the query is refused, and they get the error page.
 import icons { Icon }
 import extra/data_table { DataTable }
+import widgets/dialog
 import widgets/menus
 import widgets/toasts
 import ../../src/people { Person }
 import ../../src/roles { Role }
 import ./layout { Shell }
+import ./parts { LongField }
 
 view PeopleScreen() at "/people" in Shell {
   live everyone = await Server.people.list()
@@ -16,6 +18,7 @@ view PeopleScreen() at "/people" in Shell {
     data_table.actions_column("Change"),
   ]
   live table = data_table.table(@everyone, person => person.id, @columns, default_sort: "email")
+  var is_inviting = false
 
   <title>"People"</title>
   <header>
@@ -23,18 +26,21 @@ view PeopleScreen() at "/people" in Shell {
       <h1>"People"</h1>
       <p>"Who has an account. What they've written, and whether they're paused, is never shown."</p>
     </hgroup>
+    <button class="primary" on.click={@is_inviting = true}>"Invite colleagues"</button>
   </header>
-  <DataTable table={@table} label="People">
-    view cell(person, field) {
-      match field {
-        "role" => "{person.role.label}"
-        "status" => <span class="status {person.status.tone}">{person.status.label}</span>
-        "actions" => if not person.is_me { <PersonMenu person={person}/> }
-        else => "{person.email}"
+  <div class="card">
+    <DataTable table={@table} label="People">
+      view cell(person, field) {
+        match field {
+          "role" => "{person.role.label}"
+          "status" => <span class="status {person.status.tone}">{person.status.label}</span>
+          "actions" => if not person.is_me { <PersonMenu person={person}/> }
+          else => "{person.email}"
+        }
       }
-    }
-  </DataTable>
-  <InviteForm/>
+    </DataTable>
+  </div>
+  if @is_inviting { <InviteDialog on.close={@is_inviting = false}/> }
 }
 
 view PersonMenu(person: Person) {
@@ -58,24 +64,22 @@ view PersonMenu(person: Person) {
   </menus.Menu>
 }
 
-view InviteForm() {
-  <form
-    class="card"
-    on.submit={
-      count = await Server.people.invite(form)
-      form.reset()
-      toasts.show("Invited {count.with_noun("person", "people")}.", kind: :success)
-    }
-  >
-    <h2>"Invite colleagues"</h2>
-    <div>
-      <label>
-        "Email addresses" <textarea name="emails" required autocomplete="off"></textarea>
-      </label>
-    </div>
-    <p class="muted">
-      "Paste up to 200, one for each person. Invite everyone at once if you can, since a mask only works in a crowd."
-    </p>
-    <footer><button class="primary">"Invite"</button></footer>
-  </form>
+view InviteDialog(on.close) {
+  <dialog.AlertDialog aria-label="Invitations" on.close={on.close()}>
+    <form
+      on.submit={
+        count = await Server.people.invite(form)
+        toasts.show("Invited {count.with_noun("person", "people")}.", kind: :success)
+        await on.close()
+      }
+    >
+      <h2>"Invite colleagues"</h2>
+      <LongField label="Email addresses" name="emails" required autocomplete="off"/>
+      <p class="muted">"Paste up to 200, one for each person. Invite everyone at once if you can, since a mask only works in a crowd."</p>
+      <footer>
+        <button type="button" on.click={on.close()}>"Cancel"</button>
+        <button class="primary">"Invite"</button>
+      </footer>
+    </form>
+  </dialog.AlertDialog>
 }
