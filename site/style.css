@@ -8,6 +8,9 @@
 /* The frame */
 body { background: var(--sidebar) }
 h1 { font-size: 2rem; overflow-wrap: anywhere }
+.brand { white-space: nowrap }
+/* Between a phone and a laptop, the bar has no room for both icons and words. */
+@media (44rem < width <= 62rem) { .shell > header :is(nav svg, .wide-only) { display: none } }
 .with-aside { margin-top: 1.25rem; display: grid; grid-template-columns: minmax(0, 1fr) 17rem; gap: 1.75rem; align-items: start }
 @media (max-width: 56rem) { .with-aside { grid-template-columns: minmax(0, 1fr) } }
 aside { display: grid; gap: 1.5rem }
@@ -91,6 +94,7 @@ aside .card { --mask-size: 4rem }
 .choice small { display: block; color: var(--muted-foreground) }
 
 /* The guide */
+.points small { white-space: normal }
 .promises { display: grid; grid-column: 1 / -1; grid-template-columns: repeat(auto-fit, minmax(15rem, 1fr)); gap: 2rem; padding: 0 }
 .promises li { display: grid; gap: 0.4rem; align-content: start; margin: 0 }
 .promises li > * { margin: 0 }

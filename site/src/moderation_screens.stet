@@ -51,7 +51,9 @@ view StrikeLog(rows: List<LogRow>) {
     <DataTable table={@table} label="Strikes" empty="No strike has been given.">
       view cell(row, field) {
         match field {
-          "alias" => <a class="row-link" href="/moderation/{row.thread}/{row.number}">{row.alias}</a>
+          "alias" => <a class="row-link" href="/moderation/{row.thread}/{row.number}">
+            {row.alias}
+          </a>
           "stage" => <span class="status {row.stage.tone}">{row.stage.label}</span>
           "given" => <Day at={row.given}/>
           else => "{@table.cell_text(row, field)}"

@@ -75,7 +75,9 @@ view InviteDialog(on.close) {
     >
       <h2>"Invite colleagues"</h2>
       <LongField label="Email addresses" name="emails" required autocomplete="off"/>
-      <p class="muted">"Paste up to 200, one for each person. Invite everyone at once if you can, since a mask only works in a crowd."</p>
+      <p class="muted">
+        "Paste up to 200, one for each person. Invite everyone at once if you can, since a mask only works in a crowd."
+      </p>
       <footer>
         <button type="button" on.click={on.close()}>"Cancel"</button>
         <button class="primary">"Invite"</button>
