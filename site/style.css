@@ -90,6 +90,7 @@ aside .card { --mask-size: 4rem }
 .pips { display: flex; gap: 0.5rem }
 .pips span { display: grid; place-items: center; width: 2.75rem; height: 2.75rem; border: 2px dashed var(--input); border-radius: 50% }
 .pips .struck { border: 0; background: var(--destructive-fill); color: var(--destructive-foreground) }
+fieldset[name=also_show] { display: contents }
 .grounds { display: grid; gap: 0.5rem }
 .choice small { display: block; color: var(--muted-foreground) }
 

@@ -4,9 +4,9 @@ import ./discussion { alias_on }
 import ./main { play }
 import ./moderation { ruled, strike_on, struck }
 import ./my_strikes { contested }
+import ./nav
 import ./people { joined }
 import ./posting { started }
-import ./nav
 
 fn begin_ruling(tab: BrowserTab, verb: Str) {
   tab.click("{verb}…")
@@ -85,5 +85,22 @@ test "a member has no way into moderation" with scenarios, test_tabs {
     expect ann.send(Server.desk.log()) fails e and e.kind is :forbidden
     expect ann.send(Server.desk.waiting()) fails e and e.kind is :forbidden
     expect ann.send(Server.nav.summary()).waiting is none
+  })
+}
+
+test "lifting a strike takes its mark off the post, and can show the post again"
+    with scenarios, test_tabs {
+  play(() => {
+    (ann, mo) = (joined("ann"), joined("mo", :moderator))
+    mo.send(Server.moderation.give_strike(started(ann, "Pay", "It's low."), :attack, "Rude.", true))
+    tab = mo.open_tab("/moderation/1/1")
+    begin_ruling(tab, "Lift")
+    stays_hidden = each(false, true)
+    if stays_hidden { tab.click("Show the post again") }
+    tab.click("Lift strike")
+
+    thread = ann.open_tab("/threads/1")
+    expect thread.texts(css(".post .badge")) == ["Started this", "You"]
+    expect thread.is_visible("It's low.") != stays_hidden
   })
 }

@@ -20,6 +20,7 @@ pub data ShownPost {
   i_agree: Bool,
   i_reported: Bool,
   has_strike: Bool,
+  is_strike_lifted: Bool,
   may_moderate: Bool,
 }
 
@@ -36,6 +37,7 @@ fn discussion(forum: Forum, viewer: Viewer, id: Int) -> Discussion {
 }
 
 fn shown_post(forum: Forum, viewer: Viewer, id: PostId, post: Post) -> ShownPost {
+  strike = access.strike(forum, viewer, id)
   ShownPost {
     id,
     mask: Mask(post.alias),
@@ -46,7 +48,8 @@ fn shown_post(forum: Forum, viewer: Viewer, id: PostId, post: Post) -> ShownPost
     is_mine: viewer.diary.wrote(id, post),
     i_agree: viewer.diary.agreed.has(id),
     i_reported: viewer.diary.reported.has(id),
-    has_strike: access.strike(forum, viewer, id) is not none,
+    has_strike: strike is not none,
+    is_strike_lifted: strike?.lifted_at() is not none,
     may_moderate: access.may(:moderate, viewer, id, post),
   }
 }

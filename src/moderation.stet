@@ -51,9 +51,10 @@ export mutation decide(
   seen: Seen<ShownStrike>,
   verdict: Verdict,
   note: Note,
+  also_show: Bool = false,
 ) {
   viewer = access.actor(db.diaries, tx)
-  _ = access.post_to(:moderate, db.forum, viewer, id)
+  post = access.post_to(:moderate, db.forum, viewer, id)
   saved = db.forum.strikes.get(id) else fail calls.invalid("That post has no strike.")
   if saved.ruling is some(ruling) and (ruling.verdict is :lifted or verdict is :upheld) {
     fail already_decided(ruling)
@@ -63,6 +64,7 @@ export mutation decide(
   seen.check_unchanged(ShownStrike(strike))
   if verdict is :upheld { check_may_uphold(viewer, id, strike, tx.now) }
   db.forum.strikes.put(id, Strike { ..saved, ruling: Ruling { verdict, note, at: tx.now } })
+  if also_show { db.forum.posts.put(id, Post { ..post, is_hidden: false }) }
 }
 
 fn check_may_uphold(viewer: Viewer, id: PostId, strike: Strike, now: Moment) {

@@ -6,11 +6,10 @@ import icons { Icon }
 import widgets/dialog
 import widgets/toasts
 import ../../share/house_rules { Ground, Verdict }
-import ../../share/post_ids { PostId }
 import ../../src/desk { Case }
 import ../../src/moderation
 import ../../src/reports
-import ../../src/shown { ShownStrike }
+import ../../src/shown { Quote, ShownStrike }
 import ./parts { LongField }
 import ./strike_dialog { StrikeDialog }
 import ./strike_parts { QuotedPost, StrikeStory }
@@ -79,18 +78,18 @@ view CaseButtons(case: Case) {
     <StrikeDialog id={@id} alias={case.post.mask.name} on.close={@is_striking = false}/>
   }
   if @chosen is some(verdict) and case.strike is some(strike) {
-    <RulingDialog id={@id} strike={strike} verdict={verdict} on.close={@chosen = none}/>
+    <RulingDialog post={case.post} strike={strike} verdict={verdict} on.close={@chosen = none}/>
   }
 }
 
-view RulingDialog(id: PostId, strike: ShownStrike, verdict: Verdict, on.close) {
+view RulingDialog(post: Quote, strike: ShownStrike, verdict: Verdict, on.close) {
   live decision = calls.deciding_on(strike)
   live verb = if verdict is :lifted { "Lift" } else { "Uphold" }
 
   <dialog.AlertDialog aria-label="{@verb} this strike" on.close={on.close()}>
     <form
       on.submit={
-        await Server.moderation.decide(id, @decision.seen, verdict, form)
+        await Server.moderation.decide(post.id, @decision.seen, verdict, form)
         toasts.show("Strike {verdict.name}.", kind: :success)
         await on.close()
       }
@@ -103,6 +102,11 @@ view RulingDialog(id: PostId, strike: ShownStrike, verdict: Verdict, on.close) {
         }
       </p>
       <LongField label="Reason, which the writer will read" name="note" required/>
+      <fieldset name="also_show">
+        if verdict is :lifted and post.is_hidden and not post.is_withdrawn {
+          <label><input type="checkbox" name="also_show" checked/>"Show the post again"</label>
+        }
+      </fieldset>
       <footer>
         <button type="button" on.click={on.close()}>"Cancel"</button>
         <button class="primary">"{@verb} strike"</button>
