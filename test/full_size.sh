@@ -1,0 +1,4 @@
+#!/bin/sh
+# Fills the built server with more threads than there are plain aliases, and the longest posts.
+cd "$(dirname "$0")/.." || exit
+exec python3 test/support/full_size.py "$PROGRAM"
