@@ -1,10 +1,11 @@
 import tasks
 import server/scenarios { TestClient, kill, start, wait }
+import ./account { signed_in }
+import ./desk
 import ./main { play }
 import ./my_strikes { contested }
-import ./people { joined }
+import ./people { invited, joined }
 import ./posting { replied, started }
-import ./desk
 
 pub fn struck(moderator: TestClient, id: PostId, note: Str = "That's an insult.") -> PostId {
   moderator.send(Server.moderation.give_strike(id, :attack, note))
@@ -141,5 +142,27 @@ test "of two moderators who decide a contest at once, the second is refused" wit
       for i, reply in replies { expect (reply.status() == 200) == (saved == Verdict.all[i]) }
       expect saved is not none
     })
+  })
+}
+
+test "a strike is saved once, even if the server crashes or its disk fails" with scenarios {
+  play(() => {
+    (ann, mo) = (joined("ann"), joined("mo", :moderator))
+    striking = Server.moderation.give_strike(started(ann, "Pay"), :attack, "Rude.")
+    same_call = mo.with_header("idempotency-key", "first-strike")
+    _ = simulate(() => same_call.post_call(striking))
+    same_call.send(striking)
+    expect ann.send(Server.my_strikes.record()).strikes.map(mine => mine.strike.reasons.size) == [1]
+  })
+}
+
+test "a moderator who is paused can still moderate, but one who is demoted can't" with scenarios {
+  play(() => {
+    (admin, (mo, account)) = (signed_in("admin"), invited("mo", :moderator))
+    for title in ["A", "B", "C"] { _ = struck(admin, started(mo, title)) }
+    expect is_paused(mo)
+    _ = struck(mo, started(admin, "D"))
+    admin.send(Server.people.set_role(account, :member))
+    expect struck(mo, started(admin, "E")) fails e and e.message == "Only moderators can do that."
   })
 }
