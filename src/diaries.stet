@@ -19,7 +19,12 @@ pub data Diary {
 
 pub fn Diary.wears(self, thread: Int, alias: Alias) -> Bool { @aliases.get(thread) == alias }
 
-pub fn Diary.wrote(self, id: PostId, post: Post) -> Bool { @wears(thread_of(id), post.alias) }
+pub fn Diary.wrote(self, id: PostId, post: Post) -> Bool {
+  // The rules and the code both call this, so only this claim would notice a mistake in it.
+  claim result == (@aliases.get(id.0) is some(alias) and alias == post.alias)
+
+  @wears(thread_of(id), post.alias)
+}
 
 // The strikes that this person has been given, under all of their aliases.
 pub fn Diary.strikes(self, forum: Forum) -> List<(PostId, Strike)> {

@@ -20,8 +20,17 @@ pub fn work_out(strikes: [StrikeDates], now: Moment) -> Standing {
   // No pause outlasts its date.
   claim if result.paused_until is some(until) { now < until }
 
+  // Nothing counts against someone but the strikes that they were given.
+  claim every post in result.counted {
+    any strike in strikes { strike.post == post }
+  }
+
   var standing = Standing {}
   for event in history(strikes) {
+    invariant every post in standing.counted {
+      any strike in strikes { strike.post == post }
+    }
+
     standing.advance_to(event.at)
     if event.is_lift { standing.lift(event.post) } else { standing.add(event.post, event.at) }
   }
@@ -33,6 +42,10 @@ pub fn work_out(strikes: [StrikeDates], now: Moment) -> Standing {
 // The sort is stable, so a lift follows any strike that has the same time. It also follows its own
 // strike if the server's clock was set back between them.
 fn history(strikes: [StrikeDates]) -> List<Event> {
+  claim every event in result {
+    any strike in strikes { strike.post == event.post }
+  }
+
   var events = strikes.map(strike => Event { post: strike.post, at: strike.given, is_lift: false })
   for strike in strikes {
     lifted = strike.lifted else continue

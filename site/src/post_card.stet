@@ -18,7 +18,9 @@ pub view PostCard(post: ShownPost, answered: ShownPost?, is_by_starter: Bool, on
       <strong class="alias">{post.mask.name}</strong>
       if is_by_starter { <span class="badge">"Started this"</span> }
       if post.is_mine { <span class="badge primary">"You"</span> }
-      if post.has_strike and not post.is_strike_lifted { <span class="badge danger">"Strike"</span> }
+      if post.has_strike and not post.is_strike_lifted {
+        <span class="badge danger">"Strike"</span>
+      }
       <small class="muted end"><Day at={post.hour}/></small>
     </header>
     if answered is some(earlier) {
