@@ -37,7 +37,13 @@ Strikes:
 
 ## Other rules that a user would notice
 - A post's time is saved only to the hour, and shown only as a day, so that it can't be matched with who was at their desk.
-- A contested strike counts until it's lifted. If lifting one leaves fewer than three, the pause ends at once.
+- A contested strike counts until it's lifted. If lifting one leaves fewer than three, the pause ends at once, and the other two go on counting.
+- A moderator can lift a strike that was never contested, or that was upheld. That post can't be given another.
+- A pause only stops new posts. A paused person can still agree, report, withdraw and moderate.
 - A writer may have a contest held back for a random 2 to 24 hours, since contests that arrive together suggest one writer.
 - A withdrawn post's words are shown to nobody, unless it has a strike or an open report. Then moderators can still read it, so withdrawing doesn't dodge a strike.
+- A thread's title goes with its opening post, if that's withdrawn or hidden. A thread with no post left to show isn't listed.
+- A person reports a post once. A strike closes the post's open reports.
+- After the first 2,048 aliases, they come with a number, as in Gray Heron 2.
+- What's typed isn't kept on the device, so a reload loses it.
 - Hiding a post is separate from giving it a strike, so a hidden post doesn't tell members that it has one.
