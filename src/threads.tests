@@ -2,6 +2,7 @@ import test_tabs { css }
 import server/scenarios { anonymous, wait }
 import ./discussion { alias_on }
 import ./main { play }
+import ./moderation
 import ./people { joined }
 import ./posting { replied, started }
 
@@ -61,5 +62,27 @@ test "the second page starts where the first one ends" with scenarios, test_tabs
     expect tab.texts(css(".rows h2")) == ["2", "1"]
     expect ann.send(Server.threads.list(none, "", :newest, 99)).page == 2
     expect ann.send(Server.threads.list(none, "", :newest, -5)).page == 1
+  })
+}
+
+test "a hidden post isn't in the list, and can't be found by searching" with scenarios {
+  play(() => {
+    ann = joined("ann")
+    id = started(ann, "About Sam", "Sam is leaving.")
+    _ = replied(ann, id)
+    joined("mo", :moderator).send(Server.moderation.set_hidden(id, true))
+    listed = ann.send(Server.threads.list(none, "", :active, 1)).threads
+    expect listed[0].title == "Untitled thread" and listed[0].excerpt == ""
+    expect ann.send(Server.threads.list(none, "sam", :active, 1)).threads.is_empty()
+  })
+}
+
+test "a busy thread shows five masks, and counts the rest" with scenarios, test_tabs {
+  play(() => {
+    ann = joined("ann")
+    id = started(ann, "Pay")
+    for name in ["bo", "cy", "di", "ed", "flo", "gus"] { _ = replied(joined(name), id) }
+    tab = ann.open_tab("/")
+    expect tab.count(css(".rows .mask")) == 5 and tab.texts(css(".crowd small")) == ["+2"]
   })
 }
