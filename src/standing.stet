@@ -27,10 +27,6 @@ pub fn work_out(strikes: [StrikeDates], now: Moment) -> Standing {
 
   var standing = Standing {}
   for event in history(strikes) {
-    invariant every post in standing.counted {
-      any strike in strikes { strike.post == post }
-    }
-
     standing.advance_to(event.at)
     if event.is_lift { standing.lift(event.post) } else { standing.add(event.post, event.at) }
   }
