@@ -10,7 +10,7 @@ body { background: var(--sidebar) }
 h1 { font-size: 2rem; overflow-wrap: anywhere }
 .brand { white-space: nowrap }
 /* Between a phone and a laptop, the bar has no room for both icons and words. */
-@media (44rem < width <= 62rem) { .shell > header :is(nav svg, .wide-only) { display: none } }
+@media (48rem <= width <= 62rem) { .shell > header :is(nav svg, .wide-only) { display: none } }
 .with-aside { margin-top: 1.25rem; display: grid; grid-template-columns: minmax(0, 1fr) 17rem; gap: 1.75rem; align-items: start }
 @media (max-width: 56rem) { .with-aside { grid-template-columns: minmax(0, 1fr) } }
 aside { display: grid; gap: 1.5rem }
@@ -23,6 +23,10 @@ dialog:has(> form) { width: 34rem }
 dialog > form > p { margin-block: 0 }
 nav .count { background: var(--primary); color: var(--primary-foreground) }
 .news { width: 0.5rem; height: 0.5rem; border-radius: 50%; background: var(--primary) }
+@media (width < 48rem) {
+  a:has(> .news) { position: relative }
+  .news { position: absolute; top: 0.4rem; inset-inline-start: calc(50% + 0.7rem) }
+}
 .back { display: inline-flex; gap: 0.35rem; align-items: center; text-decoration: none }
 textarea { min-height: 5.5rem }
 textarea.tall { min-height: 12rem }
