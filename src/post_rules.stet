@@ -26,14 +26,18 @@ pub fn posts_are_signed_by_their_writer(before: State, after: State, tx: Tx) -> 
 }
 
 pub fn nothing_is_rewritten(before: State, after: State) -> Bool {
-  keeps_titles = after.forum.threads.all_changes(
-    before.forum.threads,
-    (_, old_thread, new_thread) => { old_thread is none or new_thread?.title == old_thread?.title },
-  )
+  keeps_threads = after.forum.threads.all_changes(before.forum.threads, (_, old_thread, thread) => {
+    was = old_thread else return true
+    thread?.title == was.title and thread?.topic == was.topic
+  })
 
-  keeps_titles and after.forum.posts.all_changes(before.forum.posts, (_, old_post, new_post) => {
+  keeps_threads and after.forum.posts.all_changes(before.forum.posts, (_, old_post, new_post) => {
     was = old_post else return true
-    new_post is some(post) and post.alias == was.alias and post.text == was.text
+    post = new_post else return false
+    post.alias == was.alias
+      and post.text == was.text
+      and post.hour == was.hour
+      and post.reply_to == was.reply_to
   })
 }
 
@@ -41,6 +45,12 @@ pub fn only_writers_withdraw(before: State, after: State, tx: Tx) -> Bool {
   after.forum.posts.all_changes(before.forum.posts, (id, old_post, new_post) => {
     was = old_post else return true
     new_post?.is_withdrawn == was.is_withdrawn or is_writer(before, tx, id)
+  })
+}
+
+pub fn withdrawn_posts_stay_withdrawn(before: State, after: State) -> Bool {
+  after.forum.posts.all_changes(before.forum.posts, (_, old_post, new_post) => {
+    old_post?.is_withdrawn != true or new_post?.is_withdrawn == true
   })
 }
 

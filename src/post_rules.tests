@@ -32,11 +32,14 @@ test "a post is signed with its writer's alias in that thread" {
 }
 
 test "not even its writer can rewrite or erase a post" {
-  way = each(0..4)
+  way = each(0..7)
   broken = broken_rule(sample(), "ann", :admin, db => match way {
     0 => _ = db.forum.posts.update(anns_post, post => { post.text = "Goodbye" })
     1 => _ = db.forum.posts.update(anns_post, post => { post.alias = fox })
     2 => _ = db.forum.threads.update(1, thread => { thread.title = "Perks" })
+    3 => _ = db.forum.threads.update(1, thread => { thread.topic = :other })
+    4 => _ = db.forum.posts.update(anns_post, post => { post.reply_to = 1 })
+    5 => _ = db.forum.posts.update(anns_post, post => { post.hour += 1h })
     else => db.forum.posts.remove(anns_post)
   })
 
@@ -55,6 +58,16 @@ test "only its writer withdraws a post, and only another moderator hides it" {
 
   expect (withdrawing == "") == (account == "ann")
   expect (hiding == "") == (account == "mo")
+}
+
+test "not even its writer brings a withdrawn post back" {
+  var before = sample()
+  _ = before.forum.posts.update(anns_post, post => { post.is_withdrawn = true })
+  broken = broken_rule(before, "ann", :admin, db => {
+    _ = db.forum.posts.update(anns_post, post => { post.is_withdrawn = false })
+  })
+
+  expect broken == "a withdrawn post stays withdrawn"
 }
 
 test "nobody adds to a post's agreements without it going in their diary" {

@@ -90,6 +90,18 @@ pub State is saved_state.Stored {
     )
     proved require stays_lifted
 
+    reasons_stand = tx.keeps_rule(
+      "nobody rewrites or drops a strike's reason",
+      strike_rules.reasons_are_kept(before, after),
+    )
+    proved require reasons_stand
+
+    rulings_stand = tx.keeps_rule(
+      "a ruling has its true date, and only a lift replaces it",
+      strike_rules.rulings_are_kept(before, after, tx),
+    )
+    proved require rulings_stand
+
     reports_heard = tx.keeps_rule(
       "only a moderator who didn't write a post clears its reports",
       strike_rules.only_moderators_clear_reports(before, after, tx),
@@ -101,6 +113,12 @@ pub State is saved_state.Stored {
       post_rules.only_writers_withdraw(before, after, tx),
     )
     proved require own_withdrawal
+
+    stays_withdrawn = tx.keeps_rule(
+      "a withdrawn post stays withdrawn",
+      post_rules.withdrawn_posts_stay_withdrawn(before, after),
+    )
+    proved require stays_withdrawn
 
     hidden_fairly = tx.keeps_rule(
       "only a moderator who didn't write a post hides or restores it",

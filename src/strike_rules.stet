@@ -20,6 +20,23 @@ pub fn only_moderators_judge(before: State, after: State, tx: Tx) -> Bool {
   })
 }
 
+// A later moderator's reason goes after the others.
+pub fn reasons_are_kept(before: State, after: State) -> Bool {
+  after.forum.strikes.all_changes(before.forum.strikes, (_, old_strike, new_strike) => {
+    was = old_strike else return true
+    new_strike is some(strike) and strike.reasons.starts_with(was.reasons)
+  })
+}
+
+// A lift's date goes into the tally, so an earlier one could undo a pause that has been served.
+pub fn rulings_are_kept(before: State, after: State, tx: Tx) -> Bool {
+  after.forum.strikes.all_changes(before.forum.strikes, (_, was, strike) => {
+    if strike?.ruling == was?.ruling { return true }
+    ruling = strike?.ruling else return false
+    ruling.at == tx.now and (was?.ruling is none or ruling.verdict is :lifted)
+  })
+}
+
 pub fn only_writers_contest(before: State, after: State, tx: Tx) -> Bool {
   after.forum.strikes.all_changes(before.forum.strikes, (id, was, strike) => {
     strike?.contest == was?.contest or (was?.contest is none and is_writer(before, tx, id))

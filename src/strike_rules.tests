@@ -36,6 +36,27 @@ test "a strike can't be given a new date, or be erased and given again" {
     == rule
 }
 
+test "no moderator rewrites, drops or reorders the reasons that were given" {
+  (rude, spam) =
+    (Reason { ground: :attack, note: "Rude." }, Reason { ground: :disruption, note: "Spam." })
+  var before = with_strikes(1)
+  _ = before.forum.strikes.update(anns_post, strike => { strike.reasons = [rude, spam] })
+  changes: List<List<Reason>> = [
+    [rude],
+    [spam],
+    [spam, rude],
+    [Reason { ..rude, note: "Fine." }, spam],
+    [rude, Reason { ..spam, ground: :attack }, spam],
+  ]
+  for reasons in changes {
+    broken = broken_rule(before, "mo", :admin, db => {
+      _ = db.forum.strikes.update(anns_post, strike => { strike.reasons = reasons })
+    })
+
+    expect broken == "nobody rewrites or drops a strike's reason"
+  }
+}
+
 test "nobody posts while they're paused, under an old alias or a new one" {
   rule = "nobody posts while they're paused"
   expect broken_rule(with_strikes(2), "ann", :member, db => force_post(edit db, 1, heron)) == ""
@@ -75,6 +96,20 @@ test "a writer can't lift their own strike, and nobody can bring a lifted one ba
   force_ruling(edit before, lifting)
   expect broken_rule(before, "mo", :admin, db => force_ruling(edit db, none))
     == "a lifted strike stays lifted"
+}
+
+test "a ruling isn't backdated, reworded or dropped, but an upheld strike can be lifted" {
+  rule = "a ruling has its true date, and only a lift replaces it"
+  upholding = Ruling { ..lifting, verdict: :upheld }
+  var before = with_strikes(1)
+  force_ruling(edit before, upholding)
+  expect broken_rule(before, "mo", :moderator, db => force_ruling(edit db, lifting)) == ""
+  replacement = each(
+    some(Ruling { ..lifting, at: Moment.epoch() - 1h }),
+    some(Ruling { ..upholding, note: "Reworded." }),
+    none,
+  )
+  expect broken_rule(before, "mo", :admin, db => force_ruling(edit db, replacement)) == rule
 }
 
 test "only another moderator clears a post's reports" {
