@@ -64,6 +64,11 @@ pub fn Forum.aliases_in(self, thread: Int) -> List<Alias> {
 }
 
 pub fn Forum.has_alias(self, alias: Alias) -> Bool {
+  // The rules and the draw both call this, so only this claim would notice a mistake in it.
+  claim every id: PostId {
+    if @posts.row(id)?.alias == alias { result }
+  }
+
   @posts.count_by(it => it.alias, key_of(alias)) > 0
 }
 

@@ -1,6 +1,7 @@
 // The rules about aliases and posts, each of which compares the State before a change with the
 // State after it. `State.rules` enforces them.
 import server/backend { Tx }
+import ../share/post_ids { PostId }
 import ./state { State }
 import ./strike_rules { is_writer, may_moderate }
 
@@ -61,12 +62,40 @@ pub fn only_moderators_hide(before: State, after: State, tx: Tx) -> Bool {
   })
 }
 
-// A post's count moves only with the mark in the caller's diary, which is either there or not.
+// A post's count and the mark in the caller's diary only move together. If the mark could go by
+// itself, they could agree again.
 pub fn agreements_count_once(before: State, after: State, tx: Tx) -> Bool {
   (agreed, agrees) = (before.diaries.of_actor(tx).agreed, after.diaries.of_actor(tx).agreed)
-  after.forum.posts.all_changes(before.forum.posts, (id, old_post, new_post) => {
-    others_before = i128(old_post?.agreements else 0) - (if agreed.has(id) { 1 } else { 0 })
-    others_after = i128(new_post?.agreements else 0) - (if agrees.has(id) { 1 } else { 0 })
-    others_after == others_before
+  after.forum.posts.all_changes(before.forum.posts, (id, _, _) => {
+    others_who_agree(after, agrees, id) == others_who_agree(before, agreed, id)
   })
+    and all_differences(agreed, agrees, id => {
+      others_who_agree(after, agrees, id) == others_who_agree(before, agreed, id)
+    })
 }
+
+fn others_who_agree(db: State, marks: Set<PostId>, id: PostId) -> i128 {
+  i128(db.forum.posts.get(id)?.agreements else 0) - (if marks.has(id) { 1 } else { 0 })
+}
+
+// Whether `rule` is true of each id that's in just one of the sets.
+fn all_differences(first: Set<PostId>, second: Set<PostId>, rule: fn(PostId) -> Bool) -> Bool {
+  first.all(id => second.has(id) or rule(id)) and second.all(id => first.has(id) or rule(id))
+}
+
+// These marks are all that stops a second report or reason, or a moderator's own second opinion.
+pub fn marks_are_kept(before: State, after: State, tx: Tx) -> Bool {
+  (was, diary) = (before.diaries.of_actor(tx), after.diaries.of_actor(tx))
+  was.reported.all(id => diary.reported.has(id)) and was.struck.all(id => diary.struck.has(id))
+}
+
+pub fn only_hours_are_saved(before: State, after: State) -> Bool {
+  after.forum.posts.all_new_values(before.forum.posts, post => post.hour, is_on_the_hour)
+    and after.forum.threads.all_new_values(
+      before.forum.threads,
+      it => it.active_hour,
+      is_on_the_hour,
+    )
+}
+
+fn is_on_the_hour(moment: Moment) -> Bool { moment.ms().floor_mod(3_600_000) == 0 }

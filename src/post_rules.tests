@@ -1,3 +1,5 @@
+import ./diaries { Diary }
+import ./forum { Post }
 import ./roles { Role }
 import ./state { anns_post, broken_rule, edit_diary, force_post, force_post_as, fox, heron, sample }
 
@@ -76,4 +78,44 @@ test "nobody adds to a post's agreements without it going in their diary" {
   })
 
   expect broken == "a person counts once among those who agree"
+}
+
+test "a diary's mark doesn't come or go without the post's count" {
+  var before = sample()
+  was_marked = each(false, true)
+  if was_marked {
+    edit_diary(edit before, "bo", diary => { diary.agreed.add(anns_post) })
+  }
+
+  broken = broken_rule(before, "bo", :member, db => {
+    edit_diary(edit db, "bo", diary => {
+      diary.agreed = if was_marked { Set() } else { Set.of([anns_post]) }
+    })
+  })
+
+  expect broken == "a person counts once among those who agree"
+}
+
+test "nobody forgets having reported a post or given it a strike" {
+  var before = sample()
+  marks = Set.of([anns_post])
+  marked = each(Diary { reported: marks }, Diary { struck: marks })
+  edit_diary(edit before, "mo", diary => { diary = marked })
+  broken = broken_rule(before, "mo", :admin, db => edit_diary(edit db, "mo", diary => {
+    diary = Diary {}
+  }))
+
+  expect broken == "a diary keeps its marks for reports and strikes"
+}
+
+test "neither a post nor its thread has the minute that it was written" {
+  rule = "a post's time is only saved to the hour"
+  exact = Moment.epoch() + 1m
+  post = Post { alias: heron, text: "Hello", hour: exact }
+  expect broken_rule(sample(), "ann", :member, db => db.forum.posts.put((1, 2), post)) == rule
+  stamping = broken_rule(sample(), "ann", :member, db => {
+    _ = db.forum.threads.update(1, thread => { thread.active_hour = exact })
+  })
+
+  expect stamping == rule
 }

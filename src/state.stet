@@ -131,5 +131,29 @@ pub State is saved_state.Stored {
       post_rules.agreements_count_once(before, after, tx),
     )
     proved require agreed_once
+
+    said_once = tx.keeps_rule(
+      "a person gives a post one report and one reason at most",
+      strike_rules.reports_and_reasons_count_once(before, after, tx),
+    )
+    proved require said_once
+
+    marks_stay = tx.keeps_rule(
+      "a diary keeps its marks for reports and strikes",
+      post_rules.marks_are_kept(before, after, tx),
+    )
+    proved require marks_stay
+
+    upheld_fairly = tx.keeps_rule(
+      "a strike is only upheld after its contest, and a wait for a second opinion",
+      strike_rules.upholding_waits_for_the_contest(before, after, tx),
+    )
+    proved require upheld_fairly
+
+    only_hours = tx.keeps_rule(
+      "a post's time is only saved to the hour",
+      post_rules.only_hours_are_saved(before, after),
+    )
+    proved require only_hours
   }
 }

@@ -61,7 +61,34 @@ pub fn the_paused_do_not_post(before: State, after: State, tx: Tx) -> Bool {
 }
 
 pub fn only_moderators_clear_reports(before: State, after: State, tx: Tx) -> Bool {
-  after.forum.reports.all_changes(before.forum.reports, (id, was, reports) => {
-    (reports?.size else 0) > (was?.size else 0) or may_moderate(before, tx, id)
+  after.forum.reports.all_changes(before.forum.reports, (id, old_reports, new_reports) => {
+    (was, reports) = (old_reports else [], new_reports else [])
+    (reports.size > was.size and reports.starts_with(was)) or may_moderate(before, tx, id)
+  })
+}
+
+// A list grows by one at most, and only as its post gets a mark in the caller's diary.
+pub fn reports_and_reasons_count_once(before: State, after: State, tx: Tx) -> Bool {
+  (old_diary, diary) = (before.diaries.of_actor(tx), after.diaries.of_actor(tx))
+  one_report = after.forum.reports.all_changes(before.forum.reports, (id, was, reports) => {
+    (reports?.size else 0) <= (was?.size else 0) + new_marks(old_diary.reported, diary.reported, id)
+  })
+
+  one_report and after.forum.strikes.all_changes(before.forum.strikes, (id, was, strike) => {
+    (strike?.reasons.size else 0)
+      <= (was?.reasons.size else 0) + new_marks(old_diary.struck, diary.struck, id)
+  })
+}
+
+fn new_marks(before: Set<PostId>, after: Set<PostId>, id: PostId) -> Int {
+  if after.has(id) and not before.has(id) { 1 } else { 0 }
+}
+
+// Whoever gave the strike has to leave two days for a second opinion.
+pub fn upholding_waits_for_the_contest(before: State, after: State, tx: Tx) -> Bool {
+  after.forum.strikes.all_changes(before.forum.strikes, (id, was, strike) => {
+    if strike?.ruling == was?.ruling or strike?.ruling?.verdict != :upheld { return true }
+    wait = if before.diaries.of_actor(tx).struck.has(id) { 48h } else { 0s }
+    was?.contest is some(contest) and contest.arrives + wait <= tx.now
   })
 }

@@ -1,4 +1,5 @@
-import ./state { anns_post, broken_rule, force_post, force_post_as, fox, heron, sample }
+import ../share/house_rules { Ground }
+import ./state { anns_post, broken_rule, edit_diary, force_post, force_post_as, fox, heron, sample }
 import ./strikes { Contest, Reason, Ruling, Strike }
 
 fn strike_given(given: Moment = Moment.epoch()) -> Strike {
@@ -15,12 +16,16 @@ fn with_strikes(count: Int) -> State {
   db
 }
 
+fn force_strike_as(edit db: State, account: Str) {
+  db.forum.strikes.put(anns_post, strike_given())
+  edit_diary(edit db, account, diary => { diary.struck.add(anns_post) })
+}
+
 test "only a moderator gives a strike, and never to their own post" {
   rule = "only a moderator who didn't write a post judges it"
   (account, role, expected) =
     each(("mo", Role.moderator, ""), ("bo", Role.member, rule), ("ann", Role.admin, rule))
-  expect broken_rule(sample(), account, role, db => db.forum.strikes.put(anns_post, strike_given()))
-    == expected
+  expect broken_rule(sample(), account, role, db => force_strike_as(edit db, account)) == expected
 }
 
 test "a strike can't be given a new date, or be erased and given again" {
@@ -118,4 +123,52 @@ test "only another moderator clears a post's reports" {
   before.forum.reports.put(anns_post, [:attack])
   broken = broken_rule(before, account, role, db => db.forum.reports.remove(anns_post))
   expect (broken == "") == (account == "mo")
+}
+
+fn force_reports(edit db: State, reports: [Ground]) {
+  db.forum.reports.put(anns_post, reports)
+  edit_diary(edit db, "bo", diary => { diary.reported.add(anns_post) })
+}
+
+test "a person reports a post once, and leaves the other reports alone" {
+  rule = "a person gives a post one report and one reason at most"
+  var before = sample()
+  before.forum.reports.put(anns_post, [:attack])
+  expect broken_rule(before, "bo", :member, db => force_reports(edit db, [:attack, :attack])) == ""
+  expect broken_rule(before, "bo", :member, db => force_reports(edit db, [:disruption, :attack]))
+    == "only a moderator who didn't write a post clears its reports"
+  expect broken_rule(sample(), "bo", :member, db => force_reports(edit db, [:attack, :attack]))
+    == rule
+  force_reports(edit before, [:attack])
+  expect broken_rule(before, "bo", :member, db => force_reports(edit db, [:attack, :attack]))
+    == rule
+}
+
+test "a moderator gives a strike one reason" {
+  var before = sample()
+  force_strike_as(edit before, "mo")
+  broken = broken_rule(before, "mo", :admin, db => {
+    _ = db.forum.strikes.update(anns_post, strike => { strike.reasons += strike_given().reasons })
+  })
+
+  expect broken == "a person gives a post one report and one reason at most"
+}
+
+test "a strike is upheld once its contest has arrived, and two days later by whoever gave it" {
+  (account, waited, is_allowed) = each<(Text, Duration?, Bool)>(
+    ("mi", none, false),
+    ("mi", some(-1ms), false),
+    ("mi", some(0s), true),
+    ("mo", some(48h - 1ms), false),
+    ("mo", some(48h), true),
+  )
+  var before = sample()
+  force_strike_as(edit before, "mo")
+  _ = before.forum.strikes.update(anns_post, strike => {
+    strike.contest = waited.map(time => Contest { text: "No", arrives: Moment.epoch() - time })
+  })
+
+  upholding = Ruling { ..lifting, verdict: :upheld }
+  broken = broken_rule(before, account, :moderator, db => force_ruling(edit db, upholding))
+  expect (broken == "") == is_allowed
 }
