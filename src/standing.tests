@@ -5,12 +5,14 @@ fn given_on(days: [Int]) -> List<StrikeDates> {
   List.filled_by(days.size, i => StrikeDates { post: (i, 1), given: day(days[i]) })
 }
 
+fn Standing.is_clean(self) -> Bool { @counted.is_empty() and @paused_until is none }
+
 test "the third strike pauses for exactly a week, however old the others are" {
   expect work_out([], day(0)).paused_until is none
   expect work_out(given_on([0, 1]), day(1)).paused_until is none
   strikes = given_on([900, 0, 1])
   expect work_out(strikes, day(907) - 1ms).paused_until == day(907)
-  expect work_out(strikes, day(907)) == Standing {}
+  expect work_out(strikes, day(907)).is_clean()
 }
 
 test "it takes three new strikes to be paused again" {
@@ -33,8 +35,7 @@ test "lifting a strike that has been served doesn't make a later one the third" 
 }
 
 test "a strike is lifted even if the clock went back" {
-  expect work_out([StrikeDates { post: (1, 1), given: day(5), lifted: day(4) }], day(6))
-    == Standing {}
+  expect work_out([StrikeDates { post: (1, 1), given: day(5), lifted: day(4) }], day(6)).is_clean()
 }
 
 type Day = Int where 0 <= it < 30
