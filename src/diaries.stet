@@ -26,16 +26,50 @@ pub fn Diary.wrote(self, id: PostId, post: Post) -> Bool {
   @wears(thread_of(id), post.alias)
 }
 
+// The strike on a post that this person wrote. It's none for anyone else's.
+pub spec fn Diary.strike_on(self, forum: Forum, id: PostId) -> Strike? {
+  post = try forum.posts.row(id)
+  if @aliases.get(id.0) == post.alias { forum.strikes.row(id) } else { none }
+}
+
 // The strikes that this person has been given, under all of their aliases.
 pub fn Diary.strikes(self, forum: Forum) -> List<(PostId, Strike)> {
-  in_my_threads = @aliases.keys().flat_map(thread => forum.strikes.all().under(thread).to_list())
+  claim every (id, strike) in result { @strike_on(forum, id) == strike }
+  claim every id: PostId {
+    if @strike_on(forum, id) is some(strike) { result.has((id, strike)) }
+  }
+
+  in_my_threads = @aliases.keys().flat_map(thread => forum.strikes_in(thread))
   in_my_threads.filter(((id, _)) => forum.posts.get(id) is some(post) and @wrote(id, post))
 }
 
 pub fn Diary.standing(self, forum: Forum, now: Moment) -> Standing {
-  dates = @strikes(forum)
+  claim if @has_real_dates(forum) { result.is_right_for(@strike_dates(forum), now) }
+
+  standing.work_out(@strike_dates(forum), now)
+}
+
+pub fn Diary.strike_dates(self, forum: Forum) -> List<StrikeDates> {
+  claim every dates in result { @dates_on(forum, dates.post) == dates }
+  claim every id: PostId {
+    if @dates_on(forum, id) is some(dates) { result.has(dates) }
+  }
+
+  @strikes(forum)
     .map(((post, strike)) => StrikeDates { post, given: strike.given, lifted: strike.lifted_at() })
-  standing.work_out(dates, now)
+}
+
+pub spec fn Diary.dates_on(self, forum: Forum, id: PostId) -> StrikeDates? {
+  strike = try @strike_on(forum, id)
+  lifted = if strike.ruling?.verdict == :lifted { strike.ruling?.at } else { none }
+  StrikeDates { post: id, given: strike.given, lifted }
+}
+
+// No strike is dated at the very end of time, where a week can't be added.
+pub spec fn Diary.has_real_dates(self, forum: Forum) -> Bool {
+  every id: PostId {
+    if @dates_on(forum, id) is some(dates) { dates.given < dates.given + 24h * 7 }
+  }
 }
 
 // This goes up whenever one of their strikes is given, upheld or lifted.

@@ -51,6 +51,15 @@ pub fn Forum.posts_in(self, thread: Int) -> List<(PostId, Post)> {
   @posts.all().under(thread).to_list()
 }
 
+pub fn Forum.strikes_in(self, thread: Int) -> List<(PostId, Strike)> {
+  claim every (id, strike) in result { id.0 == thread and @strikes.row(id) == strike }
+  claim every id: PostId {
+    if id.0 == thread and @strikes.row(id) is some(strike) { result.has((id, strike)) }
+  }
+
+  @strikes.all().under(thread).to_list()
+}
+
 pub fn Forum.post_count(self, thread: Int) -> Int { @posts.count_under(thread) }
 
 // The aliases in a thread, in the order that they first wrote.

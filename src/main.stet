@@ -11,6 +11,7 @@ import server/config
 import server/earlier_pages
 import server/http
 import server/saved_state
+import ./pausing  // so that its claims are proved
 import ./people
 import ./routes
 import ./secrecy  // so that its claim is proved

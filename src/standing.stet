@@ -25,13 +25,21 @@ pub spec fn Standing.is_right_for(self, strikes: [StrikeDates], now: Moment) -> 
     @counted.has(strike.post) == (strike.lifted is none and strike.is_since(@served))
   }
 
+  // Nothing counts against someone but the strikes that they were given.
+  counts_no_others = every post in @counted {
+    any strike in strikes { strike.post == post }
+  }
+
+  // No pause outlasts its date.
+  is_in_date = if @paused_until is some(end) { now < end }
+
   // No pause is over early, unless the clock had been past its end and was set back.
   were_served = every end in @served {
     end <= now
       or any strike in strikes { end <= max(strike.given, strike.lifted else strike.given) }
   }
 
-  counts_them and were_served and @pauses_are_earned(strikes)
+  counts_them and counts_no_others and is_in_date and were_served and @pauses_are_earned(strikes)
 }
 
 // Each pause, past or present, ends a week after a third strike.
