@@ -35,6 +35,12 @@ pub fn post(forum: Forum, id: PostId) -> Post {
   forum.posts.get(id) else fail calls.not_found("There's no such post.")
 }
 
+pub fn thread_to_reply_in(forum: Forum, id: Int, reply_to: Int?) -> Thread {
+  found = thread(forum, id)
+  if reply_to is some(number) { _ = post(forum, (id, number)) }
+  found
+}
+
 // A thread's title goes with its opening post, if that's withdrawn or hidden.
 pub fn title(forum: Forum, id: Int) -> Text {
   if post(forum, opening_of(id)).is_shown() { thread(forum, id).title } else { "Untitled thread" }

@@ -10,14 +10,8 @@ export mutation set(edit db: State, edit tx: Tx, id: PostId, agrees: Bool) {
   var diary = copy viewer.diary
   if diary.agreed.has(id) == agrees { return }
 
-  if agrees {
-    diary.agreed.add(id)
-    post.agreements += 1
-  } else {
-    diary.agreed.swap_remove(id)
-    post.agreements -= 1
-  }
-
+  diary.note_agreement(id, agrees)
+  post.agreements += if agrees { 1 } else { -1 }
   db.forum.posts.put(id, post)
   db.diaries.save(tx, diary)
 }

@@ -26,6 +26,13 @@ pub fn Diary.wrote(self, id: PostId, post: Post) -> Bool {
   @wears(thread_of(id), post.alias)
 }
 
+pub fn Diary.note_report(edit self, id: PostId) { @reported.add(id) }
+pub fn Diary.note_strike(edit self, id: PostId) { @struck.add(id) }
+
+pub fn Diary.note_agreement(edit self, id: PostId, agrees: Bool) {
+  if agrees { @agreed.add(id) } else { @agreed.swap_remove(id) }
+}
+
 // The strike on a post that this person wrote. It's none for anyone else's.
 pub spec fn Diary.strike_on(self, forum: Forum, id: PostId) -> Strike? {
   post = try forum.posts.row(id)
@@ -87,13 +94,20 @@ pub Diaries is store.Tables { may edit }
 
 pub fn Diaries.new() -> Diaries { Diaries {} }
 
+// Only a proof can call this.
+pub spec fn Diaries.row_of(self, account: Text) -> Diary? { @by_account.row(account) }
+
 // The diary of whoever is calling a query.
 pub fn Diaries.of_reader(self, user: User) -> Diary { @by_account.get(user.id) else Diary {} }
 
 // The diary of whoever is making a change.
 pub fn Diaries.of_actor(self, tx: Tx) -> Diary { @by_account.get(tx.user_id) else Diary {} }
 
-pub fn Diaries.save(edit self, tx: Tx, take diary: Diary) { @by_account.put(tx.user_id, diary) }
+pub fn Diaries.save(edit self, tx: Tx, take diary: Diary) {
+  claim identical(@row_of(tx.user_id), some(diary))
+
+  @by_account.put(tx.user_id, diary)
+}
 
 pub fn Diaries.others_are_untouched(self, before: Diaries, tx: Tx) -> Bool {
   @by_account.all_changes(before.by_account, (account, _, _) => account == tx.user_id)

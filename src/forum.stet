@@ -81,10 +81,23 @@ pub fn Forum.has_alias(self, alias: Alias) -> Bool {
   @posts.count_by(it => it.alias, key_of(alias)) > 0
 }
 
-pub fn Forum.add_post(edit self, id: PostId, post: Post) {
+// Returns its id.
+pub fn Forum.add_thread(edit self, thread: Thread) -> Int {
+  id = @threads.size() + 1
+  @threads.insert(id, thread)
+  id
+}
+
+pub fn Forum.mark_active(edit self, id: Int, thread: Thread, now: Moment) {
+  @threads.put(id, Thread { ..thread, active_hour: hour_of(now) })
+}
+
+pub fn Forum.add_post(edit self, thread: Int, post: Post) -> PostId {
   claim @has_alias(post.alias)
 
+  id = (thread, @post_count(thread) + 1)
   @posts.insert(id, post)
+  id
 }
 
 pub fn Forum.reports_of(self, id: PostId) -> List<Ground> { @reports.get(id) else [] }

@@ -14,7 +14,7 @@ import server/saved_state
 import ./pausing  // so that its claims are proved
 import ./people
 import ./routes
-import ./secrecy  // so that its claim is proved
+import ./secrecy  // so that its claims are proved
 import ./state { database }
 
 fn main() {

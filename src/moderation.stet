@@ -4,7 +4,7 @@ import server/backend { Tx }
 import ../share/house_rules { Ground, Verdict }
 import ../share/post_ids { PostId }
 import ./access { Viewer }
-import ./forum { Post }
+import ./forum { Forum, Post }
 import ./shown { ShownStrike }
 import ./state { State }
 import ./strikes { Note, Reason, Ruling, Strike }
@@ -23,19 +23,21 @@ export mutation give_strike(
     fail calls.invalid("You've already given this post a strike.")
   }
 
-  reason = Reason { ground, note }
-  if db.forum.strikes.get(id) is some(earlier) {
-    if earlier.ruling is some(ruling) { fail already_decided(ruling) }
-    db.forum.strikes.put(id, Strike { ..earlier, reasons: earlier.reasons + [reason] })
-  } else {
-    db.forum.strikes.insert(id, Strike { given: tx.now, reasons: [reason] })
-  }
-
+  add_reason(edit db.forum, id, Reason { ground, note }, tx.now)
   if also_hide { db.forum.posts.put(id, Post { ..post, is_hidden: true }) }
   db.forum.reports.remove(id)
   var diary = copy viewer.diary
-  diary.struck.add(id)
+  diary.note_strike(id)
   db.diaries.save(tx, diary)
+}
+
+fn add_reason(edit forum: Forum, id: PostId, reason: Reason, now: Moment) {
+  if forum.strikes.get(id) is some(earlier) {
+    if earlier.ruling is some(ruling) { fail already_decided(ruling) }
+    forum.strikes.put(id, Strike { ..earlier, reasons: earlier.reasons + [reason] })
+  } else {
+    forum.strikes.insert(id, Strike { given: now, reasons: [reason] })
+  }
 }
 
 export mutation set_hidden(edit db: State, edit tx: Tx, id: PostId, is_hidden: Bool) {

@@ -6,6 +6,7 @@ import ../share/topics { Topic }
 import ./access
 import ./alias_draw
 import ./chance
+import ./diaries { Diary }
 import ./forum { Forum, hour_of, Post, PostText, Thread, Title }
 import ./state { State }
 
@@ -18,8 +19,7 @@ export mutation start(
   text: PostText,
 ) -> Int {
   access.check_may_post(db.forum, access.actor(db.diaries, tx), tx.now)
-  thread = db.forum.threads.size() + 1
-  db.forum.threads.insert(thread, Thread { title, topic, active_hour: hour_of(tx.now) })
+  thread = db.forum.add_thread(Thread { title, topic, active_hour: hour_of(tx.now) })
   _ = add_post(edit db, edit tx, thread, text, none)
   thread
 }
@@ -32,9 +32,8 @@ export mutation reply(
   text: PostText,
 ) -> PostId {
   access.check_may_post(db.forum, access.actor(db.diaries, tx), tx.now)
-  saved = access.thread(db.forum, thread)
-  if reply_to is some(number) { _ = access.post(db.forum, (thread, number)) }
-  db.forum.threads.put(thread, Thread { ..saved, active_hour: hour_of(tx.now) })
+  saved = access.thread_to_reply_in(db.forum, thread, reply_to)
+  db.forum.mark_active(thread, saved, tx.now)
   add_post(edit db, edit tx, thread, text, reply_to)
 }
 
@@ -45,20 +44,19 @@ export mutation withdraw(edit db: State, edit tx: Tx, id: PostId) {
 }
 
 fn add_post(edit db: State, edit tx: Tx, thread: Int, text: PostText, reply_to: Int?) -> PostId {
-  alias = alias_in(edit db, edit tx, thread)
-  id = (thread, db.forum.post_count(thread) + 1)
-  db.forum.add_post(id, Post { alias, text, hour: hour_of(tx.now), reply_to })
-  id
+  var diary = db.diaries.of_actor(tx)
+  is_new_here = not diary.aliases.has(thread)
+  alias = alias_in(db.forum, edit diary, thread, chance.seed(edit tx))
+  if is_new_here { db.diaries.save(tx, diary) }
+  db.forum.add_post(thread, Post { alias, text, hour: hour_of(tx.now), reply_to })
 }
 
-// Returns the caller's alias in a thread, and draws one if they're new to it.
-fn alias_in(edit db: State, edit tx: Tx, thread: Int) -> Alias {
-  var diary = db.diaries.of_actor(tx)
+// Returns the diary's alias in a thread, and draws one if it has none.
+fn alias_in(forum: Forum, edit diary: Diary, thread: Int, seed: Int) -> Alias {
   if diary.aliases.get(thread) is some(worn) { return worn }
 
-  alias = unused_alias(db.forum, thread, chance.seed(edit tx))
+  alias = unused_alias(forum, thread, seed)
   diary.aliases[thread] = alias
-  db.diaries.save(tx, diary)
   alias
 }
 

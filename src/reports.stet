@@ -14,7 +14,7 @@ export mutation send(edit db: State, edit tx: Tx, id: PostId, ground: Ground) {
   db.forum.reports.put(id, db.forum.reports_of(id) + [ground])
 
   var diary = copy viewer.diary
-  diary.reported.add(id)
+  diary.note_report(id)
   db.diaries.save(tx, diary)
 }
 

@@ -10,6 +10,8 @@ import ./moderation { is_paused, ruled, struck }
 import ./people { invited, joined }
 import ./posting { replied, started }
 import ./reports
+import ./my_strikes
+import ../share/post_ids
 
 test "not even an admin can tell who is behind an alias, or which go together" with scenarios {
   set_time_limit(5m)
@@ -87,7 +89,7 @@ test "nobody can tell who agreed with a post, reported it or gave it a strike" w
   })
 }
 
-fn react(moderator: TestClient, id: PostId) -> Reply {
+fn react(moderator: TestClient, id: post_ids.PostId) -> Reply {
   moderator.send(Server.agreeing.set(struck(moderator, id), true))
   moderator.post_call(Server.reports.send(id, :attack))
 }

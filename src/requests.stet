@@ -1,0 +1,158 @@
+// Every request that reads or changes the forum, as a value, so that a proof can be about them all.
+// requests.tests fails if the server has one that isn't here. The server doesn't call this code.
+import calls { CallError, Seen }
+import error
+import server/backend { Now, Tx, User }
+import ../share/house_rules { Ground, Verdict }
+import ../share/post_ids { PostId }
+import ../share/topics { Topic }
+import ./access
+import ./agreeing
+import ./desk
+import ./discussion
+import ./forum { PostText, Title }
+import ./moderation
+import ./my_masks
+import ./my_strikes
+import ./nav
+import ./posting
+import ./reports
+import ./shown { ShownStrike }
+import ./state { State }
+import ./strikes { Note }
+import ./threads { Order, Search }
+
+pub type Query =
+  | list(topic: Topic?, search: Search, order: Order, page: Int)
+  | read(thread: Int)
+  | my_masks
+  | my_strikes
+  | my_pause
+  | nav
+  | case(id: PostId)
+  | waiting
+  | log
+
+pub type Mutation =
+  | start(title: Title, topic: Topic, text: PostText)
+  | reply(thread: Int, reply_to: Int?, text: PostText)
+  | withdraw(id: PostId)
+  | agree(id: PostId, agrees: Bool)
+  | report(id: PostId, ground: Ground)
+  | dismiss(id: PostId, seen: Seen<List<Ground>>)
+  | give_strike(id: PostId, ground: Ground, note: Note, also_hide: Bool)
+  | set_hidden(id: PostId, is_hidden: Bool)
+  | decide(id: PostId, seen: Seen<ShownStrike>, verdict: Verdict, note: Note, also_show: Bool)
+  | mark_read(news_count: Size)
+  | contest(id: PostId, hold_back: Bool, text: Note)
+
+// All that a query sends. A refusal could give a secret away too, so it counts as an answer.
+pub type Answer =
+  | listing(threads.Listing)
+  | discussion(discussion.Discussion)
+  | masks(List<my_masks.MyMask>)
+  | record(my_strikes.Record)
+  | pause(Moment?)
+  | summary(nav.Summary)
+  | case(desk.Case)
+  | cases(List<desk.Case>)
+  | log(List<desk.LogRow>)
+  | refused(CallError)
+  | failed(error.Error)
+
+pub fn Query.answer(self, db: State, reader: User, now: Now) -> Answer fails nothing {
+  @run(db, reader, now) catch failure {
+    match failure {
+      CallError(refusal) => :refused(refusal)
+      error.Error(problem) => :failed(problem)
+    }
+  }
+}
+
+fn Query.run(self, db: State, reader: User, now: Now) -> Answer {
+  match self {
+    :list(topic, search, order, page) => :listing(threads.list(db, topic, search, order, page))
+    :read(thread) => :discussion(discussion.read(reader, db, thread))
+    :my_masks => :masks(my_masks.list(reader, db))
+    :my_strikes => :record(my_strikes.record(reader, db, now))
+    :my_pause => :pause(my_strikes.paused_until(reader, db, now))
+    :nav => :summary(nav.summary(reader, db, now))
+    :case(id) => :case(desk.case(reader, db, now, id))
+    :waiting => :cases(desk.waiting(reader, db, now))
+    :log => :log(desk.log(reader, db, now))
+  }
+}
+
+// Two States that differ in a secret, and someone who mustn't be able to tell which they're in.
+pub data Worlds { first: State, second: State, caller: Tx }
+
+// Proves that a mutation has the same answer in both worlds, and leaves them alike. So it can't
+// copy the secret to where a later request would show it.
+pub fn Mutation.keeps_alike(
+  self,
+  worlds: Worlds,
+  alike: pure fn(State, State, Tx) -> ProofOnly<Bool>,
+) -> ProofOnly<Bool> fails nothing {
+  proved require alike(worlds.first, worlds.second, worlds.caller)
+  claim result
+
+  match self {
+    :start(title, topic, text) =>
+      worlds.stay(alike, (db, tx) => posting.start(edit db, edit tx, title, topic, text))
+    :reply(thread, to, text) =>
+      worlds.stay(alike, (db, tx) => posting.reply(edit db, edit tx, thread, to, text))
+    :withdraw(id) => worlds.stay(alike, (db, tx) => posting.withdraw(edit db, edit tx, id))
+    :agree(id, agrees) => worlds.stay(alike, (db, tx) => agreeing.set(edit db, edit tx, id, agrees))
+    :report(id, ground) =>
+      worlds.stay(alike, (db, tx) => reports.send(edit db, edit tx, id, ground))
+    :dismiss(id, seen) =>
+      worlds.stay(alike, (db, tx) => reports.dismiss(edit db, edit tx, id, seen))
+    :give_strike(id, ground, note, hide) => worlds.stay(
+      alike,
+      (db, tx) => moderation.give_strike(edit db, edit tx, id, ground, note, hide),
+    )
+    :set_hidden(id, is_hidden) =>
+      worlds.stay(alike, (db, tx) => moderation.set_hidden(edit db, edit tx, id, is_hidden))
+    :decide(id, seen, verdict, note, show) => worlds.stay(
+      alike,
+      (db, tx) => moderation.decide(edit db, edit tx, id, seen, verdict, note, show),
+    )
+    :mark_read(count) =>
+      worlds.stay(alike, (db, tx) => my_strikes.mark_read(edit db, edit tx, count))
+    :contest(id, hold_back, text) =>
+      worlds.stay(alike, (db, tx) => my_strikes.contest(edit db, edit tx, id, hold_back, text))
+  }
+}
+
+// This is proved again for each closure, which is far quicker than one proof about them all.
+fn Worlds.stay<T: Owned, E: Owned>(
+  self,
+  alike: pure fn(State, State, Tx) -> ProofOnly<Bool>,
+  change: pure fn(edit State, edit Tx) -> T fails E,
+) -> ProofOnly<Bool> fails nothing {
+  proved require alike(@first, @second, @caller)
+  claim result
+
+  prove identical(@first.diaries.of_actor(@caller), @second.diaries.of_actor(@caller))
+  prove identical(access.actor(@first.diaries, @caller), access.actor(@second.diaries, @caller))
+  (one, first) = dry_run(@first, @caller, change)
+  (other, second) = dry_run(@second, @caller, change)
+  prove identical(one, other)
+  prove if identical(@first.forum, @second.forum) { identical(first.forum, second.forum) }
+  are_alike = alike(first, second, @caller)
+  proof_only(identical(one, other) and are_alike)
+}
+
+type Outcome<T, E> = answered(T) | refused(E)
+
+fn dry_run<T: Owned, E: Owned>(
+  before: State,
+  caller: Tx,
+  change: pure fn(edit State, edit Tx) -> T fails E,
+) -> (Outcome<T, E>, State) {
+  var db = copy before, tx = copy caller
+
+  // allow(lost-edit): the State is only compared.
+  answer = change(edit db, edit tx) catch refusal { return (:refused(refusal), db) }
+  (:answered(answer), db)
+}
