@@ -58,6 +58,8 @@ pub fn post_on_record(forum: Forum, id: PostId) -> Post {
 
 // Returns none if the post has no strike, or if the viewer may not know whether it has.
 pub fn strike(forum: Forum, viewer: Viewer, id: PostId) -> Strike? {
+  claim if not viewer.is_moderator { result == viewer.diary.strike_on(forum, id) }
+
   found = try forum.posts.get(id)
   if viewer.is_moderator or viewer.diary.wrote(id, found) { forum.strikes.get(id) } else { none }
 }

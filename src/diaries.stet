@@ -5,7 +5,7 @@ import server/backend { Tx, User }
 import server/store
 import ../share/aliases { Alias }
 import ../share/post_ids { PostId, thread_of }
-import ./forum { Forum, Post }
+import ./forum { Forum, in_thread, Post }
 import ./standing { Standing, StrikeDates }
 import ./strikes { Strike }
 
@@ -33,6 +33,10 @@ pub fn Diary.note_agreement(edit self, id: PostId, agrees: Bool) {
   if agrees { @agreed.add(id) } else { @agreed.swap_remove(id) }
 }
 
+pub spec fn Diary.is_anothers(self, forum: Forum, id: PostId) -> Bool {
+  forum.posts.row(id) is some(post) and @aliases.get(id.0) != post.alias
+}
+
 // The strike on a post that this person wrote. It's none for anyone else's.
 pub spec fn Diary.strike_on(self, forum: Forum, id: PostId) -> Strike? {
   post = try forum.posts.row(id)
@@ -46,8 +50,42 @@ pub fn Diary.strikes(self, forum: Forum) -> List<(PostId, Strike)> {
     if @strike_on(forum, id) is some(strike) { result.has((id, strike)) }
   }
 
-  in_my_threads = @aliases.keys().flat_map(thread => forum.strikes_in(thread))
-  in_my_threads.filter(((id, _)) => forum.posts.get(id) is some(post) and @wrote(id, post))
+  claim identical(result, @by_thread(@own_strikes(forum)))
+
+  @aliases.keys().flat_map(thread => @strikes_in(forum, thread))
+}
+
+fn Diary.strikes_in(self, forum: Forum, thread: Int) -> List<(PostId, Strike)> {
+  claim identical(result, in_thread(@own_strikes(forum), thread)) by {
+    same_members_sorted(result, in_thread(@own_strikes(forum), thread), (a, b) => a.0 < b.0)
+  }
+
+  forum.strikes_in(thread)
+    .filter(((id, _)) => forum.posts.get(id) is some(post) and @wrote(id, post))
+}
+
+pub spec fn Diary.own_strikes(self, forum: Forum) -> List<(PostId, Strike)> {
+  opaque
+
+  claim result.strictly_sorted((a, b) => a.0 < b.0)
+  claim every (id, strike) in result { @strike_on(forum, id) == strike }
+  claim every id: PostId {
+    if @strike_on(forum, id) is some(strike) { result.has((id, strike)) }
+  }
+
+  forum.strikes.entries().filter(((id, _)) => @strike_on(forum, id) is not none)
+}
+
+spec fn Diary.by_thread(self, strikes: [(PostId, Strike)]) -> List<(PostId, Strike)> {
+  @aliases.keys().flat_map(thread => in_thread(strikes, thread))
+}
+
+pub proof fn own_strikes_agree(diary: Diary, first: Forum, second: Forum) {
+  require every id: PostId { diary.strike_on(first, id) == diary.strike_on(second, id) }
+
+  claim identical(diary.own_strikes(first), diary.own_strikes(second))
+
+  same_members_sorted(diary.own_strikes(first), diary.own_strikes(second), (a, b) => a.0 < b.0)
 }
 
 pub fn Diary.standing(self, forum: Forum, now: Moment) -> Standing {
@@ -96,6 +134,8 @@ pub fn Diaries.new() -> Diaries { Diaries {} }
 
 // Only a proof can call this.
 pub spec fn Diaries.row_of(self, account: Text) -> Diary? { @by_account.row(account) }
+
+pub spec fn Diaries.of(self, account: Text) -> Diary { @row_of(account) else Diary {} }
 
 // The diary of whoever is calling a query.
 pub fn Diaries.of_reader(self, user: User) -> Diary { @by_account.get(user.id) else Diary {} }

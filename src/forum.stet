@@ -57,48 +57,20 @@ pub fn Forum.strikes_in(self, thread: Int) -> List<(PostId, Strike)> {
     if id.0 == thread and @strikes.row(id) is some(strike) { result.has((id, strike)) }
   }
 
-  @strikes.all().under(thread).to_list()
+  claim identical(result, in_thread(@strikes.entries(), thread))
+
+  rows = @strikes.all().under(thread).to_list()
+  prove every (id, strike) in rows { id.0 == thread and @strikes.row(id) == strike }
+  prove every row in rows { @strikes.entries().has(row) }
+  proof same_members_sorted(rows, in_thread(@strikes.entries(), thread), (a, b) => a.0 < b.0)
+  rows
+}
+
+pub spec fn in_thread<T: Owned + Copy>(rows: [(PostId, T)], thread: Int) -> List<(PostId, T)> {
+  rows.filter(((id, _)) => id.0 == thread)
 }
 
 pub fn Forum.post_count(self, thread: Int) -> Int { @posts.count_under(thread) }
-
-// The aliases in a thread, in the order that they first wrote.
-pub fn Forum.aliases_in(self, thread: Int) -> List<Alias> {
-  var aliases = List<Alias>()
-  for (_, post) in @posts_in(thread) {
-    if not aliases.has(post.alias) { aliases.push(post.alias) }
-  }
-
-  aliases
-}
-
-pub fn Forum.has_alias(self, alias: Alias) -> Bool {
-  // The rules and the draw both call this, so only this claim would notice a mistake in it.
-  claim every id: PostId {
-    if @posts.row(id)?.alias == alias { result }
-  }
-
-  @posts.count_by(it => it.alias, key_of(alias)) > 0
-}
-
-// Returns its id.
-pub fn Forum.add_thread(edit self, thread: Thread) -> Int {
-  id = @threads.size() + 1
-  @threads.insert(id, thread)
-  id
-}
-
-pub fn Forum.mark_active(edit self, id: Int, thread: Thread, now: Moment) {
-  @threads.put(id, Thread { ..thread, active_hour: hour_of(now) })
-}
-
-pub fn Forum.add_post(edit self, thread: Int, post: Post) -> PostId {
-  claim @has_alias(post.alias)
-
-  id = (thread, @post_count(thread) + 1)
-  @posts.insert(id, post)
-  id
-}
 
 pub fn Forum.reports_of(self, id: PostId) -> List<Ground> { @reports.get(id) else [] }
 
@@ -111,4 +83,41 @@ pub fn Forum.awaiting_moderators(self, now: Moment) -> List<PostId> {
 // A post's exact time could be matched with who was at their desk, so only its hour is kept.
 pub fn hour_of(moment: Moment) -> Moment {
   moment - Duration.from_ms(moment.ms().floor_mod(1h.ms()))
+}
+
+// Each function below takes just one table, so the secrecy proofs can see that it reads no other.
+pub type Posts = store.Table<PostId, Post, store.InMemory, PostIndexes>
+
+// The aliases in a thread, in the order that they first wrote.
+pub fn aliases_in(posts: Posts, thread: Int) -> List<Alias> {
+  var aliases = List<Alias>()
+  for post in posts.all().under(thread).values() {
+    if not aliases.has(post.alias) { aliases.push(post.alias) }
+  }
+
+  aliases
+}
+
+pub fn has_alias(posts: Posts, alias: Alias) -> Bool {
+  // The rules and the draw both call this, so only this claim would notice a mistake in it.
+  claim every id: PostId {
+    if posts.row(id)?.alias == alias { result }
+  }
+
+  posts.count_by(it => it.alias, key_of(alias)) > 0
+}
+
+pub fn add_post(edit posts: Posts, thread: Int, post: Post) -> PostId {
+  claim has_alias(posts, post.alias)
+
+  id = (thread, posts.count_under(thread) + 1)
+  posts.insert(id, post)
+  id
+}
+
+// Returns its id.
+pub fn add_thread(edit threads: store.Table<Int, Thread>, thread: Thread) -> Int {
+  id = threads.size() + 1
+  threads.insert(id, thread)
+  id
 }

@@ -16,6 +16,7 @@ import ./people
 import ./routes
 import ./secrecy  // so that its claims are proved
 import ./state { database }
+import ./strike_secrecy  // so that its claims are proved
 
 fn main() {
   system.private_file_modes()  // so that this machine's other users can't read what it saves

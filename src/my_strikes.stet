@@ -5,10 +5,11 @@ import ../share/house_rules { longest_hold, shortest_hold }
 import ../share/post_ids { PostId }
 import ./access { Viewer }
 import ./chance
+import ./diaries
 import ./forum { Forum }
 import ./shown { Quote, ShownStrike }
 import ./state { State }
-import ./strikes { Contest, Note }
+import ./strikes { Contest, Note, Strike }
 
 // `held_until` is set while its contest hasn't reached the moderators.
 pub data MyStrike { post: Quote, strike: ShownStrike, counts: Bool, held_until: Moment? }
@@ -26,9 +27,8 @@ export query paused_until(user: User, db: State, now: Now) -> Moment? {
 
 fn record_of(forum: Forum, viewer: Viewer, now: Moment) -> Record {
   standing = viewer.diary.standing(forum, now)
-  newest_first = viewer.diary.strikes(forum).sorted_by(((_, strike)) => strike.given).reversed()
-  strikes = newest_first.map(((id, strike)) => MyStrike {
-    post: Quote(forum, id),
+  strikes = newest_first(viewer.diary.strikes(forum)).map(((id, strike)) => MyStrike {
+    post: Quote.on_record(forum, id),
     strike: ShownStrike(strike),
     counts: standing.counted.has(id),
     held_until: strike.held_until(now),
@@ -41,6 +41,12 @@ fn record_of(forum: Forum, viewer: Viewer, now: Moment) -> Record {
     news_count,
     has_news: news_count > viewer.diary.news_read,
   }
+}
+
+fn newest_first(strikes: [(PostId, Strike)]) -> List<(PostId, Strike)> {
+  claim every row in result { strikes.has(row) }
+
+  strikes.sorted_by(((_, strike)) => strike.given).reversed()
 }
 
 // The page passes the count that it showed, so that a strike which has come since stays unread.

@@ -2,6 +2,7 @@
 // State after it. `State.rules` enforces them.
 import server/backend { Tx }
 import ../share/post_ids { PostId }
+import ./forum { has_alias }
 import ./state { State }
 import ./strike_rules { is_writer, may_moderate }
 
@@ -15,7 +16,7 @@ pub fn new_aliases_are_unused(before: State, after: State, tx: Tx) -> Bool {
   old_diary = before.diaries.of_actor(tx)
   after.diaries.of_actor(tx).aliases.all((thread, alias) => {
     old_diary.wears(thread, alias)
-      or (not before.forum.has_alias(alias) and after.forum.has_alias(alias))
+      or (not has_alias(before.forum.posts, alias) and has_alias(after.forum.posts, alias))
   })
 }
 

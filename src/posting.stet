@@ -7,7 +7,7 @@ import ./access
 import ./alias_draw
 import ./chance
 import ./diaries { Diary }
-import ./forum { Forum, hour_of, Post, PostText, Thread, Title }
+import ./forum { hour_of, Post, Posts, PostText, Thread, Title }
 import ./state { State }
 
 // Returns the new thread's id.
@@ -19,7 +19,8 @@ export mutation start(
   text: PostText,
 ) -> Int {
   access.check_may_post(db.forum, access.actor(db.diaries, tx), tx.now)
-  thread = db.forum.add_thread(Thread { title, topic, active_hour: hour_of(tx.now) })
+  thread =
+    forum.add_thread(edit db.forum.threads, Thread { title, topic, active_hour: hour_of(tx.now) })
   _ = add_post(edit db, edit tx, thread, text, none)
   thread
 }
@@ -33,7 +34,7 @@ export mutation reply(
 ) -> PostId {
   access.check_may_post(db.forum, access.actor(db.diaries, tx), tx.now)
   saved = access.thread_to_reply_in(db.forum, thread, reply_to)
-  db.forum.mark_active(thread, saved, tx.now)
+  db.forum.threads.put(thread, Thread { ..saved, active_hour: hour_of(tx.now) })
   add_post(edit db, edit tx, thread, text, reply_to)
 }
 
@@ -44,24 +45,40 @@ export mutation withdraw(edit db: State, edit tx: Tx, id: PostId) {
 }
 
 fn add_post(edit db: State, edit tx: Tx, thread: Int, text: PostText, reply_to: Int?) -> PostId {
+  // Nobody comes to own another's post by joining its thread.
+  spec account = old tx.user_id
+  claim every id: PostId {
+    if (old db).diaries.of(account).is_anothers(old db.forum, id) {
+      db.diaries.of(account).is_anothers(db.forum, id)
+    }
+  }
+
   var diary = db.diaries.of_actor(tx)
   is_new_here = not diary.aliases.has(thread)
-  alias = alias_in(db.forum, edit diary, thread, chance.seed(edit tx))
+  alias = alias_in(db.forum.posts, edit diary, thread, chance.seed(edit tx))
   if is_new_here { db.diaries.save(tx, diary) }
-  db.forum.add_post(thread, Post { alias, text, hour: hour_of(tx.now), reply_to })
+  forum.add_post(edit db.forum.posts, thread, Post { alias, text, hour: hour_of(tx.now), reply_to })
 }
 
 // Returns the diary's alias in a thread, and draws one if it has none.
-fn alias_in(forum: Forum, edit diary: Diary, thread: Int, seed: Int) -> Alias {
+fn alias_in(posts: Posts, edit diary: Diary, thread: Int, seed: Int) -> Alias {
+  claim every other: Int {
+    diary.aliases.get(other)
+      == if other == thread { some(result) } else { (old diary).aliases.get(other) }
+  }
+
+  claim (old diary).aliases.get(thread) == result
+    or every id: PostId { posts.row(id)?.alias != result }
+
   if diary.aliases.get(thread) is some(worn) { return worn }
 
-  alias = unused_alias(forum, thread, seed)
+  alias = unused_alias(posts, thread, seed)
   diary.aliases[thread] = alias
   alias
 }
 
-fn unused_alias(forum: Forum, thread: Int, seed: Int) -> Alias {
-  claim not forum.has_alias(result)
+fn unused_alias(posts: Posts, thread: Int, seed: Int) -> Alias {
+  claim not forum.has_alias(posts, result)
 
-  alias_draw.draw(seed, forum.aliases_in(thread), choice => forum.has_alias(choice))
+  alias_draw.draw(seed, forum.aliases_in(posts, thread), choice => forum.has_alias(posts, choice))
 }

@@ -9,6 +9,7 @@ import ../share/topics { Topic }
 import ./access
 import ./agreeing
 import ./desk
+import ./diaries
 import ./discussion
 import ./forum { PostText, Title }
 import ./moderation
@@ -135,9 +136,17 @@ fn Worlds.stay<T: Owned, E: Owned>(
 
   prove identical(@first.diaries.of_actor(@caller), @second.diaries.of_actor(@caller))
   prove identical(access.actor(@first.diaries, @caller), access.actor(@second.diaries, @caller))
+  diary = @first.diaries.of_actor(@caller)
+  tallies = (diary.standing(@first.forum, @caller.now), diary.standing(@second.forum, @caller.now))
+  proof diaries.own_strikes_agree(diary, @first.forum, @second.forum)
+  prove identical(tallies.0, tallies.1)
+
   (one, first) = dry_run(@first, @caller, change)
   (other, second) = dry_run(@second, @caller, change)
   prove identical(one, other)
+  prove identical(first.forum.threads, second.forum.threads)
+  prove identical(first.forum.posts, second.forum.posts)
+  prove identical(first.diaries.row_of(@caller.user_id), second.diaries.row_of(@caller.user_id))
   prove if identical(@first.forum, @second.forum) { identical(first.forum, second.forum) }
   are_alike = alike(first, second, @caller)
   proof_only(identical(one, other) and are_alike)

@@ -4,7 +4,7 @@ import ../share/aliases { Alias, Color, Feature }
 import ../share/house_rules { Ground, Verdict }
 import ../share/post_ids { PostId }
 import ./access
-import ./forum { Forum }
+import ./forum { Forum, Post }
 import ./strikes { Strike }
 
 // An alias, and how to draw it.
@@ -34,6 +34,32 @@ pub fn Quote.new(forum: Forum, id: PostId) -> Quote {
     is_withdrawn: post.is_withdrawn,
     is_hidden: post.is_hidden,
   }
+}
+
+// A post that has a strike or a report, and so is on record.
+pub fn Quote.on_record(forum: Forum, id: PostId) -> Quote {
+  claim result == quote_of(id, forum.posts.row(id), quoted_title(forum, id))
+
+  Quote(forum, id) catch _ { panic("a strike or a report has its post") }
+}
+
+pub spec fn quote_of(id: PostId, found: Post?, title: Text?) -> Quote? {
+  opaque
+  post = try found
+  Quote {
+    id,
+    mask: Mask(post.alias),
+    title: try title,
+    text: post.text,
+    is_withdrawn: post.is_withdrawn,
+    is_hidden: post.is_hidden,
+  }
+}
+
+pub spec fn quoted_title(forum: Forum, id: PostId) -> Text? {
+  opening = try forum.posts.row((id.0, 1))
+  if id.1 != 1 and (opening.is_withdrawn or opening.is_hidden) { return "Untitled thread" }
+  (try forum.threads.row(id.0)).title
 }
 
 // Whoever may read an opening post may read the title that was written with it.

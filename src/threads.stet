@@ -4,7 +4,7 @@ import text_search
 import ../share/post_ids { opening_of }
 import ../share/topics { Topic }
 import ./access
-import ./forum { Forum, Thread }
+import ./forum { aliases_in, Forum, Thread }
 import ./shown { Mask }
 import ./state { State }
 
@@ -83,7 +83,7 @@ fn mentions(forum: Forum, id: Int, words: [Text]) -> Bool {
 }
 
 fn summary(forum: Forum, id: Int, thread: Thread) -> Summary {
-  aliases = forum.aliases_in(id)
+  aliases = aliases_in(forum.posts, id)
   opening = access.post(forum, opening_of(id))
   Summary {
     id,
