@@ -59,6 +59,9 @@ pub fn post_on_record(forum: Forum, id: PostId) -> Post {
 // Returns none if the post has no strike, or if the viewer may not know whether it has.
 pub fn strike(forum: Forum, viewer: Viewer, id: PostId) -> Strike? {
   claim if not viewer.is_moderator { result == viewer.diary.strike_on(forum, id) }
+  claim if viewer.is_moderator {
+    result == if forum.posts.row(id) is none { none } else { forum.strikes.row(id) }
+  }
 
   found = try forum.posts.get(id)
   if viewer.is_moderator or viewer.diary.wrote(id, found) { forum.strikes.get(id) } else { none }

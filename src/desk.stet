@@ -20,7 +20,14 @@ pub data Case {
 }
 
 export query case(user: User, db: State, now: Now, id: PostId) -> Case {
-  case_of(db.forum, access.moderator(db.diaries, user), id, now)
+  viewer = access.moderator(db.diaries, user)
+  case_of(
+    viewer,
+    Quote(db.forum, id),
+    db.forum.reports_of(id),
+    db.forum.strike_as_moderators_see_it(id, now),
+    now,
+  )
 }
 
 export query waiting(user: User, db: State, now: Now) -> List<Case> {
@@ -28,14 +35,17 @@ export query waiting(user: User, db: State, now: Now) -> List<Case> {
 }
 
 fn waiting_cases(forum: Forum, viewer: Viewer, now: Moment) -> List<Case> {
-  forum.awaiting_moderators(now).map(id => case_of(forum, viewer, id, now))
+  forum.awaiting_moderators(now).map(id => {
+    strike = forum.strike_as_moderators_see_it(id, now)
+    case_of(viewer, Quote.on_record(forum, id), forum.reports_of(id), strike, now)
+  })
 }
 
-fn case_of(forum: Forum, viewer: Viewer, id: PostId, now: Moment) -> Case {
-  strike = access.strike(forum, viewer, id)?.as_moderators_see_it(now)
+fn case_of(viewer: Viewer, post: Quote, reports: [Ground], strike: Strike?, now: Moment) -> Case {
+  id = post.id
   Case {
-    post: Quote(forum, id),
-    reports: forum.reports_of(id),
+    post,
+    reports,
     strike: strike.map(it => ShownStrike(it)),
     i_struck: viewer.diary.struck.has(id),
     needs_second_opinion: strike is some(it) and access.needs_second_opinion(viewer, id, it, now),
@@ -64,26 +74,30 @@ pub LogRow is fields.Fields
 // Every strike, newest first.
 export query log(user: User, db: State, now: Now) -> List<LogRow> {
   _ = access.moderator(db.diaries, user)
-  log_rows(db.forum, now)
+  newest_first(log_rows(db.forum, now))
 }
 
 fn log_rows(forum: Forum, now: Moment) -> List<LogRow> {
-  rows = forum.strikes.all().to_list().map(((id, strike)) => {
-    (thread, number) = id
-    post = Quote(forum, id)
-    LogRow {
-      thread,
-      number,
-      alias: post.mask.name,
-      title: post.title,
-      ground: strike.reasons[0].ground.label,
-      stage: stage_of(strike.as_moderators_see_it(now)),
-      given: strike.given,
-    }
+  forum.struck_posts().map(id => {
+    strike = forum.strike_as_moderators_see_it(id, now) else panic("it was just listed")
+    log_row(Quote.on_record(forum, id), strike)
   })
-
-  rows.sorted_by(row => row.given).reversed()
 }
+
+fn log_row(post: Quote, strike: Strike) -> LogRow {
+  (thread, number) = post.id
+  LogRow {
+    thread,
+    number,
+    alias: post.mask.name,
+    title: post.title,
+    ground: strike.reasons[0].ground.label,
+    stage: stage_of(strike),
+    given: strike.given,
+  }
+}
+
+fn newest_first(rows: [LogRow]) -> List<LogRow> { rows.sorted_by(row => row.given).reversed() }
 
 fn stage_of(strike: Strike) -> Stage {
   match strike.ruling?.verdict {

@@ -32,12 +32,19 @@ export query read(user: User, db: State, id: Int) -> Discussion {
 
 fn discussion(forum: Forum, viewer: Viewer, id: Int) -> Discussion {
   thread = access.thread(forum, id)
-  posts = forum.posts_in(id).map(((post_id, post)) => shown_post(forum, viewer, post_id, post))
+  posts = forum.posts_in(id)
+    .map(((post_id, post)) => shown_post(viewer, post_id, post, mark_on(forum, viewer, post_id)))
   Discussion { id, title: access.title(forum, id), topic: thread.topic, posts }
 }
 
-fn shown_post(forum: Forum, viewer: Viewer, id: PostId, post: Post) -> ShownPost {
-  strike = access.strike(forum, viewer, id)
+type Mark = unmarked | struck | lifted
+
+fn mark_on(forum: Forum, viewer: Viewer, id: PostId) -> Mark {
+  strike = access.strike(forum, viewer, id) else return :unmarked
+  if strike.lifted_at() is none { :struck } else { :lifted }
+}
+
+fn shown_post(viewer: Viewer, id: PostId, post: Post, mark: Mark) -> ShownPost {
   ShownPost {
     id,
     mask: Mask(post.alias),
@@ -48,8 +55,8 @@ fn shown_post(forum: Forum, viewer: Viewer, id: PostId, post: Post) -> ShownPost
     is_mine: viewer.diary.wrote(id, post),
     i_agree: viewer.diary.agreed.has(id),
     i_reported: viewer.diary.reported.has(id),
-    has_strike: strike is not none,
-    is_strike_lifted: strike?.lifted_at() is not none,
+    has_strike: mark is not :unmarked,
+    is_strike_lifted: mark is :lifted,
     may_moderate: access.may(:moderate, viewer, id, post),
   }
 }

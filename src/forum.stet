@@ -5,7 +5,7 @@ import ../share/aliases { Alias }
 import ../share/house_rules { Ground }
 import ../share/post_ids { PostId }
 import ../share/topics { Topic }
-import ./strikes { Strike, StrikeIndexes }
+import ./strikes { Strike, StrikeIndexes, without_held_contest }
 
 // A form shows the message that follows each `where`.
 pub type Title = Text
@@ -76,8 +76,44 @@ pub fn Forum.reports_of(self, id: PostId) -> List<Ground> { @reports.get(id) els
 
 // These are in the order of their threads. The order in which they came could link two contests.
 pub fn Forum.awaiting_moderators(self, now: Moment) -> List<PostId> {
-  contested = @strikes.all_by(it => it.open_contest).through(now).keys()
-  (@reports.all().keys() + contested.filter(id => not @reports.has(id))).sorted()
+  claim every id: PostId {
+    result.has(id) == (@reports.row(id) is not none or @has_open_contest(id, now))
+  }
+
+  claim result.strictly_sorted((a, b) => a < b)
+
+  in_order(Set.of(@reports.all().keys() + @open_contests(now)))
+}
+
+fn in_order(ids: Set<PostId>) -> List<PostId> {
+  claim every id: PostId { result.has(id) == ids.has(id) }
+  claim result.strictly_sorted((a, b) => a < b)
+
+  ids.keys().sorted()
+}
+
+fn Forum.open_contests(self, now: Moment) -> List<PostId> {
+  claim every id: PostId { result.has(id) == @has_open_contest(id, now) }
+
+  @strikes.all_by(it => it.open_contest).through(now).keys()
+}
+
+spec fn Forum.has_open_contest(self, id: PostId, now: Moment) -> Bool {
+  strike = @strikes.row(id) else return false
+  strike.ruling is none and strike.contest is some(contest) and contest.arrives <= now
+}
+
+pub fn Forum.strike_as_moderators_see_it(self, id: PostId, now: Moment) -> Strike? {
+  claim result == without_held_contest(@strikes.row(id), now)
+
+  @strikes.get(id)?.as_moderators_see_it(now)
+}
+
+pub fn Forum.struck_posts(self) -> List<PostId> {
+  claim every id: PostId { result.has(id) == (@strikes.row(id) is not none) }
+  claim result.strictly_sorted((a, b) => a < b)
+
+  @strikes.all().keys()
 }
 
 // A post's exact time could be matched with who was at their desk, so only its hour is kept.

@@ -11,7 +11,8 @@ import server/config
 import server/earlier_pages
 import server/http
 import server/saved_state
-import ./pausing  // so that its claims are proved
+import ./contest_secrecy  // so that its claims are proved
+import ./pausing          // so that its claims are proved
 import ./people
 import ./routes
 import ./secrecy  // so that its claims are proved

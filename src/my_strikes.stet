@@ -61,6 +61,21 @@ export mutation mark_read(edit db: State, edit tx: Tx, news_count: Size) {
 // A pause doesn't stop this. Contests that arrive together suggest one writer, so each can be held
 // back for a random time.
 export mutation contest(edit db: State, edit tx: Tx, id: PostId, hold_back: Bool, text: Note) {
+  // It's held back just when its writer asks.
+  claim if succeeds {
+    db.forum.strikes.row(id)?.contest is some(saved)
+      and saved.text == text
+      and if hold_back {
+        old tx.now + 2h <= saved.arrives <= old tx.now + 24h
+      } else {
+        saved.arrives == old tx.now
+      }
+  }
+
+  // Its writer can always contest a strike that's new, even while they're paused.
+  spec own_strike = (old db).diaries.of(old tx.user_id).strike_on(old db.forum, id)
+  claim succeeds == (own_strike is some(it) and it.contest is none and it.ruling is none)
+
   _ = access.post_to(:contest, db.forum, access.actor(db.diaries, tx), id)
   var strike = db.forum.strikes.get(id) else fail calls.invalid("That post has no strike.")
   if strike.contest is not none { fail calls.invalid("You've already contested this strike.") }

@@ -29,7 +29,24 @@ pub fn Strike.held_until(self, now: Moment) -> Moment? {
   if @contest is some(contest) and now < contest.arrives { contest.arrives } else { none }
 }
 
+pub spec fn without_held_contest(row: Strike?, now: Moment) -> Strike? {
+  opaque
+
+  claim result?.contest
+    == if row?.contest is some(it) and it.arrives <= now { some(it) } else { none }
+
+  claim result?.given == row?.given
+    and result?.reasons == row?.reasons
+    and result?.ruling == row?.ruling
+
+  strike = try row
+  is_held = strike.contest is some(contest) and now < contest.arrives
+  if is_held { Strike { ..strike, contest: none } } else { strike }
+}
+
 pub fn Strike.as_moderators_see_it(self, now: Moment) -> Strike {
+  claim result == without_held_contest(self, now)
+
   if @held_until(now) is none { self } else { Strike { ..self, contest: none } }
 }
 
