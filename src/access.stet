@@ -2,8 +2,9 @@
 // test the caller themselves.
 import calls
 import server/backend { Tx, User }
+import ../share/aliases { Alias }
 import ../share/house_rules { second_opinion_time }
-import ../share/post_ids { opening_of, PostId }
+import ../share/post_ids { PostId, thread_of }
 import ./diaries { Diaries, Diary }
 import ./forum { Forum, Post, Thread }
 import ./roles { Role }
@@ -39,11 +40,6 @@ pub fn thread_to_reply_in(forum: Forum, id: Int, reply_to: Int?) -> Thread {
   found = thread(forum, id)
   if reply_to is some(number) { _ = post(forum, (id, number)) }
   found
-}
-
-// A thread's title goes with its opening post, if that's withdrawn or hidden.
-pub fn title(forum: Forum, id: Int) -> Text {
-  if post(forum, opening_of(id)).is_shown() { thread(forum, id).title } else { "Untitled thread" }
 }
 
 // Moderators can't read a withdrawn post unless it had come to their notice first.
@@ -89,8 +85,8 @@ table refusal(action: Action, is_writer: Bool, is_moderator: Bool) -> Str? {
 }
 
 // A thread's screen asks this of each post that it shows, to offer only what would be allowed.
-pub fn may(action: Action, viewer: Viewer, id: PostId, found: Post) -> Bool {
-  refusal(action, viewer.diary.wrote(id, found), viewer.is_moderator) is none
+pub fn may(action: Action, viewer: Viewer, id: PostId, signed: Alias) -> Bool {
+  refusal(action, viewer.diary.wears(thread_of(id), signed), viewer.is_moderator) is none
 }
 
 // Returns the post if the viewer may do `action` to it. Otherwise the page shows why they may not.

@@ -1,13 +1,12 @@
 // One thread, as its reader sees it.
 import server/backend { User }
-import ../share/post_ids { PostId }
+import ../share/post_ids { PostId, thread_of }
 import ../share/topics { Topic }
 import ./access { Viewer }
-import ./forum { Forum, Post }
+import ./forum { Forum }
+import ./readable { Body, ReadablePost }
 import ./shown { Mask }
 import ./state { State }
-
-pub type Body = words(Text) | withdrawn | hidden
 
 pub data ShownPost {
   key id: PostId,
@@ -31,10 +30,11 @@ export query read(user: User, db: State, id: Int) -> Discussion {
 }
 
 fn discussion(forum: Forum, viewer: Viewer, id: Int) -> Discussion {
-  thread = access.thread(forum, id)
-  posts = forum.posts_in(id)
+  _ = access.thread(forum, id)
+  thread = readable.thread(forum, id)
+  posts = readable.posts_in(forum.posts, id)
     .map(((post_id, post)) => shown_post(viewer, post_id, post, mark_on(forum, viewer, post_id)))
-  Discussion { id, title: access.title(forum, id), topic: thread.topic, posts }
+  Discussion { id, title: thread.title, topic: thread.topic, posts }
 }
 
 type Mark = unmarked | struck | lifted
@@ -44,23 +44,19 @@ fn mark_on(forum: Forum, viewer: Viewer, id: PostId) -> Mark {
   if strike.lifted_at() is none { :struck } else { :lifted }
 }
 
-fn shown_post(viewer: Viewer, id: PostId, post: Post, mark: Mark) -> ShownPost {
+fn shown_post(viewer: Viewer, id: PostId, post: ReadablePost, mark: Mark) -> ShownPost {
   ShownPost {
     id,
     mask: Mask(post.alias),
-    body: body_of(post),
+    body: post.body,
     hour: post.hour,
     reply_to: post.reply_to,
     agreements: post.agreements,
-    is_mine: viewer.diary.wrote(id, post),
+    is_mine: viewer.diary.wears(thread_of(id), post.alias),
     i_agree: viewer.diary.agreed.has(id),
     i_reported: viewer.diary.reported.has(id),
     has_strike: mark is not :unmarked,
     is_strike_lifted: mark is :lifted,
-    may_moderate: access.may(:moderate, viewer, id, post),
+    may_moderate: access.may(:moderate, viewer, id, post.alias),
   }
-}
-
-fn body_of(post: Post) -> Body {
-  if post.is_withdrawn { :withdrawn } else if post.is_hidden { :hidden } else { :words(post.text) }
 }

@@ -47,8 +47,11 @@ pub type Forum {
 
 pub Forum is store.Tables
 
-pub fn Forum.posts_in(self, thread: Int) -> List<(PostId, Post)> {
-  @posts.all().under(thread).to_list()
+pub fn Forum.newest_threads_first(self) -> List<Int> {
+  claim every id: Int { result.has(id) == (@threads.row(id) is not none) }
+  claim result.strictly_sorted((a, b) => a > b)
+
+  @threads.all().reversed().keys()
 }
 
 pub fn Forum.strikes_in(self, thread: Int) -> List<(PostId, Strike)> {
@@ -69,8 +72,6 @@ pub fn Forum.strikes_in(self, thread: Int) -> List<(PostId, Strike)> {
 pub spec fn in_thread<T: Owned + Copy>(rows: [(PostId, T)], thread: Int) -> List<(PostId, T)> {
   rows.filter(((id, _)) => id.0 == thread)
 }
-
-pub fn Forum.post_count(self, thread: Int) -> Int { @posts.count_under(thread) }
 
 pub fn Forum.reports_of(self, id: PostId) -> List<Ground> { @reports.get(id) else [] }
 
@@ -123,16 +124,6 @@ pub fn hour_of(moment: Moment) -> Moment {
 
 // Each function below takes just one table, so the secrecy proofs can see that it reads no other.
 pub type Posts = store.Table<PostId, Post, store.InMemory, PostIndexes>
-
-// The aliases in a thread, in the order that they first wrote.
-pub fn aliases_in(posts: Posts, thread: Int) -> List<Alias> {
-  var aliases = List<Alias>()
-  for post in posts.all().under(thread).values() {
-    if not aliases.has(post.alias) { aliases.push(post.alias) }
-  }
-
-  aliases
-}
 
 pub fn has_alias(posts: Posts, alias: Alias) -> Bool {
   // The rules and the draw both call this, so only this claim would notice a mistake in it.

@@ -18,6 +18,7 @@ import ./routes
 import ./secrecy  // so that its claims are proved
 import ./state { database }
 import ./strike_secrecy  // so that its claims are proved
+import ./word_secrecy    // so that its claims are proved
 
 fn main() {
   system.private_file_modes()  // so that this machine's other users can't read what it saves

@@ -2,8 +2,10 @@
 // together.
 import server/backend { User }
 import ../share/aliases { Alias }
+import ../share/post_ids { PostId }
 import ./access { Viewer }
 import ./forum { Forum }
+import ./readable { ReadablePost, ReadableThread }
 import ./shown { Mask }
 import ./state { State }
 
@@ -23,20 +25,37 @@ export query list(user: User, db: State) -> List<MyMask> {
 }
 
 fn masks_of(forum: Forum, viewer: Viewer) -> List<MyMask> {
-  masks = viewer.diary.aliases.map((thread, alias) => my_mask(forum, thread, alias))
+  threads = viewer.diary.aliases.keys()
+  latest_first(
+    threads.map(
+      id => my_mask(
+        id,
+        readable.thread(forum, id),
+        readable.posts_in(forum.posts, id),
+        viewer.diary.aliases[id],
+      )
+    )
+  )
+}
+
+fn latest_first(masks: [MyMask]) -> List<MyMask> {
   masks.sorted_by(mine => mine.active_hour).reversed()
 }
 
-fn my_mask(forum: Forum, thread: Int, alias: Alias) -> MyMask {
-  posts = forum.posts_in(thread).map(((_, post)) => post)
-  latest =
-    posts.find_last_where(post => post.alias == alias) else panic("an alias comes with a post")
+fn my_mask(
+  id: Int,
+  thread: ReadableThread,
+  posts: [(PostId, ReadablePost)],
+  alias: Alias,
+) -> MyMask {
+  latest = posts.find_last_where(((_, post)) => post.alias == alias)
+    else panic("an alias comes with a post")
   MyMask {
-    thread,
-    title: access.title(forum, thread),
+    thread: id,
+    title: thread.title,
     mask: Mask(alias),
-    my_posts: posts.count(post => post.alias == alias),
-    posts_since: posts[latest + 1..].count(post => post.is_shown()),
-    active_hour: access.thread(forum, thread).active_hour,
+    my_posts: posts.count(((_, post)) => post.alias == alias),
+    posts_since: posts[latest + 1..].count(((_, post)) => post.body is :words(_)),
+    active_hour: thread.active_hour,
   }
 }

@@ -8,6 +8,7 @@ import ./chance
 import ./diaries
 import ./forum { Forum }
 import ./shown { Quote, ShownStrike }
+import ./standing { Standing }
 import ./state { State }
 import ./strikes { Contest, Note, Strike }
 
@@ -27,12 +28,8 @@ export query paused_until(user: User, db: State, now: Now) -> Moment? {
 
 fn record_of(forum: Forum, viewer: Viewer, now: Moment) -> Record {
   standing = viewer.diary.standing(forum, now)
-  strikes = newest_first(viewer.diary.strikes(forum)).map(((id, strike)) => MyStrike {
-    post: Quote.on_record(forum, id),
-    strike: ShownStrike(strike),
-    counts: standing.counted.has(id),
-    held_until: strike.held_until(now),
-  })
+  strikes = newest_first(viewer.diary.strikes(forum))
+    .map(((id, strike)) => my_strike(Quote.on_record(forum, id), strike, standing, now))
 
   news_count = viewer.diary.news_count(forum)
   Record {
@@ -40,6 +37,15 @@ fn record_of(forum: Forum, viewer: Viewer, now: Moment) -> Record {
     strikes,
     news_count,
     has_news: news_count > viewer.diary.news_read,
+  }
+}
+
+fn my_strike(post: Quote, strike: Strike, standing: Standing, now: Moment) -> MyStrike {
+  MyStrike {
+    post,
+    strike: ShownStrike(strike),
+    counts: standing.counted.has(post.id),
+    held_until: strike.held_until(now),
   }
 }
 

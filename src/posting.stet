@@ -8,6 +8,7 @@ import ./alias_draw
 import ./chance
 import ./diaries { Diary }
 import ./forum { hour_of, Post, Posts, PostText, Thread, Title }
+import ./readable
 import ./state { State }
 
 // Returns the new thread's id.
@@ -80,5 +81,9 @@ fn alias_in(posts: Posts, edit diary: Diary, thread: Int, seed: Int) -> Alias {
 fn unused_alias(posts: Posts, thread: Int, seed: Int) -> Alias {
   claim not forum.has_alias(posts, result)
 
-  alias_draw.draw(seed, forum.aliases_in(posts, thread), choice => forum.has_alias(posts, choice))
+  alias_draw.draw(
+    seed,
+    readable.aliases_of(readable.posts_in(posts, thread)),
+    choice => forum.has_alias(posts, choice),
+  )
 }

@@ -12,6 +12,7 @@ import ./posting { replied, started }
 import ./reports
 import ./my_strikes
 import ../share/post_ids
+import ./discussion
 
 test "not even an admin can tell who is behind an alias, or which go together" with scenarios {
   set_time_limit(5m)
@@ -72,6 +73,31 @@ test "a moderator can't tell that a contest is being held back" with scenarios {
       () => ann.post_call(Server.my_strikes.contest(id, true, "Unfair.")),
     )
     expect ruled(mo, id, :upheld) fails e and e.message == "This strike hasn't been contested."
+  })
+}
+
+// word_secrecy.stet proves this of the queries, so this is mainly for the mutations.
+test "nobody can tell what a withdrawn post said, and no member what a hidden one does"
+    with scenarios {
+  set_time_limit(5m)
+  is_hidden = each(false, true)
+  two_worlds.run(play, worlds => {
+    (ann, bo, mo) = (joined("ann"), joined("bo"), joined("mo", :moderator))
+    _ = worlds.secretly_either(
+      owner: ann,
+      outsiders: if is_hidden { [copy bo] } else { [copy bo, copy mo] },
+      () => ann.post_call(Server.posting.start("Zebra", :pay, "By the zebra.")),
+      () => ann.post_call(Server.posting.start("Giraffe", :pay, "Near the giraffe.")),
+    )
+    _ = ann.send(Server.discussion.read(1))
+
+    if is_hidden {
+      mo.send(Server.moderation.set_hidden((1, 1), true))
+    } else {
+      ann.send(Server.posting.withdraw((1, 1)))
+    }
+
+    _ = struck(mo, bo.send(Server.posting.reply(1, 1, "What did it say?")))
   })
 }
 

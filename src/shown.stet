@@ -5,6 +5,7 @@ import ../share/house_rules { Ground, Verdict }
 import ../share/post_ids { PostId }
 import ./access
 import ./forum { Forum, Post }
+import ./readable
 import ./strikes { Strike }
 
 // An alias, and how to draw it.
@@ -65,7 +66,11 @@ pub spec fn quoted_title(forum: Forum, id: PostId) -> Text? {
 // Whoever may read an opening post may read the title that was written with it.
 fn title_for(forum: Forum, id: PostId) -> Text {
   (thread, number) = id
-  if number == 1 { access.thread(forum, thread).title } else { access.title(forum, thread) }
+  if number == 1 {
+    access.thread(forum, thread).title
+  } else {
+    readable.thread(forum, thread).title
+  }
 }
 
 pub data ShownReason { ground: Ground, note: Text }

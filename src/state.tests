@@ -16,7 +16,7 @@ pub fn edit_diary(edit db: State, account: Str, change: fn(edit Diary)) {
 }
 
 pub fn force_post(edit db: State, thread: Int, alias: Alias) {
-  id = (thread, db.forum.post_count(thread) + 1)
+  id = (thread, db.forum.posts.count_under(thread) + 1)
   db.forum.posts.put(id, Post { alias, text: "Hello", hour: Moment.epoch() })
 }
 

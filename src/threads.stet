@@ -1,10 +1,10 @@
 // The list of threads. It's the same for every reader, so it has no mark on a reader's own threads
 // for a passer-by to see.
 import text_search
-import ../share/post_ids { opening_of }
+import ../share/post_ids { PostId }
 import ../share/topics { Topic }
-import ./access
-import ./forum { aliases_in, Forum, Thread }
+import ./forum { Forum }
+import ./readable { ReadablePost, ReadableThread }
 import ./shown { Mask }
 import ./state { State }
 
@@ -36,64 +36,76 @@ pub data Listing { threads: List<Summary>, page: Size, page_count: Size }
 
 export query list(db: State, topic: Topic?, search: Search, order: Order, page: Int) -> Listing {
   forum = db.forum
-  words = text_search.fold(search).words().list().map(word => Text(word))
-  var found = forum.threads.all().reversed().to_list()
-  found.retain(
-    ((id, thread)) => (topic is none or topic == thread.topic)
-      and has_shown_posts(forum, id)
-      and mentions(forum, id, words)
-  )
-  found.sort_by(((id, thread)) => -rank(forum, id, thread, order))
-
-  page_count = max(1, found.size.ceil_div(page_size))
-  shown_page = page.clamp(1, page_count)
-  start = (shown_page - 1) * page_size
-  on_page = found[start..min(start + page_size, found.size)]
+  words = folded_words(search)
+  ranks =
+    forum.newest_threads_first().map(id => (id, rank_if_found(forum, id, topic, words, order)))
+  Page { ids, number, count } = page_of(ranks, page)
   Listing {
-    threads: on_page.map(((id, thread)) => summary(forum, id, thread)),
-    page: shown_page,
-    page_count,
+    threads: ids.map(
+      id => summary(id, readable.thread(forum, id), readable.posts_in(forum.posts, id))
+    ),
+    page: number,
+    page_count: count,
   }
+}
+
+fn folded_words(search: Str) -> List<Text> {
+  text_search.fold(search).words().list().map(word => Text(word))
+}
+
+fn rank_if_found(forum: Forum, id: Int, topic: Topic?, words: [Text], order: Order) -> Int? {
+  thread = readable.thread(forum, id)
+  is_found = (topic is none or topic == thread.topic)
+    and readable.has_words_in(forum.posts, id)
+    and (words.is_empty() or mentions(thread, readable.posts_in(forum.posts, id), words))
+  if is_found { rank(id, thread, order) } else { none }
 }
 
 // The highest comes first, and the newest of those that tie.
-fn rank(forum: Forum, id: Int, thread: Thread, order: Order) -> Int {
+fn rank(id: Int, thread: ReadableThread, order: Order) -> Int {
   match order {
     :active => thread.active_hour.ms()
     :newest => id
-    :agreed => access.post(forum, opening_of(id)).agreements
+    :agreed => thread.agreements
   }
-}
-
-fn has_shown_posts(forum: Forum, id: Int) -> Bool {
-  for row in forum.posts.all().under(id) {
-    if row.read(post => post.is_shown()) { return true }
-  }
-
-  false
 }
 
 // Whether each of these folded words is somewhere in what the thread shows.
-fn mentions(forum: Forum, id: Int, words: [Text]) -> Bool {
-  if words.is_empty() { return true }
-  texts =
-    forum.posts_in(id).filter(((_, post)) => post.is_shown()).map(((_, post)) => Text(post.text))
-  whole = text_search.fold("{access.title(forum, id)} {texts.join(" ")}")
+fn mentions(thread: ReadableThread, posts: [(PostId, ReadablePost)], words: [Text]) -> Bool {
+  var shown_text = copy thread.title
+  for (_, post) in posts {
+    if post.body is :words(text) { shown_text.add(" {text}") }
+  }
+
+  whole = text_search.fold(shown_text)
   words.all(word => whole.contains(word))
 }
 
-fn summary(forum: Forum, id: Int, thread: Thread) -> Summary {
-  aliases = aliases_in(forum.posts, id)
-  opening = access.post(forum, opening_of(id))
+data Page { ids: List<Int>, number: Size, count: Size }
+
+// Threads with no rank are left out.
+fn page_of(ranks: [(Int, Int?)], wanted: Int) -> Page {
+  var found = ranks.filter_map(((id, it)) => (id, try it))
+  found.sort_by(((_, it)) => -it)
+
+  count = max(1, found.size.ceil_div(page_size))
+  number = wanted.clamp(1, count)
+  start = (number - 1) * page_size
+  Page { ids: found[start..min(start + page_size, found.size)].map(((id, _)) => id), number, count }
+}
+
+fn summary(id: Int, thread: ReadableThread, posts: [(PostId, ReadablePost)]) -> Summary {
+  aliases = readable.aliases_of(posts)
+  (_, opening) = posts[0]
   Summary {
     id,
-    title: access.title(forum, id),
+    title: thread.title,
     topic: thread.topic,
-    excerpt: if opening.is_shown() { shown.excerpt(opening.text) } else { "" },
+    excerpt: if opening.body is :words(text) { shown.excerpt(text) } else { "" },
     masks: aliases[..min(max_masks_shown, aliases.size)].map(alias => Mask(alias)),
     voices: aliases.size,
-    replies: forum.post_count(id) - 1,
-    agreements: opening.agreements,
+    replies: posts.size - 1,
+    agreements: thread.agreements,
     active_hour: thread.active_hour,
   }
 }

@@ -3,7 +3,8 @@ import icons { Icon }
 import widgets/dialog
 import ../../share/post_ids { number_of, PostId, thread_of }
 import ../../src/agreeing
-import ../../src/discussion { Body, ShownPost }
+import ../../src/discussion { ShownPost }
+import ../../src/readable { Body }
 import ../../src/posting
 import ./mask { MaskPicture }
 import ./parts { Day }

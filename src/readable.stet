@@ -1,0 +1,107 @@
+// Posts and threads as every member may read them. Withdrawn and hidden words are left out here, so
+// that code which lists, counts or searches has none to give away.
+import ../share/aliases { Alias }
+import ../share/post_ids { opening_of, PostId }
+import ../share/topics { Topic }
+import ./forum { Forum, in_thread, Post, Posts }
+
+pub type Body = words(Text) | withdrawn | hidden
+
+pub data ReadablePost { alias: Alias, body: Body, hour: Moment, reply_to: Int?, agreements: Int }
+
+pub fn ReadablePost.new(post: Post) -> ReadablePost {
+  ReadablePost {
+    alias: post.alias,
+    body: if post.is_withdrawn {
+      :withdrawn
+    } else if post.is_hidden {
+      :hidden
+    } else {
+      :words(post.text)
+    },
+    hour: post.hour,
+    reply_to: post.reply_to,
+    agreements: post.agreements,
+  }
+}
+
+pub fn posts_in(posts: Posts, thread: Int) -> List<(PostId, ReadablePost)> {
+  claim identical(result, in_thread(all_posts(posts), thread))
+
+  rows = posts.all().under(thread).to_list()
+  prove every (id, post) in rows { id.0 == thread and posts.row(id) == post }
+  prove every id: PostId {
+    if id.0 == thread and posts.row(id) is some(post) { rows.has((id, post)) }
+  }
+
+  found = rows.map(((id, post)) => (id, ReadablePost(post)))
+  prove every row in found { all_posts(posts).has(row) }
+  proof same_members_sorted(found, in_thread(all_posts(posts), thread), (a, b) => a.0 < b.0)
+  found
+}
+
+pub spec fn all_posts(posts: Posts) -> List<(PostId, ReadablePost)> {
+  opaque
+
+  claim result.strictly_sorted((a, b) => a.0 < b.0)
+  claim every (id, post) in result { post_at(posts, id) == post }
+  claim every id: PostId {
+    if post_at(posts, id) is some(post) { result.has((id, post)) }
+  }
+
+  posts.entries().map(((id, post)) => (id, ReadablePost(post)))
+}
+
+pub spec fn post_at(posts: Posts, id: PostId) -> ReadablePost? { ReadablePost(try posts.row(id)) }
+
+pub fn has_words_in(posts: Posts, thread: Int) -> Bool {
+  claim result == shows_words(posts, thread)
+
+  for row in posts.all().under(thread) {
+    if row.read(post => post.is_shown()) { return true }
+  }
+
+  false
+}
+
+pub spec fn shows_words(posts: Posts, thread: Int) -> Bool {
+  opaque
+  any id: PostId {
+    id.0 == thread and posts.row(id) is some(post) and not post.is_withdrawn and not post.is_hidden
+  }
+}
+
+// In the order that they first wrote.
+pub fn aliases_of(posts: [(PostId, ReadablePost)]) -> List<Alias> {
+  var aliases = List<Alias>()
+  for (_, post) in posts {
+    if not aliases.has(post.alias) { aliases.push(post.alias) }
+  }
+
+  aliases
+}
+
+// `agreements` are those of its opening post.
+pub data ReadableThread { title: Text, topic: Topic, active_hour: Moment, agreements: Int }
+
+// The thread has to exist. Its title goes with its opening post, if that's withdrawn or hidden.
+pub fn thread(forum: Forum, id: Int) -> ReadableThread {
+  claim result == thread_at(forum, id)
+
+  saved = forum.threads.get(id) else panic("there's no such thread")
+  opening = forum.posts.read(opening_of(id), post => (post.is_shown(), post.agreements))
+  (is_shown, agreements) = opening else panic("a thread has an opening post")
+  title = if is_shown { Text(saved.title) } else { "Untitled thread" }
+  ReadableThread { title, topic: saved.topic, active_hour: saved.active_hour, agreements }
+}
+
+pub spec fn thread_at(forum: Forum, id: Int) -> ReadableThread? {
+  opaque
+  (saved, opening) = (try forum.threads.row(id), try forum.posts.row((id, 1)))
+  ReadableThread {
+    title: if opening.is_withdrawn or opening.is_hidden { "Untitled thread" } else { saved.title },
+    topic: saved.topic,
+    active_hour: saved.active_hour,
+    agreements: opening.agreements,
+  }
+}
