@@ -7,7 +7,7 @@ import ./account { signed_in }
 import ./agreeing
 import ./main { play }
 import ./moderation { is_paused, ruled, struck }
-import ./people { invited, joined }
+import ./people { id_of, invited, joined }
 import ./posting { replied, started }
 import ./reports
 import ./my_strikes
@@ -73,6 +73,9 @@ test "a moderator can't tell that a contest is being held back" with scenarios {
       () => ann.post_call(Server.my_strikes.contest(id, true, "Unfair.")),
     )
     expect ruled(mo, id, :upheld) fails e and e.message == "This strike hasn't been contested."
+
+    // This shows two_worlds a decision that's accepted, so that it can try others like it.
+    ruled(mo, struck(mo, started(ann, "Desks")), :lifted)
   })
 }
 
@@ -105,10 +108,15 @@ test "nobody can tell who agreed with a post, reported it or gave it a strike" w
   set_time_limit(5m)
   two_worlds.run(play, worlds => {
     (ann, mo, mi) = (joined("ann"), joined("mo", :moderator), joined("mi", :moderator))
-    id = started(ann, "Pay")
+    (admin, id) = (signed_in("admin"), started(ann, "Pay"))
+
+    // This shows two_worlds how to withdraw an invitation, and leaves it one to try.
+    _ = admin.send(Server.people.invite("cy@example.com di@example.com"))
+    admin.send(Server.people.withdraw(id_of(admin, "cy")))
+
     _ = worlds.secretly_either(
       owner: mo,
-      outsiders: [ann, signed_in("admin")],
+      outsiders: [ann, admin],
       () => react(mo, id),
       () => react(mi, id),
     )

@@ -1,0 +1,238 @@
+// Runs generated steps on the real server and on a plain model of NOTES.md. The proofs mostly say
+// what can't happen, so this is what notices a fair request being refused, or a wrong screen.
+import calls { Seen }
+import server/scenarios { Reply, TestClient, kill, start, wait }
+import ./account { signed_in }
+import ./agreeing
+import ./desk
+import ./discussion
+import ./main { play }
+import ./moderation { is_paused }
+import ./my_strikes
+import ./people { joined }
+import ./posting { replied, started }
+import ./reports
+import ./shown { ShownStrike }
+
+// Ann is a member, and the others are moderators.
+type Person = ann | mo | mi
+
+// Ann's posts are in two threads, and so under two aliases.
+table Sample | id: PostId | writer: Person {
+  first      | (1, 1)     | :ann
+  second     | (1, 2)     | :ann
+  mos        | (2, 1)     | :mo
+  third      | (2, 2)     | :ann
+  fourth     | (2, 3)     | :ann
+}
+
+type Deed =
+  | strike
+  | lift
+  | uphold
+  | contest
+  | withdraw
+  | hide
+  | show
+  | report
+  | dismiss
+  | agree
+  | take_back
+
+type Step = act(Person, Deed, Sample) | three_days | crash
+type Steps = List<Step> where it.size <= 30
+
+data ModelPost {
+  is_withdrawn: Bool = false,
+  is_hidden: Bool = false,
+  agreeing: Set<Person> = Set(),
+  reporters: Set<Person> = Set(),
+  open_reports: Int = 0,
+  strikers: Set<Person> = Set(),
+  contested_on: Int? = none,
+  ruling: Deed? = none,
+  counts: Bool = false,
+}
+
+fn ModelPost.is_shown(self) -> Bool { not @is_withdrawn and not @is_hidden }
+fn ModelPost.has_strike(self) -> Bool { not @strikers.is_empty() }
+
+// Unlike the server, this knows who wrote each post, and saves each pause.
+data Model { posts: List<ModelPost>, today: Int = 0, pause_ends: Map<Person, Int> = Map() }
+
+fn Model.allows(self, who: Person, deed: Deed, sample: Sample) -> Bool {
+  (post, is_writer) = (@posts[Int(sample)], who == sample.writer)
+  is_on_record = not post.is_withdrawn or post.has_strike() or post.open_reports > 0
+  may_moderate = who is not :ann and not is_writer and is_on_record
+  match deed {
+    :strike => may_moderate and not post.strikers.has(who) and post.ruling is none
+    :lift => may_moderate and post.has_strike() and post.ruling != :lift
+    :uphold => may_moderate
+      and post.ruling is none
+      and post.contested_on is some(day)
+      and (not post.strikers.has(who) or @today >= day + 2)
+    :contest =>
+      is_writer and post.has_strike() and post.contested_on is none and post.ruling is none
+    :withdraw => is_writer
+    :hide | :show | :dismiss => may_moderate
+    :report => not is_writer and post.is_shown() and not post.reporters.has(who)
+    :agree | :take_back => not is_writer and post.is_shown()
+  }
+}
+
+fn Model.apply(edit self, who: Person, deed: Deed, sample: Sample) {
+  edit post = @posts[Int(sample)]
+  match deed {
+    :strike => {
+      if not post.has_strike() { post.counts = true }
+      post.strikers.add(who)
+      post.open_reports = 0
+    }
+    :lift => (post.ruling, post.counts) = (deed, false)
+    :uphold => post.ruling = deed
+    :contest => post.contested_on = @today
+    :withdraw => post.is_withdrawn = true
+    :hide | :show => post.is_hidden = deed is :hide
+    :report => {
+      post.reporters.add(who)
+      post.open_reports += 1
+    }
+    :dismiss => post.open_reports = 0
+    :agree => post.agreeing.add(who)
+    :take_back => post.agreeing.swap_remove(who)
+  }
+
+  if @counted(sample.writer).size >= 3 {
+    _ = @pause_ends.get_or_insert(sample.writer, @today + 7)
+  } else {
+    @pause_ends.swap_remove(sample.writer)
+  }
+}
+
+fn Model.counted(self, who: Person) -> List<PostId> {
+  Sample.all.filter(it => it.writer == who and @posts[Int(it)].counts).map(it => it.id)
+}
+
+fn Model.pass_days(edit self, days: Int) {
+  @today += days
+  for sample in Sample.all {
+    if @pause_ends.get(sample.writer) is some(end) and end <= @today {
+      @posts[Int(sample)].counts = false
+    }
+  }
+
+  today = @today
+  @pause_ends.retain((_, end) => today < end)
+}
+
+// `judge` is a moderator, who looks up what a decision has to say that it saw.
+fn send(client: TestClient, deed: Deed, id: PostId, judge: TestClient) -> Reply {
+  case = some(judge.send(Server.desk.case(id))) catch calls.CallError { kind: :not_found, .. } {
+    none
+  }
+
+  no_strike = ShownStrike { given: Moment.epoch(), reasons: [], contest: none, ruling: none }
+  seen = Seen.of(case?.strike else no_strike)
+  match deed {
+    :strike => client.post_call(Server.moderation.give_strike(id, :attack, "Rude."))
+    :lift => client.post_call(Server.moderation.decide(id, seen, :lifted, "Fair."))
+    :uphold => client.post_call(Server.moderation.decide(id, seen, :upheld, "Still rude."))
+    :contest => client.post_call(Server.my_strikes.contest(id, false, "Unfair."))
+    :withdraw => client.post_call(Server.posting.withdraw(id))
+    :hide | :show => client.post_call(Server.moderation.set_hidden(id, deed is :hide))
+    :report => client.post_call(Server.reports.send(id, :attack))
+    :dismiss => client.post_call(Server.reports.dismiss(id, Seen.of(case?.reports else [])))
+    :agree | :take_back => client.post_call(Server.agreeing.set(id, deed is :agree))
+  }
+}
+
+fn Model.expect_screens(self, who: Person, client: TestClient) {
+  shown_posts = [1, 2].flat_map(thread => client.send(Server.discussion.read(thread)).posts)
+  for sample in Sample.all {
+    post = @posts[Int(sample)]
+    seen = shown_posts.first_where(it => it.id == sample.id) else panic("a post has gone")
+    expect seen.is_mine == (who == sample.writer)
+    expect (seen.body == :words(sample.name)) == post.is_shown()
+    expect seen.agreements == post.agreeing.size and seen.i_agree == post.agreeing.has(who)
+    expect seen.i_reported == post.reporters.has(who)
+    expect seen.has_strike == (post.has_strike() and (who is not :ann or seen.is_mine))
+    expect seen.is_strike_lifted == (seen.has_strike and post.ruling == :lift)
+  }
+
+  record = client.send(Server.my_strikes.record())
+  expect record.strikes.filter(it => it.counts).map(it => it.post.id).sorted() == @counted(who)
+  expect (record.paused_until is not none) == @pause_ends.has(who)
+  expect is_paused(client) == @pause_ends.has(who)
+  if who is not :ann {
+    expect client.send(Server.desk.waiting()).map(it => it.post.id) == @queue()
+  }
+}
+
+fn Model.queue(self) -> List<PostId> {
+  waiting = Sample.all.filter(sample => {
+    post = @posts[Int(sample)]
+    post.open_reports > 0 or (post.contested_on is not none and post.ruling is none)
+  })
+
+  waiting.map(sample => sample.id)
+}
+
+fn expect_agreement(steps: [Step]) {
+  var clients = [joined("ann"), joined("mo", :moderator), joined("mi", :moderator)]
+  for sample in Sample.all {
+    writer = clients[Int(sample.writer)]
+    id = if sample.id.1 == 1 {
+      started(writer, "Pay", sample.name)
+    } else {
+      replied(writer, sample.id, sample.name)
+    }
+
+    expect id == sample.id
+  }
+
+  var model = Model { posts: Sample.all.map(_ => ModelPost {}) }
+  for step in steps {
+    match step {
+      :act(who, deed, sample) => {
+        status = send(clients[Int(who)], deed, sample.id, judge: clients[Int(Person.mi)]).status()
+        if model.allows(who, deed, sample) {
+          expect status == 200
+          model.apply(who, deed, sample)
+        } else {
+          expect status is 400 | 403 | 404
+        }
+      }
+      :three_days => {
+        wait(72h)
+        model.pass_days(3)
+        for who in Person.all { clients[Int(who)] = signed_in(who.name) }  // Sessions run out.
+      }
+      :crash => {
+        kill()
+        start([])
+      }
+    }
+
+    for who in Person.all { model.expect_screens(who, clients[Int(who)]) }
+  }
+}
+
+// Random steps seldom reach a third strike or a contest, so each run starts near to them.
+test "the server agrees with a plain model of the rules" (is_paused_at_first: Bool, steps: Steps)
+    with scenarios {
+  set_time_limit(5m)
+  var opening: List<Step> = [
+    :act(:mo, :strike, :first), :act(:mi, :strike, :third), :act(:ann, :contest, :first),
+  ]
+  if is_paused_at_first { opening += [:act(:mo, :strike, :second), :three_days] }
+  play(() => expect_agreement(opening + steps))
+}
+
+test "a pause that a lift ended starts afresh at the next strike, and is served in full"
+    with scenarios {
+  play(() => expect_agreement([
+    :act(:mo, :strike, :first), :act(:mo, :strike, :second), :act(:mi, :strike, :third),
+    :three_days, :act(:mi, :lift, :second), :three_days, :act(:mi, :strike, :fourth), :crash,
+    :three_days, :three_days, :three_days, :act(:mi, :strike, :first), :act(:mo, :lift, :third),
+  ]))
+}
