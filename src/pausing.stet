@@ -21,7 +21,7 @@ pub type Attempt =
 // Returns whether the post was accepted.
 pub fn try_to_post(edit db: State, edit tx: Tx, attempt: Attempt) -> Bool {
   spec writer = Writer {
-    diary: (old db).diaries.of_actor(old tx),
+    diary: (old db).diaries.of(old tx.user_id),
     forum: old db.forum,
     now: old tx.now,
   }
