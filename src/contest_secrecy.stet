@@ -39,6 +39,8 @@ pub fn queries_ignore_held_contests(
   proof same_members_sorted(logs.0, logs.1, (a, b) => a < b)
 
   (one, other) = (query.answer(first, reader, now), query.answer(second, reader, now))
+
+  // The search is too long unless it takes one query at a time.
   prove if query is :case(_) { identical(one, other) }
   prove if query is :nav { identical(one, other) }
   prove if query is :my_pause { identical(one, other) }

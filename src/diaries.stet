@@ -26,6 +26,7 @@ pub fn Diary.wrote(self, id: PostId, post: Post) -> Bool {
   @wears(thread_of(id), post.alias)
 }
 
+// Change the marks through these methods, so that the secrecy proofs needn't look inside a Set.
 pub fn Diary.note_report(edit self, id: PostId) { @reported.add(id) }
 pub fn Diary.note_strike(edit self, id: PostId) { @struck.add(id) }
 
@@ -50,6 +51,7 @@ pub fn Diary.strikes(self, forum: Forum) -> List<(PostId, Strike)> {
     if @strike_on(forum, id) is some(strike) { result.has((id, strike)) }
   }
 
+  // Not even their order depends on anyone else's strikes.
   claim identical(result, @by_thread(@own_strikes(forum)))
 
   @aliases.keys().flat_map(thread => @strikes_in(forum, thread))
@@ -85,6 +87,7 @@ pub proof fn own_strikes_agree(diary: Diary, first: Forum, second: Forum) {
 
   claim identical(diary.own_strikes(first), diary.own_strikes(second))
 
+  // Both lists are in the order of their posts, so it's enough that they have the same members.
   same_members_sorted(diary.own_strikes(first), diary.own_strikes(second), (a, b) => a.0 < b.0)
 }
 
@@ -132,7 +135,7 @@ pub Diaries is store.Tables { may edit }
 
 pub fn Diaries.new() -> Diaries { Diaries {} }
 
-// Only a proof can call this.
+// Only a proof can call these two, so the server still can't open a diary by its account.
 pub spec fn Diaries.row_of(self, account: Text) -> Diary? { @by_account.row(account) }
 
 pub spec fn Diaries.of(self, account: Text) -> Diary { @row_of(account) else Diary {} }

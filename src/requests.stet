@@ -134,6 +134,7 @@ fn Worlds.stay<T: Owned, E: Owned>(
   proved require alike(@first, @second, @caller)
   claim result
 
+  // The caller has the same diary and the same strikes in both worlds.
   prove identical(@first.diaries.of_actor(@caller), @second.diaries.of_actor(@caller))
   prove identical(access.actor(@first.diaries, @caller), access.actor(@second.diaries, @caller))
   diary = @first.diaries.of_actor(@caller)
@@ -141,6 +142,7 @@ fn Worlds.stay<T: Owned, E: Owned>(
   proof diaries.own_strikes_agree(diary, @first.forum, @second.forum)
   prove identical(tallies.0, tallies.1)
 
+  // So they get the same answer, and make the same edits.
   (one, first) = dry_run(@first, @caller, change)
   (other, second) = dry_run(@second, @caller, change)
   prove identical(one, other)

@@ -48,14 +48,6 @@ proof fn first_pause_lasts_a_week(
   require writer.has_no_future_dates() and writer.is_tallied(strikes, tally)
   require writer.has(three) and writer.has_had_only(three)
   claim (tally.paused_until is none) == (writer.now >= three.third.given + week)
-
-  three_strikes_are_served(writer, strikes, tally, three)
-  prove every strike in strikes {
-    strike == three.first or strike == three.second or strike == three.third
-  }
-
-  prove if tally.paused_until is some(end) { end == three.third.given + week }
-  prove every end in tally.served { end == three.third.given + week }
 }
 
 proof fn three_strikes_are_served(
@@ -70,17 +62,6 @@ proof fn three_strikes_are_served(
   }
 
   claim if tally.paused_until is none { writer.may_have_served_since(three.first.given) }
-
-  posts = [three.first.post, three.second.post, three.third.post]
-  prove strikes.has(three.first) and strikes.has(three.second) and strikes.has(three.third)
-  prove every end in tally.served { end <= writer.now }
-  prove every end in tally.served {
-    any strike in strikes { end == strike.given + week }
-  }
-
-  if every end in tally.served { end <= three.first.given } {
-    pigeonhole(posts, post => post, tally.counted.keys())
-  }
 }
 
 proof fn two_strikes_are_free(

@@ -36,9 +36,4 @@ proof fn third_earns_pause(strikes: [StrikeDates], standing: Standing, event: Ev
   claim if standing.counted.size == 2 and not standing.counted.has(event.post) {
     earns_pause(strikes, standing.served, event.at + 24h * 7)
   }
-
-  if standing.counted.size == 2 {
-    posts = standing.counted.keys()
-    prove standing.counted.has(posts[0]) and standing.counted.has(posts[1]) and posts[0] != posts[1]
-  }
 }
