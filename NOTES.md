@@ -23,12 +23,12 @@ Aliases and posts:
 
 4. I keep one alias throughout a thread.
 5. My alias is new. Nobody has had it before, in any thread, and nobody else can write under it.
-6. Nobody rewrites a post, and only its writer withdraws it.
+6. Nobody rewrites a post, and only its writer withdraws it. A withdrawn post stays withdrawn.
 7. I count once among those who agree with a post.
 
 Strikes:
 
-8. Only a moderator gives a strike, and always with a reason.
+8. Only a moderator gives a strike, and always with a reason. Nobody rewrites or drops a reason, and only a lift replaces a ruling.
 9. Nobody moderates their own post.
 10. Several strikes on one post count as one.
 11. At my third strike, whichever aliases earned them, I can't post for a week.

@@ -12,19 +12,43 @@ No row in the forum's tables (src/forum.stet) names an account. Each person's al
 src/state.stet has the rules for every change, and src/access.stet says who may do what. The page is in site/.
 
 ## What's proved
-`stet prove` shows these, taking Stet's own libraries on trust. Nothing about the page is proved.
-- No answer or refusal from the forum's nine queries depends on anyone else's diary, whoever asks.
-- A person keeps one alias in a thread, their posts there are signed with it, and it had signed no post before they got it.
-- No post's words or thread's title is ever rewritten. Only its writer withdraws a post.
+`stet prove --thorough` shows these, taking Stet's own libraries on trust. Nothing about the page is proved.
+
+**Secrets.** A *request* here is any of the forum's queries and mutations, which src/requests.stet lists. Its answer includes any refusal.
+- No request's answer depends on anyone else's diary, whoever asks. Nor does what it saves in the forum, or in its caller's diary (src/secrecy.stet).
+- No answer to a member depends on the strikes on other people's posts, or on other people's reports (src/strike_secrecy.stet).
+- Until a held contest arrives, no answer to anyone but its writer depends on it (src/contest_secrecy.stet).
+- Nobody's mutation copies a strike, a report or a contest that they may not see to where they could.
+- No query's answer, even a search's, depends on withdrawn or hidden words that its reader may not see, or on the title that went with them (src/word_secrecy.stet).
+
+These proofs say nothing of how long a request takes, of one that panics, or of the log. They trust sign-in to say who is calling, and leave out the requests about accounts.
+
+**The pause** (src/pausing.stet and src/standing.stet).
+- Someone who has had just three strikes, under any aliases and with none lifted, has every post refused for seven days from the third. After that, none is refused for a pause.
+- Nor is any from someone with fewer than three strikes that haven't been lifted.
+- Whatever their history, each strike on a person's posts counts unless it was lifted, or was given before the end of a pause that they've served. No other counts, and they're paused just when three or more do.
+- Each pause is set to end seven days after a strike that made at least three. Lifting a strike never starts or lengthens one, and nor does adding any but the third.
+
+The first two suppose that no strike or lift is dated in the future, as one could be if the server's clock were set back. None covers a request that panics.
+
+**Every change** keeps the rules in src/state.stet. They're also checked as each change is saved, but not on rows that another release saved.
+- A person keeps one alias in a thread, their posts there are signed with it, and it had signed no post before they got it. Nobody writes in another's diary.
+- Nobody rewrites a post's words, hour or what it replies to, or a thread's title or topic. Only the hour of a post is saved.
+- Only its writer withdraws a post, and it stays withdrawn.
 - Only a moderator who didn't write a post gives or decides its strike, hides it, or clears its reports.
-- A post has at most one strike, which keeps its first date, and stays lifted once it's lifted. Only its writer contests it, and only once.
-- Nobody adds a post while the tally says that they're paused.
-- In that tally, a strike on a third post starts a pause of seven days, no other strike starts or lengthens one, and nor does lifting one. Finding a person's strikes, and taking them in order, is only tested.
+- A post has at most one strike, which keeps its first date and every reason that it was given. Only a lift replaces a ruling, and a lifted strike stays lifted.
+- Only its writer contests a strike, and only once. It isn't upheld before that contest arrives, or for two more days by a moderator who gave it.
+- A person counts once among those who agree with a post, and gives it one report and one reason at most.
+- Nobody adds a post while they're paused.
+
+It's also proved that a writer's first contest of an undecided strike is never refused, and that it's held for 2 to 24 hours just when they ask.
 
 ## What's only tested
-- That mutations and the People screen give nothing away, and that nothing about a writer is saved in the forum's tables. These tests play a scene in two worlds, such as one where a strike is someone's third and one where it isn't, and compare what the others are sent.
-- That members can't see each other's strikes, moderators can't see a contest that's held back, and withdrawn words stay unseen.
-- That people can do what they should be able to, and everything else: second opinions, reports, "Same here", search, accounts and what each screen shows, with lost replies, races and restarts.
+- That src/requests.stet has every request. A test compares it with the running server's routes.
+- That no mutation gives away withdrawn or hidden words, that the People screen and the log give nothing away, and that nothing about a writer is saved in the forum's tables. Most of these tests play a scene in two worlds, such as one where a strike is someone's third and one where it isn't, and compare what the others are sent.
+- That the other fair requests are accepted, and that the right things are shown afterward. src/forum.tests runs generated steps on the server and on a plain model of the rules.
+- Just when a pause ends after a longer history of strikes and lifts. Each step of that is proved, and the whole is compared with a calendar.
+- Everything else: search, accounts and what each screen shows, with lost replies, races and restarts.
 
 ## What it can't hide
 - Whoever can read the server's data or its backups can unmask everyone, and read withdrawn posts. Its log leaves out who posted, but has sign-ins.
