@@ -1,5 +1,5 @@
 import tasks
-import server/scenarios { TestClient, kill, start, wait }
+import server/scenarios { TestClient, kill, move_clock, start, wait }
 import ./account { signed_in }
 import ./desk
 import ./main { play }
@@ -48,6 +48,23 @@ test "strikes under three aliases pause their writer for a week, and nobody else
     wait(168h - 1m)
     expect is_paused(ann)
     wait(1m)
+    expect not is_paused(ann)
+  })
+}
+
+test "a strike or a lift from when the clock was fast doesn't let its writer off later ones"
+    with scenarios {
+  play(() => {
+    (ann, mo) = (joined("ann"), joined("mo", :moderator))
+    posts = ["A", "B", "C", "D"].map(title => started(ann, title))
+    move_clock(24h * 20)
+    _ = struck(mo, posts[0])
+    if each(false, true) { ruled(mo, posts[0], :lifted) }
+    move_clock(-24h * 20)
+
+    for id in posts[1..] { _ = struck(mo, id) }
+    expect is_paused(ann)
+    move_clock(168h)
     expect not is_paused(ann)
   })
 }
