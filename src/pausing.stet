@@ -26,7 +26,7 @@ pub fn try_to_post(edit db: State, edit tx: Tx, attempt: Attempt) -> Bool {
     now: old tx.now,
   }
 
-  spec is_in_order = attempt.is_valid(writer.forum) and writer.has_no_future_dates()
+  spec is_in_order = attempt.is_valid(writer.forum) and writer.has_real_dates()
 
   // Someone who has had just three strikes can't post for a week from the third, and then they can.
   claim every three: Three {
@@ -118,9 +118,4 @@ spec fn Writer.may_have_served_since(self, moment: Moment) -> Bool {
   any strike: StrikeDates { @was_given(strike) and moment < strike.given + week <= @now }
 }
 
-// This is only false if the server's clock has been set back.
-spec fn Writer.has_no_future_dates(self) -> Bool {
-  every strike: StrikeDates {
-    if @was_given(strike) { strike.given <= @now and (strike.lifted else @now) <= @now }
-  }
-}
+spec fn Writer.has_real_dates(self) -> Bool { @diary.has_real_dates(@forum) }

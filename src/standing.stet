@@ -33,11 +33,8 @@ pub spec fn Standing.is_right_for(self, strikes: [StrikeDates], now: Moment) -> 
   // No pause outlasts its date.
   is_in_date = if @paused_until is some(end) { now < end }
 
-  // No pause is over early, unless the clock had been past its end and was set back.
-  were_served = every end in @served {
-    end <= now
-      or any strike in strikes { end <= max(strike.given, strike.lifted else strike.given) }
-  }
+  // No pause is over early.
+  were_served = every end in @served { end <= now }
 
   counts_them and counts_no_others and is_in_date and were_served and @pauses_are_earned(strikes)
 }

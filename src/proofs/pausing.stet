@@ -2,7 +2,7 @@
 part of pausing
 
 proof fn tally_decides(writer: Writer) {
-  require writer.has_no_future_dates()
+  require writer.has_real_dates()
 
   spec tally = writer.diary.standing(writer.forum, writer.now)
   claim every three: Three {
@@ -45,7 +45,7 @@ proof fn first_pause_lasts_a_week(
   tally: Standing,
   three: Three,
 ) {
-  require writer.has_no_future_dates() and writer.is_tallied(strikes, tally)
+  require writer.is_tallied(strikes, tally)
   require writer.has(three) and writer.has_had_only(three)
   claim (tally.paused_until is none) == (writer.now >= three.third.given + week)
 }
@@ -56,7 +56,7 @@ proof fn three_strikes_are_served(
   tally: Standing,
   three: Three,
 ) {
-  require writer.has_no_future_dates() and writer.is_tallied(strikes, tally) and writer.has(three)
+  require writer.is_tallied(strikes, tally) and writer.has(three)
   claim if tally.paused_until is none {
     any end in tally.served { three.first.given < end <= writer.now }
   }
