@@ -29,7 +29,7 @@ These proofs say nothing of how long a request takes, of one that panics, or of 
 - Whatever their history, each strike on a person's posts counts unless it was lifted, or was given before the end of a pause that they've served. No other counts, and they're paused just when three or more do.
 - Each pause is set to end seven days after a strike that made at least three. Lifting a strike never starts or lengthens one, and nor does adding any but the third.
 
-The first two suppose that no strike or lift is dated in the future, as one could be if the server's clock were set back. None covers a request that panics.
+These go by the dates that were saved, so a third strike that's given while the server's clock is fast makes a longer pause, unless it's lifted. None covers a request that panics.
 
 **Every change** keeps the rules in src/state.stet. They're also checked as each change is saved, but not on rows that another release saved.
 - A person keeps one alias in a thread, their posts there are signed with it, and it had signed no post before they got it. Nobody writes in another's diary.

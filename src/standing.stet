@@ -101,10 +101,11 @@ pub fn work_out(strikes: [StrikeDates], now: Moment) -> Standing {
   events = history(strikes)
   var standing = Standing {}
   for done, event in events {
-    invariant standing.is_within(strikes, events[..done])
-    invariant if can_be_tallied(strikes) { standing.has_followed(strikes, events[..done]) }
+    invariant standing.is_within(strikes, events[..done], now)
+    invariant if can_be_tallied(strikes) { standing.has_followed(strikes, events[..done], now) }
 
-    standing.advance_to(event.at)
+    // An event is dated in the future if the server's clock has been set back since.
+    standing.advance_to(min(event.at, now))
     proof if can_be_tallied(strikes) and not event.is_lift {
       third_earns_pause(strikes, standing, event)
     }

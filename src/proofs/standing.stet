@@ -1,22 +1,23 @@
 // What `work_out` knows partway through a person's history, where `done` has the events so far.
 part of standing
 
-spec fn Standing.is_within(self, strikes: [StrikeDates], done: [Event]) -> Bool {
+spec fn Standing.is_within(self, strikes: [StrikeDates], done: [Event], now: Moment) -> Bool {
   only_theirs = every post in @counted {
     any strike in strikes { strike.post == post }
   }
 
-  only_theirs and every end in @served { done.last() is some(latest) and end <= latest.at }
+  only_theirs
+    and every end in @served { done.last() is some(latest) and end <= min(latest.at, now) }
 }
 
-spec fn Standing.has_followed(self, strikes: [StrikeDates], done: [Event]) -> Bool {
+spec fn Standing.has_followed(self, strikes: [StrikeDates], done: [Event], now: Moment) -> Bool {
   counts_them = every strike in strikes {
     stands = has_given(done, strike.post) and not has_lifted(done, strike.post)
     @counted.has(strike.post) == (stands and strike.is_since(@served))
   }
 
   pause_covers_them = if @paused_until is some(end) {
-    every event in done { event.is_lift or event.at < end }
+    now < end or every event in done { event.is_lift or event.at < end }
   }
 
   counts_them and pause_covers_them and @pauses_are_earned(strikes)
