@@ -1,7 +1,7 @@
 // Each `two_worlds` test plays a scene twice, changing only a secret. The outsiders then try every
 // query and mutation, including any that's added later, and it fails if a reply differs by a byte.
 import test_tabs
-import server/scenarios { Reply, TestClient, checkpoint }
+import server/scenarios { Reply, TestClient, checkpoint, set_disk_fault, wait }
 import server/two_worlds
 import ./account { signed_in }
 import ./agreeing
@@ -139,6 +139,23 @@ test "the server's log doesn't say who posted, or who was refused for being paus
     // A sign-in is logged, which shows that this test would find the account's id.
     _ = signed_in("ann")
     expect since.was_logged(account)
+  })
+}
+
+test "the server's log doesn't say whose post was held up by a slow disk"
+    with scenarios, test_tabs {
+  play(() => {
+    (ann, account) = invited("ann")
+    _ = started(ann, "Pay")
+    (tab, since) = (ann.open_tab("/threads/1"), checkpoint())
+    tab.type("Your reply", "It's my manager.")
+    set_disk_fault(:slow(40s))
+    tab.click("Post reply")
+    wait(1m)
+    set_disk_fault(:ok)
+    wait(1m)
+    expect since.was_logged("requests are being delayed")
+    expect not since.was_logged(account)
   })
 }
 
