@@ -159,6 +159,29 @@ test "the server's log doesn't say whose post was held up by a slow disk"
   })
 }
 
+type Mishap = malformed | too_large | page_of_another_account
+
+test "the server's log doesn't say who made any call that it turned away" with scenarios {
+  play(() => {
+    (ann, account) = invited("ann", each(:member, :moderator))
+    (mishap, since) = (each(Mishap.all), checkpoint())
+    for (_, route) in scenarios.served_routes() {
+      if not route.starts_with("/_calls/") or route == "/_calls/sign_out" { continue }
+      _ = match mishap {
+        :malformed => ann.post(route, "[")
+        :too_large => ann.post(route, " ".repeat(2_000_001))
+        :page_of_another_account => ann.with_header("stet-owner", "bo").post(route, "\{}")
+      }
+    }
+
+    wait(1m)
+    expect not since.was_logged(account)
+
+    // The refusals themselves are still logged.
+    expect mishap is :malformed or since.was_logged("audit: other_rejection")
+  })
+}
+
 test "a half-written post isn't left on the device" with scenarios, test_tabs {
   play(() => {
     tab = joined("ann").open_tab("/new")
