@@ -51,7 +51,7 @@ It's also proved that a writer's first contest of an undecided strike is never r
 - Everything else: search, accounts and what each screen shows, with lost replies, races and restarts.
 
 ## What it can't hide
-- Whoever can read the server's data or its backups can unmask everyone, and read withdrawn posts. Its log leaves out who posted, but has sign-ins.
+- Whoever can read the server's data or its backups can unmask everyone, and read withdrawn posts. Its log names an account only for a sign-in or a change to that account (src/masked_log.stet), though a sign-in just before a post is a hint too.
 - Whoever can read someone's email can reset their password. An admin can't do that through the app.
 - People can still guess from style and timing, as from which aliases go quiet after a strike, or while an admin has disabled an account. A moderator who is known to have judged a post didn't write it.
 
