@@ -4,7 +4,7 @@ import server/scenarios { TestClient }
 import ./desk
 import ./discussion { post_as_seen }
 import ./main { play }
-import ./moderation { struck }
+import ./moderation { is_paused, struck }
 import ./my_strikes
 import ./people { joined }
 import ./reports
@@ -79,6 +79,24 @@ test "withdrawing a reported post doesn't dodge its strike" with scenarios {
     expect quote.title == "Fools" and quote.text == "All of them."
     _ = struck(mo, id)
     expect ann.send(Server.my_strikes.record()).strikes[0].counts
+  })
+}
+
+test "withdrawing a post that a moderator has just hidden doesn't dodge its strike"
+    with scenarios, test_tabs {
+  play(() => {
+    (ann, mo) = (joined("ann"), joined("mo", :moderator))
+    for title in ["Fools", "Liars", "Crooks"] {
+      id = started(ann, title, "All of them.")
+      mo.send(Server.moderation.set_hidden(id, true))
+      ann.send(Server.posting.withdraw(id))
+      _ = struck(mo, id)
+    }
+
+    expect is_paused(ann)
+    tab = mo.open_tab("/threads/1")
+    tab.click("Open in moderation")
+    expect tab.texts(css(".words")) == ["All of them."]
   })
 }
 
