@@ -13,7 +13,7 @@ import server/http
 import server/saved_state
 import ./contest_secrecy  // so that its claims are proved
 import ./masked_log { MaskedLog }
-import ./pausing          // so that its claims are proved
+import ./pausing  // so that its claims are proved
 import ./people
 import ./routes
 import ./secrecy  // so that its claims are proved

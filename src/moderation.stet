@@ -4,7 +4,9 @@ import server/backend { Tx }
 import ../share/house_rules { Ground, Verdict }
 import ../share/post_ids { PostId }
 import ./access { Viewer }
+import ./diaries { Diary }
 import ./forum { Forum, Post }
+import ./roles { Role }
 import ./shown { ShownStrike }
 import ./state { State }
 import ./strikes { Note, Reason, Ruling, Strike }
@@ -17,6 +19,12 @@ export mutation give_strike(
   note: Note,
   also_hide: Bool = false,
 ) {
+  // A writer can only avoid a strike by withdrawing their post before it's reported or hidden.
+  claim if old tx.role >= Role.moderator.rank
+      and may_earn_strike(old db.forum, (old db).diaries.of(old tx.user_id), id) {
+    succeeds and db.forum.strikes.row(id) is not none
+  }
+
   viewer = access.actor(db.diaries, tx)
   post = access.post_to(:moderate, db.forum, viewer, id)
   if viewer.diary.struck.has(id) {
@@ -29,6 +37,13 @@ export mutation give_strike(
   var diary = copy viewer.diary
   diary.note_strike(id)
   db.diaries.save(tx, diary)
+}
+
+spec fn may_earn_strike(forum: Forum, moderator: Diary, id: PostId) -> Bool {
+  post = forum.posts.row(id) else return false
+  is_first = forum.strikes.row(id) is none and not moderator.struck.has(id)
+  was_noticed = post.is_hidden or forum.reports.row(id) is not none
+  moderator.is_anothers(forum, id) and is_first and (was_noticed or not post.is_withdrawn)
 }
 
 fn add_reason(edit forum: Forum, id: PostId, reason: Reason, now: Moment) {
