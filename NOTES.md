@@ -41,7 +41,7 @@ Strikes:
 - A moderator can lift a strike that was never contested, or that was upheld. That post can't be given another.
 - A pause only stops new posts. A paused person can still agree, report, withdraw and moderate.
 - A writer may have a contest held back for a random 2 to 24 hours, since contests that arrive together suggest one writer.
-- A withdrawn post's words are shown to nobody, unless it has a strike or an open report. Then moderators can still read it, so withdrawing doesn't dodge a strike.
+- A withdrawn post's words are shown to nobody, unless it's hidden, has an open report or has ever had a strike. Then moderators can still read it and judge it.
 - A thread's title goes with its opening post, if that's withdrawn or hidden. A thread with no post left to show isn't listed.
 - A person reports a post once. A strike closes the post's open reports.
 - After the first 2,048 aliases, they come with a number, as in Gray Heron 2.

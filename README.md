@@ -41,7 +41,7 @@ These go by the dates that were saved, so a third strike that's given while the 
 - A person counts once among those who agree with a post, and gives it one report and one reason at most.
 - Nobody adds a post while they're paused.
 
-It's also proved that a writer's first contest of an undecided strike is never refused, and that it's held for 2 to 24 hours just when they ask.
+It's also proved that a writer's first contest of an undecided strike is never refused, and that it's held for 2 to 24 hours just when they ask. Nor is a moderator refused the first strike on another's post, unless it has been withdrawn, isn't hidden and has no open report.
 
 ## What's only tested
 - That src/requests.stet has every request. A test compares it with the running server's routes.

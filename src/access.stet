@@ -2,9 +2,8 @@
 // test the caller themselves.
 import calls
 import server/backend { Tx, User }
-import ../share/aliases { Alias }
 import ../share/house_rules { second_opinion_time }
-import ../share/post_ids { PostId, thread_of }
+import ../share/post_ids { PostId }
 import ./diaries { Diaries, Diary }
 import ./forum { Forum, Post, Thread }
 import ./roles { Role }
@@ -43,12 +42,14 @@ pub fn thread_to_reply_in(forum: Forum, id: Int, reply_to: Int?) -> Thread {
 }
 
 // Moderators can't read a withdrawn post unless it had come to their notice first.
+fn is_on_record(forum: Forum, id: PostId) -> Bool {
+  found = forum.posts.get(id) else return false
+  not found.is_withdrawn or found.is_hidden or forum.strikes.has(id) or forum.reports.has(id)
+}
+
 pub fn post_on_record(forum: Forum, id: PostId) -> Post {
   found = post(forum, id)
-  if found.is_withdrawn and not forum.strikes.has(id) and not forum.reports.has(id) {
-    fail calls.not_found("That post has been withdrawn.")
-  }
-
+  if not is_on_record(forum, id) { fail calls.not_found("That post has been withdrawn.") }
   found
 }
 
@@ -85,8 +86,10 @@ table refusal(action: Action, is_writer: Bool, is_moderator: Bool) -> Str? {
 }
 
 // A thread's screen asks this of each post that it shows, to offer only what would be allowed.
-pub fn may(action: Action, viewer: Viewer, id: PostId, signed: Alias) -> Bool {
-  refusal(action, viewer.diary.wears(thread_of(id), signed), viewer.is_moderator) is none
+pub fn may_moderate(forum: Forum, viewer: Viewer, id: PostId) -> Bool {
+  found = forum.posts.get(id) else return false
+  refusal(:moderate, viewer.diary.wrote(id, found), viewer.is_moderator) is none
+    and is_on_record(forum, id)
 }
 
 // Returns the post if the viewer may do `action` to it. Otherwise the page shows why they may not.

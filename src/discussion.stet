@@ -32,8 +32,11 @@ export query read(user: User, db: State, id: Int) -> Discussion {
 fn discussion(forum: Forum, viewer: Viewer, id: Int) -> Discussion {
   _ = access.thread(forum, id)
   thread = readable.thread(forum, id)
-  posts = readable.posts_in(forum.posts, id)
-    .map(((post_id, post)) => shown_post(viewer, post_id, post, mark_on(forum, viewer, post_id)))
+  posts = readable.posts_in(forum.posts, id).map(((post_id, post)) => {
+    may_moderate = access.may_moderate(forum, viewer, post_id)
+    shown_post(viewer, post_id, post, mark_on(forum, viewer, post_id), may_moderate)
+  })
+
   Discussion { id, title: thread.title, topic: thread.topic, posts }
 }
 
@@ -44,7 +47,13 @@ fn mark_on(forum: Forum, viewer: Viewer, id: PostId) -> Mark {
   if strike.lifted_at() is none { :struck } else { :lifted }
 }
 
-fn shown_post(viewer: Viewer, id: PostId, post: ReadablePost, mark: Mark) -> ShownPost {
+fn shown_post(
+  viewer: Viewer,
+  id: PostId,
+  post: ReadablePost,
+  mark: Mark,
+  may_moderate: Bool,
+) -> ShownPost {
   ShownPost {
     id,
     mask: Mask(post.alias),
@@ -57,6 +66,6 @@ fn shown_post(viewer: Viewer, id: PostId, post: ReadablePost, mark: Mark) -> Sho
     i_reported: viewer.diary.reported.has(id),
     has_strike: mark is not :unmarked,
     is_strike_lifted: mark is :lifted,
-    may_moderate: access.may(:moderate, viewer, id, post.alias),
+    may_moderate,
   }
 }

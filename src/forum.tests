@@ -60,10 +60,15 @@ fn ModelPost.has_strike(self) -> Bool { not @strikers.is_empty() }
 // Unlike the server, this knows who wrote each post, and saves each pause.
 data Model { posts: List<ModelPost>, today: Int = 0, pause_ends: Map<Person, Int> = Map() }
 
+fn Model.may_moderate(self, who: Person, sample: Sample) -> Bool {
+  post = @posts[Int(sample)]
+  was_noticed = post.is_hidden or post.has_strike() or post.open_reports > 0
+  who is not :ann and who != sample.writer and (was_noticed or not post.is_withdrawn)
+}
+
 fn Model.allows(self, who: Person, deed: Deed, sample: Sample) -> Bool {
   (post, is_writer) = (@posts[Int(sample)], who == sample.writer)
-  is_on_record = not post.is_withdrawn or post.has_strike() or post.open_reports > 0
-  may_moderate = who is not :ann and not is_writer and is_on_record
+  may_moderate = @may_moderate(who, sample)
   match deed {
     :strike => may_moderate and not post.strikers.has(who) and post.ruling is none
     :lift => may_moderate and post.has_strike() and post.ruling != :lift
@@ -154,6 +159,7 @@ fn Model.expect_screens(self, who: Person, client: TestClient) {
     expect seen.is_mine == (who == sample.writer)
     expect (seen.body == :words(sample.name)) == post.is_shown()
     expect seen.agreements == post.agreeing.size and seen.i_agree == post.agreeing.has(who)
+    expect seen.may_moderate == @may_moderate(who, sample)
     expect seen.i_reported == post.reporters.has(who)
     expect seen.has_strike == (post.has_strike() and (who is not :ann or seen.is_mine))
     expect seen.is_strike_lifted == (seen.has_strike and post.ruling == :lift)

@@ -18,7 +18,10 @@ import ./state { State }
 spec fn is_withheld(db: State, reader: User, id: PostId) -> Bool {
   post = db.forum.posts.row(id) else return false
   if reader.role >= Role.moderator.rank {
-    post.is_withdrawn and db.forum.strikes.row(id) is none and db.forum.reports.row(id) is none
+    post.is_withdrawn
+      and not post.is_hidden
+      and db.forum.strikes.row(id) is none
+      and db.forum.reports.row(id) is none
   } else {
     (post.is_withdrawn or post.is_hidden)
       and db.diaries.of(reader.id).strike_on(db.forum, id) is none

@@ -42,7 +42,7 @@ pub view PostCard(post: ShownPost, answered: ShownPost?, is_by_starter: Bool, on
       </footer>
     } else if post.body is :hidden and post.is_mine {
       <footer><WithdrawButton id={post.id}/></footer>
-    } else if post.body is :hidden and post.may_moderate {
+    } else if post.may_moderate {
       <footer><a href="/moderation/{thread_of(post.id)}/{@number}">"Open in moderation"</a></footer>
     }
   </article>
@@ -73,8 +73,7 @@ view WithdrawButton(id: PostId) {
   action withdraw() {
     skip if running
 
-    detail =
-      "This can't be undone. If it has a strike or an open report, moderators can still read it."
+    detail = "This can't be undone. Moderators can still read it if it's hidden, has an open report or has ever had a strike."
     if await dialog.confirm(
       "Withdraw this post?",
       detail: detail,

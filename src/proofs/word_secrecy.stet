@@ -14,6 +14,8 @@ spec fn read_alike(first: State, second: State, reader: User) -> Bool {
     is_quoted =
       diary.strike_on(one, id) is not none or (reader.role >= Role.moderator.rank and is_on_record)
     one.posts.row(id)?.alias == other.posts.row(id)?.alias
+      and one.posts.row(id)?.is_withdrawn == other.posts.row(id)?.is_withdrawn
+      and one.posts.row(id)?.is_hidden == other.posts.row(id)?.is_hidden
       and if is_quoted {
         one.posts.row(id) == other.posts.row(id)
           and shown.quoted_title(one, id) == shown.quoted_title(other, id)
