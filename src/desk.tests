@@ -75,6 +75,33 @@ test "a moderator whose screen is behind doesn't overrule another unawares"
   })
 }
 
+type News = another_reason | contest | upholding
+
+test "a moderator is told if a strike changed just before they began to lift it, or meanwhile"
+    with scenarios, test_tabs {
+  play(() => {
+    (ann, mo, mi) = (joined("ann"), joined("mo", :moderator), joined("mi", :moderator))
+    (id, news) = (struck(mo, started(ann, "Pay")), each(News.all))
+    if news is :upholding { _ = contested(ann, id) }
+
+    (tab, has_begun) = (mo.open_tab("/moderation/1/1"), each(true, false))
+    if has_begun { begin_ruling(tab, "Lift") }
+    match news {
+      :another_reason => _ = struck(mi, id)
+      :contest => _ = contested(ann, id)
+      :upholding => ruled(mi, id, :upheld)
+    }
+
+    wait(3s)
+    if not has_begun { begin_ruling(tab, "Lift") }
+    tab.click("Lift strike")
+    expect strike_on(mo, id).ruling?.verdict != :lifted
+    expect tab.has_text(css("body"), "changed since")
+    tab.click("Lift strike")
+    expect strike_on(mo, id).ruling?.verdict == :lifted
+  })
+}
+
 test "a member has no way into moderation" with scenarios, test_tabs {
   play(() => {
     ann = joined("ann")
