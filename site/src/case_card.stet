@@ -1,7 +1,7 @@
 // A post with all that moderators know of it, and what they can do about it. The buttons are the
 // same on a moderator's own post, so that sharing this screen doesn't give them away. The server
 // refuses those.
-import calls
+import calls { Seen }
 import icons { Icon }
 import widgets/dialog
 import widgets/toasts
@@ -43,19 +43,12 @@ view Reports(grounds: [Ground]) {
 
 view CaseButtons(case: Case) {
   live id = case.post.id
-  live ruling = case.strike?.ruling
   live dismissal = calls.deciding_on(case.reports)
   var is_striking = false
-  var chosen: Verdict? = none
 
   <footer>
-    if case.strike is some(strike) {
-      if @ruling?.verdict != :lifted { <button on.click={@chosen = :lifted}>"Lift…"</button> }
-      if @ruling is none and strike.contest is not none {
-        <button disabled={case.needs_second_opinion} on.click={@chosen = :upheld}>"Uphold…"</button>
-      }
-    }
-    if @ruling is none and not case.i_struck {
+    if case.strike is some(strike) { <RulingButtons case={case} strike={strike}/> }
+    if case.strike?.ruling is none and not case.i_struck {
       <button on.click={@is_striking = true}>
         if case.strike is none { "Give a strike…" } else { "Add your reason…" }
       </button>
@@ -77,19 +70,29 @@ view CaseButtons(case: Case) {
   if @is_striking {
     <StrikeDialog id={@id} alias={case.post.mask.name} on.close={@is_striking = false}/>
   }
-  if @chosen is some(verdict) and case.strike is some(strike) {
-    <RulingDialog post={case.post} strike={strike} verdict={verdict} on.close={@chosen = none}/>
+}
+
+view RulingButtons(case: Case, strike: ShownStrike) {
+  // In the dialog's own view, this would miss a change that came just before it opened.
+  live decision = calls.deciding_on(strike)
+  var chosen: Verdict? = none
+
+  if strike.ruling?.verdict != :lifted { <button on.click={@chosen = :lifted}>"Lift…"</button> }
+  if strike.ruling is none and strike.contest is not none {
+    <button disabled={case.needs_second_opinion} on.click={@chosen = :upheld}>"Uphold…"</button>
+  }
+  if @chosen is some(verdict) {
+    <RulingDialog post={case.post} seen={@decision.seen} verdict={verdict} on.close={@chosen = none}/>
   }
 }
 
-view RulingDialog(post: Quote, strike: ShownStrike, verdict: Verdict, on.close) {
-  live decision = calls.deciding_on(strike)
+view RulingDialog(post: Quote, seen: Seen<ShownStrike>, verdict: Verdict, on.close) {
   live verb = if verdict is :lifted { "Lift" } else { "Uphold" }
 
   <dialog.AlertDialog aria-label="{@verb} this strike" on.close={on.close()}>
     <form
       on.submit={
-        await Server.moderation.decide(post.id, @decision.seen, verdict, form)
+        await Server.moderation.decide(post.id, seen, verdict, form)
         toasts.show("Strike {verdict.name}.", kind: :success)
         await on.close()
       }
