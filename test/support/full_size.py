@@ -1,6 +1,8 @@
 """Runs the server that's named on the command line, for test/full_size.sh."""
 import http.client
 import json
+import pathlib
+import re
 import socket
 import subprocess
 import sys
@@ -28,6 +30,21 @@ class Client:
         return json.loads(body) if body else None
 
 
+def invited(admin, name, log):
+    """Returns a new member, who follows the link that the server prints in place of a mail."""
+    account = {"email": f"{name}@example.com", "password": ADMIN["password"]}
+    start, deadline = len(log.read_text()), time.monotonic() + 30
+    admin.call("people/invite", emails=account["email"])
+    while not (link := re.search(r'/reset#(\w+)"', log.read_text()[start:])):
+        assert time.monotonic() < deadline, "no invitation was printed"
+        time.sleep(0.05)
+
+    member = Client(admin.connection.port)
+    member.call("reset/set_password", code=link[1], password=account["password"])
+    member.call("account/sign_in", **account)
+    return member
+
+
 def check_longest_post(client):
     title, text = "🎭" * 140, "🎭" * 5000
     thread = client.call("posting/start", title=title, topic="pay", text=text)
@@ -49,6 +66,27 @@ def check_many_threads(client):
     print(f"Searching 12 MB of posts took {time.monotonic() - began:.2f} s.")
 
 
+def check_flood_of_posts(flooder, reader):
+    for _ in range(7000):
+        reply = flooder.call(
+            "posting/reply", expect=(200, 403), thread=1, reply_to=None, text="🎭" * 5000
+        )
+        if "kind" in reply:
+            break
+
+    for search in ["", "🎭"]:
+        found = reader.call("threads/list", topic=None, search=search, order="newest", page=999)
+        assert found["threads"][-1]["id"] == 1
+    assert reader.call("my_masks/list")
+    assert len(reader.call("discussion/read", id=1)["posts"]) > 100
+
+
+def check_flood_of_reports(flooder, moderator):
+    for thread in range(1, PLAIN_ALIASES):
+        flooder.call("reports/send", expect=(200, 403), id=[thread, 1], ground="attack")
+    assert 10 < len(moderator.call("desk/waiting")) <= 100
+
+
 def free_port():
     with socket.socket() as probe:
         probe.bind(("127.0.0.1", 0))
@@ -62,13 +100,23 @@ with tempfile.TemporaryDirectory() as folder:
         "DATA": f"{folder}/data",
         "ADMIN_EMAIL": ADMIN["email"],
         "ADMIN_PASSWORD": ADMIN["password"],
+        "SMTP": "log",
     }
-    with subprocess.Popen([sys.argv[1]], env=settings, stdout=subprocess.PIPE) as server:
+    log = pathlib.Path(folder, "log")
+    with log.open("w") as errors, subprocess.Popen(
+        [sys.argv[1]], env=settings, stdout=subprocess.PIPE, stderr=errors
+    ) as server:
         try:
             assert server.stdout.readline().startswith(b"ready")
             admin = Client(port)
             admin.call("account/sign_in", **ADMIN)
             check_longest_post(admin)
             check_many_threads(admin)
+            flooder = invited(admin, "flooder", log)
+            check_flood_of_posts(flooder, admin)
+            check_flood_of_reports(flooder, admin)
+        except Exception:
+            print(log.read_text()[-4000:], file=sys.stderr)
+            raise
         finally:
             server.terminate()
