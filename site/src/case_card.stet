@@ -82,7 +82,12 @@ view RulingButtons(case: Case, strike: ShownStrike) {
     <button disabled={case.needs_second_opinion} on.click={@chosen = :upheld}>"Uphold…"</button>
   }
   if @chosen is some(verdict) {
-    <RulingDialog post={case.post} seen={@decision.seen} verdict={verdict} on.close={@chosen = none}/>
+    <RulingDialog
+      post={case.post}
+      seen={@decision.seen}
+      verdict={verdict}
+      on.close={@chosen = none}
+    />
   }
 }
 
