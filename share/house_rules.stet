@@ -10,6 +10,10 @@ pub const second_opinion_time = 48h
 pub const shortest_hold = 2h
 pub const longest_hold = 24h
 
+// A flood can't be traced or erased, so each person may add only so much in a day, by UTC.
+pub const max_daily_posts = 200
+pub const max_daily_reports = 50
+
 pub type Verdict = upheld | lifted
 
 // The grounds for a report or a strike.

@@ -15,6 +15,23 @@ pub data Diary {
   reported: Set<PostId> = Set(),
   struck: Set<PostId> = Set(),  // as a moderator
   news_read: Size = 0,          // what `news_count` was when they last looked at their strikes
+  latest_day: DayCount = DayCount {},
+}
+
+// What a person has added to the forum in one day, under all of their aliases.
+pub data DayCount { day: Int = 0, posts: Size = 0, reports: Size = 0 }
+
+pub fn Diary.added_today(self, now: Moment) -> DayCount {
+  // The rules and the code both call this, so only these claims would notice a mistake in it.
+  claim result.day * 86_400_000 <= now.ms() < (result.day + 1) * 86_400_000
+  claim if @latest_day.day == result.day {
+    result == @latest_day
+  } else {
+    result.posts == 0 and result.reports == 0
+  }
+
+  day = now.ms().floor_div(24h.ms())
+  if @latest_day.day == day { @latest_day } else { DayCount { day } }
 }
 
 pub fn Diary.wears(self, thread: Int, alias: Alias) -> Bool { @aliases.get(thread) == alias }

@@ -90,6 +90,18 @@ pub fn marks_are_kept(before: State, after: State, tx: Tx) -> Bool {
   was.reported.all(id => diary.reported.has(id)) and was.struck.all(id => diary.struck.has(id))
 }
 
+// Each new post or report is counted in its sender's diary, and the counts change in no other way.
+pub fn nobody_floods(before: State, after: State, tx: Tx) -> Bool {
+  (was, diary) = (before.diaries.of_actor(tx), after.diaries.of_actor(tx))
+  (earlier, today) = (was.added_today(tx.now), diary.added_today(tx.now))
+  new_posts = after.forum.posts.size() - before.forum.posts.size()
+  new_reports = diary.reported.size - was.reported.size
+  today.posts - earlier.posts == new_posts
+    and today.reports - earlier.reports == new_reports
+    and (new_posts == 0 or today.posts <= 200)
+    and (new_reports == 0 or today.reports <= 50)
+}
+
 pub fn only_hours_are_saved(before: State, after: State) -> Bool {
   after.forum.posts.all_new_values(before.forum.posts, post => post.hour, is_on_the_hour)
     and after.forum.threads.all_new_values(

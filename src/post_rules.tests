@@ -12,7 +12,7 @@ test "nobody writes in another's diary" {
 test "a person keeps one alias throughout a thread" {
   rule = "a person keeps one alias throughout a thread"
   expect broken_rule(sample(), "ann", :member, db => force_post_as(edit db, "ann", 1, fox)) == rule
-  expect broken_rule(sample(), "ann", :member, db => force_post(edit db, 1, heron)) == ""
+  expect broken_rule(sample(), "ann", :member, db => force_post_as(edit db, "ann", 1, heron)) == ""
 }
 
 test "an alias can't be taken from another, worn again, or held for later" {
@@ -118,4 +118,38 @@ test "neither a post nor its thread has the minute that it was written" {
   })
 
   expect stamping == rule
+}
+
+const flood_rule = "nobody adds over 200 posts or 50 reports in a day"
+
+test "a day's 201st post is refused under any alias, as is one that isn't counted" {
+  var before = sample()
+  count = each(199, 200)
+  edit_diary(edit before, "ann", diary => { diary.latest_day.posts = count })
+  expect broken_rule(before, "ann", :admin, db => force_post_as(edit db, "ann", 2, fox))
+    == if count == 199 { "" } else { flood_rule }
+  expect broken_rule(before, "ann", :admin, db => force_post(edit db, 1, heron)) == flood_rule
+}
+
+test "a day's 51st report is refused, as is one that isn't counted" {
+  var before = sample()
+  (count, is_counted) = (each(49, 50), each(true, false))
+  edit_diary(edit before, "bo", diary => { diary.latest_day.reports = count })
+  broken = broken_rule(before, "bo", :member, db => {
+    db.forum.reports.put(anns_post, [:attack])
+    edit_diary(edit db, "bo", diary => {
+      diary.reported.add(anns_post)
+      if is_counted { diary.latest_day.reports += 1 }
+    })
+  })
+
+  expect broken == if count == 49 and is_counted { "" } else { flood_rule }
+}
+
+test "nobody starts their day's count again" {
+  broken = broken_rule(sample(), "ann", :member, db => {
+    edit_diary(edit db, "ann", diary => { diary.latest_day.day += 1 })
+  })
+
+  expect broken == flood_rule
 }

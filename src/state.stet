@@ -155,5 +155,11 @@ pub State is saved_state.Stored {
       post_rules.only_hours_are_saved(before, after),
     )
     proved require only_hours
+
+    no_flood = tx.keeps_rule(
+      "nobody adds over 200 posts or 50 reports in a day",
+      post_rules.nobody_floods(before, after, tx),
+    )
+    proved require no_flood
   }
 }

@@ -21,7 +21,11 @@ pub fn force_post(edit db: State, thread: Int, alias: Alias) {
 }
 
 pub fn force_post_as(edit db: State, account: Str, thread: Int, alias: Alias) {
-  edit_diary(edit db, account, diary => { diary.aliases[thread] = alias })
+  edit_diary(edit db, account, diary => {
+    diary.aliases[thread] = alias
+    diary.latest_day.posts += 1
+  })
+
   force_post(edit db, thread, alias)
 }
 

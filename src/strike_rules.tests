@@ -64,7 +64,8 @@ test "no moderator rewrites, drops or reorders the reasons that were given" {
 
 test "nobody posts while they're paused, under an old alias or a new one" {
   rule = "nobody posts while they're paused"
-  expect broken_rule(with_strikes(2), "ann", :member, db => force_post(edit db, 1, heron)) == ""
+  expect broken_rule(with_strikes(2), "ann", :member, db => force_post_as(edit db, "ann", 1, heron))
+    == ""
   expect broken_rule(with_strikes(3), "ann", :admin, db => force_post(edit db, 1, heron)) == rule
   expect broken_rule(with_strikes(3), "ann", :member, db => force_post_as(edit db, "ann", 2, fox))
     == rule
@@ -127,7 +128,10 @@ test "only another moderator clears a post's reports" {
 
 fn force_reports(edit db: State, reports: [Ground]) {
   db.forum.reports.put(anns_post, reports)
-  edit_diary(edit db, "bo", diary => { diary.reported.add(anns_post) })
+  edit_diary(edit db, "bo", diary => {
+    diary.reported.add(anns_post)
+    diary.latest_day.reports += 1
+  })
 }
 
 test "a person reports a post once, and leaves the other reports alone" {
