@@ -24,7 +24,7 @@ Aliases and posts:
 4. I keep one alias throughout a thread.
 5. My alias is new. Nobody has had it before, in any thread, and nobody else can write under it.
 6. Nobody rewrites a post, and only its writer withdraws it. A withdrawn post stays withdrawn.
-7. I count once among those who agree with a post.
+7. I count once among those who agree with a post. I add at most 200 posts and 50 reports in a day, by UTC.
 
 Strikes:
 

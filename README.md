@@ -39,7 +39,7 @@ These go by the dates that were saved, so a third strike that's given while the 
 - A post has at most one strike, which keeps its first date and every reason that it was given. Only a lift replaces a ruling, and a lifted strike stays lifted.
 - Only its writer contests a strike, and only once. It isn't upheld before that contest arrives, or for two more days by a moderator who gave it.
 - A person counts once among those who agree with a post, and gives it one report and one reason at most.
-- Nobody adds a post while they're paused.
+- Nobody adds a post while they're paused, or more than 200 posts or 50 reports in a day. The count starts again whenever the server's date changes.
 
 It's also proved that a writer's first contest of an undecided strike is never refused, and that it's held for 2 to 24 hours just when they ask. Nor is a moderator refused the first strike on another's post, unless it has been withdrawn, isn't hidden and has no open report.
 

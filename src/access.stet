@@ -2,7 +2,7 @@
 // test the caller themselves.
 import calls
 import server/backend { Tx, User }
-import ../share/house_rules { second_opinion_time }
+import ../share/house_rules { max_daily_posts, max_daily_reports, second_opinion_time }
 import ../share/post_ids { PostId }
 import ./diaries { Diaries, Diary }
 import ./forum { Forum, Post, Thread }
@@ -69,6 +69,16 @@ pub fn check_may_post(forum: Forum, viewer: Viewer, now: Moment) {
     fail calls.forbidden(
       "Your posting is paused after three strikes. Your strikes page says when that ends."
     )
+  }
+
+  if viewer.diary.added_today(now).posts >= max_daily_posts {
+    fail calls.forbidden("You've reached the limit of {max_daily_posts} posts in a day.")
+  }
+}
+
+pub fn check_may_report(viewer: Viewer, now: Moment) {
+  if viewer.diary.added_today(now).reports >= max_daily_reports {
+    fail calls.forbidden("You've reached the limit of {max_daily_reports} reports in a day.")
   }
 }
 

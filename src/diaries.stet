@@ -34,6 +34,11 @@ pub fn Diary.added_today(self, now: Moment) -> DayCount {
   if @latest_day.day == day { @latest_day } else { DayCount { day } }
 }
 
+pub fn Diary.note_post(edit self, now: Moment) {
+  @latest_day = @added_today(now)
+  @latest_day.posts += 1
+}
+
 pub fn Diary.wears(self, thread: Int, alias: Alias) -> Bool { @aliases.get(thread) == alias }
 
 pub fn Diary.wrote(self, id: PostId, post: Post) -> Bool {
@@ -44,8 +49,13 @@ pub fn Diary.wrote(self, id: PostId, post: Post) -> Bool {
 }
 
 // Change the marks through these methods, so that the secrecy proofs needn't look inside a Set.
-pub fn Diary.note_report(edit self, id: PostId) { @reported.add(id) }
 pub fn Diary.note_strike(edit self, id: PostId) { @struck.add(id) }
+
+pub fn Diary.note_report(edit self, id: PostId, now: Moment) {
+  @reported.add(id)
+  @latest_day = @added_today(now)
+  @latest_day.reports += 1
+}
 
 pub fn Diary.note_agreement(edit self, id: PostId, agrees: Bool) {
   if agrees { @agreed.add(id) } else { @agreed.swap_remove(id) }

@@ -31,7 +31,7 @@ pub fn try_to_post(edit db: State, edit tx: Tx, attempt: Attempt) -> Bool {
   // Someone who has had just three strikes can't post for a week from the third, and then they can.
   claim every three: Three {
     if is_in_order and writer.has(three) and writer.has_had_only(three) {
-      result == (writer.now >= three.third.given + week)
+      result == (writer.now >= three.third.given + week and writer.has_posts_left())
     }
   }
 
@@ -43,10 +43,10 @@ pub fn try_to_post(edit db: State, edit tx: Tx, attempt: Attempt) -> Bool {
     }
   }
 
-  // Nobody with fewer than three is stopped, however many they've had lifted.
+  // Nobody with fewer than three is paused, however many they've had lifted.
   claim every one: PostId {
     every other: PostId {
-      if is_in_order and writer.has_at_most(one, other) { result }
+      if is_in_order and writer.has_at_most(one, other) and writer.has_posts_left() { result }
     }
   }
 
@@ -55,8 +55,10 @@ pub fn try_to_post(edit db: State, edit tx: Tx, attempt: Attempt) -> Bool {
 }
 
 fn is_accepted(edit db: State, edit tx: Tx, attempt: Attempt) -> Bool {
-  spec tally = (old db).diaries.of_actor(old tx).standing(old db.forum, old tx.now)
-  claim result == (attempt.is_valid(old db.forum) and tally.paused_until is none)
+  spec diary = (old db).diaries.of_actor(old tx)
+  spec tally = diary.standing(old db.forum, old tx.now)
+  spec has_posts_left = diary.added_today(old tx.now).posts < 200
+  claim result == (attempt.is_valid(old db.forum) and tally.paused_until is none and has_posts_left)
 
   match attempt {
     :start(title, topic, text) => _ = posting.start(edit db, edit tx, title, topic, text) catch _ {
@@ -119,3 +121,4 @@ spec fn Writer.may_have_served_since(self, moment: Moment) -> Bool {
 }
 
 spec fn Writer.has_real_dates(self) -> Bool { @diary.has_real_dates(@forum) }
+spec fn Writer.has_posts_left(self) -> Bool { @diary.added_today(@now).posts < 200 }

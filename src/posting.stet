@@ -55,9 +55,9 @@ fn add_post(edit db: State, edit tx: Tx, thread: Int, text: PostText, reply_to: 
   }
 
   var diary = db.diaries.of_actor(tx)
-  is_new_here = not diary.aliases.has(thread)
   alias = alias_in(db.forum.posts, edit diary, thread, chance.seed(edit tx))
-  if is_new_here { db.diaries.save(tx, diary) }
+  diary.note_post(tx.now)
+  db.diaries.save(tx, diary)
   forum.add_post(edit db.forum.posts, thread, Post { alias, text, hour: hour_of(tx.now), reply_to })
 }
 

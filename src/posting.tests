@@ -1,6 +1,7 @@
 import calls { Seen }
+import tasks
 import test_tabs { css }
-import server/scenarios { TestClient }
+import server/scenarios { TestClient, kill, move_clock }
 import ./desk
 import ./discussion { post_as_seen }
 import ./main { play }
@@ -36,6 +37,27 @@ test "a reply needs a thread and a post that exist" with scenarios {
       and e.message == "There's no such thread."
     expect ann.send(Server.posting.reply(1, 2, "Hi")) fails e
       and e.message == "There's no such post."
+  })
+}
+
+test "a person gets 200 posts a day, from all their devices and across a restart" with scenarios {
+  set_time_limit(2m)
+  play(() => {
+    ann = joined("ann")
+    threads = [started(ann, "Pay"), started(ann, "Desks")]
+    for i in 0..196 { _ = replied(ann, threads[i % 2]) }
+    at_once = tasks.map_index(4, _ => ann.post_call(Server.posting.reply(1, none, "More.")))
+    expect at_once.map(it => it.status()).sorted() == [200, 200, 403, 403]
+
+    ann.send(Server.posting.withdraw(threads[1]))
+    kill()
+    scenarios.start([])
+    move_clock(14h)
+    expect started(ann, "Lunch") fails e
+      and e.message == "You've reached the limit of 200 posts in a day."
+    _ = started(joined("bo"), "Lunch")
+    move_clock(1h)
+    _ = started(ann, "Tomorrow")
   })
 }
 

@@ -11,10 +11,11 @@ export mutation send(edit db: State, edit tx: Tx, id: PostId, ground: Ground) {
   viewer = access.actor(db.diaries, tx)
   _ = access.post_to(:report, db.forum, viewer, id)
   if viewer.diary.reported.has(id) { fail calls.invalid("You've already reported this post.") }
+  access.check_may_report(viewer, tx.now)
   db.forum.reports.put(id, db.forum.reports_of(id) + [ground])
 
   var diary = copy viewer.diary
-  diary.note_report(id)
+  diary.note_report(id, tx.now)
   db.diaries.save(tx, diary)
 }
 

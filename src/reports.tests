@@ -1,10 +1,10 @@
 import test_tabs { css }
-import server/scenarios
+import server/scenarios { move_clock }
 import ./main { play }
 import ./moderation { struck }
 import ./my_strikes { contested }
 import ./people { joined }
-import ./posting { started }
+import ./posting { replied, started }
 import ./desk
 
 test "a report reaches the moderators, who can dismiss it" with scenarios, test_tabs {
@@ -53,5 +53,19 @@ test "each person reports once, and only another moderator dismisses what they'v
     expect mi.send(dismissal) fails e and e.kind is :forbidden
     joined("cy").send(report)
     expect mo.send(dismissal) fails e and e.code == "changed_elsewhere"
+  })
+}
+
+test "a person gets 50 reports a day" with scenarios {
+  play(() => {
+    (ann, bo) = (joined("ann"), joined("bo"))
+    id = started(ann, "Pay")
+    for _ in 0..50 { bo.send(Server.reports.send(replied(ann, id), :disruption)) }
+    report = Server.reports.send(id, :disruption)
+    expect bo.send(report) fails e
+      and e.message == "You've reached the limit of 50 reports in a day."
+    _ = replied(bo, id)
+    move_clock(15h)
+    bo.send(report)
   })
 }

@@ -52,11 +52,12 @@ def check_longest_post(client):
     client.call("posting/start", expect=(400,), title=title, topic="pay", text=text + "!")
 
 
-def check_many_threads(client):
+def check_many_threads(clients):
     for number in range(PLAIN_ALIASES):
+        client = clients[number % len(clients)]
         client.call("posting/start", title=f"Thread #{number}.", topic="pay", text="Café " * 1000)
 
-    names = {mine["mask"]["name"] for mine in client.call("my_masks/list")}
+    names = {mine["mask"]["name"] for client in clients for mine in client.call("my_masks/list")}
     assert len(names) == PLAIN_ALIASES + 1
     assert sum(name.endswith(" 2") for name in names) == 1
 
@@ -111,7 +112,7 @@ with tempfile.TemporaryDirectory() as folder:
             admin = Client(port)
             admin.call("account/sign_in", **ADMIN)
             check_longest_post(admin)
-            check_many_threads(admin)
+            check_many_threads([admin] + [invited(admin, f"writer{i}", log) for i in range(10)])
             flooder = invited(admin, "flooder", log)
             check_flood_of_posts(flooder, admin)
             check_flood_of_reports(flooder, admin)
