@@ -28,13 +28,13 @@ pub fn ReadablePost.new(post: Post) -> ReadablePost {
 pub fn posts_in(posts: Posts, thread: Int) -> List<(PostId, ReadablePost)> {
   claim identical(result, in_thread(all_posts(posts), thread))
 
-  rows = posts.all().under(thread).to_list()
-  prove every (id, post) in rows { id.0 == thread and posts.row(id) == post }
+  // The rows are read one at a time, so that withdrawn and hidden words take no room.
+  ids = posts.all().under(thread).keys()
   prove every id: PostId {
-    if id.0 == thread and posts.row(id) is some(post) { rows.has((id, post)) }
+    ids.has(id) == (id.0 == thread and posts.row(id) is not none)
   }
 
-  found = rows.map(((id, post)) => (id, ReadablePost(post)))
+  found = ids.map(id => (id, ReadablePost(posts.get(id) else panic("it was just listed"))))
   prove every row in found { all_posts(posts).has(row) }
   proof same_members_sorted(found, in_thread(all_posts(posts), thread), (a, b) => a.0 < b.0)
   found
