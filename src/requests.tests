@@ -24,8 +24,11 @@ const outside_the_forum: List<Text> = [
 
 // The route /_calls/desk/log is the export `desk.log`.
 fn is_called_here(route: Str) -> Bool {
-  route.strip_prefix("/_calls/") is some(name) and source.contains("{name.replace("/", ".")}(")
+  name = (route.strip_prefix("/_calls/") else return false).replace("/", ".")
+  source.contains("({name}(") or source.contains("=> {name}(")
 }
+
+expect is_called_here("/_calls/my_masks/list") and not is_called_here("/_calls/masks/list")
 
 test "the secrecy proofs cover every route of the forum" with scenarios {
   play(() => {
