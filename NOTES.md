@@ -6,6 +6,12 @@ The brief is silent on these. Each has the answer that the app gives today.
 - **Do strikes fade with time?** No. One counts until it's lifted, or a pause is served.
 - **Who decides a contest?** Any moderator but the writer. One who gave the strike may lift it at once, but has to leave two days for a second opinion before upholding it. The app never asks whether another moderator is free to decide, since the answer could show that one of them is the writer.
 - **Who may join?** Only people whom an admin invites. With open joining, outsiders could read the forum, and a paused writer could make a second account.
+- **May a writer escape a strike by withdrawing?** Yes, if the post isn't yet hidden or reported, so an insult can be posted, read and taken back. Letting moderators judge every withdrawn post would stop that, but they'd read what a writer took back for giving them away.
+- **Should one admin be able to disable accounts, and see who has accepted an invitation?** They can. By disabling someone, or all but a few, they can test who is behind an alias, and when few have accepted they know that it's one of those. A second admin's consent, or a notice to members, would make that harder.
+- **Does part of a pause count, if a lift ends it?** No. Someone who wins a contest on the sixth day keeps two strikes, and the next brings a full week, where losing would have wiped the slate a day later. The days served could be taken off.
+- **Should a strike close reports that its moderator hasn't seen?** It does, even those for another house rule, and their senders can't report again. They could stay in the queue until dismissed.
+- **Should a writer learn just when a strike was given?** They do, from their pause's end and the data behind their page, which hints at which moderator gave it. It could be rounded to the hour, as a post's time is.
+- **How much may one person add?** The limits in rule 7 are a guess. Nothing limits a thread's length or the forum's size.
 
 ## Rules that always hold
 Who may see and do what:
@@ -43,7 +49,8 @@ Strikes:
 - A writer may have a contest held back for a random 2 to 24 hours, since contests that arrive together suggest one writer.
 - A withdrawn post's words are shown to nobody, unless it's hidden, has an open report or has ever had a strike. Then moderators can still read it and judge it.
 - A thread's title goes with its opening post, if that's withdrawn or hidden. A thread with no post left to show isn't listed.
-- A person reports a post once. A strike closes the post's open reports.
+- A person reports a post once.
+- If someone else changes a strike while a moderator has it on screen, their first try at deciding it is stopped with a message.
 - After the first 2,048 aliases, they come with a number, as in Gray Heron 2.
-- What's typed isn't kept on the device, so a reload loses it.
+- What's typed isn't kept on the device, so a reload loses it. A search is the exception, since it's part of the address.
 - Hiding a post is separate from giving it a strike, so a hidden post doesn't tell members that it has one.

@@ -27,7 +27,7 @@ These proofs say nothing of how long a request takes, of one that panics, or of 
 - Someone who has had just three strikes, under any aliases and with none lifted, has every post refused for seven days from the third. After that, none is refused for a pause.
 - Nor is any from someone with fewer than three strikes that haven't been lifted.
 - Whatever their history, each strike on a person's posts counts unless it was lifted, or was given before the end of a pause that they've served. No other counts, and they're paused just when three or more do.
-- Each pause is set to end seven days after a strike that made at least three. Lifting a strike never starts or lengthens one, and nor does adding any but the third.
+- Each pause is set to end seven days after a strike that made at least three. Lifting a strike never starts one or puts off its end, and nor does adding any but the third. A lift can still make a later strike the third, as NOTES.md explains.
 
 These go by the dates that were saved, so a third strike that's given while the server's clock is fast makes a longer pause, unless it's lifted. None covers a request that panics.
 
@@ -52,10 +52,13 @@ It's also proved that a writer's first contest of an undecided strike is never r
 
 ## What it can't hide
 - Whoever can read the server's data or its backups can unmask everyone, and read withdrawn posts. Its log names an account only for a sign-in or a change to that account (src/masked_log.stet), though a sign-in just before a post is a hint too.
+- A browser's history has its owner's searches and the screens that they opened, such as the form for a new thread.
 - Whoever can read someone's email can reset their password. An admin can't do that through the app.
 - People can still guess from style and timing, as from which aliases go quiet after a strike, or while an admin has disabled an account. A moderator who is known to have judged a post didn't write it.
 
 Any admin can demote or disable the others. Admins should give each person just one account, since strikes go by account.
+
+A thread is read whole. If one came to show about 100 MB of words, which is a month of the longest posts at one person's daily limit, it and the list of threads could fail until moderators had hidden some.
 
 ## Stet's parts
 It uses the look, icons, dialog, menus, tabs, toasts, and data_table with its pagination. It leaves out `avatar`, since an alias has a drawn mask in place of initials, and `relative_time`, whose "3 minutes ago" would help to place a writer. The threads are a list of excerpts to read, and not a data_table.
@@ -68,5 +71,5 @@ For a hosting service, run `stet release --verify --target x86_64-linux-gnu` and
 - STET_BEHIND_PROXY=https says that a proxy in front of it handles TLS. With no proxy, as on a local network, set it to `none`. Passwords and cookies then travel unencrypted.
 - DATA is the folder that it saves in, which has to be on a disk that lasts. After the first start, set DATA_THERE=1, so that it won't start empty if that disk is missing. Back it up with `out/backup --from FOLDER --to NEW_FOLDER`, and never with cp.
 - ADMIN_EMAIL and ADMIN_PASSWORD add an admin. Use an address that's yours, since its mail can reset the password. If no admin can sign in, a new address adds another.
-- Keep a proxy from logging requests to /_calls, since an address and a time can unmask a writer.
+- Keep a proxy from logging any of its requests, since an address and a time can unmask a writer.
 - SMTP is the mail relay's HOST:PORT, and SMTP_LOGIN is user:password@HOST if it needs a login. MAIL_FROM is the sender's address, and SITE_URL is where a mail's links lead.

@@ -22,7 +22,7 @@ view GuideScreen() at "/guide" in Shell {
           "A post appears at once. People may also notice which aliases go quiet while you're away, paused or locked out."
         </Point>
         <Point heading="Your screen">
-          "It marks your own posts, so don't share it. Use your own device and network if you can."
+          "It marks your own posts, so don't share it. Your browser's history has your searches and the threads that you opened. Use your own device and network if you can."
         </Point>
         <Point heading="The server's disk">
           "It has to remember whose each alias is. No screen shows that, but someone with access to the server itself could find out."
