@@ -24,7 +24,7 @@ src/state.stet has the rules for every change, and src/access.stet says who may 
 These proofs say nothing of how long a request takes, of one that panics, or of the log. They trust sign-in to say who is calling, and leave out the requests about accounts.
 
 **The pause** (src/pausing.stet and src/standing.stet).
-- Someone who has had just three strikes, under any aliases and with none lifted, has every post refused for seven days from the third. After that, none is refused for a pause.
+- Someone who has had just three strikes, under any aliases and with none lifted, has every post refused for seven days from the third. After that, no valid post within the daily limit is refused.
 - Nor is any from someone with fewer than three strikes that haven't been lifted.
 - Whatever their history, each strike on a person's posts counts unless it was lifted, or was given before the end of a pause that they've served. No other counts, and they're paused just when three or more do.
 - Each pause is set to end seven days after a strike that made at least three. Lifting a strike never starts one or puts off its end, and nor does adding any but the third. A lift can still make a later strike the third, as NOTES.md explains.
@@ -41,7 +41,7 @@ These go by the dates that were saved, so a third strike that's given while the 
 - A person counts once among those who agree with a post, and gives it one report and one reason at most.
 - Nobody adds a post while they're paused, or more than 200 posts or 50 reports in a day. The count starts again whenever the server's date changes.
 
-It's also proved that a writer's first contest of an undecided strike is never refused, and that it's held for 2 to 24 hours just when they ask. Nor is a moderator refused the first strike on another's post, unless it has been withdrawn, isn't hidden and has no open report.
+It's also proved that a writer's first contest of an undecided strike is never refused, and that it's held for 2 to 24 hours just when they ask. Nor is a moderator refused the first strike on another's post that's shown, hidden or has an open report, unless their diary says that they've given it one.
 
 ## What's only tested
 - That src/requests.stet has every request. A test compares it with the running server's routes.
