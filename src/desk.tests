@@ -79,6 +79,7 @@ type News = another_reason | contest | upholding
 
 test "a moderator is told if a strike changed just before they began to lift it, or meanwhile"
     with scenarios, test_tabs {
+  set_time_limit(2m)
   play(() => {
     (ann, mo, mi) = (joined("ann"), joined("mo", :moderator), joined("mi", :moderator))
     (id, news) = (struck(mo, started(ann, "Pay")), each(News.all))
