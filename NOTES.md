@@ -1,17 +1,7 @@
 # Notes
 
 ## Open questions
-The brief is silent on these. Each has the answer that the app gives today.
-- **What happens after the third strike?** A pause that has been served wipes the slate. That includes strikes given during the pause, which are for posts written before it.
-- **Do strikes fade with time?** No. One counts until it's lifted, or a pause is served.
-- **Who decides a contest?** Any moderator but the writer. One who gave the strike may lift it at once, but has to leave two days for a second opinion before upholding it. The app never asks whether another moderator is free to decide, since the answer could show that one of them is the writer.
-- **Who may join?** Only people whom an admin invites. With open joining, outsiders could read the forum, and a paused writer could make a second account.
-- **May a writer escape a strike by withdrawing?** Yes, if the post isn't yet hidden or reported, so an insult can be posted, read and taken back. Letting moderators judge every withdrawn post would stop that, but they'd read what a writer took back for giving them away.
-- **Should one admin be able to disable accounts, and see who has accepted an invitation?** They can. By disabling someone, or all but a few, they can test who is behind an alias, and when few have accepted they know that it's one of those. A second admin's consent, or a notice to members, would make that harder.
-- **Does part of a pause count, if a lift ends it?** No. Someone who wins a contest on the sixth day keeps two strikes, and the next brings a full week, where losing would have wiped the slate a day later. The days served could be taken off.
-- **Should a strike close reports that its moderator hasn't seen?** It does, even those for another house rule, and their senders can't report again. They could stay in the queue until dismissed.
-- **Should a writer learn just when a strike was given?** They do, from their pause's end and the data behind their page, which hints at which moderator gave it. It could be rounded to the hour, as a post's time is.
-- **How much may one person add?** The limits in rule 7 are a guess. Nothing limits a thread's length or the forum's size.
+None.
 
 ## Rules that always hold
 Who may see and do what:
@@ -41,7 +31,23 @@ Strikes:
 12. Only I can contest my strike. I do it once, under the alias that earned it, even while I'm paused.
 13. A lifted strike doesn't count, and stays lifted.
 
+Accounts:
+
+14. While fewer than ten accounts have accepted their invitation and aren't disabled, the forms for a thread and a reply warn me. Every role counts, and so do paused people. The warning gives no count or names, and never stops a post.
+15. If my account is disabled and then enabled, a notice gives me the day of each disabling and the admin's address. It stays until I dismiss it, which clears only what it showed. Nobody else can see or clear it, or learn whether I have.
+16. Neither the warning nor the notice depends on anyone's aliases, strikes or pause.
+17. The log names the account that made, or was refused, each invitation, withdrawal of one, change of role, disabling or enabling. It names nobody for the forum's own requests.
+
 ## Other rules that a user would notice
+The owner has settled these, along with the limits in rule 7:
+- Joining is by an admin's invitation. Admins see who has joined, and any one of them can disable an account, since a leaver must be locked out at once.
+- Strikes don't fade. A pause that has been served wipes the slate, including strikes that were given during it.
+- A third strike always brings a full week, even if a lift cut an earlier pause short.
+- Any moderator but the writer decides a contest. One who gave the strike may lift it at once, but has to leave two days for a second opinion before upholding it.
+- A post that's withdrawn before it's reported, hidden or given a strike can't be judged.
+- A writer can see a strike's exact time.
+
+The rest:
 - A post's time is saved only to the hour, and shown only as a day, so that it can't be matched with who was at their desk.
 - A contested strike counts until it's lifted. If lifting one leaves fewer than three, the pause ends at once, and the other two go on counting.
 - A moderator can lift a strike that was never contested, or that was upheld. That post can't be given another.
