@@ -88,6 +88,24 @@ def check_flood_of_reports(flooder, moderator):
     assert 10 < len(moderator.call("desk/waiting")) <= 100
 
 
+def check_crowded_thread(writers, reader):
+    text = "🎭" * 5000
+    thread = writers[0].call("posting/start", title="Crowded", topic="pay", text=text)
+    for writer in writers:
+        for _ in range(200):
+            reply = writer.call(
+                "posting/reply", expect=(200, 403), thread=thread, reply_to=None, text=text
+            )
+            if "kind" in reply:
+                break
+
+    for search, first in [("zebra", []), ("", [thread]), ("crowded 🎭", [thread])]:
+        found = reader.call("threads/list", topic=None, search=search, order="newest", page=1)
+        assert [summary["id"] for summary in found["threads"][:1]] == first
+    assert len(reader.call("discussion/read", id=thread)["posts"]) == 1000
+    assert writers[0].call("my_masks/list")[0]["my_posts"] == 200
+
+
 def free_port():
     with socket.socket() as probe:
         probe.bind(("127.0.0.1", 0))
@@ -116,6 +134,7 @@ with tempfile.TemporaryDirectory() as folder:
             flooder = invited(admin, "flooder", log)
             check_flood_of_posts(flooder, admin)
             check_flood_of_reports(flooder, admin)
+            check_crowded_thread([invited(admin, f"crowd{i}", log) for i in range(35)], admin)
         except Exception:
             print(log.read_text()[-4000:], file=sys.stderr)
             raise
