@@ -3,7 +3,7 @@
 import server/store
 import ../share/aliases { Alias }
 import ../share/house_rules { Ground }
-import ../share/post_ids { PostId }
+import ../share/post_ids { PostId, thread_of }
 import ../share/topics { Topic }
 import ./strikes { Strike, StrikeIndexes, without_held_contest }
 
@@ -30,10 +30,13 @@ pub data Post {
 
 pub fn Post.is_shown(self) -> Bool { not @is_withdrawn and not @is_hidden }
 
-pub data PostIndexes { alias: store.Index<(Int, Int, Int)> }
+pub data PostIndexes { alias: store.Index<(Int, Int, Int)>, shown_in: store.Index<Int> }
 
 pub PostIndexes is store.Indexes<PostId, Post> {
-  fn add_keys(edit self, _id: PostId, post: Post) { @alias.add(key_of(post.alias)) }
+  fn add_keys(edit self, id: PostId, post: Post) {
+    @alias.add(key_of(post.alias))
+    if post.is_shown() { @shown_in.add(thread_of(id)) }
+  }
 }
 
 fn key_of(alias: Alias) -> (Int, Int, Int) { (Int(alias.color), Int(alias.animal), alias.round) }
@@ -132,6 +135,21 @@ pub fn has_alias(posts: Posts, alias: Alias) -> Bool {
   }
 
   posts.count_by(it => it.alias, key_of(alias)) > 0
+}
+
+pub fn count_shown(posts: Posts, thread: Int) -> Int {
+  // The rules and the code both call this, so only these claims would notice a mistake in it.
+  spec counted = posts.rows_with(it => it.shown_in, thread)
+  claim result == min(counted.size(), 1 << 50)  // An index counts no higher.
+  claim every id: PostId {
+    counted.has(id)
+      == (id.0 == thread
+        and posts.row(id) is some(post)
+        and not post.is_withdrawn
+        and not post.is_hidden)
+  }
+
+  posts.count_by(it => it.shown_in, thread)
 }
 
 pub fn add_post(edit posts: Posts, thread: Int, post: Post) -> PostId {

@@ -1,8 +1,8 @@
 // The rules about aliases and posts, each of which compares the State before a change with the
 // State after it. `State.rules` enforces them.
 import server/backend { Tx }
-import ../share/post_ids { PostId }
-import ./forum { has_alias }
+import ../share/post_ids { PostId, thread_of }
+import ./forum { count_shown, has_alias }
 import ./state { State }
 import ./strike_rules { is_writer, may_moderate }
 
@@ -100,6 +100,17 @@ pub fn nobody_floods(before: State, after: State, tx: Tx) -> Bool {
     and today.reports - earlier.reports == new_reports
     and (new_posts == 0 or today.posts <= 200)
     and (new_reports == 0 or today.reports <= 50)
+}
+
+// This is only about new posts, so showing a hidden one again can take a thread past the limit.
+pub fn full_threads_take_no_replies(before: State, after: State) -> Bool {
+  after.forum.posts.all_changes(before.forum.posts, (id, old_post, _) => {
+    thread = thread_of(id)
+    is_new_reply = old_post is none and before.forum.threads.has(thread)
+    not is_new_reply
+      or (count_shown(before.forum.posts, thread) < 1_000
+        and count_shown(after.forum.posts, thread) <= 1_000)
+  })
 }
 
 pub fn only_hours_are_saved(before: State, after: State) -> Bool {

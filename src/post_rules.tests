@@ -153,3 +153,18 @@ test "nobody starts their day's count again" {
 
   expect broken == flood_rule
 }
+
+test "no change adds posts past the 1,000 that a thread may show" {
+  var before = sample()
+  (shown, added) = (each(998..=1_001), each(1, 2))
+  for _ in 0..=shown { force_post(edit before, 1, heron) }
+  _ = before.forum.posts.update((1, 2), post => { post.is_withdrawn = true })
+  _ = before.forum.posts.update((1, 3), post => { post.is_hidden = true })
+  broken = broken_rule(before, "ann", :admin, db => {
+    for _ in 0..added { force_post_as(edit db, "ann", 1, heron) }
+  })
+
+  expect broken
+    == if shown + added <= 1_000 { "" } else { "a thread that shows 1,000 posts takes no reply" }
+  expect broken_rule(before, "ann", :member, db => force_post_as(edit db, "ann", 2, fox)) == ""
+}

@@ -161,5 +161,11 @@ pub State is saved_state.Stored {
       post_rules.nobody_floods(before, after, tx),
     )
     proved require no_flood
+
+    had_room = tx.keeps_rule(
+      "a thread that shows 1,000 posts takes no reply",
+      post_rules.full_threads_take_no_replies(before, after),
+    )
+    proved require had_room
   }
 }
