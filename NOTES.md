@@ -21,22 +21,23 @@ Aliases and posts:
 5. My alias is new. Nobody has had it before, in any thread, and nobody else can write under it.
 6. Nobody rewrites a post, and only its writer withdraws it. A withdrawn post stays withdrawn.
 7. I count once among those who agree with a post. I add at most 200 posts and 50 reports in a day, by UTC.
+8. No reply is accepted into a thread that shows 1,000 posts or more. The opening post counts, and withdrawn and hidden ones don't.
 
 Strikes:
 
-8. Only a moderator gives a strike, and always with a reason. Nobody rewrites or drops a reason, and only a lift replaces a ruling.
-9. Nobody moderates their own post.
-10. Several strikes on one post count as one.
-11. At my third strike, whichever aliases earned them, I can't post for a week.
-12. Only I can contest my strike. I do it once, under the alias that earned it, even while I'm paused.
-13. A lifted strike doesn't count, and stays lifted.
+9. Only a moderator gives a strike, and always with a reason. Nobody rewrites or drops a reason, and only a lift replaces a ruling.
+10. Nobody moderates their own post.
+11. Several strikes on one post count as one.
+12. At my third strike, whichever aliases earned them, I can't post for a week.
+13. Only I can contest my strike. I do it once, under the alias that earned it, even while I'm paused.
+14. A lifted strike doesn't count, and stays lifted.
 
 Accounts:
 
-14. While fewer than ten accounts have accepted their invitation and aren't disabled, the forms for a thread and a reply warn me. Every role counts, and so do paused people. The warning gives no count or names, and never stops a post.
-15. If my account is disabled and then enabled, a notice gives me the day of each disabling and the admin's address. It stays until I dismiss it, which clears only what it showed. Nobody else can see or clear it, or learn whether I have.
-16. Neither the warning nor the notice depends on anyone's aliases, strikes or pause.
-17. The log names the account that made, or was refused, each invitation, withdrawal of one, change of role, disabling or enabling. It names nobody for the forum's own requests.
+15. While fewer than ten accounts have accepted their invitation and aren't disabled, the forms for a thread and a reply warn me. Every role counts, and so do paused people. The warning gives no count or names, and never stops a post.
+16. If my account is disabled and then enabled, a notice gives me the day of each disabling and the admin's address. It stays until I dismiss it, which clears only what it showed. Nobody else can see or clear it, or learn whether I have.
+17. Neither the warning nor the notice depends on anyone's aliases, strikes or pause.
+18. The log names the account that made, or was refused, each invitation, withdrawal of one, change of role, disabling or enabling. It names nobody for the forum's own requests.
 
 ## Other rules that a user would notice
 The owner has settled these, along with the limits in rule 7:
@@ -55,6 +56,7 @@ The rest:
 - A writer may have a contest held back for a random 2 to 24 hours, since contests that arrive together suggest one writer.
 - A withdrawn post's words are shown to nobody, unless it's hidden, has an open report or has ever had a strike. Then moderators can still read it and judge it.
 - A thread's title goes with its opening post, if that's withdrawn or hidden. A thread with no post left to show isn't listed.
+- A full thread says so beside its reply form, which keeps what was typed but can't be sent until there's room. A refused reply gives no alias, and uses none of the daily limit. A hidden post can be shown again even in a full thread.
 - A person reports a post once.
 - If someone else changes a strike while a moderator has it on screen, their first try at deciding it is stopped with a message.
 - After the first 2,048 aliases, they come with a number, as in Gray Heron 2.

@@ -14,6 +14,10 @@ pub const longest_hold = 24h
 pub const max_daily_posts = 200
 pub const max_daily_reports = 50
 
+// A thread is read whole, so it takes no reply while it shows this many posts.
+pub const max_thread_posts = 1_000
+pub const full_thread_message = "This thread is full. Start a new one."
+
 pub type Verdict = upheld | lifted
 
 // The grounds for a report or a strike.

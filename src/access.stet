@@ -2,10 +2,10 @@
 // test the caller themselves.
 import calls
 import server/backend { Tx, User }
-import ../share/house_rules { max_daily_posts, max_daily_reports, second_opinion_time }
+import ../share/house_rules { full_thread_message, max_daily_posts, max_daily_reports, max_thread_posts, second_opinion_time }
 import ../share/post_ids { PostId }
 import ./diaries { Diaries, Diary }
-import ./forum { Forum, Post, Thread }
+import ./forum { count_shown, Forum, Post, Thread }
 import ./roles { Role }
 import ./strikes { Strike }
 
@@ -38,6 +38,7 @@ pub fn post(forum: Forum, id: PostId) -> Post {
 pub fn thread_to_reply_in(forum: Forum, id: Int, reply_to: Int?) -> Thread {
   found = thread(forum, id)
   if reply_to is some(number) { _ = post(forum, (id, number)) }
+  if count_shown(forum.posts, id) >= max_thread_posts { fail calls.forbidden(full_thread_message) }
   found
 }
 

@@ -7,7 +7,7 @@ import server/backend { Tx }
 import ../share/post_ids { PostId }
 import ../share/topics { Topic }
 import ./diaries { Diary }
-import ./forum { Forum, PostText, Title }
+import ./forum { count_shown, Forum, PostText, Title }
 import ./posting
 import ./standing { Standing, StrikeDates }
 import ./state { State }
@@ -75,7 +75,7 @@ fn is_accepted(edit db: State, edit tx: Tx, attempt: Attempt) -> Bool {
 spec fn Attempt.is_valid(self, forum: Forum) -> Bool {
   :reply(thread, reply_to, _) = self else return true
   has_parent = if reply_to is some(number) { forum.posts.row((thread, number)) is not none }
-  forum.threads.row(thread) is not none and has_parent
+  forum.threads.row(thread) is not none and has_parent and count_shown(forum.posts, thread) < 1_000
 }
 
 data Writer { diary: Diary, forum: Forum, now: backend.Now }

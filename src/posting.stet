@@ -33,6 +33,9 @@ export mutation reply(
   reply_to: Int?,
   text: PostText,
 ) -> PostId {
+  // A refused reply gives no alias, and uses none of the daily limit.
+  claim if fails { identical(db, old db) }
+
   access.check_may_post(db.forum, access.actor(db.diaries, tx), tx.now)
   saved = access.thread_to_reply_in(db.forum, thread, reply_to)
   db.forum.threads.put(thread, Thread { ..saved, active_hour: hour_of(tx.now) })

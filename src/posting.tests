@@ -1,11 +1,13 @@
 import calls { Seen }
 import tasks
 import test_tabs { css }
-import server/scenarios { TestClient, kill, move_clock }
+import server/scenarios { TestClient, kill, move_clock, wait }
+import ./agreeing
 import ./desk
 import ./discussion { post_as_seen }
 import ./main { play }
 import ./moderation { is_paused, struck }
+import ./my_masks
 import ./my_strikes
 import ./people { joined }
 import ./reports
@@ -58,6 +60,67 @@ test "a person gets 200 posts a day, from all their devices and across a restart
     _ = started(joined("bo"), "Lunch")
     move_clock(1h)
     _ = started(ann, "Tomorrow")
+  })
+}
+
+const full = "This thread is full. Start a new one."
+
+// Starts thread 1 with 999 posts, which takes five people's daily limits.
+fn nearly_fill_thread() {
+  writers = List.filled_by(5, i => joined("writer{i}"))
+  opening = started(writers[0], "Pay")
+  for i in 1..999 { _ = replied(writers[i % 5], opening) }
+}
+
+test "a thread that shows 1,000 posts takes no reply, until some are hidden or withdrawn"
+    with scenarios {
+  set_time_limit(5m)
+  play(() => {
+    nearly_fill_thread()
+    (ann, bo, mo) = (joined("ann"), joined("bo"), joined("mo", :moderator))
+    anns = replied(ann, (1, 1))
+    expect replied(bo, anns) fails e and e.message == full
+    expect bo.send(Server.my_masks.list()).is_empty()
+    bo.send(Server.agreeing.set(anns, true))
+    bo.send(Server.reports.send(anns, :attack))
+
+    mo.send(Server.moderation.set_hidden((1, 2), true))
+    bos = replied(bo, anns)
+    mo.send(Server.moderation.set_hidden((1, 2), false))
+    kill()
+    scenarios.start([])
+    ann.send(Server.posting.withdraw(anns))
+    expect replied(ann, anns) fails e and e.message == full
+
+    // There's now room for one.
+    bo.send(Server.posting.withdraw(bos))
+    writers = [ann, bo, mo]
+    at_once = tasks.map_index(3, i => writers[i].post_call(Server.posting.reply(1, none, "Me.")))
+    expect at_once.map(it => it.status()).sorted() == [200, 403, 403]
+  })
+}
+
+test "a thread that fills up says so, and keeps what was typed until there's room"
+    with scenarios, test_tabs {
+  set_time_limit(5m)
+  play(() => {
+    nearly_fill_thread()
+    (ann, tab) = (joined("ann"), joined("bo").open_tab("/threads/1"))
+    tab.type("Your reply", "One more thing.")
+    expect not tab.is_visible(full)
+    tab.set_network(:late_request(3s))
+    tab.click("Post reply")
+    anns = replied(ann, (1, 1))
+    tab.set_network(:ok)
+    wait(5s)
+    expect tab.texts(css(".alert.warning")).has(full) and tab.is_disabled("Post reply")
+    expect tab.value("Your reply") == "One more thing."
+    expect tab.is_visible("You have no mask here yet")
+
+    ann.send(Server.posting.withdraw(anns))
+    wait(3s)
+    tab.click("Post reply")
+    expect post_as_seen(ann, (1, 1_001)).body == :words("One more thing.")
   })
 }
 

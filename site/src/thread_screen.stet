@@ -1,5 +1,6 @@
 // One thread, with the form for replying in it.
 import icons { Icon }
+import ../../share/house_rules { full_thread_message, max_thread_posts }
 import ../../share/post_ids { number_of }
 import ../../src/discussion { ShownPost }
 import ../../src/my_strikes
@@ -15,6 +16,7 @@ view ThreadScreen(id: Int) at "/threads/{id}" in Shell {
   live thread = await Server.discussion.read(id)
   live paused_until = await Server.my_strikes.paused_until()
   live my_mask = @thread.posts.first_where(post => post.is_mine)?.mask
+  live is_full = @thread.posts.count(post => post.body is :words(_)) >= max_thread_posts
   var reply_to: Int? = none
 
   <title>{@thread.title}</title>
@@ -37,11 +39,17 @@ view ThreadScreen(id: Int) at "/threads/{id}" in Shell {
         />
       }
       <PauseNotice until={@paused_until}/>
+      if @is_full {
+        <div class="alert warning" role="status">
+          <Icon name={icons.lock}/>
+          <p>{full_thread_message}</p>
+        </div>
+      }
       <ReplyForm
         thread={id}
         my_mask={@my_mask}
         answered={numbered(@thread.posts, @reply_to)}
-        is_paused={@paused_until is not none}
+        may_post={@paused_until is none and not @is_full}
         on.done={@reply_to = none}
       />
     </div>
@@ -54,7 +62,7 @@ view ThreadScreen(id: Int) at "/threads/{id}" in Shell {
 
 fn numbered(posts: [ShownPost], number: Int?) -> ShownPost? { posts.get((try number) - 1) }
 
-view ReplyForm(thread: Int, my_mask: Mask?, answered: ShownPost?, is_paused: Bool, on.done) {
+view ReplyForm(thread: Int, my_mask: Mask?, answered: ShownPost?, may_post: Bool, on.done) {
   <form
     class="card reply"
     key={thread}
@@ -95,7 +103,7 @@ view ReplyForm(thread: Int, my_mask: Mask?, answered: ShownPost?, is_paused: Boo
         <UnknownMask/>
         <span class="muted">"Under a new mask"</span>
       }
-      <button class="primary end" disabled={is_paused}>"Post reply"</button>
+      <button class="primary end" disabled={not may_post}>"Post reply"</button>
     </div>
   </form>
 }
