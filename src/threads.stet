@@ -70,15 +70,20 @@ fn rank(id: Int, thread: ReadableThread, order: Order) -> Int {
   }
 }
 
-// Whether each of these folded words is somewhere in what the thread shows.
+// Whether each of these folded words is somewhere in what the thread shows. Its posts are folded
+// one at a time, since a long thread's would take too much memory together.
 fn mentions(thread: ReadableThread, posts: [(PostId, ReadablePost)], words: [Text]) -> Bool {
-  var shown_text = copy thread.title
+  var missing = missing_from(thread.title, words)
   for (_, post) in posts {
-    if post.body is :words(text) { shown_text.add(" {text}") }
+    if post.body is :words(text) { missing = missing_from(text, missing) }
   }
 
-  whole = text_search.fold(shown_text)
-  words.all(word => whole.contains(word))
+  missing.is_empty()
+}
+
+fn missing_from(text: Str, words: [Text]) -> List<Text> {
+  folded = text_search.fold(text)
+  words.filter(word => not folded.contains(word))
 }
 
 data Page { ids: List<Int>, number: Size, count: Size }
