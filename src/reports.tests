@@ -1,7 +1,7 @@
 import test_tabs { css }
-import server/scenarios { move_clock }
+import server/scenarios { move_clock, wait }
 import ./main { play }
-import ./moderation { struck }
+import ./moderation { ruled, struck }
 import ./my_strikes { contested }
 import ./people { joined }
 import ./posting { replied, started }
@@ -36,6 +36,43 @@ test "a strike answers a post's reports, and a post is only in the queue once" w
     expect mo.send(Server.desk.waiting()).is_empty()
     joined("cy").send(Server.reports.send(contested(ann, id), :attack))
     expect mo.send(Server.desk.waiting()).size == 1
+  })
+}
+
+test "a report that comes while a strike is being written waits for a reason that names its rule"
+    with scenarios, test_tabs {
+  play(() => {
+    (ann, mo, mi) = (joined("ann"), joined("mo", :moderator), joined("mi", :moderator))
+    id = started(ann, "Pay")
+    joined("bo").send(Server.reports.send(id, :attack))
+    queue = mo.open_tab("/moderation")
+    queue.click("Give a strike…")
+    queue.click("Personal attack")
+    queue.type("Reason, which the writer will read", "Rude.")
+    joined("cy").send(Server.reports.send(id, :unmasking))
+    queue.click("Give strike")
+    expect queue.texts(css(".reports .badge")) == ["Unmasking: 1 report"]
+    expect not queue.is_visible("Give strike")
+
+    mi.send(Server.moderation.give_strike(id, :unmasking, "No guessing."))
+    wait(3s)
+    expect queue.is_visible("Nothing is waiting for a moderator.")
+    expect ann.send(Server.my_strikes.record()).strikes.size == 1
+  })
+}
+
+test "a report for another rule outlasts a strike and its lift, until it's dismissed"
+    with scenarios, test_tabs {
+  play(() => {
+    (mo, mi) = (joined("mo", :moderator), joined("mi", :moderator))
+    id = started(joined("ann"), "Pay")
+    joined("bo").send(Server.reports.send(id, :harassment))
+    queue = mo.open_tab("/moderation")
+    ruled(mi, struck(mo, id), :lifted)
+    wait(5s)
+    expect queue.texts(css(".reports .badge")) == ["Harassment: 1 report"]
+    queue.click("Dismiss reports")
+    expect queue.is_visible("Nothing is waiting for a moderator.")
   })
 }
 
