@@ -2,7 +2,9 @@
 // test the caller themselves.
 import calls
 import server/backend { Tx, User }
-import ../share/house_rules { full_thread_message, max_daily_posts, max_daily_reports, max_thread_posts, second_opinion_time }
+import ../share/house_rules {
+  full_thread_message, max_daily_posts, max_daily_reports, max_thread_posts, second_opinion_time,
+}
 import ../share/post_ids { PostId }
 import ./diaries { Diaries, Diary }
 import ./forum { count_shown, Forum, Post, Thread }

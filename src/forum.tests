@@ -2,6 +2,7 @@
 // what can't happen, so this is what notices a fair request being refused, or a wrong screen.
 import calls { Seen }
 import server/scenarios { Reply, TestClient, kill, start, wait }
+import ../share/house_rules { Ground }
 import ./account { signed_in }
 import ./agreeing
 import ./desk
@@ -27,14 +28,14 @@ table Sample | id: PostId | writer: Person {
 }
 
 type Deed =
-  | strike
+  | strike(Ground)
   | lift
   | uphold
   | contest
   | withdraw
   | hide
   | show
-  | report
+  | report(Ground)
   | dismiss
   | agree
   | take_back
@@ -47,7 +48,7 @@ data ModelPost {
   is_hidden: Bool = false,
   agreeing: Set<Person> = Set(),
   reporters: Set<Person> = Set(),
-  open_reports: Int = 0,
+  open_reports: List<Ground> = [],
   strikers: Set<Person> = Set(),
   contested_on: Int? = none,
   ruling: Deed? = none,
@@ -62,7 +63,7 @@ data Model { posts: List<ModelPost>, today: Int = 0, pause_ends: Map<Person, Int
 
 fn Model.may_moderate(self, who: Person, sample: Sample) -> Bool {
   post = @posts[Int(sample)]
-  was_noticed = post.is_hidden or post.has_strike() or post.open_reports > 0
+  was_noticed = post.is_hidden or post.has_strike() or not post.open_reports.is_empty()
   who is not :ann and who != sample.writer and (was_noticed or not post.is_withdrawn)
 }
 
@@ -70,7 +71,7 @@ fn Model.allows(self, who: Person, deed: Deed, sample: Sample) -> Bool {
   (post, is_writer) = (@posts[Int(sample)], who == sample.writer)
   may_moderate = @may_moderate(who, sample)
   match deed {
-    :strike => may_moderate and not post.strikers.has(who) and post.ruling is none
+    :strike(_) => may_moderate and not post.strikers.has(who) and post.ruling is none
     :lift => may_moderate and post.has_strike() and post.ruling != :lift
     :uphold => may_moderate
       and post.ruling is none
@@ -80,7 +81,7 @@ fn Model.allows(self, who: Person, deed: Deed, sample: Sample) -> Bool {
       is_writer and post.has_strike() and post.contested_on is none and post.ruling is none
     :withdraw => is_writer
     :hide | :show | :dismiss => may_moderate
-    :report => not is_writer and post.is_shown() and not post.reporters.has(who)
+    :report(_) => not is_writer and post.is_shown() and not post.reporters.has(who)
     :agree | :take_back => not is_writer and post.is_shown()
   }
 }
@@ -88,21 +89,21 @@ fn Model.allows(self, who: Person, deed: Deed, sample: Sample) -> Bool {
 fn Model.apply(edit self, who: Person, deed: Deed, sample: Sample) {
   edit post = @posts[Int(sample)]
   match deed {
-    :strike => {
+    :strike(ground) => {
       if not post.has_strike() { post.counts = true }
       post.strikers.add(who)
-      post.open_reports = 0
+      post.open_reports.retain(it => it != ground)
     }
     :lift => (post.ruling, post.counts) = (deed, false)
     :uphold => post.ruling = deed
     :contest => post.contested_on = @today
     :withdraw => post.is_withdrawn = true
     :hide | :show => post.is_hidden = deed is :hide
-    :report => {
+    :report(ground) => {
       post.reporters.add(who)
-      post.open_reports += 1
+      post.open_reports.push(ground)
     }
-    :dismiss => post.open_reports = 0
+    :dismiss => post.open_reports = []
     :agree => post.agreeing.add(who)
     :take_back => post.agreeing.swap_remove(who)
   }
@@ -139,13 +140,13 @@ fn send(client: TestClient, deed: Deed, id: PostId, judge: TestClient) -> Reply 
   no_strike = ShownStrike { given: Moment.epoch(), reasons: [], contest: none, ruling: none }
   seen = Seen.of(case?.strike else no_strike)
   match deed {
-    :strike => client.post_call(Server.moderation.give_strike(id, :attack, "Rude."))
+    :strike(ground) => client.post_call(Server.moderation.give_strike(id, ground, "Rude."))
     :lift => client.post_call(Server.moderation.decide(id, seen, :lifted, "Fair."))
     :uphold => client.post_call(Server.moderation.decide(id, seen, :upheld, "Still rude."))
     :contest => client.post_call(Server.my_strikes.contest(id, false, "Unfair."))
     :withdraw => client.post_call(Server.posting.withdraw(id))
     :hide | :show => client.post_call(Server.moderation.set_hidden(id, deed is :hide))
-    :report => client.post_call(Server.reports.send(id, :attack))
+    :report(ground) => client.post_call(Server.reports.send(id, ground))
     :dismiss => client.post_call(Server.reports.dismiss(id, Seen.of(case?.reports else [])))
     :agree | :take_back => client.post_call(Server.agreeing.set(id, deed is :agree))
   }
@@ -170,17 +171,17 @@ fn Model.expect_screens(self, who: Person, client: TestClient) {
   expect (record.paused_until is not none) == @pause_ends.has(who)
   expect is_paused(client) == @pause_ends.has(who)
   if who is not :ann {
-    expect client.send(Server.desk.waiting()).map(it => it.post.id) == @queue()
+    expect client.send(Server.desk.waiting()).map(it => (it.post.id, it.reports)) == @queue()
   }
 }
 
-fn Model.queue(self) -> List<PostId> {
+fn Model.queue(self) -> List<(PostId, List<Ground>)> {
   waiting = Sample.all.filter(sample => {
     post = @posts[Int(sample)]
-    post.open_reports > 0 or (post.contested_on is not none and post.ruling is none)
+    not post.open_reports.is_empty() or (post.contested_on is not none and post.ruling is none)
   })
 
-  waiting.map(sample => sample.id)
+  waiting.map(sample => (sample.id, @posts[Int(sample)].open_reports))
 }
 
 fn expect_agreement(steps: [Step]) {
@@ -223,22 +224,29 @@ fn expect_agreement(steps: [Step]) {
   }
 }
 
-// Random steps seldom reach a third strike or a contest, so each run starts near to them.
+// Random steps seldom reach a third strike, a contest or a post with two reports, so each run
+// starts near to them.
 test "the server agrees with a plain model of the rules" (is_paused_at_first: Bool, steps: Steps)
     with scenarios {
   set_time_limit(5m)
   var opening: List<Step> = [
-    :act(:mo, :strike, :first), :act(:mi, :strike, :third), :act(:ann, :contest, :first),
+    :act(:mo, :strike(:attack), :first), :act(:mi, :strike(:attack), :third),
+    :act(:ann, :contest, :first),
   ]
-  if is_paused_at_first { opening += [:act(:mo, :strike, :second), :three_days] }
+  opening += [:act(:mo, :report(:attack), :second), :act(:mi, :report(:unmasking), :second)]
+  if is_paused_at_first {
+    opening += [:act(:mo, :strike(:attack), :second), :three_days]
+  }
+
   play(() => expect_agreement(opening + steps))
 }
 
 test "a pause that a lift ended starts afresh at the next strike, and is served in full"
     with scenarios {
   play(() => expect_agreement([
-    :act(:mo, :strike, :first), :act(:mo, :strike, :second), :act(:mi, :strike, :third),
-    :three_days, :act(:mi, :lift, :second), :three_days, :act(:mi, :strike, :fourth), :crash,
-    :three_days, :three_days, :three_days, :act(:mi, :strike, :first), :act(:mo, :lift, :third),
+    :act(:mo, :strike(:attack), :first), :act(:mo, :strike(:attack), :second),
+    :act(:mi, :strike(:attack), :third), :three_days, :act(:mi, :lift, :second), :three_days,
+    :act(:mi, :strike(:attack), :fourth), :crash, :three_days, :three_days, :three_days,
+    :act(:mi, :strike(:attack), :first), :act(:mo, :lift, :third),
   ]))
 }

@@ -21,6 +21,9 @@ export mutation send(edit db: State, edit tx: Tx, id: PostId, ground: Ground) {
 
 // `seen` keeps a moderator from dismissing a report that they haven't read.
 export mutation dismiss(edit db: State, edit tx: Tx, id: PostId, seen: Seen<List<Ground>>) {
+  claim if succeeds { seen.value == (old db).forum.reports_of(id) }
+  claim db.forum.reports.differs_only_at(old db.forum.reports, id)
+
   _ = access.post_to(:moderate, db.forum, access.actor(db.diaries, tx), id)
   seen.check_unchanged(db.forum.reports_of(id))
   db.forum.reports.remove(id)

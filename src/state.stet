@@ -108,6 +108,12 @@ pub State is saved_state.Stored {
     )
     proved require reports_heard
 
+    reports_wait = tx.keeps_rule(
+      "a report stays open until it's dismissed, or a reason names its rule",
+      strike_rules.reports_stay_open(before, after),
+    )
+    proved require reports_wait
+
     own_withdrawal = tx.keeps_rule(
       "only its writer withdraws a post",
       post_rules.only_writers_withdraw(before, after, tx),

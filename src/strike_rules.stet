@@ -1,6 +1,7 @@
 // The rules about strikes, each of which compares the State before a change with the State after
 // it. `State.rules` enforces them.
 import server/backend { Tx }
+import ../share/house_rules { Ground }
 import ../share/post_ids { PostId }
 import ./roles { Role }
 import ./state { State }
@@ -65,6 +66,29 @@ pub fn only_moderators_clear_reports(before: State, after: State, tx: Tx) -> Boo
     (was, reports) = (old_reports else [], new_reports else [])
     (reports.size > was.size and reports.starts_with(was)) or may_moderate(before, tx, id)
   })
+}
+
+pub fn reports_stay_open(before: State, after: State) -> Bool {
+  after.forum.reports.all_changes(before.forum.reports, (id, old_reports, new_reports) => {
+    if new_reports is none and is_dismissal(before, after) { return true }
+    (was, reports) = (old_reports else [], new_reports else [])
+    Ground.all.all(ground => {
+      reports.count(it => it == ground) >= was.count(it => it == ground)
+        or reasons_naming(after, id, ground) > reasons_naming(before, id, ground)
+    })
+  })
+}
+
+// A dismissal changes no post or strike, so reports can't go as a side effect of anything that
+// does.
+fn is_dismissal(before: State, after: State) -> Bool {
+  after.forum.posts.all_changes(before.forum.posts, (_, _, _) => false)
+    and after.forum.strikes.all_changes(before.forum.strikes, (_, _, _) => false)
+}
+
+fn reasons_naming(db: State, id: PostId, ground: Ground) -> Int {
+  strike = db.forum.strikes.get(id) else return 0
+  strike.reasons.count(reason => reason.ground == ground)
 }
 
 // A list grows by one at most, and only as its post gets a mark in the caller's diary.

@@ -126,6 +126,39 @@ test "only another moderator clears a post's reports" {
   expect (broken == "") == (account == "mo")
 }
 
+const waiting_rule = "a report stays open until it's dismissed, or a reason names its rule"
+
+test "a strike closes no report for another rule" {
+  var before = sample()
+  before.forum.reports.put(anns_post, [:unmasking, :attack, :unmasking])
+  left = each(0..=2)
+  broken = broken_rule(before, "mo", :moderator, db => {
+    force_strike_as(edit db, "mo")
+    db.forum.reports.remove(anns_post)
+    if left > 0 {
+      db.forum.reports.put(anns_post, List.filled(left, Ground.unmasking))
+    }
+  })
+
+  expect broken == if left == 2 { "" } else { waiting_rule }
+}
+
+test "neither a lift nor hiding closes a report, even for the rule of an earlier reason" {
+  var before = with_strikes(1)
+  before.forum.reports.put(anns_post, [:attack])
+  is_lift = each(true, false)
+  broken = broken_rule(before, "mo", :moderator, db => {
+    db.forum.reports.remove(anns_post)
+    if is_lift {
+      force_ruling(edit db, lifting)
+    } else {
+      _ = db.forum.posts.update(anns_post, post => { post.is_hidden = true })
+    }
+  })
+
+  expect broken == waiting_rule
+}
+
 fn force_reports(edit db: State, reports: [Ground]) {
   db.forum.reports.put(anns_post, reports)
   edit_diary(edit db, "bo", diary => {
