@@ -31,13 +31,14 @@ Strikes:
 12. At my third strike, whichever aliases earned them, I can't post for a week.
 13. Only I can contest my strike. I do it once, under the alias that earned it, even while I'm paused.
 14. A lifted strike doesn't count, and stays lifted.
+15. A report stays open until a moderator dismisses it, or gives a reason that names its house rule.
 
 Accounts:
 
-15. While fewer than ten accounts have accepted their invitation and aren't disabled, the forms for a thread and a reply warn me. Every role counts, and so do paused people. The warning gives no count or names, and never stops a post.
-16. If my account is disabled and then enabled, a notice gives me the day of each disabling and the admin's address. It stays until I dismiss it, which clears only what it showed. Nobody else can see or clear it, or learn whether I have.
-17. Neither the warning nor the notice depends on anyone's aliases, strikes or pause.
-18. The log names the account that made, or was refused, each invitation, withdrawal of one, change of role, disabling or enabling. It names nobody for the forum's own requests.
+16. While fewer than ten accounts have accepted their invitation and aren't disabled, the forms for a thread and a reply warn me. Every role counts, and so do paused people. The warning gives no count or names, and never stops a post.
+17. If my account is disabled and then enabled, a notice gives me the day of each disabling and the admin's address. It stays until I dismiss it, which clears only what it showed. Nobody else can see or clear it, or learn whether I have.
+18. Neither the warning nor the notice depends on anyone's aliases, strikes or pause.
+19. The log names the account that made, or was refused, each invitation, withdrawal of one, change of role, disabling or enabling. It names nobody for the forum's own requests.
 
 ## Other rules that a user would notice
 The owner has settled these, along with the limits in rule 7:

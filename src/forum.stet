@@ -166,3 +166,9 @@ pub fn add_thread(edit threads: store.Table<Int, Thread>, thread: Thread) -> Int
   threads.insert(id, thread)
   id
 }
+
+// A post is in the moderators' queue for as long as it has a row here.
+pub fn close_reports(edit reports: store.Table<PostId, List<Ground>>, id: PostId, ground: Ground) {
+  others = (reports.get(id) else []).filter(it => it != ground)
+  if others.is_empty() { reports.remove(id) } else { reports.put(id, others) }
+}

@@ -5,7 +5,7 @@ import ../share/house_rules { Ground, Verdict }
 import ../share/post_ids { PostId }
 import ./access { Viewer }
 import ./diaries { Diary }
-import ./forum { Forum, Post }
+import ./forum { close_reports, Forum, Post }
 import ./roles { Role }
 import ./shown { ShownStrike }
 import ./state { State }
@@ -25,6 +25,8 @@ export mutation give_strike(
     succeeds and db.forum.strikes.row(id) is not none
   }
 
+  claim if succeeds { not db.forum.reports_of(id).has(ground) }
+
   viewer = access.actor(db.diaries, tx)
   post = access.post_to(:moderate, db.forum, viewer, id)
   if viewer.diary.struck.has(id) {
@@ -33,7 +35,7 @@ export mutation give_strike(
 
   add_reason(edit db.forum, id, Reason { ground, note }, tx.now)
   if also_hide { db.forum.posts.put(id, Post { ..post, is_hidden: true }) }
-  db.forum.reports.remove(id)
+  close_reports(edit db.forum.reports, id, ground)
   var diary = copy viewer.diary
   diary.note_strike(id)
   db.diaries.save(tx, diary)
