@@ -14,6 +14,7 @@ test "each route keeps users apart" with scenarios {
   set_time_limit(5m)
   access_test.run(play, set_up_users, [
     :shared("/_calls/agreeing/*"),
+    :shared("/_calls/crowd/*"),
     :shared("/_calls/discussion/*"),
     :shared("/_calls/nav/*"),
     :shared("/_calls/posting/*"),

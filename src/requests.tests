@@ -13,6 +13,7 @@ const outside_the_forum: List<Text> = [
   "/_calls/sign_out",
   "/_calls/account/change_password",
   "/_calls/account/sign_in",
+  "/_calls/crowd/is_small",
   "/_calls/people/invite",
   "/_calls/people/list",
   "/_calls/people/set_disabled",

@@ -1,19 +1,22 @@
 // The form that starts a thread.
 import router
 import ../../share/topics { Topic }
+import ../../src/crowd
 import ../../src/my_strikes
 import ../../src/posting
 import ./layout { Field, Shell }
 import ./mask { UnknownMask }
-import ./parts { LongField }
+import ./parts { LongField, SmallCrowdWarning }
 import ./strike_parts { PauseNotice }
 
 view NewThreadScreen(topic: Topic = :other) at "/new" in Shell {
   live paused_until = await Server.my_strikes.paused_until()
+  live is_crowd_small = await Server.crowd.is_small()
 
   <title>"Start a thread"</title>
   <h1>"Start a thread"</h1>
   <PauseNotice until={@paused_until}/>
+  if @is_crowd_small { <SmallCrowdWarning/> }
   <div class="with-aside">
     <NewThreadForm topic={topic} is_paused={@paused_until is not none}/>
     <aside>

@@ -1,4 +1,5 @@
 // Small pieces that several screens draw.
+import icons { Icon }
 import locale
 import ../../share/topics { Topic }
 
@@ -27,4 +28,11 @@ pub view TopicBadge(topic: Topic) { <span class="badge topic {topic.hue}">{topic
 // Like `layout.Field`, for text of several lines.
 pub view LongField(label: Str, ...textarea) {
   <div><label>{label} <textarea ...></textarea></label></div>
+}
+
+pub view SmallCrowdWarning() {
+  <div class="alert warning" role="status">
+    <Icon name={icons.users}/>
+    <p>"Fewer than ten people can sign in, so it's easier to guess who you are."</p>
+  </div>
 }

@@ -2,19 +2,21 @@
 import icons { Icon }
 import ../../share/house_rules { full_thread_message, max_thread_posts }
 import ../../share/post_ids { number_of }
+import ../../src/crowd
 import ../../src/discussion { ShownPost }
 import ../../src/my_strikes
 import ../../src/posting
 import ../../src/shown { Mask }
 import ./layout { Shell }
 import ./mask { MaskPicture, UnknownMask }
-import ./parts { TopicBadge }
+import ./parts { SmallCrowdWarning, TopicBadge }
 import ./post_card { PostCard }
 import ./strike_parts { PauseNotice }
 
 view ThreadScreen(id: Int) at "/threads/{id}" in Shell {
   live thread = await Server.discussion.read(id)
   live paused_until = await Server.my_strikes.paused_until()
+  live is_crowd_small = await Server.crowd.is_small()
   live my_mask = @thread.posts.first_where(post => post.is_mine)?.mask
   live is_full = @thread.posts.count(post => post.body is :words(_)) >= max_thread_posts
   var reply_to: Int? = none
@@ -39,6 +41,7 @@ view ThreadScreen(id: Int) at "/threads/{id}" in Shell {
         />
       }
       <PauseNotice until={@paused_until}/>
+      if @is_crowd_small { <SmallCrowdWarning/> }
       if @is_full {
         <div class="alert warning" role="status">
           <Icon name={icons.lock}/>
