@@ -28,6 +28,8 @@ nav .count { background: var(--primary); color: var(--primary-foreground) }
   .news { position: absolute; top: 0.4rem; inset-inline-start: calc(50% + 0.7rem) }
 }
 .back { display: inline-flex; gap: 0.35rem; align-items: center; text-decoration: none }
+.disablings > div { display: grid; gap: 0.5rem; justify-items: start; overflow-wrap: anywhere }
+.disablings :is(ul, p) { margin: 0 }
 textarea { min-height: 5.5rem }
 textarea.tall { min-height: 12rem }
 

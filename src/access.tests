@@ -4,6 +4,7 @@ import server/two_worlds
 import ./account { signed_in }
 import ./main { play }
 import ./moderation { struck }
+import ./my_notice { lock_out }
 import ./people { invited, joined }
 import ./posting { started }
 
@@ -45,9 +46,11 @@ const needs_an_account = """
 // This is called for each of two users, on one server. If the test can't make an export work, it
 // prints a line to add here, and a release waits for that.
 fn set_up_users(name: Str) -> Customer {
-  (user, signed_out, admin) = (joined(name), joined("old-{name}"), signed_in("admin"))
+  ((_, user_id), signed_out, admin) = (invited(name), joined("old-{name}"), signed_in("admin"))
   expect signed_out.post("/_calls/sign_out", "").status() == 204
   (leaver, leaver_id) = invited("left-{name}", :admin)
+  lock_out(leaver, user_id)
+  user = signed_in(name)
   admin.send(Server.people.set_disabled(leaver_id, true))
   _ = admin.send(Server.people.invite("new-{name}@example.com"))
   _ = struck(admin, started(user, "By {name}"))

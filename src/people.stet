@@ -10,6 +10,7 @@ import server/backend { After, Staff, Tx }
 import server/members
 import server/password_reset
 import ./account_mail
+import ./lockouts { Lockout }
 import ./roles { Role }
 import ./state { database, State }
 
@@ -94,16 +95,22 @@ export mutation set_role(admin: Staff, edit _db: State, edit tx: Tx, id: Text, r
   members.set_role(edit tx, id, role.rank, members.as_staff(admin), database)
 }
 
-// For someone who has left. They're signed out and can't sign in, and their rows stay.
+// For someone who has left. They're signed out and can't sign in, and their rows stay. An admin
+// could also use this to see which aliases go quiet, so its target is told if they come back.
 export mutation set_disabled(
   admin: Staff,
-  edit _db: State,
+  edit db: State,
   edit tx: Tx,
   id: Text,
   is_disabled: Bool,
 ) {
   if is_disabled {
+    was_enabled = tx.members.get(id)?.disabled == false
     members.disable(edit tx, id, members.as_staff(admin), database)
+    if was_enabled {
+      admin_email = tx.members.get(admin.id)?.name else panic("an admin has an account")
+      db.lockouts.add(id, Lockout { at: tx.now, admin_email })
+    }
   } else {
     members.enable(edit tx, id, members.as_staff(admin), database)
   }

@@ -14,6 +14,7 @@ import ./discussion
 import ./forum { PostText, Title }
 import ./moderation
 import ./my_masks
+import ./my_notice
 import ./my_strikes
 import ./nav
 import ./posting
@@ -29,6 +30,7 @@ pub type Query =
   | my_masks
   | my_strikes
   | my_pause
+  | my_notice
   | nav
   | case(id: PostId)
   | waiting
@@ -46,6 +48,7 @@ pub type Mutation =
   | decide(id: PostId, seen: Seen<ShownStrike>, verdict: Verdict, note: Note, also_show: Bool)
   | mark_read(news_count: Size)
   | contest(id: PostId, hold_back: Bool, text: Note)
+  | dismiss_notice(total: Size)
 
 // All that a query sends. A refusal could give a secret away too, so it counts as an answer.
 pub type Answer =
@@ -54,6 +57,7 @@ pub type Answer =
   | masks(List<my_masks.MyMask>)
   | record(my_strikes.Record)
   | pause(Moment?)
+  | notice(my_notice.Notice)
   | summary(nav.Summary)
   | case(desk.Case)
   | cases(List<desk.Case>)
@@ -77,6 +81,7 @@ fn Query.run(self, db: State, reader: User, now: Now) -> Answer {
     :my_masks => :masks(my_masks.list(reader, db))
     :my_strikes => :record(my_strikes.record(reader, db, now))
     :my_pause => :pause(my_strikes.paused_until(reader, db, now))
+    :my_notice => :notice(my_notice.read(reader, db))
     :nav => :summary(nav.summary(reader, db, now))
     :case(id) => :case(desk.case(reader, db, now, id))
     :waiting => :cases(desk.waiting(reader, db, now))
@@ -122,6 +127,8 @@ pub fn Mutation.keeps_alike(
       worlds.stay(alike, (db, tx) => my_strikes.mark_read(edit db, edit tx, count))
     :contest(id, hold_back, text) =>
       worlds.stay(alike, (db, tx) => my_strikes.contest(edit db, edit tx, id, hold_back, text))
+    :dismiss_notice(total) =>
+      worlds.stay(alike, (db, tx) => my_notice.dismiss(edit db, edit tx, total))
   }
 }
 

@@ -9,6 +9,7 @@ import ./desk
 import ./discussion
 import ./moderation
 import ./my_masks
+import ./my_notice
 import ./my_strikes
 import ./nav
 import ./people
@@ -30,6 +31,7 @@ pub fn add(edit router: backend.Router) {
   discussion.add_routes(edit router)
   moderation.add_routes(edit router)
   my_masks.add_routes(edit router)
+  my_notice.add_routes(edit router)
   my_strikes.add_routes(edit router)
   nav.add_routes(edit router)
   people.add_routes(edit router)

@@ -1,14 +1,17 @@
 // Proves that no request depends on another person's diary, which is the only place that says whose
 // an alias is. That covers giving the others different aliases, and so different strikes or pauses.
+// Nor does any depend on another's notice, or on whether they've dismissed it.
 import server/backend { Now, Tx, User }
 import ./access
 import ./requests { Mutation, Query, Worlds }
 import ./state { State }
 
-// The two States have the same forum, and only this account is known to have the same diary.
+// The two States have the same forum, and only this account is known to have the same diary and
+// notice.
 spec fn only_others_diaries_differ(first: State, second: State, account: Text) -> Bool {
   identical(first.forum, second.forum)
     and identical(first.diaries.row_of(account), second.diaries.row_of(account))
+    and identical(first.lockouts.of(account), second.lockouts.of(account))
 }
 
 pub fn queries_ignore_other_diaries(
@@ -35,4 +38,19 @@ pub fn mutations_ignore_other_diaries(worlds: Worlds, mutation: Mutation) -> Pro
 
 fn are_alike(first: State, second: State, caller: Tx) -> ProofOnly<Bool> {
   proof_only(only_others_diaries_differ(first, second, caller.user_id))
+}
+
+// These two States may differ in all that's in the forum and in every diary, even the reader's.
+pub fn notices_ignore_the_forum(
+  first: State,
+  second: State,
+  reader: User,
+  now: Now,
+) -> ProofOnly<Bool> {
+  proved require identical(first.lockouts.of(reader.id), second.lockouts.of(reader.id))
+  claim result
+
+  (one, other) =
+    (Query.my_notice.answer(first, reader, now), Query.my_notice.answer(second, reader, now))
+  proof_only(identical(one, other))
 }

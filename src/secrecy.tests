@@ -7,6 +7,7 @@ import ./account { signed_in }
 import ./agreeing
 import ./main { play }
 import ./moderation { is_paused, ruled, struck }
+import ./my_notice { lock_out }
 import ./people { id_of, invited, joined }
 import ./posting { replied, started }
 import ./reports
@@ -109,11 +110,7 @@ test "nobody can tell who agreed with a post, reported it or gave it a strike" w
   two_worlds.run(play, worlds => {
     (ann, mo, mi) = (joined("ann"), joined("mo", :moderator), joined("mi", :moderator))
     (admin, id) = (signed_in("admin"), started(ann, "Pay"))
-
-    // This shows two_worlds how to withdraw an invitation, and leaves it one to try.
-    _ = admin.send(Server.people.invite("cy@example.com di@example.com"))
-    admin.send(Server.people.withdraw(id_of(admin, "cy")))
-
+    show_how_to_withdraw(admin)
     _ = worlds.secretly_either(
       owner: mo,
       outsiders: [ann, admin],
@@ -123,9 +120,32 @@ test "nobody can tell who agreed with a post, reported it or gave it a strike" w
   })
 }
 
+// This shows two_worlds how to withdraw an invitation, and leaves it one to try.
+fn show_how_to_withdraw(admin: TestClient) {
+  _ = admin.send(Server.people.invite("cy@example.com di@example.com"))
+  admin.send(Server.people.withdraw(id_of(admin, "cy")))
+}
+
 fn react(moderator: TestClient, id: post_ids.PostId) -> Reply {
   moderator.send(Server.agreeing.set(struck(moderator, id), true))
   moderator.post_call(Server.reports.send(id, :attack))
+}
+
+test "not even the admin who disabled someone can tell that they've dismissed the notice"
+    with scenarios {
+  set_time_limit(5m)
+  two_worlds.run(play, worlds => {
+    (admin, ann, (_, bo_id)) = (signed_in("admin"), joined("ann"), invited("bo"))
+    show_how_to_withdraw(admin)
+    lock_out(admin, bo_id)
+    bo = signed_in("bo")
+    _ = worlds.secretly(
+      owner: bo,
+      outsiders: [copy admin, copy ann],
+      () => bo.post_call(Server.my_notice.dismiss(1)),
+    )
+    ruled(admin, struck(admin, started(ann, "Pay")), :lifted)
+  })
 }
 
 test "the server's log doesn't say who posted, or who was refused for being paused" with scenarios {

@@ -5,11 +5,12 @@ import server/saved_state
 import server/store
 import ./diaries { Diaries }
 import ./forum { Forum }
+import ./lockouts { Lockouts }
 import ./post_rules
 import ./roles { Role }
 import ./strike_rules
 
-pub type State { pub forum: Forum = Forum {}, pub diaries: Diaries = Diaries() }
+pub type State { pub forum: Forum = Forum {}, pub diaries: Diaries = Diaries(), pub lockouts: Lockouts = Lockouts() }
 
 pub State is store.Tables
 
@@ -173,5 +174,11 @@ pub State is saved_state.Stored {
       post_rules.full_threads_take_no_replies(before, after),
     )
     proved require had_room
+
+    notice_stays = tx.keeps_rule(
+      "a notice stays until its owner dismisses it, and doesn't come back",
+      after.lockouts.only_owners_dismiss(before.lockouts, tx),
+    )
+    proved require notice_stays
   }
 }

@@ -51,6 +51,7 @@ spec fn only_withheld_words_differ(first: State, second: State, reader: User) ->
   same_posts
     and same_threads
     and identical(first.diaries.row_of(reader.id), second.diaries.row_of(reader.id))
+    and identical(first.lockouts.of(reader.id), second.lockouts.of(reader.id))
     and identical(first.forum.strikes, second.forum.strikes)
     and identical(first.forum.reports, second.forum.reports)
 }

@@ -4,7 +4,9 @@ import router
 import widgets/dialog
 import widgets/menus
 import widgets/toasts
+import ../../src/my_notice
 import ../../src/nav
+import ./disabling_notice { DisablingNotice }
 import ./sign_in { SignInAgain }
 
 // Goes around every screen.
@@ -27,6 +29,7 @@ pub view Doorway(children: view()) in Layout { <main class="flow narrow">childre
 // of a thread doesn't name the person who took it.
 pub view Shell(children: view()) in Layout {
   live summary = await Server.nav.summary()
+  live notice = await Server.my_notice.read()
 
   task live { await Server.follow_changes() }
 
@@ -56,7 +59,10 @@ pub view Shell(children: view()) in Layout {
       </nav>
       <div class="row"><AccountMenu may_manage_people={@summary.is_admin}/></div>
     </header>
-    <main class="flow">children()</main>
+    <main class="flow">
+      <DisablingNotice notice={@notice}/>
+      children()
+    </main>
   </div>
   <dialog.ConfirmDialog/>
   <toasts.ToastList/>

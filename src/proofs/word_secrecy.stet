@@ -27,6 +27,7 @@ spec fn read_alike(first: State, second: State, reader: User) -> Bool {
     and identical(all_posts(one.posts), all_posts(other.posts))
     and identical(diary.own_strikes(one), diary.own_strikes(other))
     and identical(first.diaries.row_of(reader.id), second.diaries.row_of(reader.id))
+    and identical(first.lockouts.of(reader.id), second.lockouts.of(reader.id))
     and identical(one.strikes, other.strikes)
     and identical(one.reports, other.reports)
 }
