@@ -10,7 +10,9 @@ import server/compression
 import server/config
 import server/earlier_pages
 import server/http
+import server/request_watcher
 import server/saved_state
+import ./admin_log
 import ./contest_secrecy  // so that its claims are proved
 import ./masked_log { MaskedLog }
 import ./pausing  // so that its claims are proved
@@ -27,7 +29,9 @@ fn main() {
   port = settings.port("PORT") else 8080
   routes.config().validate(host)  // so that a bad setting stops it before it upgrades the data
   var page = built_page.load()
-  with Log = MaskedLog {}, saved_state.Store = database.open(state.store_options) {
+  with Log = MaskedLog {},
+      request_watcher.Watcher = admin_log.Refusals {},
+      saved_state.Store = database.open(state.store_options) {
     // After a deploy, a returning visitor then downloads only what has changed in the scripts.
     earlier_pages.remember(edit page, database.upload_folder().path)
     people.add_first_admin()

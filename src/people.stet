@@ -10,6 +10,7 @@ import server/backend { After, Staff, Tx }
 import server/members
 import server/password_reset
 import ./account_mail
+import ./admin_log
 import ./lockouts { Lockout }
 import ./roles { Role }
 import ./state { database, State }
@@ -75,10 +76,12 @@ Invitations is backend.Change {
     var count = 0
     for address in @addresses {
       if tx.members.by_name(address) is some(member) and (member.disabled or not member.invited) {
+        admin_log.record(edit tx, "couldn't invite the existing account", member.id)
         continue
       }
 
-      _ = password_reset.invite(edit tx, address, members.as_staff(admin), database)
+      invitee = password_reset.invite(edit tx, address, members.as_staff(admin), database)
+      admin_log.record(edit tx, "invited", invitee.id)
       count += 1
     }
 
@@ -89,10 +92,12 @@ Invitations is backend.Change {
 // Removes someone who hasn't accepted, which ends their link and frees their address.
 export mutation withdraw(admin: Staff, edit _db: State, edit tx: Tx, id: Text) {
   members.withdraw_invitation(edit tx, id, members.as_staff(admin), database)
+  admin_log.record(edit tx, "withdrew the invitation of", id)
 }
 
 export mutation set_role(admin: Staff, edit _db: State, edit tx: Tx, id: Text, role: Role) {
   members.set_role(edit tx, id, role.rank, members.as_staff(admin), database)
+  admin_log.record(edit tx, "gave the role {role.name} to", id)
 }
 
 // For someone who has left. They're signed out and can't sign in, and their rows stay. An admin
@@ -107,11 +112,13 @@ export mutation set_disabled(
   if is_disabled {
     was_enabled = tx.members.get(id)?.disabled == false
     members.disable(edit tx, id, members.as_staff(admin), database)
+    admin_log.record(edit tx, "disabled", id)
     if was_enabled {
       admin_email = tx.members.get(admin.id)?.name else panic("an admin has an account")
       db.lockouts.add(id, Lockout { at: tx.now, admin_email })
     }
   } else {
     members.enable(edit tx, id, members.as_staff(admin), database)
+    admin_log.record(edit tx, "enabled", id)
   }
 }

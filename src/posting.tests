@@ -1,7 +1,7 @@
 import calls { Seen }
 import tasks
 import test_tabs { css }
-import server/scenarios { TestClient, kill, move_clock, wait }
+import server/scenarios { TestClient, checkpoint, kill, move_clock, wait }
 import ./agreeing
 import ./desk
 import ./discussion { post_as_seen }
@@ -9,7 +9,7 @@ import ./main { play }
 import ./moderation { is_paused, struck }
 import ./my_masks
 import ./my_strikes
-import ./people { joined }
+import ./people { invited, joined }
 import ./reports
 import ./threads
 
@@ -77,9 +77,11 @@ test "a thread that shows 1,000 posts takes no reply, until some are hidden or w
   set_time_limit(5m)
   play(() => {
     nearly_fill_thread()
-    (ann, bo, mo) = (joined("ann"), joined("bo"), joined("mo", :moderator))
-    anns = replied(ann, (1, 1))
+    (ann, (bo, bo_id), mo) = (joined("ann"), invited("bo"), joined("mo", :moderator))
+    (anns, since) = (replied(ann, (1, 1)), checkpoint())
     expect replied(bo, anns) fails e and e.message == full
+    wait(1m)
+    expect not since.was_logged(bo_id)
     expect bo.send(Server.my_masks.list()).is_empty()
     bo.send(Server.agreeing.set(anns, true))
     bo.send(Server.reports.send(anns, :attack))

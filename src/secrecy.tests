@@ -181,7 +181,8 @@ test "the server's log doesn't say whose post was held up by a slow disk"
 
 type Mishap = malformed | too_large | page_of_another_account
 
-test "the server's log doesn't say who made any call that it turned away" with scenarios {
+test "the server's log only says who made a call that it turned away if that's an admin's"
+    with scenarios {
   play(() => {
     (ann, account) = invited("ann", each(:member, :moderator))
     (mishap, since) = (each(Mishap.all), checkpoint())
@@ -195,7 +196,11 @@ test "the server's log doesn't say who made any call that it turned away" with s
     }
 
     wait(1m)
-    expect not since.was_logged(account)
+    naming = since.log_lines().filter(line => line.contains(account))
+    expect naming.size == 4
+    for name in ["invite", "withdraw", "set_role", "set_disabled"] {
+      expect naming.any(line => line.contains("was refused /_calls/people/{name},"))
+    }
 
     // The refusals themselves are still logged.
     expect mishap is :malformed or since.was_logged("audit: other_rejection")

@@ -10,7 +10,11 @@ import ./post_rules
 import ./roles { Role }
 import ./strike_rules
 
-pub type State { pub forum: Forum = Forum {}, pub diaries: Diaries = Diaries(), pub lockouts: Lockouts = Lockouts() }
+pub type State {
+  pub forum: Forum = Forum {},
+  pub diaries: Diaries = Diaries(),
+  pub lockouts: Lockouts = Lockouts(),
+}
 
 pub State is store.Tables
 
