@@ -1,4 +1,4 @@
-import test_tabs { css }
+import test_tabs { BrowserTab, css }
 import server/scenarios { move_clock, wait }
 import ./main { play }
 import ./moderation { ruled, struck }
@@ -39,6 +39,12 @@ test "a strike answers a post's reports, and a post is only in the queue once" w
   })
 }
 
+fn begin_strike(queue: BrowserTab) {
+  queue.click("Give a strike…")
+  queue.click("Personal attack")
+  queue.type("Reason, which the writer will read", "Rude.")
+}
+
 test "a report that comes while a strike is being written waits for a reason that names its rule"
     with scenarios, test_tabs {
   play(() => {
@@ -46,9 +52,7 @@ test "a report that comes while a strike is being written waits for a reason tha
     id = started(ann, "Pay")
     joined("bo").send(Server.reports.send(id, :attack))
     queue = mo.open_tab("/moderation")
-    queue.click("Give a strike…")
-    queue.click("Personal attack")
-    queue.type("Reason, which the writer will read", "Rude.")
+    begin_strike(queue)
     joined("cy").send(Server.reports.send(id, :unmasking))
     queue.click("Give strike")
     expect queue.texts(css(".reports .badge")) == ["Unmasking: 1 report"]
@@ -71,6 +75,21 @@ test "a report for another rule outlasts a strike and its lift, until it's dismi
     ruled(mi, struck(mo, id), :lifted)
     wait(5s)
     expect queue.texts(css(".reports .badge")) == ["Harassment: 1 report"]
+    queue.click("Dismiss reports")
+    expect queue.is_visible("Nothing is waiting for a moderator.")
+  })
+}
+
+test "a moderator can dismiss what their own strike left open, at the first press"
+    with scenarios, test_tabs {
+  play(() => {
+    id = started(joined("ann"), "Pay")
+    joined("bo").send(Server.reports.send(id, :attack))
+    joined("cy").send(Server.reports.send(id, :unmasking))
+    queue = joined("mo", :moderator).open_tab("/moderation")
+    begin_strike(queue)
+    queue.click("Give strike")
+    wait(3s)
     queue.click("Dismiss reports")
     expect queue.is_visible("Nothing is waiting for a moderator.")
   })
