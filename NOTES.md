@@ -58,6 +58,7 @@ The rest:
 - A withdrawn post's words are shown to nobody, unless it's hidden, has an open report or has ever had a strike. Then moderators can still read it and judge it.
 - A thread's title goes with its opening post, if that's withdrawn or hidden. A thread with no post left to show isn't listed.
 - A full thread says so beside its reply form, which keeps what was typed but can't be sent until there's room. A refused reply gives no alias, and uses none of the daily limit. A hidden post can be shown again even in a full thread.
+- A notice is at the top of every screen, and gives days in its reader's time zone. Disabling an account that's already disabled adds nothing to it, but disabling someone who hasn't yet accepted their invitation does.
 - A person reports a post once.
 - If someone else changes a strike while a moderator has it on screen, their first try at deciding it is stopped with a message.
 - After the first 2,048 aliases, they come with a number, as in Gray Heron 2.

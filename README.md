@@ -20,11 +20,13 @@ src/state.stet has the rules for every change, and src/access.stet says who may 
 - Until a held contest arrives, no answer to anyone but its writer depends on it (src/contest_secrecy.stet).
 - Nobody's mutation copies a strike, a report or a contest that they may not see to where they could.
 - No query's answer, even a search's, depends on withdrawn or hidden words that its reader may not see, or on the title that went with them (src/word_secrecy.stet).
+- No request's answer depends on anyone else's notice that they were disabled, or on whether they've dismissed it. A notice is worked out from its reader's saved disablings and dismissals alone (src/secrecy.stet). Saving a disabling is only tested.
+- The warning that few people can sign in reads nothing that's saved but the accounts (src/crowd.stet).
 
-These proofs say nothing of how long a request takes, of one that panics, or of the log. They trust sign-in to say who is calling, and leave out the requests about accounts.
+These proofs say nothing of how long a request takes, of one that panics, or of the log. They trust sign-in to say who is calling, and leave out the requests about accounts, apart from reading and dismissing a notice.
 
 **The pause** (src/pausing.stet and src/standing.stet).
-- Someone who has had just three strikes, under any aliases and with none lifted, has every post refused for seven days from the third. After that, no valid post within the daily limit is refused.
+- Someone who has had just three strikes, under any aliases and with none lifted, has every post refused for seven days from the third. After that, no valid post within the daily limit is refused, unless its thread is full.
 - Nor is any from someone with fewer than three strikes that haven't been lifted.
 - Whatever their history, each strike on a person's posts counts unless it was lifted, or was given before the end of a pause that they've served. No other counts, and they're paused just when three or more do.
 - Each pause is set to end seven days after a strike that made at least three. Lifting a strike never starts one or puts off its end, and nor does adding any but the third. A lift can still make a later strike the third, as NOTES.md explains.
@@ -36,29 +38,33 @@ These go by the dates that were saved, so a third strike that's given while the 
 - Nobody rewrites a post's words, hour or what it replies to, or a thread's title or topic. Only the hour of a post is saved.
 - Only its writer withdraws a post, and it stays withdrawn.
 - Only a moderator who didn't write a post gives or decides its strike, hides it, or clears its reports.
+- A report stays open until a new reason names its house rule, or it's dismissed. To this rule, a dismissal is any change that clears all of a post's reports and changes no post or strike.
 - A post has at most one strike, which keeps its first date and every reason that it was given. Only a lift replaces a ruling, and a lifted strike stays lifted.
 - Only its writer contests a strike, and only once. It isn't upheld before that contest arrives, or for two more days by a moderator who gave it.
 - A person counts once among those who agree with a post, and gives it one report and one reason at most.
 - Nobody adds a post while they're paused, or more than 200 posts or 50 reports in a day. The count starts again whenever the server's date changes.
+- No reply is added to a thread that shows 1,000 posts or more.
+- Nobody rewrites or drops a saved disabling. Only the account's owner dismisses it, and it doesn't come back.
 
-It's also proved that a writer's first contest of an undecided strike is never refused, and that it's held for 2 to 24 hours just when they ask. Nor is a moderator refused the first strike on another's post that's shown, hidden or has an open report, unless their diary says that they've given it one.
+It's also proved that a writer's first contest of an undecided strike is never refused, and that it's held for 2 to 24 hours just when they ask. Nor is a moderator refused the first strike on another's post that's shown, hidden or has an open report, unless their diary says that they've given it one. A strike closes every report for its house rule, dismissing reports or a notice clears only what the page says that it showed, and a refused reply changes nothing.
 
 ## What's only tested
 - That src/requests.stet has every request. A test compares it with the running server's routes.
 - That no mutation gives away withdrawn or hidden words, that the People screen and the log give nothing away, and that nothing about a writer is saved in the forum's tables. Most of these tests play a scene in two worlds, such as one where a strike is someone's third and one where it isn't, and compare what the others are sent.
 - That the other fair requests are accepted, and that the right things are shown afterward. src/forum.tests runs generated steps on the server and on a plain model of the rules.
 - Just when a pause ends after a longer history of strikes and lifts. Each step of that is proved, and the whole is compared with a calendar.
-- Everything else: search, accounts and what each screen shows, with lost replies, races and restarts.
+- Everything else: search, accounts, when the warning shows, what the log says of admins' requests, and what each screen shows, with lost replies, races and restarts.
 
 ## What it can't hide
-- Whoever can read the server's data or its backups can unmask everyone, and read withdrawn posts. Its log names an account only for a sign-in or a change to that account (src/masked_log.stet), though a sign-in just before a post is a hint too.
+- Whoever can read the server's data or its backups can unmask everyone, and read withdrawn posts. Its log names an account only for a sign-in, a change to that account, or making or being refused an admin's change (src/masked_log.stet and src/admin_log.stet), though a sign-in just before a post is a hint too.
 - A browser's history has its owner's searches and the screens that they opened, such as the form for a new thread.
 - Whoever can read someone's email can reset their password. An admin can't do that through the app.
 - People can still guess from style and timing, as from which aliases go quiet after a strike, or while an admin has disabled an account. A moderator who is known to have judged a post didn't write it.
+- A notice is on every screen until it's dismissed, so a picture that includes it tells that admin who took it.
 
-Any admin can demote or disable the others. Admins should give each person just one account, since strikes go by account.
+Any admin can demote or disable the others. Admins should give each person just one account, since strikes go by account. The warning counts accounts too, so an admin could silence it by inviting addresses of their own. A crash can lose a line of the log, but not a notice.
 
-A thread is read whole. If one came to show about 100 MB of words, which is a month of the longest posts at one person's daily limit, it and the list of threads could fail until moderators had hidden some.
+A thread is read whole, and a full one has at most 20 MB of words. One can still be longer if it was saved before there was a limit, or if moderators show hidden posts again. Past about 100 MB it may not open, and past about 250 MB nor may the list of threads, until moderators hide some posts at /moderation/THREAD/POST. A search reads every thread, at about a second for each 150 MB, and is stopped after ten.
 
 ## Stet's parts
 It uses the look, icons, dialog, menus, tabs, toasts, and data_table with its pagination. It leaves out `avatar`, since an alias has a drawn mask in place of initials, and `relative_time`, whose "3 minutes ago" would help to place a writer. The threads are a list of excerpts to read, and not a data_table.
