@@ -127,6 +127,7 @@ pub fn hour_of(moment: Moment) -> Moment {
 
 // Each function below takes just one table, so the secrecy proofs can see that it reads no other.
 pub type Posts = store.Table<PostId, Post, store.InMemory, PostIndexes>
+pub type Reports = store.Table<PostId, List<Ground>>
 
 pub fn has_alias(posts: Posts, alias: Alias) -> Bool {
   // The rules and the draw both call this, so only this claim would notice a mistake in it.
@@ -167,8 +168,12 @@ pub fn add_thread(edit threads: store.Table<Int, Thread>, thread: Thread) -> Int
   id
 }
 
+pub fn add_report(edit reports: Reports, id: PostId, ground: Ground) {
+  reports.put(id, (reports.get(id) else []) + [ground])
+}
+
 // A post is in the moderators' queue for as long as it has a row here.
-pub fn close_reports(edit reports: store.Table<PostId, List<Ground>>, id: PostId, ground: Ground) {
+pub fn close_reports(edit reports: Reports, id: PostId, ground: Ground) {
   others = (reports.get(id) else []).filter(it => it != ground)
   if others.is_empty() { reports.remove(id) } else { reports.put(id, others) }
 }

@@ -16,7 +16,8 @@ pub MaskedLog is Log {
   }
 }
 
-// The lines about sign-ins, passwords and admins' requests begin with this, and keep their accounts.
+// The lines about sign-ins, passwords and admins' requests begin with this, and keep their
+// accounts.
 const about_an_account = "app: "
 
 // Returns none if the line can be logged as it is.

@@ -5,6 +5,7 @@ import server/backend { Tx }
 import ../share/house_rules { Ground }
 import ../share/post_ids { PostId }
 import ./access
+import ./forum { add_report }
 import ./state { State }
 
 export mutation send(edit db: State, edit tx: Tx, id: PostId, ground: Ground) {
@@ -12,7 +13,7 @@ export mutation send(edit db: State, edit tx: Tx, id: PostId, ground: Ground) {
   _ = access.post_to(:report, db.forum, viewer, id)
   if viewer.diary.reported.has(id) { fail calls.invalid("You've already reported this post.") }
   access.check_may_report(viewer, tx.now)
-  db.forum.reports.put(id, db.forum.reports_of(id) + [ground])
+  add_report(edit db.forum.reports, id, ground)
 
   var diary = copy viewer.diary
   diary.note_report(id, tx.now)
