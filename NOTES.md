@@ -6,9 +6,10 @@ None.
 ## Rules that always hold
 Who may see and do what:
 - A **visitor** sees the sign-in form, and nothing of the forum.
-- A **member** reads every thread, starts threads, replies, agrees with or reports other people's posts, and withdraws their own. They see their own aliases and strikes, and contest those strikes.
-- A **moderator** is a member who also sees reports, strikes and contests, under the same aliases as everyone else. They give and lift strikes, decide contests and hide posts.
-- An **admin** is a moderator who also invites people, gives roles and disables accounts. They see who has an account, and nothing of what anyone has done with it.
+- A **member** reads every thread, starts threads, replies, agrees with or reports other people's posts, and withdraws their own. They see their own aliases and strikes, and contest those strikes. They ask for an answer in a thread that they started, resolve it, and report other people's answers.
+- A **moderator** is a member who also sees reports, strikes and contests, under the same aliases as everyone else. They give and lift strikes, decide contests, and hide posts and answers.
+- An **admin** is a moderator who also invites people, gives roles and offices, and disables accounts. They see who has an account, and nothing of what anyone has done with it, apart from the signed answers that everyone sees.
+- An **office-holder**, of any role, also answers threads for the company.
 
 Secrecy:
 1. Nobody else is shown who is behind my alias, which aliases are mine, or whether I'm paused.
@@ -20,7 +21,7 @@ Aliases and posts:
 4. I keep one alias throughout a thread.
 5. My alias is new. Nobody has had it before, in any thread, and nobody else can write under it.
 6. Nobody rewrites a post, and only its writer withdraws it. A withdrawn post stays withdrawn.
-7. I count once among those who agree with a post. I add at most 200 posts and 50 reports in a day, by UTC.
+7. I count once among those who agree with a post. I add at most 200 posts and 50 reports in a day, by UTC. Reports of answers count among those.
 8. No reply is accepted into a thread that shows 1,000 posts or more. The opening post counts, and withdrawn and hidden ones don't.
 
 Strikes:
@@ -38,7 +39,24 @@ Accounts:
 16. While fewer than ten accounts have accepted their invitation and aren't disabled, the forms for a thread and a reply warn me. Every role counts, and so do paused people. The warning gives no count or names, and never stops a post.
 17. If my account is disabled and then enabled, a notice gives me the day of each disabling and the admin's address. It stays until I dismiss it, which clears only what it showed. Nobody else can see or clear it, or learn whether I have.
 18. Neither the warning nor the notice depends on anyone's aliases, strikes or pause.
-19. The log names the account that made, or was refused, each invitation, withdrawal of one, change of role, disabling or enabling. It names nobody for the forum's own requests.
+19. The log names the account that made, or was refused, each invitation, withdrawal of one, change of role or office, disabling or enabling. It names nobody for the forum's own requests, which include answering, asking and resolving.
+
+Answers:
+
+20. Only an admin gives, changes or removes an office.
+21. Only someone who holds an office at that moment answers, always under their own address and that office.
+22. Nobody rewrites or withdraws an answer.
+23. Neither an answer nor whether it's accepted depends on its writer's aliases, strikes or pause. It gives no alias, and isn't a post.
+24. No answer is accepted into a thread that shows 20 or more. Hidden ones don't count, and can be shown again past that.
+25. Only a moderator who didn't write an answer hides it, shows it again or dismisses its reports. Of a hidden answer, members are sent only that it's hidden.
+
+Status:
+
+26. Only a thread's starter asks or resolves. Nobody else learns who that is, or whether they've read an answer.
+27. A thread's status is the latest of an ask, an answer that isn't hidden, and a resolution. Asking while it's awaiting changes nothing.
+28. A thread is only resolved while it's answered, and from a screen that showed every answer that it now shows.
+29. While its opening post is withdrawn or hidden, a thread has no status, and takes no ask, resolution or answer.
+30. The time of an ask, a resolution or an answer is saved only to the hour.
 
 ## Other rules that a user would notice
 The owner has settled these, along with the limits in rule 7:
@@ -59,8 +77,15 @@ The rest:
 - A thread's title goes with its opening post, if that's withdrawn or hidden. A thread with no post left to show isn't listed.
 - A full thread says so beside its reply form, which keeps what was typed but can't be sent until there's room. A refused reply gives no alias, and uses none of the daily limit. A hidden post can be shown again even in a full thread.
 - A notice is at the top of every screen, and gives days in its reader's time zone. Disabling an account that's already disabled adds nothing to it, but disabling someone who hasn't yet accepted their invitation does.
-- A person reports a post once.
+- A person reports a post or an answer once.
 - If someone else changes a strike while a moderator has it on screen, their first try at deciding it is stopped with a message.
 - After the first 2,048 aliases, they come with a number, as in Gray Heron 2.
 - What's typed isn't kept on the device, so a reload loses it. A search is the exception, since it's part of the address.
 - Hiding a post is separate from giving it a strike, so a hidden post doesn't tell members that it has one.
+- An office has 1 to 60 characters, and an answer up to 5,000. An invitee or a disabled account can have an office, and it outlasts a disabling or a change of role.
+- The answer form shows its address only while it's open. It stays open, with its text, if the office goes or the thread stops taking answers.
+- An answer has the same buttons for its writer as for others of their role, so that a picture of a thread doesn't tie an address to an alias. The server refuses them.
+- An answer makes its thread active, and asking and resolving don't. Both work during a pause. A search finds an answer by its words, but not by its address or office.
+- "Latest" goes by the order in which things happened, even within one hour. Hiding an answer doesn't undo a later ask or resolution, and a resolved thread can be asked about again.
+- Hiding an answer leaves its reports open. Moderators read a hidden answer under Moderation, and not in its thread.
+- A starter has a dot until each answer that their thread shows has been on the thread's own screen, in a tab that's in view. That goes on while the opening post is withdrawn or hidden.
