@@ -12,6 +12,7 @@ pub fn record(edit tx: Tx, deed: LogLine, account: Str) {
 const admin_routes: List<Text> = [
   "/_calls/people/invite",
   "/_calls/people/set_disabled",
+  "/_calls/people/set_office",
   "/_calls/people/set_role",
   "/_calls/people/withdraw",
 ]

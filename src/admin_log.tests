@@ -17,6 +17,8 @@ test "the log names the admin behind each change to an account, and that account
     (cy_id, di_id) = (id_of(admin, "cy"), id_of(admin, "di"))
     admin.send(Server.people.withdraw(cy_id))
     admin.send(Server.people.set_role(bo_id, :moderator))
+    admin.send(Server.people.set_office(bo_id, "Head of People"))
+    admin.send(Server.people.set_office(bo_id, none))
     lock_out(admin, bo_id)
     expect said_of(admin_id, since) == [
       "couldn't invite the existing account {bo_id}",
@@ -24,6 +26,8 @@ test "the log names the admin behind each change to an account, and that account
       "invited {di_id}",
       "withdrew the invitation of {cy_id}",
       "gave the role moderator to {bo_id}",
+      "gave an office to {bo_id}",
+      "removed the office of {bo_id}",
       "disabled {bo_id}",
       "enabled {bo_id}",
     ]
@@ -37,6 +41,7 @@ test "the log names whoever is refused a change to an account, even an admin" wi
       ("invite", ann.post_call(Server.people.invite("bo"))),
       ("withdraw", ann.post_call(Server.people.withdraw(ann_id))),
       ("set_role", ann.post_call(Server.people.set_role(ann_id, :moderator))),
+      ("set_office", ann.post_call(Server.people.set_office("nobody", "Head of People"))),
       ("set_disabled", ann.post_call(Server.people.set_disabled(ann_id, true))),
       ("set_disabled", ann.post_call(Server.people.set_disabled("nobody", false))),
     ]
@@ -56,5 +61,14 @@ test "the log names a member who tries to disable another, but not one who dismi
     expect ann.send(Server.people.set_disabled(cy_id, true)) fails e and e.kind is :forbidden
     expect said_of(ann_id, since) == ["was refused /_calls/people/set_disabled, with status 403"]
     expect not since.was_logged(cy_id) and not since.was_logged("my_notice")
+  })
+}
+
+test "the log names a member or a moderator who tries to give themselves an office" with scenarios {
+  play(() => {
+    ((ann, ann_id), since) = (invited("ann", each(:member, :moderator)), checkpoint())
+    expect ann.send(Server.people.set_office(ann_id, "Chief")) fails e and e.kind is :forbidden
+    expect said_of(ann_id, since) == ["was refused /_calls/people/set_office, with status 403"]
+    expect signed_in("admin").send(Server.people.list()).all(it => it.office is none)
   })
 }

@@ -1,5 +1,5 @@
 // What admins do to other people's accounts. They can demote or disable each other, but nobody can
-// change their own account, so an admin is always left.
+// do that to their own account, so an admin is always left.
 //
 // Nothing here sets a password or an address, since whoever can do that can sign in as anyone, and
 // read what's private to them. People choose their own passwords, by a link that's mailed to them.
@@ -7,10 +7,12 @@ import calls
 import email { Email }
 import fields
 import server/backend { After, Staff, Tx }
+import server/http
 import server/members
 import server/password_reset
 import ./account_mail
 import ./admin_log
+import ./company { Office }
 import ./lockouts { Lockout }
 import ./roles { Role }
 import ./state { database, State }
@@ -27,15 +29,24 @@ pub table Status | label: Str | tone: Literal {
   disabled       | "Disabled" | "danger"
 }
 
-pub data Person { key id: Text, email: Text, role: Role, status: Status, is_me: Bool }
+pub data Person {
+  key id: Text,
+  email: Text,
+  role: Role,
+  office: Text?,
+  status: Status,
+  is_me: Bool,
+}
 
 pub Person is fields.Fields
 
-export query list(admin: Staff) -> List<Person> {
+export query list(admin: Staff, request: http.Request) -> List<Person> {
+  offices = database.read(request, db => db.company.offices.all().to_map())
   database.members().list().items.map(member => Person {
     id: member.id,
     email: member.name,
     role: roles.with_rank(member.role),
+    office: offices.get(member.id),
     status: if member.disabled { :disabled } else if member.invited { :invited } else { :active },
     is_me: member.id == admin.id,
   })
@@ -90,14 +101,27 @@ Invitations is backend.Change {
 }
 
 // Removes someone who hasn't accepted, which ends their link and frees their address.
-export mutation withdraw(admin: Staff, edit _db: State, edit tx: Tx, id: Text) {
+export mutation withdraw(admin: Staff, edit db: State, edit tx: Tx, id: Text) {
   members.withdraw_invitation(edit tx, id, members.as_staff(admin), database)
+  db.company.offices.remove(id)
   admin_log.record(edit tx, "withdrew the invitation of", id)
 }
 
 export mutation set_role(admin: Staff, edit _db: State, edit tx: Tx, id: Text, role: Role) {
   members.set_role(edit tx, id, role.rank, members.as_staff(admin), database)
   admin_log.record(edit tx, "gave the role {role.name} to", id)
+}
+
+// None removes it. Unlike a role, an admin may change their own.
+export mutation set_office(_: Staff, edit db: State, edit tx: Tx, id: Text, office: Office?) {
+  if tx.members.get(id) is none { fail calls.not_found("There's no such account.") }
+  if office is some(name) {
+    db.company.offices.put(id, name)
+    admin_log.record(edit tx, "gave an office to", id)
+  } else {
+    db.company.offices.remove(id)
+    admin_log.record(edit tx, "removed the office of", id)
+  }
 }
 
 // For someone who has left. They're signed out and can't sign in, and their rows stay. An admin

@@ -81,3 +81,45 @@ test "an admin can disable another, even the first, but not themselves" with sce
     expect ann.send(Server.people.set_disabled(ann_id, true)) fails e and e.kind is :forbidden
   })
 }
+
+test "an admin gives an office, even to themselves, and changes or removes it"
+    with scenarios, test_tabs {
+  play(() => {
+    (_, admin) = (joined("hana"), signed_in("admin"))
+    tab = admin.open_tab("/people")
+    for (name, office) in [("hana", "Head of People"), ("admin", "Founder"), ("hana", "Chief")] {
+      tab.click("Change {name}@example.com")
+      tab.click("Set office…")
+      tab.type("Office", office)
+      tab.click("Save office")
+    }
+
+    expect tab.texts(css("td .office")) == ["Founder", "Chief"]
+    tab.click("Change admin@example.com")
+    expect not tab.is_visible("Disable") and not tab.is_visible("Make member")
+    tab.click("Remove office")
+    expect tab.texts(css("td .office")) == ["Chief"]
+    expect admin.send(Server.people.list())
+        .map(it => (it.role, it.office))
+        .sorted_by(it => it.0.rank)
+      == [(:member, some("Chief")), (:admin, none)]
+  })
+}
+
+test "an office has 1 to 60 characters, and isn't blank" with scenarios, test_tabs {
+  play(() => {
+    (admin, (_, id)) = (signed_in("admin"), invited("hana"))
+    admin.send(Server.people.set_office(id, "🎭".repeat(60)))
+    office = each("", "  ", "x".repeat(61))
+    body = "\{\"id\": \"{id}\", \"office\": \"{office}\"}"
+    expect admin.post("/_calls/people/set_office", body).status() == 400
+
+    tab = admin.open_tab("/people")
+    tab.click("Change hana@example.com")
+    tab.click("Set office…")
+    tab.type("Office", office)
+    tab.click("Save office")
+    expect tab.is_visible("Enter an office of up to 60 characters.")
+    expect admin.send(Server.people.list()).filter_map(it => it.office) == ["🎭".repeat(60)]
+  })
+}

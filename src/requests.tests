@@ -17,6 +17,7 @@ const outside_the_forum: List<Text> = [
   "/_calls/people/invite",
   "/_calls/people/list",
   "/_calls/people/set_disabled",
+  "/_calls/people/set_office",
   "/_calls/people/set_role",
   "/_calls/people/withdraw",
   "/_calls/reset/send_link",

@@ -197,8 +197,8 @@ test "the server's log only says who made a call that it turned away if that's a
 
     wait(1m)
     naming = since.log_lines().filter(line => line.contains(account))
-    expect naming.size == 4
-    for name in ["invite", "withdraw", "set_role", "set_disabled"] {
+    expect naming.size == 5
+    for name in ["invite", "withdraw", "set_role", "set_office", "set_disabled"] {
       expect naming.any(line => line.contains("was refused /_calls/people/{name},"))
     }
 

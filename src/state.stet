@@ -3,6 +3,8 @@
 import server/members
 import server/saved_state
 import server/store
+import ./answer_rules
+import ./company { Company }
 import ./diaries { Diaries }
 import ./forum { Forum }
 import ./lockouts { Lockouts }
@@ -14,6 +16,7 @@ pub type State {
   pub forum: Forum = Forum {},
   pub diaries: Diaries = Diaries(),
   pub lockouts: Lockouts = Lockouts(),
+  pub company: Company = Company {},
 }
 
 pub State is store.Tables
@@ -184,5 +187,11 @@ pub State is saved_state.Stored {
       after.lockouts.only_owners_dismiss(before.lockouts, tx),
     )
     proved require notice_stays
+
+    appointed = tx.keeps_rule(
+      "only an admin changes an office",
+      answer_rules.only_admins_give_offices(before, after, tx),
+    )
+    proved require appointed
   }
 }

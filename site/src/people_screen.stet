@@ -4,9 +4,10 @@ import extra/data_table { DataTable }
 import widgets/dialog
 import widgets/menus
 import widgets/toasts
+import ../../src/company { Office }
 import ../../src/people { Person }
 import ../../src/roles { Role }
-import ./layout { Shell }
+import ./layout { Field, Shell }
 import ./parts { LongField }
 
 view PeopleScreen() at "/people" in Shell {
@@ -14,6 +15,7 @@ view PeopleScreen() at "/people" in Shell {
   live columns = [
     data_table.column("email", "Email"),
     data_table.column("role", "Role", filter: true),
+    data_table.column("office", "Office"),
     data_table.column("status", "Account", filter: true),
     data_table.actions_column("Change"),
   ]
@@ -33,8 +35,9 @@ view PeopleScreen() at "/people" in Shell {
       view cell(person, field) {
         match field {
           "role" => "{person.role.label}"
+          "office" => if person.office is some(office) { <span class="office">{office}</span> }
           "status" => <span class="status {person.status.tone}">{person.status.label}</span>
-          "actions" => if not person.is_me { <PersonMenu person={person}/> }
+          "actions" => <PersonMenu person={person}/>
           else => "{person.email}"
         }
       }
@@ -44,24 +47,63 @@ view PeopleScreen() at "/people" in Shell {
 }
 
 view PersonMenu(person: Person) {
-  live is_disabled = person.status is :disabled
+  var is_setting_office = false
 
   <menus.Menu class="ghost icon small" aria-label="Change {person.email}">
     view label() { <Icon name={icons.ellipsis}/> }
-    for role in Role.all.filter(it => it != person.role) key role {
-      <menus.MenuItem on.click={await Server.people.set_role(person.id, role)}>
-        "Make {role.name}"
+    <menus.MenuItem on.click={@is_setting_office = true}>"Set office…"</menus.MenuItem>
+    if person.office is not none {
+      <menus.MenuItem on.click={await Server.people.set_office(person.id, none)}>
+        "Remove office"
       </menus.MenuItem>
     }
-    <menus.MenuItem on.click={await Server.people.set_disabled(person.id, not @is_disabled)}>
-      if @is_disabled { "Enable" } else { "Disable" }
-    </menus.MenuItem>
-    if person.status is :invited {
-      <menus.MenuItem on.click={await Server.people.withdraw(person.id)}>
-        "Withdraw invitation"
-      </menus.MenuItem>
-    }
+    if not person.is_me { <AccountItems person={person}/> }
   </menus.Menu>
+  if @is_setting_office {
+    <OfficeDialog person={person} on.close={@is_setting_office = false}/>
+  }
+}
+
+view AccountItems(person: Person) {
+  live is_disabled = person.status is :disabled
+
+  for role in Role.all.filter(it => it != person.role) key role {
+    <menus.MenuItem on.click={await Server.people.set_role(person.id, role)}>
+      "Make {role.name}"
+    </menus.MenuItem>
+  }
+  <menus.MenuItem on.click={await Server.people.set_disabled(person.id, not @is_disabled)}>
+    if @is_disabled { "Enable" } else { "Disable" }
+  </menus.MenuItem>
+  if person.status is :invited {
+    <menus.MenuItem on.click={await Server.people.withdraw(person.id)}>
+      "Withdraw invitation"
+    </menus.MenuItem>
+  }
+}
+
+view OfficeDialog(person: Person, on.close) {
+  fn save(office: Office) { await Server.people.set_office(person.id, office) }
+
+  <dialog.AlertDialog aria-label="Office for {person.email}" on.close={on.close()}>
+    <form
+      on.submit={
+        await save(form)
+        await on.close()
+      }
+    >
+      <h2>"Set an office"</h2>
+      <p class="muted">
+        "With an office, {person.email} can answer any thread for the company, under that address."
+        if person.office is some(office) { " This replaces “{office}”." }
+      </p>
+      <Field label="Office" name="office" placeholder="Such as Head of People" autocomplete="off"/>
+      <footer>
+        <button type="button" on.click={on.close()}>"Cancel"</button>
+        <button class="primary">"Save office"</button>
+      </footer>
+    </form>
+  </dialog.AlertDialog>
 }
 
 view InviteDialog(on.close) {
