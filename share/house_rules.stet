@@ -18,6 +18,9 @@ pub const max_daily_reports = 50
 pub const max_thread_posts = 1_000
 pub const full_thread_message = "This thread is full. Start a new one."
 
+// A thread takes no answer while it shows this many.
+pub const max_thread_answers = 20
+
 pub type Verdict = upheld | lifted
 
 // The grounds for a report or a strike.

@@ -5,3 +5,6 @@ pub type PostId = (Int, Int)
 pub fn thread_of(id: PostId) -> Int { id.0 }
 pub fn number_of(id: PostId) -> Int { id.1 }
 pub fn opening_of(thread: Int) -> PostId { (thread, 1) }
+
+// A thread's id, and the answer's number in it, from 1. Answers are numbered apart from posts.
+pub type AnswerId = (Int, Int)

@@ -83,6 +83,22 @@ aside .card { --mask-size: 4rem }
 }
 .reply { --mask-size: 2rem; gap: 0.75rem }
 
+/* Answers. The solid band is something that no post can have. */
+.answer {
+  display: grid; grid-template-columns: minmax(0, 1fr); gap: 0.7rem; max-width: none; padding: 0 1.25rem 1rem; overflow: hidden;
+  border: 2px solid var(--primary); border-radius: 4px; background: var(--selected); scroll-margin: 5rem;
+}
+.answer > :is(p, header, footer, .row) { margin-block: 0 }
+.answer > header {
+  display: flex; gap: 0.5rem; align-items: center; margin-inline: -1.25rem; padding: 0.5rem 1.25rem;
+  background: var(--primary); color: var(--primary-foreground);
+}
+.answer > header small { color: inherit }
+.answer.gone { padding-top: 1rem; border: 2px dashed var(--input); background: none }
+.signature { display: flex; flex-wrap: wrap; gap: 0 0.75rem; align-items: baseline }
+.signature, .signer { overflow-wrap: anywhere }
+.signature strong { font-family: var(--font-heading); font-size: 1.15rem }
+
 /* Strikes */
 .byline { display: grid; flex: 1 1 9rem; min-width: 0 }
 .byline a { overflow: hidden; color: var(--muted-foreground); font-size: 0.875rem; text-overflow: ellipsis; white-space: nowrap }

@@ -3,11 +3,13 @@
 import calls
 import server/backend { Tx, User }
 import ../share/house_rules {
-  full_thread_message, max_daily_posts, max_daily_reports, max_thread_posts, second_opinion_time,
+  full_thread_message, max_daily_posts, max_daily_reports, max_thread_answers, max_thread_posts,
+  second_opinion_time,
 }
 import ../share/post_ids { PostId }
+import ./company { Company, count_shown_answers, Office }
 import ./diaries { Diaries, Diary }
-import ./forum { count_shown, Forum, Post, Thread }
+import ./forum { count_shown, Forum, Post, shows_opening, Thread }
 import ./roles { Role }
 import ./strikes { Strike }
 
@@ -42,6 +44,32 @@ pub fn thread_to_reply_in(forum: Forum, id: Int, reply_to: Int?) -> Thread {
   if reply_to is some(number) { _ = post(forum, (id, number)) }
   if count_shown(forum.posts, id) >= max_thread_posts { fail calls.forbidden(full_thread_message) }
   found
+}
+
+// The address of whoever is making a change. An account keeps its address for good.
+pub fn address(tx: Tx) -> Text? { tx.members.get(tx.user_id)?.name }
+
+pub fn office(company: Company, user: User) -> Office? { company.offices.get(user.id) }
+
+pub fn office_to_answer_from(company: Company, tx: Tx) -> Office {
+  company.offices.get(tx.user_id)
+    else fail calls.forbidden("Only someone who holds an office can answer for the company.")
+}
+
+pub fn thread_to_answer(forum: Forum, company: Company, id: Int) -> Thread {
+  found = thread(forum, id)
+  check_shows_opening(forum, id)
+  if count_shown_answers(company.answers, id) >= max_thread_answers {
+    fail calls.forbidden("This thread has {max_thread_answers} answers already.")
+  }
+
+  found
+}
+
+fn check_shows_opening(forum: Forum, id: Int) {
+  if not shows_opening(forum.posts, id) {
+    fail calls.forbidden("This thread's opening post is no longer shown.")
+  }
 }
 
 // Moderators can't read a withdrawn post unless it had come to their notice first.

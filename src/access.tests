@@ -2,6 +2,7 @@ import server/access_test { Customer }
 import server/scenarios { anonymous }
 import server/two_worlds
 import ./account { signed_in }
+import ./answering { answered }
 import ./main { play }
 import ./moderation { struck }
 import ./my_notice { lock_out }
@@ -15,6 +16,7 @@ test "each route keeps users apart" with scenarios {
   set_time_limit(5m)
   access_test.run(play, set_up_users, [
     :shared("/_calls/agreeing/*"),
+    :shared("/_calls/answering/*"),
     :shared("/_calls/crowd/*"),
     :shared("/_calls/discussion/*"),
     :shared("/_calls/nav/*"),
@@ -53,7 +55,9 @@ fn set_up_users(name: Str) -> Customer {
   user = signed_in(name)
   admin.send(Server.people.set_disabled(leaver_id, true))
   _ = admin.send(Server.people.invite("new-{name}@example.com"))
-  _ = struck(admin, started(user, "By {name}"))
+  (thread, _) = struck(admin, started(user, "By {name}"))
+  admin.send(Server.people.set_office(user_id, "Head of People"))
+  _ = answered(user, thread)
   Customer {
     people: [user],
     staff: [copy admin],

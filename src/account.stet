@@ -16,3 +16,8 @@ export mutation change_password(
 ) {
   backend.change_password(edit session, user, old_password, new_password, database, (_, _) => {})
 }
+
+// Only the open form for an answer shows this, since it names whoever takes a screenshot.
+export query address(user: User) -> Text {
+  database.members().get(user.id)?.name else panic("a caller has an account")
+}

@@ -1,19 +1,98 @@
-import ./state { broken_rule, sample }
+import server/members
+import server/saved_state
+import ./company { add_answer }
+import ./state { anns_post, broken_rule, broken_rule_in, database, sample }
 
-// Ann has started thread 1, and Hana has an office.
-fn with_office() -> State {
+// A change by someone who has an account, and so an address.
+fn change_by(name: Str, role: Role = :member) -> Tx {
+  var joining = saved_state.fake_tx("", Moment.epoch())
+  member = members.add_account(edit joining, "{name}@example.com", members.no_password(), database)
+  var tx = saved_state.fake_tx(member.to_member().id, Moment.epoch(), role.rank)
+  tx.members = joining.members
+  tx
+}
+
+const hanas = Answer {
+  address: "hana@example.com",
+  office: "Head of People",
+  text: "Soon.",
+  hour: Moment.epoch(),
+}
+
+// Ann has started thread 1, and Hana has answered it. This account has Hana's office.
+fn with_office(account: Str) -> State {
   var db = sample()
-  db.company.offices.put("hana", "Head of People")
+  db.company.offices.put(account, hanas.office)
+  _ = add_answer(edit db.company.answers, 1, hanas)
   db
+}
+
+fn broken_by_adding(before: State, tx: Tx, answer: Answer) -> Text {
+  broken_rule_in(before, tx, db => { _ = add_answer(edit db.company.answers, 1, answer) })
 }
 
 test "only an admin gives, changes or removes an office" {
   (role, way) = (each(Role.all), each(0..3))
-  broken = broken_rule(with_office(), "hana", role, db => match way {
+  broken = broken_rule(with_office("hana"), "hana", role, db => match way {
     0 => db.company.offices.put("bo", "Chief of Staff")
     1 => db.company.offices.put("hana", "Chief of Staff")
     else => db.company.offices.remove("hana")
   })
 
   expect broken == if role is :admin { "" } else { "only an admin changes an office" }
+}
+
+test "an answer needs an office, and has its writer's own address and that office" {
+  rule = "an answer is signed with its writer's own address and office"
+  (hana, ivo) = (change_by("hana", :admin), change_by("ivo", :admin))
+  before = with_office(hana.user_id)
+  expect broken_by_adding(before, hana, hanas) == ""
+  expect broken_by_adding(before, hana, Answer { ..hanas, office: "Founder" }) == rule
+  expect broken_by_adding(with_office(ivo.user_id), ivo, hanas) == rule
+  expect broken_by_adding(sample(), hana, hanas) == rule
+}
+
+test "not even its writer can rewrite or erase an answer" {
+  (hana, way) = (change_by("hana", :admin), each(0..5))
+  broken = broken_rule_in(with_office(hana.user_id), hana, db => match way {
+    0 => db.company.answers.put((1, 1), Answer { ..hanas, text: "Never." })
+    1 => db.company.answers.put((1, 1), Answer { ..hanas, office: "Founder" })
+    2 => db.company.answers.put((1, 1), Answer { ..hanas, address: "ivo@example.com" })
+    3 => db.company.answers.put((1, 1), Answer { ..hanas, hour: hanas.hour + 1h })
+    else => db.company.answers.remove((1, 1))
+  })
+
+  expect broken == "nobody rewrites or withdraws an answer"
+}
+
+const room_rule = "a thread only takes an answer while it shows its opening post, and fewer than 20"
+
+test "no change adds answers past the 20 that a thread may show" {
+  (hana, shown, added) = (change_by("hana"), each(18..=21), each(1, 2))
+  var before = with_office(hana.user_id)
+  _ = before.company.answers.update((1, 1), answer => { answer.is_hidden = true })
+  for _ in 0..shown { _ = add_answer(edit before.company.answers, 1, hanas) }
+  broken = broken_rule_in(before, hana, db => {
+    for _ in 0..added { _ = add_answer(edit db.company.answers, 1, hanas) }
+  })
+
+  expect broken == if shown + added <= 20 { "" } else { room_rule }
+}
+
+test "no change answers a thread whose opening post is withdrawn or hidden" {
+  (hana, is_hidden) = (change_by("hana"), each(false, true))
+  var before = with_office(hana.user_id)
+  _ = before.forum.posts.update(anns_post, post => {
+    (post.is_hidden, post.is_withdrawn) = (is_hidden, not is_hidden)
+  })
+
+  expect broken_by_adding(before, hana, hanas) == room_rule
+}
+
+test "an answer doesn't have the minute that it was written" {
+  hana = change_by("hana")
+  expect broken_by_adding(with_office(hana.user_id), hana, Answer {
+    ..hanas,
+    hour: hanas.hour + 1m,
+  }) == "the time of what's said in a thread is only saved to the hour"
 }

@@ -1,10 +1,11 @@
 // One thread, as its reader sees it.
 import server/backend { User }
-import ../share/post_ids { PostId, thread_of }
+import ../share/post_ids { AnswerId, PostId, thread_of }
 import ../share/topics { Topic }
 import ./access { Viewer }
+import ./company { Company }
 import ./forum { Forum }
-import ./readable { Body, ReadablePost }
+import ./readable { Body, ReadableAnswer, ReadablePost }
 import ./shown { Mask }
 import ./state { State }
 
@@ -23,13 +24,31 @@ pub data ShownPost {
   may_moderate: Bool,
 }
 
-pub data Discussion { id: Int, title: Text, topic: Topic, posts: List<ShownPost> }
+// `signed` is none if it's hidden. Nothing here says whether the reader wrote it, since a
+// screenshot would then put their address beside their alias.
+pub data ShownAnswer { key id: AnswerId, signed: ReadableAnswer? }
 
-export query read(user: User, db: State, id: Int) -> Discussion {
-  discussion(db.forum, access.reader(db.diaries, user), id)
+pub data Discussion {
+  id: Int,
+  title: Text,
+  topic: Topic,
+  posts: List<ShownPost>,
+  answers: List<ShownAnswer>,
+  my_office: Text?,
 }
 
-fn discussion(forum: Forum, viewer: Viewer, id: Int) -> Discussion {
+export query read(user: User, db: State, id: Int) -> Discussion {
+  viewer = access.reader(db.diaries, user)
+  discussion(db.forum, db.company, viewer, access.office(db.company, user), id)
+}
+
+fn discussion(
+  forum: Forum,
+  company: Company,
+  viewer: Viewer,
+  my_office: Text?,
+  id: Int,
+) -> Discussion {
   _ = access.thread(forum, id)
   thread = readable.thread(forum, id)
   posts = readable.posts_in(forum.posts, id).map(((post_id, post)) => {
@@ -37,7 +56,9 @@ fn discussion(forum: Forum, viewer: Viewer, id: Int) -> Discussion {
     shown_post(viewer, post_id, post, mark_on(forum, viewer, post_id), may_moderate)
   })
 
-  Discussion { id, title: thread.title, topic: thread.topic, posts }
+  answers = readable.answers_in(company.answers, id)
+    .map(((answer_id, signed)) => ShownAnswer { id: answer_id, signed })
+  Discussion { id, title: thread.title, topic: thread.topic, posts, answers, my_office }
 }
 
 type Mark = unmarked | struck | lifted

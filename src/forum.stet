@@ -3,7 +3,7 @@
 import server/store
 import ../share/aliases { Alias }
 import ../share/house_rules { Ground }
-import ../share/post_ids { PostId, thread_of }
+import ../share/post_ids { opening_of, PostId, thread_of }
 import ../share/topics { Topic }
 import ./strikes { Strike, StrikeIndexes, without_held_contest }
 
@@ -15,7 +15,7 @@ pub type PostText = Text
   where not it.is_blank() and it.char_count() <= 5_000,
     "Write something, in up to 5,000 characters."
 
-// `active_hour` is that of its latest post.
+// `active_hour` is that of its latest post or answer.
 pub data Thread { title: Title, topic: Topic, active_hour: Moment }
 
 pub data Post {
@@ -151,6 +151,14 @@ pub fn count_shown(posts: Posts, thread: Int) -> Int {
   }
 
   posts.count_by(it => it.shown_in, thread)
+}
+
+pub fn shows_opening(posts: Posts, thread: Int) -> Bool {
+  // The rules and the code both call this, so only this claim would notice a mistake in it.
+  claim result
+    == (posts.row((thread, 1)) is some(post) and not post.is_withdrawn and not post.is_hidden)
+
+  posts.read(opening_of(thread), post => post.is_shown()) else false
 }
 
 pub fn add_post(edit posts: Posts, thread: Int, post: Post) -> PostId {

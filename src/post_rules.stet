@@ -120,6 +120,7 @@ pub fn only_hours_are_saved(before: State, after: State) -> Bool {
       it => it.active_hour,
       is_on_the_hour,
     )
+    and after.company.answers.all_new_values(before.company.answers, it => it.hour, is_on_the_hour)
 }
 
 fn is_on_the_hour(moment: Moment) -> Bool { moment.ms().floor_mod(3_600_000) == 0 }

@@ -109,7 +109,7 @@ test "nobody forgets having reported a post or given it a strike" {
 }
 
 test "neither a post nor its thread has the minute that it was written" {
-  rule = "a post's time is only saved to the hour"
+  rule = "the time of what's said in a thread is only saved to the hour"
   exact = Moment.epoch() + 1m
   post = Post { alias: heron, text: "Hello", hour: exact }
   expect broken_rule(sample(), "ann", :member, db => db.forum.posts.put((1, 2), post)) == rule

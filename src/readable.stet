@@ -1,8 +1,9 @@
-// Posts and threads as every member may read them. Withdrawn and hidden words are left out here, so
-// that code which lists, counts or searches has none to give away.
+// Posts, answers and threads as every member may read them. Withdrawn and hidden words are left out
+// here, so that code which lists, counts or searches has none to give away.
 import ../share/aliases { Alias }
-import ../share/post_ids { opening_of, PostId }
+import ../share/post_ids { AnswerId, opening_of, PostId }
 import ../share/topics { Topic }
+import ./company { Answer, Answers }
 import ./forum { Forum, in_thread, Post, Posts }
 
 pub type Body = words(Text) | withdrawn | hidden
@@ -104,4 +105,27 @@ pub spec fn thread_at(forum: Forum, id: Int) -> ReadableThread? {
     active_hour: saved.active_hour,
     agreements: opening.agreements,
   }
+}
+
+pub data ReadableAnswer { address: Text, office: Text, text: Text, hour: Moment }
+
+pub fn ReadableAnswer.new(answer: Answer) -> ReadableAnswer {
+  ReadableAnswer {
+    address: answer.address,
+    office: answer.office,
+    text: answer.text,
+    hour: answer.hour,
+  }
+}
+
+fn unless_hidden(answer: Answer) -> ReadableAnswer? {
+  if answer.is_hidden { none } else { ReadableAnswer(answer) }
+}
+
+// The oldest comes first, and a hidden one is none.
+pub fn answers_in(answers: Answers, thread: Int) -> List<(AnswerId, ReadableAnswer?)> {
+  answers.all()
+    .under(thread)
+    .keys()
+    .map(id => (id, unless_hidden(answers.get(id) else panic("it was just listed"))))
 }

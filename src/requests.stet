@@ -8,6 +8,7 @@ import ../share/post_ids { PostId }
 import ../share/topics { Topic }
 import ./access
 import ./agreeing
+import ./answering
 import ./desk
 import ./diaries
 import ./discussion
@@ -49,6 +50,7 @@ pub type Mutation =
   | mark_read(news_count: Size)
   | contest(id: PostId, hold_back: Bool, text: Note)
   | dismiss_notice(total: Size)
+  | answer(thread: Int, text: PostText)
 
 // All that a query sends. A refusal could give a secret away too, so it counts as an answer.
 pub type Answer =
@@ -129,6 +131,8 @@ pub fn Mutation.keeps_alike(
       worlds.stay(alike, (db, tx) => my_strikes.contest(edit db, edit tx, id, hold_back, text))
     :dismiss_notice(total) =>
       worlds.stay(alike, (db, tx) => my_notice.dismiss(edit db, edit tx, total))
+    :answer(thread, text) =>
+      worlds.stay(alike, (db, tx) => answering.answer(edit db, edit tx, thread, text))
   }
 }
 

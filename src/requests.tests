@@ -11,6 +11,7 @@ const outside_the_forum: List<Text> = [
   "/_calls/live",  // which only runs the queries again
   "/_calls/session",
   "/_calls/sign_out",
+  "/_calls/account/address",
   "/_calls/account/change_password",
   "/_calls/account/sign_in",
   "/_calls/crowd/is_small",

@@ -4,6 +4,7 @@ import server/http
 import ./account
 import ./account_mail
 import ./agreeing
+import ./answering
 import ./crowd
 import ./desk
 import ./discussion
@@ -26,6 +27,7 @@ pub fn config() -> http.Config { http.Config { audit_before_write: false } }
 pub fn add(edit router: backend.Router) {
   account.add_routes(edit router)
   agreeing.add_routes(edit router)
+  answering.add_routes(edit router)
   crowd.add_routes(edit router)
   desk.add_routes(edit router)
   discussion.add_routes(edit router)

@@ -165,7 +165,7 @@ pub State is saved_state.Stored {
     proved require upheld_fairly
 
     only_hours = tx.keeps_rule(
-      "a post's time is only saved to the hour",
+      "the time of what's said in a thread is only saved to the hour",
       post_rules.only_hours_are_saved(before, after),
     )
     proved require only_hours
@@ -193,5 +193,23 @@ pub State is saved_state.Stored {
       answer_rules.only_admins_give_offices(before, after, tx),
     )
     proved require appointed
+
+    answer_signed = tx.keeps_rule(
+      "an answer is signed with its writer's own address and office",
+      answer_rules.answers_are_signed_by_their_writer(before, after, tx),
+    )
+    proved require answer_signed
+
+    answer_stands = tx.keeps_rule(
+      "nobody rewrites or withdraws an answer",
+      answer_rules.answers_are_kept(before, after),
+    )
+    proved require answer_stands
+
+    answer_had_room = tx.keeps_rule(
+      "a thread only takes an answer while it shows its opening post, and fewer than 20",
+      answer_rules.answers_need_room(before, after),
+    )
+    proved require answer_had_room
   }
 }

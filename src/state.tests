@@ -39,7 +39,11 @@ pub fn sample() -> State {
 
 // Returns the name of the rule that refuses this edit, or "" if none does.
 pub fn broken_rule(before: State, account: Str, role: Role, make_edit: fn(edit State)) -> Text {
-  var after = copy before, tx = saved_state.fake_tx(account, Moment.epoch(), role.rank)
+  broken_rule_in(before, saved_state.fake_tx(account, Moment.epoch(), role.rank), make_edit)
+}
+
+pub fn broken_rule_in(before: State, caller: saved_state.Tx, make_edit: fn(edit State)) -> Text {
+  var after = copy before, tx = copy caller
   make_edit(edit after)
   saved_state.run_rules(before, after, edit tx)
   if tx.broken_rule is some(rule) { "{rule.text()}" } else { "" }

@@ -3,10 +3,12 @@ import icons { Icon }
 import ../../share/house_rules { full_thread_message, max_thread_posts }
 import ../../share/post_ids { number_of }
 import ../../src/crowd
-import ../../src/discussion { ShownPost }
+import ../../src/discussion { Discussion, ShownPost }
 import ../../src/my_strikes
 import ../../src/posting
 import ../../src/shown { Mask }
+import ./answer_card { AnswerCard }
+import ./answer_form { AnswerBox }
 import ./layout { Shell }
 import ./mask { MaskPicture, UnknownMask }
 import ./parts { SmallCrowdWarning, TopicBadge }
@@ -39,6 +41,7 @@ view ThreadScreen(id: Int) at "/threads/{id}" in Shell {
             Window.focus("reply")
           }
         />
+        if number_of(post.id) == 1 { <Answers thread={@thread} opening={post}/> }
       }
       <PauseNotice until={@paused_until}/>
       if @is_crowd_small { <SmallCrowdWarning/> }
@@ -61,6 +64,15 @@ view ThreadScreen(id: Int) at "/threads/{id}" in Shell {
       <Voices posts={@thread.posts}/>
     </aside>
   </div>
+}
+
+view Answers(thread: Discussion, opening: ShownPost) {
+  for answer in thread.answers { <AnswerCard answer={answer}/> }
+  <AnswerBox
+    thread={thread.id}
+    office={thread.my_office}
+    shows_opening={opening.body is :words(_)}
+  />
 }
 
 fn numbered(posts: [ShownPost], number: Int?) -> ShownPost? { posts.get((try number) - 1) }

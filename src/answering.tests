@@ -1,0 +1,124 @@
+import tasks
+import test_tabs { BrowserTab, css }
+import server/scenarios { TestClient, checkpoint, kill, move_clock, start, wait }
+import ./account { signed_in }
+import ./discussion
+import ./main { play }
+import ./my_masks
+import ./people { id_of, invited, joined }
+import ./posting { replied, started }
+import ./roles { Role }
+import ./threads
+
+// Returns someone who has joined, and is Head of People.
+pub fn in_office(name: Str, role: Role = :member) -> TestClient {
+  (holder, id) = invited(name, role)
+  signed_in("admin").send(Server.people.set_office(id, "Head of People"))
+  holder
+}
+
+pub fn answered(holder: TestClient, thread: Int, text: Str = "We're looking into it.") -> AnswerId {
+  holder.send(Server.answering.answer(thread, text))
+}
+
+const no_office = "Only someone who holds an office can answer for the company."
+
+fn begin_answer(tab: BrowserTab, text: Str) {
+  tab.click("Answer for the company…")
+  tab.type("Your answer", text)
+}
+
+test "an answer stands below the opening post, signed, and isn't a post" with scenarios, test_tabs {
+  play(() => {
+    (ann, bo, hana) = (joined("ann"), joined("bo"), in_office("hana"))
+    _ = replied(bo, started(ann, "Pay", "Frozen?"))
+    (reader, tab) = (bo.open_tab("/threads/1"), hana.open_tab("/threads/1"))
+    expect not reader.is_visible("Answer for the company…")
+    expect not tab.screen().contains("hana@") and not tab.is_visible("Your answer")
+
+    begin_answer(tab, "Until May.")
+    expect tab.texts(css(".signer"))
+      == ["No mask here. This will be signed hana@example.com, Head of People."]
+    tab.click("Sign and answer")
+    expect not tab.is_visible("Your answer") and tab.is_visible("You have no mask here yet")
+    _ = answered(hana, 1, "I meant June.")
+    wait(3s)
+    expect reader.texts(css(".words")) == ["Frozen?", "Until May.", "I meant June.", "Me too."]
+    expect reader.texts(css("#answer-1 .signature > *")) == ["Head of People", "hana@example.com"]
+    expect reader.texts(css(".answer time")) == ["today", "today"]
+    expect reader.count(css(".post")) == 2 and reader.count(css(".voices li")) == 2
+    expect hana.send(Server.my_masks.list()).is_empty()
+
+    // She can still take part under an alias.
+    expect replied(hana, (1, 1)) == (1, 3)
+  })
+}
+
+test "only an office-holder answers, whatever their role, and the log doesn't say who tried"
+    with scenarios {
+  play(() => {
+    (bo, bo_id) = invited("bo", each(Role.all))
+    (hana, _) = (in_office("hana"), started(bo, "Pay"))
+    since = checkpoint()
+    expect answered(bo, 1) fails e and e.message == no_office
+    expect answered(hana, 2) fails e and e.message == "There's no such thread."
+    wait(1m)
+    expect not since.was_logged(bo_id)
+  })
+}
+
+test "an answer keeps the address and the office that it was signed with"
+    with scenarios, test_tabs {
+  play(() => {
+    (ann, hana, admin) = (joined("ann"), in_office("hana"), signed_in("admin"))
+    (_, id) = (started(ann, "Pay"), id_of(admin, "hana"))
+    _ = answered(hana, 1)
+    admin.send(Server.people.set_office(id, "Chief of Staff"))
+    _ = answered(hana, 1)
+
+    tab = hana.open_tab("/threads/1")
+    begin_answer(tab, "One more thing.")
+    admin.send(Server.people.set_office(id, none))
+    wait(3s)
+    tab.click("Sign and answer")
+    expect tab.is_visible(no_office) and tab.value("Your answer") == "One more thing."
+
+    admin.send(Server.people.set_disabled(id, true))
+    kill()
+    start([])
+    expect ann.open_tab("/threads/1").texts(css(".signature > *"))
+      == ["Head of People", "hana@example.com", "Chief of Staff", "hana@example.com"]
+  })
+}
+
+test "a thread takes 20 answers, even from people who race, and a refused one stays in its form"
+    with scenarios, test_tabs {
+  play(() => {
+    holders = [in_office("hana"), in_office("ivo")]
+    for title in ["Pay", "Desks"] { _ = started(holders[0], title) }
+    for _ in 0..18 { _ = answered(holders[0], 1) }
+    tab = holders[0].open_tab("/threads/1")
+    begin_answer(tab, "One more thing.")
+    at_once = tasks.map_index(4, i => holders[i % 2].post_call(Server.answering.answer(1, "Yes.")))
+    expect at_once.map(it => it.status()).sorted() == [200, 200, 403, 403]
+
+    wait(3s)
+    tab.click("Sign and answer")
+    expect tab.is_visible("This thread has 20 answers already.")
+    expect tab.value("Your answer") == "One more thing."
+    expect answered(holders[0], 2) == (2, 1)
+  })
+}
+
+test "an answer makes its thread active, and its time is only kept to the hour" with scenarios {
+  play(() => {
+    hana = in_office("hana")
+    for title in ["Pay", "Desks"] { _ = started(hana, title) }
+    move_clock(107m)
+    _ = answered(hana, 1)
+    hour = hana.send(Server.discussion.read(1)).answers[0].signed?.hour else panic("it's shown")
+    expect "{hour}" == "2027-03-01T10:00:00.000Z"
+    first = hana.send(Server.threads.list(none, "", :active, 1)).threads[0]
+    expect (first.title, first.active_hour, first.replies) == ("Pay", hour, 0)
+  })
+}
