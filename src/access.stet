@@ -6,8 +6,8 @@ import ../share/house_rules {
   full_thread_message, max_daily_posts, max_daily_reports, max_thread_answers, max_thread_posts,
   second_opinion_time,
 }
-import ../share/post_ids { PostId }
-import ./company { Company, count_shown_answers, Office }
+import ../share/post_ids { AnswerId, PostId }
+import ./company { Answer, Company, count_shown_answers, Office }
 import ./diaries { Diaries, Diary }
 import ./forum { count_shown, Forum, Post, shows_opening, Thread }
 import ./roles { Role }
@@ -61,6 +61,26 @@ pub fn thread_to_answer(forum: Forum, company: Company, id: Int) -> Thread {
   check_shows_opening(forum, id)
   if count_shown_answers(company.answers, id) >= max_thread_answers {
     fail calls.forbidden("This thread has {max_thread_answers} answers already.")
+  }
+
+  found
+}
+
+pub fn answer(company: Company, id: AnswerId) -> Answer {
+  company.answers.get(id) else fail calls.not_found("There's no such answer.")
+}
+
+pub fn check_may_report_answer(company: Company, tx: Tx, id: AnswerId) {
+  found = answer(company, id)
+  if found.is_hidden { fail calls.invalid("That answer is no longer shown.") }
+  if address(tx) == found.address { fail calls.forbidden("That's your own answer.") }
+}
+
+pub fn answer_to_moderate(company: Company, tx: Tx, id: AnswerId) -> Answer {
+  if tx.role < Role.moderator.rank { fail calls.forbidden("Only moderators can do that.") }
+  found = answer(company, id)
+  if address(tx) == found.address {
+    fail calls.forbidden("This is your own answer, so it's for another moderator.")
   }
 
   found

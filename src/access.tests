@@ -8,6 +8,7 @@ import ./moderation { struck }
 import ./my_notice { lock_out }
 import ./people { invited, joined }
 import ./posting { started }
+import ./reports
 
 // This fails if a user can see or change what's another's, or use what's only for moderators or
 // admins. It finds each export by itself. What every member shares is listed here, and
@@ -22,6 +23,7 @@ test "each route keeps users apart" with scenarios {
     :shared("/_calls/nav/*"),
     :shared("/_calls/posting/*"),
     :shared("/_calls/reports/send"),
+    :shared("/_calls/reports/send_for_answer"),
     :shared("/_calls/reset/*"),
     :shared("/_calls/threads/*"),
   ])
@@ -53,16 +55,18 @@ fn set_up_users(name: Str) -> Customer {
   (leaver, leaver_id) = invited("left-{name}", :admin)
   lock_out(leaver, user_id)
   user = signed_in(name)
+  (thread, _) = struck(admin, started(user, "By {name}"))
+  for id in [user_id, copy leaver_id] { admin.send(Server.people.set_office(id, "Head of People")) }
+  _ = answered(user, thread)
+  user.send(Server.reports.send_for_answer(answered(leaver, thread), :attack))
   admin.send(Server.people.set_disabled(leaver_id, true))
   _ = admin.send(Server.people.invite("new-{name}@example.com"))
-  (thread, _) = struck(admin, started(user, "By {name}"))
-  admin.send(Server.people.set_office(user_id, "Head of People"))
-  _ = answered(user, thread)
   Customer {
     people: [user],
     staff: [copy admin],
     staff_only: [
       "/_calls/desk/*", "/_calls/moderation/*", "/_calls/people/*", "/_calls/reports/dismiss",
+      "/_calls/reports/dismiss_for_answer",
     ],
     refused: [(signed_out, needs_an_account), (leaver, needs_an_account)],
   }

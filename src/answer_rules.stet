@@ -1,12 +1,13 @@
 // The rules about offices and answers, each of which compares the State before a change with the
 // State after it. `State.rules` enforces them.
 import server/backend { Tx }
-import ../share/post_ids { thread_of }
+import ../share/post_ids { AnswerId, thread_of }
 import ./access
 import ./company { Answer, count_shown_answers }
 import ./forum { shows_opening }
 import ./roles { Role }
 import ./state { State }
+import ./strike_rules { new_marks }
 
 pub fn only_admins_give_offices(before: State, after: State, tx: Tx) -> Bool {
   after.company.offices.all_changes(before.company.offices, (_, _, _) => tx.role >= Role.admin.rank)
@@ -36,5 +37,33 @@ pub fn answers_need_room(before: State, after: State) -> Bool {
       or (shows_opening(before.forum.posts, thread)
         and count_shown_answers(before.company.answers, thread) < 20
         and count_shown_answers(after.company.answers, thread) <= 20)
+  })
+}
+
+fn may_moderate(db: State, tx: Tx, id: AnswerId) -> Bool {
+  tx.role >= Role.moderator.rank
+    and db.company.answers.get(id) is some(answer)
+    and access.address(tx) != answer.address
+}
+
+pub fn only_moderators_hide(before: State, after: State, tx: Tx) -> Bool {
+  after.company.answers.all_changes(before.company.answers, (id, was, answer) => {
+    answer?.is_hidden == (was?.is_hidden else false) or may_moderate(before, tx, id)
+  })
+}
+
+// A list grows by one, as its answer gets a mark in the caller's diary. Or else it's dismissed,
+// which can't be a side effect of hiding the answer.
+pub fn reports_count_once_and_stay_open(before: State, after: State, tx: Tx) -> Bool {
+  marked = before.diaries.of_actor(tx).reported_answers
+  marks = after.diaries.of_actor(tx).reported_answers
+  after.company.reports.all_changes(before.company.reports, (id, old_reports, new_reports) => {
+    was = old_reports else []
+    if new_reports is some(reports) {
+      reports.starts_with(was) and reports.size <= was.size + new_marks(marked, marks, id)
+    } else {
+      may_moderate(before, tx, id)
+        and after.company.answers.get(id) == before.company.answers.get(id)
+    }
   })
 }

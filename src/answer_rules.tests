@@ -1,7 +1,7 @@
 import server/members
 import server/saved_state
 import ./company { add_answer }
-import ./state { anns_post, broken_rule, broken_rule_in, database, sample }
+import ./state { anns_post, broken_rule, broken_rule_in, database, edit_diary, sample }
 
 // A change by someone who has an account, and so an address.
 fn change_by(name: Str, role: Role = :member) -> Tx {
@@ -95,4 +95,54 @@ test "an answer doesn't have the minute that it was written" {
     ..hanas,
     hour: hanas.hour + 1m,
   }) == "the time of what's said in a thread is only saved to the hour"
+}
+
+const report_rule =
+  "a person reports an answer once, and only a moderator who didn't write it dismisses that"
+
+test "only another moderator hides an answer, or clears its reports" {
+  (name, role) = each(("hana", Role.admin), ("bo", Role.member), ("mo", Role.moderator))
+  var before = with_office("hana")
+  before.company.reports.put((1, 1), [:attack])
+  (tx, hidden) = (change_by(name, role), Answer { ..hanas, is_hidden: true })
+  expect broken_rule_in(before, tx, db => db.company.answers.put((1, 1), hidden))
+    == if name == "mo" {
+      ""
+    } else {
+      "only a moderator who didn't write an answer hides or restores it"
+    }
+
+  expect broken_rule_in(before, tx, db => db.company.reports.remove((1, 1)))
+    == if name == "mo" { "" } else { report_rule }
+}
+
+test "an answer's reports don't go as it's hidden, change, or grow without a mark in a diary" {
+  var before = with_office("hana")
+  before.company.reports.put((1, 1), [:attack])
+  way = each(0..3)
+  broken = broken_rule_in(before, change_by("mo", :moderator), db => match way {
+    0 => {
+      db.company.answers.put((1, 1), Answer { ..hanas, is_hidden: true })
+      db.company.reports.remove((1, 1))
+    }
+    1 => db.company.reports.put((1, 1), [:unmasking])
+    else => db.company.reports.put((1, 1), [:attack, :attack])
+  })
+
+  expect broken == report_rule
+}
+
+test "a report of an answer counts among a day's 50" {
+  var before = with_office("hana")
+  (count, is_counted) = (each(49, 50), each(true, false))
+  edit_diary(edit before, "bo", diary => { diary.latest_day.reports = count })
+  broken = broken_rule(before, "bo", :member, db => {
+    db.company.reports.put((1, 1), [:attack])
+    edit_diary(edit db, "bo", diary => {
+      diary.reported_answers.add((1, 1))
+      if is_counted { diary.latest_day.reports += 1 }
+    })
+  })
+
+  expect (broken == "") == (count == 49 and is_counted)
 }

@@ -9,6 +9,7 @@ import ./people { id_of, invited, joined }
 import ./posting { replied, started }
 import ./roles { Role }
 import ./threads
+import ./moderation
 
 // Returns someone who has joined, and is Head of People.
 pub fn in_office(name: Str, role: Role = :member) -> TestClient {
@@ -120,5 +121,39 @@ test "an answer makes its thread active, and its time is only kept to the hour" 
     expect "{hour}" == "2027-03-01T10:00:00.000Z"
     first = hana.send(Server.threads.list(none, "", :active, 1)).threads[0]
     expect (first.title, first.active_hour, first.replies) == ("Pay", hour, 0)
+  })
+}
+
+test "hiding an answer makes room for another, and it can be shown again past 20"
+    with scenarios, test_tabs {
+  play(() => {
+    (hana, mo) = (in_office("hana"), joined("mo", :moderator))
+    _ = started(hana, "Pay")
+    for _ in 0..20 { _ = answered(hana, 1) }
+    tab = mo.open_tab("/threads/1")
+    tab.click("More for answer 7")
+    tab.click("Hide answer")
+    expect answered(hana, 1) == (1, 21)
+    mo.send(Server.moderation.set_answer_hidden((1, 7), false))
+    wait(3s)
+    expect tab.count(css(".signature")) == 21
+    expect answered(hana, 1) fails e and e.message == "This thread has 20 answers already."
+  })
+}
+
+test "a thread's screen doesn't show which office-holder wrote an answer"
+    with scenarios, test_tabs {
+  play(() => {
+    role = each(Role.member, Role.moderator)
+    holders = [in_office("hana", role), in_office("ivo", role)]
+    _ = started(joined("ann"), "Pay")
+    _ = answered(holders[0], 1)
+    screens = holders.map(holder => {
+      tab = holder.open_tab("/threads/1")
+      tab.click("More for answer 1")
+      tab.screen()
+    })
+
+    expect screens[0] == screens[1]
   })
 }

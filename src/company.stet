@@ -1,6 +1,7 @@
-// Who may speak for the company, and what they've said. These rows name people, so they're kept
-// apart from the forum's, and none of them has an alias.
+// Who may speak for the company, and what they've said. Offices and answers name people, so they're
+// kept apart from the forum's tables, and none of them has an alias.
 import server/store
+import ../share/house_rules { Ground }
 import ../share/post_ids { AnswerId, thread_of }
 import ./forum { PostText }
 
@@ -27,9 +28,12 @@ pub AnswerIndexes is store.Indexes<AnswerId, Answer> {
 pub type Company {
   pub offices: store.Table<Text, Office> = store.Table(),  // by account
   pub answers: store.Table<AnswerId, Answer, store.InMemory, AnswerIndexes> = store.Table(),
+  pub reports: store.Table<AnswerId, List<Ground>> = store.Table(),  // only those that are open
 }
 
 pub Company is store.Tables
+
+pub fn Company.reports_of(self, id: AnswerId) -> List<Ground> { @reports.get(id) else [] }
 
 // Each function below takes just one table, so the secrecy proofs can see that it reads no other.
 pub type Answers = store.Table<AnswerId, Answer, store.InMemory, AnswerIndexes>

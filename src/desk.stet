@@ -3,9 +3,11 @@
 import fields
 import server/backend { Now, User }
 import ../share/house_rules { Ground }
-import ../share/post_ids { PostId }
+import ../share/post_ids { AnswerId, PostId, thread_of }
 import ./access { Viewer }
+import ./company { Answer, Company }
 import ./forum { Forum }
+import ./readable { ReadableAnswer }
 import ./shown { Quote, ShownStrike }
 import ./state { State }
 import ./strikes { Strike }
@@ -49,6 +51,42 @@ fn case_of(viewer: Viewer, post: Quote, reports: [Ground], strike: Strike?, now:
     strike: strike.map(it => ShownStrike(it)),
     i_struck: viewer.diary.struck.has(id),
     needs_second_opinion: strike is some(it) and access.needs_second_opinion(viewer, id, it, now),
+  }
+}
+
+// An answer, which moderators can read even if it's hidden.
+pub data AnswerCase {
+  key id: AnswerId,
+  title: Text,
+  answer: ReadableAnswer,
+  is_hidden: Bool,
+  reports: List<Ground>,
+}
+
+export query answer_case(user: User, db: State, id: AnswerId) -> AnswerCase {
+  _ = access.moderator(db.diaries, user)
+  case_of_answer(db.forum, db.company, id, access.answer(db.company, id))
+}
+
+export query waiting_answers(user: User, db: State) -> List<AnswerCase> {
+  _ = access.moderator(db.diaries, user)
+  reported_answers(db.forum, db.company)
+}
+
+fn reported_answers(forum: Forum, company: Company) -> List<AnswerCase> {
+  company.reports.all().keys().map(id => {
+    answer = company.answers.get(id) else panic("a report has its answer")
+    case_of_answer(forum, company, id, answer)
+  })
+}
+
+fn case_of_answer(forum: Forum, company: Company, id: AnswerId, answer: Answer) -> AnswerCase {
+  AnswerCase {
+    id,
+    title: readable.thread(forum, thread_of(id)).title,
+    answer: ReadableAnswer(answer),
+    is_hidden: answer.is_hidden,
+    reports: company.reports_of(id),
   }
 }
 

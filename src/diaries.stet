@@ -4,7 +4,7 @@
 import server/backend { Tx, User }
 import server/store
 import ../share/aliases { Alias }
-import ../share/post_ids { PostId, thread_of }
+import ../share/post_ids { AnswerId, PostId, thread_of }
 import ./forum { Forum, in_thread, Post }
 import ./standing { Standing, StrikeDates }
 import ./strikes { Strike }
@@ -16,6 +16,7 @@ pub data Diary {
   struck: Set<PostId> = Set(),  // as a moderator
   news_read: Size = 0,          // what `news_count` was when they last looked at their strikes
   latest_day: DayCount = DayCount {},
+  reported_answers: Set<AnswerId> = Set(),
 }
 
 // What a person has added to the forum in one day, under all of their aliases.
@@ -53,6 +54,12 @@ pub fn Diary.note_strike(edit self, id: PostId) { @struck.add(id) }
 
 pub fn Diary.note_report(edit self, id: PostId, now: Moment) {
   @reported.add(id)
+  @latest_day = @added_today(now)
+  @latest_day.reports += 1
+}
+
+pub fn Diary.note_answer_report(edit self, id: AnswerId, now: Moment) {
+  @reported_answers.add(id)
   @latest_day = @added_today(now)
   @latest_day.reports += 1
 }

@@ -26,7 +26,7 @@ pub data ShownPost {
 
 // `signed` is none if it's hidden. Nothing here says whether the reader wrote it, since a
 // screenshot would then put their address beside their alias.
-pub data ShownAnswer { key id: AnswerId, signed: ReadableAnswer? }
+pub data ShownAnswer { key id: AnswerId, signed: ReadableAnswer?, i_reported: Bool }
 
 pub data Discussion {
   id: Int,
@@ -35,6 +35,7 @@ pub data Discussion {
   posts: List<ShownPost>,
   answers: List<ShownAnswer>,
   my_office: Text?,
+  is_moderator: Bool,
 }
 
 export query read(user: User, db: State, id: Int) -> Discussion {
@@ -56,9 +57,21 @@ fn discussion(
     shown_post(viewer, post_id, post, mark_on(forum, viewer, post_id), may_moderate)
   })
 
-  answers = readable.answers_in(company.answers, id)
-    .map(((answer_id, signed)) => ShownAnswer { id: answer_id, signed })
-  Discussion { id, title: thread.title, topic: thread.topic, posts, answers, my_office }
+  answers = readable.answers_in(company.answers, id).map(((answer_id, signed)) => ShownAnswer {
+    id: answer_id,
+    signed,
+    i_reported: viewer.diary.reported_answers.has(answer_id),
+  })
+
+  Discussion {
+    id,
+    title: thread.title,
+    topic: thread.topic,
+    posts,
+    answers,
+    my_office,
+    is_moderator: viewer.is_moderator,
+  }
 }
 
 type Mark = unmarked | struck | lifted

@@ -2,8 +2,9 @@
 import calls { Seen }
 import server/backend { Tx }
 import ../share/house_rules { Ground, Verdict }
-import ../share/post_ids { PostId }
+import ../share/post_ids { AnswerId, PostId }
 import ./access { Viewer }
+import ./company { Answer }
 import ./diaries { Diary }
 import ./forum { close_reports, Forum, Post }
 import ./roles { Role }
@@ -60,6 +61,11 @@ fn add_reason(edit forum: Forum, id: PostId, reason: Reason, now: Moment) {
 export mutation set_hidden(edit db: State, edit tx: Tx, id: PostId, is_hidden: Bool) {
   post = access.post_to(:moderate, db.forum, access.actor(db.diaries, tx), id)
   db.forum.posts.put(id, Post { ..post, is_hidden })
+}
+
+export mutation set_answer_hidden(edit db: State, edit tx: Tx, id: AnswerId, is_hidden: Bool) {
+  answer = access.answer_to_moderate(db.company, tx, id)
+  db.company.answers.put(id, Answer { ..answer, is_hidden })
 }
 
 // A strike can be lifted at any time, even with no contest or after one has failed.

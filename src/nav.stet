@@ -12,6 +12,10 @@ export query summary(user: User, db: State, now: Now) -> Summary {
   Summary {
     is_admin: roles.with_rank(user.role) is :admin,
     has_strike_news: viewer.diary.news_count(db.forum) > viewer.diary.news_read,
-    waiting: if viewer.is_moderator { db.forum.awaiting_moderators(now).size } else { none },
+    waiting: if viewer.is_moderator {
+      db.forum.awaiting_moderators(now).size + db.company.reports.size()
+    } else {
+      none
+    },
   }
 }

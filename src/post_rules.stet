@@ -87,7 +87,9 @@ fn all_differences(first: Set<PostId>, second: Set<PostId>, rule: fn(PostId) -> 
 // These marks are all that stops a second report or reason, or a moderator's own second opinion.
 pub fn marks_are_kept(before: State, after: State, tx: Tx) -> Bool {
   (was, diary) = (before.diaries.of_actor(tx), after.diaries.of_actor(tx))
-  was.reported.all(id => diary.reported.has(id)) and was.struck.all(id => diary.struck.has(id))
+  was.reported.all(id => diary.reported.has(id))
+    and was.struck.all(id => diary.struck.has(id))
+    and was.reported_answers.all(id => diary.reported_answers.has(id))
 }
 
 // Each new post or report is counted in its sender's diary, and the counts change in no other way.
@@ -95,7 +97,8 @@ pub fn nobody_floods(before: State, after: State, tx: Tx) -> Bool {
   (was, diary) = (before.diaries.of_actor(tx), after.diaries.of_actor(tx))
   (earlier, today) = (was.added_today(tx.now), diary.added_today(tx.now))
   new_posts = after.forum.posts.size() - before.forum.posts.size()
-  new_reports = diary.reported.size - was.reported.size
+  new_reports = (diary.reported.size - was.reported.size)
+    + (diary.reported_answers.size - was.reported_answers.size)
   today.posts - earlier.posts == new_posts
     and today.reports - earlier.reports == new_reports
     and (new_posts == 0 or today.posts <= 200)

@@ -96,10 +96,11 @@ test "a diary's mark doesn't come or go without the post's count" {
   expect broken == "a person counts once among those who agree"
 }
 
-test "nobody forgets having reported a post or given it a strike" {
+test "nobody forgets having reported a post or an answer, or given a strike" {
   var before = sample()
   marks = Set.of([anns_post])
-  marked = each(Diary { reported: marks }, Diary { struck: marks })
+  marked =
+    each(Diary { reported: marks }, Diary { struck: marks }, Diary { reported_answers: marks })
   edit_diary(edit before, "mo", diary => { diary = marked })
   broken = broken_rule(before, "mo", :admin, db => edit_diary(edit db, "mo", diary => {
     diary = Diary {}

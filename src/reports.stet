@@ -1,9 +1,9 @@
-// Members point moderators to a post. A report is only a choice of house rule, with no words that
-// could show who sent it.
+// Members point moderators to a post or an answer. A report is only a choice of house rule, with no
+// words that could show who sent it.
 import calls { Seen }
 import server/backend { Tx }
 import ../share/house_rules { Ground }
-import ../share/post_ids { PostId }
+import ../share/post_ids { AnswerId, PostId }
 import ./access
 import ./forum { add_report }
 import ./state { State }
@@ -28,4 +28,33 @@ export mutation dismiss(edit db: State, edit tx: Tx, id: PostId, seen: Seen<List
   _ = access.post_to(:moderate, db.forum, access.actor(db.diaries, tx), id)
   seen.check_unchanged(db.forum.reports_of(id))
   db.forum.reports.remove(id)
+}
+
+export mutation send_for_answer(edit db: State, edit tx: Tx, id: AnswerId, ground: Ground) {
+  viewer = access.actor(db.diaries, tx)
+  access.check_may_report_answer(db.company, tx, id)
+  if viewer.diary.reported_answers.has(id) {
+    fail calls.invalid("You've already reported this answer.")
+  }
+
+  access.check_may_report(viewer, tx.now)
+  add_report(edit db.company.reports, id, ground)
+
+  var diary = copy viewer.diary
+  diary.note_answer_report(id, tx.now)
+  db.diaries.save(tx, diary)
+}
+
+export mutation dismiss_for_answer(
+  edit db: State,
+  edit tx: Tx,
+  id: AnswerId,
+  seen: Seen<List<Ground>>,
+) {
+  claim if succeeds { seen.value == (old db).company.reports_of(id) }
+  claim db.company.reports.differs_only_at(old db.company.reports, id)
+
+  _ = access.answer_to_moderate(db.company, tx, id)
+  seen.check_unchanged(db.company.reports_of(id))
+  db.company.reports.remove(id)
 }

@@ -1,11 +1,13 @@
 import test_tabs { BrowserTab, css }
 import server/scenarios { move_clock, wait }
+import ./answering { answered, in_office }
 import ./main { play }
 import ./moderation { ruled, struck }
 import ./my_strikes { contested }
 import ./people { joined }
 import ./posting { replied, started }
 import ./desk
+import ./discussion
 
 test "a report reaches the moderators, who can dismiss it" with scenarios, test_tabs {
   play(() => {
@@ -123,5 +125,68 @@ test "a person gets 50 reports a day" with scenarios {
     _ = replied(bo, id)
     move_clock(15h)
     bo.send(report)
+  })
+}
+
+test "reports of posts and of answers share the day's 50" with scenarios {
+  play(() => {
+    (hana, bo) = (in_office("hana"), joined("bo"))
+    id = started(hana, "Pay")
+    for _ in 0..49 { bo.send(Server.reports.send(replied(hana, id), :disruption)) }
+    bo.send(Server.reports.send_for_answer(answered(hana, 1), :disruption))
+    limit = "You've reached the limit of 50 reports in a day."
+    expect bo.send(Server.reports.send(id, :disruption)) fails e and e.message == limit
+    report = Server.reports.send_for_answer(answered(hana, 1), :disruption)
+    expect bo.send(report) fails e and e.message == limit
+    move_clock(15h)
+    bo.send(report)
+  })
+}
+
+test "a reported answer waits for a moderator who didn't write it, even once it's hidden"
+    with scenarios, test_tabs {
+  play(() => {
+    (ann, bo, mo, mi) =
+      (joined("ann"), joined("bo"), in_office("mo", :moderator), joined("mi", :moderator))
+    _ = started(ann, "Pay")
+    id = answered(mo, 1, "Ask the zebra.")
+    tab = bo.open_tab("/threads/1")
+    tab.click("More for answer 1")
+    tab.click("Report…")
+    tab.click("Unmasking")
+    tab.click("Send report")
+    report = Server.reports.send_for_answer(id, :attack)
+    expect bo.send(report) fails e and e.message == "You've already reported this answer."
+    expect mo.send(report) fails e and e.message == "That's your own answer."
+    for other in [copy mo, copy bo] {
+      expect other.send(Server.moderation.set_answer_hidden(id, true)) fails e
+        and e.kind is :forbidden
+      expect other.send(Server.reports.dismiss_for_answer(id, Seen.of([:unmasking]))) fails e
+        and e.kind is :forbidden
+    }
+
+    expect mi.send(Server.reports.dismiss_for_answer(id, Seen.of([]))) fails e
+      and e.code == "changed_elsewhere"
+    queue = mi.open_tab("/moderation")
+    expect queue.is_visible("Waiting (1)") and queue.texts(css("nav .count")) == ["1"]
+    expect not queue.is_visible("Give a strike…") and mi.send(Server.desk.waiting()).is_empty()
+    queue.click("Hide answer")
+    wait(3s)
+    expect tab.texts(css(".answer")) == ["An answer was hidden by a moderator."]
+    for member in [copy ann, copy bo] {
+      sent = member.post_call(Server.discussion.read(1))
+      expect not ["zebra", "mo@", "Head of"].any(word => sent.contains(word))
+      expect member.send(Server.desk.answer_case(id)) fails e and e.kind is :forbidden
+      expect member.send(report) fails e and e.message == "That answer is no longer shown."
+    }
+
+    expect queue.texts(css(".reports .badge")) == ["Unmasking: 1 report"]
+    queue.click("Dismiss reports")
+    expect queue.is_visible("Nothing is waiting for a moderator.")
+    queue.visit("/threads/1")
+    queue.click("Open in moderation")
+    queue.click("Show answer again")
+    wait(3s)
+    expect tab.texts(css(".answer .words")) == ["Ask the zebra."]
   })
 }

@@ -4,7 +4,7 @@ import calls { CallError, Seen }
 import error
 import server/backend { Now, Tx, User }
 import ../share/house_rules { Ground, Verdict }
-import ../share/post_ids { PostId }
+import ../share/post_ids { AnswerId, PostId }
 import ../share/topics { Topic }
 import ./access
 import ./agreeing
@@ -36,6 +36,8 @@ pub type Query =
   | case(id: PostId)
   | waiting
   | log
+  | answer_case(id: AnswerId)
+  | waiting_answers
 
 pub type Mutation =
   | start(title: Title, topic: Topic, text: PostText)
@@ -51,6 +53,9 @@ pub type Mutation =
   | contest(id: PostId, hold_back: Bool, text: Note)
   | dismiss_notice(total: Size)
   | answer(thread: Int, text: PostText)
+  | report_answer(id: AnswerId, ground: Ground)
+  | dismiss_for_answer(id: AnswerId, seen: Seen<List<Ground>>)
+  | set_answer_hidden(id: AnswerId, is_hidden: Bool)
 
 // All that a query sends. A refusal could give a secret away too, so it counts as an answer.
 pub type Answer =
@@ -64,6 +69,8 @@ pub type Answer =
   | case(desk.Case)
   | cases(List<desk.Case>)
   | log(List<desk.LogRow>)
+  | answer_case(desk.AnswerCase)
+  | answer_cases(List<desk.AnswerCase>)
   | refused(CallError)
   | failed(error.Error)
 
@@ -88,6 +95,8 @@ fn Query.run(self, db: State, reader: User, now: Now) -> Answer {
     :case(id) => :case(desk.case(reader, db, now, id))
     :waiting => :cases(desk.waiting(reader, db, now))
     :log => :log(desk.log(reader, db, now))
+    :answer_case(id) => :answer_case(desk.answer_case(reader, db, id))
+    :waiting_answers => :answer_cases(desk.waiting_answers(reader, db))
   }
 }
 
@@ -133,6 +142,12 @@ pub fn Mutation.keeps_alike(
       worlds.stay(alike, (db, tx) => my_notice.dismiss(edit db, edit tx, total))
     :answer(thread, text) =>
       worlds.stay(alike, (db, tx) => answering.answer(edit db, edit tx, thread, text))
+    :report_answer(id, ground) =>
+      worlds.stay(alike, (db, tx) => reports.send_for_answer(edit db, edit tx, id, ground))
+    :dismiss_for_answer(id, seen) =>
+      worlds.stay(alike, (db, tx) => reports.dismiss_for_answer(edit db, edit tx, id, seen))
+    :set_answer_hidden(id, is_hidden) =>
+      worlds.stay(alike, (db, tx) => moderation.set_answer_hidden(edit db, edit tx, id, is_hidden))
   }
 }
 

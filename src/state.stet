@@ -211,5 +211,17 @@ pub State is saved_state.Stored {
       answer_rules.answers_need_room(before, after),
     )
     proved require answer_had_room
+
+    answer_hidden_fairly = tx.keeps_rule(
+      "only a moderator who didn't write an answer hides or restores it",
+      answer_rules.only_moderators_hide(before, after, tx),
+    )
+    proved require answer_hidden_fairly
+
+    answer_reports_wait = tx.keeps_rule(
+      "a person reports an answer once, and only a moderator who didn't write it dismisses that",
+      answer_rules.reports_count_once_and_stay_open(before, after, tx),
+    )
+    proved require answer_reports_wait
   }
 }

@@ -104,7 +104,7 @@ pub fn reports_and_reasons_count_once(before: State, after: State, tx: Tx) -> Bo
   })
 }
 
-fn new_marks(before: Set<PostId>, after: Set<PostId>, id: PostId) -> Int {
+pub fn new_marks(before: Set<PostId>, after: Set<PostId>, id: PostId) -> Int {
   if after.has(id) and not before.has(id) { 1 } else { 0 }
 }
 

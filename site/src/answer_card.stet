@@ -1,16 +1,28 @@
-// An answer from the company, which has to look unlike any post.
+// An answer from the company, which has to look unlike any post. The buttons are the same on the
+// reader's own, so that a screenshot doesn't put their address beside their alias. The server
+// refuses those.
 import icons { Icon }
-import ../../share/post_ids { number_of }
+import widgets/menus
+import ../../share/post_ids { number_of, thread_of }
 import ../../src/discussion { ShownAnswer }
+import ../../src/moderation
 import ../../src/readable { ReadableAnswer }
+import ../../src/reports
 import ./parts { Day }
+import ./post_menu { ReportDialog }
 
-pub view AnswerCard(answer: ShownAnswer) {
-  <article class="answer" class.gone={answer.signed is none} id="answer-{number_of(answer.id)}">
+pub view AnswerCard(answer: ShownAnswer, is_moderator: Bool) {
+  live number = number_of(answer.id)
+
+  <article class="answer" class.gone={answer.signed is none} id="answer-{@number}">
     if answer.signed is some(signed) {
       <SignedAnswer answer={signed}/>
+      <footer class="row"><AnswerMenu answer={answer} is_moderator={is_moderator}/></footer>
     } else {
       <p class="words gone">"An answer was hidden by a moderator."</p>
+      if is_moderator {
+        <a href="/moderation/{thread_of(answer.id)}/answers/{@number}">"Open in moderation"</a>
+      }
     }
   </article>
 }
@@ -23,4 +35,32 @@ pub view SignedAnswer(answer: ReadableAnswer) {
   </header>
   <p class="signature"><strong>{answer.office}</strong><span>{answer.address}</span></p>
   <p class="words">{answer.text}</p>
+}
+
+view AnswerMenu(answer: ShownAnswer, is_moderator: Bool) {
+  live number = number_of(answer.id)
+  var is_reporting = false
+
+  <menus.Menu class="ghost icon small end" aria-label="More for answer {@number}">
+    view label() { <Icon name={icons.ellipsis}/> }
+    <menus.MenuItem disabled={answer.i_reported} on.click={@is_reporting = true}>
+      <Icon name={icons.flag}/>
+      if answer.i_reported { "You've reported this" } else { "Report…" }
+    </menus.MenuItem>
+    if is_moderator {
+      <menus.MenuItem on.click={await Server.moderation.set_answer_hidden(answer.id, true)}>
+        <Icon name={icons.eye_off}/>"Hide answer"
+      </menus.MenuItem>
+      <menus.MenuLink href="/moderation/{thread_of(answer.id)}/answers/{@number}">
+        <Icon name={icons.scale}/>"Open in moderation"
+      </menus.MenuLink>
+    }
+  </menus.Menu>
+  if @is_reporting {
+    <ReportDialog
+      noun="answer"
+      on.send={await Server.reports.send_for_answer(answer.id, value)}
+      on.close={@is_reporting = false}
+    />
+  }
 }

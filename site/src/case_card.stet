@@ -1,15 +1,17 @@
-// A post with all that moderators know of it, and what they can do about it. The buttons are the
-// same on a moderator's own post, so that sharing this screen doesn't give them away. The server
-// refuses those.
+// A post or an answer with all that moderators know of it, and what they can do about it. The
+// buttons are the same on a moderator's own, so that sharing this screen doesn't give them away.
+// The server refuses those.
 import calls { Seen }
 import icons { Icon }
 import widgets/dialog
 import widgets/toasts
 import ../../share/house_rules { Ground, Verdict }
-import ../../src/desk { Case }
+import ../../share/post_ids { number_of, thread_of }
+import ../../src/desk { AnswerCase, Case }
 import ../../src/moderation
 import ../../src/reports
 import ../../src/shown { Quote, ShownStrike }
+import ./answer_card { SignedAnswer }
 import ./parts { LongField }
 import ./strike_dialog { StrikeDialog }
 import ./strike_parts { QuotedPost, StrikeStory }
@@ -27,6 +29,32 @@ pub view CaseCard(case: Case) {
         "You gave this strike, so for two days only another moderator can uphold it."
       </small>
     }
+  </article>
+}
+
+pub view AnswerCaseCard(case: AnswerCase) {
+  live dismissal = calls.deciding_on(case.reports)
+
+  <article class="answer">
+    <SignedAnswer answer={case.answer}/>
+    <p class="row">
+      <a href="/threads/{thread_of(case.id)}#answer-{number_of(case.id)}">{case.title}</a>
+      if case.is_hidden { <span class="badge">"Hidden"</span> }
+    </p>
+    if not case.reports.is_empty() { <Reports grounds={case.reports}/> }
+    <footer class="row">
+      if not case.reports.is_empty() {
+        <button on.click={await Server.reports.dismiss_for_answer(case.id, @dismissal.seen)}>
+          "Dismiss reports"
+        </button>
+      }
+      <button
+        class="ghost end"
+        on.click={await Server.moderation.set_answer_hidden(case.id, not case.is_hidden)}
+      >
+        if case.is_hidden { "Show answer again" } else { "Hide answer" }
+      </button>
+    </footer>
   </article>
 }
 

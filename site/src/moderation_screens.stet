@@ -1,9 +1,9 @@
-// The moderators' queue, their log of strikes, and one post's case.
+// The moderators' queue, their log of strikes, and the case of one post or answer.
 import icons { Icon }
 import extra/data_table { DataTable }
 import widgets/tabs
 import ../../src/desk { LogRow }
-import ./case_card { CaseCard }
+import ./case_card { AnswerCaseCard, CaseCard }
 import ./layout { Shell }
 import ./parts { Day }
 
@@ -11,7 +11,9 @@ type Tab = queue | log
 
 view ModerationScreen(edit tab: Tab = :queue) at "/moderation" in Shell {
   live cases = await Server.desk.waiting()
+  live answers = await Server.desk.waiting_answers()
   live rows = await Server.desk.log()
+  live waiting = @cases.size + @answers.size
 
   <title>"Moderation"</title>
   <header>
@@ -24,15 +26,16 @@ view ModerationScreen(edit tab: Tab = :queue) at "/moderation" in Shell {
   </header>
   <tabs.Tabs id="desk" aria-label="Lists" items={Tab.all} selected={@tab} on.select={@tab = value}>
     view label(item) {
-      if item is :queue { "Waiting ({@cases.size})" } else { "All strikes" }
+      if item is :queue { "Waiting ({@waiting})" } else { "All strikes" }
     }
   </tabs.Tabs>
   <tabs.Panel id="desk" class="stack">
     if @tab is :log {
       <StrikeLog rows={@rows}/>
     } else {
-      if @cases.is_empty() { <p class="empty">"Nothing is waiting for a moderator."</p> }
+      if @waiting == 0 { <p class="empty">"Nothing is waiting for a moderator."</p> }
       for case in @cases key case.post.id { <CaseCard case={case}/> }
+      for case in @answers { <AnswerCaseCard case={case}/> }
     }
   </tabs.Panel>
 }
@@ -72,4 +75,18 @@ view CaseScreen(thread: Int, number: Int) at "/moderation/{thread}/{number}" in 
     <h1>"A post by {@case.post.mask.name}"</h1>
   </div>
   <CaseCard case={@case}/>
+}
+
+view AnswerCaseScreen(
+  thread: Int,
+  number: Int,
+) at "/moderation/{thread}/answers/{number}" in Shell {
+  live case = await Server.desk.answer_case((thread, number))
+
+  <title>"Moderation"</title>
+  <div class="thread-heading">
+    <a href="/moderation" class="back"><Icon name={icons.arrow_left}/>"All that's waiting"</a>
+    <h1>"An answer from the company"</h1>
+  </div>
+  <AnswerCaseCard case={@case}/>
 }

@@ -3,7 +3,8 @@ import icons { Icon }
 import widgets/dialog
 import widgets/menus
 import widgets/toasts
-import ../../share/post_ids { number_of, PostId, thread_of }
+import ../../share/house_rules { Ground }
+import ../../share/post_ids { number_of, thread_of }
 import ../../src/discussion { ShownPost }
 import ../../src/moderation
 import ../../src/reports
@@ -35,23 +36,29 @@ pub view PostMenu(post: ShownPost) {
     }
   </menus.Menu>
   if @is_reporting {
-    <ReportDialog id={post.id} on.close={@is_reporting = false}/>
+    <ReportDialog
+      noun="post"
+      on.send={await Server.reports.send(post.id, value)}
+      on.close={@is_reporting = false}
+    />
   }
   if @is_striking {
     <StrikeDialog id={post.id} alias={post.mask.name} on.close={@is_striking = false}/>
   }
 }
 
-view ReportDialog(id: PostId, on.close) {
-  <dialog.Dialog aria-label="Report this post" on.close={on.close()}>
+pub view ReportDialog(noun: Str, on.send: Ground, on.close) {
+  fn send(ground: Ground) { await on.send(ground) }
+
+  <dialog.Dialog aria-label="Report this {noun}" on.close={on.close()}>
     <form
       on.submit={
-        await Server.reports.send(id, form)
+        await send(form)
         toasts.show("Reported. A moderator will take a look.", kind: :success)
         await on.close()
       }
     >
-      <h2>"Report this post"</h2>
+      <h2>"Report this {noun}"</h2>
       <GroundPicker/>
       <p class="muted">"Neither the moderators nor the writer will know that it was you."</p>
       <footer>

@@ -67,7 +67,9 @@ view ThreadScreen(id: Int) at "/threads/{id}" in Shell {
 }
 
 view Answers(thread: Discussion, opening: ShownPost) {
-  for answer in thread.answers { <AnswerCard answer={answer}/> }
+  for answer in thread.answers {
+    <AnswerCard answer={answer} is_moderator={thread.is_moderator}/>
+  }
   <AnswerBox
     thread={thread.id}
     office={thread.my_office}
