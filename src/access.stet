@@ -6,7 +6,7 @@ import ../share/house_rules {
   full_thread_message, max_daily_posts, max_daily_reports, max_thread_answers, max_thread_posts,
   second_opinion_time,
 }
-import ../share/post_ids { AnswerId, PostId }
+import ../share/post_ids { AnswerId, opening_of, PostId }
 import ./company { Answer, Company, count_shown_answers, Office }
 import ./diaries { Diaries, Diary }
 import ./forum { count_shown, Forum, Post, shows_opening, Thread }
@@ -84,6 +84,18 @@ pub fn answer_to_moderate(company: Company, tx: Tx, id: AnswerId) -> Answer {
   }
 
   found
+}
+
+pub fn is_starter(forum: Forum, viewer: Viewer, thread: Int) -> Bool {
+  alias = forum.posts.read(opening_of(thread), post => post.alias) else return false
+  viewer.diary.wears(thread, alias)
+}
+
+// Whether the viewer may ask for an answer in this thread, or resolve it.
+pub fn check_may_signal(forum: Forum, viewer: Viewer, id: Int) {
+  _ = thread(forum, id)
+  if not is_starter(forum, viewer, id) { fail calls.forbidden("You didn't start this thread.") }
+  check_shows_opening(forum, id)
 }
 
 fn check_shows_opening(forum: Forum, id: Int) {

@@ -18,6 +18,7 @@ test "each route keeps users apart" with scenarios {
   access_test.run(play, set_up_users, [
     :shared("/_calls/agreeing/*"),
     :shared("/_calls/answering/*"),
+    :shared("/_calls/asking/*"),
     :shared("/_calls/crowd/*"),
     :shared("/_calls/discussion/*"),
     :shared("/_calls/nav/*"),

@@ -1,13 +1,14 @@
-// The rules about offices and answers, each of which compares the State before a change with the
-// State after it. `State.rules` enforces them.
+// The rules about offices, answers and a thread's status, each of which compares the State before a
+// change with the State after it. `State.rules` enforces them.
 import server/backend { Tx }
-import ../share/post_ids { AnswerId, thread_of }
+import ../share/post_ids { AnswerId, opening_of, thread_of }
 import ./access
 import ./company { Answer, count_shown_answers }
 import ./forum { shows_opening }
 import ./roles { Role }
 import ./state { State }
-import ./strike_rules { new_marks }
+import ./status { status_of }
+import ./strike_rules { is_writer, new_marks }
 
 pub fn only_admins_give_offices(before: State, after: State, tx: Tx) -> Bool {
   after.company.offices.all_changes(before.company.offices, (_, _, _) => tx.role >= Role.admin.rank)
@@ -65,5 +66,20 @@ pub fn reports_count_once_and_stay_open(before: State, after: State, tx: Tx) -> 
       may_moderate(before, tx, id)
         and after.company.answers.get(id) == before.company.answers.get(id)
     }
+  })
+}
+
+// This goes by the later State, since a thread can be started and asked about in one change.
+pub fn only_starters_signal(before: State, after: State, tx: Tx) -> Bool {
+  after.forum.signals.all_changes(before.forum.signals, (thread, _, signal) => {
+    signal?.answers_before == after.company.answers.count_under(thread)
+      and is_writer(after, tx, opening_of(thread))
+      and shows_opening(after.forum.posts, thread)
+  })
+}
+
+pub fn only_answered_threads_are_resolved(before: State, after: State) -> Bool {
+  after.forum.signals.all_changes(before.forum.signals, (thread, _, signal) => {
+    signal?.kind != :resolved or status_of(before.forum, before.company, thread) == :answered
   })
 }

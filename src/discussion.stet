@@ -1,6 +1,7 @@
 // One thread, as its reader sees it.
 import server/backend { User }
 import ../share/post_ids { AnswerId, PostId, thread_of }
+import ../share/statuses { Status }
 import ../share/topics { Topic }
 import ./access { Viewer }
 import ./company { Company }
@@ -8,6 +9,7 @@ import ./forum { Forum }
 import ./readable { Body, ReadableAnswer, ReadablePost }
 import ./shown { Mask }
 import ./state { State }
+import ./status { status_of }
 
 pub data ShownPost {
   key id: PostId,
@@ -32,6 +34,7 @@ pub data Discussion {
   id: Int,
   title: Text,
   topic: Topic,
+  status: Status?,
   posts: List<ShownPost>,
   answers: List<ShownAnswer>,
   my_office: Text?,
@@ -67,6 +70,7 @@ fn discussion(
     id,
     title: thread.title,
     topic: thread.topic,
+    status: status_of(forum, company, id),
     posts,
     answers,
     my_office,

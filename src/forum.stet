@@ -41,11 +41,18 @@ pub PostIndexes is store.Indexes<PostId, Post> {
 
 fn key_of(alias: Alias) -> (Int, Int, Int) { (Int(alias.color), Int(alias.animal), alias.round) }
 
+pub type SignalKind = asked | resolved
+
+// The last thing that a thread's starter said about its answers. Hours can't say which came first,
+// so this has how many answers there were at the time, hidden or not.
+pub data Signal { kind: SignalKind, hour: Moment, answers_before: Int }
+
 pub type Forum {
   pub threads: store.Table<Int, Thread> = store.Table(),  // numbered from 1
   pub posts: store.Table<PostId, Post, store.InMemory, PostIndexes> = store.Table(),
   pub strikes: store.Table<PostId, Strike, store.InMemory, StrikeIndexes> = store.Table(),
   pub reports: store.Table<PostId, List<Ground>> = store.Table(),  // only those that are open
+  pub signals: store.Table<Int, Signal> = store.Table(),           // by thread
 }
 
 pub Forum is store.Tables

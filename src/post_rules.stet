@@ -124,6 +124,7 @@ pub fn only_hours_are_saved(before: State, after: State) -> Bool {
       is_on_the_hour,
     )
     and after.company.answers.all_new_values(before.company.answers, it => it.hour, is_on_the_hour)
+    and after.forum.signals.all_new_values(before.forum.signals, it => it.hour, is_on_the_hour)
 }
 
 fn is_on_the_hour(moment: Moment) -> Bool { moment.ms().floor_mod(3_600_000) == 0 }

@@ -5,6 +5,7 @@ import ../share/post_ids { PostId }
 import ../share/topics { Topic }
 import ./access
 import ./alias_draw
+import ./asking
 import ./chance
 import ./diaries { Diary }
 import ./forum { hour_of, Post, Posts, PostText, Thread, Title }
@@ -18,11 +19,16 @@ export mutation start(
   title: Title,
   topic: Topic,
   text: PostText,
+  also_ask: Bool = false,
 ) -> Int {
   access.check_may_post(db.forum, access.actor(db.diaries, tx), tx.now)
   thread =
     forum.add_thread(edit db.forum.threads, Thread { title, topic, active_hour: hour_of(tx.now) })
   _ = add_post(edit db, edit tx, thread, text, none)
+  if also_ask {
+    db.forum.signals.put(thread, asking.new_signal(:asked, db.company.answers, thread, tx.now))
+  }
+
   thread
 }
 

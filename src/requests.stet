@@ -9,6 +9,7 @@ import ../share/topics { Topic }
 import ./access
 import ./agreeing
 import ./answering
+import ./asking
 import ./desk
 import ./diaries
 import ./discussion
@@ -40,7 +41,7 @@ pub type Query =
   | waiting_answers
 
 pub type Mutation =
-  | start(title: Title, topic: Topic, text: PostText)
+  | start(title: Title, topic: Topic, text: PostText, also_ask: Bool)
   | reply(thread: Int, reply_to: Int?, text: PostText)
   | withdraw(id: PostId)
   | agree(id: PostId, agrees: Bool)
@@ -56,6 +57,8 @@ pub type Mutation =
   | report_answer(id: AnswerId, ground: Ground)
   | dismiss_for_answer(id: AnswerId, seen: Seen<List<Ground>>)
   | set_answer_hidden(id: AnswerId, is_hidden: Bool)
+  | ask(thread: Int)
+  | resolve(thread: Int, on_screen: List<Int>)
 
 // All that a query sends. A refusal could give a secret away too, so it counts as an answer.
 pub type Answer =
@@ -114,8 +117,8 @@ pub fn Mutation.keeps_alike(
   claim result
 
   match self {
-    :start(title, topic, text) =>
-      worlds.stay(alike, (db, tx) => posting.start(edit db, edit tx, title, topic, text))
+    :start(title, topic, text, ask) =>
+      worlds.stay(alike, (db, tx) => posting.start(edit db, edit tx, title, topic, text, ask))
     :reply(thread, to, text) =>
       worlds.stay(alike, (db, tx) => posting.reply(edit db, edit tx, thread, to, text))
     :withdraw(id) => worlds.stay(alike, (db, tx) => posting.withdraw(edit db, edit tx, id))
@@ -148,6 +151,9 @@ pub fn Mutation.keeps_alike(
       worlds.stay(alike, (db, tx) => reports.dismiss_for_answer(edit db, edit tx, id, seen))
     :set_answer_hidden(id, is_hidden) =>
       worlds.stay(alike, (db, tx) => moderation.set_answer_hidden(edit db, edit tx, id, is_hidden))
+    :ask(thread) => worlds.stay(alike, (db, tx) => asking.ask(edit db, edit tx, thread))
+    :resolve(thread, on_screen) =>
+      worlds.stay(alike, (db, tx) => asking.resolve(edit db, edit tx, thread, on_screen))
   }
 }
 

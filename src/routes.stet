@@ -5,6 +5,7 @@ import ./account
 import ./account_mail
 import ./agreeing
 import ./answering
+import ./asking
 import ./crowd
 import ./desk
 import ./discussion
@@ -28,6 +29,7 @@ pub fn add(edit router: backend.Router) {
   account.add_routes(edit router)
   agreeing.add_routes(edit router)
   answering.add_routes(edit router)
+  asking.add_routes(edit router)
   crowd.add_routes(edit router)
   desk.add_routes(edit router)
   discussion.add_routes(edit router)

@@ -223,5 +223,17 @@ pub State is saved_state.Stored {
       answer_rules.reports_count_once_and_stay_open(before, after, tx),
     )
     proved require answer_reports_wait
+
+    by_starter = tx.keeps_rule(
+      "only its starter asks about a thread or resolves it, while its opening post is shown",
+      answer_rules.only_starters_signal(before, after, tx),
+    )
+    proved require by_starter
+
+    was_answered = tx.keeps_rule(
+      "a thread is only resolved while it's answered",
+      answer_rules.only_answered_threads_are_resolved(before, after),
+    )
+    proved require was_answered
   }
 }

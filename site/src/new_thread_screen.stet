@@ -60,6 +60,7 @@ view NewThreadForm(topic: Topic, is_paused: Bool) {
       </select>
     </label>
     <LongField label="Your post" name="text" class="tall" required autocomplete="off"/>
+    <label><input type="checkbox" name="also_ask"/>"Ask the company for an answer"</label>
     <footer>
       <button type="button" class="ghost" on.click={router.push("/")}>"Cancel"</button>
       <button class="primary" disabled={is_paused}>"Post thread"</button>

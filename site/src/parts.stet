@@ -1,6 +1,7 @@
 // Small pieces that several screens draw.
 import icons { Icon }
 import locale
+import ../../share/statuses { kind_of, Status }
 import ../../share/topics { Topic }
 
 var now = Clock.now()
@@ -24,6 +25,15 @@ pub view Day(at: Moment) {
 }
 
 pub view TopicBadge(topic: Topic) { <span class="badge topic {topic.hue}">{topic.label}</span> }
+
+pub view StatusBadge(status: Status?) {
+  known = status else return
+
+  <span class="badge thread-status {kind_of(known).tone}">
+    {kind_of(known).label}
+    if known is :awaiting(since) { " since {locale.moment_date(since)}" }
+  </span>
+}
 
 // Like `layout.Field`, for text of several lines.
 pub view LongField(label: Str, ...textarea) {

@@ -11,8 +11,9 @@ import ./answer_card { AnswerCard }
 import ./answer_form { AnswerBox }
 import ./layout { Shell }
 import ./mask { MaskPicture, UnknownMask }
-import ./parts { SmallCrowdWarning, TopicBadge }
+import ./parts { SmallCrowdWarning, StatusBadge, TopicBadge }
 import ./post_card { PostCard }
+import ./starter_box { StarterBox }
 import ./strike_parts { PauseNotice }
 
 view ThreadScreen(id: Int) at "/threads/{id}" in Shell {
@@ -27,7 +28,7 @@ view ThreadScreen(id: Int) at "/threads/{id}" in Shell {
   <div class="thread-heading">
     <a href="/" class="back"><Icon name={icons.arrow_left}/>"All threads"</a>
     <h1>{@thread.title}</h1>
-    <TopicBadge topic={@thread.topic}/>
+    <div class="row"><TopicBadge topic={@thread.topic}/><StatusBadge status={@thread.status}/></div>
   </div>
   <div class="with-aside">
     <div class="stack">
@@ -70,6 +71,7 @@ view Answers(thread: Discussion, opening: ShownPost) {
   for answer in thread.answers {
     <AnswerCard answer={answer} is_moderator={thread.is_moderator}/>
   }
+  if opening.is_mine and opening.body is :words(_) { <StarterBox thread={thread}/> }
   <AnswerBox
     thread={thread.id}
     office={thread.my_office}
