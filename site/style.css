@@ -52,6 +52,8 @@ aside .card { --mask-size: 4rem }
 .chips { display: flex; flex-basis: 100%; gap: 0.4rem; margin: -3px; padding: 3px; overflow-x: auto }
 .chips > button { flex: none; border-radius: 2rem }
 .chips > [aria-pressed=true] { border-color: transparent; background: var(--foreground); color: var(--background) }
+.chips.statuses { flex: 1 1 auto }
+.awaiting { align-self: center; margin: 0 }
 .rows { padding: 0; overflow: hidden }
 .rows > li { --mask-size: 3rem; position: relative; display: flex; gap: 1rem; padding: 1.1rem 1.25rem }
 .rows > li + li { border-top: 1px solid var(--border) }

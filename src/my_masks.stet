@@ -3,16 +3,20 @@
 import server/backend { User }
 import ../share/aliases { Alias }
 import ../share/post_ids { PostId }
+import ../share/statuses { Status }
 import ./access { Viewer }
+import ./company { Company }
 import ./forum { Forum }
 import ./readable { ReadablePost, ReadableThread }
 import ./shown { Mask }
 import ./state { State }
+import ./status { status_of }
 
 // `posts_since` counts what others have written after this person's latest post.
 pub data MyMask {
   key thread: Int,
   title: Text,
+  status: Status?,
   mask: Mask,
   my_posts: Int,
   posts_since: Int,
@@ -21,10 +25,10 @@ pub data MyMask {
 
 // The thread that was active last comes first.
 export query list(user: User, db: State) -> List<MyMask> {
-  masks_of(db.forum, access.reader(db.diaries, user))
+  masks_of(db.forum, db.company, access.reader(db.diaries, user))
 }
 
-fn masks_of(forum: Forum, viewer: Viewer) -> List<MyMask> {
+fn masks_of(forum: Forum, company: Company, viewer: Viewer) -> List<MyMask> {
   threads = viewer.diary.aliases.keys()
   latest_first(
     threads.map(
@@ -33,6 +37,7 @@ fn masks_of(forum: Forum, viewer: Viewer) -> List<MyMask> {
         readable.thread(forum, id),
         readable.posts_in(forum.posts, id),
         viewer.diary.aliases[id],
+        status_of(forum, company, id),
       )
     )
   )
@@ -47,12 +52,14 @@ fn my_mask(
   thread: ReadableThread,
   posts: [(PostId, ReadablePost)],
   alias: Alias,
+  status: Status?,
 ) -> MyMask {
   latest = posts.find_last_where(((_, post)) => post.alias == alias)
     else panic("an alias comes with a post")
   MyMask {
     thread: id,
     title: thread.title,
+    status,
     mask: Mask(alias),
     my_posts: posts.count(((_, post)) => post.alias == alias),
     posts_since: posts[latest + 1..].count(((_, post)) => post.body is :words(_)),

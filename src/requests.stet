@@ -5,6 +5,7 @@ import error
 import server/backend { Now, Tx, User }
 import ../share/house_rules { Ground, Verdict }
 import ../share/post_ids { AnswerId, PostId }
+import ../share/statuses { StatusKind }
 import ../share/topics { Topic }
 import ./access
 import ./agreeing
@@ -27,7 +28,7 @@ import ./strikes { Note }
 import ./threads { Order, Search }
 
 pub type Query =
-  | list(topic: Topic?, search: Search, order: Order, page: Int)
+  | list(topic: Topic?, search: Search, order: Order, page: Int, status: StatusKind?)
   | read(thread: Int)
   | my_masks
   | my_strikes
@@ -88,7 +89,8 @@ pub fn Query.answer(self, db: State, reader: User, now: Now) -> Answer fails not
 
 fn Query.run(self, db: State, reader: User, now: Now) -> Answer {
   match self {
-    :list(topic, search, order, page) => :listing(threads.list(db, topic, search, order, page))
+    :list(topic, search, order, page, status) =>
+      :listing(threads.list(db, topic, search, order, page, status))
     :read(thread) => :discussion(discussion.read(reader, db, thread))
     :my_masks => :masks(my_masks.list(reader, db))
     :my_strikes => :record(my_strikes.record(reader, db, now))

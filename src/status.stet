@@ -8,6 +8,10 @@ pub fn status_of(forum: Forum, company: Company, thread: Int) -> Status? {
   if shows_opening(forum.posts, thread) { status } else { none }
 }
 
+pub fn count_awaiting(forum: Forum, company: Company) -> Int {
+  forum.signals.all().keys().count(id => status_of(forum, company, id) is some(:awaiting(_)))
+}
+
 fn latest(last_signal: Signal?, shown_answers: [Int]) -> Status? {
   if shown_answers.any(number => number > (last_signal?.answers_before else 0)) { return :answered }
   signal = try last_signal

@@ -1,12 +1,15 @@
 // The list of threads. It's the same for every reader, so it has no mark on a reader's own threads
 // for a passer-by to see.
 import text_search
-import ../share/post_ids { PostId }
+import ../share/post_ids { AnswerId, PostId }
+import ../share/statuses { kind_of, Status, StatusKind }
 import ../share/topics { Topic }
+import ./company { Company }
 import ./forum { Forum }
-import ./readable { ReadablePost, ReadableThread }
+import ./readable { ReadableAnswer, ReadablePost, ReadableThread }
 import ./shown { Mask }
 import ./state { State }
+import ./status { count_awaiting, status_of }
 
 const page_size = 20
 const max_masks_shown = 5
@@ -24,6 +27,7 @@ pub data Summary {
   key id: Int,
   title: Text,
   topic: Topic,
+  status: Status?,
   excerpt: Text,
   masks: List<Mask>,
   voices: Int,
@@ -32,32 +36,56 @@ pub data Summary {
   active_hour: Moment,
 }
 
-pub data Listing { threads: List<Summary>, page: Size, page_count: Size }
+// `awaiting` counts the threads in the whole forum that are awaiting an answer.
+pub data Listing { threads: List<Summary>, page: Size, page_count: Size, awaiting: Int }
 
-export query list(db: State, topic: Topic?, search: Search, order: Order, page: Int) -> Listing {
-  forum = db.forum
-  words = folded_words(search)
+export query list(
+  db: State,
+  topic: Topic?,
+  search: Search,
+  order: Order,
+  page: Int,
+  status: StatusKind? = none,
+) -> Listing {
+  (forum, company) = (db.forum, db.company)
+  filter = Filter { topic, status, words: folded_words(search) }
   ranks =
-    forum.newest_threads_first().map(id => (id, rank_if_found(forum, id, topic, words, order)))
+    forum.newest_threads_first().map(id => (id, rank_if_found(forum, company, id, filter, order)))
   Page { ids, number, count } = page_of(ranks, page)
   Listing {
     threads: ids.map(
-      id => summary(id, readable.thread(forum, id), readable.posts_in(forum.posts, id))
+      id => summary(
+        id,
+        readable.thread(forum, id),
+        readable.posts_in(forum.posts, id),
+        status_of(forum, company, id),
+      )
     ),
     page: number,
     page_count: count,
+    awaiting: count_awaiting(forum, company),
   }
 }
+
+data Filter { topic: Topic?, status: StatusKind?, words: List<Text> }
 
 fn folded_words(search: Str) -> List<Text> {
   text_search.fold(search).words().list().map(word => Text(word))
 }
 
-fn rank_if_found(forum: Forum, id: Int, topic: Topic?, words: [Text], order: Order) -> Int? {
+fn rank_if_found(forum: Forum, company: Company, id: Int, filter: Filter, order: Order) -> Int? {
+  Filter { topic, status, words } = filter
   thread = readable.thread(forum, id)
   is_found = (topic is none or topic == thread.topic)
+    and (status is none or status == status_of(forum, company, id).map(kind_of))
     and readable.has_words_in(forum.posts, id)
-    and (words.is_empty() or mentions(thread, readable.posts_in(forum.posts, id), words))
+    and (words.is_empty()
+      or mentions(
+        thread,
+        readable.posts_in(forum.posts, id),
+        readable.answers_in(company.answers, id),
+        words,
+      ))
   if is_found { rank(id, thread, order) } else { none }
 }
 
@@ -72,10 +100,19 @@ fn rank(id: Int, thread: ReadableThread, order: Order) -> Int {
 
 // Whether each of these folded words is somewhere in what the thread shows. Its posts are folded
 // one at a time, since a long thread's would take too much memory together.
-fn mentions(thread: ReadableThread, posts: [(PostId, ReadablePost)], words: [Text]) -> Bool {
+fn mentions(
+  thread: ReadableThread,
+  posts: [(PostId, ReadablePost)],
+  answers: [(AnswerId, ReadableAnswer?)],
+  words: [Text],
+) -> Bool {
   var missing = missing_from(thread.title, words)
   for (_, post) in posts {
     if post.body is :words(text) { missing = missing_from(text, missing) }
+  }
+
+  for (_, answer) in answers {
+    if answer is some(signed) { missing = missing_from(signed.text, missing) }
   }
 
   missing.is_empty()
@@ -99,13 +136,19 @@ fn page_of(ranks: [(Int, Int?)], wanted: Int) -> Page {
   Page { ids: found[start..min(start + page_size, found.size)].map(((id, _)) => id), number, count }
 }
 
-fn summary(id: Int, thread: ReadableThread, posts: [(PostId, ReadablePost)]) -> Summary {
+fn summary(
+  id: Int,
+  thread: ReadableThread,
+  posts: [(PostId, ReadablePost)],
+  status: Status?,
+) -> Summary {
   aliases = readable.aliases_of(posts)
   (_, opening) = posts[0]
   Summary {
     id,
     title: thread.title,
     topic: thread.topic,
+    status,
     excerpt: if opening.body is :words(text) { shown.excerpt(text) } else { "" },
     masks: aliases[..min(max_masks_shown, aliases.size)].map(alias => Mask(alias)),
     voices: aliases.size,

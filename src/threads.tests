@@ -1,5 +1,8 @@
 import test_tabs { css }
-import server/scenarios { anonymous, wait }
+import server/scenarios { anonymous, move_clock, wait }
+import ./agreeing
+import ./answering { answered, in_office }
+import ./asking { asked, badges }
 import ./discussion { alias_on }
 import ./main { play }
 import ./moderation
@@ -84,5 +87,72 @@ test "a busy thread shows five masks, and counts the rest" with scenarios, test_
     for name in ["bo", "cy", "di", "ed", "flo", "gus"] { _ = replied(joined(name), id) }
     tab = ann.open_tab("/")
     expect tab.count(css(".rows .mask")) == 5 and tab.texts(css(".crowd small")) == ["+2"]
+  })
+}
+
+test "the list shows each status without a reload, and counts the threads that await an answer"
+    with scenarios, test_tabs {
+  play(() => {
+    (ann, bo, hana, mo) = (joined("ann"), joined("bo"), in_office("hana"), joined("mo", :moderator))
+    _ = replied(bo, (asked(ann), 1))
+    move_clock(24h)
+    ann.send(Server.asking.ask(1))
+    (tab, masks) = (bo.open_tab("/"), bo.open_tab("/masks"))
+    expect badges(tab) == ["Awaiting answer since Mar 1, 2027"] and badges(masks) == badges(tab)
+    expect tab.is_visible("1 thread is awaiting an answer")
+    mo.send(Server.moderation.set_hidden((1, 1), true))
+    expect badges(tab).is_empty() and tab.is_visible("0 threads are awaiting an answer")
+    mo.send(Server.moderation.set_hidden((1, 1), false))
+
+    _ = answered(hana, 1)
+    expect badges(tab) == ["Answered"] and badges(masks) == ["Answered"]
+    expect tab.is_visible("0 threads are awaiting an answer")
+    expect tab.texts(css(".replies")) == ["1 reply"]
+    expect tab.attribute(css(".crowd"), "aria-label") == "2 voices"
+  })
+}
+
+test "a status narrows the list, together with a topic, a search and an order"
+    with scenarios, test_tabs {
+  play(() => {
+    (ann, hana) = (joined("ann"), in_office("hana"))
+    (three, one) = (asked(ann, "Three"), asked(ann, "One"))
+    for name in ["bo", "cy", "di"] { joined(name).send(Server.agreeing.set((three, 1), true)) }
+    hana.send(Server.agreeing.set((one, 1), true))
+    _ = ann.send(Server.posting.start("Culture", :culture, "Is it just me?", true))
+    _ = answered(hana, started(ann, "Unasked").0)
+    _ = started(ann, "Plain")
+
+    tab = ann.open_tab("/")
+    expect tab.count(css(".rows h2")) == 5
+    for label in ["Awaiting answer", "Pay", "Most agreed"] { tab.click(label) }
+    expect tab.texts(css(".rows h2")) == ["Three", "One"]
+    tab.type("Search", "one")
+    expect tab.texts(css(".rows h2")) == ["One"]
+    expect tab.is_visible("3 threads are awaiting an answer")
+    tab.type("Search", "")
+    for label in ["All topics", "Answered"] { tab.click(label) }
+    expect tab.texts(css(".rows h2")) == ["Unasked"]
+    tab.click("Resolved")
+    expect tab.is_visible("No thread matches. You could start it.")
+    tab.click("Any status")
+    expect tab.count(css(".rows h2")) == 5
+  })
+}
+
+test "an answer's words are found, and it gives the status, only while it isn't hidden"
+    with scenarios, test_tabs {
+  play(() => {
+    (ann, mo, mi) = (joined("ann"), in_office("mo", :moderator), joined("mi", :moderator))
+    _ = asked(ann)
+    move_clock(24h)
+    id = answered(mo, 1, "Ask the zebra.")
+    (all, found) = (ann.open_tab("/"), ann.open_tab("/?search=zebra+pay"))
+    expect badges(found) == ["Answered"]
+    mi.send(Server.moderation.set_answer_hidden(id, true))
+    expect badges(all) == ["Awaiting answer since Mar 1, 2027"]
+    expect found.is_visible("No thread matches. You could start it.")
+    mi.send(Server.moderation.set_answer_hidden(id, false))
+    expect badges(all) == ["Answered"] and badges(found) == ["Answered"]
   })
 }

@@ -2,7 +2,7 @@
 import ../../src/my_masks { MyMask }
 import ./layout { Shell }
 import ./mask { MaskPicture }
-import ./parts { Day }
+import ./parts { Day, StatusBadge }
 
 view MyMasksScreen() at "/masks" in Shell {
   live masks = await Server.my_masks.list()
@@ -27,6 +27,7 @@ view MaskCard(mine: MyMask) {
     <MaskPicture mask={mine.mask}/>
     <h2 class="alias">{mine.mask.name}</h2>
     <a href="/threads/{mine.thread}">{mine.title}</a>
+    <StatusBadge status={mine.status}/>
     <small class="muted">
       "{mine.my_posts.with_noun("post", "posts")} of yours · active " <Day at={mine.active_hour}/>
     </small>

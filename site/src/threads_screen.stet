@@ -1,19 +1,21 @@
 // The first screen, which lists the threads.
 import icons { Icon }
 import extra/data_table/pagination { Pagination }
+import ../../share/statuses { StatusKind }
 import ../../share/topics { Topic }
 import ../../src/threads { Order, Search, Summary }
 import ./layout { Shell }
 import ./mask { MaskPicture }
-import ./parts { Day, TopicBadge }
+import ./parts { Day, StatusBadge, TopicBadge }
 
 view ThreadsScreen(
   edit topic: Topic? = none,
+  edit status: StatusKind? = none,
   edit search: Search = "",
   edit order: Order = :active,
   edit page: Int = 1,
 ) at "/" in Shell {
-  live found = await Server.threads.list(@topic, @search, @order, @page)
+  live found = await Server.threads.list(@topic, @search, @order, @page, @status)
 
   <header id="top">
     <hgroup>
@@ -41,10 +43,14 @@ view ThreadsScreen(
       }
     </div>
     <TopicPicker chosen={@topic} on.pick={(@topic, @page) = (value, 1)}/>
+    <StatusPicker chosen={@status} on.pick={(@status, @page) = (value, 1)}/>
+    <p class="muted awaiting">
+      "{@found.awaiting.with_noun("thread is", "threads are")} awaiting an answer"
+    </p>
   </div>
   if @found.threads.is_empty() {
     <p class="empty">
-      if @topic is none and @search.is_blank() {
+      if @topic is none and @status is none and @search.is_blank() {
         "Nobody has said anything yet."
       } else {
         "No thread matches. You could start it."
@@ -76,6 +82,15 @@ view TopicPicker(chosen: Topic?, on.pick: Topic?) {
   </div>
 }
 
+view StatusPicker(chosen: StatusKind?, on.pick: StatusKind?) {
+  <div class="chips statuses" role="group" aria-label="Status">
+    <button aria-pressed={chosen is none} on.click={on.pick(none)}>"Any status"</button>
+    for status in StatusKind.all {
+      <button aria-pressed={chosen == status} on.click={on.pick(status)}>{status.label}</button>
+    }
+  </div>
+}
+
 view ThreadRow(thread: Summary) {
   starter = thread.masks.first() else return
 
@@ -86,6 +101,7 @@ view ThreadRow(thread: Summary) {
       <p class="excerpt">{thread.excerpt}</p>
       <p class="details">
         <TopicBadge topic={thread.topic}/>
+        <StatusBadge status={thread.status}/>
         <span class="alias">{starter.name}</span>
         <span class="replies">
           <Icon name={icons.message_circle}/>{thread.replies.with_noun("reply", "replies")}
