@@ -42,6 +42,8 @@ aside .card { --mask-size: 4rem }
 .mask-wall li:hover { border-color: var(--ring) }
 .mask-wall li > * { margin: 0 }
 .mask-wall a { color: inherit; text-decoration: none; overflow-wrap: anywhere }
+.unread { display: flex; gap: 0.4rem; align-items: center; color: var(--primary-text); font-weight: 600 }
+.unread .news { position: static }
 .voices { --mask-size: 1.9rem; display: grid; gap: 0.5rem; padding: 0 }
 .voices li { display: flex; gap: 0.6rem; align-items: center }
 

@@ -91,10 +91,14 @@ pub fn is_starter(forum: Forum, viewer: Viewer, thread: Int) -> Bool {
   viewer.diary.wears(thread, alias)
 }
 
-// Whether the viewer may ask for an answer in this thread, or resolve it.
-pub fn check_may_signal(forum: Forum, viewer: Viewer, id: Int) {
+pub fn check_is_starter(forum: Forum, viewer: Viewer, id: Int) {
   _ = thread(forum, id)
   if not is_starter(forum, viewer, id) { fail calls.forbidden("You didn't start this thread.") }
+}
+
+// Whether the viewer may ask for an answer in this thread, or resolve it.
+pub fn check_may_signal(forum: Forum, viewer: Viewer, id: Int) {
+  check_is_starter(forum, viewer, id)
   check_shows_opening(forum, id)
 }
 

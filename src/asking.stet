@@ -2,9 +2,10 @@
 // the thread active.
 import calls
 import server/backend { Tx }
-import ./access
-import ./company { Answers, shown_numbers }
-import ./forum { hour_of, Signal, SignalKind }
+import ../share/post_ids { AnswerId, number_of }
+import ./access { Viewer }
+import ./company { Answers, Company, shown_numbers }
+import ./forum { Forum, hour_of, Signal, SignalKind }
 import ./state { State }
 import ./status { status_of }
 
@@ -32,4 +33,29 @@ fn has_all(numbers: [Int], wanted: [Int]) -> Bool { wanted.all(number => numbers
 
 pub fn new_signal(kind: SignalKind, answers: Answers, thread: Int, now: Moment) -> Signal {
   Signal { kind, hour: hour_of(now), answers_before: answers.count_under(thread) }
+}
+
+// This goes in the starter's diary alone, so nobody else can tell. An answer that has come since
+// the page was drawn stays unread.
+export mutation mark_read(edit db: State, edit tx: Tx, thread: Int, on_screen: List<Int>) {
+  viewer = access.actor(db.diaries, tx)
+  access.check_is_starter(db.forum, viewer, thread)
+  var diary = copy viewer.diary
+  diary.note_read(those_that_exist(db.company.answers, thread, on_screen))
+  db.diaries.save(tx, diary)
+}
+
+fn those_that_exist(answers: Answers, thread: Int, numbers: [Int]) -> List<AnswerId> {
+  wanted = Set.of(numbers)
+  answers.all().under(thread).keys().filter(id => wanted.has(number_of(id)))
+}
+
+// Whether the viewer started this thread, and it shows an answer that they haven't had on screen.
+pub fn has_unread_answer(forum: Forum, company: Company, viewer: Viewer, thread: Int) -> Bool {
+  not viewer.diary.has_read(thread, shown_numbers(company.answers, thread))
+    and access.is_starter(forum, viewer, thread)
+}
+
+pub fn has_any_unread_answer(forum: Forum, company: Company, viewer: Viewer) -> Bool {
+  viewer.diary.aliases.keys().any(thread => has_unread_answer(forum, company, viewer, thread))
 }

@@ -17,6 +17,7 @@ pub data Diary {
   news_read: Size = 0,          // what `news_count` was when they last looked at their strikes
   latest_day: DayCount = DayCount {},
   reported_answers: Set<AnswerId> = Set(),
+  answers_read: Set<AnswerId> = Set(),  // only in the threads that they started
 }
 
 // What a person has added to the forum in one day, under all of their aliases.
@@ -62,6 +63,16 @@ pub fn Diary.note_answer_report(edit self, id: AnswerId, now: Moment) {
   @reported_answers.add(id)
   @latest_day = @added_today(now)
   @latest_day.reports += 1
+}
+
+pub fn Diary.note_read(edit self, ids: [AnswerId]) {
+  claim identical(self, Diary { ..old self, answers_read: @answers_read })
+
+  for id in ids { @answers_read.add(id) }
+}
+
+pub fn Diary.has_read(self, thread: Int, numbers: [Int]) -> Bool {
+  numbers.all(number => @answers_read.has((thread, number)))
 }
 
 pub fn Diary.note_agreement(edit self, id: PostId, agrees: Bool) {

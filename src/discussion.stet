@@ -4,6 +4,7 @@ import ../share/post_ids { AnswerId, PostId, thread_of }
 import ../share/statuses { Status }
 import ../share/topics { Topic }
 import ./access { Viewer }
+import ./asking
 import ./company { Company }
 import ./forum { Forum }
 import ./readable { Body, ReadableAnswer, ReadablePost }
@@ -37,6 +38,7 @@ pub data Discussion {
   status: Status?,
   posts: List<ShownPost>,
   answers: List<ShownAnswer>,
+  has_unread_answer: Bool,
   my_office: Text?,
   is_moderator: Bool,
 }
@@ -73,6 +75,7 @@ fn discussion(
     status: status_of(forum, company, id),
     posts,
     answers,
+    has_unread_answer: asking.has_unread_answer(forum, company, viewer, id),
     my_office,
     is_moderator: viewer.is_moderator,
   }

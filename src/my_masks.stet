@@ -5,6 +5,7 @@ import ../share/aliases { Alias }
 import ../share/post_ids { PostId }
 import ../share/statuses { Status }
 import ./access { Viewer }
+import ./asking
 import ./company { Company }
 import ./forum { Forum }
 import ./readable { ReadablePost, ReadableThread }
@@ -17,6 +18,7 @@ pub data MyMask {
   key thread: Int,
   title: Text,
   status: Status?,
+  has_unread_answer: Bool,
   mask: Mask,
   my_posts: Int,
   posts_since: Int,
@@ -38,6 +40,7 @@ fn masks_of(forum: Forum, company: Company, viewer: Viewer) -> List<MyMask> {
         readable.posts_in(forum.posts, id),
         viewer.diary.aliases[id],
         status_of(forum, company, id),
+        asking.has_unread_answer(forum, company, viewer, id),
       )
     )
   )
@@ -53,6 +56,7 @@ fn my_mask(
   posts: [(PostId, ReadablePost)],
   alias: Alias,
   status: Status?,
+  has_unread_answer: Bool,
 ) -> MyMask {
   latest = posts.find_last_where(((_, post)) => post.alias == alias)
     else panic("an alias comes with a post")
@@ -60,6 +64,7 @@ fn my_mask(
     thread: id,
     title: thread.title,
     status,
+    has_unread_answer,
     mask: Mask(alias),
     my_posts: posts.count(((_, post)) => post.alias == alias),
     posts_since: posts[latest + 1..].count(((_, post)) => post.body is :words(_)),

@@ -60,6 +60,7 @@ pub type Mutation =
   | set_answer_hidden(id: AnswerId, is_hidden: Bool)
   | ask(thread: Int)
   | resolve(thread: Int, on_screen: List<Int>)
+  | mark_answers_read(thread: Int, on_screen: List<Int>)
 
 // All that a query sends. A refusal could give a secret away too, so it counts as an answer.
 pub type Answer =
@@ -156,6 +157,8 @@ pub fn Mutation.keeps_alike(
     :ask(thread) => worlds.stay(alike, (db, tx) => asking.ask(edit db, edit tx, thread))
     :resolve(thread, on_screen) =>
       worlds.stay(alike, (db, tx) => asking.resolve(edit db, edit tx, thread, on_screen))
+    :mark_answers_read(thread, on_screen) =>
+      worlds.stay(alike, (db, tx) => asking.mark_read(edit db, edit tx, thread, on_screen))
   }
 }
 

@@ -40,7 +40,13 @@ pub view Shell(children: view()) in Layout {
         <a href="/" aria-current={current("threads")}>
           <Icon name={icons.messages_square}/>"Threads"
         </a>
-        <a href="/masks" aria-current={current("masks")}><Icon name={icons.drama}/>"Your masks"</a>
+        <a href="/masks" aria-current={current("masks")}>
+          <Icon name={icons.drama}/>
+          "Your masks"
+          if @summary.has_unread_answer {
+            <span class="news" role="img" aria-label="has a new answer"></span>
+          }
+        </a>
         <a href="/strikes" aria-current={current("strikes")}>
           <Icon name={icons.scale}/>
           "Your strikes"

@@ -28,6 +28,7 @@ view MaskCard(mine: MyMask) {
     <h2 class="alias">{mine.mask.name}</h2>
     <a href="/threads/{mine.thread}">{mine.title}</a>
     <StatusBadge status={mine.status}/>
+    if mine.has_unread_answer { <p class="unread"><span class="news"></span>"New answer"</p> }
     <small class="muted">
       "{mine.my_posts.with_noun("post", "posts")} of yours · active " <Day at={mine.active_hour}/>
     </small>

@@ -68,15 +68,15 @@ view ThreadScreen(id: Int) at "/threads/{id}" in Shell {
 }
 
 view Answers(thread: Discussion, opening: ShownPost) {
+  live shows_opening = opening.body is :words(_)
+
   for answer in thread.answers {
     <AnswerCard answer={answer} is_moderator={thread.is_moderator}/>
   }
-  if opening.is_mine and opening.body is :words(_) { <StarterBox thread={thread}/> }
-  <AnswerBox
-    thread={thread.id}
-    office={thread.my_office}
-    shows_opening={opening.body is :words(_)}
-  />
+  if opening.is_mine {
+    <StarterBox thread={thread} shows_opening={@shows_opening}/>
+  }
+  <AnswerBox thread={thread.id} office={thread.my_office} shows_opening={@shows_opening}/>
 }
 
 fn numbered(posts: [ShownPost], number: Int?) -> ShownPost? { posts.get((try number) - 1) }
