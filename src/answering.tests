@@ -10,6 +10,7 @@ import ./posting { replied, started }
 import ./roles { Role }
 import ./threads
 import ./moderation
+import ./reports
 
 // Returns someone who has joined, and is Head of People.
 pub fn in_office(name: Str, role: Role = :member) -> TestClient {
@@ -155,5 +156,19 @@ test "a thread's screen doesn't show which office-holder wrote an answer"
     })
 
     expect screens[0] == screens[1]
+  })
+}
+
+test "the guide explains answers and each status" with scenarios, test_tabs {
+  play(() => {
+    guide = joined("ann").open_tab("/guide").screen()
+    for words in [
+      "An alias never speaks for the company",
+      "Awaiting answer",
+      "Answered",
+      "Resolved",
+    ] {
+      expect guide.contains(words)
+    }
   })
 }

@@ -1,6 +1,6 @@
-// How the forum works, its house rules, and what a mask can't do.
+// How the forum works, its house rules, what a mask can't do, and who speaks for the company.
 import icons { Icon }
-import ../../share/house_rules { Ground }
+import ../../share/house_rules { Ground, max_thread_answers }
 import ./layout { Shell }
 
 view GuideScreen() at "/guide" in Shell {
@@ -29,6 +29,46 @@ view GuideScreen() at "/guide" in Shell {
         </Point>
         <Point heading="Your mailbox">
           "Whoever can read your email could reset your password. You'd notice, since yours would stop working."
+        </Point>
+      </ul>
+    </section>
+  </div>
+  <CompanyAnswers/>
+}
+
+view CompanyAnswers() {
+  <div class="columns">
+    <section>
+      <h2>"Answers from the company"</h2>
+      <ul class="list points">
+        <Point heading="An alias never speaks for the company">
+          "Whatever it says about itself. A real answer stands below the opening post, in a frame, with its writer's address and office."
+        </Point>
+        <Point heading="Offices">
+          "An admin can give anyone an office, such as Head of People. Only they can answer. They still post under aliases like everyone else, and nothing ties those to their answers."
+        </Point>
+        <Point heading="An answer stands">
+          "Nobody rewrites or withdraws it, so a correction is another answer. A thread takes up to {max_thread_answers}, and a search finds their words."
+        </Point>
+        <Point heading="An answer isn't a post">
+          "It takes no agreements or strikes, and a pause doesn't stop it. You can report it, and any moderator but its writer can hide it."
+        </Point>
+      </ul>
+    </section>
+    <section>
+      <h2>"A thread's status"</h2>
+      <ul class="list points">
+        <Point heading="Awaiting answer">
+          "Its starter has asked for an answer, on the new thread's form or later. The list counts these threads, and can be filtered by status."
+        </Point>
+        <Point heading="Answered">
+          "An answer has come since. A hidden one doesn't count. If you started the thread, Your masks has a dot until you've opened it, and only you see that."
+        </Point>
+        <Point heading="Resolved">
+          "Its starter has read the answers, and is satisfied. If you aren't, ask again. You can do either while you're paused, and your mask stays on."
+        </Point>
+        <Point heading="No status">
+          "Nobody has asked or answered, or the opening post is withdrawn or hidden. Without that post, a thread keeps its answers, but can't be asked about, answered or resolved."
         </Point>
       </ul>
     </section>
