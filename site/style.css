@@ -99,6 +99,7 @@ aside .card { --mask-size: 4rem }
 }
 .answer > header small { color: inherit }
 .answer.gone { padding-top: 1rem; border: 2px dashed var(--input); background: none }
+.badge.thread-status { padding-inline: 0.6rem; border-radius: 2rem; box-shadow: inset 0 0 0 1px currentColor }
 .signature { display: flex; flex-wrap: wrap; gap: 0 0.75rem; align-items: baseline }
 .signature, .signer { overflow-wrap: anywhere }
 .signature strong { font-family: var(--font-heading); font-size: 1.15rem }

@@ -21,12 +21,13 @@ view PeopleScreen() at "/people" in Shell {
   ]
   live table = data_table.table(@everyone, person => person.id, @columns, default_sort: "email")
   var is_inviting = false
+  var appointee: Person? = none
 
   <title>"People"</title>
   <header>
     <hgroup>
       <h1>"People"</h1>
-      <p>"Who has an account. What they've written, and whether they're paused, is never shown."</p>
+      <p>"Who has an account. What they've posted, and whether they're paused, is never shown."</p>
     </hgroup>
     <button class="primary" on.click={@is_inviting = true}>"Invite colleagues"</button>
   </header>
@@ -37,21 +38,20 @@ view PeopleScreen() at "/people" in Shell {
           "role" => "{person.role.label}"
           "office" => if person.office is some(office) { <span class="office">{office}</span> }
           "status" => <span class="status {person.status.tone}">{person.status.label}</span>
-          "actions" => <PersonMenu person={person}/>
+          "actions" => <PersonMenu person={person} on.set_office={@appointee = person}/>
           else => "{person.email}"
         }
       }
     </DataTable>
   </div>
   if @is_inviting { <InviteDialog on.close={@is_inviting = false}/> }
+  if @appointee is some(person) { <OfficeDialog person={person} on.close={@appointee = none}/> }
 }
 
-view PersonMenu(person: Person) {
-  var is_setting_office = false
-
+view PersonMenu(person: Person, on.set_office) {
   <menus.Menu class="ghost icon small" aria-label="Change {person.email}">
     view label() { <Icon name={icons.ellipsis}/> }
-    <menus.MenuItem on.click={@is_setting_office = true}>"Set office…"</menus.MenuItem>
+    <menus.MenuItem on.click={on.set_office()}>"Set office…"</menus.MenuItem>
     if person.office is not none {
       <menus.MenuItem on.click={await Server.people.set_office(person.id, none)}>
         "Remove office"
@@ -59,9 +59,6 @@ view PersonMenu(person: Person) {
     }
     if not person.is_me { <AccountItems person={person}/> }
   </menus.Menu>
-  if @is_setting_office {
-    <OfficeDialog person={person} on.close={@is_setting_office = false}/>
-  }
 }
 
 view AccountItems(person: Person) {
