@@ -1,10 +1,13 @@
 // Each `two_worlds` test plays a scene twice, changing only a secret. The outsiders then try every
 // query and mutation, including any that's added later, and it fails if a reply differs by a byte.
+import calls { Seen }
 import test_tabs
 import server/scenarios { Reply, TestClient, checkpoint, set_disk_fault, wait }
 import server/two_worlds
 import ./account { signed_in }
 import ./agreeing
+import ./answering { answered, in_office }
+import ./asking { asked }
 import ./main { play }
 import ./moderation { is_paused, ruled, struck }
 import ./my_notice { lock_out }
@@ -14,6 +17,8 @@ import ./reports
 import ./my_strikes
 import ../share/post_ids
 import ./discussion
+import ./desk
+import ./threads
 
 test "not even an admin can tell who is behind an alias, or which go together" with scenarios {
   set_time_limit(5m)
@@ -122,8 +127,8 @@ test "nobody can tell who agreed with a post, reported it or gave it a strike" w
 
 // This shows two_worlds how to withdraw an invitation, and leaves it one to try.
 fn show_how_to_withdraw(admin: TestClient) {
-  _ = admin.send(Server.people.invite("cy@example.com di@example.com"))
-  admin.send(Server.people.withdraw(id_of(admin, "cy")))
+  _ = admin.send(Server.people.invite("di@example.com ed@example.com"))
+  admin.send(Server.people.withdraw(id_of(admin, "di")))
 }
 
 fn react(moderator: TestClient, id: post_ids.PostId) -> Reply {
@@ -145,6 +150,71 @@ test "not even the admin who disabled someone can tell that they've dismissed th
       () => bo.post_call(Server.my_notice.dismiss(1)),
     )
     ruled(admin, struck(admin, started(ann, "Pay")), :lifted)
+  })
+}
+
+test "nobody can tell that an office-holder answered their own thread, or did it while paused"
+    with scenarios {
+  set_time_limit(5m)
+  two_worlds.run(play, worlds => {
+    (hana, bo, cy) = (in_office("hana"), joined("bo"), joined("cy"))
+    (mo, admin) = (joined("mo", :moderator), signed_in("admin"))
+    outsiders = [cy, copy mo, copy admin]
+    show_how_to_withdraw(admin)
+    _ = worlds.secretly_either(
+      owner: hana,
+      outsiders: outsiders,
+      () => ask_and_resolve_while_paused(hana, hana, mo),
+      () => ask_and_resolve_while_paused(bo, hana, mo),
+    )
+    for outsider in outsiders {
+      _ = outsider.send(Server.threads.list(:pay, "looking", :active, 1, :resolved))
+    }
+
+    ruled(mo, (2, 1), :lifted)
+  })
+}
+
+fn ask_and_resolve_while_paused(starter: TestClient, holder: TestClient, mo: TestClient) -> Reply {
+  thread = asked(starter)
+  for title in ["A", "B", "C"] { _ = struck(mo, started(starter, title)) }
+  expect is_paused(starter)
+  _ = answered(holder, thread)
+  starter.post_call(Server.asking.resolve(thread, [1]))
+}
+
+test "not even its writer can tell that an answer has been read" with scenarios {
+  set_time_limit(5m)
+  two_worlds.run(play, worlds => {
+    (ann, hana) = (joined("ann"), in_office("hana", :moderator))
+    _ = answered(hana, asked(ann))
+    _ = worlds.secretly(
+      owner: ann,
+      outsiders: [copy hana],
+      () => ann.post_call(Server.asking.mark_read(1, [1])),
+    )
+    ruled(hana, struck(hana, (1, 1)), :lifted)
+  })
+}
+
+test "no member can tell what a hidden answer said, or who signed it" with scenarios {
+  set_time_limit(5m)
+  two_worlds.run(play, worlds => {
+    (ann, hana, ivo) = (joined("ann"), in_office("hana"), in_office("ivo"))
+    (mo, thread) = (joined("mo", :moderator), asked(ann))
+    _ = worlds.secretly_either(
+      owner: mo,
+      outsiders: [copy ann],
+      () => hana.post_call(Server.answering.answer(thread, "By the zebra.")),
+      () => ivo.post_call(Server.answering.answer(thread, "Near the giraffe.")),
+    )
+    _ = mo.send(Server.desk.answer_case((thread, 1)))
+    mo.send(Server.moderation.set_answer_hidden((thread, 1), true))
+
+    // These show two_worlds some requests that are accepted, so that it can try others like them.
+    ann.send(Server.my_strikes.contest(struck(mo, (thread, 1)), false, "Unfair."))
+    ann.send(Server.reports.send_for_answer(answered(hana, thread), :attack))
+    mo.send(Server.reports.dismiss_for_answer((thread, 2), Seen.of([:attack])))
   })
 }
 
