@@ -123,3 +123,16 @@ test "an office has 1 to 60 characters, and isn't blank" with scenarios, test_ta
     expect admin.send(Server.people.list()).filter_map(it => it.office) == ["🎭".repeat(60)]
   })
 }
+
+test "an invitee's office goes with their invitation" with scenarios {
+  play(() => {
+    (admin, invitation) = (signed_in("admin"), Server.people.invite("hana@example.com"))
+    _ = admin.send(invitation)
+    id = id_of(admin, "hana")
+    admin.send(Server.people.set_office(id, "Head of People"))
+    admin.send(Server.people.withdraw(id))
+    expect admin.send(Server.people.set_office(id, "Chief")) fails e and e.kind is :not_found
+    _ = admin.send(invitation)
+    expect admin.send(Server.people.list()).all(it => it.office is none)
+  })
+}
