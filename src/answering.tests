@@ -10,7 +10,6 @@ import ./posting { replied, started }
 import ./roles { Role }
 import ./threads
 import ./moderation
-import ./reports
 
 // Returns someone who has joined, and is Head of People.
 pub fn in_office(name: Str, role: Role = :member) -> TestClient {

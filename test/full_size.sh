@@ -1,4 +1,5 @@
 #!/bin/sh
-# Fills the built server with more threads than there are plain aliases, and the longest posts.
+# Fills the built server with more threads than there are plain aliases, and the longest posts
+# and answers.
 cd "$(dirname "$0")/.." || exit
 exec python3 test/support/full_size.py "$PROGRAM"

@@ -45,7 +45,9 @@ view PeopleScreen() at "/people" in Shell {
     </DataTable>
   </div>
   if @is_inviting { <InviteDialog on.close={@is_inviting = false}/> }
-  if @appointee is some(person) { <OfficeDialog person={person} on.close={@appointee = none}/> }
+  if @appointee is some(person) {
+    <OfficeDialog person={person} on.close={@appointee = none}/>
+  }
 }
 
 view PersonMenu(person: Person, on.set_office) {

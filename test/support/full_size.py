@@ -104,6 +104,36 @@ def check_crowded_thread(writers, reader):
         assert [summary["id"] for summary in found["threads"][:1]] == first
     assert len(reader.call("discussion/read", id=thread)["posts"]) == 1000
     assert writers[0].call("my_masks/list")[0]["my_posts"] == 200
+    return thread
+
+
+def check_longest_answers(thread, starter, holder, admin):
+    """The thread is full, and the holder has reached the daily limit."""
+    account = next(it for it in admin.call("people/list") if it["email"] == "flooder@example.com")
+    admin.call("people/set_office", id=account["id"], office="🎭" * 60)
+    starter.call("asking/ask", thread=thread)
+    text = "🦓" * 5000
+    holder.call("answering/answer", expect=(400,), thread=thread, text=text + "!")
+    for _ in range(20):
+        holder.call("answering/answer", thread=thread, text=text)
+    refusal = holder.call("answering/answer", expect=(403,), thread=thread, text=text)
+    assert refusal["message"] == "This thread has 20 answers already."
+    admin.call("moderation/set_answer_hidden", id=[thread, 1], is_hidden=True)
+    holder.call("answering/answer", thread=thread, text=text)
+    admin.call("moderation/set_answer_hidden", id=[thread, 1], is_hidden=False)
+
+    shown = starter.call("discussion/read", id=thread)
+    assert len(shown["posts"]) == 1000
+    assert [answer["signed"]["text"] for answer in shown["answers"]] == [text] * 21
+    for search in ["", "🎭 🦓"]:
+        found = admin.call(
+            "threads/list", topic=None, search=search, order="active", page=1, status="answered"
+        )
+        assert [summary["id"] for summary in found["threads"]] == [thread]
+    assert starter.call("my_masks/list")[0]["has_unread_answer"]
+    for name in ["asking/mark_read", "asking/resolve"]:
+        starter.call(name, thread=thread, on_screen=list(range(1, 22)))
+    assert not starter.call("nav/summary")["has_unread_answer"]
 
 
 def free_port():
@@ -134,7 +164,8 @@ with tempfile.TemporaryDirectory() as folder:
             flooder = invited(admin, "flooder", log)
             check_flood_of_posts(flooder, admin)
             check_flood_of_reports(flooder, admin)
-            check_crowded_thread([invited(admin, f"crowd{i}", log) for i in range(35)], admin)
+            crowd = [invited(admin, f"crowd{i}", log) for i in range(35)]
+            check_longest_answers(check_crowded_thread(crowd, admin), crowd[0], flooder, admin)
         except Exception:
             print(log.read_text()[-4000:], file=sys.stderr)
             raise
