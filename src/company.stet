@@ -2,7 +2,7 @@
 // kept apart from the forum's tables, and none of them has an alias.
 import server/store
 import ../share/house_rules { Ground }
-import ../share/post_ids { AnswerId, number_of, thread_of }
+import ../share/post_ids { AnswerId, thread_of }
 import ./forum { PostText }
 
 pub type Office = Text
@@ -47,11 +47,6 @@ pub fn count_shown_answers(answers: Answers, thread: Int) -> Int {
   }
 
   answers.count_by(it => it.shown_in, thread)
-}
-
-// The numbers of the answers that a thread shows.
-pub fn shown_numbers(answers: Answers, thread: Int) -> List<Int> {
-  answers.all_with_key(it => it.shown_in, thread).keys().map(number_of)
 }
 
 pub fn add_answer(edit answers: Answers, thread: Int, answer: Answer) -> AnswerId {

@@ -14,6 +14,8 @@ spec fn only_held_contests_differ(first: State, second: State, account: Text, no
     and identical(first.forum.threads, second.forum.threads)
     and identical(first.forum.posts, second.forum.posts)
     and identical(first.forum.reports, second.forum.reports)
+    and identical(first.forum.signals, second.forum.signals)
+    and identical(first.company, second.company)
     and every id: PostId {
       (one, other) = (first.forum.strikes.row(id), second.forum.strikes.row(id))
       one == other
@@ -43,6 +45,8 @@ pub fn queries_ignore_held_contests(
 
   // The search is too long unless it takes one query at a time.
   prove if query is :case(_) { identical(one, other) }
+  prove if query is :answer_case(_) { identical(one, other) }
+  prove if query is :waiting_answers { identical(one, other) }
   prove if query is :nav { identical(one, other) }
   prove if query is :my_pause { identical(one, other) }
   prove if query is :my_strikes { identical(one, other) }

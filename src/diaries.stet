@@ -71,9 +71,7 @@ pub fn Diary.note_read(edit self, ids: [AnswerId]) {
   for id in ids { @answers_read.add(id) }
 }
 
-pub fn Diary.has_read(self, thread: Int, numbers: [Int]) -> Bool {
-  numbers.all(number => @answers_read.has((thread, number)))
-}
+pub fn Diary.has_read(self, ids: [AnswerId]) -> Bool { ids.all(id => @answers_read.has(id)) }
 
 pub fn Diary.note_agreement(edit self, id: PostId, agrees: Bool) {
   if agrees { @agreed.add(id) } else { @agreed.swap_remove(id) }

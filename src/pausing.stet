@@ -15,7 +15,7 @@ import ./state { State }
 const week = 24h * 7
 
 pub type Attempt =
-  | start(title: Title, topic: Topic, text: PostText)
+  | start(title: Title, topic: Topic, text: PostText, also_ask: Bool)
   | reply(thread: Int, reply_to: Int?, text: PostText)
 
 // Returns whether the post was accepted.
@@ -61,7 +61,14 @@ fn is_accepted(edit db: State, edit tx: Tx, attempt: Attempt) -> Bool {
   claim result == (attempt.is_valid(old db.forum) and tally.paused_until is none and has_posts_left)
 
   match attempt {
-    :start(title, topic, text) => _ = posting.start(edit db, edit tx, title, topic, text) catch _ {
+    :start(title, topic, text, ask) => _ = posting.start(
+      edit db,
+      edit tx,
+      title,
+      topic,
+      text,
+      ask,
+    ) catch _ {
       return false
     }
     :reply(thread, to, text) => _ = posting.reply(edit db, edit tx, thread, to, text) catch _ {

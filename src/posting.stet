@@ -1,7 +1,7 @@
 // Starting a thread, and replying in one.
 import server/backend { Tx }
 import ../share/aliases { Alias }
-import ../share/post_ids { PostId }
+import ../share/post_ids { opening_of, PostId }
 import ../share/topics { Topic }
 import ./access
 import ./alias_draw
@@ -24,7 +24,8 @@ export mutation start(
   access.check_may_post(db.forum, access.actor(db.diaries, tx), tx.now)
   thread =
     forum.add_thread(edit db.forum.threads, Thread { title, topic, active_hour: hour_of(tx.now) })
-  _ = add_post(edit db, edit tx, thread, text, none)
+  opening = add_post(edit db, edit tx, thread, text, none)
+  if opening != opening_of(thread) { panic("a new thread has no posts") }
   if also_ask {
     db.forum.signals.put(thread, asking.new_signal(:asked, db.company.answers, thread, tx.now))
   }

@@ -124,8 +124,47 @@ fn unless_hidden(answer: Answer) -> ReadableAnswer? {
 
 // The oldest comes first, and a hidden one is none.
 pub fn answers_in(answers: Answers, thread: Int) -> List<(AnswerId, ReadableAnswer?)> {
-  answers.all()
-    .under(thread)
-    .keys()
-    .map(id => (id, unless_hidden(answers.get(id) else panic("it was just listed"))))
+  claim identical(result, in_thread(all_answers(answers), thread))
+
+  ids = answers.all().under(thread).keys()
+  prove every id: AnswerId {
+    ids.has(id) == (id.0 == thread and answers.row(id) is not none)
+  }
+
+  found = ids.map(id => (id, unless_hidden(answers.get(id) else panic("it was just listed"))))
+  prove every row in found { all_answers(answers).has(row) }
+  proof same_members_sorted(found, in_thread(all_answers(answers), thread), (a, b) => a.0 < b.0)
+  found
+}
+
+// The answers that a thread shows. This reads only the index, and none of their words.
+pub fn shown_answers(answers: Answers, thread: Int) -> List<AnswerId> {
+  claim every id: AnswerId {
+    result.has(id) == (id.0 == thread and answers.row(id)?.is_hidden == false)
+  }
+
+  claim identical(result, shown_ids(all_answers(answers), thread))
+
+  ids = answers.all_with_key(it => it.shown_in, thread).keys()
+  proof same_members_sorted(ids, shown_ids(all_answers(answers), thread), (a, b) => a < b)
+  ids
+}
+
+spec fn shown_ids(answers: [(AnswerId, ReadableAnswer?)], thread: Int) -> List<AnswerId> {
+  answers.filter(((id, answer)) => id.0 == thread and answer is not none).map(((id, _)) => id)
+}
+
+pub spec fn all_answers(answers: Answers) -> List<(AnswerId, ReadableAnswer?)> {
+  opaque
+
+  claim result.strictly_sorted((a, b) => a.0 < b.0)
+  claim every (id, answer) in result {
+    answers.row(id) is some(saved) and unless_hidden(saved) == answer
+  }
+
+  claim every id: AnswerId {
+    if answers.row(id) is some(saved) { result.has((id, unless_hidden(saved))) }
+  }
+
+  answers.entries().map(((id, answer)) => (id, unless_hidden(answer)))
 }

@@ -185,6 +185,8 @@ fn Worlds.stay<T: Owned, E: Owned>(
   prove identical(one, other)
   prove identical(first.forum.threads, second.forum.threads)
   prove identical(first.forum.posts, second.forum.posts)
+  prove identical(first.forum.signals, second.forum.signals)
+  prove identical(first.company.answers, second.company.answers)
   prove identical(first.diaries.row_of(@caller.user_id), second.diaries.row_of(@caller.user_id))
   prove if identical(@first.forum, @second.forum) { identical(first.forum, second.forum) }
   are_alike = alike(first, second, @caller)

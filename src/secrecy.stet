@@ -1,15 +1,17 @@
 // Proves that no request depends on another person's diary, which is the only place that says whose
 // an alias is. That covers giving the others different aliases, and so different strikes or pauses.
+// It also covers who started a thread, and which answers they've read.
 // Nor does any depend on another's notice, or on whether they've dismissed it.
 import server/backend { Now, Tx, User }
 import ./access
 import ./requests { Mutation, Query, Worlds }
 import ./state { State }
 
-// The two States have the same forum, and only this account is known to have the same diary and
-// notice.
+// The two States have the same forum and answers, and only this account is known to have the same
+// diary and notice.
 spec fn only_others_diaries_differ(first: State, second: State, account: Text) -> Bool {
   identical(first.forum, second.forum)
+    and identical(first.company, second.company)
     and identical(first.diaries.row_of(account), second.diaries.row_of(account))
     and identical(first.lockouts.of(account), second.lockouts.of(account))
 }

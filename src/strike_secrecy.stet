@@ -1,5 +1,5 @@
 // Proves that no request of a member's depends on the strikes on other people's posts, or on
-// anyone's reports.
+// anyone's reports of posts or answers.
 import server/backend { Now, Tx, User }
 import ../share/post_ids { PostId }
 import ./access
@@ -14,6 +14,9 @@ spec fn only_others_strikes_differ(first: State, second: State, account: Text) -
     and identical(first.lockouts.of(account), second.lockouts.of(account))
     and identical(first.forum.threads, second.forum.threads)
     and identical(first.forum.posts, second.forum.posts)
+    and identical(first.forum.signals, second.forum.signals)
+    and identical(first.company.offices, second.company.offices)
+    and identical(first.company.answers, second.company.answers)
     and every id: PostId {
       diary.is_anothers(first.forum, id)
         or first.forum.strikes.row(id) == second.forum.strikes.row(id)
@@ -39,6 +42,8 @@ pub fn queries_ignore_others_strikes(
   prove if query is :case(_) { identical(one, other) }
   prove if query is :waiting { identical(one, other) }
   prove if query is :log { identical(one, other) }
+  prove if query is :answer_case(_) { identical(one, other) }
+  prove if query is :waiting_answers { identical(one, other) }
   prove if query is :nav { identical(one, other) }
   prove if query is :my_pause { identical(one, other) }
   prove if query is :my_strikes { identical(one, other) }

@@ -69,15 +69,17 @@ export query list(
 
 data Filter { topic: Topic?, status: StatusKind?, words: List<Text> }
 
+fn Filter.allows(self, topic: Topic, status: Status?) -> Bool {
+  (@topic is none or @topic == topic) and (@status is none or @status == status.map(kind_of))
+}
+
 fn folded_words(search: Str) -> List<Text> {
   text_search.fold(search).words().list().map(word => Text(word))
 }
 
 fn rank_if_found(forum: Forum, company: Company, id: Int, filter: Filter, order: Order) -> Int? {
-  Filter { topic, status, words } = filter
-  thread = readable.thread(forum, id)
-  is_found = (topic is none or topic == thread.topic)
-    and (status is none or status == status_of(forum, company, id).map(kind_of))
+  (thread, words) = (readable.thread(forum, id), filter.words)
+  is_found = filter.allows(thread.topic, status_of(forum, company, id))
     and readable.has_words_in(forum.posts, id)
     and (words.is_empty()
       or mentions(
