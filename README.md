@@ -1,29 +1,31 @@
 # A New Mask Each Thread
 
-A staff forum for awkward subjects. Everyone gets a new alias, such as Gray Heron, in each thread. Moderators give posts strikes, and a writer's third pauses them for a week, without anyone being shown who they are. [NOTES.md](NOTES.md) has the rules.
+A staff forum for awkward subjects. Everyone gets a new alias, such as Gray Heron, in each thread. Moderators give posts strikes, and a writer's third pauses them for a week, without anyone being shown who they are. People with an office answer for the company under their own address, and a thread's status shows whether it still waits. [NOTES.md](NOTES.md) has the rules.
 
     ADMIN_EMAIL=you@example.com ADMIN_PASSWORD=… stet run --watch
 
-Open http://127.0.0.1:8081, sign in, and invite people under Account → People, where you also choose moderators. `stet run` prints the invitations in place of mailing them. With no settings the server starts, but nobody can sign in. It and `stet test` need Node 22.15 or later.
+Open http://127.0.0.1:8081, sign in, and invite people under Account → People, where you also choose moderators and give offices. `stet run` prints the invitations in place of mailing them. With no settings the server starts, but nobody can sign in. It and `stet test` need Node 22.15 or later.
 
 ## How it keeps the secret
 No row in the forum's tables (src/forum.stet) names an account. Each person's aliases are in their *diary* (src/diaries.stet), a private table from which a request can only get its caller's row. A pause isn't saved at all, but is worked out when its writer calls (src/standing.stet). So even the code that gives a strike never finds out whose it is.
+
+Offices and answers do name people, so they have tables of their own (src/company.stet), with no alias in them. Answering never opens a diary. Which answers a starter has read is in theirs, and a status isn't saved, but is worked out (src/status.stet).
 
 src/state.stet has the rules for every change, and src/access.stet says who may do what. The page is in site/.
 
 ## What's proved
 `stet prove --thorough` shows these, taking Stet's own libraries on trust. Nothing about the page is proved.
 
-**Secrets.** A *request* here is any of the forum's queries and mutations, which src/requests.stet lists. Its answer includes any refusal.
-- No request's answer depends on anyone else's diary, whoever asks. Nor does what it saves in the forum, or in its caller's diary (src/secrecy.stet).
-- No answer to a member depends on the strikes on other people's posts, or on other people's reports (src/strike_secrecy.stet).
-- Until a held contest arrives, no answer to anyone but its writer depends on it (src/contest_secrecy.stet).
+**Secrets.** A *request* here is any of the forum's queries and mutations, which src/requests.stet lists. Its *response* includes any refusal.
+- No response depends on anyone else's diary, whoever asks. Nor does what the request saves in the forum, in the company's tables or in its caller's diary (src/secrecy.stet). That covers who started a thread, and which answers they've read.
+- No response to a member depends on the strikes on other people's posts, or on other people's reports of posts or answers (src/strike_secrecy.stet).
+- Until a held contest arrives, no response to anyone but its writer depends on it (src/contest_secrecy.stet).
 - Nobody's mutation copies a strike, a report or a contest that they may not see to where they could.
-- No query's answer, even a search's, depends on withdrawn or hidden words that its reader may not see, or on the title that went with them (src/word_secrecy.stet).
-- No request's answer depends on anyone else's notice that they were disabled, or on whether they've dismissed it. A notice is worked out from its reader's saved disablings and dismissals alone (src/secrecy.stet). Saving a disabling is only tested.
+- No query's response, even a search's, depends on withdrawn or hidden words that its reader may not see, or on the title that went with them. Nor does a member's depend on a hidden answer's words, address, office or hour (src/word_secrecy.stet).
+- No response depends on anyone else's notice that they were disabled, or on whether they've dismissed it. A notice is worked out from its reader's saved disablings and dismissals alone (src/secrecy.stet). Saving a disabling is only tested.
 - The warning that few people can sign in reads nothing that's saved but the accounts (src/crowd.stet).
 
-These proofs say nothing of how long a request takes, of one that panics, or of the log. They trust sign-in to say who is calling, and leave out the requests about accounts, apart from reading and dismissing a notice.
+These proofs say nothing of how long a request takes, of one that panics, or of the log. They trust sign-in to say who is calling, and leave out the requests about accounts and offices, apart from reading and dismissing a notice.
 
 **The pause** (src/pausing.stet and src/standing.stet).
 - Someone who has had just three strikes, under any aliases and with none lifted, has every post refused for seven days from the third. After that, no valid post within the daily limit is refused, unless its thread is full.
@@ -33,27 +35,38 @@ These proofs say nothing of how long a request takes, of one that panics, or of 
 
 These go by the dates that were saved, so a third strike that's given while the server's clock is fast makes a longer pause, unless it's lifted. None covers a request that panics.
 
+**Answers and statuses** (src/answering.stet, src/asking.stet and src/status.stet).
+- An answer is accepted just when its writer holds an office, and the thread shows its opening post and fewer than 20 answers. It's saved with their address, that office, its words and the hour. So neither depends on their aliases, strikes or pause. It changes no post or diary.
+- An ask is accepted just when it's the starter's and the opening post is shown. It changes nothing while the thread is awaiting an answer.
+- A resolution is accepted just when, on top of that, the thread is answered and the page lists every answer that's shown. Neither it nor an ask makes a thread active.
+- A thread has no status without its opening post. Otherwise it's answered just when it shows an answer that's numbered after the starter's last ask or resolution, and else has the status of that, if there is one. That those numbers follow the order of events is only tested, as is what an accepted ask or resolution saves.
+- A thread has a dot just for its starter, while it shows an answer that their diary doesn't mark as read. Marking them, and putting the status and the dot on each screen, is only tested.
+
 **Every change** keeps the rules in src/state.stet. They're also checked as each change is saved, but not on rows that another release saved.
 - A person keeps one alias in a thread, their posts there are signed with it, and it had signed no post before they got it. Nobody writes in another's diary.
-- Nobody rewrites a post's words, hour or what it replies to, or a thread's title or topic. Only the hour of a post is saved.
+- Nobody rewrites a post's words, hour or what it replies to, or a thread's title or topic. Only the hour of a post, an answer, an ask or a resolution is kept with it.
 - Only its writer withdraws a post, and it stays withdrawn.
 - Only a moderator who didn't write a post gives or decides its strike, hides it, or clears its reports.
-- A report stays open until a new reason names its house rule, or it's dismissed. To this rule, a dismissal is any change that clears all of a post's reports and changes no post or strike.
+- A post's report stays open until a new reason names its house rule, or it's dismissed. To this rule, a dismissal is any change that clears all of a post's reports and changes no post or strike.
 - A post has at most one strike, which keeps its first date and every reason that it was given. Only a lift replaces a ruling, and a lifted strike stays lifted.
 - Only its writer contests a strike, and only once. It isn't upheld before that contest arrives, or for two more days by a moderator who gave it.
 - A person counts once among those who agree with a post, and gives it one report and one reason at most.
-- Nobody adds a post while they're paused, or more than 200 posts or 50 reports in a day. The count starts again whenever the server's date changes.
+- Nobody adds a post while they're paused, or more than 200 posts or 50 reports in a day, counting those of answers. The count starts again whenever the server's date changes.
 - No reply is added to a thread that shows 1,000 posts or more.
 - Nobody rewrites or drops a saved disabling. Only the account's owner dismisses it, and it doesn't come back.
+- Only an admin changes an office. An answer is only added by someone who holds one, with their own address and that office, and nobody rewrites or removes it.
+- No answer is added to a thread that shows 20, or doesn't show its opening post.
+- Only a moderator who didn't write an answer hides it, shows it again or clears its reports, and hiding it doesn't clear them. A person reports it once at most.
+- Only its starter asks about a thread or resolves it, while its opening post is shown. It's only resolved while it's answered.
 
 It's also proved that a writer's first contest of an undecided strike is never refused, and that it's held for 2 to 24 hours just when they ask. Nor is a moderator refused the first strike on another's post that's shown, hidden or has an open report, unless their diary says that they've given it one. A strike closes every report for its house rule, dismissing reports or a notice clears only what the page says that it showed, and a refused reply changes nothing.
 
 ## What's only tested
 - That src/requests.stet has every request. A test compares it with the running server's routes.
-- That no mutation gives away withdrawn or hidden words, that the People screen and the log give nothing away, and that nothing about a writer is saved in the forum's tables. Most of these tests play a scene in two worlds, such as one where a strike is someone's third and one where it isn't, and compare what the others are sent.
-- That the other fair requests are accepted, and that the right things are shown afterward. src/forum.tests runs generated steps on the server and on a plain model of the rules.
+- That no mutation gives away withdrawn or hidden words, or who signed a hidden answer, that the People screen and the log give nothing away, and that nothing about a writer is saved in the forum's tables. Most of these tests play a scene in two worlds, such as one where a strike is someone's third and one where it isn't, and compare what the others are sent.
+- That the other fair requests are accepted, and that the right things are shown afterward. src/forum.tests and src/status.tests run generated steps on the server and on plain models of the rules.
 - Just when a pause ends after a longer history of strikes and lifts. Each step of that is proved, and the whole is compared with a calendar.
-- Everything else: search, accounts, when the warning shows, what the log says of admins' requests, and what each screen shows, with lost replies, races and restarts.
+- Everything else: search, the list's filters and count, accounts, when the warning shows, what the log says of admins' requests, and what each screen shows, with lost replies, races and restarts.
 
 ## What it can't hide
 - Whoever can read the server's data or its backups can unmask everyone, and read withdrawn posts. Its log names an account only for a sign-in, a change to that account, or making or being refused an admin's change (src/masked_log.stet and src/admin_log.stet), though a sign-in just before a post is a hint too.
@@ -61,10 +74,12 @@ It's also proved that a writer's first contest of an undecided strike is never r
 - Whoever can read someone's email can reset their password. An admin can't do that through the app.
 - People can still guess from style and timing, as from which aliases go quiet after a strike, or while an admin has disabled an account. A moderator who is known to have judged a post didn't write it.
 - A notice is on every screen until it's dismissed, so a picture that includes it tells that admin who took it.
+- An office-holder's screen has a button to answer, and the open form has their address. A picture of either, in a thread where they have an alias, can give that away.
+- A status changes at once, so asking or resolving shows that the starter is there. Resolving also shows that they've seen the answers.
 
-Any admin can demote or disable the others. Admins should give each person just one account, since strikes go by account. The warning counts accounts too, so an admin could silence it by inviting addresses of their own. A crash can lose a line of the log, but not a notice.
+Any admin can demote or disable the others. Any admin can also give themselves any office, though each answer has their address. Admins should give each person just one account, since strikes go by account. The warning counts accounts too, so an admin could silence it by inviting addresses of their own. A crash can lose a line of the log, but not a notice.
 
-A thread is read whole, and a full one has at most 20 MB of words. One can still be longer if it was saved before there was a limit, or if moderators show hidden posts again. Past about 100 MB it may not open, and past about 250 MB nor may the list of threads, until moderators hide some posts at /moderation/THREAD/POST. A search reads every thread, at about a second for each 150 MB, and is stopped after ten.
+A thread is read whole, and a full one has at most 20 MB of posts and 0.4 MB of answers. One can still be longer if it was saved before there was a limit, or if moderators show hidden posts or answers again. Past about 100 MB it may not open, and past about 250 MB nor may the list of threads, until moderators hide some posts at /moderation/THREAD/POST. A search reads every thread, at about a second for each 150 MB, and is stopped after ten. Answers have no daily limit, so an office-holder can add 0.4 MB of that to every thread, until an admin removes the office and moderators hide them.
 
 ## Stet's parts
 It uses the look, icons, dialog, menus, tabs, toasts, and data_table with its pagination. It leaves out `avatar`, since an alias has a drawn mask in place of initials, and `relative_time`, whose "3 minutes ago" would help to place a writer. The threads are a list of excerpts to read, and not a data_table.
