@@ -2,7 +2,6 @@
 // change with the State after it. `State.rules` enforces them.
 import server/backend { Tx }
 import ../share/post_ids { AnswerId, opening_of, thread_of }
-import ./access
 import ./company { Answer, count_shown_answers }
 import ./forum { shows_opening }
 import ./roles { Role }
@@ -14,11 +13,14 @@ pub fn only_admins_give_offices(before: State, after: State, tx: Tx) -> Bool {
   after.company.offices.all_changes(before.company.offices, (_, _, _) => tx.role >= Role.admin.rank)
 }
 
+// This doesn't call `access.address`, so that a mistake there breaks a rule.
+fn is_own(tx: Tx, answer: Answer) -> Bool { tx.members.get(tx.user_id)?.name == answer.address }
+
 pub fn answers_are_signed_by_their_writer(before: State, after: State, tx: Tx) -> Bool {
   after.company.answers.all_changes(before.company.answers, (_, old_answer, new_answer) => {
     old_answer is not none
       or (new_answer is some(answer)
-        and access.address(tx) == answer.address
+        and is_own(tx, answer)
         and before.company.offices.get(tx.user_id) == answer.office)
   })
 }
@@ -44,7 +46,7 @@ pub fn answers_need_room(before: State, after: State) -> Bool {
 fn may_moderate(db: State, tx: Tx, id: AnswerId) -> Bool {
   tx.role >= Role.moderator.rank
     and db.company.answers.get(id) is some(answer)
-    and access.address(tx) != answer.address
+    and not is_own(tx, answer)
 }
 
 pub fn only_moderators_hide(before: State, after: State, tx: Tx) -> Bool {
