@@ -1,13 +1,13 @@
 # Notes
 
 ## Open questions
-None.
+- **What should "Hide with replies…" do when one of the shown replies is the moderator's own?** The ticket doesn't say. Hiding that reply would break rule 10. Hiding all but that one would show everyone which alias is the moderator's, and break rule 1. So the request is refused, and only they are told why. Another moderator can do it, and "Hide post" still works on the others' posts.
 
 ## Rules that always hold
 Who may see and do what:
 - A **visitor** sees the sign-in form, and nothing of the forum.
 - A **member** reads every thread, starts threads, replies, agrees with or reports other people's posts, and withdraws their own. They see their own aliases and strikes, and contest those strikes. They ask for an answer in a thread that they started, resolve it, and report other people's answers.
-- A **moderator** is a member who also sees reports, strikes and contests, under the same aliases as everyone else. They give and lift strikes, decide contests, and hide posts and answers.
+- A **moderator** is a member who also sees reports, strikes and contests, under the same aliases as everyone else. They give and lift strikes, decide contests, and hide posts, alone or with their replies, and answers.
 - An **admin** is a moderator who also invites people, gives roles and offices, and disables accounts. They see who has an account, and nothing of what anyone has done with it, apart from the signed answers that everyone sees.
 - An **office-holder**, of any role, also answers threads for the company.
 
@@ -58,6 +58,12 @@ Status:
 29. While its opening post is withdrawn or hidden, a thread has no status, and takes no ask, resolution or answer.
 30. The time of an ask, a resolution or an answer is saved only to the hour.
 
+Hiding a post with its replies:
+
+31. It hides nothing but the chosen post and the replies under it, at any depth, and gives no strike. A reply to everyone is under no post, and nor is an answer.
+32. It hides all of those that are shown, or none. A request that's stopped or refused hides nothing.
+33. It's stopped if it would hide a post that the moderator's screen didn't count, and refused if it would hide one of their own.
+
 ## Other rules that a user would notice
 The owner has settled these, along with the limits in rule 7:
 - Joining is by an admin's invitation. Admins see who has joined, and any one of them can disable an account, since a leaver must be locked out at once.
@@ -82,6 +88,8 @@ The rest:
 - After the first 2,048 aliases, they come with a number, as in Gray Heron 2.
 - What's typed isn't kept on the device, so a reload loses it. A search is the exception, since it's part of the address.
 - Hiding a post is separate from giving it a strike, so a hidden post doesn't tell members that it has one.
+- "Hide with replies…" is offered on someone else's shown post that has a shown reply under it. It leaves hidden and withdrawn posts as they are, and doesn't count them, but reaches the replies under them. Each post that it hides is shown again by itself, and reports, contests and later replies aren't affected.
+- The count in "Hide 4 posts?" doesn't change while that's asked. If one of those is hidden or withdrawn meanwhile, even the chosen post, confirming still hides the rest.
 - An office has 1 to 60 characters, and an answer up to 5,000. An invitee or a disabled account can have an office, and it outlasts a disabling or a change of role.
 - The answer form shows its address only while it's open. It stays open, with its text, if the office goes or the thread stops taking answers.
 - An answer has the same buttons for its writer as for others of their role, so that a picture of a thread doesn't tie an address to an alias. The server refuses them.
