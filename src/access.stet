@@ -9,7 +9,7 @@ import ../share/house_rules {
 import ../share/post_ids { AnswerId, opening_of, PostId }
 import ./company { Answer, Company, count_shown_answers, Office }
 import ./diaries { Diaries, Diary }
-import ./forum { count_shown, Forum, Post, shows_opening, Thread }
+import ./forum { count_shown, Forum, Post, Posts, shown_in_branch, shows_opening, Thread }
 import ./roles { Role }
 import ./strikes { Strike }
 
@@ -181,6 +181,25 @@ pub fn post_to(action: Action, forum: Forum, viewer: Viewer, id: PostId) -> Post
     :moderate => post_on_record(forum, id)
     else => found
   }
+}
+
+// The posts that hiding one with its replies would hide. If any is the moderator's own, they may
+// hide none, since leaving just theirs standing would show everyone which alias they are.
+pub fn branch_to_hide(forum: Forum, viewer: Viewer, top: PostId) -> List<PostId> {
+  if not viewer.is_moderator { fail calls.forbidden("Only moderators can do that.") }
+  _ = post(forum, top)
+  ids = shown_in_branch(forum.posts, top)
+  if wrote_any(forum.posts, viewer.diary, ids) {
+    fail calls.forbidden(
+      "One of these posts is your own, so this is for another moderator. Only you are told that."
+    )
+  }
+
+  ids
+}
+
+fn wrote_any(posts: Posts, diary: Diary, ids: [PostId]) -> Bool {
+  ids.any(id => posts.read(id, found => diary.wrote(id, found)) == true)
 }
 
 // Whether this moderator has to leave upholding a strike to the others. It goes by the clock, and

@@ -2,8 +2,9 @@
 // these tables can give a person away. What ties people to them is in diaries.stet.
 import server/store
 import ../share/aliases { Alias }
+import ../share/branches { branch_from, Link }
 import ../share/house_rules { Ground }
-import ../share/post_ids { opening_of, PostId, thread_of }
+import ../share/post_ids { number_of, opening_of, PostId, thread_of }
 import ../share/topics { Topic }
 import ./strikes { Strike, StrikeIndexes, without_held_contest }
 
@@ -166,6 +167,24 @@ pub fn shows_opening(posts: Posts, thread: Int) -> Bool {
     == (posts.row((thread, 1)) is some(post) and not post.is_withdrawn and not post.is_hidden)
 
   posts.read(opening_of(thread), post => post.is_shown()) else false
+}
+
+// Of a post and the replies under it, those that are shown.
+pub fn shown_in_branch(posts: Posts, top: PostId) -> List<PostId> {
+  ids = posts.all().under(thread_of(top)).keys()
+  branch = branch_from(number_of(top), ids.map(id => link_of(posts, id)))
+  ids.filter(id => branch.has(number_of(id)) and posts.read(id, post => post.is_shown()) == true)
+}
+
+fn link_of(posts: Posts, id: PostId) -> Link {
+  posts.read(id, post => Link { number: number_of(id), reply_to: post.reply_to })
+    else panic("it was just listed")
+}
+
+pub fn hide_all(edit posts: Posts, ids: [PostId]) {
+  for id in ids {
+    _ = posts.update(id, post => { post.is_hidden = true })
+  }
 }
 
 pub fn add_post(edit posts: Posts, thread: Int, post: Post) -> PostId {

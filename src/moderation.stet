@@ -2,11 +2,11 @@
 import calls { Seen }
 import server/backend { Tx }
 import ../share/house_rules { Ground, Verdict }
-import ../share/post_ids { AnswerId, PostId }
+import ../share/post_ids { AnswerId, number_of, PostId }
 import ./access { Viewer }
 import ./company { Answer }
 import ./diaries { Diary }
-import ./forum { close_reports, Forum, Post }
+import ./forum { close_reports, Forum, hide_all, Post }
 import ./roles { Role }
 import ./shown { ShownStrike }
 import ./state { State }
@@ -61,6 +61,24 @@ fn add_reason(edit forum: Forum, id: PostId, reason: Reason, now: Moment) {
 export mutation set_hidden(edit db: State, edit tx: Tx, id: PostId, is_hidden: Bool) {
   post = access.post_to(:moderate, db.forum, access.actor(db.diaries, tx), id)
   db.forum.posts.put(id, Post { ..post, is_hidden })
+}
+
+// `counted` has the numbers of the posts that the moderator was asked about. Their total wouldn't
+// do, since it stays the same if one is withdrawn and another is added.
+export mutation hide_with_replies(edit db: State, edit tx: Tx, id: PostId, counted: List<Int>) {
+  ids = access.branch_to_hide(db.forum, access.actor(db.diaries, tx), id)
+  if not has_all(counted, ids) {
+    fail calls.invalid(
+      "There's a post that your screen didn't count, so nothing was hidden. Try again."
+    )
+  }
+
+  hide_all(edit db.forum.posts, ids)
+}
+
+fn has_all(numbers: [Int], ids: [PostId]) -> Bool {
+  listed = Set.of(numbers)
+  ids.all(id => listed.has(number_of(id)))
 }
 
 export mutation set_answer_hidden(edit db: State, edit tx: Tx, id: AnswerId, is_hidden: Bool) {

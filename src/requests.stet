@@ -50,6 +50,7 @@ pub type Mutation =
   | dismiss(id: PostId, seen: Seen<List<Ground>>)
   | give_strike(id: PostId, ground: Ground, note: Note, also_hide: Bool)
   | set_hidden(id: PostId, is_hidden: Bool)
+  | hide_with_replies(id: PostId, counted: List<Int>)
   | decide(id: PostId, seen: Seen<ShownStrike>, verdict: Verdict, note: Note, also_show: Bool)
   | mark_read(news_count: Size)
   | contest(id: PostId, hold_back: Bool, text: Note)
@@ -136,6 +137,8 @@ pub fn Mutation.keeps_alike(
     )
     :set_hidden(id, is_hidden) =>
       worlds.stay(alike, (db, tx) => moderation.set_hidden(edit db, edit tx, id, is_hidden))
+    :hide_with_replies(id, counted) =>
+      worlds.stay(alike, (db, tx) => moderation.hide_with_replies(edit db, edit tx, id, counted))
     :decide(id, seen, verdict, note, show) => worlds.stay(
       alike,
       (db, tx) => moderation.decide(edit db, edit tx, id, seen, verdict, note, show),

@@ -1,0 +1,17 @@
+// A branch is a post and the replies under it, at any depth. The page counts it, and the server
+// hides it.
+
+pub data Link { number: Int, reply_to: Int? }
+
+// The numbers of the posts in a branch, whether or not they're shown. `links` has the thread's
+// posts in order. A reply comes after the post that it replies to, so one pass finds them all.
+pub fn branch_from(top: Int, links: [Link]) -> Set<Int> {
+  var branch = Set.of([top])
+  for link in links {
+    if link.number > top and link.reply_to is some(earlier) and branch.has(earlier) {
+      branch.add(link.number)
+    }
+  }
+
+  branch
+}
