@@ -1,6 +1,9 @@
 // Hiding a post with the replies under it.
 import tasks
+import test_tabs { BrowserTab, css }
 import server/scenarios { TestClient, checkpoint, wait }
+import ./answering { answered, in_office }
+import ./asking { asked, badges }
 import ./desk
 import ./discussion
 import ./main { play }
@@ -9,6 +12,7 @@ import ./my_strikes { contested }
 import ./people { invited, joined }
 import ./posting { started }
 import ./reports
+import ./threads
 
 data Cast {
   ann: TestClient,
@@ -172,5 +176,153 @@ test "the log doesn't say who hid a branch, or was refused for having written in
     hide(mu, 3, [3, 4])
     wait(1m)
     expect not since.was_logged(account)
+  })
+}
+
+const offer = "Hide with replies…"
+const gone = "Hidden by a moderator."
+
+// The numbers of the posts whose menus have it.
+fn offered(tab: BrowserTab) -> List<Int> {
+  var numbers = List<Int>()
+  for number in 1..=tab.count(css(".post")) {
+    if not tab.is_visible("More for post {number}") { continue }
+    tab.click("More for post {number}")
+    if tab.is_visible(offer) { numbers.push(number) }
+    tab.press("escape")
+  }
+
+  numbers
+}
+
+fn choose(tab: BrowserTab, number: Int) {
+  tab.click("More for post {number}")
+  tab.click(offer)
+}
+
+test "a moderator is asked first, and then the posts go from everyone's screen and from search"
+    with scenarios, test_tabs {
+  play(() => {
+    Cast { di, mo, .. } = seven_posts()
+    (tab, reader) = (mo.open_tab("/threads/1"), di.open_tab("/threads/1"))
+    choose(tab, 2)
+    expect tab.is_visible("Hide 4 posts?")
+    tab.click("Cancel")
+    wait(3s)
+    expect hidden(di).is_empty()
+    expect di.send(Server.threads.list(none, "four", :active, 1)).threads.size == 1
+
+    choose(tab, 2)
+    tab.click("Hide them")
+    wait(3s)
+    expect reader.texts(css(".words")) == ["One", gone, gone, gone, "Five", gone, "Seven"]
+    expect di.send(Server.threads.list(none, "four", :active, 1)).threads.is_empty()
+    expect mo.send(Server.desk.log()).is_empty()
+  })
+}
+
+test "only moderators are offered it, on a post with a shown reply under it"
+    with scenarios, test_tabs {
+  play(() => {
+    Cast { bo, mo, .. } = seven_posts()
+    tab = mo.open_tab("/threads/1")
+    expect offered(tab) == [2, 3, 5] and offered(bo.open_tab("/threads/1")).is_empty()
+    choose(tab, 3)
+    expect tab.is_visible("Hide 2 posts?")
+    tab.click("Hide them")
+    expect hidden(bo) == [3, 4] and offered(tab) == [2, 5]
+    mo.send(Server.moderation.set_hidden((1, 7), true))
+    wait(3s)
+    expect offered(tab) == [2]
+  })
+}
+
+test "hidden and withdrawn posts are left and not counted, but their replies are"
+    with scenarios, test_tabs {
+  play(() => {
+    Cast { cy, mo, mi, .. } = seven_posts()
+    cy.send(Server.posting.withdraw((1, 3)))
+    mi.send(Server.moderation.set_hidden((1, 6), true))
+    tab = mo.open_tab("/threads/1")
+    choose(tab, 2)
+    expect tab.is_visible("Hide 2 posts?")
+    tab.click("Hide them")
+    expect tab.texts(css(".words"))
+      == ["One", gone, "Withdrawn by its writer.", gone, "Five", gone, "Seven"]
+    expect mi.send(Server.desk.case((1, 3))) fails e
+      and e.message == "That post has been withdrawn."
+  })
+}
+
+test "a reply that comes while the question is open stops it, and a later one isn't affected"
+    with scenarios, test_tabs {
+  play(() => {
+    Cast { bo, di, mo, .. } = seven_posts()
+    (tab, writer) = (mo.open_tab("/threads/1"), di.open_tab("/threads/1"))
+    writer.click("Reply to post 2")
+    writer.type("Your reply", "Nine")
+    choose(tab, 2)
+    reply(bo, 4)
+    wait(3s)
+    expect tab.is_visible("Hide 4 posts?")
+    tab.click("Hide them")
+    expect tab.screen().contains(uncounted) and hidden(bo).is_empty()
+
+    choose(tab, 2)
+    expect tab.is_visible("Hide 5 posts?")
+    tab.click("Hide them")
+    wait(3s)
+    writer.click("Post reply")
+    expect hidden(bo) == [2, 3, 4, 6, 8]
+    expect writer.texts(css("#post-9 .words")) == ["Nine"]
+    expect discussion.post_as_seen(bo, (1, 9)).reply_to == 2
+  })
+}
+
+test "the replies still go if the chosen post is withdrawn while the question is open"
+    with scenarios, test_tabs {
+  play(() => {
+    Cast { bo, mo, .. } = seven_posts()
+    tab = mo.open_tab("/threads/1")
+    choose(tab, 2)
+    bo.send(Server.posting.withdraw((1, 2)))
+    wait(3s)
+    tab.click("Hide them")
+    expect hidden(bo) == [3, 4, 6]
+    expect mo.send(Server.desk.case((1, 2))) fails e
+      and e.message == "That post has been withdrawn."
+  })
+}
+
+test "a moderator is told if one of the replies is their own" with scenarios, test_tabs {
+  play(() => {
+    Cast { bo, mo, .. } = seven_posts()
+    reply(mo, 7)
+    tab = mo.open_tab("/threads/1")
+    choose(tab, 5)
+    tab.click("Hide them")
+    expect tab.screen().contains(own_post) and hidden(bo).is_empty()
+  })
+}
+
+test "an answer and a reply to everyone aren't under the opening post" with scenarios, test_tabs {
+  play(() => {
+    (ann, bo, cy) = (joined("ann"), joined("bo"), joined("cy"))
+    _ = answered(in_office("hana"), asked(ann), "In May.")
+    reply(bo, 1, "Two")
+    reply(cy, none, "Three")
+    (tab, list) = (joined("mo", :moderator).open_tab("/threads/1"), cy.open_tab("/"))
+    expect badges(list) == ["Answered"]
+    choose(tab, 1)
+    expect tab.is_visible("Hide 2 posts?")
+    tab.click("Hide them")
+    expect badges(list).is_empty() and list.is_visible("Untitled thread")
+    expect cy.open_tab("/threads/1").texts(css(".words")) == [gone, "In May.", gone, "Three"]
+  })
+}
+
+test "the guide mentions it" with scenarios, test_tabs {
+  play(() => {
+    expect joined("ann").open_tab("/guide").screen().contains(offer)
   })
 }

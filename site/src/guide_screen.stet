@@ -13,6 +13,9 @@ view GuideScreen() at "/guide" in Shell {
       <ul class="list points">
         for ground in Ground.all { <Point heading={ground.label}>{ground.rule}</Point> }
       </ul>
+      <p class="muted">
+        "A moderator can hide a post, or use “Hide with replies…” to hide the replies under it too, as when they repeat a name. That gives nobody a strike."
+      </p>
     </section>
     <section>
       <h2>"What a mask can't hide"</h2>

@@ -10,7 +10,7 @@ import ../../src/moderation
 import ../../src/reports
 import ./strike_dialog { GroundPicker, StrikeDialog }
 
-pub view PostMenu(post: ShownPost) {
+pub view PostMenu(post: ShownPost, has_shown_reply: Bool, on.hide_with_replies) {
   live number = number_of(post.id)
   var is_reporting = false
   var is_striking = false
@@ -30,6 +30,11 @@ pub view PostMenu(post: ShownPost) {
       <menus.MenuItem on.click={await Server.moderation.set_hidden(post.id, true)}>
         <Icon name={icons.eye_off}/>"Hide post"
       </menus.MenuItem>
+      if has_shown_reply {
+        <menus.MenuItem on.click={on.hide_with_replies()}>
+          <Icon name={icons.list_x}/>"Hide with replies…"
+        </menus.MenuItem>
+      }
       <menus.MenuLink href="/moderation/{thread_of(post.id)}/{@number}">
         <Icon name={icons.scale}/>"Open in moderation"
       </menus.MenuLink>

@@ -1,9 +1,12 @@
 // One thread, with the form for replying in it.
 import icons { Icon }
+import widgets/dialog
+import ../../share/branches { branch_from, Link }
 import ../../share/house_rules { full_thread_message, max_thread_posts }
 import ../../share/post_ids { number_of }
 import ../../src/crowd
 import ../../src/discussion { Discussion, ShownPost }
+import ../../src/moderation
 import ../../src/my_strikes
 import ../../src/posting
 import ../../src/shown { Mask }
@@ -22,7 +25,23 @@ view ThreadScreen(id: Int) at "/threads/{id}" in Shell {
   live is_crowd_small = await Server.crowd.is_small()
   live my_mask = @thread.posts.first_where(post => post.is_mine)?.mask
   live is_full = @thread.posts.count(post => post.body is :words(_)) >= max_thread_posts
+  live with_shown_reply = posts_with_shown_reply(@thread.posts)
   var reply_to: Int? = none
+
+  // This isn't in the post's menu, which goes if the post is withdrawn while the question is open.
+  action hide_with_replies(number: Int) {
+    overlap if running
+
+    counted = shown_in_branch(@thread.posts, number)
+    if await dialog.confirm(
+      "Hide {counted.size.with_noun("post", "posts")}?",
+      detail: "That's this post and the replies under it. Nobody gets a strike, and each can be shown again by itself.",
+      accept: "Hide them",
+      is_destructive: true,
+    ) {
+      await Server.moderation.hide_with_replies((id, number), counted)
+    }
+  }
 
   <title>{@thread.title}</title>
   <div class="thread-heading">
@@ -37,6 +56,8 @@ view ThreadScreen(id: Int) at "/threads/{id}" in Shell {
           post={post}
           answered={numbered(@thread.posts, post.reply_to)}
           is_by_starter={@thread.posts.first()?.mask == post.mask}
+          has_shown_reply={@with_shown_reply.has(number_of(post.id))}
+          on.hide_with_replies={hide_with_replies(number_of(post.id))}
           on.reply={
             @reply_to = number_of(post.id)
             Window.focus("reply")
@@ -80,6 +101,22 @@ view Answers(thread: Discussion, opening: ShownPost) {
 }
 
 fn numbered(posts: [ShownPost], number: Int?) -> ShownPost? { posts.get((try number) - 1) }
+
+// The numbers of the posts that have a shown reply under them, at any depth.
+fn posts_with_shown_reply(posts: [ShownPost]) -> Set<Int> {
+  var found = Set<Int>()
+  for post in reverse posts {
+    earlier = post.reply_to else continue
+    if post.body is :words(_) or found.has(number_of(post.id)) { found.add(earlier) }
+  }
+
+  found
+}
+
+fn shown_in_branch(posts: [ShownPost], top: Int) -> List<Int> {
+  branch = branch_from(top, posts.map(it => Link { number: number_of(it.id), reply_to: it.reply_to }))
+  posts.filter(it => it.body is :words(_)).map(it => number_of(it.id)).filter(it => branch.has(it))
+}
 
 view ReplyForm(thread: Int, my_mask: Mask?, answered: ShownPost?, may_post: Bool, on.done) {
   <form
