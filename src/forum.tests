@@ -11,7 +11,7 @@ import ./main { play }
 import ./moderation { is_paused }
 import ./my_strikes
 import ./people { joined }
-import ./posting { replied, started }
+import ./posting { started }
 import ./reports
 import ./shown { ShownStrike }
 
@@ -19,12 +19,20 @@ import ./shown { ShownStrike }
 type Person = ann | mo | mi
 
 // Ann's posts are in two threads, and so under two aliases.
-table Sample | id: PostId | writer: Person {
-  first      | (1, 1)     | :ann
-  second     | (1, 2)     | :ann
-  mos        | (2, 1)     | :mo
-  third      | (2, 2)     | :ann
-  fourth     | (2, 3)     | :ann
+table Sample | id: PostId | writer: Person | reply_to: Int? {
+  first      | (1, 1)     | :ann           | none
+  second     | (1, 2)     | :ann           | none
+  mos_reply  | (1, 3)     | :mo            | 2
+  mos        | (2, 1)     | :mo            | none
+  third      | (2, 2)     | :ann           | 1
+  fourth     | (2, 3)     | :ann           | 2
+}
+
+table with_replies(sample: Sample) -> List<Sample> {
+  :second => [:second, :mos_reply]
+  :mos    => [:mos, :third, :fourth]
+  :third  => [:third, :fourth]
+  else    => [sample]
 }
 
 type Deed =
@@ -34,6 +42,7 @@ type Deed =
   | contest
   | withdraw
   | hide
+  | hide_with_replies
   | show
   | report(Ground)
   | dismiss
@@ -67,6 +76,10 @@ fn Model.may_moderate(self, who: Person, sample: Sample) -> Bool {
   who is not :ann and who != sample.writer and (was_noticed or not post.is_withdrawn)
 }
 
+fn Model.shown_with_replies(self, sample: Sample) -> List<Sample> {
+  with_replies(sample).filter(it => @posts[Int(it)].is_shown())
+}
+
 fn Model.allows(self, who: Person, deed: Deed, sample: Sample) -> Bool {
   (post, is_writer) = (@posts[Int(sample)], who == sample.writer)
   may_moderate = @may_moderate(who, sample)
@@ -81,6 +94,8 @@ fn Model.allows(self, who: Person, deed: Deed, sample: Sample) -> Bool {
       is_writer and post.has_strike() and post.contested_on is none and post.ruling is none
     :withdraw => is_writer
     :hide | :show | :dismiss => may_moderate
+    :hide_with_replies =>
+      who is not :ann and @shown_with_replies(sample).all(it => it.writer != who)
     :report(_) => not is_writer and post.is_shown() and not post.reporters.has(who)
     :agree | :take_back => not is_writer and post.is_shown()
   }
@@ -99,6 +114,9 @@ fn Model.apply(edit self, who: Person, deed: Deed, sample: Sample) {
     :contest => post.contested_on = @today
     :withdraw => post.is_withdrawn = true
     :hide | :show => post.is_hidden = deed is :hide
+    :hide_with_replies => {
+      for each_one in @shown_with_replies(sample) { @posts[Int(each_one)].is_hidden = true }
+    }
     :report(ground) => {
       post.reporters.add(who)
       post.open_reports.push(ground)
@@ -146,6 +164,7 @@ fn send(client: TestClient, deed: Deed, id: PostId, judge: TestClient) -> Reply 
     :contest => client.post_call(Server.my_strikes.contest(id, false, "Unfair."))
     :withdraw => client.post_call(Server.posting.withdraw(id))
     :hide | :show => client.post_call(Server.moderation.set_hidden(id, deed is :hide))
+    :hide_with_replies => client.post_call(Server.moderation.hide_with_replies(id, [1, 2, 3]))
     :report(ground) => client.post_call(Server.reports.send(id, ground))
     :dismiss => client.post_call(Server.reports.dismiss(id, Seen.of(case?.reports else [])))
     :agree | :take_back => client.post_call(Server.agreeing.set(id, deed is :agree))
@@ -159,6 +178,7 @@ fn Model.expect_screens(self, who: Person, client: TestClient) {
     seen = shown_posts.first_where(it => it.id == sample.id) else panic("a post has gone")
     expect seen.is_mine == (who == sample.writer)
     expect (seen.body == :words(sample.name)) == post.is_shown()
+    expect (seen.body is :hidden) == (post.is_hidden and not post.is_withdrawn)
     expect seen.agreements == post.agreeing.size and seen.i_agree == post.agreeing.has(who)
     expect seen.may_moderate == @may_moderate(who, sample)
     expect seen.i_reported == post.reporters.has(who)
@@ -191,7 +211,7 @@ fn expect_agreement(steps: [Step]) {
     id = if sample.id.1 == 1 {
       started(writer, "Pay", sample.name)
     } else {
-      replied(writer, sample.id, sample.name)
+      writer.send(Server.posting.reply(sample.id.0, sample.reply_to, sample.name))
     }
 
     expect id == sample.id

@@ -326,3 +326,47 @@ test "the guide mentions it" with scenarios, test_tabs {
     expect joined("ann").open_tab("/guide").screen().contains(offer)
   })
 }
+
+type Fate = shown | also_shown | hidden | withdrawn
+
+// Each reply picks an earlier post to reply to, or with 0, everyone.
+type Replies = List<(u8, Fate)> where it.size <= 10
+
+// Unlike the page and the server, this walks up from each reply. Post n replies to `targets[n]`.
+fn is_under(targets: [Int], number: Int, top: Int) -> Bool {
+  targets[number] != 0 and (targets[number] == top or is_under(targets, targets[number], top))
+}
+
+test "in a thread of any shape, what's offered, counted and hidden agrees with a plain model" (
+  replies: Replies,
+  pick: u8,
+) with scenarios, test_tabs {
+  set_time_limit(5m)
+  play(() => {
+    (ann, mo) = (joined("ann"), joined("mo", :moderator))
+    _ = started(ann, "Pay")
+    var targets: List<Int> = [0, 0], showing: List<Int> = [1]
+    for (choice, fate) in replies {
+      (number, target) = (targets.size, Int(choice) % targets.size)
+      reply(ann, if target == 0 { none } else { target })
+      targets.push(target)
+      match fate {
+        :shown | :also_shown => showing.push(number)
+        :hidden => mo.send(Server.moderation.set_hidden((1, number), true))
+        :withdrawn => ann.send(Server.posting.withdraw((1, number)))
+      }
+    }
+
+    (tab, hidden_before) = (mo.open_tab("/threads/1"), hidden(ann))
+    tops = showing.filter(top => showing.any(it => is_under(targets, it, top)))
+    expect offered(tab) == tops
+    if tops.is_empty() { return }
+
+    top = tops[Int(pick) % tops.size]
+    going = showing.filter(it => it == top or is_under(targets, it, top))
+    choose(tab, top)
+    expect tab.is_visible("Hide {going.size} posts?")
+    tab.click("Hide them")
+    expect hidden(ann) == (hidden_before + going).sorted()
+  })
+}
