@@ -370,3 +370,19 @@ test "in a thread of any shape, what's offered, counted and hidden agrees with a
     expect hidden(ann) == (hidden_before + going).sorted()
   })
 }
+
+// The simulated browser takes minutes to open a menu among 1,000 posts, where Chromium takes half a
+// second. So test/full_size.sh has the full thread.
+test "a long chain of replies is counted and hidden to its end" with scenarios, test_tabs {
+  set_time_limit(2m)
+  play(() => {
+    ann = joined("ann")
+    _ = started(ann, "Pay", "One")
+    for number in 1..60 { reply(ann, number) }
+    tab = joined("mo", :moderator).open_tab("/threads/1")
+    choose(tab, 2)
+    expect tab.is_visible("Hide 59 posts?")
+    tab.click("Hide them")
+    expect tab.texts(css(".words:not(.gone)")) == ["One"]
+  })
+}

@@ -1,4 +1,5 @@
 """Runs the server that's named on the command line, for test/full_size.sh."""
+import contextlib
 import http.client
 import json
 import pathlib
@@ -136,13 +137,46 @@ def check_longest_answers(thread, starter, holder, admin):
     assert not starter.call("nav/summary")["has_unread_answer"]
 
 
+def bodies(reader, thread):
+    return [post["body"] for post in reader.call("discussion/read", id=thread)["posts"]]
+
+
+def check_longest_branch(writers, moderator):
+    """It takes five writers' daily limits."""
+    text = "🎭" * 5000
+    thread = writers[0].call("posting/start", title="A chain", topic="pay", text=text)
+    for number in range(1, 1000):
+        writers[number % 5].call("posting/reply", thread=thread, reply_to=number, text=text)
+
+    counted = list(range(2, 1001))
+    moderator.call(
+        "moderation/hide_with_replies", expect=(400,), id=[thread, 2], counted=counted[:-1]
+    )
+    assert bodies(moderator, thread) == [{"words": text}] * 1000
+
+    began = time.monotonic()
+    moderator.call("moderation/hide_with_replies", id=[thread, 2], counted=counted)
+    assert bodies(writers[0], thread) == [{"words": text}] + ["hidden"] * 999
+    took = time.monotonic() - began
+    print(f"Hiding 999 of the longest posts took {took:.2f} s.")
+    assert took < 10
+    return thread
+
+
+def check_branch_after_restart(thread, reader):
+    assert bodies(reader, thread)[1:] == ["hidden"] * 999
+    assert reader.call("posting/reply", thread=thread, reply_to=None, text="Hi.") == [thread, 1001]
+
+
 def free_port():
     with socket.socket() as probe:
         probe.bind(("127.0.0.1", 0))
         return probe.getsockname()[1]
 
 
-with tempfile.TemporaryDirectory() as folder:
+@contextlib.contextmanager
+def running_server(folder, log):
+    """Gives the admin, signed in."""
     port = free_port()
     settings = {
         "PORT": str(port),
@@ -151,7 +185,6 @@ with tempfile.TemporaryDirectory() as folder:
         "ADMIN_PASSWORD": ADMIN["password"],
         "SMTP": "log",
     }
-    log = pathlib.Path(folder, "log")
     with log.open("w") as errors, subprocess.Popen(
         [sys.argv[1]], env=settings, stdout=subprocess.PIPE, stderr=errors
     ) as server:
@@ -159,15 +192,25 @@ with tempfile.TemporaryDirectory() as folder:
             assert server.stdout.readline().startswith(b"ready")
             admin = Client(port)
             admin.call("account/sign_in", **ADMIN)
-            check_longest_post(admin)
-            check_many_threads([admin] + [invited(admin, f"writer{i}", log) for i in range(10)])
-            flooder = invited(admin, "flooder", log)
-            check_flood_of_posts(flooder, admin)
-            check_flood_of_reports(flooder, admin)
-            crowd = [invited(admin, f"crowd{i}", log) for i in range(35)]
-            check_longest_answers(check_crowded_thread(crowd, admin), crowd[0], flooder, admin)
+            yield admin
         except Exception:
             print(log.read_text()[-4000:], file=sys.stderr)
             raise
         finally:
             server.terminate()
+
+
+with tempfile.TemporaryDirectory() as folder:
+    log = pathlib.Path(folder, "log")
+    with running_server(folder, log) as admin:
+        check_longest_post(admin)
+        check_many_threads([admin] + [invited(admin, f"writer{i}", log) for i in range(10)])
+        flooder = invited(admin, "flooder", log)
+        check_flood_of_posts(flooder, admin)
+        check_flood_of_reports(flooder, admin)
+        crowd = [invited(admin, f"crowd{i}", log) for i in range(35)]
+        check_longest_answers(check_crowded_thread(crowd, admin), crowd[0], flooder, admin)
+        chain = check_longest_branch([invited(admin, f"chain{i}", log) for i in range(5)], admin)
+
+    with running_server(folder, log) as admin:
+        check_branch_after_restart(chain, admin)
