@@ -10,7 +10,14 @@ import ./mask { MaskPicture }
 import ./parts { Day }
 import ./post_menu { PostMenu }
 
-pub view PostCard(post: ShownPost, answered: ShownPost?, is_by_starter: Bool, has_shown_reply: Bool, on.reply, on.hide_with_replies) {
+pub view PostCard(
+  post: ShownPost,
+  answered: ShownPost?,
+  is_by_starter: Bool,
+  has_shown_reply: Bool,
+  on.reply,
+  on.hide_with_replies,
+) {
   live number = number_of(post.id)
 
   <article class="card post" id="post-{@number}">
@@ -38,7 +45,15 @@ pub view PostCard(post: ShownPost, answered: ShownPost?, is_by_starter: Bool, ha
           <Icon name={icons.reply}/>
           "Reply"
         </button>
-        if post.is_mine { <WithdrawButton id={post.id}/> } else { <PostMenu post={post} has_shown_reply={has_shown_reply} on.hide_with_replies={on.hide_with_replies()}/> }
+        if post.is_mine {
+          <WithdrawButton id={post.id}/>
+        } else {
+          <PostMenu
+            post={post}
+            has_shown_reply={has_shown_reply}
+            on.hide_with_replies={on.hide_with_replies()}
+          />
+        }
       </footer>
     } else if post.body is :hidden and post.is_mine {
       <footer><WithdrawButton id={post.id}/></footer>

@@ -114,7 +114,8 @@ fn posts_with_shown_reply(posts: [ShownPost]) -> Set<Int> {
 }
 
 fn shown_in_branch(posts: [ShownPost], top: Int) -> List<Int> {
-  branch = branch_from(top, posts.map(it => Link { number: number_of(it.id), reply_to: it.reply_to }))
+  branch =
+    branch_from(top, posts.map(it => Link { number: number_of(it.id), reply_to: it.reply_to }))
   posts.filter(it => it.body is :words(_)).map(it => number_of(it.id)).filter(it => branch.has(it))
 }
 
