@@ -1,5 +1,7 @@
 // What has been said in the forum. No row here names an account, so nothing that's worked out from
 // these tables can give a person away. What ties people to them is in diaries.stet.
+part proofs/forum
+
 import server/store
 import ../share/aliases { Alias }
 import ../share/branches { branch_from, Link }
@@ -171,9 +173,37 @@ pub fn shows_opening(posts: Posts, thread: Int) -> Bool {
 
 // Of a post and the replies under it, those that are shown.
 pub fn shown_in_branch(posts: Posts, top: PostId) -> List<PostId> {
+  claim every id: PostId { result.has(id) == is_shown_in_branch(posts, top, id) }
+
   ids = posts.all().under(thread_of(top)).keys()
-  branch = branch_from(number_of(top), ids.map(id => link_of(posts, id)))
+  links = ids.map(id => link_of(posts, id))
+  branch = branch_from(number_of(top), links)
+  prove links.strictly_sorted((a, b) => a.number < b.number)
+  prove every id: PostId { ids.has(id) == (id.0 == top.0 and posts.row(id) is not none) }
+  prove every link in links {
+    posts.row((top.0, link.number)) is some(post) and post.reply_to == link.reply_to
+  }
+
+  prove every id in ids { links.has(link_of(posts, id)) }
+  prove every id in ids { branch.has(id.1) == is_in_branch(posts, top, id.1) } by {
+    branch_is_found(posts, top, branch, id.1)
+  }
+
   ids.filter(id => branch.has(number_of(id)) and posts.read(id, post => post.is_shown()) == true)
+}
+
+pub spec fn is_shown_in_branch(posts: Posts, top: PostId, id: PostId) -> Bool {
+  post = posts.row(id) else return false
+  id.0 == top.0 and is_in_branch(posts, top, id.1) and not post.is_withdrawn and not post.is_hidden
+}
+
+// Whether this post of top's thread is top, or replies to an earlier one that's in its branch.
+spec fn is_in_branch(posts: Posts, top: PostId, number: Int) -> Bool {
+  decreases max(number - top.1, 0)
+
+  if number <= top.1 { return number == top.1 }
+  earlier = posts.row((top.0, number))?.reply_to else return false
+  earlier < number and is_in_branch(posts, top, earlier)
 }
 
 fn link_of(posts: Posts, id: PostId) -> Link {
@@ -182,9 +212,21 @@ fn link_of(posts: Posts, id: PostId) -> Link {
 }
 
 pub fn hide_all(edit posts: Posts, ids: [PostId]) {
-  for id in ids {
+  claim posts.size() == (old posts).size()
+  claim every id: PostId { posts.row(id) == hidden_if(ids.has(id), (old posts).row(id)) }
+
+  for done, id in ids {
+    invariant posts.size() == (old posts).size()
+    invariant every other: PostId {
+      posts.row(other) == hidden_if(ids[..done].has(other), (old posts).row(other))
+    }
+
     _ = posts.update(id, post => { post.is_hidden = true })
   }
+}
+
+pub spec fn hidden_if(is_chosen: Bool, post: Post?) -> Post? {
+  if is_chosen { Post { ..try post, is_hidden: true } } else { post }
 }
 
 pub fn add_post(edit posts: Posts, thread: Int, post: Post) -> PostId {

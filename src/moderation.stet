@@ -6,7 +6,7 @@ import ../share/post_ids { AnswerId, number_of, PostId }
 import ./access { Viewer }
 import ./company { Answer }
 import ./diaries { Diary }
-import ./forum { close_reports, Forum, hide_all, Post }
+import ./forum { close_reports, Forum, hidden_if, hide_all, is_shown_in_branch, Post }
 import ./roles { Role }
 import ./shown { ShownStrike }
 import ./state { State }
@@ -66,6 +66,36 @@ export mutation set_hidden(edit db: State, edit tx: Tx, id: PostId, is_hidden: B
 // `counted` has the numbers of the posts that the moderator was asked about. Their total wouldn't
 // do, since it stays the same if one is withdrawn and another is added.
 export mutation hide_with_replies(edit db: State, edit tx: Tx, id: PostId, counted: List<Int>) {
+  spec before = old db.forum
+  spec diary = (old db).diaries.of(old tx.user_id)
+  spec may_hide_all = every other: PostId {
+    if is_shown_in_branch(before.posts, id, other) {
+      counted.has(other.1) and diary.is_anothers(before, other)
+    }
+  }
+
+  claim succeeds
+    == (old tx.role >= Role.moderator.rank and before.posts.row(id) is not none and may_hide_all)
+  claim if fails { identical(db, old db) }
+  claim every other: PostId {
+    is_chosen = succeeds and is_shown_in_branch(before.posts, id, other)
+    db.forum.posts.row(other) == hidden_if(is_chosen, before.posts.row(other))
+  }
+
+  // It gives no strike, and leaves reports, contests, answers and diaries alone.
+  claim identical(db, State { ..old db, forum: Forum { ..before, posts: db.forum.posts } })
+
+  // Whatever counts as under a post, nothing that the moderator wasn't asked about is touched.
+  claim every other: PostId {
+    (other.0 == id.0 and other.1 >= id.1 and counted.has(other.1))
+      or db.forum.posts.row(other) == before.posts.row(other)
+  }
+
+  // Nor is one alias left standing, which would mark it as the moderator's.
+  claim if succeeds {
+    every other: PostId { not is_shown_in_branch(db.forum.posts, id, other) }
+  }
+
   ids = access.branch_to_hide(db.forum, access.actor(db.diaries, tx), id)
   if not has_all(counted, ids) {
     fail calls.invalid(
