@@ -56,7 +56,7 @@ Status:
 27. A thread's status is the latest of an ask, an answer that isn't hidden, and a resolution. Asking while it's awaiting changes nothing.
 28. A thread is only resolved while it's answered, and from a screen that showed every answer that it now shows.
 29. While its opening post is withdrawn or hidden, a thread has no status, and takes no ask, resolution or answer.
-30. The time of an ask, a resolution or an answer is saved only to the hour.
+30. In the forum's own rows, the time of an ask, a resolution or an answer is saved only to the hour.
 
 Hiding a post with its replies:
 
@@ -65,7 +65,7 @@ Hiding a post with its replies:
 33. It's stopped if it would hide a post that the moderator's screen didn't count, and refused if it would hide one of their own.
 
 ## Other rules that a user would notice
-The owner has settled these, along with the limits in rule 7:
+The owner has settled these, along with the limits in rule 7, and those that README.md gives for answers and offices:
 - Joining is by an admin's invitation. Admins see who has joined, and any one of them can disable an account, since a leaver must be locked out at once.
 - Strikes don't fade. A pause that has been served wipes the slate, including strikes that were given during it.
 - A third strike always brings a full week, even if a lift cut an earlier pause short.
@@ -74,7 +74,7 @@ The owner has settled these, along with the limits in rule 7:
 - A writer can see a strike's exact time.
 
 The rest:
-- A post's time is saved only to the hour, and shown only as a day, so that it can't be matched with who was at their desk.
+- A post's row has its time only to the hour, and that's shown only as a day, so that it can't be matched with who was at their desk.
 - A contested strike counts until it's lifted. If lifting one leaves fewer than three, the pause ends at once, and the other two go on counting.
 - A moderator can lift a strike that was never contested, or that was upheld. That post can't be given another.
 - A pause only stops new posts. A paused person can still agree, report, withdraw and moderate.

@@ -42,9 +42,15 @@ These go by the dates that were saved, so a third strike that's given while the 
 - A thread has no status without its opening post. Otherwise it's answered just when it shows an answer that's numbered after the starter's last ask or resolution, and else has the status of that, if there is one. That those numbers follow the order of events is only tested, as is what an accepted ask or resolution saves.
 - A thread has a dot just for its starter, while it shows an answer that their diary doesn't mark as read. Marking them, and putting the status and the dot on each screen, is only tested.
 
+**Hiding a post with its replies** (src/moderation.stet).
+- Of the chosen post and the replies under it, at any depth, it hides all that are shown. It changes nothing else, so it gives no strike, and leaves reports, contests and answers as they were.
+- It's accepted just when a moderator asks, the post exists, the page lists every post that would be hidden, and they wrote none of those. Otherwise it hides nothing.
+
+Where it's offered, and what the page counts and lists, is only tested. The proof also leaves out the store's limit on the size of a change, which is given below.
+
 **Every change** keeps the rules in src/state.stet. They're also checked as each change is saved, but not on rows that another release saved.
 - A person keeps one alias in a thread, their posts there are signed with it, and it had signed no post before they got it. Nobody writes in another's diary.
-- Nobody rewrites a post's words, hour or what it replies to, or a thread's title or topic. Only the hour of a post, an answer, an ask or a resolution is kept with it.
+- Nobody rewrites a post's words, hour or what it replies to, or a thread's title or topic. Only the hour of a post, an answer, an ask or a resolution is kept in its row.
 - Only its writer withdraws a post, and it stays withdrawn.
 - Only a moderator who didn't write a post gives or decides its strike, hides it, or clears its reports.
 - A post's report stays open until a new reason names its house rule, or it's dismissed. To this rule, a dismissal is any change that clears all of a post's reports and changes no post or strike.
@@ -64,22 +70,23 @@ It's also proved that a writer's first contest of an undecided strike is never r
 ## What's only tested
 - That src/requests.stet has every request. A test compares it with the running server's routes.
 - That no mutation gives away withdrawn or hidden words, or who signed a hidden answer, that the People screen and the log give nothing away, and that nothing about a writer is saved in the forum's tables. Most of these tests play a scene in two worlds, such as one where a strike is someone's third and one where it isn't, and compare what the others are sent.
-- That the other fair requests are accepted, and that the right things are shown afterward. src/forum.tests and src/status.tests run generated steps on the server and on plain models of the rules.
+- That the other fair requests are accepted, and that the right things are shown afterward. src/forum.tests, src/status.tests and src/hiding_replies.tests run generated steps on the server and on plain models of the rules.
 - Just when a pause ends after a longer history of strikes and lifts. Each step of that is proved, and the whole is compared with a calendar.
 - Everything else: search, the list's filters and count, accounts, when the warning shows, what the log says of admins' requests, and what each screen shows, with lost replies, races and restarts.
 
 ## What it can't hide
 - Whoever can read the server's data or its backups can unmask everyone, and read withdrawn posts. Its log names an account only for a sign-in, a change to that account, or making or being refused an admin's change (src/masked_log.stet and src/admin_log.stet), though a sign-in just before a post is a hint too.
+- "Only to the hour" is true of the forum's own rows, and not of everything that the server saves. So that a retry isn't saved twice, Stet's server library keeps a record of each mutation for at least a day, with its caller and an exact time.
 - A browser's history has its owner's searches and the screens that they opened, such as the form for a new thread.
 - Whoever can read someone's email can reset their password. An admin can't do that through the app.
-- People can still guess from style and timing, as from which aliases go quiet after a strike, or while an admin has disabled an account. A moderator who is known to have judged a post didn't write it.
+- People can still guess from style and timing, as from which aliases go quiet after a strike, or while an admin has disabled an account. A moderator who is known to have judged a post didn't write it. One who can't hide a post with its replies, since one is their own, may give that alias away by hiding the rest one at a time, or by withdrawing theirs just before.
 - A notice is on every screen until it's dismissed, so a picture that includes it tells that admin who took it.
 - An office-holder's screen has a button to answer, and the open form has their address. A picture of either, in a thread where they have an alias, can give that away.
 - A status changes at once, so asking or resolving shows that the starter is there. Resolving also shows that they've seen the answers.
 
 Any admin can demote or disable the others. Any admin can also give themselves any office, though each answer has their address. Admins should give each person just one account, since strikes go by account. The warning counts accounts too, so an admin could silence it by inviting addresses of their own. A crash can lose a line of the log, but not a notice.
 
-A thread is read whole, and a full one has at most 20 MB of posts and 0.4 MB of answers. One can still be longer if it was saved before there was a limit, or if moderators show hidden posts or answers again. Past about 100 MB it may not open, and past about 250 MB nor may the list of threads, until moderators hide some posts at /moderation/THREAD/POST. A search reads every thread, at about a second for each 150 MB, and is stopped after ten. Answers have no daily limit, so an office-holder can add 0.4 MB of that to every thread, until an admin removes the office and moderators hide them.
+A thread is read whole, and a full one has at most 20 MB of posts and 0.4 MB of answers. One can still be longer if it was saved before there was a limit, or if moderators show hidden posts or answers again. Past about 100 MB it may not open, and past about 250 MB nor may the list of threads, until moderators hide some posts at /moderation/THREAD/POST. Hiding a post with its replies is one change, which can write 64 MiB. That's over 3,000 of the longest posts, and past it the request is refused. A search reads every thread, at about a second for each 150 MB, and is stopped after ten. Answers have no daily limit, so an office-holder can add 0.4 MB of that to every thread, until an admin removes the office and moderators hide them.
 
 ## Stet's parts
 It uses the look, icons, dialog, menus, tabs, toasts, and data_table with its pagination. It leaves out `avatar`, since an alias has a drawn mask in place of initials, and `relative_time`, whose "3 minutes ago" would help to place a writer. The threads are a list of excerpts to read, and not a data_table.
