@@ -17,21 +17,25 @@ src/state.stet has the rules for every change, and src/access.stet says who may 
 `stet prove --thorough` shows these, taking Stet's own libraries on trust. Nothing about the page is proved.
 
 **Secrets.** A *request* here is any of the forum's queries and mutations, which src/requests.stet lists. Its *response* includes any refusal.
-- No response depends on anyone else's diary, whoever asks. Nor does what the request saves in the forum, in the company's tables or in its caller's diary (src/secrecy.stet). That covers who started a thread, and which answers they've read.
-- No response to a member depends on the strikes on other people's posts, or on other people's reports of posts or answers (src/strike_secrecy.stet).
+- No response depends on anyone else's diary, whoever asks. Nor does what the request saves in the forum, in the company's tables or in its caller's diary (src/secrecy.stet). A diary is where it's saved which aliases are a person's, and so whose strikes add up and who started a thread. It also has the answers that they've read.
+- No response to an ordinary member depends on the strikes on other people's posts, or on other people's reports of posts or answers (src/strike_secrecy.stet).
 - Until a held contest arrives, no response to anyone but its writer depends on it (src/contest_secrecy.stet).
 - Nobody's mutation copies a strike, a report or a contest that they may not see to where they could.
-- No query's response, even a search's, depends on withdrawn or hidden words that its reader may not see, or on the title that went with them. Nor does a member's depend on a hidden answer's words, address, office or hour (src/word_secrecy.stet).
+- No query's response, even a search's, depends on a withdrawn or hidden post's words, or on the title that went with them (src/word_secrecy.stet). The exceptions are that moderators can read one that's hidden or has a strike or an open report, and that a writer can read their own if it has a strike.
+- Only a moderator's or an admin's query can depend on a hidden answer's words, address or office. That isn't true of its hour, which everyone is still sent as the time when its thread was last active (see [REVIEWS.md](REVIEWS.md)).
 - No response depends on anyone else's notice that they were disabled, or on whether they've dismissed it. A notice is worked out from its reader's saved disablings and dismissals alone (src/secrecy.stet). Saving a disabling is only tested.
 - The warning that few people can sign in reads nothing that's saved but the accounts (src/crowd.stet).
 
-These proofs say nothing of how long a request takes, of one that panics, or of the log. They trust sign-in to say who is calling, and leave out the requests about accounts and offices, apart from reading and dismissing a notice.
+These proofs show that a secret doesn't get out once it's saved. They don't show that saving it leaves no trace elsewhere, as a strike or a report might on its post. Above all, it's only tested that posting saves nothing about the writer in the forum's tables.
+
+They also say nothing of how long a request takes, of one that panics, or of the log. They trust sign-in to say who is calling, and leave out the requests about accounts and offices, apart from reading and dismissing a notice.
 
 **The pause** (src/pausing.stet and src/standing.stet).
 - Someone who has had just three strikes, under any aliases and with none lifted, has every post refused for seven days from the third. After that, no valid post within the daily limit is refused, unless its thread is full.
-- Nor is any from someone with fewer than three strikes that haven't been lifted.
+- Someone with fewer than three strikes, not counting lifted ones, can post on those same terms.
 - Whatever their history, each strike on a person's posts counts unless it was lifted, or was given before the end of a pause that they've served. No other counts, and they're paused just when three or more do.
-- Each pause is set to end seven days after a strike that made at least three. Lifting a strike never starts one or puts off its end, and nor does adding any but the third. A lift can still make a later strike the third, as NOTES.md explains.
+- Each pause is set to end seven days after a strike that made at least three.
+- Only a third strike starts a pause, and no lift or further strike puts off its end. This is proved of each strike or lift by itself, and only tested of a whole history. If a lift ends a pause, the next strike is a third again, and brings a full week.
 
 These go by the dates that were saved, so a third strike that's given while the server's clock is fast makes a longer pause, unless it's lifted. None covers a request that panics.
 
@@ -46,10 +50,11 @@ These go by the dates that were saved, so a third strike that's given while the 
 - Of the chosen post and the replies under it, at any depth, it hides all that are shown. It changes nothing else, so it gives no strike, and leaves reports, contests and answers as they were.
 - It's accepted just when a moderator asks, the post exists, the page lists every post that would be hidden, and they wrote none of those. Otherwise it hides nothing.
 
-Where it's offered, and what the page counts and lists, is only tested. The proof also leaves out the store's limit on the size of a change, which is given below.
+Where it's offered, what the page counts and lists, and that a reply is saved under the post that its writer chose, are only tested. The proof also leaves out the store's limit on the size of a change, which is given below.
 
 **Every change** keeps the rules in src/state.stet. They're also checked as each change is saved, but not on rows that another release saved.
-- A person keeps one alias in a thread, their posts there are signed with it, and it had signed no post before they got it. Nobody writes in another's diary.
+- A person keeps one alias in a thread, their posts there are signed with it, and it had signed no post before they got it. That no two aliases have the same name on screen is only tested.
+- Nobody writes in another's diary.
 - Nobody rewrites a post's words, hour or what it replies to, or a thread's title or topic. Only the hour of a post, an answer, an ask or a resolution is kept in its row.
 - Only its writer withdraws a post, and it stays withdrawn.
 - Only a moderator who didn't write a post gives or decides its strike, hides it, or clears its reports.
@@ -65,7 +70,12 @@ Where it's offered, and what the page counts and lists, is only tested. The proo
 - Only a moderator who didn't write an answer hides it, shows it again or clears its reports, and hiding it doesn't clear them. A person reports it once at most.
 - Only its starter asks about a thread or resolves it, while its opening post is shown. It's only resolved while it's answered.
 
-It's also proved that a writer's first contest of an undecided strike is never refused, and that it's held for 2 to 24 hours just when they ask. Nor is a moderator refused the first strike on another's post that's shown, hidden or has an open report, unless their diary says that they've given it one. A strike closes every report for its house rule, dismissing reports or a notice clears only what the page says that it showed, and a refused reply changes nothing.
+**Other requests.**
+- A writer's first contest of an undecided strike is never refused. It's held for 2 to 24 hours just when they ask.
+- A moderator is never refused the first strike on another's post that's shown, hidden or has an open report, unless their diary says that they've given it one.
+- A strike closes its post's reports for the house rule that it names.
+- Dismissing reports or a notice clears only what the page says that it showed.
+- A refused reply changes nothing.
 
 ## What's only tested
 - That src/requests.stet has every request. A test compares it with the running server's routes.
