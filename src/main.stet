@@ -10,6 +10,7 @@ import server/compression
 import server/config
 import server/earlier_pages
 import server/http
+import server/members
 import server/request_watcher
 import server/saved_state
 import ./admin_log
@@ -22,6 +23,10 @@ import ./secrecy  // so that its claims are proved
 import ./state { database }
 import ./strike_secrecy  // so that its claims are proved
 import ./word_secrecy    // so that its claims are proved
+
+// A closed account stays disabled and keeps its address, since these two refuse to touch one.
+claim never uses members.enable except [people.set_disabled]
+claim never uses members.remove_account except [people.withdraw]
 
 fn main() {
   system.private_file_modes()  // so that this machine's other users can't read what it saves

@@ -133,6 +133,8 @@ export mutation set_disabled(
   id: Text,
   is_disabled: Bool,
 ) {
+  claim if (old db).closed.row(id) is not none { fails }
+
   if is_disabled {
     was_enabled = tx.members.get(id)?.disabled == false
     members.disable(edit tx, id, members.as_staff(admin), database)

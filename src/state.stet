@@ -3,6 +3,7 @@
 import server/members
 import server/saved_state
 import server/store
+import ./account_rules
 import ./answer_rules
 import ./company { Company }
 import ./diaries { Diaries }
@@ -17,6 +18,7 @@ pub type State {
   pub diaries: Diaries = Diaries(),
   pub lockouts: Lockouts = Lockouts(),
   pub company: Company = Company {},
+  pub closed: store.Table<Text, ()> = store.Table(),  // the accounts that are closed for good
 }
 
 pub State is store.Tables
@@ -187,6 +189,16 @@ pub State is saved_state.Stored {
       after.lockouts.only_owners_dismiss(before.lockouts, tx),
     )
     proved require notice_stays
+
+    closed_for_good = tx.keeps_rule(
+      "only its owner closes an account, unless they're an admin, and it stays closed",
+      account_rules.only_owners_close(before, after, tx),
+    )
+    proved require closed_for_good
+
+    // Signing in and setting a password are changes too, so this would stop them even if a closed
+    // account were enabled. It isn't proved, since it's the library that turns those callers away.
+    tx.guard_rule("nothing is done as a closed account", not before.closed.has(tx.user_id))
 
     appointed = tx.keeps_rule(
       "only an admin changes an office",
