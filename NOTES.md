@@ -6,7 +6,7 @@
 ## Rules that always hold
 Who may see and do what:
 - A **visitor** sees the sign-in form, and nothing of the forum.
-- A **member** reads every thread, starts threads, replies, agrees with or reports other people's posts, and withdraws their own. They see their own aliases and strikes, and contest those strikes. They ask for an answer in a thread that they started, resolve it, and report other people's answers.
+- A **member** reads every thread, starts threads, replies, agrees with or reports other people's posts, and withdraws their own. They see their own aliases and strikes, and contest those strikes. They ask for an answer in a thread that they started, resolve it, and report other people's answers. They can close their own account.
 - A **moderator** is a member who also sees reports, strikes and contests, under the same aliases as everyone else. They give and lift strikes, decide contests, and hide posts, alone or with their replies, and answers.
 - An **admin** is a moderator who also invites people, gives roles and offices, and disables accounts. They see who has an account, and nothing of what anyone has done with it, apart from the signed answers that everyone sees.
 - An **office-holder**, of any role, also answers threads for the company.
@@ -36,7 +36,7 @@ Strikes:
 
 Accounts:
 
-16. While fewer than ten accounts have accepted their invitation and aren't disabled, the forms for a thread and a reply warn me. Every role counts, and so do paused people. The warning gives no count or names, and never stops a post.
+16. While fewer than ten accounts have accepted their invitation and aren't disabled or closed, the forms for a thread and a reply warn me. Every role counts, and so do paused people. The warning gives no count or names, and never stops a post.
 17. If my account is disabled and then enabled, a notice gives me the day of each disabling and the admin's address. It stays until I dismiss it, which clears only what it showed. Nobody else can see or clear it, or learn whether I have.
 18. Neither the warning nor the notice depends on anyone's aliases, strikes or pause.
 19. The log names the account that made, or was refused, each invitation, withdrawal of one, change of role or office, disabling or enabling. It names nobody for the forum's own requests, which include answering, asking and resolving.
@@ -64,6 +64,12 @@ Hiding a post with its replies:
 32. It hides all of those that are shown, or none. A request that's stopped or refused hides nothing.
 33. It's stopped if it would hide a post that the moderator's screen didn't count, and refused if it would hide one of their own.
 
+Closing an account:
+
+34. Only I can close my account, with my current password, even while I'm paused. An admin has to be given another role first.
+35. Closing signs me out everywhere, and nobody ever signs in to that account again. No password or link gets in, no link is sent, and nobody can enable it or invite its address.
+36. Its posts, answers, strikes and contests stay as they are. A held contest still arrives, and is decided like any other.
+
 ## Other rules that a user would notice
 The owner has settled these, along with the limits in rule 7, and those that README.md gives for answers and offices:
 - Joining is by an admin's invitation. Admins see who has joined, and any one of them can disable an account, since a leaver must be locked out at once.
@@ -83,6 +89,7 @@ The rest:
 - A thread's title goes with its opening post, if that's withdrawn or hidden. A thread with no post left to show isn't listed.
 - A full thread says so beside its reply form, which keeps what was typed but can't be sent until there's room. A refused reply gives no alias, and uses none of the daily limit. A hidden post can be shown again even in a full thread.
 - A notice is at the top of every screen, and gives days in its reader's time zone. Disabling an account that's already disabled adds nothing to it, but disabling someone who hasn't yet accepted their invitation does.
+- People lists a closed account as "Closed", and an admin can neither disable nor enable it. It keeps its role and any office. Its old password is told "That account has been disabled."
 - A person reports a post or an answer once.
 - If someone else changes a strike while a moderator has it on screen, their first try at deciding it is stopped with a message.
 - After the first 2,048 aliases, they come with a number, as in Gray Heron 2.

@@ -49,6 +49,15 @@ pub fn thread_to_reply_in(forum: Forum, id: Int, reply_to: Int?) -> Thread {
 // The address of whoever is making a change. An account keeps its address for good.
 pub fn address(tx: Tx) -> Text? { tx.members.get(tx.user_id)?.name }
 
+// Nobody can change their own role, so this leaves an admin.
+pub fn check_may_close(tx: Tx) {
+  if tx.role >= Role.admin.rank {
+    fail calls.forbidden(
+      "An admin can't close their account. Ask another admin to give you another role first."
+    )
+  }
+}
+
 pub fn office(company: Company, user: User) -> Office? { company.offices.get(user.id) }
 
 pub fn office_to_answer_from(company: Company, tx: Tx) -> Office {

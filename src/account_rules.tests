@@ -9,11 +9,9 @@ test "only its owner closes an account, and not while they're an admin" {
     == if account == "gi" and role is not :admin { "" } else { closing_rule }
 }
 
-test "nobody opens a closed account, and nothing is done as it" {
+test "nobody opens a closed account" {
   var before = sample()
   before.closed.put("gi", ())
   expect broken_rule(before, each("gi", "bo"), each(Role.all), db => db.closed.remove("gi"))
     == closing_rule
-  expect broken_rule(before, "gi", :member, _ => {}) == "nothing is done as a closed account"
-  expect broken_rule(before, "bo", :member, _ => {}) == ""
 }

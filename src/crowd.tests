@@ -7,7 +7,7 @@ import ./people { invited, joined }
 import ./posting { started }
 import ./reset
 
-fn count_warnings(forms: [BrowserTab]) -> Int {
+pub fn count_warnings(forms: [BrowserTab]) -> Int {
   wait(3s)
   forms.count(
     tab => tab.is_visible("Fewer than ten people can sign in, so it's easier to guess who you are.")

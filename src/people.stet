@@ -27,6 +27,13 @@ pub table Status | label: Str | tone: Literal {
   active         | "Active"   | "success"
   invited        | "Invited"  | "warning"
   disabled       | "Disabled" | "danger"
+  closed         | "Closed"   | ""
+}
+
+// A closed account is disabled too.
+fn status_of(member: members.Member, is_closed: Bool) -> Status {
+  if is_closed { return :closed }
+  if member.disabled { :disabled } else if member.invited { :invited } else { :active }
 }
 
 pub data Person {
@@ -41,13 +48,14 @@ pub data Person {
 pub Person is fields.Fields
 
 export query list(admin: Staff, request: http.Request) -> List<Person> {
-  offices = database.read(request, db => db.company.offices.all().to_map())
+  (offices, closed) =
+    database.read(request, db => (db.company.offices.all().to_map(), db.closed.all().to_map()))
   database.members().list().items.map(member => Person {
     id: member.id,
     email: member.name,
     role: roles.with_rank(member.role),
     office: offices.get(member.id),
-    status: if member.disabled { :disabled } else if member.invited { :invited } else { :active },
+    status: status_of(member, closed.has(member.id)),
     is_me: member.id == admin.id,
   })
 }
@@ -134,6 +142,10 @@ export mutation set_disabled(
   is_disabled: Bool,
 ) {
   claim if (old db).closed.row(id) is not none { fails }
+
+  if db.closed.has(id) {
+    fail calls.forbidden("Its owner has closed this account for good.")
+  }
 
   if is_disabled {
     was_enabled = tx.members.get(id)?.disabled == false

@@ -14,6 +14,7 @@ const outside_the_forum: List<Text> = [
   "/_calls/account/address",
   "/_calls/account/change_password",
   "/_calls/account/sign_in",
+  "/_calls/closing/close",
   "/_calls/crowd/is_small",
   "/_calls/people/invite",
   "/_calls/people/list",

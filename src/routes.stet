@@ -6,6 +6,7 @@ import ./account_mail
 import ./agreeing
 import ./answering
 import ./asking
+import ./closing
 import ./crowd
 import ./desk
 import ./discussion
@@ -30,6 +31,7 @@ pub fn add(edit router: backend.Router) {
   agreeing.add_routes(edit router)
   answering.add_routes(edit router)
   asking.add_routes(edit router)
+  closing.add_routes(edit router)
   crowd.add_routes(edit router)
   desk.add_routes(edit router)
   discussion.add_routes(edit router)

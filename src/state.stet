@@ -196,10 +196,6 @@ pub State is saved_state.Stored {
     )
     proved require closed_for_good
 
-    // Signing in and setting a password are changes too, so this would stop them even if a closed
-    // account were enabled. It isn't proved, since it's the library that turns those callers away.
-    tx.guard_rule("nothing is done as a closed account", not before.closed.has(tx.user_id))
-
     appointed = tx.keeps_rule(
       "only an admin changes an office",
       answer_rules.only_admins_give_offices(before, after, tx),

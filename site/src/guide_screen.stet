@@ -31,7 +31,7 @@ view GuideScreen() at "/guide" in Shell {
           "It has to remember whose each alias is. No screen shows that, but someone with access to the server itself could find out."
         </Point>
         <Point heading="Your mailbox">
-          "Whoever can read your email could reset your password. You'd notice, since yours would stop working."
+          "Whoever can read your email could reset your password, and see your masks. You'd only notice while you still sign in. So before you leave, use “Close my account…”, under Account, and nobody will ever sign in as you again."
         </Point>
       </ul>
     </section>

@@ -6,6 +6,7 @@ import widgets/menus
 import widgets/toasts
 import ../../src/my_notice
 import ../../src/nav
+import ./closing_dialog { ClosingDialog }
 import ./disabling_notice { DisablingNotice }
 import ./sign_in { SignInAgain }
 
@@ -79,14 +80,18 @@ fn current(section: Str) -> Str? {
 }
 
 view AccountMenu(may_manage_people: Bool) {
+  var is_closing = false
+
   <menus.Menu class="ghost" aria-label="Account">
     view label() {
       <Icon name={icons.circle_user}/> <span class="wide-only">"Account"</span>
     }
     if may_manage_people { <menus.MenuLink href="/people">"People"</menus.MenuLink> }
     <menus.MenuLink href="/account">"Your password"</menus.MenuLink>
+    <menus.MenuItem on.click={@is_closing = true}>"Close my account…"</menus.MenuItem>
     <menus.MenuItem on.click={Server.sign_out("/")}>"Sign out"</menus.MenuItem>
   </menus.Menu>
+  if @is_closing { <ClosingDialog on.close={@is_closing = false}/> }
 }
 
 // An input and its label. If what's typed is refused, Stet puts the reason after the label, inside

@@ -59,7 +59,7 @@ view PersonMenu(person: Person, on.set_office) {
         "Remove office"
       </menus.MenuItem>
     }
-    if not person.is_me { <AccountItems person={person}/> }
+    if not person.is_me and person.status is not :closed { <AccountItems person={person}/> }
   </menus.Menu>
 }
 
