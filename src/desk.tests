@@ -1,12 +1,12 @@
 import test_tabs { BrowserTab, css }
 import server/scenarios { wait }
-import ./discussion { alias_on }
+import ./discussion { alias_on, post_as_seen }
 import ./main { play }
 import ./moderation { ruled, strike_on, struck }
 import ./my_strikes { contested }
 import ./nav
 import ./people { joined }
-import ./posting { started }
+import ./posting { replied, started }
 
 fn begin_ruling(tab: BrowserTab, verb: Str) {
   tab.click("{verb}…")
@@ -130,5 +130,25 @@ test "lifting a strike takes its mark off the post, and can show the post again"
     thread = ann.open_tab("/threads/1")
     expect thread.texts(css(".post .badge")) == ["Started this", "You"]
     expect thread.is_visible("It's low.") != stays_hidden
+  })
+}
+
+const show_again = "Show the post again"
+
+test "a post that's hidden while its strike is being lifted stays hidden"
+    with scenarios, test_tabs {
+  play(() => {
+    (bo, cy, mo, mi) =
+      (joined("bo"), joined("cy"), joined("mo", :moderator), joined("mi", :moderator))
+    _ = replied(bo, started(bo, "Pay"))
+    id = contested(cy, struck(mo, cy.send(Server.posting.reply(1, 2, "It was Dana."))))
+    tab = mi.open_tab("/moderation")
+    begin_ruling(tab, "Lift")
+    expect not tab.is_visible(show_again)
+    mo.send(Server.moderation.hide_with_replies((1, 2), [2, 3]))
+    wait(3s)
+    expect not tab.is_checked(show_again)
+    tab.click("Lift strike")
+    expect strike_on(mo, id).ruling?.verdict == :lifted and post_as_seen(bo, id).body is :hidden
   })
 }
