@@ -152,3 +152,45 @@ test "a post that's hidden while its strike is being lifted stays hidden"
     expect strike_on(mo, id).ruling?.verdict == :lifted and post_as_seen(bo, id).body is :hidden
   })
 }
+
+// Mo hides the post or shows it, while Mi works the dialog. `reopen` cancels it, and begins again.
+type LiftStep = hide | show | click_box | reopen
+type LiftSteps = List<LiftStep> where it.size <= 8
+
+test "a lift shows a hidden post just when its moderator ticked the box" (
+  is_hidden_at_first: Bool,
+  steps: LiftSteps,
+) with scenarios, test_tabs {
+  set_time_limit(5m)
+  play(() => {
+    (ann, mo, mi) = (joined("ann"), joined("mo", :moderator), joined("mi", :moderator))
+    id = started(ann, "Pay")
+    mo.send(Server.moderation.give_strike(id, :attack, "Rude.", is_hidden_at_first))
+    tab = mi.open_tab("/moderation/1/1")
+    begin_ruling(tab, "Lift")
+    var is_hidden = is_hidden_at_first, has_ticked = false
+    for step in steps {
+      match step {
+        :hide | :show => {
+          is_hidden = step is :hide
+          has_ticked = has_ticked and is_hidden  // A tick doesn't carry over to a later hiding.
+          mo.send(Server.moderation.set_hidden(id, is_hidden))
+          wait(3s)
+        }
+        :click_box => if is_hidden {
+          tab.click(show_again)
+          has_ticked = not has_ticked
+        }
+        :reopen => {
+          tab.click("Cancel")
+          begin_ruling(tab, "Lift")
+          has_ticked = false
+        }
+      }
+    }
+
+    tab.click("Lift strike")
+    expect strike_on(mo, id).ruling?.verdict == :lifted
+    expect (post_as_seen(ann, id).body is :hidden) == (is_hidden and not has_ticked)
+  })
+}

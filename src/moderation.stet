@@ -126,6 +126,8 @@ export mutation decide(
   note: Note,
   also_show: Bool = false,
 ) {
+  claim if not also_show { identical(db.forum.posts, old db.forum.posts) }
+
   viewer = access.actor(db.diaries, tx)
   post = access.post_to(:moderate, db.forum, viewer, id)
   saved = db.forum.strikes.get(id) else fail calls.invalid("That post has no strike.")
