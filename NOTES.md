@@ -70,6 +70,10 @@ Closing an account:
 35. Closing signs me out everywhere, and nobody ever signs in to that account again. No password or link gets in, no link is sent, and nobody can enable it or invite its address.
 36. Its posts, answers, strikes and contests stay as they are. A held contest still arrives, and is decided like any other.
 
+Lifting a strike:
+
+37. A lift shows a hidden post only if the moderator ticked "Show the post again". That box always starts unticked, even if it appears while the dialog is open.
+
 ## Other rules that a user would notice
 The owner has settled these, along with the limits in rule 7, and those that README.md gives for answers and offices:
 - Joining is by an admin's invitation. Admins see who has joined, and any one of them can disable an account, since a leaver must be locked out at once.

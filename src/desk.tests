@@ -8,6 +8,8 @@ import ./nav
 import ./people { joined }
 import ./posting { replied, started }
 
+const show_again = "Show the post again"
+
 fn begin_ruling(tab: BrowserTab, verb: Str) {
   tab.click("{verb}…")
   tab.type("Reason, which the writer will read", "I've read the thread.")
@@ -123,8 +125,9 @@ test "lifting a strike takes its mark off the post, and can show the post again"
     mo.send(Server.moderation.give_strike(started(ann, "Pay", "It's low."), :attack, "Rude.", true))
     tab = mo.open_tab("/moderation/1/1")
     begin_ruling(tab, "Lift")
+    expect not tab.is_checked(show_again)
     stays_hidden = each(false, true)
-    if stays_hidden { tab.click("Show the post again") }
+    if not stays_hidden { tab.click(show_again) }
     tab.click("Lift strike")
 
     thread = ann.open_tab("/threads/1")
@@ -132,8 +135,6 @@ test "lifting a strike takes its mark off the post, and can show the post again"
     expect thread.is_visible("It's low.") != stays_hidden
   })
 }
-
-const show_again = "Show the post again"
 
 test "a post that's hidden while its strike is being lifted stays hidden"
     with scenarios, test_tabs {

@@ -140,7 +140,8 @@ view RulingDialog(post: Quote, seen: Seen<ShownStrike>, verdict: Verdict, on.clo
       <LongField label="Reason, which the writer will read" name="note" required/>
       <fieldset name="also_show">
         if verdict is :lifted and post.is_hidden and not post.is_withdrawn {
-          <label><input type="checkbox" name="also_show" checked/>"Show the post again"</label>
+          // This can appear while the dialog is open, so it mustn't start ticked.
+          <label><input type="checkbox" name="also_show"/>"Show the post again"</label>
         }
       </fieldset>
       <footer>
