@@ -74,6 +74,10 @@ Lifting a strike:
 
 37. A lift shows a hidden post only if the moderator ticked "Show the post again". That box always starts unticked, even if it appears while the dialog is open.
 
+Tall text:
+
+38. However tall a post, an answer, a reason, a contest or a ruling is, what follows it stays in reach, and every word of it can be read, by keyboard too. It's saved as it was typed.
+
 ## Other rules that a user would notice
 The owner has settled these, along with the limits in rule 7, and those that README.md gives for answers and offices:
 - Joining is by an admin's invitation. Admins see who has joined, and any one of them can disable an account, since a leaver must be locked out at once.
@@ -96,6 +100,7 @@ The rest:
 - People lists a closed account as "Closed", and an admin can neither disable nor enable it. It keeps its role and any office. Its old password is told "That account has been disabled."
 - A person reports a post or an answer once.
 - If someone else changes a strike while a moderator has it on screen, their first try at deciding it is stopped with a message.
+- A text that would take over about 150 lines on a phone is folded into a box that scrolls, and says so. Any other scrolls only past about 200 lines, as very wide characters can make it. A printout folds nothing.
 - After the first 2,048 aliases, they come with a number, as in Gray Heron 2.
 - What's typed isn't kept on the device, so a reload loses it. A search is the exception, since it's part of the address.
 - Hiding a post is separate from giving it a strike, so a hidden post doesn't tell members that it has one.

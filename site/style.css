@@ -33,6 +33,18 @@ nav .count { background: var(--primary); color: var(--primary-foreground) }
 textarea { min-height: 5.5rem }
 textarea.tall { min-height: 12rem }
 
+/* What people wrote. Only this keeps line breaks, since it's capped so that a full thread can be drawn. */
+.typed { white-space: pre-wrap; overflow-wrap: anywhere }
+@media screen {
+  .typed { max-height: 320rem; overflow: auto }
+  /* One that's off the screen isn't laid out, which would take seconds for hundreds of them. */
+  .typed.folded {
+    max-height: 20rem; padding: 0.5rem 0.75rem; border: 1px solid var(--input); border-radius: var(--radius);
+    content-visibility: auto; contain-intrinsic-height: 20rem;
+  }
+}
+.typed.folded + small { margin: 0 }
+
 /* Masks */
 .mask { flex: none; width: var(--mask-size, 2.5rem); height: var(--mask-size, 2.5rem) }
 @media (prefers-color-scheme: dark) { .mask { filter: brightness(1.35) } }
@@ -77,7 +89,7 @@ aside .card { --mask-size: 4rem }
 .post > header, .post > footer { display: flex; flex-wrap: wrap; gap: 0.5rem; align-items: center }
 .post > footer { justify-content: start; padding: 0 }
 .post > footer > .ghost { color: var(--muted-foreground) }
-.words { max-width: 80ch; font-size: 1rem; line-height: 1.6; white-space: pre-wrap; overflow-wrap: anywhere }
+.words { max-width: 80ch; font-size: 1rem; line-height: 1.6 }
 .words.gone { color: var(--muted-foreground); font-style: italic }
 .post .agree[aria-pressed=true] { background: var(--selected); color: var(--primary-text) }
 .agree:disabled { opacity: 1 }
@@ -111,7 +123,7 @@ aside .card { --mask-size: 4rem }
 .story li { display: grid; grid-template-columns: auto minmax(0, 1fr); gap: 0.7rem }
 .story svg { margin-top: 0.15rem; color: var(--muted-foreground) }
 .story small { margin-inline-start: 0.6rem; color: var(--muted-foreground); font-size: 0.82rem }
-.story p { margin: 0.1rem 0 0; white-space: pre-wrap; overflow-wrap: anywhere }
+.story p { margin: 0.1rem 0 0 }
 .tally { display: flex; flex-wrap: wrap; gap: 1rem 1.5rem; align-items: center }
 .tally hgroup { flex: 1 1 16rem; margin: 0 }
 .pips { display: flex; gap: 0.5rem }

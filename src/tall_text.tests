@@ -1,8 +1,11 @@
 // However tall a text is, what comes after it has to stay in reach. These run in Chromium.
 import calls { Seen }
 import test_tabs { BrowserTab, css }
+import server/scenarios { becomes_true }
 import server/scenarios
+import ./account { signed_in }
 import ./answering { answered, in_office }
+import ./discussion { post_as_seen }
 import ./main { play }
 import ./moderation { strike_on, struck }
 import ./my_strikes
@@ -16,6 +19,19 @@ const page_limit = 16_777_216.0
 fn expect_in_reach(tab: BrowserTab, target: Str) {
   expect tab.bounding_box(css("html")).height < page_limit
   tab.hover(target)
+}
+
+fn shows_its_end(tab: BrowserTab, selector: Str) -> Bool {
+  (frame, words) = (tab.bounding_box(css(selector)), tab.bounding_box(css("{selector} > span")))
+  frame.y < words.y + words.height <= frame.y + frame.height
+}
+
+fn expect_keys_reach_the_end(tab: BrowserTab, selector: Str) {
+  expect tab.is_focused(css(selector))
+  tab.press("home")
+  expect becomes_true(5s, () => not shows_its_end(tab, selector))
+  tab.press("end")
+  expect becomes_true(5s, () => shows_its_end(tab, selector))
 }
 
 test "998 replies of blank lines cut off neither their thread nor the moderators' queue"
@@ -36,6 +52,9 @@ test "998 replies of blank lines cut off neither their thread nor the moderators
       thread.resize(width, 800, pixel_ratio: 2.0)
       expect_in_reach(thread, css("#post-1000 .words", text: "a real reply"))
       expect_in_reach(thread, css("#reply"))
+      thread.press_in("More for post 2", "shift+tab")
+      for _ in 0..2 { thread.press("shift+tab") }
+      expect_keys_reach_the_end(thread, "#post-2 .words")
     }
 
     thread.close()
@@ -53,28 +72,30 @@ const fillers = "\n\r\t \u{b}\u{c}\u{85}\u{2028}\u{2029}W🎭﷽⸻𒐫\u{30d}"
 
 fn filled(filler: Char, length: Int) -> Text { "{filler}".repeat(length - 1) + "x" }
 
-// Returns each screen that draws a post, an answer, a reason, a contest or a ruling, in a tab.
-fn screens_with(words: Str, note: Str) -> List<BrowserTab> {
+// Returns each screen that draws a post, an answer, a reason, a contest or a ruling, in a tab. Each
+// filler is typed in all five, and the first is the opening post's too.
+fn screens_with(chars: Str, post_length: Int, note_length: Int) -> List<BrowserTab> {
   (ann, hana, mo) = (joined("ann"), in_office("hana"), joined("mo", :moderator))
-  id = started(ann, "Pay", words)
-  reply = ann.send(Server.posting.reply(1, 1, words))
-  ann.send(Server.reports.send_for_answer(answered(hana, 1, words), :attack))
-  for post in [id, reply] {
-    ann.send(Server.my_strikes.contest(struck(mo, post, note), false, note))
+  typed = chars.chars.list().map(it => (filled(it, post_length), filled(it, note_length)))
+  _ = started(ann, "Pay", typed[0].0)
+  posts = List.filled_by(typed.size, i => ann.send(Server.posting.reply(1, i + 1, typed[i].0)))
+  for i, (words, note) in typed {
+    ann.send(Server.reports.send_for_answer(answered(hana, 1, words), :attack))
+    ann.send(Server.my_strikes.contest(struck(mo, posts[i], note), false, note))
+    mo.send(Server.moderation.decide(posts[i], Seen.of(strike_on(mo, posts[i])), :lifted, note))
+    hana.send(Server.reports.send(posts[i], :disruption))
   }
 
-  mo.send(Server.moderation.decide(id, Seen.of(strike_on(mo, id)), :lifted, note))
   ["/", "/threads/1", "/strikes"].map(address => ann.open_tab(address))
-    + ["/moderation", "/moderation/1/1", "/moderation/1/answers/1"].map(it => mo.open_tab(it))
+    + ["/moderation", "/moderation/1/2", "/moderation/1/answers/1"].map(it => mo.open_tab(it))
 }
 
 test "whatever is typed, no screen draws it so tall that a full thread of it would be cut off"
     with scenarios, test_tabs {
   set_time_limit(5m)
   play(() => {
-    filler = each(fillers.chars.list())
     (words, note) = each((5_000, 1_000), (1_900, 140))
-    for tab in screens_with(filled(filler, words), filled(filler, note)) {
+    for tab in screens_with(fillers, words, note) {
       for width in [1_280, 320] {
         tab.resize(width, 800, pixel_ratio: 2.0)
 
@@ -84,5 +105,52 @@ test "whatever is typed, no screen draws it so tall that a full thread of it wou
         expect tallest is some(height) and height * 2_000.0 < page_limit
       }
     }
+  })
+}
+
+test "every tall text can be read to its end by keyboard, and is saved as it was typed"
+    with scenarios, test_tabs {
+  set_time_limit(2m)
+  play(() => {
+    screens = screens_with("\n", 5_000, 1_000)
+    expect screens.map(tab => tab.count(css(".folded[tabindex='0']"))) == [0, 3, 4, 5, 4, 1]
+    expect post_as_seen(signed_in("ann"), (1, 1)).body == :words(filled('\n', 5_000))
+
+    case = screens[4]
+    case.focus(css(".byline a"))
+    for selector in [
+      ".words",
+      "li:nth-child(1) > div > p",
+      "li:nth-child(2) > div > p",
+      "li:nth-child(3) > div > p",
+    ] {
+      case.press("tab")
+      expect_keys_reach_the_end(case, selector)
+    }
+  })
+}
+
+test "a text that's taller than it seems can be read by keyboard too" with scenarios, test_tabs {
+  play(() => {
+    ann = joined("ann")
+    _ = started(ann, "Pay", "W\t".repeat(2_499) + "x")
+    tab = ann.open_tab("/threads/1")
+    tab.resize(320, 800)
+    tab.press_in("Reply to post 1", "shift+tab")
+    expect tab.count(css(".folded")) == 0
+    expect_keys_reach_the_end(tab, ".words")
+  })
+}
+
+test "the longest ordinary post is drawn whole, and adds no stop for the Tab key"
+    with scenarios, test_tabs {
+  play(() => {
+    (ann, paragraph) = (joined("ann"), "The review has slipped twice now. ".repeat(14) + "\n\n")
+    _ = started(ann, "Pay", paragraph.repeat(10))
+    tab = ann.open_tab("/threads/1")
+    tab.resize(each(1_280, 390), 800)
+    expect tab.bounding_box(css(".words > span")).height <= tab.bounding_box(css(".words")).height
+    tab.press_in("Reply to post 1", "shift+tab")
+    expect tab.is_focused("All threads")
   })
 }

@@ -8,7 +8,7 @@ import ../../src/discussion { ShownAnswer }
 import ../../src/moderation
 import ../../src/readable { ReadableAnswer }
 import ../../src/reports
-import ./parts { Day }
+import ./parts { Day, TypedText }
 import ./post_menu { ReportDialog }
 
 pub view AnswerCard(answer: ShownAnswer, is_moderator: Bool) {
@@ -34,7 +34,7 @@ pub view SignedAnswer(answer: ReadableAnswer) {
     <small class="end"><Day at={answer.hour}/></small>
   </header>
   <p class="signature"><strong>{answer.office}</strong><span>{answer.address}</span></p>
-  <p class="words">{answer.text}</p>
+  <TypedText class="words" text={answer.text}/>
 }
 
 view AnswerMenu(answer: ShownAnswer, is_moderator: Bool) {

@@ -35,6 +35,21 @@ pub view StatusBadge(status: Status?) {
   </span>
 }
 
+// What someone wrote, with its line breaks. A browser stops drawing a page past a certain height,
+// so a very tall text scrolls in a box of its own.
+pub view TypedText(text: Str, ...p) {
+  live is_folded = is_very_tall(text)
+
+  <p class="typed" class.folded={@is_folded} tabindex={if @is_folded { 0 }} ...>
+    <span>{text}</span>
+  </p>
+  if @is_folded { <small class="muted">"This text is very tall, so it scrolls in its box."</small> }
+}
+
+// Whether it takes over 150 lines on a phone, at about 40 bytes to a line. That's only a guess, so
+// style.css also caps the texts that aren't folded.
+fn is_very_tall(text: Str) -> Bool { text.bytes.count(it => it == '\n') + text.size / 40 > 150 }
+
 // Like `layout.Field`, for text of several lines.
 pub view LongField(label: Str, ...textarea) {
   <div><label>{label} <textarea ...></textarea></label></div>

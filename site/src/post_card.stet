@@ -7,7 +7,7 @@ import ../../src/discussion { ShownPost }
 import ../../src/readable { Body }
 import ../../src/posting
 import ./mask { MaskPicture }
-import ./parts { Day }
+import ./parts { Day, TypedText }
 import ./post_menu { PostMenu }
 
 pub view PostCard(
@@ -37,7 +37,7 @@ pub view PostCard(
         {text_of(earlier.body)}
       </a>
     }
-    <p class="words" class.gone={post.body is not :words(_)}>{text_of(post.body)}</p>
+    <TypedText class="words" class.gone={post.body is not :words(_)} text={text_of(post.body)}/>
     if post.body is :words(_) {
       <footer>
         <AgreeButton post={post}/>

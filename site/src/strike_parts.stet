@@ -4,7 +4,7 @@ import locale
 import ../../share/post_ids { number_of, thread_of }
 import ../../src/shown { Quote, ShownStrike }
 import ./mask { MaskPicture }
-import ./parts { Day }
+import ./parts { Day, TypedText }
 
 // A post outside its thread. `children` are badges for its heading.
 pub view QuotedPost(post: Quote, children: view()) {
@@ -21,7 +21,7 @@ pub view QuotedPost(post: Quote, children: view()) {
     }
     children()
   </header>
-  <p class="words">{post.text}</p>
+  <TypedText class="words" text={post.text}/>
 }
 
 pub view StrikeStory(strike: ShownStrike, alias: Str) {
@@ -52,7 +52,7 @@ pub view StrikeStory(strike: ShownStrike, alias: Str) {
 view Step(icon: icons.Drawing, heading: Str, text: Str, children: view()) {
   <li>
     <Icon name={icon}/>
-    <div><strong>{heading}</strong><small>children()</small><p>{text}</p></div>
+    <div><strong>{heading}</strong><small>children()</small><TypedText text={text}/></div>
   </li>
 }
 
