@@ -30,6 +30,8 @@ nav .count { background: var(--primary); color: var(--primary-foreground) }
 .back { display: inline-flex; gap: 0.35rem; align-items: center; text-decoration: none }
 .disablings > div { display: grid; gap: 0.5rem; justify-items: start; overflow-wrap: anywhere }
 .disablings :is(ul, p) { margin: 0 }
+/* The look pulls in a button's icon, but not a link's, and a menu has both. */
+[role=menuitem] > svg:first-child { margin-inline-start: -0.15em }
 textarea { min-height: 5.5rem }
 textarea.tall { min-height: 12rem }
 

@@ -1,5 +1,6 @@
 import test_tabs { BrowserTab, css }
 import server/scenarios { wait }
+import ./answering { answered, in_office }
 import ./discussion { alias_on, post_as_seen }
 import ./main { play }
 import ./moderation { ruled, strike_on, struck }
@@ -193,5 +194,17 @@ test "a lift shows a hidden post just when its moderator ticked the box" (
     tab.click("Lift strike")
     expect strike_on(mo, id).ruling?.verdict == :lifted
     expect (post_as_seen(ann, id).body is :hidden) == (is_hidden and not has_ticked)
+  })
+}
+
+test "the items in a post's or an answer's menu line up" with scenarios, test_tabs {
+  play(() => {
+    _ = started(joined("ann"), "Pay")
+    _ = answered(in_office("hana"), 1)
+    tab = joined("mo", :moderator).open_tab("/threads/1")
+    tab.click(each("More for post 1", "More for answer 1"))
+    expect tab.is_visible("Open in moderation")
+    lefts = tab.bounding_boxes(css("[role=menuitem] > svg")).map(it => it.x)
+    expect lefts.size >= 3 and lefts.min() == lefts.max()
   })
 }
