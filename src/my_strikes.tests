@@ -3,6 +3,7 @@ import server/scenarios { TestClient, becomes_true, wait }
 import ./discussion { alias_on, post_as_seen }
 import ./main { play }
 import ./moderation { ruled, strike_on, struck }
+import ./nav
 import ./people { joined }
 import ./posting { replied, started }
 
@@ -151,5 +152,48 @@ test "a dot tells a writer of each strike and ruling, until they've looked"
     tab.click("Threads")
     ruled(mo, id, :lifted)
     expect becomes_true(3s, () => tab.count(css(".news")) == 1)
+  })
+}
+
+fn has_dot(client: TestClient) -> Bool { client.send(Server.nav.summary()).has_strike_news }
+
+test "an added reason brings its writer the dot, but no second strike or contest"
+    with scenarios, test_tabs {
+  play(() => {
+    (ann, bo, mo, mi) =
+      (joined("ann"), joined("bo"), joined("mo", :moderator), joined("mi", :moderator))
+    id = struck(mo, replied(bo, started(ann, "Pay")))
+    (tab, contest) = (bo.open_tab("/strikes"), "Contest as {alias_on(bo, id)}")
+    tab.click(contest)
+    tab.type("Why is this strike wrong?", "It was fair comment.")
+    tab.click("Send contest")
+    tab.click("Threads")
+    expect tab.count(css(".news")) == 0
+
+    mi.send(Server.moderation.give_strike(id, :unmasking, "It hints at who wrote this."))
+    expect becomes_true(3s, () => tab.count(css(".news")) == 1)
+    expect [ann, mo, mi].all(it => not has_dot(it))
+    tab.click(css(".news"))
+    expect becomes_true(3s, () => tab.count(css(".news")) == 0)
+    expect tab.texts(css(".story strong"))[..2]
+      == ["Strike: Personal attack", "Another moderator: Unmasking"]
+    expect tab.is_visible("1 of 3 strikes") and not tab.is_visible(contest)
+    expect contested(bo, id) fails e and e.message == "You've already contested this strike."
+  })
+}
+
+test "a reason that comes while Your strikes is in a background tab keeps its dot"
+    with scenarios, test_tabs {
+  play(() => {
+    (bo, mo, mi) = (joined("bo"), joined("mo", :moderator), joined("mi", :moderator))
+    id = struck(mo, started(bo, "Pay"))
+    tab = bo.open_tab("/strikes")
+    expect becomes_true(3s, () => not has_dot(bo))
+    tab.hide()
+    _ = struck(mi, id)
+    wait(1m)
+    expect has_dot(bo)
+    tab.show()
+    expect becomes_true(3s, () => not has_dot(bo))
   })
 }
