@@ -10,6 +10,7 @@ import ./discussion
 import ./main { play }
 import ./moderation { is_paused }
 import ./my_strikes
+import ./nav
 import ./people { joined }
 import ./posting { started }
 import ./reports
@@ -49,7 +50,7 @@ type Deed =
   | agree
   | take_back
 
-type Step = act(Person, Deed, Sample) | three_days | crash
+type Step = act(Person, Deed, Sample) | read_strikes(Person) | three_days | crash
 type Steps = List<Step> where it.size <= 30
 
 data ModelPost {
@@ -68,7 +69,12 @@ fn ModelPost.is_shown(self) -> Bool { not @is_withdrawn and not @is_hidden }
 fn ModelPost.has_strike(self) -> Bool { not @strikers.is_empty() }
 
 // Unlike the server, this knows who wrote each post, and saves each pause.
-data Model { posts: List<ModelPost>, today: Int = 0, pause_ends: Map<Person, Int> = Map() }
+data Model {
+  posts: List<ModelPost>,
+  today: Int = 0,
+  pause_ends: Map<Person, Int> = Map(),
+  with_dot: Set<Person> = Set(),
+}
 
 fn Model.may_moderate(self, who: Person, sample: Sample) -> Bool {
   post = @posts[Int(sample)]
@@ -126,6 +132,7 @@ fn Model.apply(edit self, who: Person, deed: Deed, sample: Sample) {
     :take_back => post.agreeing.swap_remove(who)
   }
 
+  if deed is :strike(_) | :lift | :uphold { @with_dot.add(sample.writer) }
   if @counted(sample.writer).size >= 3 {
     _ = @pause_ends.get_or_insert(sample.writer, @today + 7)
   } else {
@@ -189,6 +196,7 @@ fn Model.expect_screens(self, who: Person, client: TestClient) {
   record = client.send(Server.my_strikes.record())
   expect record.strikes.filter(it => it.counts).map(it => it.post.id).sorted() == @counted(who)
   expect (record.paused_until is not none) == @pause_ends.has(who)
+  expect client.send(Server.nav.summary()).has_strike_news == @with_dot.has(who)
   expect is_paused(client) == @pause_ends.has(who)
   if who is not :ann {
     expect client.send(Server.desk.waiting()).map(it => (it.post.id, it.reports)) == @queue()
@@ -229,6 +237,11 @@ fn expect_agreement(steps: [Step]) {
           expect status is 400 | 403 | 404
         }
       }
+      :read_strikes(who) => {
+        client = clients[Int(who)]
+        client.send(Server.my_strikes.mark_read(client.send(Server.my_strikes.record()).news_count))
+        model.with_dot.swap_remove(who)
+      }
       :three_days => {
         wait(72h)
         model.pass_days(3)
@@ -258,7 +271,20 @@ test "the server agrees with a plain model of the rules" (is_paused_at_first: Bo
     opening += [:act(:mo, :strike(:attack), :second), :three_days]
   }
 
-  play(() => expect_agreement(opening + steps))
+  play(() => expect_agreement(opening + [:read_strikes(:ann)] + steps))
+}
+
+// Random steps seldom change one strike several times, so this tries every order of that.
+test "a writer has the dot just while a moderator has done something that they haven't read"
+    with scenarios {
+  set_time_limit(5m)
+  var steps: List<Step> = [:act(:mo, :strike(:attack), :first), :act(:ann, :contest, :first)]
+  for _ in 0..2 {
+    if each(true, false) { steps.push(:read_strikes(:ann)) }
+    steps.push(:act(:mi, each<Deed>(:strike(:unmasking), :uphold, :lift, :hide), :first))
+  }
+
+  play(() => expect_agreement(steps))
 }
 
 test "a pause that a lift ended starts afresh at the next strike, and is served in full"
