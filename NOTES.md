@@ -90,6 +90,7 @@ The owner has settled these, along with the limits in rule 7, and those that REA
 The rest:
 - A post's row has its time only to the hour, and that's shown only as a day, so that it can't be matched with who was at their desk.
 - A contested strike counts until it's lifted. If lifting one leaves fewer than three, the pause ends at once, and the other two go on counting.
+- Your strikes has a dot for each new strike, added reason and ruling, until that has been on its screen, in a tab that's in view. An added reason doesn't allow a second contest.
 - A moderator can lift a strike that was never contested, or that was upheld. That post can't be given another.
 - A pause only stops new posts. A paused person can still agree, report, withdraw and moderate.
 - A writer may have a contest held back for a random 2 to 24 hours, since contests that arrive together suggest one writer.

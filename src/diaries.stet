@@ -163,12 +163,12 @@ pub spec fn Diary.has_real_dates(self, forum: Forum) -> Bool {
   }
 }
 
-// This goes up whenever one of their strikes is given, upheld or lifted.
+// This goes up whenever one of their strikes is given, gets another reason, or is upheld or lifted.
 pub fn Diary.news_count(self, forum: Forum) -> Int {
-  @strikes(forum).sum(((_, strike)) => match strike.ruling?.verdict {
-    none => 1
-    some(:upheld) => 2
-    some(:lifted) => 3
+  @strikes(forum).sum(((_, strike)) => strike.reasons.size + match strike.ruling?.verdict {
+    none => 0
+    some(:upheld) => 1
+    some(:lifted) => 2
   })
 }
 

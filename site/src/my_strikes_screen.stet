@@ -1,6 +1,7 @@
 // A writer's own strikes, and whether they're paused.
 import icons { Icon }
 import locale
+import tab
 import ../../share/house_rules { strikes_for_a_pause }
 import ../../src/my_strikes { MyStrike }
 import ./contest_dialog { ContestDialog }
@@ -12,9 +13,10 @@ view MyStrikesScreen() at "/strikes" in Shell {
   live has_contested = @record.strikes.any(mine => mine.strike.contest is not none)
 
   task mark_read {
+    run while @record.has_news and tab.visible
     restart on @record.news_count
 
-    if @record.has_news { await Server.my_strikes.mark_read(@record.news_count) }
+    await Server.my_strikes.mark_read(@record.news_count)
   }
 
   <title>"Your strikes"</title>
