@@ -171,3 +171,57 @@ test "the guide explains answers and each status" with scenarios, test_tabs {
     }
   })
 }
+
+// Each thread's title and last activity, in the order of "Active". Ann's own masks have to agree.
+fn activity(ann: TestClient) -> List<Text> {
+  listed = ann.send(Server.threads.list(none, "", :active, 1)).threads
+  for mine in ann.send(Server.my_masks.list()) {
+    expect listed.first_where(it => it.id == mine.thread)?.active_hour == mine.active_hour
+  }
+
+  listed.map(it => "{it.title} {it.active_hour}")
+}
+
+test "a thread is only dated by an answer while that's shown" with scenarios, test_tabs {
+  play(() => {
+    (ann, bo, hana, mo) = (joined("ann"), joined("bo"), in_office("hana"), joined("mo", :moderator))
+    _ = (started(ann, "Pay"), started(bo, "Desks"))
+    move_clock(53h)
+    id = answered(hana, 1)
+    while_shown: List<Text> = ["Pay 2027-03-03T14:00:00.000Z", "Desks 2027-03-01T09:00:00.000Z"]
+    expect activity(ann) == while_shown
+
+    move_clock(3h)
+    mo.send(Server.moderation.set_answer_hidden(id, true))
+    expect activity(ann) == ["Desks 2027-03-01T09:00:00.000Z", "Pay 2027-03-01T09:00:00.000Z"]
+    tab = ann.open_tab("/")
+    expect tab.texts(css(".rows h2")) == ["Desks", "Pay"]
+    expect tab.texts(css(".rows time")) == ["2 days ago", "2 days ago"]
+    tab.close()
+
+    move_clock(24h)
+    mo.send(Server.moderation.set_answer_hidden(id, false))
+    expect activity(ann) == while_shown
+  })
+}
+
+test "without its latest answer, a thread is dated by its latest post, even a hidden one"
+    with scenarios {
+  play(() => {
+    (ann, hana, mo) = (joined("ann"), in_office("hana"), joined("mo", :moderator))
+    pay = started(ann, "Pay")
+    move_clock(25h)
+    first = answered(hana, 1)
+    move_clock(25h)
+    reply = replied(ann, pay)
+    move_clock(25h)
+    second = answered(hana, 1)
+    expect activity(ann) == ["Pay 2027-03-04T12:00:00.000Z"]
+
+    mo.send(Server.moderation.set_answer_hidden(second, true))
+    expect activity(ann) == ["Pay 2027-03-03T11:00:00.000Z"]
+    mo.send(Server.moderation.set_answer_hidden(first, true))
+    mo.send(Server.moderation.set_hidden(reply, true))
+    expect activity(ann) == ["Pay 2027-03-03T11:00:00.000Z"]
+  })
+}
