@@ -3,7 +3,7 @@
 import server/backend { Tx }
 import ../share/post_ids { AnswerId }
 import ./access
-import ./company { Answer, count_shown_answers }
+import ./company { Answer, Company, count_shown_answers }
 import ./forum { hour_of, PostText, shows_opening, Thread }
 import ./state { State }
 
@@ -25,8 +25,10 @@ export mutation answer(edit db: State, edit tx: Tx, thread: Int, text: PostText)
       and not added.is_hidden
   }
 
-  // It isn't a post, so it gives no alias and uses none of the daily limit.
-  claim identical(db.diaries, old db.diaries) and identical(db.forum.posts, old db.forum.posts)
+  // Nothing of it is saved outside its own row, where hiding it wouldn't reach. Nor is it a post,
+  // so it gives no alias and uses none of the daily limit.
+  claim identical(db, State { ..old db, company: Company { ..old db.company, answers: db.company.answers } })
+  claim if succeeds { db.company.answers.differs_only_at(old db.company.answers, result) }
 
   office = access.office_to_answer_from(db.company, tx)
   saved = access.thread_to_answer(db.forum, db.company, thread)

@@ -2,7 +2,7 @@
 // query and mutation, including any that's added later, and it fails if a reply differs by a byte.
 import calls { Seen }
 import test_tabs
-import server/scenarios { Reply, TestClient, checkpoint, set_disk_fault, wait }
+import server/scenarios { Reply, TestClient, checkpoint, move_clock, set_disk_fault, wait }
 import server/two_worlds
 import ./account { signed_in }
 import ./agreeing
@@ -197,7 +197,7 @@ test "not even its writer can tell that an answer has been read" with scenarios 
   })
 }
 
-test "no member can tell what a hidden answer said, or who signed it" with scenarios {
+test "no member can tell what a hidden answer said, who signed it, or when" with scenarios {
   set_time_limit(5m)
   two_worlds.run(play, worlds => {
     (ann, hana, ivo) = (joined("ann"), in_office("hana"), in_office("ivo"))
@@ -205,17 +205,25 @@ test "no member can tell what a hidden answer said, or who signed it" with scena
     _ = worlds.secretly_either(
       owner: mo,
       outsiders: [copy ann],
-      () => hana.post_call(Server.answering.answer(thread, "By the zebra.")),
-      () => ivo.post_call(Server.answering.answer(thread, "Near the giraffe.")),
+      () => answer_within_three_hours(hana, 1h, "By the zebra."),
+      () => answer_within_three_hours(ivo, 2h, "Near the giraffe."),
     )
     _ = mo.send(Server.desk.answer_case((thread, 1)))
     mo.send(Server.moderation.set_answer_hidden((thread, 1), true))
 
     // These show two_worlds some requests that are accepted, so that it can try others like them.
     ann.send(Server.my_strikes.contest(struck(mo, (thread, 1)), false, "Unfair."))
-    ann.send(Server.reports.send_for_answer(answered(hana, thread), :attack))
-    mo.send(Server.reports.dismiss_for_answer((thread, 2), Seen.of([:attack])))
+    other = answered(hana, asked(ann))
+    ann.send(Server.reports.send_for_answer(other, :attack))
+    mo.send(Server.reports.dismiss_for_answer(other, Seen.of([:attack])))
   })
+}
+
+fn answer_within_three_hours(holder: TestClient, delay: Duration, text: Str) -> Reply {
+  move_clock(delay)
+  reply = holder.post_call(Server.answering.answer(1, text))
+  move_clock(3h - delay)
+  reply
 }
 
 test "the server's log doesn't say who posted, or who was refused for being paused" with scenarios {

@@ -15,16 +15,16 @@ import ./threads
 type Person = ann | hana | mo
 
 // An answer is picked by its place among those that there are.
-type Deed = ask | resolve | answer | flip_answer(u8) | flip_opening | read
+type Deed = ask | resolve | answer | flip_answer(u8) | flip_opening | read | reply
 
 // `load` is Ann's screen catching up. Until then she resolves and reads from the old one.
 type Step = act(Deed) | act_as(Person, Deed) | load | an_hour | crash
 type Steps = List<Step> where it.size <= 30
 
 table usual_doer(deed: Deed) -> Person {
-  :ask or :resolve or :read        => :ann
-  :answer                          => :hana
-  :flip_answer(_) or :flip_opening => :mo
+  :ask or :resolve or :read or :reply => :ann
+  :answer                             => :hana
+  :flip_answer(_) or :flip_opening    => :mo
 }
 
 type Event = asked(Moment) | answered(Int) | resolved
@@ -32,6 +32,7 @@ type Event = asked(Moment) | answered(Int) | resolved
 // Unlike the server, this keeps all that has happened, in order.
 data Model {
   hour: Moment,
+  said: List<(Moment, Int?)>,  // the hour of each post or answer, with an answer's number
   events: List<Event> = [],
   writers: List<Person> = [],
   hidden: Set<Int> = Set(),
@@ -53,6 +54,10 @@ fn Model.status(self) -> Status? {
   }
 }
 
+fn Model.active_hour(self) -> Moment? {
+  @said.last_where(((_, answer)) => not (answer is some(number) and @hidden.has(number)))?.0
+}
+
 fn Model.picked(self, place: u8) -> Int { Int(place) % max(1, @writers.size) + 1 }
 
 fn Model.allows(self, who: Person, deed: Deed) -> Bool {
@@ -63,6 +68,7 @@ fn Model.allows(self, who: Person, deed: Deed) -> Bool {
     :flip_answer(place) => who is :mo and @writers.get(@picked(place) - 1) == :hana
     :flip_opening => who is :mo
     :read => who is :ann
+    :reply => true
   }
 }
 
@@ -73,6 +79,7 @@ fn Model.apply(edit self, who: Person, deed: Deed) {
     :answer => {
       @writers.push(who)
       @events.push(:answered(@writers.size))
+      @said.push((@hour, @writers.size))
     }
     :flip_answer(place) => {
       number = @picked(place)
@@ -80,6 +87,7 @@ fn Model.apply(edit self, who: Person, deed: Deed) {
     }
     :flip_opening => @is_opening_hidden = not @is_opening_hidden
     :read => @have_read += @on_screen
+    :reply => @said.push((@hour, none))
   }
 }
 
@@ -94,6 +102,7 @@ fn Model.send(self, client: TestClient, deed: Deed) -> Reply {
     }
     :flip_opening => client.post_call(Server.moderation.set_hidden((1, 1), not @is_opening_hidden))
     :read => client.post_call(Server.asking.mark_read(1, @on_screen))
+    :reply => client.post_call(Server.posting.reply(1, none, "When?"))
   }
 }
 
@@ -109,6 +118,7 @@ fn Model.expect_screens(self, who: Person, client: TestClient) {
   expect listing.awaiting == if status is some(:awaiting(_)) { 1 } else { 0 }
   mine = client.send(Server.my_masks.list())[0]
   expect mine.status == status and mine.has_unread_answer == has_dot
+  expect listing.threads[0].active_hour == @active_hour() and mine.active_hour == @active_hour()
   expect client.send(Server.nav.summary()).has_unread_answer == has_dot
 }
 
@@ -116,7 +126,8 @@ fn expect_agreement(steps: [Step]) {
   clients = [joined("ann"), in_office("hana"), in_office("mo", :moderator)]
   opening = started(clients[0], "Pay")
   for client in clients { _ = replied(client, opening) }
-  var model = Model { hour: clients[0].send(Server.discussion.read(1)).posts[0].hour }
+  hour = clients[0].send(Server.discussion.read(1)).posts[0].hour
+  var model = Model { hour, said: [(hour, none)] }
   for step in steps {
     match step {
       :act(deed) => model.try_out(usual_doer(deed), deed, clients)
@@ -147,9 +158,10 @@ fn Model.try_out(edit self, who: Person, deed: Deed, clients: [TestClient]) {
 }
 
 // Random steps seldom reach a resolution, so half of the runs start near to one.
-test "statuses and dots agree with a plain model" (is_answered: Bool, steps: Steps) with scenarios {
+test "statuses, dots and last activity agree with a plain model" (is_answered: Bool, steps: Steps)
+    with scenarios {
   set_time_limit(5m)
-  opening: List<Step> = if is_answered { [:act(:ask), :act(:answer), :load] } else { [] }
+  opening: List<Step> = if is_answered { [:act(:ask), :an_hour, :act(:answer), :load] } else { [] }
   play(() => expect_agreement(opening + steps))
 }
 
