@@ -48,7 +48,7 @@ Answers:
 22. Nobody rewrites or withdraws an answer.
 23. Neither an answer nor whether it's accepted depends on its writer's aliases, strikes or pause. It gives no alias, and isn't a post.
 24. No answer is accepted into a thread that shows 20 or more. Hidden ones don't count, and can be shown again past that.
-25. Only a moderator who didn't write an answer hides it, shows it again or dismisses its reports. Of a hidden answer, members are sent only that it's hidden.
+25. Only a moderator who didn't write an answer hides it, shows it again or dismisses its reports. Of a hidden answer, members are sent only that it's hidden, and nothing that depends on its hour.
 
 Status:
 
@@ -110,7 +110,7 @@ The rest:
 - An office has 1 to 60 characters, and an answer up to 5,000. An invitee or a disabled account can have an office, and it outlasts a disabling or a change of role.
 - The answer form shows its address only while it's open. It stays open, with its text, if the office goes or the thread stops taking answers.
 - An answer has the same buttons for its writer as for others of their role, so that a picture of a thread doesn't tie an address to an alias. The server refuses them.
-- An answer makes its thread active, and asking and resolving don't. Both work during a pause. A search finds an answer by its words, but not by its address or office.
+- A thread was last active at the hour of its latest post, even a withdrawn or hidden one, or of its latest answer that isn't hidden. Asking and resolving don't make it active. Both work during a pause. A search finds an answer by its words, but not by its address or office.
 - "Latest" goes by the order in which things happened, even within one hour. Hiding an answer doesn't undo a later ask or resolution, and a resolved thread can be asked about again.
 - Hiding an answer leaves its reports open. Moderators read a hidden answer under Moderation, and not in its thread.
 - A starter has a dot until each answer that their thread shows has been on the thread's own screen, in a tab that's in view. That goes on while the opening post is withdrawn or hidden.

@@ -39,11 +39,10 @@ pub fn post(forum: Forum, id: PostId) -> Post {
   forum.posts.get(id) else fail calls.not_found("There's no such post.")
 }
 
-pub fn thread_to_reply_in(forum: Forum, id: Int, reply_to: Int?) -> Thread {
-  found = thread(forum, id)
+pub fn check_takes_reply(forum: Forum, id: Int, reply_to: Int?) {
+  _ = thread(forum, id)
   if reply_to is some(number) { _ = post(forum, (id, number)) }
   if count_shown(forum.posts, id) >= max_thread_posts { fail calls.forbidden(full_thread_message) }
-  found
 }
 
 // The address of whoever is making a change. An account keeps its address for good.
@@ -65,14 +64,12 @@ pub fn office_to_answer_from(company: Company, tx: Tx) -> Office {
     else fail calls.forbidden("Only someone who holds an office can answer for the company.")
 }
 
-pub fn thread_to_answer(forum: Forum, company: Company, id: Int) -> Thread {
-  found = thread(forum, id)
+pub fn check_takes_answer(forum: Forum, company: Company, id: Int) {
+  _ = thread(forum, id)
   check_shows_opening(forum, id)
   if count_shown_answers(company.answers, id) >= max_thread_answers {
     fail calls.forbidden("This thread has {max_thread_answers} answers already.")
   }
-
-  found
 }
 
 pub fn answer(company: Company, id: AnswerId) -> Answer {

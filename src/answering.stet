@@ -4,7 +4,7 @@ import server/backend { Tx }
 import ../share/post_ids { AnswerId }
 import ./access
 import ./company { Answer, Company, count_shown_answers }
-import ./forum { hour_of, PostText, shows_opening, Thread }
+import ./forum { hour_of, PostText, shows_opening }
 import ./state { State }
 
 export mutation answer(edit db: State, edit tx: Tx, thread: Int, text: PostText) -> AnswerId {
@@ -27,12 +27,17 @@ export mutation answer(edit db: State, edit tx: Tx, thread: Int, text: PostText)
 
   // Nothing of it is saved outside its own row, where hiding it wouldn't reach. Nor is it a post,
   // so it gives no alias and uses none of the daily limit.
-  claim identical(db, State { ..old db, company: Company { ..old db.company, answers: db.company.answers } })
-  claim if succeeds { db.company.answers.differs_only_at(old db.company.answers, result) }
+  claim identical(db, State {
+    ..old db,
+    company: Company { ..old db.company, answers: db.company.answers },
+  })
+
+  claim if succeeds {
+    db.company.answers.differs_only_at(old db.company.answers, result)
+  }
 
   office = access.office_to_answer_from(db.company, tx)
-  saved = access.thread_to_answer(db.forum, db.company, thread)
+  access.check_takes_answer(db.forum, db.company, thread)
   (address, hour) = (access.address(tx) else panic("a caller has an account"), hour_of(tx.now))
-  db.forum.threads.put(thread, Thread { ..saved, active_hour: hour })
   company.add_answer(edit db.company.answers, thread, Answer { address, office, text, hour })
 }

@@ -18,7 +18,7 @@ export mutation ask(edit db: State, edit tx: Tx, thread: Int) {
     identical(db, old db)
   }
 
-  claim identical(db.forum.threads, old db.forum.threads)
+  claim only_signals_differ(db, old db)
 
   access.check_may_signal(db.forum, access.actor(db.diaries, tx), thread)
   if status_of(db.forum, db.company, thread) is some(:awaiting(_)) { return }
@@ -37,7 +37,7 @@ export mutation resolve(edit db: State, edit tx: Tx, thread: Int, on_screen: Lis
     == (may_signal(old db, old tx.user_id, thread)
       and status_of(old db.forum, old db.company, thread) == :answered
       and has_seen_all)
-  claim identical(db.forum.threads, old db.forum.threads)
+  claim only_signals_differ(db, old db)
 
   access.check_may_signal(db.forum, access.actor(db.diaries, tx), thread)
   if status_of(db.forum, db.company, thread) != :answered {
@@ -49,6 +49,10 @@ export mutation resolve(edit db: State, edit tx: Tx, thread: Int, on_screen: Lis
   }
 
   db.forum.signals.put(thread, new_signal(:resolved, db.company.answers, thread, tx.now))
+}
+
+spec fn only_signals_differ(db: State, before: State) -> Bool {
+  identical(db, State { ..before, forum: Forum { ..before.forum, signals: db.forum.signals } })
 }
 
 spec fn may_signal(db: State, account: Text, thread: Int) -> Bool {

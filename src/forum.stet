@@ -18,8 +18,9 @@ pub type PostText = Text
   where not it.is_blank() and it.char_count() <= 5_000,
     "Write something, in up to 5,000 characters."
 
-// `active_hour` is that of its latest post or answer.
-pub data Thread { title: Title, topic: Topic, active_hour: Moment }
+pub data Thread { title: Title, topic: Topic }
+
+pub Thread is store.Row { removed = ["active_hour"] }
 
 pub data Post {
   alias: Alias,

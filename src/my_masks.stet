@@ -41,6 +41,7 @@ fn masks_of(forum: Forum, company: Company, viewer: Viewer) -> List<MyMask> {
         viewer.diary.aliases[id],
         status_of(forum, company, id),
         asking.has_unread_answer(forum, company, viewer, id),
+        readable.active_hour(forum.posts, company.answers, id),
       )
     )
   )
@@ -57,6 +58,7 @@ fn my_mask(
   alias: Alias,
   status: Status?,
   has_unread_answer: Bool,
+  active_hour: Moment,
 ) -> MyMask {
   latest = posts.find_last_where(((_, post)) => post.alias == alias)
     else panic("an alias comes with a post")
@@ -68,6 +70,6 @@ fn my_mask(
     mask: Mask(alias),
     my_posts: posts.count(((_, post)) => post.alias == alias),
     posts_since: posts[latest + 1..].count(((_, post)) => post.body is :words(_)),
-    active_hour: thread.active_hour,
+    active_hour,
   }
 }

@@ -118,11 +118,6 @@ pub fn full_threads_take_no_replies(before: State, after: State) -> Bool {
 
 pub fn only_hours_are_saved(before: State, after: State) -> Bool {
   after.forum.posts.all_new_values(before.forum.posts, post => post.hour, is_on_the_hour)
-    and after.forum.threads.all_new_values(
-      before.forum.threads,
-      it => it.active_hour,
-      is_on_the_hour,
-    )
     and after.company.answers.all_new_values(before.company.answers, it => it.hour, is_on_the_hour)
     and after.forum.signals.all_new_values(before.forum.signals, it => it.hour, is_on_the_hour)
 }

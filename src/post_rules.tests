@@ -109,16 +109,11 @@ test "nobody forgets having reported a post or an answer, or given a strike" {
   expect broken == "a diary keeps its marks for reports and strikes"
 }
 
-test "neither a post nor its thread has the minute that it was written" {
+test "a post doesn't have the minute that it was written" {
   rule = "the time of what's said in a thread is only saved to the hour"
   exact = Moment.epoch() + 1m
   post = Post { alias: heron, text: "Hello", hour: exact }
   expect broken_rule(sample(), "ann", :member, db => db.forum.posts.put((1, 2), post)) == rule
-  stamping = broken_rule(sample(), "ann", :member, db => {
-    _ = db.forum.threads.update(1, thread => { thread.active_hour = exact })
-  })
-
-  expect stamping == rule
 }
 
 const flood_rule = "nobody adds over 200 posts or 50 reports in a day"

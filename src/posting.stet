@@ -22,8 +22,7 @@ export mutation start(
   also_ask: Bool = false,
 ) -> Int {
   access.check_may_post(db.forum, access.actor(db.diaries, tx), tx.now)
-  thread =
-    forum.add_thread(edit db.forum.threads, Thread { title, topic, active_hour: hour_of(tx.now) })
+  thread = forum.add_thread(edit db.forum.threads, Thread { title, topic })
   opening = add_post(edit db, edit tx, thread, text, none)
   if opening != opening_of(thread) { panic("a new thread has no posts") }
   if also_ask {
@@ -44,8 +43,7 @@ export mutation reply(
   claim if fails { identical(db, old db) }
 
   access.check_may_post(db.forum, access.actor(db.diaries, tx), tx.now)
-  saved = access.thread_to_reply_in(db.forum, thread, reply_to)
-  db.forum.threads.put(thread, Thread { ..saved, active_hour: hour_of(tx.now) })
+  access.check_takes_reply(db.forum, thread, reply_to)
   add_post(edit db, edit tx, thread, text, reply_to)
 }
 

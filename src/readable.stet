@@ -83,7 +83,7 @@ pub fn aliases_of(posts: [(PostId, ReadablePost)]) -> List<Alias> {
 }
 
 // `agreements` are those of its opening post.
-pub data ReadableThread { title: Text, topic: Topic, active_hour: Moment, agreements: Int }
+pub data ReadableThread { title: Text, topic: Topic, agreements: Int }
 
 // The thread has to exist. Its title goes with its opening post, if that's withdrawn or hidden.
 pub fn thread(forum: Forum, id: Int) -> ReadableThread {
@@ -93,7 +93,7 @@ pub fn thread(forum: Forum, id: Int) -> ReadableThread {
   opening = forum.posts.read(opening_of(id), post => (post.is_shown(), post.agreements))
   (is_shown, agreements) = opening else panic("a thread has an opening post")
   title = if is_shown { Text(saved.title) } else { "Untitled thread" }
-  ReadableThread { title, topic: saved.topic, active_hour: saved.active_hour, agreements }
+  ReadableThread { title, topic: saved.topic, agreements }
 }
 
 pub spec fn thread_at(forum: Forum, id: Int) -> ReadableThread? {
@@ -102,7 +102,6 @@ pub spec fn thread_at(forum: Forum, id: Int) -> ReadableThread? {
   ReadableThread {
     title: if opening.is_withdrawn or opening.is_hidden { "Untitled thread" } else { saved.title },
     topic: saved.topic,
-    active_hour: saved.active_hour,
     agreements: opening.agreements,
   }
 }
@@ -167,4 +166,54 @@ pub spec fn all_answers(answers: Answers) -> List<(AnswerId, ReadableAnswer?)> {
   }
 
   answers.entries().map(((id, answer)) => (id, unless_hidden(answer)))
+}
+
+// When a thread was last active: the hour of its latest post, or of the latest answer that it
+// shows. It isn't saved, since a saved hour would outlast the hiding of its answer.
+pub fn active_hour(posts: Posts, answers: Answers, thread: Int) -> Moment {
+  claim result == latest_hour(all_posts(posts), all_answers(answers), thread)
+
+  posted = latest_post_hour(posts, thread) else panic("a thread has an opening post")
+  max(posted, latest_answer_hour(answers, thread) else posted)
+}
+
+spec fn latest_hour(
+  posts: [(PostId, ReadablePost)],
+  answers: [(AnswerId, ReadableAnswer?)],
+  thread: Int,
+) -> Moment? {
+  opaque
+  (_, post) = try in_thread(posts, thread).last()
+  answered = hour_in(answers, shown_ids(answers, thread).last()) else return post.hour
+  if answered > post.hour { answered } else { post.hour }
+}
+
+fn latest_post_hour(posts: Posts, thread: Int) -> Moment? {
+  spec rows = in_thread(all_posts(posts), thread)
+  claim result == rows.last()?.1.hour
+
+  prove rows.strictly_sorted((a, b) => a.0 < b.0)
+  prove every (id, post) in rows { id.0 == thread and posts.row(id)?.hour == post.hour }
+  for row in posts.all().under(thread).reversed() {
+    prove every id: PostId {
+      if id.0 == thread and posts.row(id) is not none { id <= row.key() }
+    }
+
+    prove rows.has((row.key(), ReadablePost(row.value())))
+    prove rows.last()?.0 == row.key()
+    return row.read(post => post.hour)
+  }
+
+  none
+}
+
+fn latest_answer_hour(answers: Answers, thread: Int) -> Moment? {
+  spec rows = all_answers(answers)
+  claim result == hour_in(rows, shown_ids(rows, thread).last())
+
+  answers.read(try shown_answers(answers, thread).last(), answer => answer.hour)
+}
+
+spec fn hour_in(answers: [(AnswerId, ReadableAnswer?)], id: AnswerId?) -> Moment? {
+  answers.first_where(((it, _)) => it == id)?.1?.hour
 }

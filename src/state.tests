@@ -32,7 +32,7 @@ pub fn force_post_as(edit db: State, account: Str, thread: Int, alias: Alias) {
 // Ann has started thread 1, as Gray Heron.
 pub fn sample() -> State {
   var db = State {}
-  db.forum.threads.put(1, Thread { title: "Pay", topic: :pay, active_hour: Moment.epoch() })
+  db.forum.threads.put(1, Thread { title: "Pay", topic: :pay })
   force_post_as(edit db, "ann", 1, heron)
   db
 }

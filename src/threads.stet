@@ -59,6 +59,7 @@ export query list(
         readable.thread(forum, id),
         readable.posts_in(forum.posts, id),
         status_of(forum, company, id),
+        readable.active_hour(forum.posts, company.answers, id),
       )
     ),
     page: number,
@@ -88,13 +89,11 @@ fn rank_if_found(forum: Forum, company: Company, id: Int, filter: Filter, order:
         readable.answers_in(company.answers, id),
         words,
       ))
-  if is_found { rank(id, thread, order) } else { none }
-}
+  if not is_found { return none }
 
-// The highest comes first, and the newest of those that tie.
-fn rank(id: Int, thread: ReadableThread, order: Order) -> Int {
+  // The highest comes first, and the newest of those that tie.
   match order {
-    :active => thread.active_hour.ms()
+    :active => readable.active_hour(forum.posts, company.answers, id).ms()
     :newest => id
     :agreed => thread.agreements
   }
@@ -143,6 +142,7 @@ fn summary(
   thread: ReadableThread,
   posts: [(PostId, ReadablePost)],
   status: Status?,
+  active_hour: Moment,
 ) -> Summary {
   aliases = readable.aliases_of(posts)
   (_, opening) = posts[0]
@@ -156,6 +156,6 @@ fn summary(
     voices: aliases.size,
     replies: posts.size - 1,
     agreements: thread.agreements,
-    active_hour: thread.active_hour,
+    active_hour,
   }
 }
