@@ -4,6 +4,7 @@
 import server/backend { Tx, User }
 import server/store
 import ../share/aliases { Alias }
+import ../share/house_rules { Verdict }
 import ../share/post_ids { AnswerId, PostId, thread_of }
 import ./forum { Forum, in_thread, Post }
 import ./standing { Standing, StrikeDates }
@@ -165,11 +166,14 @@ pub spec fn Diary.has_real_dates(self, forum: Forum) -> Bool {
 
 // This goes up whenever one of their strikes is given, gets another reason, or is upheld or lifted.
 pub fn Diary.news_count(self, forum: Forum) -> Int {
-  @strikes(forum).sum(((_, strike)) => strike.reasons.size + match strike.ruling?.verdict {
-    none => 0
-    some(:upheld) => 1
-    some(:lifted) => 2
-  })
+  @strikes(forum).sum(((_, strike)) => strike.reasons.size + news_in(strike.ruling?.verdict))
+}
+
+// A lift can follow an upholding, so it counts for more.
+table news_in(verdict: Verdict?) -> Int {
+  none          => 0
+  some(:upheld) => 1
+  some(:lifted) => 2
 }
 
 pub type Diaries { by_account: store.Table<Text, Diary> = store.Table() }

@@ -43,7 +43,9 @@ pub view TypedText(text: Str, ...p) {
   <p class="typed" class.folded={@is_folded} tabindex={if @is_folded { 0 }} ...>
     <span>{text}</span>
   </p>
-  if @is_folded { <small class="muted">"This text is very tall, so it scrolls in its box."</small> }
+  if @is_folded {
+    <small class="muted">"This text is very tall, so it scrolls in its box."</small>
+  }
 }
 
 // Whether it takes over 150 lines on a phone, at about 40 bytes to a line. That's only a guess, so
