@@ -168,6 +168,18 @@ def check_branch_after_restart(thread, reader):
     assert reader.call("posting/reply", thread=thread, reply_to=None, text="Hi.") == [thread, 1001]
 
 
+def check_closing(writer, name):
+    """The writer has a diary of nearly 200 aliases."""
+    writer.call("closing/close", password=ADMIN["password"])
+    writer.call("my_masks/list", expect=(401,))
+    check_stays_closed(writer.connection.port, name)
+
+
+def check_stays_closed(port, name):
+    account = {"email": f"{name}@example.com", "password": ADMIN["password"]}
+    Client(port).call("account/sign_in", expect=(403,), **account)
+
+
 def free_port():
     with socket.socket() as probe:
         probe.bind(("127.0.0.1", 0))
@@ -204,7 +216,9 @@ with tempfile.TemporaryDirectory() as folder:
     log = pathlib.Path(folder, "log")
     with running_server(folder, log) as admin:
         check_longest_post(admin)
-        check_many_threads([admin] + [invited(admin, f"writer{i}", log) for i in range(10)])
+        writers = [invited(admin, f"writer{i}", log) for i in range(10)]
+        check_many_threads([admin] + writers)
+        check_closing(writers[0], "writer0")
         flooder = invited(admin, "flooder", log)
         check_flood_of_posts(flooder, admin)
         check_flood_of_reports(flooder, admin)
@@ -214,3 +228,4 @@ with tempfile.TemporaryDirectory() as folder:
 
     with running_server(folder, log) as admin:
         check_branch_after_restart(chain, admin)
+        check_stays_closed(admin.connection.port, "writer0")
