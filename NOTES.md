@@ -1,7 +1,7 @@
 # Notes
 
 ## Open questions
-- **What should "Hide with replies…" do when one of the shown replies is the moderator's own?** The ticket doesn't say. Hiding that reply would break rule 10. Hiding all but that one would show everyone which alias is the moderator's, and break rule 1. So the request is refused, and only they are told why. Another moderator can do it, and "Hide post" still works on the others' posts.
+- **Should someone who has been disabled still be able to close their account?** Closing takes a sign-in, so a leaver who is disabled first can't do it, and nor can someone who has been made an admin. The ticket gives no way round either, so there's none, and the Guide says to close before leaving.
 
 ## Rules that always hold
 Who may see and do what:
@@ -79,13 +79,14 @@ Tall text:
 38. However tall a post, an answer, a reason, a contest or a ruling is, what follows it stays in reach, and every word of it can be read, by keyboard too. It's saved as it was typed.
 
 ## Other rules that a user would notice
-The owner has settled these, along with the limits in rule 7, and those that README.md gives for answers and offices:
+The owner has settled these, along with the limits in rule 7, and those that README.md gives for answers and offices and under "Other limits":
 - Joining is by an admin's invitation. Admins see who has joined, and any one of them can disable an account, since a leaver must be locked out at once.
 - Strikes don't fade. A pause that has been served wipes the slate, including strikes that were given during it.
 - A third strike always brings a full week, even if a lift cut an earlier pause short.
 - Any moderator but the writer decides a contest. One who gave the strike may lift it at once, but has to leave two days for a second opinion before upholding it.
 - A post that's withdrawn before it's reported, hidden or given a strike can't be judged.
 - A writer can see a strike's exact time.
+- "Hide with replies…" is refused over a moderator's own reply, and only they are told why. Hiding that reply would break rule 10, and hiding all but that one would show which alias is theirs.
 
 The rest:
 - A post's row has its time only to the hour, and that's shown only as a day, so that it can't be matched with who was at their desk.
