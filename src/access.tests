@@ -1,13 +1,9 @@
 import server/access_test { Customer }
 import server/scenarios { anonymous }
 import server/two_worlds
-import ./account { signed_in }
-import ./answering { answered }
+import ./helpers { answered, invited, joined, lock_out, signed_in, started, struck }
 import ./main { play }
-import ./moderation { struck }
-import ./my_notice { lock_out }
-import ./people { invited, joined }
-import ./posting { started }
+import ./people
 import ./reports
 
 // This fails if a user can see or change what's another's, or use what's only for moderators or

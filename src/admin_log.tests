@@ -1,8 +1,8 @@
 import server/scenarios { Checkpoint, checkpoint, wait }
-import ./account { signed_in }
+import ./helpers { id_of, invited, lock_out, signed_in }
 import ./main { play }
-import ./my_notice { lock_out }
-import ./people { id_of, invited }
+import ./my_notice
+import ./people
 
 // The rest of each line that begins with this account.
 fn said_of(account: Str, since: Checkpoint) -> List<Text> {

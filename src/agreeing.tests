@@ -1,10 +1,8 @@
 import tasks
 import test_tabs { css }
 import server/scenarios
-import ./discussion { post_as_seen }
+import ./helpers { joined, post_as_seen, started }
 import ./main { play }
-import ./people { joined }
-import ./posting { started }
 
 test "people who agree at once, each from two devices, count once each" with scenarios {
   play(() => {

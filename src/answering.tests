@@ -1,26 +1,14 @@
 import tasks
 import test_tabs { BrowserTab, css }
 import server/scenarios { TestClient, checkpoint, kill, move_clock, start, wait }
-import ./account { signed_in }
 import ./discussion
+import ./helpers { answered, id_of, in_office, invited, joined, replied, signed_in, started }
 import ./main { play }
+import ./moderation
 import ./my_masks
-import ./people { id_of, invited, joined }
-import ./posting { replied, started }
+import ./people
 import ./roles { Role }
 import ./threads
-import ./moderation
-
-// Returns someone who has joined, and is Head of People.
-pub fn in_office(name: Str, role: Role = :member) -> TestClient {
-  (holder, id) = invited(name, role)
-  signed_in("admin").send(Server.people.set_office(id, "Head of People"))
-  holder
-}
-
-pub fn answered(holder: TestClient, thread: Int, text: Str = "We're looking into it.") -> AnswerId {
-  holder.send(Server.answering.answer(thread, text))
-}
 
 const no_office = "Only someone who holds an office can answer for the company."
 

@@ -1,29 +1,20 @@
 import tasks
-import test_tabs { BrowserTab, css }
+import test_tabs { css }
 import server/scenarios { TestClient, checkpoint, move_clock, wait }
 import ../share/statuses { Status }
-import ./account { signed_in }
-import ./answering { answered, in_office }
+import ./answering
 import ./discussion
+import ./helpers {
+  answered, asked, badges, in_office, invited, is_paused, joined, replied, signed_in, started,
+  struck,
+}
 import ./main { play }
-import ./moderation { is_paused, struck }
-import ./people { invited, joined }
-import ./posting { replied, started }
+import ./moderation
+import ./posting
 import ./threads
 
-// Starts a thread that asks for an answer, and returns its id.
-pub fn asked(writer: TestClient, title: Str = "Pay") -> Int {
-  writer.send(Server.posting.start(title, :pay, "Is it just me?", true))
-}
-
-pub fn status_in(reader: TestClient, thread: Int) -> Status? {
+fn status_in(reader: TestClient, thread: Int) -> Status? {
   reader.send(Server.discussion.read(thread)).status
-}
-
-// What a screen's badges say, once it has caught up.
-pub fn badges(tab: BrowserTab) -> List<Text> {
-  wait(3s)
-  tab.texts(css(".thread-status"))
 }
 
 const since_first = "Awaiting answer since Mar 1, 2027"

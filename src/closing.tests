@@ -3,15 +3,15 @@ import tasks
 import test_tabs { BrowserTab, css, open_tab }
 import server/scenarios { TestClient, anonymous, checkpoint, kill, set_peer, start, wait }
 import ../share/house_rules { Verdict }
-import ./account { mailed_code, sign_in_by_form, signed_in }
-import ./crowd { count_warnings }
+import ./account
 import ./desk
+import ./helpers {
+  contested, count_warnings, invited, is_paused, joined, mailed_code, replied, ruled,
+  sign_in_by_form, signed_in, started, strike_on, struck,
+}
 import ./main { play }
-import ./moderation { is_paused, ruled, strike_on, struck }
-import ./my_strikes { contested }
 import ./nav
-import ./people { invited, joined }
-import ./posting { replied, started }
+import ./people
 import ./reset
 
 fn close_account(owner: TestClient) { owner.send(Server.closing.close("a-password")) }

@@ -1,18 +1,11 @@
-import test_tabs { BrowserTab }
-import server/scenarios { anonymous, checkpoint, wait }
-import ./account { mailed_code, signed_in }
-import ./main { play }
-import ./moderation { is_paused, struck }
-import ./people { invited, joined }
-import ./posting { started }
-import ./reset
-
-pub fn count_warnings(forms: [BrowserTab]) -> Int {
-  wait(3s)
-  forms.count(
-    tab => tab.is_visible("Fewer than ten people can sign in, so it's easier to guess who you are.")
-  )
+import test_tabs
+import server/scenarios { anonymous, checkpoint }
+import ./helpers {
+  count_warnings, invited, is_paused, joined, mailed_code, signed_in, started, struck,
 }
+import ./main { play }
+import ./people
+import ./reset
 
 test "both forms warn while fewer than ten people can sign in" with scenarios, test_tabs {
   play(() => {

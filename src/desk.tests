@@ -1,13 +1,13 @@
 import test_tabs { BrowserTab, css }
 import server/scenarios { wait }
-import ./answering { answered, in_office }
-import ./discussion { alias_on, post_as_seen }
+import ./helpers {
+  alias_on, answered, contested, in_office, joined, post_as_seen, replied, ruled, started,
+  strike_on, struck,
+}
 import ./main { play }
-import ./moderation { ruled, strike_on, struck }
-import ./my_strikes { contested }
+import ./moderation
 import ./nav
-import ./people { joined }
-import ./posting { replied, started }
+import ./posting
 
 const show_again = "Show the post again"
 

@@ -1,16 +1,9 @@
 import tasks
 import test_tabs { css }
-import server/scenarios { TestClient, kill, start, wait }
-import ../share/post_ids { number_of, thread_of }
+import server/scenarios { kill, start, wait }
+import ../share/post_ids { number_of }
+import ./helpers { alias_on, joined, post_as_seen, replied, started }
 import ./main { play }
-import ./people { joined }
-import ./posting { replied, started }
-
-pub fn post_as_seen(reader: TestClient, id: PostId) -> ShownPost {
-  copy reader.send(Server.discussion.read(thread_of(id))).posts[number_of(id) - 1]
-}
-
-pub fn alias_on(reader: TestClient, id: PostId) -> Text { post_as_seen(reader, id).mask.name }
 
 test "an alias lasts for one thread, even across a restart" with scenarios {
   play(() => {

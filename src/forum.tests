@@ -3,16 +3,15 @@
 import calls { Seen }
 import server/scenarios { Reply, TestClient, kill, start, wait }
 import ../share/house_rules { Ground }
-import ./account { signed_in }
 import ./agreeing
 import ./desk
 import ./discussion
+import ./helpers { is_paused, joined, signed_in, started }
 import ./main { play }
-import ./moderation { is_paused }
+import ./moderation
 import ./my_strikes
 import ./nav
-import ./people { joined }
-import ./posting { started }
+import ./posting
 import ./reports
 import ./shown { ShownStrike }
 

@@ -2,15 +2,15 @@
 import tasks
 import test_tabs { BrowserTab, css }
 import server/scenarios { TestClient, checkpoint, wait }
-import ./answering { answered, in_office }
-import ./asking { asked, badges }
 import ./desk
 import ./discussion
+import ./helpers {
+  answered, asked, badges, contested, in_office, invited, joined, post_as_seen, started, struck,
+}
 import ./main { play }
 import ./moderation
-import ./my_strikes { contested }
-import ./people { invited, joined }
-import ./posting { started }
+import ./my_strikes
+import ./posting
 import ./reports
 import ./threads
 
@@ -75,7 +75,7 @@ test "reports, strikes and contests stay as they were, and each post is shown ag
   play(() => {
     Cast { di, mo, mi, .. } = seven_posts()
     di.send(Server.reports.send((1, 3), :unmasking))
-    _ = contested(di, moderation.struck(mi, (1, 6)))
+    _ = contested(di, struck(mi, (1, 6)))
     hide(mo, 2, [2, 3, 4, 6])
     queue = mo.send(Server.desk.waiting())
     expect queue.map(it => (it.post.id, it.reports)) == [((1, 3), [:unmasking]), ((1, 6), [])]
@@ -275,7 +275,7 @@ test "a reply that comes while the question is open stops it, and a later one is
     writer.click("Post reply")
     expect hidden(bo) == [2, 3, 4, 6, 8]
     expect writer.texts(css("#post-9 .words")) == ["Nine"]
-    expect discussion.post_as_seen(bo, (1, 9)).reply_to == 2
+    expect post_as_seen(bo, (1, 9)).reply_to == 2
   })
 }
 

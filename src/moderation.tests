@@ -1,36 +1,11 @@
 import tasks
-import server/scenarios { TestClient, kill, move_clock, start, wait }
-import ./account { signed_in }
-import ./desk
+import server/scenarios { kill, move_clock, start, wait }
+import ./helpers {
+  contested, invited, is_paused, joined, replied, ruled, signed_in, started, strike_on, struck,
+}
 import ./main { play }
-import ./my_strikes { contested }
-import ./people { invited, joined }
-import ./posting { replied, started }
-
-pub fn struck(moderator: TestClient, id: PostId, note: Str = "That's an insult.") -> PostId {
-  moderator.send(Server.moderation.give_strike(id, :attack, note))
-  id
-}
-
-pub fn strike_on(moderator: TestClient, id: PostId) -> ShownStrike {
-  moderator.send(Server.desk.case(id)).strike else panic("it has no strike")
-}
-
-pub fn ruled(moderator: TestClient, id: PostId, verdict: Verdict) {
-  moderator.send(
-    Server.moderation.decide(id, Seen.of(strike_on(moderator, id)), verdict, "I've read it again.")
-  )
-}
-
-// Tries to reply in the first thread.
-pub fn is_paused(writer: TestClient) -> Bool {
-  _ = replied(writer, (1, 1)) catch refusal {
-    expect refusal.message.starts_with("Your posting is paused")
-    return true
-  }
-
-  false
-}
+import ./my_strikes
+import ./people
 
 test "strikes under three aliases pause their writer for a week, and nobody else" with scenarios {
   play(() => {

@@ -1,12 +1,10 @@
 import test_tabs { BrowserTab, css }
 import server/scenarios { kill, start, wait }
-import ./answering { answered, in_office }
-import ./asking { asked }
-import ./discussion { alias_on }
+import ./asking
+import ./helpers { alias_on, answered, asked, in_office, joined, replied, started }
 import ./main { play }
-import ./people { joined }
-import ./posting { replied, started }
 import ./moderation
+import ./posting
 
 test "a person sees their own masks, and how many have replied since" with scenarios, test_tabs {
   play(() => {

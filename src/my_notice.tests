@@ -1,14 +1,9 @@
 import tasks
 import test_tabs { css }
-import server/scenarios { TestClient, kill, move_clock, start, wait }
-import ./account { sign_in_by_form, signed_in }
+import server/scenarios { kill, move_clock, start, wait }
+import ./helpers { invited, joined, lock_out, sign_in_by_form, signed_in }
 import ./main { play }
-import ./people { invited, joined }
-
-// Disables an account, and enables it again.
-pub fn lock_out(admin: TestClient, account: Str) {
-  for is_disabled in [true, false] { admin.send(Server.people.set_disabled(account, is_disabled)) }
-}
+import ./people
 
 fn notice_of(name: Str) -> Notice { signed_in(name).send(Server.my_notice.read()) }
 

@@ -1,16 +1,11 @@
 import test_tabs { css }
 import server/scenarios { TestClient, becomes_true, wait }
-import ./discussion { alias_on, post_as_seen }
-import ./main { play }
-import ./moderation { ruled, strike_on, struck }
-import ./nav
-import ./people { joined }
-import ./posting { replied, started }
-
-pub fn contested(writer: TestClient, id: PostId, hold_back: Bool = false) -> PostId {
-  writer.send(Server.my_strikes.contest(id, hold_back, "It was about the policy."))
-  id
+import ./helpers {
+  alias_on, contested, joined, post_as_seen, replied, ruled, started, strike_on, struck,
 }
+import ./main { play }
+import ./moderation
+import ./nav
 
 test "a strike is contested once, by its writer, unless it has been lifted" with scenarios {
   play(() => {

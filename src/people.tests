@@ -1,28 +1,10 @@
 import test_tabs { css }
-import server/scenarios { TestClient, anonymous, checkpoint }
-import ./account { mailed_code, signed_in }
+import server/scenarios { anonymous, checkpoint }
+import ./helpers { id_of, invited, joined, mailed_code, signed_in }
 import ./main { play }
+import ./nav
 import ./people
 import ./reset
-import ./roles { Role }
-import ./nav
-
-// Returns someone whom the admin has invited, and their account's id.
-pub fn invited(name: Str, role: Role = :member) -> (TestClient, Text) {
-  (admin, since) = (signed_in("admin"), checkpoint())
-  _ = admin.send(Server.people.invite("{name}@example.com"))
-  anonymous().send(Server.reset.set_password(mailed_code(name, since), "a-password"))
-  id = id_of(admin, name)
-  if role is not :member { admin.send(Server.people.set_role(id, role)) }
-  (signed_in(name), id)
-}
-
-pub fn joined(name: Str, role: Role = :member) -> TestClient { invited(name, role).0 }
-
-pub fn id_of(staff: TestClient, name: Str) -> Text {
-  everyone = staff.send(Server.people.list())
-  copy (everyone.first_where(it => it.email == "{name}@example.com") else panic("not listed")).id
-}
 
 test "an admin invites someone, makes them a moderator, and disables them"
     with scenarios, test_tabs {

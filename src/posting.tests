@@ -1,26 +1,16 @@
-import calls { Seen }
 import tasks
 import test_tabs { css }
-import server/scenarios { TestClient, checkpoint, kill, move_clock, wait }
+import server/scenarios { checkpoint, kill, move_clock, wait }
 import ./agreeing
 import ./desk
-import ./discussion { post_as_seen }
+import ./discussion
+import ./helpers { invited, is_paused, joined, post_as_seen, replied, started, struck }
 import ./main { play }
-import ./moderation { is_paused, struck }
+import ./moderation
 import ./my_masks
 import ./my_strikes
-import ./people { invited, joined }
 import ./reports
 import ./threads
-
-// Starts a thread, and returns its opening post's id.
-pub fn started(writer: TestClient, title: Str, text: Str = "Is it just me?") -> PostId {
-  post_ids.opening_of(writer.send(Server.posting.start(title, :pay, text)))
-}
-
-pub fn replied(writer: TestClient, to: PostId, text: Str = "Me too.") -> PostId {
-  writer.send(Server.posting.reply(post_ids.thread_of(to), none, text))
-}
 
 test "each thread numbers its own posts" with scenarios {
   play(() => {

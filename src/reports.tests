@@ -1,13 +1,11 @@
 import test_tabs { BrowserTab, css }
 import server/scenarios { move_clock, wait }
-import ./answering { answered, in_office }
-import ./main { play }
-import ./moderation { ruled, struck }
-import ./my_strikes { contested }
-import ./people { joined }
-import ./posting { replied, started }
 import ./desk
 import ./discussion
+import ./helpers { answered, contested, in_office, joined, replied, ruled, started, struck }
+import ./main { play }
+import ./moderation
+import ./my_strikes
 
 test "a report reaches the moderators, who can dismiss it" with scenarios, test_tabs {
   play(() => {

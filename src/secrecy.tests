@@ -4,20 +4,23 @@ import calls { Seen }
 import test_tabs
 import server/scenarios { Reply, TestClient, checkpoint, move_clock, set_disk_fault, wait }
 import server/two_worlds
-import ./account { signed_in }
-import ./agreeing
-import ./answering { answered, in_office }
-import ./asking { asked }
-import ./main { play }
-import ./moderation { is_paused, ruled, struck }
-import ./my_notice { lock_out }
-import ./people { id_of, invited, joined }
-import ./posting { replied, started }
-import ./reports
-import ./my_strikes
 import ../share/post_ids
-import ./discussion
+import ./agreeing
+import ./answering
+import ./asking
 import ./desk
+import ./discussion
+import ./helpers {
+  answered, asked, id_of, in_office, invited, is_paused, joined, lock_out, ruled, signed_in,
+  started, struck,
+}
+import ./main { play }
+import ./moderation
+import ./my_notice
+import ./my_strikes
+import ./people
+import ./posting
+import ./reports
 import ./threads
 
 test "not even an admin can tell who is behind an alias, or which go together" with scenarios {

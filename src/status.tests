@@ -1,14 +1,14 @@
 // Runs generated steps in one thread, on the real server and on a plain model of NOTES.md.
 import server/scenarios { Reply, TestClient, kill, move_clock, start }
-import ./answering { in_office }
+import ./answering
 import ./asking
 import ./discussion
+import ./helpers { in_office, joined, replied, started }
 import ./main { play }
 import ./moderation
 import ./my_masks
 import ./nav
-import ./people { joined }
-import ./posting { replied, started }
+import ./posting
 import ./threads
 
 // Ann starts the thread, and Mo is a moderator. Hana and Mo have offices.

@@ -2,15 +2,13 @@
 import calls { Seen }
 import test_tabs { BrowserTab, css }
 import server/scenarios { becomes_true }
-import server/scenarios
-import ./account { signed_in }
-import ./answering { answered, in_office }
-import ./discussion { post_as_seen }
+import ./helpers {
+  answered, in_office, joined, post_as_seen, replied, signed_in, started, strike_on, struck,
+}
 import ./main { play }
-import ./moderation { strike_on, struck }
+import ./moderation
 import ./my_strikes
-import ./people { joined }
-import ./posting { replied, started }
+import ./posting
 import ./reports
 
 // Chromium draws nothing past about 2^25 of the screen's pixels, which is this at a scale of 2.

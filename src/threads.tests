@@ -1,13 +1,11 @@
 import test_tabs { css }
 import server/scenarios { anonymous, move_clock, wait }
 import ./agreeing
-import ./answering { answered, in_office }
-import ./asking { asked, badges }
-import ./discussion { alias_on }
+import ./asking
+import ./helpers { alias_on, answered, asked, badges, in_office, joined, replied, started }
 import ./main { play }
 import ./moderation
-import ./people { joined }
-import ./posting { replied, started }
+import ./posting
 
 test "a new forum is empty, and a visitor can't look" with scenarios, test_tabs {
   play(() => {
