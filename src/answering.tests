@@ -1,14 +1,17 @@
 import tasks
 import test_tabs { BrowserTab, css }
 import server/scenarios { TestClient, checkpoint, kill, move_clock, start, wait }
+import ../share/post_ids { thread_of }
 import ./discussion
-import ./helpers { answered, id_of, in_office, invited, joined, replied, signed_in, started }
+import ./helpers {
+  answered, id_of, in_office, invited, joined, let_screens_catch_up, listed, replied, signed_in,
+  started,
+}
 import ./main { play }
 import ./moderation
 import ./my_masks
 import ./people
 import ./roles { Role }
-import ./threads
 
 const no_office = "Only someone who holds an office can answer for the company."
 
@@ -20,7 +23,7 @@ fn begin_answer(tab: BrowserTab, text: Str) {
 test "an answer stands below the opening post, signed, and isn't a post" with scenarios, test_tabs {
   play(() => {
     (ann, bo, hana) = (joined("ann"), joined("bo"), in_office("hana"))
-    _ = replied(bo, started(ann, "Pay", "Frozen?"))
+    _ = replied(bo, thread_of(started(ann, "Pay", "Frozen?")))
     (reader, tab) = (bo.open_tab("/threads/1"), hana.open_tab("/threads/1"))
     expect not reader.is_visible("Answer for the company…")
     expect not tab.screen().contains("hana@") and not tab.is_visible("Your answer")
@@ -31,7 +34,7 @@ test "an answer stands below the opening post, signed, and isn't a post" with sc
     tab.click("Sign and answer")
     expect not tab.is_visible("Your answer") and tab.is_visible("You have no mask here yet")
     _ = answered(hana, 1, "I meant June.")
-    wait(3s)
+    let_screens_catch_up()
     expect reader.texts(css(".words")) == ["Frozen?", "Until May.", "I meant June.", "Me too."]
     expect reader.texts(css("#answer-1 .signature > *")) == ["Head of People", "hana@example.com"]
     expect reader.texts(css(".answer time")) == ["today", "today"]
@@ -39,7 +42,7 @@ test "an answer stands below the opening post, signed, and isn't a post" with sc
     expect hana.send(Server.my_masks.list()).is_empty()
 
     // She can still take part under an alias.
-    expect replied(hana, (1, 1)) == (1, 3)
+    expect replied(hana, 1) == (1, 3)
   })
 }
 
@@ -68,7 +71,7 @@ test "an answer keeps the address and the office that it was signed with"
     tab = hana.open_tab("/threads/1")
     begin_answer(tab, "One more thing.")
     admin.send(Server.people.set_office(id, none))
-    wait(3s)
+    let_screens_catch_up()
     tab.click("Sign and answer")
     expect tab.is_visible(no_office) and tab.value("Your answer") == "One more thing."
 
@@ -91,7 +94,7 @@ test "a thread takes 20 answers, even from people who race, and a refused one st
     at_once = tasks.map_index(4, i => holders[i % 2].post_call(Server.answering.answer(1, "Yes.")))
     expect at_once.map(it => it.status()).sorted() == [200, 200, 403, 403]
 
-    wait(3s)
+    let_screens_catch_up()
     tab.click("Sign and answer")
     expect tab.is_visible("This thread has 20 answers already.")
     expect tab.value("Your answer") == "One more thing."
@@ -107,7 +110,7 @@ test "an answer makes its thread active, and its time is only kept to the hour" 
     _ = answered(hana, 1)
     hour = hana.send(Server.discussion.read(1)).answers[0].signed?.hour else panic("it's shown")
     expect "{hour}" == "2027-03-01T10:00:00.000Z"
-    first = hana.send(Server.threads.list(none, "", :active, 1)).threads[0]
+    first = listed(hana)[0]
     expect (first.title, first.active_hour, first.replies) == ("Pay", hour, 0)
   })
 }
@@ -123,7 +126,7 @@ test "hiding an answer makes room for another, and it can be shown again past 20
     tab.click("Hide answer")
     expect answered(hana, 1) == (1, 21)
     mo.send(Server.moderation.set_answer_hidden((1, 7), false))
-    wait(3s)
+    let_screens_catch_up()
     expect tab.count(css(".signature")) == 21
     expect answered(hana, 1) fails e and e.message == "This thread has 20 answers already."
   })
@@ -162,12 +165,12 @@ test "the guide explains answers and each status" with scenarios, test_tabs {
 
 // Each thread's title and last activity, in the order of "Active". Ann's own masks have to agree.
 fn activity(ann: TestClient) -> List<Text> {
-  listed = ann.send(Server.threads.list(none, "", :active, 1)).threads
+  rows = listed(ann)
   for mine in ann.send(Server.my_masks.list()) {
-    expect listed.first_where(it => it.id == mine.thread)?.active_hour == mine.active_hour
+    expect rows.first_where(it => it.id == mine.thread)?.active_hour == mine.active_hour
   }
 
-  listed.map(it => "{it.title} {it.active_hour}")
+  rows.map(it => "{it.title} {it.active_hour}")
 }
 
 test "a thread is only dated by an answer while that's shown" with scenarios, test_tabs {
@@ -201,7 +204,7 @@ test "without its latest answer, a thread is dated by its latest post, even a hi
     move_clock(25h)
     first = answered(hana, 1)
     move_clock(25h)
-    reply = replied(ann, pay)
+    reply = replied(ann, thread_of(pay))
     move_clock(25h)
     second = answered(hana, 1)
     expect activity(ann) == ["Pay 2027-03-04T12:00:00.000Z"]

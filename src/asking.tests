@@ -1,17 +1,17 @@
 import tasks
 import test_tabs { css }
 import server/scenarios { TestClient, checkpoint, move_clock, wait }
+import ../share/post_ids { thread_of }
 import ../share/statuses { Status }
 import ./answering
 import ./discussion
 import ./helpers {
-  answered, asked, badges, in_office, invited, is_paused, joined, replied, signed_in, started,
-  struck,
+  answered, asked, badges, in_office, invited, is_paused, joined, let_screens_catch_up, listed,
+  replied, signed_in, started, struck,
 }
 import ./main { play }
 import ./moderation
 import ./posting
-import ./threads
 
 fn status_in(reader: TestClient, thread: Int) -> Status? {
   reader.send(Server.discussion.read(thread)).status
@@ -45,7 +45,7 @@ test "a starter asks, asks again and resolves, and everyone's screen follows"
     expect ann.send(Server.asking.resolve(1, [1])) fails e
       and e.message == "Only a thread that's answered can be marked as resolved."
     _ = answered(hana, 1, "In May.")
-    wait(3s)
+    let_screens_catch_up()
     tab.click("Mark as resolved")
     expect badges(other) == ["Resolved"]
     _ = answered(hana, 1, "I meant June.")
@@ -76,7 +76,7 @@ test "resolving is stopped by an answer that's added or shown again while it's o
 
     tab.set_network(:ok)
     expect badges(tab) == ["Answered"] and tab.screen().contains(unseen)
-    wait(3s)
+    let_screens_catch_up()
     tab.click("Mark as resolved")
     expect badges(tab) == ["Resolved"]
   })
@@ -101,7 +101,7 @@ test "nobody but its starter asks or resolves, and the log names none of them" w
   play(() => {
     ((ann, ann_id), (bo, bo_id), hana) = (invited("ann"), invited("bo"), in_office("hana"))
     (admin, since) = (signed_in("admin"), checkpoint())
-    _ = replied(bo, started(ann, "Pay"))
+    _ = replied(bo, thread_of(started(ann, "Pay")))
     _ = answered(hana, 1)
     for other in [hana, bo, admin] {
       expect other.send(Server.asking.ask(1)) fails e and e.kind is :forbidden
@@ -135,14 +135,13 @@ test "asking later is kept to the hour, and neither that nor resolving makes a t
     (ann, hana) = (joined("ann"), in_office("hana"))
     _ = started(ann, "Pay")
     _ = answered(hana, started(ann, "Desks").0)
-    before = ann.send(Server.threads.list(none, "", :active, 1)).threads.map(it => it.active_hour)
+    before = listed(ann).map(it => it.active_hour)
     expect status_in(ann, 1) is none
     move_clock(107m)
     ann.open_tab("/threads/1").click("Ask for an answer")
     ann.send(Server.asking.resolve(2, [1]))
     expect status_in(ann, 1) is some(:awaiting(since)) and "{since}" == "2027-03-01T10:00:00.000Z"
-    expect ann.send(Server.threads.list(none, "", :active, 1)).threads.map(it => it.active_hour)
-      == before
+    expect listed(ann).map(it => it.active_hour) == before
   })
 }
 
@@ -150,7 +149,7 @@ test "a thread has no status while its opening post is gone, but keeps its answe
     with scenarios, test_tabs {
   play(() => {
     (ann, bo, hana, mo) = (joined("ann"), joined("bo"), in_office("hana"), joined("mo", :moderator))
-    reply = replied(bo, started(ann, "Pay"))
+    reply = replied(bo, thread_of(started(ann, "Pay")))
     _ = answered(hana, 1)
     ann.send(Server.asking.ask(1))
     tab = bo.open_tab("/threads/1")
@@ -166,8 +165,6 @@ test "a thread has no status while its opening post is gone, but keeps its answe
     ann.send(Server.posting.withdraw((1, 1)))
     bo.send(Server.posting.withdraw(reply))
     expect badges(tab).is_empty()
-    for search in ["", "looking"] {
-      expect bo.send(Server.threads.list(none, search, :active, 1)).threads.is_empty()
-    }
+    for search in ["", "looking"] { expect listed(bo, search).is_empty() }
   })
 }

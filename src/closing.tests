@@ -3,6 +3,7 @@ import tasks
 import test_tabs { BrowserTab, css, open_tab }
 import server/scenarios { TestClient, anonymous, checkpoint, kill, set_peer, start, wait }
 import ../share/house_rules { Verdict }
+import ../share/post_ids { thread_of }
 import ./account
 import ./desk
 import ./helpers {
@@ -40,7 +41,7 @@ test "once Gi has closed her account, no device, password or mailed link gets in
   play(() => {
     (gi, ann) = (joined("gi"), joined("ann"))
     _ = started(gi, "Pay")
-    _ = replied(gi, started(ann, "Desks"))
+    _ = replied(gi, thread_of(started(ann, "Desks")))
     anns_screens = ["/", "/threads/1", "/threads/2"].map(address => ann.open_tab(address))
     before = anns_screens.map(it => it.screen())
     (tab, phone, asking) = (gi.open_tab("/"), signed_in("gi"), checkpoint())

@@ -1,13 +1,12 @@
 import test_tabs { BrowserTab, css }
 import server/scenarios { wait }
 import ./helpers {
-  alias_on, answered, contested, in_office, joined, post_as_seen, replied, ruled, started,
-  strike_on, struck,
+  alias_on, answered, contested, in_office, joined, let_screens_catch_up, post_as_seen, replied,
+  ruled, started, strike_on, struck,
 }
 import ./main { play }
 import ./moderation
 import ./nav
-import ./posting
 
 const show_again = "Show the post again"
 
@@ -30,7 +29,7 @@ test "a contest waits in the queue until a second moderator upholds it" with sce
 
     begin_ruling(second, "Uphold")
     second.click("Uphold strike")
-    wait(3s)
+    let_screens_catch_up()
     expect strike_on(mo, id).ruling?.verdict == :upheld
     expect first.is_visible("Nothing is waiting for a moderator.")
       and first.count(css("nav .count")) == 0
@@ -96,7 +95,7 @@ test "a moderator is told if a strike changed just before they began to lift it,
       :upholding => ruled(mi, id, :upheld)
     }
 
-    wait(3s)
+    let_screens_catch_up()
     if not has_begun { begin_ruling(tab, "Lift") }
     tab.click("Lift strike")
     expect strike_on(mo, id).ruling?.verdict != :lifted
@@ -142,13 +141,13 @@ test "a post that's hidden while its strike is being lifted stays hidden"
   play(() => {
     (bo, cy, mo, mi) =
       (joined("bo"), joined("cy"), joined("mo", :moderator), joined("mi", :moderator))
-    _ = replied(bo, started(bo, "Pay"))
-    id = contested(cy, struck(mo, cy.send(Server.posting.reply(1, 2, "It was Dana."))))
+    _ = replied(bo, thread_of(started(bo, "Pay")))
+    id = contested(cy, struck(mo, replied(cy, 1, "It was Dana.", to: 2)))
     tab = mi.open_tab("/moderation")
     begin_ruling(tab, "Lift")
     expect not tab.is_visible(show_again)
     mo.send(Server.moderation.hide_with_replies((1, 2), [2, 3]))
-    wait(3s)
+    let_screens_catch_up()
     expect not tab.is_checked(show_again)
     tab.click("Lift strike")
     expect strike_on(mo, id).ruling?.verdict == :lifted and post_as_seen(bo, id).body is :hidden
@@ -177,7 +176,7 @@ test "a lift shows a hidden post just when its moderator ticked the box" (
           is_hidden = step is :hide
           has_ticked = has_ticked and is_hidden  // A tick doesn't carry over to a later hiding.
           mo.send(Server.moderation.set_hidden(id, is_hidden))
-          wait(3s)
+          let_screens_catch_up()
         }
         :click_box => if is_hidden {
           tab.click(show_again)

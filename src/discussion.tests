@@ -12,8 +12,8 @@ test "an alias lasts for one thread, even across a restart" with scenarios {
     first = alias_on(bo, pay)
     kill()
     start([])
-    expect alias_on(bo, replied(ann, pay)) == first
-    expect alias_on(bo, replied(bo, pay)) != first
+    expect alias_on(bo, replied(ann, thread_of(pay))) == first
+    expect alias_on(bo, replied(bo, thread_of(pay))) != first
     expect alias_on(bo, started(ann, "Desks")) != first
   })
 }
@@ -23,7 +23,7 @@ test "people who reply at once, each from two devices, get one alias each" with 
     simulate(only: [], () => {
       pay = started(joined("ann"), "Pay")
       writers = [joined("bo"), joined("cy")]
-      ids = tasks.map_index(4, i => replied(writers[i % 2], pay))
+      ids = tasks.map_index(4, i => replied(writers[i % 2], thread_of(pay)))
       names = ids.map(id => alias_on(writers[0], id))
       expect ids.map(number_of).sorted() == [2, 3, 4, 5]
       expect names[0] == names[2] and names[1] == names[3] and names[0] != names[1]
@@ -80,9 +80,9 @@ test "a post's time is sent to the hour, and shown as a day" with scenarios, tes
     wait(47m)
     expect "{post_as_seen(ann, started(ann, "Pay")).hour}" == "2027-03-01T09:00:00.000Z"
     wait(200h)
-    _ = replied(ann, (1, 1))
+    _ = replied(ann, 1)
     wait(24h)
-    _ = replied(ann, (1, 1))
+    _ = replied(ann, 1)
     expect ann.open_tab("/threads/1").texts(css("time")) == ["Mar 1, 2027", "yesterday", "today"]
   })
 }

@@ -6,7 +6,7 @@ import ../share/house_rules { Ground }
 import ./agreeing
 import ./desk
 import ./discussion
-import ./helpers { is_paused, joined, signed_in, started }
+import ./helpers { is_paused, joined, replied, signed_in, started }
 import ./main { play }
 import ./moderation
 import ./my_strikes
@@ -218,7 +218,7 @@ fn expect_agreement(steps: [Step]) {
     id = if sample.id.1 == 1 {
       started(writer, "Pay", sample.name)
     } else {
-      writer.send(Server.posting.reply(sample.id.0, sample.reply_to, sample.name))
+      replied(writer, sample.id.0, sample.name, to: sample.reply_to)
     }
 
     expect id == sample.id

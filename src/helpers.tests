@@ -1,9 +1,9 @@
 // What the scenes share. A helper that only one file needs stays in that file, and those for the
 // rules' tests are in state.tests.
-import calls { Seen }
+import calls { ExportCall, Seen }
 import test_tabs { BrowserTab, css }
 import server/scenarios {
-  Checkpoint, TestClient, anonymous, as_user, becomes_true, checkpoint, last_as_reply, wait,
+  anonymous, as_user, becomes_true, Checkpoint, checkpoint, last_as_reply, TestClient, wait,
 }
 import ../share/house_rules { Verdict }
 import ../share/post_ids { AnswerId, number_of, opening_of, PostId, thread_of }
@@ -18,6 +18,7 @@ import ./posting
 import ./reset
 import ./roles { Role }
 import ./shown { ShownStrike }
+import ./threads { Listing, Summary }
 
 // People
 
@@ -83,12 +84,22 @@ pub fn asked(writer: TestClient, title: Str = "Pay") -> Int {
   writer.send(Server.posting.start(title, :pay, "Is it just me?", true))
 }
 
-pub fn replied(writer: TestClient, to: PostId, text: Str = "Me too.") -> PostId {
-  writer.send(Server.posting.reply(thread_of(to), none, text))
+// The reply is to everyone, unless `to` has the number of a post.
+pub fn replied(writer: TestClient, thread: Int, text: Str = "Me too.", to: Int? = none) -> PostId {
+  writer.send(Server.posting.reply(thread, to, text))
 }
 
 pub fn answered(holder: TestClient, thread: Int, text: Str = "We're looking into it.") -> AnswerId {
   holder.send(Server.answering.answer(thread, text))
+}
+
+// The list of threads as it first opens: every topic and status, by "Active", on page 1.
+pub fn list_call(search: Str = "") -> ExportCall<Listing> {
+  Server.threads.list(none, search, :active, 1)
+}
+
+pub fn listed(reader: TestClient, search: Str = "") -> List<Summary> {
+  reader.send(list_call(search)).threads
 }
 
 pub fn post_as_seen(reader: TestClient, id: PostId) -> ShownPost {
@@ -121,7 +132,7 @@ pub fn strike_on(moderator: TestClient, id: PostId) -> ShownStrike {
 
 // Tries to reply in the first thread.
 pub fn is_paused(writer: TestClient) -> Bool {
-  _ = replied(writer, (1, 1)) catch refusal {
+  _ = replied(writer, 1) catch refusal {
     expect refusal.message.starts_with("Your posting is paused")
     return true
   }
@@ -131,14 +142,17 @@ pub fn is_paused(writer: TestClient) -> Bool {
 
 // Screens
 
+// Waits long enough for every open screen to show what others have just done.
+pub fn let_screens_catch_up() { wait(3s) }
+
 // What a screen's badges say, once it has caught up.
 pub fn badges(tab: BrowserTab) -> List<Text> {
-  wait(3s)
+  let_screens_catch_up()
   tab.texts(css(".thread-status"))
 }
 
 pub fn count_warnings(forms: [BrowserTab]) -> Int {
-  wait(3s)
+  let_screens_catch_up()
   forms.count(
     tab => tab.is_visible("Fewer than ten people can sign in, so it's easier to guess who you are.")
   )

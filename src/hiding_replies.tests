@@ -5,14 +5,14 @@ import server/scenarios { TestClient, checkpoint, wait }
 import ./desk
 import ./discussion
 import ./helpers {
-  answered, asked, badges, contested, in_office, invited, joined, post_as_seen, started, struck,
+  answered, asked, badges, contested, in_office, invited, joined, let_screens_catch_up, listed,
+  post_as_seen, replied, started, struck,
 }
 import ./main { play }
 import ./moderation
 import ./my_strikes
 import ./posting
 import ./reports
-import ./threads
 
 data Cast {
   ann: TestClient,
@@ -27,17 +27,13 @@ data Cast {
 fn seven_posts() -> Cast {
   (ann, bo, cy, di) = (joined("ann"), joined("bo"), joined("cy"), joined("di"))
   _ = started(ann, "Pay", "One")
-  reply(bo, none, "Two")
-  reply(cy, 2, "Three")
-  reply(ann, 3, "Four")
-  reply(di, none, "Five")
-  reply(di, 2, "Six")
-  reply(cy, 5, "Seven")
+  _ = replied(bo, 1, "Two")
+  _ = replied(cy, 1, "Three", to: 2)
+  _ = replied(ann, 1, "Four", to: 3)
+  _ = replied(di, 1, "Five")
+  _ = replied(di, 1, "Six", to: 2)
+  _ = replied(cy, 1, "Seven", to: 5)
   Cast { ann, bo, cy, di, mo: joined("mo", :moderator), mi: joined("mi", :moderator) }
-}
-
-fn reply(writer: TestClient, to: Int?, text: Str = "Me too.") {
-  _ = writer.send(Server.posting.reply(1, to, text))
 }
 
 fn hide(moderator: TestClient, number: Int, counted: List<Int>) {
@@ -60,7 +56,7 @@ test "only a moderator hides a branch, and nothing outside it, whatever they say
   play(() => {
     Cast { ann, bo, mo, .. } = seven_posts()
     _ = started(ann, "Desks")
-    for number in 1..5 { _ = ann.send(Server.posting.reply(2, number, "More.")) }
+    for number in 1..5 { _ = replied(ann, 2, "More.", to: number) }
     expect hide(bo, 5, [5, 7]) fails e and e.message == "Only moderators can do that."
     expect hide(mo, 8, [8]) fails e and e.message == "There's no such post."
     expect hidden(bo).is_empty()
@@ -94,7 +90,7 @@ test "a post that wasn't counted stops it, even if the total is the same" with s
     mi.send(Server.moderation.set_hidden((1, 6), true))
     ann.send(Server.posting.withdraw((1, 4)))
     if each(true, false) {
-      reply(bo, 4)
+      _ = replied(bo, 1, to: 4)
     } else {
       mi.send(Server.moderation.set_hidden((1, 6), false))
     }
@@ -109,8 +105,8 @@ test "a moderator's own shown reply makes it another's job, and leaves no sign o
     with scenarios {
   play(() => {
     Cast { bo, mo, mi, .. } = seven_posts()
-    reply(mo, 4)
-    reply(bo, 8)
+    _ = replied(mo, 1, to: 4)
+    _ = replied(bo, 1, to: 8)
     before = bo.send(Server.discussion.read(1))
     expect hide(mo, 2, [2, 3, 4, 6, 8, 9]) fails e and e.message == own_post
     expect hide(mo, 8, [8, 9]) fails e and e.message == own_post
@@ -125,8 +121,8 @@ test "a moderator's own shown reply makes it another's job, and leaves no sign o
 test "a moderator's own reply is no obstacle once it's withdrawn or hidden" with scenarios {
   play(() => {
     Cast { bo, mo, mi, .. } = seven_posts()
-    reply(mo, 7)
-    reply(bo, 8)
+    _ = replied(mo, 1, to: 7)
+    _ = replied(bo, 1, to: 8)
     is_withdrawn = each(true, false)
     if is_withdrawn {
       mo.send(Server.posting.withdraw((1, 8)))
@@ -171,7 +167,7 @@ test "the log doesn't say who hid a branch, or was refused for having written in
     _ = seven_posts()
     (mu, account) = invited("mu", :moderator)
     since = checkpoint()
-    reply(mu, 7)
+    _ = replied(mu, 1, to: 7)
     expect hide(mu, 5, [5, 7, 8]) fails e and e.message == own_post
     hide(mu, 3, [3, 4])
     wait(1m)
@@ -208,15 +204,15 @@ test "a moderator is asked first, and then the posts go from everyone's screen a
     choose(tab, 2)
     expect tab.is_visible("Hide 4 posts?")
     tab.click("Cancel")
-    wait(3s)
+    let_screens_catch_up()
     expect hidden(di).is_empty()
-    expect di.send(Server.threads.list(none, "four", :active, 1)).threads.size == 1
+    expect listed(di, "four").size == 1
 
     choose(tab, 2)
     tab.click("Hide them")
-    wait(3s)
+    let_screens_catch_up()
     expect reader.texts(css(".words")) == ["One", gone, gone, gone, "Five", gone, "Seven"]
-    expect di.send(Server.threads.list(none, "four", :active, 1)).threads.is_empty()
+    expect listed(di, "four").is_empty()
     expect mo.send(Server.desk.log()).is_empty()
   })
 }
@@ -232,7 +228,7 @@ test "only moderators are offered it, on a post with a shown reply under it"
     tab.click("Hide them")
     expect hidden(bo) == [3, 4] and offered(tab) == [2, 5]
     mo.send(Server.moderation.set_hidden((1, 7), true))
-    wait(3s)
+    let_screens_catch_up()
     expect offered(tab) == [2]
   })
 }
@@ -262,8 +258,8 @@ test "a reply that comes while the question is open stops it, and a later one is
     writer.click("Reply to post 2")
     writer.type("Your reply", "Nine")
     choose(tab, 2)
-    reply(bo, 4)
-    wait(3s)
+    _ = replied(bo, 1, to: 4)
+    let_screens_catch_up()
     expect tab.is_visible("Hide 4 posts?")
     tab.click("Hide them")
     expect tab.screen().contains(uncounted) and hidden(bo).is_empty()
@@ -271,7 +267,7 @@ test "a reply that comes while the question is open stops it, and a later one is
     choose(tab, 2)
     expect tab.is_visible("Hide 5 posts?")
     tab.click("Hide them")
-    wait(3s)
+    let_screens_catch_up()
     writer.click("Post reply")
     expect hidden(bo) == [2, 3, 4, 6, 8]
     expect writer.texts(css("#post-9 .words")) == ["Nine"]
@@ -286,7 +282,7 @@ test "the replies still go if the chosen post is withdrawn while the question is
     tab = mo.open_tab("/threads/1")
     choose(tab, 2)
     bo.send(Server.posting.withdraw((1, 2)))
-    wait(3s)
+    let_screens_catch_up()
     tab.click("Hide them")
     expect hidden(bo) == [3, 4, 6]
     expect mo.send(Server.desk.case((1, 2))) fails e
@@ -297,7 +293,7 @@ test "the replies still go if the chosen post is withdrawn while the question is
 test "a moderator is told if one of the replies is their own" with scenarios, test_tabs {
   play(() => {
     Cast { bo, mo, .. } = seven_posts()
-    reply(mo, 7)
+    _ = replied(mo, 1, to: 7)
     tab = mo.open_tab("/threads/1")
     choose(tab, 5)
     tab.click("Hide them")
@@ -309,8 +305,8 @@ test "an answer and a reply to everyone aren't under the opening post" with scen
   play(() => {
     (ann, bo, cy) = (joined("ann"), joined("bo"), joined("cy"))
     _ = answered(in_office("hana"), asked(ann), "In May.")
-    reply(bo, 1, "Two")
-    reply(cy, none, "Three")
+    _ = replied(bo, 1, "Two", to: 1)
+    _ = replied(cy, 1, "Three")
     (tab, list) = (joined("mo", :moderator).open_tab("/threads/1"), cy.open_tab("/"))
     expect badges(list) == ["Answered"]
     choose(tab, 1)
@@ -348,7 +344,7 @@ test "in a thread of any shape, what's offered, counted and hidden agrees with a
     var targets: List<Int> = [0, 0], showing: List<Int> = [1]
     for (choice, fate) in replies {
       (number, target) = (targets.size, Int(choice) % targets.size)
-      reply(ann, if target == 0 { none } else { target })
+      _ = replied(ann, 1, to: if target == 0 { none } else { target })
       targets.push(target)
       match fate {
         :shown | :also_shown => showing.push(number)
@@ -378,7 +374,7 @@ test "a long chain of replies is counted and hidden to its end" with scenarios, 
   play(() => {
     ann = joined("ann")
     _ = started(ann, "Pay", "One")
-    for number in 1..60 { reply(ann, number) }
+    for number in 1..60 { _ = replied(ann, 1, to: number) }
     tab = joined("mo", :moderator).open_tab("/threads/1")
     choose(tab, 2)
     expect tab.is_visible("Hide 59 posts?")

@@ -1,5 +1,6 @@
 import tasks
 import server/scenarios { kill, move_clock, start, wait }
+import ../share/post_ids { thread_of }
 import ./helpers {
   contested, invited, is_paused, joined, replied, ruled, signed_in, started, strike_on, struck,
 }
@@ -11,8 +12,8 @@ test "strikes under three aliases pause their writer for a week, and nobody else
   play(() => {
     (ann, bo, mo) = (joined("ann"), joined("bo"), joined("mo", :moderator))
     pay = struck(mo, started(ann, "Pay"))
-    _ = struck(mo, replied(bo, pay))
-    _ = struck(mo, replied(ann, started(bo, "Desks")))
+    _ = struck(mo, replied(bo, thread_of(pay)))
+    _ = struck(mo, replied(ann, thread_of(started(bo, "Desks"))))
     expect not is_paused(ann)
 
     _ = struck(mo, started(ann, "Lunch"))
@@ -51,9 +52,9 @@ test "three moderators who strike one post at once have given one strike" with s
       moderators = ["mo", "mi", "mu"].map(name => joined(name, :moderator))
       pay = started(ann, "Pay")
       _ = tasks.map_index(3, i => struck(moderators[i], pay))
-      _ = struck(moderators[0], replied(ann, pay))
+      _ = struck(moderators[0], replied(ann, thread_of(pay)))
       expect not is_paused(ann)
-      _ = struck(moderators[0], replied(ann, pay))
+      _ = struck(moderators[0], replied(ann, thread_of(pay)))
       expect is_paused(ann)
     })
   })

@@ -1,7 +1,10 @@
 import test_tabs { BrowserTab, css }
 import server/scenarios { kill, start, wait }
+import ../share/post_ids { thread_of }
 import ./asking
-import ./helpers { alias_on, answered, asked, in_office, joined, replied, started }
+import ./helpers {
+  alias_on, answered, asked, in_office, joined, let_screens_catch_up, replied, started,
+}
 import ./main { play }
 import ./moderation
 import ./posting
@@ -10,11 +13,11 @@ test "a person sees their own masks, and how many have replied since" with scena
   play(() => {
     (ann, bo) = (joined("ann"), joined("bo"))
     pay = started(ann, "Pay")
-    desks = replied(ann, started(bo, "Desks"))
+    desks = replied(ann, thread_of(started(bo, "Desks")))
     _ = started(bo, "Lunch")
     wait(1h)
-    for writer in [copy bo, copy ann, copy bo, copy bo] { _ = replied(writer, pay) }
-    bo.send(Server.posting.withdraw(replied(bo, pay)))
+    for writer in [copy bo, copy ann, copy bo, copy bo] { _ = replied(writer, thread_of(pay)) }
+    bo.send(Server.posting.withdraw(replied(bo, thread_of(pay))))
 
     tab = ann.open_tab("/masks")
     expect tab.texts(css(".alias")) == [alias_on(bo, pay), alias_on(bo, desks)]
@@ -30,7 +33,7 @@ test "a person sees their own masks, and how many have replied since" with scena
 
 // The titles that have a dot on Your masks, once it has caught up. The bar has one if any does.
 fn dotted(tab: BrowserTab) -> List<Text> {
-  wait(3s)
+  let_screens_catch_up()
   titles = tab.texts(css(".mask-wall li:has(.news) a"))
   expect tab.count(css("nav a[href='/masks'] .news")) == min(titles.size, 1)
   titles
@@ -40,7 +43,7 @@ test "only its starter has a dot for an answer, until they open the thread"
     with scenarios, test_tabs {
   play(() => {
     (ann, bo, hana) = (joined("ann"), joined("bo"), in_office("hana"))
-    _ = replied(bo, (asked(ann), 1))
+    _ = replied(bo, asked(ann))
     _ = started(ann, "Desks")
     (anns, bos) = (ann.open_tab("/masks"), bo.open_tab("/masks"))
     expect dotted(anns).is_empty()

@@ -1,7 +1,7 @@
 import tasks
 import test_tabs { css }
 import server/scenarios { kill, move_clock, start, wait }
-import ./helpers { invited, joined, lock_out, sign_in_by_form, signed_in }
+import ./helpers { invited, joined, let_screens_catch_up, lock_out, sign_in_by_form, signed_in }
 import ./main { play }
 import ./people
 
@@ -26,7 +26,7 @@ test "someone who was disabled is told each day and admin, until they dismiss it
 
     before = office.screen()
     tab.click("Dismiss notice")
-    wait(3s)
+    let_screens_catch_up()
     expect tab.count(css(".disablings")) == 0 and office.screen() == before
     expect notice_of("bo").disablings.is_empty()
   })

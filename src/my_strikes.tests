@@ -1,7 +1,9 @@
 import test_tabs { css }
 import server/scenarios { TestClient, becomes_true, wait }
+import ../share/post_ids { thread_of }
 import ./helpers {
-  alias_on, contested, joined, post_as_seen, replied, ruled, started, strike_on, struck,
+  alias_on, contested, joined, let_screens_catch_up, post_as_seen, replied, ruled, started,
+  strike_on, struck,
 }
 import ./main { play }
 import ./moderation
@@ -44,7 +46,7 @@ test "a moderator gives a strike, which its writer sees and other members don't"
     with scenarios, test_tabs {
   play(() => {
     (ann, bo) = (joined("ann"), joined("bo"))
-    rude = replied(ann, started(bo, "Pay"), "You fool.")
+    rude = replied(ann, thread_of(started(bo, "Pay")), "You fool.")
     desk = joined("mo", :moderator).open_tab("/threads/1")
     desk.click("More for post 2")
     desk.click("Give a strike…")
@@ -125,7 +127,7 @@ test "a writer contests each strike under its own alias, and reads the answer"
       and strike_on(mo, desks).contest is none
     expect tab.count(css(".held")) == 1 and tab.is_visible("2 of 3 strikes")
     ruled(mo, pay, :lifted)
-    wait(3s)
+    let_screens_catch_up()
     expect tab.is_visible("A moderator lifted the strike") and tab.is_visible("I've read it again.")
     expect tab.is_visible("1 of 3 strikes")
       and tab.texts(css(".post .badge")) == ["Counts", "Lifted"]
@@ -157,7 +159,7 @@ test "an added reason brings its writer the dot, but no second strike or contest
   play(() => {
     (ann, bo, mo, mi) =
       (joined("ann"), joined("bo"), joined("mo", :moderator), joined("mi", :moderator))
-    id = struck(mo, replied(bo, started(ann, "Pay")))
+    id = struck(mo, replied(bo, thread_of(started(ann, "Pay"))))
     (tab, contest) = (bo.open_tab("/strikes"), "Contest as {alias_on(bo, id)}")
     tab.click(contest)
     tab.type("Why is this strike wrong?", "It was fair comment.")

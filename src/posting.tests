@@ -1,23 +1,26 @@
 import tasks
 import test_tabs { css }
 import server/scenarios { checkpoint, kill, move_clock, wait }
+import ../share/post_ids { thread_of }
 import ./agreeing
 import ./desk
 import ./discussion
-import ./helpers { invited, is_paused, joined, post_as_seen, replied, started, struck }
+import ./helpers {
+  invited, is_paused, joined, let_screens_catch_up, list_call, listed, post_as_seen, replied,
+  started, struck,
+}
 import ./main { play }
 import ./moderation
 import ./my_masks
 import ./my_strikes
 import ./reports
-import ./threads
 
 test "each thread numbers its own posts" with scenarios {
   play(() => {
     ann = joined("ann")
     (pay, desks) = (started(ann, "Pay"), started(ann, "Desks"))
-    expect replied(ann, desks) == (2, 2)
-    expect replied(ann, pay) == (1, 2)
+    expect replied(ann, thread_of(desks)) == (2, 2)
+    expect replied(ann, thread_of(pay)) == (1, 2)
   })
 }
 
@@ -25,10 +28,8 @@ test "a reply needs a thread and a post that exist" with scenarios {
   play(() => {
     ann = joined("ann")
     _ = started(ann, "Pay")
-    expect ann.send(Server.posting.reply(2, none, "Hi")) fails e
-      and e.message == "There's no such thread."
-    expect ann.send(Server.posting.reply(1, 2, "Hi")) fails e
-      and e.message == "There's no such post."
+    expect replied(ann, 2, "Hi") fails e and e.message == "There's no such thread."
+    expect replied(ann, 1, "Hi", to: 2) fails e and e.message == "There's no such post."
   })
 }
 
@@ -37,7 +38,7 @@ test "a person gets 200 posts a day, from all their devices and across a restart
   play(() => {
     ann = joined("ann")
     threads = [started(ann, "Pay"), started(ann, "Desks")]
-    for i in 0..196 { _ = replied(ann, threads[i % 2]) }
+    for i in 0..196 { _ = replied(ann, thread_of(threads[i % 2])) }
     at_once = tasks.map_index(4, _ => ann.post_call(Server.posting.reply(1, none, "More.")))
     expect at_once.map(it => it.status()).sorted() == [200, 200, 403, 403]
 
@@ -58,8 +59,8 @@ const full = "This thread is full. Start a new one."
 // Starts thread 1 with 999 posts, which takes five people's daily limits.
 fn nearly_fill_thread() {
   writers = List.filled_by(5, i => joined("writer{i}"))
-  opening = started(writers[0], "Pay")
-  for i in 1..999 { _ = replied(writers[i % 5], opening) }
+  _ = started(writers[0], "Pay")
+  for i in 1..999 { _ = replied(writers[i % 5], 1) }
 }
 
 test "a thread that shows 1,000 posts takes no reply, until some are hidden or withdrawn"
@@ -68,8 +69,8 @@ test "a thread that shows 1,000 posts takes no reply, until some are hidden or w
   play(() => {
     nearly_fill_thread()
     (ann, (bo, bo_id), mo) = (joined("ann"), invited("bo"), joined("mo", :moderator))
-    (anns, since) = (replied(ann, (1, 1)), checkpoint())
-    expect replied(bo, anns) fails e and e.message == full
+    (anns, since) = (replied(ann, 1), checkpoint())
+    expect replied(bo, 1) fails e and e.message == full
     wait(1m)
     expect not since.was_logged(bo_id)
     expect bo.send(Server.my_masks.list()).is_empty()
@@ -77,12 +78,12 @@ test "a thread that shows 1,000 posts takes no reply, until some are hidden or w
     bo.send(Server.reports.send(anns, :attack))
 
     mo.send(Server.moderation.set_hidden((1, 2), true))
-    bos = replied(bo, anns)
+    bos = replied(bo, 1)
     mo.send(Server.moderation.set_hidden((1, 2), false))
     kill()
     scenarios.start([])
     ann.send(Server.posting.withdraw(anns))
-    expect replied(ann, anns) fails e and e.message == full
+    expect replied(ann, 1) fails e and e.message == full
 
     // There's now room for one.
     bo.send(Server.posting.withdraw(bos))
@@ -102,7 +103,7 @@ test "a thread that fills up says so, and keeps what was typed until there's roo
     expect not tab.is_visible(full)
     tab.set_network(:late_request(3s))
     tab.click("Post reply")
-    anns = replied(ann, (1, 1))
+    anns = replied(ann, 1)
     tab.set_network(:ok)
     wait(5s)
     expect tab.texts(css(".alert.warning")).has(full) and tab.is_disabled("Post reply")
@@ -110,7 +111,7 @@ test "a thread that fills up says so, and keeps what was typed until there's roo
     expect tab.is_visible("You have no mask here yet")
 
     ann.send(Server.posting.withdraw(anns))
-    wait(3s)
+    let_screens_catch_up()
     tab.click("Post reply")
     expect post_as_seen(ann, (1, 1_001)).body == :words("One more thing.")
   })
@@ -120,7 +121,7 @@ test "a withdrawn post and its title reach nobody, not even by a search" with sc
   play(() => {
     (ann, bo, mo) = (joined("ann"), joined("bo"), joined("mo", :moderator))
     id = started(ann, "Zebra crossing", "I sit by the zebra print.")
-    _ = struck(mo, bo.send(Server.posting.reply(1, 1, "Careful.")))
+    _ = struck(mo, replied(bo, 1, "Careful.", to: 1))
     expect mo.send(Server.posting.withdraw(id)) fails e and e.message == "That isn't your post."
     tab = ann.open_tab("/threads/1")
     tab.click("Withdraw post 1")
@@ -128,7 +129,7 @@ test "a withdrawn post and its title reach nobody, not even by a search" with sc
     expect tab.texts(css(".words")) == ["Withdrawn by its writer.", "Careful."]
 
     replies = [
-      mo.post_call(Server.threads.list(none, "", :active, 1)),
+      mo.post_call(list_call()),
       mo.post_call(Server.discussion.read(1)),
       mo.post_call(Server.desk.log()),
       bo.post_call(Server.my_strikes.record()),
@@ -137,7 +138,7 @@ test "a withdrawn post and its title reach nobody, not even by a search" with sc
       expect reply.contains("Untitled thread") and not reply.contains("ebra")
     }
 
-    expect mo.send(Server.threads.list(none, "zebra", :active, 1)).threads.is_empty()
+    expect listed(mo, "zebra").is_empty()
     expect mo.send(Server.desk.case(id)) fails e and e.message == "That post has been withdrawn."
     expect struck(mo, id) fails e and e.message == "That post has been withdrawn."
     expect mo.send(Server.reports.send(id, :attack)) fails e
@@ -151,7 +152,7 @@ test "withdrawing a reported post doesn't dodge its strike" with scenarios {
     id = started(ann, "Fools", "All of them.")
     joined("bo").send(Server.reports.send(id, :attack))
     ann.send(Server.posting.withdraw(id))
-    expect mo.send(Server.threads.list(none, "", :active, 1)).threads.is_empty()
+    expect listed(mo).is_empty()
     quote = mo.send(Server.desk.case(id)).post
     expect quote.title == "Fools" and quote.text == "All of them."
     _ = struck(mo, id)
@@ -180,7 +181,7 @@ test "withdrawing a post that a moderator has just hidden doesn't dodge its stri
 test "a moderator hides a post and shows it again, and its writer can't" with scenarios, test_tabs {
   play(() => {
     (mi, bo, mo) = (joined("mi", :moderator), joined("bo"), joined("mo", :moderator))
-    id = replied(mi, started(bo, "Pay"), "That's Sam.")
+    id = replied(mi, thread_of(started(bo, "Pay")), "That's Sam.")
     tab = mo.open_tab("/threads/1")
     tab.click("More for post 2")
     tab.click("Hide post")

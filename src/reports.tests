@@ -1,8 +1,11 @@
 import test_tabs { BrowserTab, css }
 import server/scenarios { move_clock, wait }
+import ../share/post_ids { thread_of }
 import ./desk
 import ./discussion
-import ./helpers { answered, contested, in_office, joined, replied, ruled, started, struck }
+import ./helpers {
+  answered, contested, in_office, joined, let_screens_catch_up, replied, ruled, started, struck,
+}
 import ./main { play }
 import ./moderation
 import ./my_strikes
@@ -59,7 +62,7 @@ test "a report that comes while a strike is being written waits for a reason tha
     expect not queue.is_visible("Give strike")
 
     mi.send(Server.moderation.give_strike(id, :unmasking, "No guessing."))
-    wait(3s)
+    let_screens_catch_up()
     expect queue.is_visible("Nothing is waiting for a moderator.")
     expect ann.send(Server.my_strikes.record()).strikes.size == 1
   })
@@ -89,7 +92,7 @@ test "a moderator can dismiss what their own strike left open, at the first pres
     queue = joined("mo", :moderator).open_tab("/moderation")
     begin_strike(queue)
     queue.click("Give strike")
-    wait(3s)
+    let_screens_catch_up()
     queue.click("Dismiss reports")
     expect queue.is_visible("Nothing is waiting for a moderator.")
   })
@@ -116,11 +119,14 @@ test "a person gets 50 reports a day" with scenarios {
   play(() => {
     (ann, bo) = (joined("ann"), joined("bo"))
     id = started(ann, "Pay")
-    for _ in 0..50 { bo.send(Server.reports.send(replied(ann, id), :disruption)) }
+    for _ in 0..50 {
+      bo.send(Server.reports.send(replied(ann, thread_of(id)), :disruption))
+    }
+
     report = Server.reports.send(id, :disruption)
     expect bo.send(report) fails e
       and e.message == "You've reached the limit of 50 reports in a day."
-    _ = replied(bo, id)
+    _ = replied(bo, thread_of(id))
     move_clock(15h)
     bo.send(report)
   })
@@ -130,7 +136,10 @@ test "reports of posts and of answers share the day's 50" with scenarios {
   play(() => {
     (hana, bo) = (in_office("hana"), joined("bo"))
     id = started(hana, "Pay")
-    for _ in 0..49 { bo.send(Server.reports.send(replied(hana, id), :disruption)) }
+    for _ in 0..49 {
+      bo.send(Server.reports.send(replied(hana, thread_of(id)), :disruption))
+    }
+
     bo.send(Server.reports.send_for_answer(answered(hana, 1), :disruption))
     limit = "You've reached the limit of 50 reports in a day."
     expect bo.send(Server.reports.send(id, :disruption)) fails e and e.message == limit
@@ -169,7 +178,7 @@ test "a reported answer waits for a moderator who didn't write it, even once it'
     expect queue.is_visible("Waiting (1)") and queue.texts(css("nav .count")) == ["1"]
     expect not queue.is_visible("Give a strike…") and mi.send(Server.desk.waiting()).is_empty()
     queue.click("Hide answer")
-    wait(3s)
+    let_screens_catch_up()
     expect tab.texts(css(".answer")) == ["An answer was hidden by a moderator."]
     for member in [copy ann, copy bo] {
       sent = member.post_call(Server.discussion.read(1))
@@ -184,7 +193,7 @@ test "a reported answer waits for a moderator who didn't write it, even once it'
     queue.visit("/threads/1")
     queue.click("Open in moderation")
     queue.click("Show answer again")
-    wait(3s)
+    let_screens_catch_up()
     expect tab.texts(css(".answer .words")) == ["Ask the zebra."]
   })
 }

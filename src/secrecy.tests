@@ -11,8 +11,8 @@ import ./asking
 import ./desk
 import ./discussion
 import ./helpers {
-  answered, asked, id_of, in_office, invited, is_paused, joined, lock_out, ruled, signed_in,
-  started, struck,
+  answered, asked, id_of, in_office, invited, is_paused, joined, lock_out, replied, ruled,
+  signed_in, started, struck,
 }
 import ./main { play }
 import ./moderation
@@ -109,7 +109,7 @@ test "nobody can tell what a withdrawn post said, and no member what a hidden on
       ann.send(Server.posting.withdraw((1, 1)))
     }
 
-    _ = struck(mo, bo.send(Server.posting.reply(1, 1, "What did it say?")))
+    _ = struck(mo, replied(bo, 1, "What did it say?", to: 1))
   })
 }
 

@@ -3,13 +3,12 @@ import server/scenarios { Reply, TestClient, kill, move_clock, start }
 import ./answering
 import ./asking
 import ./discussion
-import ./helpers { in_office, joined, replied, started }
+import ./helpers { in_office, joined, list_call, replied, started }
 import ./main { play }
 import ./moderation
 import ./my_masks
 import ./nav
 import ./posting
-import ./threads
 
 // Ann starts the thread, and Mo is a moderator. Hana and Mo have offices.
 type Person = ann | hana | mo
@@ -113,7 +112,7 @@ fn Model.expect_screens(self, who: Person, client: TestClient) {
   expect thread.answers.filter_map(it => (it.id.1, try it.signed?.address))
     == @shown().map(number => (number, "{@writers[number - 1].name}@example.com"))
 
-  listing = client.send(Server.threads.list(none, "", :active, 1))
+  listing = client.send(list_call())
   expect listing.threads[0].status == status
   expect listing.awaiting == if status is some(:awaiting(_)) { 1 } else { 0 }
   mine = client.send(Server.my_masks.list())[0]
@@ -124,8 +123,8 @@ fn Model.expect_screens(self, who: Person, client: TestClient) {
 
 fn expect_agreement(steps: [Step]) {
   clients = [joined("ann"), in_office("hana"), in_office("mo", :moderator)]
-  opening = started(clients[0], "Pay")
-  for client in clients { _ = replied(client, opening) }
+  _ = started(clients[0], "Pay")
+  for client in clients { _ = replied(client, 1) }
   hour = clients[0].send(Server.discussion.read(1)).posts[0].hour
   var model = Model { hour, said: [(hour, none)] }
   for step in steps {

@@ -2,13 +2,13 @@
 import calls { Seen }
 import test_tabs { BrowserTab, css }
 import server/scenarios { becomes_true }
+import ../share/post_ids { thread_of }
 import ./helpers {
   answered, in_office, joined, post_as_seen, replied, signed_in, started, strike_on, struck,
 }
 import ./main { play }
 import ./moderation
 import ./my_strikes
-import ./posting
 import ./reports
 
 // Chromium draws nothing past about 2^25 of the screen's pixels, which is this at a scale of 2.
@@ -39,8 +39,9 @@ test "998 replies of blank lines cut off neither their thread nor the moderators
     (ann, cy, mo) = (joined("ann"), joined("cy"), joined("mo", :moderator))
     vandals = List.filled_by(5, i => joined("bo{i}"))
     pay = started(ann, "Pay")
-    blanks = List.filled_by(998, i => replied(vandals[i % 5], pay, "\n".repeat(4_999) + "x"))
-    _ = replied(cy, pay, "a real reply")
+    blanks =
+      List.filled_by(998, i => replied(vandals[i % 5], thread_of(pay), "\n".repeat(4_999) + "x"))
+    _ = replied(cy, thread_of(pay), "a real reply")
     reporters = [copy ann, copy cy, joined("di")]
     for i, id in blanks[..140] { reporters[i % 3].send(Server.reports.send(id, :disruption)) }
     ann.send(Server.reports.send(started(cy, "Desks", "It was Dana."), :unmasking))
@@ -76,7 +77,7 @@ fn screens_with(chars: Str, post_length: Int, note_length: Int) -> List<BrowserT
   (ann, hana, mo) = (joined("ann"), in_office("hana"), joined("mo", :moderator))
   typed = chars.chars.list().map(it => (filled(it, post_length), filled(it, note_length)))
   _ = started(ann, "Pay", typed[0].0)
-  posts = List.filled_by(typed.size, i => ann.send(Server.posting.reply(1, i + 1, typed[i].0)))
+  posts = List.filled_by(typed.size, i => replied(ann, 1, typed[i].0, to: i + 1))
   for i, (words, note) in typed {
     ann.send(Server.reports.send_for_answer(answered(hana, 1, words), :attack))
     ann.send(Server.my_strikes.contest(struck(mo, posts[i], note), false, note))

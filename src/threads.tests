@@ -1,8 +1,9 @@
 import test_tabs { css }
 import server/scenarios { anonymous, move_clock, wait }
+import ../share/post_ids { thread_of }
 import ./agreeing
 import ./asking
-import ./helpers { alias_on, answered, asked, badges, in_office, joined, replied, started }
+import ./helpers { alias_on, answered, asked, badges, in_office, joined, listed, replied, started }
 import ./main { play }
 import ./moderation
 import ./posting
@@ -10,8 +11,7 @@ import ./posting
 test "a new forum is empty, and a visitor can't look" with scenarios, test_tabs {
   play(() => {
     expect joined("ann").open_tab("/").is_visible("Nobody has said anything yet.")
-    expect anonymous().send(Server.threads.list(none, "", :active, 1)) fails e
-      and e.kind is :signed_out
+    expect listed(anonymous()) fails e and e.kind is :signed_out
   })
 }
 
@@ -21,7 +21,7 @@ test "the list shows who started each thread and its replies, by latest activity
     (ann, bo) = (joined("ann"), joined("bo"))
     (pay, desks) = (started(ann, "Raises", "Frozen?"), started(bo, "Desks", "Too few."))
     wait(1h)
-    for writer in [copy bo, copy ann, copy bo] { _ = replied(writer, pay) }
+    for writer in [copy bo, copy ann, copy bo] { _ = replied(writer, thread_of(pay)) }
 
     tab = bo.open_tab("/")
     expect tab.texts(css(".rows h2")) == ["Raises", "Desks"]
@@ -38,7 +38,7 @@ test "a search needs every word, in the title or any post, and a topic narrows i
     with scenarios, test_tabs {
   play(() => {
     ann = joined("ann")
-    _ = replied(ann, started(ann, "Café prices"), "Lunch has doubled.")
+    _ = replied(ann, thread_of(started(ann, "Café prices")), "Lunch has doubled.")
     _ = ann.send(Server.posting.start("No time for lunch", :workload, "Meetings."))
 
     tab = ann.open_tab("/")
@@ -70,11 +70,11 @@ test "a hidden post isn't in the list, and can't be found by searching" with sce
   play(() => {
     ann = joined("ann")
     id = started(ann, "About Sam", "Sam is leaving.")
-    _ = replied(ann, id)
+    _ = replied(ann, thread_of(id))
     joined("mo", :moderator).send(Server.moderation.set_hidden(id, true))
-    listed = ann.send(Server.threads.list(none, "", :active, 1)).threads
-    expect listed[0].title == "Untitled thread" and listed[0].excerpt == ""
-    expect ann.send(Server.threads.list(none, "sam", :active, 1)).threads.is_empty()
+    rows = listed(ann)
+    expect rows[0].title == "Untitled thread" and rows[0].excerpt == ""
+    expect listed(ann, "sam").is_empty()
   })
 }
 
@@ -82,7 +82,7 @@ test "a busy thread shows five masks, and counts the rest" with scenarios, test_
   play(() => {
     ann = joined("ann")
     id = started(ann, "Pay")
-    for name in ["bo", "cy", "di", "ed", "flo", "gus"] { _ = replied(joined(name), id) }
+    for name in ["bo", "cy", "di", "ed", "flo", "gus"] { _ = replied(joined(name), thread_of(id)) }
     tab = ann.open_tab("/")
     expect tab.count(css(".rows .mask")) == 5 and tab.texts(css(".crowd small")) == ["+2"]
   })
@@ -92,7 +92,7 @@ test "the list shows each status without a reload, and counts the threads that a
     with scenarios, test_tabs {
   play(() => {
     (ann, bo, hana, mo) = (joined("ann"), joined("bo"), in_office("hana"), joined("mo", :moderator))
-    _ = replied(bo, (asked(ann), 1))
+    _ = replied(bo, asked(ann))
     move_clock(24h)
     ann.send(Server.asking.ask(1))
     (tab, masks) = (bo.open_tab("/"), bo.open_tab("/masks"))
