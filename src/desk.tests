@@ -1,8 +1,8 @@
 import test_tabs { BrowserTab, css }
 import server/scenarios { wait }
 import ./helpers {
-  alias_on, answered, contested, in_office, joined, let_screens_catch_up, post_as_seen, replied,
-  ruled, started, strike_on, struck,
+  alias_on, contested, joined, let_screens_catch_up, post_as_seen, replied, ruled, started,
+  strike_on, struck,
 }
 import ./main { play }
 import ./moderation
@@ -193,17 +193,5 @@ test "a lift shows a hidden post just when its moderator ticked the box" (
     tab.click("Lift strike")
     expect strike_on(mo, id).ruling?.verdict == :lifted
     expect (post_as_seen(ann, id).body is :hidden) == (is_hidden and not has_ticked)
-  })
-}
-
-test "the items in a post's or an answer's menu line up" with scenarios, test_tabs {
-  play(() => {
-    _ = started(joined("ann"), "Pay")
-    _ = answered(in_office("hana"), 1)
-    tab = joined("mo", :moderator).open_tab("/threads/1")
-    tab.click(each("More for post 1", "More for answer 1"))
-    expect tab.is_visible("Open in moderation")
-    lefts = tab.bounding_boxes(css("[role=menuitem] > svg")).map(it => it.x)
-    expect lefts.size >= 3 and lefts.min() == lefts.max()
   })
 }

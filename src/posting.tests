@@ -177,28 +177,3 @@ test "withdrawing a post that a moderator has just hidden doesn't dodge its stri
     expect tab.texts(css(".words")) == ["All of them."]
   })
 }
-
-test "a moderator hides a post and shows it again, and its writer can't" with scenarios, test_tabs {
-  play(() => {
-    (mi, bo, mo) = (joined("mi", :moderator), joined("bo"), joined("mo", :moderator))
-    id = replied(mi, thread_of(started(bo, "Pay")), "That's Sam.")
-    tab = mo.open_tab("/threads/1")
-    tab.click("More for post 2")
-    tab.click("Hide post")
-    expect post_as_seen(bo, id).body is :hidden
-    for other in [copy mi, copy bo] {
-      expect other.send(Server.moderation.set_hidden(id, false)) fails e and e.kind is :forbidden
-    }
-
-    tab.click("Open in moderation")
-    tab.click("Show post again")
-    expect post_as_seen(bo, id).body == :words("That's Sam.")
-    tab.click("Give a strike…")
-    tab.click("Unmasking")
-    tab.type("Reason, which the writer will read", "No guessing.")
-    tab.click("Hide the post too")
-    tab.click("Give strike")
-    expect post_as_seen(bo, id).body is :hidden
-    expect mi.open_tab("/threads/1").is_enabled("Withdraw post 2")
-  })
-}

@@ -71,9 +71,19 @@ const fillers = "\n\r\t \u{b}\u{c}\u{85}\u{2028}\u{2029}W🎭﷽⸻𒐫\u{30d}"
 
 fn filled(filler: Char, length: Int) -> Text { "{filler}".repeat(length - 1) + "x" }
 
-// Returns each screen that draws a post, an answer, a reason, a contest or a ruling, in a tab. Each
-// filler is typed in all five, and the first is the opening post's too.
-fn screens_with(chars: Str, post_length: Int, note_length: Int) -> List<BrowserTab> {
+// Each screen that draws a post, an answer, a reason, a contest or a ruling.
+table Screen  | address: Str              | is_for_moderators: Bool {
+  thread_list | "/"                       | false
+  thread      | "/threads/1"              | false
+  my_strikes  | "/strikes"                | false
+  queue       | "/moderation"             | true
+  post_case   | "/moderation/1/2"         | true
+  answer_case | "/moderation/1/answers/1" | true
+}
+
+// Opens each screen in a tab. Each filler is typed in all five kinds of text, and the first is the
+// opening post's too.
+fn screens_with(chars: Str, post_length: Int, note_length: Int) -> Map<Screen, BrowserTab> {
   (ann, hana, mo) = (joined("ann"), in_office("hana"), joined("mo", :moderator))
   typed = chars.chars.list().map(it => (filled(it, post_length), filled(it, note_length)))
   _ = started(ann, "Pay", typed[0].0)
@@ -85,8 +95,10 @@ fn screens_with(chars: Str, post_length: Int, note_length: Int) -> List<BrowserT
     hana.send(Server.reports.send(posts[i], :disruption))
   }
 
-  ["/", "/threads/1", "/strikes"].map(address => ann.open_tab(address))
-    + ["/moderation", "/moderation/1/2", "/moderation/1/answers/1"].map(it => mo.open_tab(it))
+  Map.of(Screen.all, screen => {
+    reader = if screen.is_for_moderators { mo } else { ann }
+    (screen, reader.open_tab(screen.address))
+  })
 }
 
 test "whatever is typed, no screen draws it so tall that a full thread of it would be cut off"
@@ -94,7 +106,7 @@ test "whatever is typed, no screen draws it so tall that a full thread of it wou
   set_time_limit(5m)
   play(() => {
     (words, note) = each((5_000, 1_000), (1_900, 140))
-    for tab in screens_with(fillers, words, note) {
+    for _, tab in screens_with(fillers, words, note) {
       for width in [1_280, 320] {
         tab.resize(width, 800, pixel_ratio: 2.0)
 
@@ -107,15 +119,28 @@ test "whatever is typed, no screen draws it so tall that a full thread of it wou
   })
 }
 
+// How many texts each screen draws in full, if there's one filler.
+table texts_on(screen: Screen) -> Int {
+  :thread_list => 0  // It only has an excerpt.
+  :thread      => 3  // two posts and the answer
+  :my_strikes  => 4  // the reply, and its reason, contest and ruling
+  :queue       => 5  // those four, and the answer
+  :post_case   => 4
+  :answer_case => 1
+}
+
 test "every tall text can be read to its end by keyboard, and is saved as it was typed"
     with scenarios, test_tabs {
   set_time_limit(2m)
   play(() => {
     screens = screens_with("\n", 5_000, 1_000)
-    expect screens.map(tab => tab.count(css(".folded[tabindex='0']"))) == [0, 3, 4, 5, 4, 1]
+    for screen, tab in screens {
+      expect tab.count(css(".folded[tabindex='0']")) == texts_on(screen)
+    }
+
     expect post_as_seen(signed_in("ann"), (1, 1)).body == :words(filled('\n', 5_000))
 
-    case = screens[4]
+    case = screens[Screen.post_case]
     case.focus(css(".byline a"))
     for selector in [
       ".words",
