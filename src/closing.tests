@@ -7,8 +7,8 @@ import ../share/post_ids { thread_of }
 import ./account
 import ./desk
 import ./helpers {
-  contested, count_warnings, invited, is_paused, joined, mailed_code, replied, ruled,
-  sign_in_by_form, signed_in, started, strike_on, struck,
+  answered, badges, contested, count_warnings, in_office, invited, is_paused, joined, mailed_code,
+  replied, ruled, sign_in_by_form, signed_in, started, strike_on, struck,
 }
 import ./main { play }
 import ./nav
@@ -200,5 +200,29 @@ test "an account is closed or left as it was, even if the server crashes or its 
     is_closed = not can_sign_in("gi")
     expect is_closed or reply.end != :status(200)
     expect statuses(signed_in("admin"))[1].1 == if is_closed { "Closed" } else { "Active" }
+  })
+}
+
+test "a closed account keeps its role and office, and its answer outlasts that office"
+    with scenarios, test_tabs {
+  play(() => {
+    (ann, hana) = (joined("ann"), in_office("hana", :moderator))
+    _ = answered(hana, thread_of(started(ann, "Pay")))
+    close_account(hana)
+    door = open_tab("/", browser: "hana's phone")
+    sign_in_by_form(door, "hana", "a-password")
+    expect door.is_visible("That account has been disabled.")
+
+    (tab, her_cells) = (signed_in("admin").open_tab("/people"), css("tbody tr:last-child > *"))
+    expect tab.texts(her_cells)[..4]
+      == ["hana@example.com", "Moderator", "Head of People", "Closed"]
+    tab.click("Change hana@example.com")
+    expect tab.texts(css("[role=menuitem]")) == ["Set office…", "Remove office"]
+    tab.click("Remove office")
+    expect tab.texts(her_cells)[..4] == ["hana@example.com", "Moderator", "", "Closed"]
+
+    thread = ann.open_tab("/threads/1")
+    expect thread.texts(css(".signature > *")) == ["Head of People", "hana@example.com"]
+    expect badges(thread) == ["Answered"]
   })
 }

@@ -7,6 +7,7 @@ import ./helpers {
 import ./main { play }
 import ./moderation
 import ./nav
+import ./posting
 
 const show_again = "Show the post again"
 
@@ -193,5 +194,31 @@ test "a lift shows a hidden post just when its moderator ticked the box" (
     tab.click("Lift strike")
     expect strike_on(mo, id).ruling?.verdict == :lifted
     expect (post_as_seen(ann, id).body is :hidden) == (is_hidden and not has_ticked)
+  })
+}
+
+test "a hidden post that's then withdrawn keeps its case, but can't be shown again"
+    with scenarios, test_tabs {
+  play(() => {
+    (ann, cy, mo) = (joined("ann"), joined("cy"), joined("mo", :moderator))
+    id = replied(ann, thread_of(started(joined("bo"), "Pay", "One")), "Two")
+    _ = replied(cy, 1, "Three", to: 2)
+    mo.send(Server.moderation.give_strike(id, :attack, "Rude.", true))
+    (thread, case) = (cy.open_tab("/threads/1"), mo.open_tab("/moderation/1/2"))
+    (quote, alias) = (css("#post-3 .answered"), alias_on(cy, id))
+    expect thread.texts(quote) == ["{alias}: Hidden by a moderator."]
+    expect case.texts(css(".post .badge")) == ["Hidden"] and case.is_visible("Show post again")
+    case.click("Lift…")
+    expect case.is_visible(show_again)
+    case.click("Cancel")
+
+    ann.send(Server.posting.withdraw(id))
+    let_screens_catch_up()
+    expect thread.texts(css(".words")) == ["One", "Withdrawn by its writer.", "Three"]
+    expect thread.texts(quote) == ["{alias}: Withdrawn by its writer."]
+    expect case.texts(css(".words")) == ["Two"] and case.texts(css(".post .badge")) == ["Withdrawn"]
+    expect not case.is_visible("Show post again")
+    case.click("Lift…")
+    expect case.is_visible("Lift strike") and not case.is_visible(show_again)
   })
 }

@@ -108,3 +108,17 @@ test "an answer is read as it comes onto an open thread, but not in a tab that's
     expect dotted(masks).is_empty()
   })
 }
+
+test "within an hour, Active has the newer thread first, and Your masks the one joined last"
+    with scenarios, test_tabs {
+  play(() => {
+    (ann, bo) = (joined("ann"), joined("bo"))
+    (pay, desks) = (thread_of(started(bo, "Pay")), thread_of(started(bo, "Desks")))
+    _ = replied(ann, desks)
+    for thread in [pay, desks] {
+      _ = replied(ann, thread)
+      expect ann.open_tab("/").texts(css(".rows h2")) == ["Desks", "Pay"]
+      expect ann.open_tab("/masks").texts(css(".mask-wall a")) == ["Pay", "Desks"]
+    }
+  })
+}

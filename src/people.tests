@@ -1,6 +1,6 @@
 import test_tabs { css }
 import server/scenarios { anonymous, checkpoint }
-import ./helpers { id_of, invited, joined, mailed_code, signed_in }
+import ./helpers { id_of, invited, joined, lock_out, mailed_code, signed_in }
 import ./main { play }
 import ./nav
 import ./people
@@ -116,5 +116,38 @@ test "an invitee's office goes with their invitation" with scenarios {
     expect admin.send(Server.people.set_office(id, "Chief")) fails e and e.kind is :not_found
     _ = admin.send(invitation)
     expect admin.send(Server.people.list()).all(it => it.office is none)
+  })
+}
+
+test "an invitee who is disabled and enabled needs a new link, and is then told of the disabling"
+    with scenarios, test_tabs {
+  play(() => {
+    (admin, invitation) = (signed_in("admin"), Server.people.invite("ed@example.com"))
+    at_first = checkpoint()
+    _ = admin.send(invitation)
+    old_code = mailed_code("ed", at_first)
+    lock_out(admin, id_of(admin, "ed"))
+    expect admin.open_tab("/people").texts(css("td .status")) == ["Active", "Invited"]
+    expect anonymous().send(Server.reset.set_password(old_code, "a-password")) fails e
+      and e.message == "This link has been used or has expired."
+
+    since = checkpoint()
+    expect admin.send(invitation) == 1
+    anonymous().send(Server.reset.set_password(mailed_code("ed", since), "a-password"))
+    expect signed_in("ed").open_tab("/").texts(css(".disablings li"))
+      == ["On Mar 1, 2027, by admin@example.com"]
+  })
+}
+
+test "up to 200 people are invited at once, and a repeated address counts once" with scenarios {
+  play(() => {
+    (admin, addresses) = (signed_in("admin"), List.filled_by(201, i => "new{i}@example.com"))
+    expect admin.send(Server.people.invite(addresses.join("\n"))) fails e
+      and e.message == "Enter from 1 to 200 addresses."
+    expect admin.send(Server.people.list()).size == 1
+
+    pasted = addresses[..200].join("\n") + "\nNew0@example.com"
+    expect admin.send(Server.people.invite(pasted)) == 200
+    expect admin.send(Server.people.list()).count(it => it.status is :invited) == 200
   })
 }

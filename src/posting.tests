@@ -6,8 +6,8 @@ import ./agreeing
 import ./desk
 import ./discussion
 import ./helpers {
-  invited, is_paused, joined, let_screens_catch_up, list_call, listed, post_as_seen, replied,
-  started, struck,
+  alias_on, invited, is_paused, joined, let_screens_catch_up, list_call, listed, post_as_seen,
+  replied, started, struck,
 }
 import ./main { play }
 import ./moderation
@@ -175,5 +175,24 @@ test "withdrawing a post that a moderator has just hidden doesn't dodge its stri
     tab = mo.open_tab("/threads/1")
     tab.click("Open in moderation")
     expect tab.texts(css(".words")) == ["All of them."]
+  })
+}
+
+test "a reply that's turned to everyone keeps its text, and is under no post"
+    with scenarios, test_tabs {
+  play(() => {
+    (ann, bo) = (joined("ann"), joined("bo"))
+    _ = started(ann, "Pay")
+    for _ in 0..2 { _ = replied(ann, 1) }
+    (tab, replying) = (bo.open_tab("/threads/1"), "Replying to {alias_on(bo, (1, 3))}")
+    tab.click("Reply to post 3")
+    tab.type("Your reply", "For all.")
+    expect tab.screen().contains(replying)
+    tab.click("Reply to everyone instead")
+    expect not tab.screen().contains("Replying to") and tab.value("Your reply") == "For all."
+
+    tab.click("Post reply")
+    posted = post_as_seen(ann, (1, 4))
+    expect posted.body == :words("For all.") and posted.reply_to is none
   })
 }

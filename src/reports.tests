@@ -10,14 +10,18 @@ import ./main { play }
 import ./moderation
 import ./my_strikes
 
+fn report_by_form(tab: BrowserTab, menu: Str, ground: Str) {
+  tab.click(menu)
+  tab.click("Report…")
+  tab.click(ground)
+  tab.click("Send report")
+}
+
 test "a report reaches the moderators, who can dismiss it" with scenarios, test_tabs {
   play(() => {
     id = started(joined("ann"), "Pay")
     tab = joined("bo").open_tab("/threads/1")
-    tab.click("More for post 1")
-    tab.click("Report…")
-    tab.click("Unmasking")
-    tab.click("Send report")
+    report_by_form(tab, "More for post 1", "Unmasking")
     tab.click("More for post 1")
     expect tab.is_disabled("You've reported this")
     for name in ["cy", "di"] { joined(name).send(Server.reports.send(id, :attack)) }
@@ -158,10 +162,7 @@ test "a reported answer waits for a moderator who didn't write it, even once it'
     _ = started(ann, "Pay")
     id = answered(mo, 1, "Ask the zebra.")
     tab = bo.open_tab("/threads/1")
-    tab.click("More for answer 1")
-    tab.click("Report…")
-    tab.click("Unmasking")
-    tab.click("Send report")
+    report_by_form(tab, "More for answer 1", "Unmasking")
     report = Server.reports.send_for_answer(id, :attack)
     expect bo.send(report) fails e and e.message == "You've already reported this answer."
     expect mo.send(report) fails e and e.message == "That's your own answer."
@@ -195,5 +196,34 @@ test "a reported answer waits for a moderator who didn't write it, even once it'
     queue.click("Show answer again")
     let_screens_catch_up()
     expect tab.texts(css(".answer .words")) == ["Ask the zebra."]
+  })
+}
+
+test "a post and an answer that have the same number are reported and dismissed apart"
+    with scenarios, test_tabs {
+  play(() => {
+    (ann, cy, mo) = (joined("ann"), joined("cy"), joined("mo", :moderator))
+    for title in ["Pay", "Desks"] { _ = started(ann, title) }
+    _ = answered(in_office("hana"), 1, "In May.")
+    tab = cy.open_tab("/threads/1")
+    report_by_form(tab, "More for answer 1", "Unmasking")
+    tab.click("More for answer 1")
+    expect tab.is_disabled("You've reported this")
+    tab.press("escape")
+    tab.click("More for post 1")
+    expect tab.is_enabled("Report…")
+    tab.press("escape")
+    report_by_form(tab, "More for post 1", "Personal attack")
+    report_by_form(cy.open_tab("/threads/2"), "More for post 1", "Personal attack")
+
+    queue = mo.open_tab("/moderation")
+    on_a_post = "Personal attack: 1 report"
+    expect queue.is_visible("Waiting (3)") and queue.texts(css("nav .count")) == ["3"]
+    expect queue.texts(css("article .words")) == ["Is it just me?", "Is it just me?", "In May."]
+    expect queue.texts(css(".reports .badge")) == [on_a_post, on_a_post, "Unmasking: 1 report"]
+
+    queue.click(css(".answer button", text: "Dismiss reports"))
+    expect queue.is_visible("Waiting (2)") and queue.texts(css(".byline a")) == ["Pay", "Desks"]
+    expect queue.texts(css(".reports .badge")) == [on_a_post, on_a_post]
   })
 }

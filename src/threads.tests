@@ -154,3 +154,12 @@ test "an answer's words are found, and it gives the status, only while it isn't 
     expect badges(all) == ["Answered"] and badges(found) == ["Answered"]
   })
 }
+
+test "a search finds an answer by its words, but not by its address or office" with scenarios {
+  play(() => {
+    ann = joined("ann")
+    _ = answered(in_office("hana"), thread_of(started(ann, "Pay")), "In May.")
+    for search in ["may", "pay may"] { expect listed(ann, search).map(it => it.title) == ["Pay"] }
+    for search in ["hana", "people"] { expect listed(ann, search).is_empty() }
+  })
+}
