@@ -18,7 +18,7 @@ aside section { display: grid; gap: 0.6rem }
 aside h2 { font-size: 1.15rem }
 aside p, aside .card ul { color: var(--muted-foreground); font-size: 0.875rem }
 aside .card ul { display: grid; gap: 0.4rem; padding-inline-start: 1.1rem }
-:is(aside section, .thread-heading, .post, .rows div) > :is(h1, h2, p, ul, header, footer, .row, .answered) { margin-block: 0 }
+:is(aside section, .thread-heading, .post, .rows div) > :is(h1, h2, p, ul, header, footer, .row, .replied-to) { margin-block: 0 }
 dialog:has(> form) { width: 34rem }
 dialog > form > p { margin-block: 0 }
 nav .count { background: var(--primary); color: var(--primary-foreground) }
@@ -95,7 +95,7 @@ aside .card { --mask-size: 4rem }
 .words.gone { color: var(--muted-foreground); font-style: italic }
 .post .agree[aria-pressed=true] { background: var(--selected); color: var(--primary-text) }
 .agree:disabled { opacity: 1 }
-.answered {
+.replied-to {
   overflow: hidden; padding-inline-start: 0.7rem; border-inline-start: 3px solid var(--border);
   color: var(--muted-foreground); font-size: 0.875rem; text-decoration: none; text-overflow: ellipsis; white-space: nowrap;
 }

@@ -41,7 +41,7 @@ pub fn queries_ignore_held_contests(
   logs = (first.forum.struck_posts(), second.forum.struck_posts())
   proof same_members_sorted(logs.0, logs.1, (a, b) => a < b)
 
-  (one, other) = (query.answer(first, reader, now), query.answer(second, reader, now))
+  (one, other) = (query.response(first, reader, now), query.response(second, reader, now))
 
   // The search is too long unless it takes one query at a time.
   prove if query is :case(_) { identical(one, other) }

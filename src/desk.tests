@@ -205,7 +205,7 @@ test "a hidden post that's then withdrawn keeps its case, but can't be shown aga
     _ = replied(cy, 1, "Three", to: 2)
     mo.send(Server.moderation.give_strike(id, :attack, "Rude.", true))
     (thread, case) = (cy.open_tab("/threads/1"), mo.open_tab("/moderation/1/2"))
-    (quote, alias) = (css("#post-3 .answered"), alias_on(cy, id))
+    (quote, alias) = (css("#post-3 .replied-to"), alias_on(cy, id))
     expect thread.texts(quote) == ["{alias}: Hidden by a moderator."]
     expect case.texts(css(".post .badge")) == ["Hidden"] and case.is_visible("Show post again")
     case.click("Lift…")

@@ -52,7 +52,7 @@ test "two people talk, and each is shown only which posts are their own" with sc
 
     names = bo.texts(css(".alias"))
     expect bo.texts(css(".words")) == ["Nobody will say.", "Mine is.", "Since when?"]
-    expect names[0] == names[2] and bo.texts(css(".answered")) == ["{names[1]}: Mine is."]
+    expect names[0] == names[2] and bo.texts(css(".replied-to")) == ["{names[1]}: Mine is."]
     expect bo.texts(css(".post .badge")) == ["Started this", "You", "Started this"]
     expect ann.texts(css(".post .badge")) == ["Started this", "You", "Started this", "You"]
     expect ann.is_visible("You're {names[0]} here") and bo.is_visible("You're {names[1]} here")

@@ -1,4 +1,4 @@
-// What moderators do. None of it looks up who wrote a post, so no answer can depend on that.
+// What moderators do. None of it looks up who wrote a post, so no response can depend on that.
 import calls { Seen }
 import server/backend { Tx }
 import ../share/house_rules { Ground, Verdict }

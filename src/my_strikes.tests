@@ -109,7 +109,7 @@ test "a reply that the third strike overtakes is refused, and what was typed sta
   })
 }
 
-test "a writer contests each strike under its own alias, and reads the answer"
+test "a writer contests each strike under its own alias, and reads the ruling"
     with scenarios, test_tabs {
   play(() => {
     (ann, mo) = (joined("ann"), joined("mo", :moderator))

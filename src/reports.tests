@@ -34,7 +34,7 @@ test "a report reaches the moderators, who can dismiss it" with scenarios, test_
   })
 }
 
-test "a strike answers a post's reports, and a post is only in the queue once" with scenarios {
+test "a strike closes a post's reports, and a post is only in the queue once" with scenarios {
   play(() => {
     (ann, mo) = (joined("ann"), joined("mo", :moderator))
     id = started(ann, "Pay")

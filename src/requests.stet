@@ -63,8 +63,8 @@ pub type Mutation =
   | resolve(thread: Int, on_screen: List<Int>)
   | mark_answers_read(thread: Int, on_screen: List<Int>)
 
-// All that a query sends. A refusal could give a secret away too, so it counts as an answer.
-pub type Answer =
+// All that a query sends. A refusal could give a secret away too, so it counts as a response.
+pub type Response =
   | listing(threads.Listing)
   | discussion(discussion.Discussion)
   | masks(List<my_masks.MyMask>)
@@ -80,7 +80,7 @@ pub type Answer =
   | refused(CallError)
   | failed(error.Error)
 
-pub fn Query.answer(self, db: State, reader: User, now: Now) -> Answer fails nothing {
+pub fn Query.response(self, db: State, reader: User, now: Now) -> Response fails nothing {
   @run(db, reader, now) catch failure {
     match failure {
       CallError(refusal) => :refused(refusal)
@@ -89,7 +89,7 @@ pub fn Query.answer(self, db: State, reader: User, now: Now) -> Answer fails not
   }
 }
 
-fn Query.run(self, db: State, reader: User, now: Now) -> Answer {
+fn Query.run(self, db: State, reader: User, now: Now) -> Response {
   match self {
     :list(topic, search, order, page, status) =>
       :listing(threads.list(db, topic, search, order, page, status))
@@ -110,7 +110,7 @@ fn Query.run(self, db: State, reader: User, now: Now) -> Answer {
 // Two States that differ in a secret, and someone who mustn't be able to tell which they're in.
 pub data Worlds { first: State, second: State, caller: Tx }
 
-// Proves that a mutation has the same answer in both worlds, and leaves them alike. So it can't
+// Proves that a mutation has the same response in both worlds, and leaves them alike. So it can't
 // copy the secret to where a later request would show it.
 pub fn Mutation.keeps_alike(
   self,
@@ -182,7 +182,7 @@ fn Worlds.stay<T: Owned, E: Owned>(
   proof diaries.own_strikes_agree(diary, @first.forum, @second.forum)
   prove identical(tallies.0, tallies.1)
 
-  // So they get the same answer, and make the same edits.
+  // So they get the same response, and make the same edits.
   (one, first) = dry_run(@first, @caller, change)
   (other, second) = dry_run(@second, @caller, change)
   prove identical(one, other)
@@ -196,7 +196,7 @@ fn Worlds.stay<T: Owned, E: Owned>(
   proof_only(identical(one, other) and are_alike)
 }
 
-type Outcome<T, E> = answered(T) | refused(E)
+type Outcome<T, E> = accepted(T) | refused(E)
 
 fn dry_run<T: Owned, E: Owned>(
   before: State,
@@ -206,6 +206,6 @@ fn dry_run<T: Owned, E: Owned>(
   var db = copy before, tx = copy caller
 
   // allow(lost-edit): the State is only compared.
-  answer = change(edit db, edit tx) catch refusal { return (:refused(refusal), db) }
-  (:answered(answer), db)
+  returned = change(edit db, edit tx) catch refusal { return (:refused(refusal), db) }
+  (:accepted(returned), db)
 }

@@ -27,7 +27,7 @@ pub fn queries_ignore_other_diaries(
   claim result
 
   prove identical(access.reader(first.diaries, reader), access.reader(second.diaries, reader))
-  (one, other) = (query.answer(first, reader, now), query.answer(second, reader, now))
+  (one, other) = (query.response(first, reader, now), query.response(second, reader, now))
   proof_only(identical(one, other))
 }
 
@@ -53,6 +53,6 @@ pub fn notices_ignore_the_forum(
   claim result
 
   (one, other) =
-    (Query.my_notice.answer(first, reader, now), Query.my_notice.answer(second, reader, now))
+    (Query.my_notice.response(first, reader, now), Query.my_notice.response(second, reader, now))
   proof_only(identical(one, other))
 }

@@ -36,7 +36,7 @@ pub fn queries_ignore_others_strikes(
 
   prove identical(access.reader(first.diaries, reader), access.reader(second.diaries, reader))
   proof diaries.own_strikes_agree(first.diaries.of_reader(reader), first.forum, second.forum)
-  (one, other) = (query.answer(first, reader, now), query.answer(second, reader, now))
+  (one, other) = (query.response(first, reader, now), query.response(second, reader, now))
 
   // The search is too long unless it takes one query at a time.
   prove if query is :case(_) { identical(one, other) }

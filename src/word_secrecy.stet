@@ -92,7 +92,7 @@ pub fn queries_ignore_withheld_words(
   if query is :waiting | :log { return desks_agree(first, second, reader, now, query) }
   if query is :my_strikes { return records_agree(first, second, reader, now, query) }
 
-  (one, other) = (query.answer(first, reader, now), query.answer(second, reader, now))
+  (one, other) = (query.response(first, reader, now), query.response(second, reader, now))
 
   // The search is too long unless it takes one query at a time.
   prove if query is :case(_) { identical(one, other) }

@@ -12,7 +12,7 @@ import ./post_menu { PostMenu }
 
 pub view PostCard(
   post: ShownPost,
-  answered: ShownPost?,
+  replied_to: ShownPost?,
   is_by_starter: Bool,
   has_shown_reply: Bool,
   on.reply,
@@ -31,8 +31,8 @@ pub view PostCard(
       }
       <small class="muted end"><Day at={post.hour}/></small>
     </header>
-    if answered is some(earlier) {
-      <a class="answered" href="#post-{number_of(earlier.id)}">
+    if replied_to is some(earlier) {
+      <a class="replied-to" href="#post-{number_of(earlier.id)}">
         <strong>"{earlier.mask.name}: "</strong>
         {text_of(earlier.body)}
       </a>

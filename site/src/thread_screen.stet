@@ -54,7 +54,7 @@ view ThreadScreen(id: Int) at "/threads/{id}" in Shell {
       for post in @thread.posts {
         <PostCard
           post={post}
-          answered={numbered(@thread.posts, post.reply_to)}
+          replied_to={numbered(@thread.posts, post.reply_to)}
           is_by_starter={@thread.posts.first()?.mask == post.mask}
           has_shown_reply={@with_shown_reply.has(number_of(post.id))}
           on.hide_with_replies={hide_with_replies(number_of(post.id))}
@@ -76,7 +76,7 @@ view ThreadScreen(id: Int) at "/threads/{id}" in Shell {
       <ReplyForm
         thread={id}
         my_mask={@my_mask}
-        answered={numbered(@thread.posts, @reply_to)}
+        replied_to={numbered(@thread.posts, @reply_to)}
         may_post={@paused_until is none and not @is_full}
         on.done={@reply_to = none}
       />
@@ -119,17 +119,17 @@ fn shown_in_branch(posts: [ShownPost], top: Int) -> List<Int> {
   posts.filter(it => it.body is :words(_)).map(it => number_of(it.id)).filter(it => branch.has(it))
 }
 
-view ReplyForm(thread: Int, my_mask: Mask?, answered: ShownPost?, may_post: Bool, on.done) {
+view ReplyForm(thread: Int, my_mask: Mask?, replied_to: ShownPost?, may_post: Bool, on.done) {
   <form
     class="card reply"
     key={thread}
     on.submit={
-      _ = await Server.posting.reply(thread, answered.map(post => number_of(post.id)), form)
+      _ = await Server.posting.reply(thread, replied_to.map(post => number_of(post.id)), form)
       form.reset()
       on.done()
     }
   >
-    if answered is some(post) {
+    if replied_to is some(post) {
       <p class="row muted">
         "Replying to {post.mask.name}"
         <button

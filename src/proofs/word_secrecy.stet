@@ -106,7 +106,7 @@ fn lists_agree(
     status.count_awaiting(second.forum, second.company),
   )
   prove counts.0 == counts.1
-  (one, other) = (query.answer(first, reader, now), query.answer(second, reader, now))
+  (one, other) = (query.response(first, reader, now), query.response(second, reader, now))
   proof_only(identical(one, other))
 }
 
@@ -136,7 +136,7 @@ fn records_agree(
   news = (own.news_count(first.forum), own.news_count(second.forum))
   prove news.0 == news.1
   prove every (id, _) in strikes.0 { is_quoted_alike(first, second, id) }
-  (one, other) = (query.answer(first, reader, now), query.answer(second, reader, now))
+  (one, other) = (query.response(first, reader, now), query.response(second, reader, now))
   proof_only(identical(one, other))
 }
 
@@ -160,7 +160,7 @@ fn desks_agree(
   claim result
 
   prove identical(access.reader(first.diaries, reader), access.reader(second.diaries, reader))
-  (one, other) = (query.answer(first, reader, now), query.answer(second, reader, now))
+  (one, other) = (query.response(first, reader, now), query.response(second, reader, now))
   prove if query is :log { identical(one, other) }
   proof_only(identical(one, other))
 }
