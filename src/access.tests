@@ -1,7 +1,7 @@
 import server/access_test { Customer }
 import server/scenarios { anonymous }
 import server/two_worlds
-import ./helpers { answered, invited, joined, lock_out, signed_in, started, struck }
+import ./helpers { answered, disable_and_enable, invited, joined, signed_in, started, struck }
 import ./main { play }
 import ./people
 import ./reports
@@ -50,7 +50,7 @@ fn set_up_users(name: Str) -> Customer {
   ((_, user_id), signed_out, admin) = (invited(name), joined("old-{name}"), signed_in("admin"))
   expect signed_out.post("/_calls/sign_out", "").status() == 204
   (leaver, leaver_id) = invited("left-{name}", :admin)
-  lock_out(leaver, user_id)
+  disable_and_enable(leaver, user_id)
   user = signed_in(name)
   (thread, _) = struck(admin, started(user, "By {name}"))
   for id in [user_id, copy leaver_id] { admin.send(Server.people.set_office(id, "Head of People")) }

@@ -1,5 +1,5 @@
 import server/scenarios { Checkpoint, checkpoint, wait }
-import ./helpers { id_of, invited, lock_out, signed_in }
+import ./helpers { disable_and_enable, id_of, invited, signed_in }
 import ./main { play }
 import ./my_notice
 import ./people
@@ -19,7 +19,7 @@ test "the log names the admin behind each change to an account, and that account
     admin.send(Server.people.set_role(bo_id, :moderator))
     admin.send(Server.people.set_office(bo_id, "Head of People"))
     admin.send(Server.people.set_office(bo_id, none))
-    lock_out(admin, bo_id)
+    disable_and_enable(admin, bo_id)
     expect said_of(admin_id, since) == [
       "couldn't invite the existing account {bo_id}",
       "invited {cy_id}",
@@ -55,7 +55,7 @@ test "the log names a member who tries to disable another, but not one who dismi
     with scenarios {
   play(() => {
     ((ann, ann_id), (_, cy_id)) = (invited("ann"), invited("cy"))
-    lock_out(signed_in("admin"), cy_id)
+    disable_and_enable(signed_in("admin"), cy_id)
     (cy, since) = (signed_in("cy"), checkpoint())
     cy.send(Server.my_notice.dismiss(1))
     expect ann.send(Server.people.set_disabled(cy_id, true)) fails e and e.kind is :forbidden

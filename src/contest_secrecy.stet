@@ -10,7 +10,7 @@ import ./strikes { without_held_contest }
 
 spec fn only_held_contests_differ(first: State, second: State, account: Text, now: Moment) -> Bool {
   identical(first.diaries.row_of(account), second.diaries.row_of(account))
-    and identical(first.lockouts.of(account), second.lockouts.of(account))
+    and identical(first.disablings.of(account), second.disablings.of(account))
     and identical(first.forum.threads, second.forum.threads)
     and identical(first.forum.posts, second.forum.posts)
     and identical(first.forum.reports, second.forum.reports)

@@ -67,8 +67,7 @@ pub fn sign_in_by_form(tab: BrowserTab, name: Str, password: Str) {
   tab.click("Sign in")
 }
 
-// Disables an account, and enables it again.
-pub fn lock_out(admin: TestClient, account: Str) {
+pub fn disable_and_enable(admin: TestClient, account: Str) {
   for is_disabled in [true, false] { admin.send(Server.people.set_disabled(account, is_disabled)) }
 }
 

@@ -1,7 +1,9 @@
 import tasks
 import test_tabs { css }
 import server/scenarios { kill, move_clock, start, wait }
-import ./helpers { invited, joined, let_screens_catch_up, lock_out, sign_in_by_form, signed_in }
+import ./helpers {
+  disable_and_enable, invited, joined, let_screens_catch_up, sign_in_by_form, signed_in,
+}
 import ./main { play }
 import ./people
 
@@ -11,9 +13,9 @@ test "someone who was disabled is told each day and admin, until they dismiss it
     with scenarios, test_tabs {
   play(() => {
     (admin, ann, (_, bo_id)) = (signed_in("admin"), joined("ann"), invited("bo"))
-    lock_out(admin, bo_id)
+    disable_and_enable(admin, bo_id)
     move_clock(48h)
-    lock_out(admin, bo_id)
+    disable_and_enable(admin, bo_id)
     kill()
     start([])
 
@@ -37,7 +39,7 @@ test "a tab that was open all along has the notice once its owner signs in again
   play(() => {
     (bo, bo_id) = invited("bo")
     tab = bo.open_tab("/new")
-    lock_out(signed_in("admin"), bo_id)
+    disable_and_enable(signed_in("admin"), bo_id)
     wait(1m)
     sign_in_by_form(tab, "bo", "a-password")
     expect tab.texts(css(".disablings li")) == ["On Mar 1, 2027, by admin@example.com"]
@@ -48,9 +50,9 @@ test "a dismissal clears only what its notice showed, even if it's late or comes
     with scenarios {
   play(() => {
     (admin, ann, (_, bo_id)) = (signed_in("admin"), joined("ann", :admin), invited("bo"))
-    lock_out(admin, bo_id)
+    disable_and_enable(admin, bo_id)
     dismissal = Server.my_notice.dismiss(notice_of("bo").total)
-    lock_out(ann, bo_id)
+    disable_and_enable(ann, bo_id)
 
     bo = signed_in("bo")
     _ = tasks.map_index(2, _ => bo.send(dismissal))
@@ -64,7 +66,7 @@ test "a disabling that's refused, or finds the account disabled already, adds no
     with scenarios {
   play(() => {
     ((ann, ann_id), (_, bo_id)) = (invited("ann", :admin), invited("bo"))
-    expect lock_out(ann, ann_id) fails e and e.kind is :forbidden
+    expect disable_and_enable(ann, ann_id) fails e and e.kind is :forbidden
     expect notice_of("ann").total == 0
 
     admins = [signed_in("admin"), ann]

@@ -13,7 +13,7 @@ import server/password_reset
 import ./account_mail
 import ./admin_log
 import ./company { Office }
-import ./lockouts { Lockout }
+import ./disablings { Disabling }
 import ./roles { Role }
 import ./state { database, State }
 
@@ -153,7 +153,7 @@ export mutation set_disabled(
     admin_log.record(edit tx, "disabled", id)
     if was_enabled {
       admin_email = tx.members.get(admin.id)?.name else panic("an admin has an account")
-      db.lockouts.add(id, Lockout { at: tx.now, admin_email })
+      db.disablings.add(id, Disabling { at: tx.now, admin_email })
     }
   } else {
     members.enable(edit tx, id, members.as_staff(admin), database)

@@ -1,6 +1,6 @@
 import test_tabs { css }
 import server/scenarios { anonymous, checkpoint }
-import ./helpers { id_of, invited, joined, lock_out, mailed_code, signed_in }
+import ./helpers { disable_and_enable, id_of, invited, joined, mailed_code, signed_in }
 import ./main { play }
 import ./nav
 import ./people
@@ -126,7 +126,7 @@ test "an invitee who is disabled and enabled needs a new link, and is then told 
     at_first = checkpoint()
     _ = admin.send(invitation)
     old_code = mailed_code("ed", at_first)
-    lock_out(admin, id_of(admin, "ed"))
+    disable_and_enable(admin, id_of(admin, "ed"))
     expect admin.open_tab("/people").texts(css("td .status")) == ["Active", "Invited"]
     expect anonymous().send(Server.reset.set_password(old_code, "a-password")) fails e
       and e.message == "This link has been used or has expired."

@@ -13,7 +13,7 @@ spec fn only_others_diaries_differ(first: State, second: State, account: Text) -
   identical(first.forum, second.forum)
     and identical(first.company, second.company)
     and identical(first.diaries.row_of(account), second.diaries.row_of(account))
-    and identical(first.lockouts.of(account), second.lockouts.of(account))
+    and identical(first.disablings.of(account), second.disablings.of(account))
 }
 
 pub fn queries_ignore_other_diaries(
@@ -49,7 +49,7 @@ pub fn notices_ignore_the_forum(
   reader: User,
   now: Now,
 ) -> ProofOnly<Bool> {
-  proved require identical(first.lockouts.of(reader.id), second.lockouts.of(reader.id))
+  proved require identical(first.disablings.of(reader.id), second.disablings.of(reader.id))
   claim result
 
   (one, other) =

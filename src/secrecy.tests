@@ -11,7 +11,7 @@ import ./asking
 import ./desk
 import ./discussion
 import ./helpers {
-  answered, asked, id_of, in_office, invited, is_paused, joined, lock_out, replied, ruled,
+  answered, asked, disable_and_enable, id_of, in_office, invited, is_paused, joined, replied, ruled,
   signed_in, started, struck,
 }
 import ./main { play }
@@ -145,7 +145,7 @@ test "not even the admin who disabled someone can tell that they've dismissed th
   two_worlds.run(play, worlds => {
     (admin, ann, (_, bo_id)) = (signed_in("admin"), joined("ann"), invited("bo"))
     show_how_to_withdraw(admin)
-    lock_out(admin, bo_id)
+    disable_and_enable(admin, bo_id)
     bo = signed_in("bo")
     _ = worlds.secretly(
       owner: bo,

@@ -7,8 +7,8 @@ import ./account_rules
 import ./answer_rules
 import ./company { Company }
 import ./diaries { Diaries }
+import ./disablings { Disablings }
 import ./forum { Forum }
-import ./lockouts { Lockouts }
 import ./post_rules
 import ./roles { Role }
 import ./strike_rules
@@ -16,12 +16,12 @@ import ./strike_rules
 pub type State {
   pub forum: Forum = Forum {},
   pub diaries: Diaries = Diaries(),
-  pub lockouts: Lockouts = Lockouts(),
+  pub disablings: Disablings = Disablings(),
   pub company: Company = Company {},
   pub closed: store.Table<Text, ()> = store.Table(),  // the accounts that are closed for good
 }
 
-pub State is store.Tables
+pub State is store.Tables { disablings as "lockouts" }  // the name that it was first saved under
 
 pub const database = saved_state.Database<State>.new()
 
@@ -186,7 +186,7 @@ pub State is saved_state.Stored {
 
     notice_stays = tx.keeps_rule(
       "a notice stays until its owner dismisses it, and doesn't come back",
-      after.lockouts.only_owners_dismiss(before.lockouts, tx),
+      after.disablings.only_owners_dismiss(before.disablings, tx),
     )
     proved require notice_stays
 

@@ -11,7 +11,7 @@ import ./state { State }
 spec fn only_others_strikes_differ(first: State, second: State, account: Text) -> Bool {
   diary = first.diaries.of(account)
   identical(first.diaries.row_of(account), second.diaries.row_of(account))
-    and identical(first.lockouts.of(account), second.lockouts.of(account))
+    and identical(first.disablings.of(account), second.disablings.of(account))
     and identical(first.forum.threads, second.forum.threads)
     and identical(first.forum.posts, second.forum.posts)
     and identical(first.forum.signals, second.forum.signals)

@@ -68,7 +68,7 @@ spec fn only_withheld_words_differ(first: State, second: State, reader: User) ->
     and same_threads
     and same_answers
     and identical(first.diaries.row_of(reader.id), second.diaries.row_of(reader.id))
-    and identical(first.lockouts.of(reader.id), second.lockouts.of(reader.id))
+    and identical(first.disablings.of(reader.id), second.disablings.of(reader.id))
     and identical(first.forum.strikes, second.forum.strikes)
     and identical(first.forum.reports, second.forum.reports)
     and identical(first.forum.signals, second.forum.signals)

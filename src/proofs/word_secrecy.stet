@@ -42,7 +42,7 @@ spec fn read_alike(first: State, second: State, reader: User) -> Bool {
     and same_posts
     and identical(diary.own_strikes(one), diary.own_strikes(other))
     and identical(first.diaries.row_of(reader.id), second.diaries.row_of(reader.id))
-    and identical(first.lockouts.of(reader.id), second.lockouts.of(reader.id))
+    and identical(first.disablings.of(reader.id), second.disablings.of(reader.id))
     and identical(one.strikes, other.strikes)
     and identical(one.reports, other.reports)
     and identical(first.company.offices, second.company.offices)
