@@ -1,4 +1,4 @@
-// What moderators read. A moderator's own posts are listed like any other, with no mark, or two
+// What moderators read. A moderator's own posts are listed like any other, with no badge, or two
 // moderators could find them by comparing screens.
 import fields
 import server/backend { Now, User }

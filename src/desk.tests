@@ -119,7 +119,7 @@ test "a member has no way into moderation" with scenarios, test_tabs {
   })
 }
 
-test "lifting a strike takes its mark off the post, and can show the post again"
+test "lifting a strike takes its badge off the post, and can show the post again"
     with scenarios, test_tabs {
   play(() => {
     (ann, mo) = (joined("ann"), joined("mo", :moderator))

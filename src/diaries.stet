@@ -10,6 +10,7 @@ import ./forum { Forum, in_thread, Post }
 import ./standing { Standing, StrikeDates }
 import ./strikes { Strike }
 
+// A mark is an id in one of these sets, which says that this person has done that to it.
 pub data Diary {
   aliases: Map<Int, Alias> = Map(),  // by thread
   agreed: Set<PostId> = Set(),

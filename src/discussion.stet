@@ -12,6 +12,7 @@ import ./shown { Mask }
 import ./state { State }
 import ./status { status_of }
 
+// `has_strike` stays true once that strike is lifted, since the post can't be given another.
 pub data ShownPost {
   key id: PostId,
   mask: Mask,
@@ -57,10 +58,8 @@ fn discussion(
 ) -> Discussion {
   _ = access.thread(forum, id)
   thread = readable.thread(forum, id)
-  posts = readable.posts_in(forum.posts, id).map(((post_id, post)) => {
-    may_moderate = access.may_moderate(forum, viewer, post_id)
-    shown_post(viewer, post_id, post, mark_on(forum, viewer, post_id), may_moderate)
-  })
+  posts = readable.posts_in(forum.posts, id)
+    .map(((post_id, post)) => shown_post(forum, viewer, post_id, post))
 
   answers = readable.answers_in(company.answers, id).map(((answer_id, signed)) => ShownAnswer {
     id: answer_id,
@@ -81,20 +80,8 @@ fn discussion(
   }
 }
 
-type Mark = unmarked | struck | lifted
-
-fn mark_on(forum: Forum, viewer: Viewer, id: PostId) -> Mark {
-  strike = access.strike(forum, viewer, id) else return :unmarked
-  if strike.lifted_at() is none { :struck } else { :lifted }
-}
-
-fn shown_post(
-  viewer: Viewer,
-  id: PostId,
-  post: ReadablePost,
-  mark: Mark,
-  may_moderate: Bool,
-) -> ShownPost {
+fn shown_post(forum: Forum, viewer: Viewer, id: PostId, post: ReadablePost) -> ShownPost {
+  strike = access.strike(forum, viewer, id)
   ShownPost {
     id,
     mask: Mask(post.alias),
@@ -105,8 +92,8 @@ fn shown_post(
     is_mine: viewer.diary.wears(thread_of(id), post.alias),
     i_agree: viewer.diary.agreed.has(id),
     i_reported: viewer.diary.reported.has(id),
-    has_strike: mark is not :unmarked,
-    is_strike_lifted: mark is :lifted,
-    may_moderate,
+    has_strike: strike is not none,
+    is_strike_lifted: strike?.lifted_at() is not none,
+    may_moderate: access.may_moderate(forum, viewer, id),
   }
 }

@@ -91,7 +91,7 @@ export mutation hide_with_replies(edit db: State, edit tx: Tx, id: PostId, count
       or db.forum.posts.row(other) == before.posts.row(other)
   }
 
-  // Nor is one alias left standing, which would mark it as the moderator's.
+  // Nor is one alias left standing, which would show that it's the moderator's.
   claim if succeeds {
     every other: PostId { not is_shown_in_branch(db.forum.posts, id, other) }
   }

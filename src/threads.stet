@@ -1,5 +1,5 @@
-// The list of threads. It's the same for every reader, so it has no mark on a reader's own threads
-// for a passer-by to see.
+// The list of threads. It's the same for every reader, so it has no badge on a reader's own
+// threads for a passer-by to see.
 import text_search
 import ../share/post_ids { AnswerId, PostId }
 import ../share/statuses { kind_of, Status, StatusKind }
