@@ -2,16 +2,14 @@
 // together.
 import server/backend { User }
 import ../share/aliases { Alias }
-import ../share/post_ids { PostId }
 import ../share/statuses { Status }
 import ./access { Viewer }
 import ./asking
 import ./company { Company }
 import ./forum { Forum }
-import ./readable { ReadablePost, ReadableThread }
+import ./overview { Overview }
 import ./shown { Mask }
 import ./state { State }
-import ./status { status_of }
 
 // `posts_since` counts what others have written after this person's latest post.
 pub data MyMask {
@@ -31,35 +29,20 @@ export query list(user: User, db: State) -> List<MyMask> {
 }
 
 fn masks_of(forum: Forum, company: Company, viewer: Viewer) -> List<MyMask> {
-  threads = viewer.diary.aliases.keys()
-  latest_first(
-    threads.map(
-      id => my_mask(
-        id,
-        readable.thread(forum, id),
-        readable.posts_in(forum.posts, id),
-        viewer.diary.aliases[id],
-        status_of(forum, company, id),
-        asking.has_unread_answer(forum, company, viewer, id),
-        readable.active_hour(forum.posts, company.answers, id),
-      )
-    )
-  )
+  masks = viewer.diary.aliases.keys().map(id => {
+    has_unread_answer = asking.has_unread_answer(forum, company, viewer, id)
+    my_mask(Overview(forum, company, id), viewer.diary.aliases[id], has_unread_answer)
+  })
+
+  latest_first(masks)
 }
 
 fn latest_first(masks: [MyMask]) -> List<MyMask> {
   masks.sorted_by(mine => mine.active_hour).reversed()
 }
 
-fn my_mask(
-  id: Int,
-  thread: ReadableThread,
-  posts: [(PostId, ReadablePost)],
-  alias: Alias,
-  status: Status?,
-  has_unread_answer: Bool,
-  active_hour: Moment,
-) -> MyMask {
+fn my_mask(overview: Overview, alias: Alias, has_unread_answer: Bool) -> MyMask {
+  Overview { id, thread, posts, status, active_hour } = overview
   latest = posts.find_last_where(((_, post)) => post.alias == alias)
     else panic("an alias comes with a post")
   MyMask {

@@ -6,6 +6,7 @@ import ../share/statuses { kind_of, Status, StatusKind }
 import ../share/topics { Topic }
 import ./company { Company }
 import ./forum { Forum }
+import ./overview { Overview }
 import ./readable { ReadableAnswer, ReadablePost, ReadableThread }
 import ./shown { Mask }
 import ./state { State }
@@ -53,15 +54,7 @@ export query list(
     forum.newest_threads_first().map(id => (id, rank_if_found(forum, company, id, filter, order)))
   Page { ids, number, count } = page_of(ranks, page)
   Listing {
-    threads: ids.map(
-      id => summary(
-        id,
-        readable.thread(forum, id),
-        readable.posts_in(forum.posts, id),
-        status_of(forum, company, id),
-        readable.active_hour(forum.posts, company.answers, id),
-      )
-    ),
+    threads: ids.map(id => summary(Overview(forum, company, id))),
     page: number,
     page_count: count,
     awaiting: count_awaiting(forum, company),
@@ -137,13 +130,8 @@ fn page_of(ranks: [(Int, Int?)], wanted: Int) -> Page {
   Page { ids: found[start..min(start + page_size, found.size)].map(((id, _)) => id), number, count }
 }
 
-fn summary(
-  id: Int,
-  thread: ReadableThread,
-  posts: [(PostId, ReadablePost)],
-  status: Status?,
-  active_hour: Moment,
-) -> Summary {
+fn summary(overview: Overview) -> Summary {
+  Overview { id, thread, posts, status, active_hour } = overview
   aliases = readable.aliases_of(posts)
   (_, opening) = posts[0]
   Summary {
