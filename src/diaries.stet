@@ -16,7 +16,7 @@ pub data Diary {
   agreed: Set<PostId> = Set(),
   reported: Set<PostId> = Set(),
   struck: Set<PostId> = Set(),  // as a moderator
-  news_read: Size = 0,          // what `news_count` was when they last looked at their strikes
+  news_read: Size = 0,          // what `News.count` was when they last looked at their strikes
   latest_day: DayCount = DayCount {},
   reported_answers: Set<AnswerId> = Set(),
   answers_read: Set<AnswerId> = Set(),  // only in the threads that they started
@@ -165,9 +165,13 @@ pub spec fn Diary.has_real_dates(self, forum: Forum) -> Bool {
   }
 }
 
-// This goes up whenever one of their strikes is given, gets another reason, or is upheld or lifted.
-pub fn Diary.news_count(self, forum: Forum) -> Int {
-  @strikes(forum).sum(((_, strike)) => strike.reasons.size + news_in(strike.ruling?.verdict))
+// `count` goes up whenever one of their strikes is given, gets another reason, or is upheld or
+// lifted.
+pub data News { count: Int, is_unread: Bool }
+
+pub fn Diary.news(self, forum: Forum) -> News {
+  count = @strikes(forum).sum(((_, strike)) => strike.reasons.size + news_in(strike.ruling?.verdict))
+  News { count, is_unread: count > @news_read }
 }
 
 // A lift can follow an upholding, so it counts for more.

@@ -31,12 +31,12 @@ fn record_of(forum: Forum, viewer: Viewer, now: Moment) -> Record {
   strikes = newest_first(viewer.diary.strikes(forum))
     .map(((id, strike)) => my_strike(Quote.on_record(forum, id), strike, standing, now))
 
-  news_count = viewer.diary.news_count(forum)
+  news = viewer.diary.news(forum)
   Record {
     paused_until: standing.paused_until,
     strikes,
-    news_count,
-    has_news: news_count > viewer.diary.news_read,
+    news_count: news.count,
+    has_news: news.is_unread,
   }
 }
 
@@ -58,7 +58,7 @@ fn newest_first(strikes: [(PostId, Strike)]) -> List<(PostId, Strike)> {
 // The page passes the count that it showed, so that a strike which has come since stays unread.
 export mutation mark_read(edit db: State, edit tx: Tx, news_count: Size) {
   var diary = db.diaries.of_actor(tx)
-  if diary.news_read < news_count <= diary.news_count(db.forum) {
+  if diary.news_read < news_count <= diary.news(db.forum).count {
     diary.news_read = news_count
     db.diaries.save(tx, diary)
   }

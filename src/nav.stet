@@ -12,7 +12,7 @@ export query summary(user: User, db: State, now: Now) -> Summary {
   viewer = access.reader(db.diaries, user)
   Summary {
     is_admin: roles.with_rank(user.role) is :admin,
-    has_strike_news: viewer.diary.news_count(db.forum) > viewer.diary.news_read,
+    has_strike_news: viewer.diary.news(db.forum).is_unread,
     has_unread_answer: asking.has_any_unread_answer(db.forum, db.company, viewer),
     waiting: if viewer.is_moderator {
       db.forum.awaiting_moderators(now).size + db.company.reports.size()

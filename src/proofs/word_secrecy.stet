@@ -133,7 +133,7 @@ fn records_agree(
   prove identical(strikes.0, strikes.1)
   tallies = (own.standing(first.forum, now), own.standing(second.forum, now))
   prove identical(tallies.0, tallies.1)
-  news = (own.news_count(first.forum), own.news_count(second.forum))
+  news = (own.news(first.forum), own.news(second.forum))
   prove news.0 == news.1
   prove every (id, _) in strikes.0 { is_quoted_alike(first, second, id) }
   (one, other) = (query.response(first, reader, now), query.response(second, reader, now))
