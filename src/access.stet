@@ -2,11 +2,9 @@
 // test the caller themselves.
 import calls
 import server/backend { Tx, User }
-import ../share/house_rules {
-  full_thread_message, max_daily_posts, max_daily_reports, max_thread_answers, max_thread_posts,
-  second_opinion_time,
-}
+import ../share/house_rules { full_thread_message, max_daily_posts, max_daily_reports, max_thread_answers, max_thread_posts, second_opinion_time }
 import ../share/post_ids { AnswerId, opening_of, PostId }
+import ../share/targets { noun_for, Target }
 import ./company { Answer, Company, count_shown_answers, Office }
 import ./diaries { Diaries, Diary }
 import ./forum { count_shown, Forum, Post, Posts, shown_in_branch, shows_opening, Thread }
@@ -76,12 +74,6 @@ pub fn answer(company: Company, id: AnswerId) -> Answer {
   company.answers.get(id) else fail calls.not_found("There's no such answer.")
 }
 
-pub fn check_may_report_answer(company: Company, tx: Tx, id: AnswerId) {
-  found = answer(company, id)
-  if found.is_hidden { fail calls.invalid("That answer is no longer shown.") }
-  if address(tx) == found.address { fail calls.forbidden("That's your own answer.") }
-}
-
 pub fn answer_to_moderate(company: Company, tx: Tx, id: AnswerId) -> Answer {
   if tx.role < Role.moderator.rank { fail calls.forbidden("Only moderators can do that.") }
   found = answer(company, id)
@@ -149,10 +141,25 @@ pub fn check_may_post(forum: Forum, viewer: Viewer, now: Moment) {
   }
 }
 
-pub fn check_may_report(viewer: Viewer, now: Moment) {
-  if viewer.diary.added_today(now).reports >= max_daily_reports {
+pub fn check_may_report(forum: Forum, company: Company, viewer: Viewer, tx: Tx, target: Target) {
+  match target {
+    :post(id) => _ = post_to(:report, forum, viewer, id)
+    :answer(id) => check_may_report_answer(company, tx, id)
+  }
+
+  if viewer.diary.has_reported(target) {
+    fail calls.invalid("You've already reported this {noun_for(target)}.")
+  }
+
+  if viewer.diary.added_today(tx.now).reports >= max_daily_reports {
     fail calls.forbidden("You've reached the limit of {max_daily_reports} reports in a day.")
   }
+}
+
+fn check_may_report_answer(company: Company, tx: Tx, id: AnswerId) {
+  found = answer(company, id)
+  if found.is_hidden { fail calls.invalid("That answer is no longer shown.") }
+  if address(tx) == found.address { fail calls.forbidden("That's your own answer.") }
 }
 
 pub type Action = agree | report | withdraw | contest | moderate

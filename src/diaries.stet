@@ -6,6 +6,7 @@ import server/store
 import ../share/aliases { Alias }
 import ../share/house_rules { Verdict }
 import ../share/post_ids { AnswerId, PostId, thread_of }
+import ../share/targets { Target }
 import ./forum { Forum, in_thread, Post }
 import ./standing { Standing, StrikeDates }
 import ./strikes { Strike }
@@ -55,14 +56,19 @@ pub fn Diary.wrote(self, id: PostId, post: Post) -> Bool {
 // Change the marks through these methods, so that the secrecy proofs needn't look inside a Set.
 pub fn Diary.note_strike(edit self, id: PostId) { @struck.add(id) }
 
-pub fn Diary.note_report(edit self, id: PostId, now: Moment) {
-  @reported.add(id)
-  @latest_day = @added_today(now)
-  @latest_day.reports += 1
+pub fn Diary.has_reported(self, target: Target) -> Bool {
+  match target {
+    :post(id) => @reported.has(id)
+    :answer(id) => @reported_answers.has(id)
+  }
 }
 
-pub fn Diary.note_answer_report(edit self, id: AnswerId, now: Moment) {
-  @reported_answers.add(id)
+pub fn Diary.note_report(edit self, target: Target, now: Moment) {
+  match target {
+    :post(id) => @reported.add(id)
+    :answer(id) => @reported_answers.add(id)
+  }
+
   @latest_day = @added_today(now)
   @latest_day.reports += 1
 }

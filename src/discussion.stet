@@ -64,7 +64,7 @@ fn discussion(
   answers = readable.answers_in(company.answers, id).map(((answer_id, signed)) => ShownAnswer {
     id: answer_id,
     signed,
-    i_reported: viewer.diary.reported_answers.has(answer_id),
+    i_reported: viewer.diary.has_reported(:answer(answer_id)),
   })
 
   Discussion {
@@ -91,7 +91,7 @@ fn shown_post(forum: Forum, viewer: Viewer, id: PostId, post: ReadablePost) -> S
     agreements: post.agreements,
     is_mine: viewer.diary.wears(thread_of(id), post.alias),
     i_agree: viewer.diary.agreed.has(id),
-    i_reported: viewer.diary.reported.has(id),
+    i_reported: viewer.diary.has_reported(:post(id)),
     has_strike: strike is not none,
     is_strike_lifted: strike?.lifted_at() is not none,
     may_moderate: access.may_moderate(forum, viewer, id),

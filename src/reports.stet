@@ -4,19 +4,29 @@ import calls { Seen }
 import server/backend { Tx }
 import ../share/house_rules { Ground }
 import ../share/post_ids { AnswerId, PostId }
+import ../share/targets { Target }
 import ./access
 import ./forum { add_report }
 import ./state { State }
 
 export mutation send(edit db: State, edit tx: Tx, id: PostId, ground: Ground) {
+  report(edit db, tx, :post(id), ground)
+}
+
+export mutation send_for_answer(edit db: State, edit tx: Tx, id: AnswerId, ground: Ground) {
+  report(edit db, tx, :answer(id), ground)
+}
+
+fn report(edit db: State, tx: Tx, target: Target, ground: Ground) {
   viewer = access.actor(db.diaries, tx)
-  _ = access.post_to(:report, db.forum, viewer, id)
-  if viewer.diary.reported.has(id) { fail calls.invalid("You've already reported this post.") }
-  access.check_may_report(viewer, tx.now)
-  add_report(edit db.forum.reports, id, ground)
+  access.check_may_report(db.forum, db.company, viewer, tx, target)
+  match target {
+    :post(id) => add_report(edit db.forum.reports, id, ground)
+    :answer(id) => add_report(edit db.company.reports, id, ground)
+  }
 
   var diary = copy viewer.diary
-  diary.note_report(id, tx.now)
+  diary.note_report(target, tx.now)
   db.diaries.save(tx, diary)
 }
 
@@ -28,21 +38,6 @@ export mutation dismiss(edit db: State, edit tx: Tx, id: PostId, seen: Seen<List
   _ = access.post_to(:moderate, db.forum, access.actor(db.diaries, tx), id)
   seen.check_unchanged(db.forum.reports_of(id))
   db.forum.reports.remove(id)
-}
-
-export mutation send_for_answer(edit db: State, edit tx: Tx, id: AnswerId, ground: Ground) {
-  viewer = access.actor(db.diaries, tx)
-  access.check_may_report_answer(db.company, tx, id)
-  if viewer.diary.reported_answers.has(id) {
-    fail calls.invalid("You've already reported this answer.")
-  }
-
-  access.check_may_report(viewer, tx.now)
-  add_report(edit db.company.reports, id, ground)
-
-  var diary = copy viewer.diary
-  diary.note_answer_report(id, tx.now)
-  db.diaries.save(tx, diary)
 }
 
 export mutation dismiss_for_answer(
