@@ -8,3 +8,9 @@ pub fn opening_of(thread: Int) -> PostId { (thread, 1) }
 
 // A thread's id, and the answer's number in it, from 1. Answers are numbered apart from posts.
 pub type AnswerId = (Int, Int)
+
+// Whether a page's list of numbers has each of these posts or answers, which are in one thread.
+pub fn has_all(numbers: [Int], ids: [(Int, Int)]) -> Bool {
+  listed = Set.of(numbers)
+  ids.all(id => listed.has(number_of(id)))
+}

@@ -28,6 +28,10 @@ pub fn actor(diaries: Diaries, tx: Tx) -> Viewer {
   Viewer { is_moderator: tx.role >= Role.moderator.rank, diary: diaries.of_actor(tx) }
 }
 
+fn check_is_moderator(is_moderator: Bool) {
+  if not is_moderator { fail calls.forbidden("Only moderators can do that.") }
+}
+
 // Every member may read every thread.
 pub fn thread(forum: Forum, id: Int) -> Thread {
   forum.threads.get(id) else fail calls.not_found("There's no such thread.")
@@ -75,7 +79,7 @@ pub fn answer(company: Company, id: AnswerId) -> Answer {
 }
 
 pub fn answer_to_moderate(company: Company, tx: Tx, id: AnswerId) -> Answer {
-  if tx.role < Role.moderator.rank { fail calls.forbidden("Only moderators can do that.") }
+  check_is_moderator(tx.role >= Role.moderator.rank)
   found = answer(company, id)
   if address(tx) == found.address {
     fail calls.forbidden("This is your own answer, so it's for another moderator.")
@@ -164,30 +168,29 @@ fn check_may_report_answer(company: Company, tx: Tx, id: AnswerId) {
 
 pub type Action = agree | report | withdraw | contest | moderate
 
-// Why an action is refused, or none if it's allowed. The first row that matches wins.
-table refusal(action: Action, is_writer: Bool, is_moderator: Bool) -> Str? {
-  :agree or :report     | true  | _     => "That's your own post."
-  :agree or :report     | false | _     => none
-  :withdraw or :contest | true  | _     => none
-  :withdraw or :contest | false | _     => "That isn't your post."
-  :moderate             | _     | false => "Only moderators can do that."
-  :moderate             | true  | true  => "This is your own post, so it's for another moderator. Only you are told that."
-  :moderate             | false | true  => none
+// Why an action is refused to a post's writer, or to anyone else. It's none if it's allowed.
+table refusal(action: Action, is_writer: Bool) -> Str? {
+  :agree or :report     | true  => "That's your own post."
+  :agree or :report     | false => none
+  :withdraw or :contest | true  => none
+  :withdraw or :contest | false => "That isn't your post."
+  :moderate             | true  => "This is your own post, so it's for another moderator. Only you are told that."
+  :moderate             | false => none
 }
 
 // A thread's screen asks this of each post that it shows, to offer only what would be allowed.
 pub fn may_moderate(forum: Forum, viewer: Viewer, id: PostId) -> Bool {
   found = forum.posts.get(id) else return false
-  refusal(:moderate, viewer.diary.wrote(id, found), viewer.is_moderator) is none
+  viewer.is_moderator
+    and refusal(:moderate, viewer.diary.wrote(id, found)) is none
     and is_on_record(forum, id)
 }
 
 // Returns the post if the viewer may do `action` to it. Otherwise the page shows why they may not.
 pub fn post_to(action: Action, forum: Forum, viewer: Viewer, id: PostId) -> Post {
   found = post(forum, id)
-  if refusal(action, viewer.diary.wrote(id, found), viewer.is_moderator) is some(why) {
-    fail calls.forbidden(why)
-  }
+  if action is :moderate { check_is_moderator(viewer.is_moderator) }
+  if refusal(action, viewer.diary.wrote(id, found)) is some(why) { fail calls.forbidden(why) }
 
   match action {
     :agree | :report if not found.is_shown() => fail calls.invalid("That post is no longer shown.")
@@ -199,7 +202,7 @@ pub fn post_to(action: Action, forum: Forum, viewer: Viewer, id: PostId) -> Post
 // The posts that hiding one with its replies would hide. If any is the moderator's own, they may
 // hide none, since leaving just theirs standing would show everyone which alias they are.
 pub fn branch_to_hide(forum: Forum, viewer: Viewer, top: PostId) -> List<PostId> {
-  if not viewer.is_moderator { fail calls.forbidden("Only moderators can do that.") }
+  check_is_moderator(viewer.is_moderator)
   _ = post(forum, top)
   ids = shown_in_branch(forum.posts, top)
   if wrote_any(forum.posts, viewer.diary, ids) {

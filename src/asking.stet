@@ -2,7 +2,7 @@
 // the thread active.
 import calls
 import server/backend { Tx }
-import ../share/post_ids { AnswerId, number_of }
+import ../share/post_ids { AnswerId, has_all, number_of }
 import ./access { Viewer }
 import ./company { Answers, Company }
 import ./diaries { Diary }
@@ -62,8 +62,6 @@ spec fn may_signal(db: State, account: Text, thread: Int) -> Bool {
     and not opening.is_withdrawn
     and not opening.is_hidden
 }
-
-fn has_all(numbers: [Int], ids: [AnswerId]) -> Bool { ids.all(id => numbers.has(number_of(id))) }
 
 pub fn new_signal(kind: SignalKind, answers: Answers, thread: Int, now: Moment) -> Signal {
   Signal { kind, hour: hour_of(now), answers_before: answers.count_under(thread) }

@@ -2,7 +2,7 @@
 import calls { Seen }
 import server/backend { Tx }
 import ../share/house_rules { Ground, Verdict }
-import ../share/post_ids { AnswerId, number_of, PostId }
+import ../share/post_ids { AnswerId, has_all, PostId }
 import ./access { Viewer }
 import ./company { Answer }
 import ./diaries { Diary }
@@ -104,11 +104,6 @@ export mutation hide_with_replies(edit db: State, edit tx: Tx, id: PostId, count
   }
 
   hide_all(edit db.forum.posts, ids)
-}
-
-fn has_all(numbers: [Int], ids: [PostId]) -> Bool {
-  listed = Set.of(numbers)
-  ids.all(id => listed.has(number_of(id)))
 }
 
 export mutation set_answer_hidden(edit db: State, edit tx: Tx, id: AnswerId, is_hidden: Bool) {
