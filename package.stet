@@ -11,6 +11,9 @@ limits src/main.stet
   // These would let a change skip its proof, or open another person's diary.
   nobody may use saved_state.Tx.skip_proof, saved_state.Tx.act_for
 
+  // This would show anyone's notice, and whether they've dismissed it.
+  only src/rules/account_rules may use src/disablings.Disablings.all_changes
+
 // The sites that the page may load from or send to. It checks each address against this as it runs (stet doc NEEDS, Pages).
 limits site
   may connect to self

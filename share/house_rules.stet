@@ -1,4 +1,7 @@
-// What a strike may be given for, and what follows from it.
+// What a strike may be given for, what follows from it, and the limits on what people add.
+//
+// The claims and src/rules/ spell these numbers out again on purpose, so that they'd catch a slip
+// here. To change one, change it there too.
 
 pub const strikes_for_a_pause = 3
 pub const pause_length = 168h

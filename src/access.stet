@@ -2,7 +2,10 @@
 // test the caller themselves.
 import calls
 import server/backend { Tx, User }
-import ../share/house_rules { full_thread_message, max_daily_posts, max_daily_reports, max_thread_answers, max_thread_posts, second_opinion_time }
+import ../share/house_rules {
+  full_thread_message, max_daily_posts, max_daily_reports, max_thread_answers, max_thread_posts,
+  second_opinion_time,
+}
 import ../share/post_ids { AnswerId, opening_of, PostId }
 import ../share/targets { noun_for, Target }
 import ./company { Answer, Company, count_shown_answers, Office }

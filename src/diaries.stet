@@ -176,7 +176,8 @@ pub spec fn Diary.has_real_dates(self, forum: Forum) -> Bool {
 pub data News { count: Int, is_unread: Bool }
 
 pub fn Diary.news(self, forum: Forum) -> News {
-  count = @strikes(forum).sum(((_, strike)) => strike.reasons.size + news_in(strike.ruling?.verdict))
+  count =
+    @strikes(forum).sum(((_, strike)) => strike.reasons.size + news_in(strike.ruling?.verdict))
   News { count, is_unread: count > @news_read }
 }
 

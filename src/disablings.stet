@@ -38,11 +38,14 @@ pub fn Disablings.dismiss_first(edit self, tx: Tx, count: Size) {
   }
 }
 
-pub fn Disablings.only_owners_dismiss(self, before: Disablings, tx: Tx) -> Bool {
+// Whether `rule` allows what each account's history was and is now. This sees anyone's, so
+// package.stet only lets the rules call it.
+pub fn Disablings.all_changes(
+  self,
+  before: Disablings,
+  rule: fn(Str, History, History) -> Bool,
+) -> Bool {
   @by_account.all_changes(before.by_account, (account, old_history, new_history) => {
-    (was, history) = (old_history else History {}, new_history else History {})
-    history.disablings.starts_with(was.disablings)
-      and history.dismissed >= was.dismissed
-      and (history.dismissed == was.dismissed or account == tx.user_id)
+    rule(account, old_history else History {}, new_history else History {})
   })
 }

@@ -1,4 +1,4 @@
-import ./state { broken_rule, sample }
+import ./rules/samples { broken_rule, sample }
 
 test "only its owner dismisses a notice, and nobody rewrites one or brings it back" {
   rule = "a notice stays until its owner dismisses it, and doesn't come back"

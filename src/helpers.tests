@@ -1,5 +1,5 @@
 // What the scenes share. A helper that only one file needs stays in that file, and those for the
-// rules' tests are in state.tests.
+// rules' tests are in rules/samples.tests.
 import calls { ExportCall, Seen }
 import test_tabs { BrowserTab, css }
 import server/scenarios {

@@ -3,15 +3,19 @@
 import server/members
 import server/saved_state
 import server/store
-import ./account_rules
-import ./answer_rules
 import ./company { Company }
 import ./diaries { Diaries }
 import ./disablings { Disablings }
 import ./forum { Forum }
-import ./post_rules
 import ./roles { Role }
-import ./strike_rules
+import ./rules/account_rules
+import ./rules/answer_rules
+import ./rules/diary_rules
+import ./rules/limit_rules
+import ./rules/post_rules
+import ./rules/report_rules
+import ./rules/strike_rules
+import ./rules/thread_rules
 
 pub type State {
   pub forum: Forum = Forum {},
@@ -50,19 +54,19 @@ pub State is saved_state.Stored {
 
     one_alias = tx.keeps_rule(
       "a person keeps one alias throughout a thread",
-      post_rules.aliases_are_kept(before, after, tx),
+      diary_rules.aliases_are_kept(before, after, tx),
     )
     proved require one_alias
 
     unused_alias = tx.keeps_rule(
       "a new alias has never been used",
-      post_rules.new_aliases_are_unused(before, after, tx),
+      diary_rules.new_aliases_are_unused(before, after, tx),
     )
     proved require unused_alias
 
     signed = tx.keeps_rule(
       "a post is signed with its writer's alias",
-      post_rules.posts_are_signed_by_their_writer(before, after, tx),
+      diary_rules.posts_are_signed_by_their_writer(before, after, tx),
     )
     proved require signed
 
@@ -114,13 +118,13 @@ pub State is saved_state.Stored {
 
     reports_heard = tx.keeps_rule(
       "only a moderator who didn't write a post clears its reports",
-      strike_rules.only_moderators_clear_reports(before, after, tx),
+      report_rules.only_moderators_clear_reports(before, after, tx),
     )
     proved require reports_heard
 
     reports_wait = tx.keeps_rule(
       "a report stays open until it's dismissed, or a reason names its rule",
-      strike_rules.reports_stay_open(before, after),
+      report_rules.reports_stay_open(before, after),
     )
     proved require reports_wait
 
@@ -150,13 +154,13 @@ pub State is saved_state.Stored {
 
     said_once = tx.keeps_rule(
       "a person gives a post one report and one reason at most",
-      strike_rules.reports_and_reasons_count_once(before, after, tx),
+      report_rules.reports_and_reasons_count_once(before, after, tx),
     )
     proved require said_once
 
     marks_stay = tx.keeps_rule(
       "a diary keeps its marks for reports and strikes",
-      post_rules.marks_are_kept(before, after, tx),
+      diary_rules.marks_are_kept(before, after, tx),
     )
     proved require marks_stay
 
@@ -168,25 +172,25 @@ pub State is saved_state.Stored {
 
     only_hours = tx.keeps_rule(
       "the time of what's said in a thread is only saved to the hour",
-      post_rules.only_hours_are_saved(before, after),
+      thread_rules.only_hours_are_saved(before, after),
     )
     proved require only_hours
 
     no_flood = tx.keeps_rule(
       "nobody adds over 200 posts or 50 reports in a day",
-      post_rules.nobody_floods(before, after, tx),
+      limit_rules.nobody_floods(before, after, tx),
     )
     proved require no_flood
 
     had_room = tx.keeps_rule(
       "a thread that shows 1,000 posts takes no reply",
-      post_rules.full_threads_take_no_replies(before, after),
+      limit_rules.full_threads_take_no_replies(before, after),
     )
     proved require had_room
 
     notice_stays = tx.keeps_rule(
       "a notice stays until its owner dismisses it, and doesn't come back",
-      after.disablings.only_owners_dismiss(before.disablings, tx),
+      account_rules.only_owners_dismiss(before, after, tx),
     )
     proved require notice_stays
 
@@ -216,7 +220,7 @@ pub State is saved_state.Stored {
 
     answer_had_room = tx.keeps_rule(
       "a thread only takes an answer while it shows its opening post, and fewer than 20",
-      answer_rules.answers_need_room(before, after),
+      limit_rules.answers_need_room(before, after),
     )
     proved require answer_had_room
 
@@ -228,19 +232,19 @@ pub State is saved_state.Stored {
 
     answer_reports_wait = tx.keeps_rule(
       "a person reports an answer once, and only a moderator who didn't write it dismisses that",
-      answer_rules.reports_count_once_and_stay_open(before, after, tx),
+      report_rules.answer_reports_count_once_and_stay_open(before, after, tx),
     )
     proved require answer_reports_wait
 
     by_starter = tx.keeps_rule(
       "only its starter asks about a thread or resolves it, while its opening post is shown",
-      answer_rules.only_starters_signal(before, after, tx),
+      thread_rules.only_starters_signal(before, after, tx),
     )
     proved require by_starter
 
     was_answered = tx.keeps_rule(
       "a thread is only resolved while it's answered",
-      answer_rules.only_answered_threads_are_resolved(before, after),
+      thread_rules.only_answered_threads_are_resolved(before, after),
     )
     proved require was_answered
   }

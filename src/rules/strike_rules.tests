@@ -1,24 +1,8 @@
-import ../share/house_rules { Ground }
-import ./state { anns_post, broken_rule, edit_diary, force_post, force_post_as, fox, heron, sample }
-import ./strikes { Contest, Reason, Ruling, Strike }
-
-fn strike_given(given: Moment = Moment.epoch()) -> Strike {
-  Strike { given, reasons: [Reason { ground: :attack, note: "Rude." }] }
-}
-
-fn with_strikes(count: Int) -> State {
-  var db = sample()
-  for number in 1..=count {
-    force_post(edit db, 1, heron)
-    db.forum.strikes.put((1, number), strike_given())
-  }
-
-  db
-}
-
-fn force_strike_as(edit db: State, account: Str) {
-  db.forum.strikes.put(anns_post, strike_given())
-  edit_diary(edit db, account, diary => { diary.struck.add(anns_post) })
+import ../roles { Role }
+import ../strikes { Contest, Reason, Ruling }
+import ./samples {
+  anns_post, broken_rule, force_post, force_post_as, force_ruling, force_strike_as, fox, heron,
+  lifting, sample, strike_given, with_strikes,
 }
 
 test "only a moderator gives a strike, and never to their own post" {
@@ -79,12 +63,6 @@ fn force_contest(edit db: State, text: Str) {
   })
 }
 
-fn force_ruling(edit db: State, ruling: Ruling?) {
-  _ = db.forum.strikes.update(anns_post, strike => { strike.ruling = ruling })
-}
-
-const lifting = Ruling { verdict: :lifted, note: "Sorry.", at: Moment.epoch() }
-
 test "only its writer contests a strike, and only once" {
   rule = "only its writer contests a strike, and only once"
   var before = with_strikes(1)
@@ -116,79 +94,6 @@ test "a ruling isn't backdated, reworded or dropped, but an upheld strike can be
     none,
   )
   expect broken_rule(before, "mo", :admin, db => force_ruling(edit db, replacement)) == rule
-}
-
-test "only another moderator clears a post's reports" {
-  (account, role) = each(("ann", Role.admin), ("bo", Role.member), ("mo", Role.moderator))
-  var before = sample()
-  before.forum.reports.put(anns_post, [:attack])
-  broken = broken_rule(before, account, role, db => db.forum.reports.remove(anns_post))
-  expect (broken == "") == (account == "mo")
-}
-
-const waiting_rule = "a report stays open until it's dismissed, or a reason names its rule"
-
-test "a strike closes no report for another rule" {
-  var before = sample()
-  before.forum.reports.put(anns_post, [:unmasking, :attack, :unmasking])
-  left = each(0..=2)
-  broken = broken_rule(before, "mo", :moderator, db => {
-    force_strike_as(edit db, "mo")
-    db.forum.reports.remove(anns_post)
-    if left > 0 {
-      db.forum.reports.put(anns_post, List.filled(left, Ground.unmasking))
-    }
-  })
-
-  expect broken == if left == 2 { "" } else { waiting_rule }
-}
-
-test "neither a lift nor hiding closes a report, even for the rule of an earlier reason" {
-  var before = with_strikes(1)
-  before.forum.reports.put(anns_post, [:attack])
-  is_lift = each(true, false)
-  broken = broken_rule(before, "mo", :moderator, db => {
-    db.forum.reports.remove(anns_post)
-    if is_lift {
-      force_ruling(edit db, lifting)
-    } else {
-      _ = db.forum.posts.update(anns_post, post => { post.is_hidden = true })
-    }
-  })
-
-  expect broken == waiting_rule
-}
-
-fn force_reports(edit db: State, reports: [Ground]) {
-  db.forum.reports.put(anns_post, reports)
-  edit_diary(edit db, "bo", diary => {
-    diary.reported.add(anns_post)
-    diary.latest_day.reports += 1
-  })
-}
-
-test "a person reports a post once, and leaves the other reports alone" {
-  rule = "a person gives a post one report and one reason at most"
-  var before = sample()
-  before.forum.reports.put(anns_post, [:attack])
-  expect broken_rule(before, "bo", :member, db => force_reports(edit db, [:attack, :attack])) == ""
-  expect broken_rule(before, "bo", :member, db => force_reports(edit db, [:disruption, :attack]))
-    == "only a moderator who didn't write a post clears its reports"
-  expect broken_rule(sample(), "bo", :member, db => force_reports(edit db, [:attack, :attack]))
-    == rule
-  force_reports(edit before, [:attack])
-  expect broken_rule(before, "bo", :member, db => force_reports(edit db, [:attack, :attack]))
-    == rule
-}
-
-test "a moderator gives a strike one reason" {
-  var before = sample()
-  force_strike_as(edit before, "mo")
-  broken = broken_rule(before, "mo", :admin, db => {
-    _ = db.forum.strikes.update(anns_post, strike => { strike.reasons += strike_given().reasons })
-  })
-
-  expect broken == "a person gives a post one report and one reason at most"
 }
 
 test "a strike is upheld once its contest has arrived, and two days later by whoever gave it" {

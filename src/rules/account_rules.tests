@@ -1,4 +1,4 @@
-import ./state { broken_rule, sample }
+import ./samples { broken_rule, sample }
 
 const closing_rule =
   "only its owner closes an account, unless they're an admin, and it stays closed"
