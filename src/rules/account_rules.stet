@@ -3,8 +3,22 @@ import server/backend { Tx }
 import ../roles { Role }
 import ../state { State }
 
+pub fn enforce(before: State, after: State, edit tx: Tx) {
+  notice_stays = tx.keeps_rule(
+    "a notice stays until its owner dismisses it, and doesn't come back",
+    only_owners_dismiss(before, after, tx),
+  )
+  proved require notice_stays
+
+  closed_for_good = tx.keeps_rule(
+    "only its owner closes an account, unless they're an admin, and it stays closed",
+    only_owners_close(before, after, tx),
+  )
+  proved require closed_for_good
+}
+
 // Its test is in disablings.tests, since only that file can tamper with the table.
-pub fn only_owners_dismiss(before: State, after: State, tx: Tx) -> Bool {
+fn only_owners_dismiss(before: State, after: State, tx: Tx) -> Bool {
   after.disablings.all_changes(before.disablings, (account, was, history) => {
     history.disablings.starts_with(was.disablings)
       and history.dismissed >= was.dismissed
@@ -12,7 +26,7 @@ pub fn only_owners_dismiss(before: State, after: State, tx: Tx) -> Bool {
   })
 }
 
-pub fn only_owners_close(before: State, after: State, tx: Tx) -> Bool {
+fn only_owners_close(before: State, after: State, tx: Tx) -> Bool {
   after.closed.all_changes(before.closed, (account, was, _) => {
     was is none and account == tx.user_id and tx.role < Role.admin.rank
   })

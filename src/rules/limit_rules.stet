@@ -8,8 +8,28 @@ import ../company { count_shown_answers }
 import ../forum { count_shown, shows_opening }
 import ../state { State }
 
+pub fn enforce(before: State, after: State, edit tx: Tx) {
+  no_flood = tx.keeps_rule(
+    "nobody adds over 200 posts or 50 reports in a day",
+    nobody_floods(before, after, tx),
+  )
+  proved require no_flood
+
+  had_room = tx.keeps_rule(
+    "a thread that shows 1,000 posts takes no reply",
+    full_threads_take_no_replies(before, after),
+  )
+  proved require had_room
+
+  answer_had_room = tx.keeps_rule(
+    "a thread only takes an answer while it shows its opening post, and fewer than 20",
+    answers_need_room(before, after),
+  )
+  proved require answer_had_room
+}
+
 // Each new post or report is counted in its sender's diary, and the counts change in no other way.
-pub fn nobody_floods(before: State, after: State, tx: Tx) -> Bool {
+fn nobody_floods(before: State, after: State, tx: Tx) -> Bool {
   (was, diary) = (before.diaries.of_actor(tx), after.diaries.of_actor(tx))
   (earlier, today) = (was.added_today(tx.now), diary.added_today(tx.now))
   new_posts = after.forum.posts.size() - before.forum.posts.size()
@@ -22,7 +42,7 @@ pub fn nobody_floods(before: State, after: State, tx: Tx) -> Bool {
 }
 
 // This is only about new posts, so showing a hidden one again can take a thread past the limit.
-pub fn full_threads_take_no_replies(before: State, after: State) -> Bool {
+fn full_threads_take_no_replies(before: State, after: State) -> Bool {
   after.forum.posts.all_changes(before.forum.posts, (id, old_post, _) => {
     thread = thread_of(id)
     is_new_reply = old_post is none and before.forum.threads.has(thread)
@@ -33,7 +53,7 @@ pub fn full_threads_take_no_replies(before: State, after: State) -> Bool {
 }
 
 // This is only about new answers, so showing a hidden one again can take a thread past the limit.
-pub fn answers_need_room(before: State, after: State) -> Bool {
+fn answers_need_room(before: State, after: State) -> Bool {
   after.company.answers.all_changes(before.company.answers, (id, old_answer, _) => {
     thread = thread_of(id)
     old_answer is not none

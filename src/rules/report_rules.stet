@@ -5,14 +5,40 @@ import ../../share/post_ids { PostId }
 import ../state { State }
 import ./caller { may_moderate, may_moderate_answer, new_marks }
 
-pub fn only_moderators_clear_reports(before: State, after: State, tx: Tx) -> Bool {
+pub fn enforce(before: State, after: State, edit tx: Tx) {
+  reports_heard = tx.keeps_rule(
+    "only a moderator who didn't write a post clears its reports",
+    only_moderators_clear_reports(before, after, tx),
+  )
+  proved require reports_heard
+
+  reports_wait = tx.keeps_rule(
+    "a report stays open until it's dismissed, or a reason names its rule",
+    reports_stay_open(before, after),
+  )
+  proved require reports_wait
+
+  said_once = tx.keeps_rule(
+    "a person gives a post one report and one reason at most",
+    reports_and_reasons_count_once(before, after, tx),
+  )
+  proved require said_once
+
+  answer_reports_wait = tx.keeps_rule(
+    "a person reports an answer once, and only a moderator who didn't write it dismisses that",
+    answer_reports_count_once_and_stay_open(before, after, tx),
+  )
+  proved require answer_reports_wait
+}
+
+fn only_moderators_clear_reports(before: State, after: State, tx: Tx) -> Bool {
   after.forum.reports.all_changes(before.forum.reports, (id, old_reports, new_reports) => {
     (was, reports) = (old_reports else [], new_reports else [])
     (reports.size > was.size and reports.starts_with(was)) or may_moderate(before, tx, id)
   })
 }
 
-pub fn reports_stay_open(before: State, after: State) -> Bool {
+fn reports_stay_open(before: State, after: State) -> Bool {
   after.forum.reports.all_changes(before.forum.reports, (id, old_reports, new_reports) => {
     if new_reports is none and is_dismissal(before, after) { return true }
     (was, reports) = (old_reports else [], new_reports else [])
@@ -36,7 +62,7 @@ fn reasons_naming(db: State, id: PostId, ground: Ground) -> Int {
 }
 
 // A list grows by one at most, and only as its post gets a mark in the caller's diary.
-pub fn reports_and_reasons_count_once(before: State, after: State, tx: Tx) -> Bool {
+fn reports_and_reasons_count_once(before: State, after: State, tx: Tx) -> Bool {
   (old_diary, diary) = (before.diaries.of_actor(tx), after.diaries.of_actor(tx))
   one_report = after.forum.reports.all_changes(before.forum.reports, (id, was, reports) => {
     (reports?.size else 0) <= (was?.size else 0) + new_marks(old_diary.reported, diary.reported, id)
@@ -50,7 +76,7 @@ pub fn reports_and_reasons_count_once(before: State, after: State, tx: Tx) -> Bo
 
 // A list grows by one, as its answer gets a mark in the caller's diary. Or else it's dismissed,
 // which can't be a side effect of hiding the answer.
-pub fn answer_reports_count_once_and_stay_open(before: State, after: State, tx: Tx) -> Bool {
+fn answer_reports_count_once_and_stay_open(before: State, after: State, tx: Tx) -> Bool {
   marked = before.diaries.of_actor(tx).reported_answers
   marks = after.diaries.of_actor(tx).reported_answers
   after.company.reports.all_changes(before.company.reports, (id, old_reports, new_reports) => {
