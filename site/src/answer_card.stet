@@ -9,7 +9,7 @@ import ../../src/moderation
 import ../../src/readable { ReadableAnswer }
 import ../../src/reports
 import ./parts { Day, TypedText }
-import ./post_menu { ReportDialog }
+import ./report_dialog { ReportDialog }
 
 pub view AnswerCard(answer: ShownAnswer, is_moderator: Bool) {
   live number = number_of(answer.id)

@@ -3,7 +3,7 @@
 import icons { Icon }
 import ../../src/account
 import ../../src/answering
-import ./parts { LongField }
+import ./form_fields { LongField }
 
 pub view AnswerBox(thread: Int, office: Text?, shows_opening: Bool) {
   var address: Text? = none

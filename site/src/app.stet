@@ -3,7 +3,7 @@
 import calls { CallError }
 import site
 import ./account_screen
-import ./closing_dialog
+import ./closed_screen
 import ./guide_screen
 import ./layout { Layout }
 import ./moderation_screens

@@ -12,7 +12,7 @@ import ../../src/moderation
 import ../../src/reports
 import ../../src/shown { Quote, ShownStrike }
 import ./answer_card { SignedAnswer }
-import ./parts { LongField }
+import ./form_fields { LongField }
 import ./strike_dialog { StrikeDialog }
 import ./strike_parts { QuotedPost, StrikeStory }
 

@@ -1,7 +1,7 @@
-// The form with which someone closes their own account, and the screen that follows it.
+// The form with which someone closes their own account.
 import widgets/dialog
 import ../../src/closing
-import ./layout { Doorway, Field }
+import ./form_fields { Field }
 
 pub view ClosingDialog(on.close) {
   <dialog.AlertDialog aria-label="Close your account" on.close={on.close()}>
@@ -32,10 +32,4 @@ pub view ClosingDialog(on.close) {
       </footer>
     </form>
   </dialog.AlertDialog>
-}
-
-view ClosedScreen() at "/closed" in Doorway {
-  <title>"Your account is closed"</title>
-  <h1>"Your account is closed"</h1>
-  <p>"No password or mailed link will get into it again."</p>
 }

@@ -2,7 +2,7 @@
 import widgets/dialog
 import ../../src/my_strikes
 import ../../src/shown { Quote }
-import ./parts { LongField }
+import ./form_fields { LongField }
 
 pub view ContestDialog(post: Quote, suggests_holding: Bool, on.close) {
   var hold_back = suggests_holding

@@ -93,7 +93,3 @@ view AccountMenu(may_manage_people: Bool) {
   </menus.Menu>
   if @is_closing { <ClosingDialog on.close={@is_closing = false}/> }
 }
-
-// An input and its label. If what's typed is refused, Stet puts the reason after the label, inside
-// the div.
-pub view Field(label: Str, ...input) {<div><label>{label} <input .../></label></div>}

@@ -4,9 +4,10 @@ import ../../share/topics { Topic }
 import ../../src/crowd
 import ../../src/my_strikes
 import ../../src/posting
-import ./layout { Field, Shell }
+import ./form_fields { Field, LongField }
+import ./layout { Shell }
 import ./mask { UnknownMask }
-import ./parts { LongField, SmallCrowdWarning }
+import ./parts { SmallCrowdWarning }
 import ./strike_parts { PauseNotice }
 
 view NewThreadScreen(topic: Topic = :other) at "/new" in Shell {

@@ -52,11 +52,6 @@ pub view TypedText(text: Str, ...p) {
 // style.css also caps the texts that aren't folded.
 fn is_very_tall(text: Str) -> Bool { text.bytes.count(it => it == '\n') + text.size / 40 > 150 }
 
-// Like `layout.Field`, for text of several lines.
-pub view LongField(label: Str, ...textarea) {
-  <div><label>{label} <textarea ...></textarea></label></div>
-}
-
 pub view SmallCrowdWarning() {
   <div class="alert warning" role="status">
     <Icon name={icons.users}/>

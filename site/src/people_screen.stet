@@ -7,8 +7,8 @@ import widgets/toasts
 import ../../src/company { Office }
 import ../../src/people { Person }
 import ../../src/roles { Role }
-import ./layout { Field, Shell }
-import ./parts { LongField }
+import ./form_fields { Field, LongField }
+import ./layout { Shell }
 
 view PeopleScreen() at "/people" in Shell {
   live everyone = await Server.people.list()

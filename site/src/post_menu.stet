@@ -1,14 +1,12 @@
 // The rarer things that a reader may do about a post.
 import icons { Icon }
-import widgets/dialog
 import widgets/menus
-import widgets/toasts
-import ../../share/house_rules { Ground }
 import ../../share/post_ids { number_of, thread_of }
 import ../../src/discussion { ShownPost }
 import ../../src/moderation
 import ../../src/reports
-import ./strike_dialog { GroundPicker, StrikeDialog }
+import ./report_dialog { ReportDialog }
+import ./strike_dialog { StrikeDialog }
 
 pub view PostMenu(post: ShownPost, has_shown_reply: Bool, on.hide_with_replies) {
   live number = number_of(post.id)
@@ -50,26 +48,4 @@ pub view PostMenu(post: ShownPost, has_shown_reply: Bool, on.hide_with_replies) 
   if @is_striking {
     <StrikeDialog id={post.id} alias={post.mask.name} on.close={@is_striking = false}/>
   }
-}
-
-pub view ReportDialog(noun: Str, on.send: Ground, on.close) {
-  fn send(ground: Ground) { await on.send(ground) }
-
-  <dialog.Dialog aria-label="Report this {noun}" on.close={on.close()}>
-    <form
-      on.submit={
-        await send(form)
-        toasts.show("Reported. A moderator will take a look.", kind: :success)
-        await on.close()
-      }
-    >
-      <h2>"Report this {noun}"</h2>
-      <GroundPicker/>
-      <p class="muted">"Neither the moderators nor the writer will know that it was you."</p>
-      <footer>
-        <button type="button" on.click={on.close()}>"Cancel"</button>
-        <button class="primary">"Send report"</button>
-      </footer>
-    </form>
-  </dialog.Dialog>
 }

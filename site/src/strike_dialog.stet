@@ -1,10 +1,9 @@
 // The form with which a moderator gives a strike.
 import widgets/dialog
 import widgets/toasts
-import ../../share/house_rules { Ground }
 import ../../share/post_ids { PostId }
 import ../../src/moderation
-import ./parts { LongField }
+import ./form_fields { GroundPicker, LongField }
 
 pub view StrikeDialog(id: PostId, alias: Str, on.close) {
   <dialog.AlertDialog aria-label="Strike for {alias}" on.close={on.close()}>
@@ -28,16 +27,4 @@ pub view StrikeDialog(id: PostId, alias: Str, on.close) {
       </footer>
     </form>
   </dialog.AlertDialog>
-}
-
-pub view GroundPicker() {
-  <fieldset class="grounds">
-    <legend>"Which house rule does it break?"</legend>
-    for ground in Ground.all {
-      <label class="choice">
-        <input type="radio" name="ground" value={ground.name} aria-label={ground.label} required/>
-        <span>{ground.label} <small>{ground.rule}</small></span>
-      </label>
-    }
-  </fieldset>
 }
