@@ -4,11 +4,12 @@ import widgets/dialog
 import ../../share/post_ids { number_of, PostId, thread_of }
 import ../../src/agreeing
 import ../../src/discussion { ShownPost }
-import ../../src/readable { Body }
 import ../../src/posting
+import ../../src/readable { Body }
 import ./mask { MaskPicture }
 import ./parts { Day, TypedText }
 import ./post_menu { PostMenu }
+import ./thread_posts { is_shown }
 
 pub view PostCard(
   post: ShownPost,
@@ -37,8 +38,8 @@ pub view PostCard(
         {text_of(earlier.body)}
       </a>
     }
-    <TypedText class="words" class.gone={post.body is not :words(_)} text={text_of(post.body)}/>
-    if post.body is :words(_) {
+    <TypedText class="words" class.gone={not is_shown(post)} text={text_of(post.body)}/>
+    if is_shown(post) {
       <footer>
         <AgreeButton post={post}/>
         <button class="ghost small" aria-label="Reply to post {@number}" on.click={on.reply()}>

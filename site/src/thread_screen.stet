@@ -1,30 +1,29 @@
-// One thread, with the form for replying in it.
+// One thread: its posts and answers, with the form for replying below them.
 import icons { Icon }
 import widgets/dialog
-import ../../share/branches { branch_from, Link }
 import ../../share/house_rules { full_thread_message, max_thread_posts }
 import ../../share/post_ids { number_of }
 import ../../src/crowd
 import ../../src/discussion { Discussion, ShownPost }
 import ../../src/moderation
 import ../../src/my_strikes
-import ../../src/posting
-import ../../src/shown { Mask }
 import ./answer_card { AnswerCard }
 import ./answer_form { AnswerBox }
 import ./layout { Shell }
-import ./mask { MaskPicture, UnknownMask }
 import ./parts { SmallCrowdWarning, StatusBadge, TopicBadge }
 import ./post_card { PostCard }
+import ./reply_form { ReplyForm }
+import ./side_panel { SidePanel }
 import ./starter_box { StarterBox }
 import ./strike_parts { PauseNotice }
+import ./thread_posts { is_shown, numbered, posts_with_shown_reply, shown_in_branch }
 
 view ThreadScreen(id: Int) at "/threads/{id}" in Shell {
   live thread = await Server.discussion.read(id)
   live paused_until = await Server.my_strikes.paused_until()
   live is_crowd_small = await Server.crowd.is_small()
   live my_mask = @thread.posts.first_where(post => post.is_mine)?.mask
-  live is_full = @thread.posts.count(post => post.body is :words(_)) >= max_thread_posts
+  live is_full = @thread.posts.count(is_shown) >= max_thread_posts
   live with_shown_reply = posts_with_shown_reply(@thread.posts)
   var reply_to: Int? = none
 
@@ -81,15 +80,12 @@ view ThreadScreen(id: Int) at "/threads/{id}" in Shell {
         on.done={@reply_to = none}
       />
     </div>
-    <aside>
-      <MyMask mask={@my_mask}/>
-      <Voices posts={@thread.posts}/>
-    </aside>
+    <SidePanel my_mask={@my_mask} posts={@thread.posts}/>
   </div>
 }
 
 view Answers(thread: Discussion, opening: ShownPost) {
-  live shows_opening = opening.body is :words(_)
+  live shows_opening = is_shown(opening)
 
   for answer in thread.answers {
     <AnswerCard answer={answer} is_moderator={thread.is_moderator}/>
@@ -98,104 +94,4 @@ view Answers(thread: Discussion, opening: ShownPost) {
     <StarterBox thread={thread} shows_opening={@shows_opening}/>
   }
   <AnswerBox thread={thread.id} office={thread.my_office} shows_opening={@shows_opening}/>
-}
-
-fn numbered(posts: [ShownPost], number: Int?) -> ShownPost? { posts.get((try number) - 1) }
-
-// The numbers of the posts that have a shown reply under them, at any depth.
-fn posts_with_shown_reply(posts: [ShownPost]) -> Set<Int> {
-  var found = Set<Int>()
-  for post in reverse posts {
-    earlier = post.reply_to else continue
-    if post.body is :words(_) or found.has(number_of(post.id)) { found.add(earlier) }
-  }
-
-  found
-}
-
-fn shown_in_branch(posts: [ShownPost], top: Int) -> List<Int> {
-  branch =
-    branch_from(top, posts.map(it => Link { number: number_of(it.id), reply_to: it.reply_to }))
-  posts.filter(it => it.body is :words(_)).map(it => number_of(it.id)).filter(it => branch.has(it))
-}
-
-view ReplyForm(thread: Int, my_mask: Mask?, replied_to: ShownPost?, may_post: Bool, on.done) {
-  <form
-    class="card reply"
-    key={thread}
-    on.submit={
-      _ = await Server.posting.reply(thread, replied_to.map(post => number_of(post.id)), form)
-      form.reset()
-      on.done()
-    }
-  >
-    if replied_to is some(post) {
-      <p class="row muted">
-        "Replying to {post.mask.name}"
-        <button
-          type="button"
-          class="ghost icon small"
-          aria-label="Reply to everyone instead"
-          on.click={on.done()}
-        >
-          <Icon name={icons.x}/>
-        </button>
-      </p>
-    }
-    <div>
-      <textarea
-        id="reply"
-        name="text"
-        aria-label="Your reply"
-        placeholder="Add your voice…"
-        required
-        autocomplete="off"
-      ></textarea>
-    </div>
-    <div class="row">
-      if my_mask is some(mask) {
-        <MaskPicture mask={mask}/>
-        <span class="muted">"As {mask.name}"</span>
-      } else {
-        <UnknownMask/>
-        <span class="muted">"Under a new mask"</span>
-      }
-      <button class="primary end" disabled={not may_post}>"Post reply"</button>
-    </div>
-  </form>
-}
-
-view MyMask(mask: Mask?) {
-  <section class="card my-mask">
-    if mask is some(mine) {
-      <MaskPicture mask={mine}/>
-      <h2>"You're {mine.name} here"</h2>
-      <p>"Only you can see that. In any other thread, you're someone else."</p>
-    } else {
-      <UnknownMask/>
-      <h2>"You have no mask here yet"</h2>
-      <p>"You'll get one when you reply, and keep it for this thread only."</p>
-    }
-  </section>
-}
-
-view Voices(posts: [ShownPost]) {
-  <section>
-    <h2>"In this thread"</h2>
-    <ul class="voices">
-      for (mask, count) in post_counts(posts) key mask.name {
-        <li>
-          <MaskPicture mask={mask}/>
-          <span>{mask.name}</span>
-          <small class="muted end">{count.with_noun("post", "posts")}</small>
-        </li>
-      }
-    </ul>
-  </section>
-}
-
-fn post_counts(posts: [ShownPost]) -> List<(Mask, Int)> {
-  var counts = Map<Mask, Int>()
-  for post in posts { counts.get_or_insert(post.mask, 0) += 1 }
-  counts.map((mask, count) => (mask, count))
 }
