@@ -227,3 +227,25 @@ test "a post and an answer that have the same number are reported and dismissed 
     expect queue.texts(css(".reports .badge")) == [on_a_post, on_a_post]
   })
 }
+
+test "the first report to come onto an open case doesn't stop a dismissal, but a later one does"
+    with scenarios, test_tabs {
+  play(() => {
+    _ = answered(in_office("hana"), thread_of(started(joined("ann"), "Pay")))
+    (address, report) = each(
+      ("/moderation/1/1", Server.reports.send((1, 1), :attack)),
+      ("/moderation/1/answers/1", Server.reports.send_for_answer((1, 1), :attack)),
+    )
+    tab = joined("mo", :moderator).open_tab(address)
+    for name in ["bo", "cy"] {
+      joined(name).send(report)
+      let_screens_catch_up()
+      tab.click("Dismiss reports")
+      expect tab.is_visible("Personal attack: 1 report") == (name == "cy")
+    }
+
+    expect tab.has_text(css("body"), "changed since")
+    tab.click("Dismiss reports")
+    expect tab.count(css(".reports")) == 0
+  })
+}
