@@ -3,11 +3,12 @@
 // refuses those.
 import icons { Icon }
 import widgets/menus
-import ../../share/post_ids { number_of, thread_of }
+import ../../share/post_ids { number_of }
 import ../../src/discussion { ShownAnswer }
 import ../../src/moderation
 import ../../src/readable { ReadableAnswer }
 import ../../src/reports
+import ./moderating { case_address }
 import ./parts { Day, TypedText }
 import ./report_dialog { ReportDialog }
 
@@ -21,7 +22,7 @@ pub view AnswerCard(answer: ShownAnswer, is_moderator: Bool) {
     } else {
       <p class="words gone">"An answer was hidden by a moderator."</p>
       if is_moderator {
-        <a href="/moderation/{thread_of(answer.id)}/answers/{@number}">"Open in moderation"</a>
+        <a href={case_address(:answer(answer.id))}>"Open in moderation"</a>
       }
     }
   </article>
@@ -51,7 +52,7 @@ view AnswerMenu(answer: ShownAnswer, is_moderator: Bool) {
       <menus.MenuItem on.click={await Server.moderation.set_answer_hidden(answer.id, true)}>
         <Icon name={icons.eye_off}/>"Hide answer"
       </menus.MenuItem>
-      <menus.MenuLink href="/moderation/{thread_of(answer.id)}/answers/{@number}">
+      <menus.MenuLink href={case_address(:answer(answer.id))}>
         <Icon name={icons.scale}/>"Open in moderation"
       </menus.MenuLink>
     }

@@ -7,12 +7,13 @@ import widgets/dialog
 import widgets/toasts
 import ../../share/house_rules { Ground, Verdict }
 import ../../share/post_ids { number_of, thread_of }
+import ../../share/targets { noun_for, Target }
 import ../../src/desk { AnswerCase, Case }
 import ../../src/moderation
-import ../../src/reports
 import ../../src/shown { Quote, ShownStrike }
 import ./answer_card { SignedAnswer }
 import ./form_fields { LongField }
+import ./moderating { dismiss_reports, set_hidden }
 import ./strike_dialog { StrikeDialog }
 import ./strike_parts { QuotedPost, StrikeStory }
 
@@ -33,8 +34,6 @@ pub view CaseCard(case: Case) {
 }
 
 pub view AnswerCaseCard(case: AnswerCase) {
-  live dismissal = calls.deciding_on(case.reports)
-
   <article class="answer">
     <SignedAnswer answer={case.answer}/>
     <p class="row">
@@ -43,17 +42,8 @@ pub view AnswerCaseCard(case: AnswerCase) {
     </p>
     if not case.reports.is_empty() { <Reports grounds={case.reports}/> }
     <footer class="row">
-      if not case.reports.is_empty() {
-        <button on.click={await Server.reports.dismiss_for_answer(case.id, @dismissal.seen)}>
-          "Dismiss reports"
-        </button>
-      }
-      <button
-        class="ghost end"
-        on.click={await Server.moderation.set_answer_hidden(case.id, not case.is_hidden)}
-      >
-        if case.is_hidden { "Show answer again" } else { "Hide answer" }
-      </button>
+      <DismissButton target={:answer(case.id)} reports={case.reports}/>
+      <HideButton target={:answer(case.id)} is_hidden={case.is_hidden}/>
     </footer>
   </article>
 }
@@ -71,7 +61,6 @@ view Reports(grounds: [Ground]) {
 
 view CaseButtons(case: Case) {
   live id = case.post.id
-  live dismissal = calls.deciding_on(case.reports)
   var is_striking = false
 
   <footer>
@@ -81,23 +70,29 @@ view CaseButtons(case: Case) {
         if case.strike is none { "Give a strike…" } else { "Add your reason…" }
       </button>
     }
-    if not case.reports.is_empty() {
-      <button on.click={await Server.reports.dismiss(@id, @dismissal.seen)}>
-        "Dismiss reports"
-      </button>
-    }
+    <DismissButton target={:post(@id)} reports={case.reports}/>
     if not case.post.is_withdrawn {
-      <button
-        class="ghost end"
-        on.click={await Server.moderation.set_hidden(@id, not case.post.is_hidden)}
-      >
-        if case.post.is_hidden { "Show post again" } else { "Hide post" }
-      </button>
+      <HideButton target={:post(@id)} is_hidden={case.post.is_hidden}/>
     }
   </footer>
   if @is_striking {
     <StrikeDialog id={@id} alias={case.post.mask.name} on.close={@is_striking = false}/>
   }
+}
+
+// Draw this even while there are no reports, so that it knows which came while it was on screen.
+view DismissButton(target: Target, reports: List<Ground>) {
+  live dismissal = calls.deciding_on(reports)
+
+  if not reports.is_empty() {
+    <button on.click={await dismiss_reports(target, @dismissal.seen)}>"Dismiss reports"</button>
+  }
+}
+
+view HideButton(target: Target, is_hidden: Bool) {
+  <button class="ghost end" on.click={await set_hidden(target, not is_hidden)}>
+    if is_hidden { "Show {noun_for(target)} again" } else { "Hide {noun_for(target)}" }
+  </button>
 }
 
 view RulingButtons(case: Case, strike: ShownStrike) {

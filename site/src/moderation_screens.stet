@@ -5,6 +5,7 @@ import widgets/tabs
 import ../../src/desk { LogRow }
 import ./case_card { AnswerCaseCard, CaseCard }
 import ./layout { Shell }
+import ./moderating { case_address }
 import ./parts { Day }
 
 type Tab = queue | log
@@ -54,7 +55,7 @@ view StrikeLog(rows: List<LogRow>) {
     <DataTable table={@table} label="Strikes" empty="No strike has been given.">
       view cell(row, field) {
         match field {
-          "alias" => <a class="row-link" href="/moderation/{row.thread}/{row.number}">
+          "alias" => <a class="row-link" href={case_address(:post((row.thread, row.number)))}>
             {row.alias}
           </a>
           "stage" => <span class="status {row.stage.tone}">{row.stage.label}</span>

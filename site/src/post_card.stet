@@ -1,12 +1,13 @@
 // A post in its thread, with what the reader may do about it.
 import icons { Icon }
 import widgets/dialog
-import ../../share/post_ids { number_of, PostId, thread_of }
+import ../../share/post_ids { number_of, PostId }
 import ../../src/agreeing
 import ../../src/discussion { ShownPost }
 import ../../src/posting
 import ../../src/readable { Body }
 import ./mask { MaskPicture }
+import ./moderating { case_address }
 import ./parts { Day, TypedText }
 import ./post_menu { PostMenu }
 import ./thread_posts { is_shown }
@@ -59,7 +60,7 @@ pub view PostCard(
     } else if post.body is :hidden and post.is_mine {
       <footer><WithdrawButton id={post.id}/></footer>
     } else if post.may_moderate {
-      <footer><a href="/moderation/{thread_of(post.id)}/{@number}">"Open in moderation"</a></footer>
+      <footer><a href={case_address(:post(post.id))}>"Open in moderation"</a></footer>
     }
   </article>
 }

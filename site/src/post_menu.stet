@@ -1,10 +1,11 @@
 // The rarer things that a reader may do about a post.
 import icons { Icon }
 import widgets/menus
-import ../../share/post_ids { number_of, thread_of }
+import ../../share/post_ids { number_of }
 import ../../src/discussion { ShownPost }
 import ../../src/moderation
 import ../../src/reports
+import ./moderating { case_address }
 import ./report_dialog { ReportDialog }
 import ./strike_dialog { StrikeDialog }
 
@@ -33,7 +34,7 @@ pub view PostMenu(post: ShownPost, has_shown_reply: Bool, on.hide_with_replies) 
           <Icon name={icons.list_x}/>"Hide with replies…"
         </menus.MenuItem>
       }
-      <menus.MenuLink href="/moderation/{thread_of(post.id)}/{@number}">
+      <menus.MenuLink href={case_address(:post(post.id))}>
         <Icon name={icons.scale}/>"Open in moderation"
       </menus.MenuLink>
     }
