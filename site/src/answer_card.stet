@@ -7,10 +7,9 @@ import ../../share/post_ids { number_of }
 import ../../src/discussion { ShownAnswer }
 import ../../src/moderation
 import ../../src/readable { ReadableAnswer }
-import ../../src/reports
 import ./moderating { case_address }
+import ./more_menu { MoreMenu }
 import ./parts { Day, TypedText }
-import ./report_dialog { ReportDialog }
 
 pub view AnswerCard(answer: ShownAnswer, is_moderator: Bool) {
   live number = number_of(answer.id)
@@ -39,15 +38,7 @@ pub view SignedAnswer(answer: ReadableAnswer) {
 }
 
 view AnswerMenu(answer: ShownAnswer, is_moderator: Bool) {
-  live number = number_of(answer.id)
-  var is_reporting = false
-
-  <menus.Menu class="ghost icon small end" aria-label="More for answer {@number}">
-    view label() { <Icon name={icons.ellipsis}/> }
-    <menus.MenuItem disabled={answer.i_reported} on.click={@is_reporting = true}>
-      <Icon name={icons.flag}/>
-      if answer.i_reported { "You've reported this" } else { "Report…" }
-    </menus.MenuItem>
+  <MoreMenu target={:answer(answer.id)} i_reported={answer.i_reported}>
     if is_moderator {
       <menus.MenuItem on.click={await Server.moderation.set_answer_hidden(answer.id, true)}>
         <Icon name={icons.eye_off}/>"Hide answer"
@@ -56,12 +47,5 @@ view AnswerMenu(answer: ShownAnswer, is_moderator: Bool) {
         <Icon name={icons.scale}/>"Open in moderation"
       </menus.MenuLink>
     }
-  </menus.Menu>
-  if @is_reporting {
-    <ReportDialog
-      noun="answer"
-      on.send={await Server.reports.send_for_answer(answer.id, value)}
-      on.close={@is_reporting = false}
-    />
-  }
+  </MoreMenu>
 }

@@ -1,25 +1,16 @@
 // The rarer things that a reader may do about a post.
 import icons { Icon }
 import widgets/menus
-import ../../share/post_ids { number_of }
 import ../../src/discussion { ShownPost }
 import ../../src/moderation
-import ../../src/reports
 import ./moderating { case_address }
-import ./report_dialog { ReportDialog }
+import ./more_menu { MoreMenu }
 import ./strike_dialog { StrikeDialog }
 
 pub view PostMenu(post: ShownPost, has_shown_reply: Bool, on.hide_with_replies) {
-  live number = number_of(post.id)
-  var is_reporting = false
   var is_striking = false
 
-  <menus.Menu class="ghost icon small end" aria-label="More for post {@number}">
-    view label() { <Icon name={icons.ellipsis}/> }
-    <menus.MenuItem disabled={post.i_reported} on.click={@is_reporting = true}>
-      <Icon name={icons.flag}/>
-      if post.i_reported { "You've reported this" } else { "Report…" }
-    </menus.MenuItem>
+  <MoreMenu target={:post(post.id)} i_reported={post.i_reported}>
     if post.may_moderate {
       if not post.has_strike {
         <menus.MenuItem on.click={@is_striking = true}>
@@ -38,14 +29,7 @@ pub view PostMenu(post: ShownPost, has_shown_reply: Bool, on.hide_with_replies) 
         <Icon name={icons.scale}/>"Open in moderation"
       </menus.MenuLink>
     }
-  </menus.Menu>
-  if @is_reporting {
-    <ReportDialog
-      noun="post"
-      on.send={await Server.reports.send(post.id, value)}
-      on.close={@is_reporting = false}
-    />
-  }
+  </MoreMenu>
   if @is_striking {
     <StrikeDialog id={post.id} alias={post.mask.name} on.close={@is_striking = false}/>
   }

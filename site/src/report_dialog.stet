@@ -2,12 +2,21 @@
 import widgets/dialog
 import widgets/toasts
 import ../../share/house_rules { Ground }
+import ../../share/targets { noun_for, Target }
+import ../../src/reports
 import ./form_fields { GroundPicker }
 
-pub view ReportDialog(noun: Str, on.send: Ground, on.close) {
-  fn send(ground: Ground) { await on.send(ground) }
+pub view ReportDialog(target: Target, on.close) {
+  live heading = "Report this {noun_for(target)}"
 
-  <dialog.Dialog aria-label="Report this {noun}" on.close={on.close()}>
+  fn send(ground: Ground) {
+    match target {
+      :post(id) => await Server.reports.send(id, ground)
+      :answer(id) => await Server.reports.send_for_answer(id, ground)
+    }
+  }
+
+  <dialog.Dialog aria-label={@heading} on.close={on.close()}>
     <form
       on.submit={
         await send(form)
@@ -15,7 +24,7 @@ pub view ReportDialog(noun: Str, on.send: Ground, on.close) {
         await on.close()
       }
     >
-      <h2>"Report this {noun}"</h2>
+      <h2>{@heading}</h2>
       <GroundPicker/>
       <p class="muted">"Neither the moderators nor the writer will know that it was you."</p>
       <footer>
