@@ -1,8 +1,6 @@
-// The facts about a thread from which the list of threads and Your masks each make a row.
-//
-// They're gathered first for the sake of the secrecy proofs. Code that's only given an Overview has
-// no table to leak, so the proofs needn't follow how it counts, searches or cuts. If a row needs
-// another fact, add it here.
+// The facts about a thread from which the list of threads and Your masks each make a row. They're
+// the same for every reader, and have no withdrawn or hidden words. If a row needs another such
+// fact, add it here.
 import ../share/post_ids { PostId }
 import ../share/statuses { Status }
 import ./company { Company }
