@@ -5,7 +5,7 @@ The numbered rules must always hold. The bulleted ones are the others that a use
 1. A **visitor** sees the sign-in form, and nothing of the forum.
 2. A **member** reads every thread, starts threads, replies, agrees with other people's posts, reports other people's posts and answers, and withdraws their own posts. They see their own aliases and strikes.
 3. A **moderator** is a member who also sees reports, strikes and contests, under the same aliases as everyone else. Only moderators give and lift strikes, decide contests, dismiss reports, and hide posts and answers or show them again. Nobody does any of that to what they wrote themselves.
-4. An **admin** is a moderator who also invites people, gives roles and offices, and disables accounts, which nobody else can do. They see who has an account, and nothing of what anyone has done with it, apart from the signed answers that everyone sees.
+4. An **admin** is a moderator who also manages accounts. Only admins invite people, give roles, disable accounts, and give, change or remove offices. They see who has an account, and nothing of what anyone has done with it, apart from the signed answers that everyone sees.
 
 ## Secrecy
 5. Nobody else is shown who is behind my alias, which aliases are mine, or whether I'm paused. Of the members, only I see my strikes.
@@ -36,7 +36,7 @@ The numbered rules must always hold. The bulleted ones are the others that a use
 
 - A post that's withdrawn can only be judged while it's hidden or has an open report, or if it has ever had a strike.
 - Hiding a post is separate from giving it a strike, so a hidden post doesn't tell members that it has one.
-- Each hidden post or answer is shown again by itself, even if that takes its thread past the limit in rule 13 or 29.
+- Each hidden post or answer is shown again by itself, even if that takes its thread past the limit in rule 13 or 28.
 - "Hide with replies…" is offered on someone else's shown post that has a shown reply under it. It doesn't count hidden and withdrawn posts, but reaches the replies under them.
 - The count in "Hide 4 posts?" doesn't change while that's asked. If one of those is hidden or withdrawn meanwhile, even the chosen post, confirming still hides the rest.
 - Moderators read a hidden answer under Moderation, and not in its thread.
@@ -58,34 +58,33 @@ The numbered rules must always hold. The bulleted ones are the others that a use
 - Your strikes has a dot for each new strike, added reason and ruling, until that has been on its screen, in a tab that's in view.
 
 ## Offices and answers
-25. Only an admin gives, changes or removes an office, and someone of any role can hold one.
-26. Only someone who holds an office at that moment answers, always under their own address and that office.
-27. Nobody rewrites or withdraws an answer.
-28. Neither an answer nor whether it's accepted depends on its writer's aliases, strikes or pause. It gives no alias, and isn't a post.
-29. No answer is accepted into a thread that shows 20 or more. Hidden ones don't count.
+25. Only someone who holds an office at that moment answers, whatever their role, and always under their own address and that office.
+26. Nobody rewrites or withdraws an answer.
+27. Neither an answer nor whether it's accepted depends on its writer's aliases, strikes or pause. It gives no alias, and isn't a post.
+28. No answer is accepted into a thread that shows 20 or more. Hidden ones don't count.
 
-- An office has 1 to 60 characters, and an answer up to 5,000. An invitee can have an office, and it outlasts a disabling, a closing or a change of role.
+- An office has 1 to 60 characters, and an answer up to 5,000. An invitee or a disabled account can have an office, and it outlasts a disabling or a change of role.
 - The answer form shows its address only while it's open. It stays open, with its text, if the office goes or the thread stops taking answers.
 - An answer has the same buttons for its writer as for others of their role, so that a picture of a thread doesn't tie an address to an alias. The server refuses them.
 - A search finds an answer by its words, but not by its address or office.
 
 ## A thread's status
-30. Only a thread's starter asks or resolves.
-31. A thread's status is the latest of an ask, an answer that isn't hidden, and a resolution, in the order that they happened, even within one hour. Asking while it's awaiting changes nothing.
-32. A thread is only resolved while it's answered, and from a screen that showed every answer that it now shows.
-33. While its opening post is withdrawn or hidden, a thread has no status, and takes no ask, resolution or answer.
+29. Only a thread's starter asks or resolves.
+30. A thread's status is the latest of an ask, an answer that isn't hidden, and a resolution, in the order that they happened, even within one hour. Asking while it's awaiting changes nothing.
+31. A thread is only resolved while it's answered, and from a screen that showed every answer that it now shows.
+32. While its opening post is withdrawn or hidden, a thread has no status, and takes no ask, resolution or answer.
 
 - A resolved thread can be asked about again.
 - A starter has read an answer once it has been on the thread's own screen, in a tab that's in view. Their dot goes on while the opening post is withdrawn or hidden.
 
 ## Accounts
-34. While fewer than ten accounts have accepted their invitation and aren't disabled or closed, the forms for a thread and a reply warn me. Every role counts, and so do paused people. The warning gives no count or names, and never stops a post.
-35. If my account is disabled and then enabled, a notice gives me the day of each disabling and the admin's address. It stays until I dismiss it, which clears only what it showed. Nobody else can see or clear it, or learn whether I have.
-36. Neither the warning nor the notice depends on anyone's aliases, strikes or pause.
-37. Only I can close my account, with my current password, even while I'm paused. An admin has to be given another role first.
-38. Closing signs me out everywhere, and nobody ever signs in to that account again. No password or link gets in, no link is sent, and nobody can enable it or invite its address.
-39. Closing removes none of my posts, answers, strikes or contests. A held contest still arrives, and is decided like any other.
+33. While fewer than ten accounts have accepted their invitation and aren't disabled or closed, the forms for a thread and a reply warn me. Every role counts, and so do paused people. The warning gives no count or names, and never stops a post.
+34. If my account is disabled and then enabled, a notice gives me the day of each disabling and the admin's address. It stays until I dismiss it, which clears only what it showed. Nobody else can see or clear it, or learn whether I have.
+35. Neither the warning nor the notice depends on anyone's aliases, strikes or pause.
+36. Only I can close my account, with my current password, even while I'm paused. An admin has to be given another role first.
+37. Closing signs me out everywhere, and nobody ever signs in to that account again. No password or link gets in, no link is sent, and nobody can enable it or invite its address.
+38. Closing removes none of my posts, answers, strikes or contests. A held contest still arrives, and is decided like any other.
 
-- Any one admin can disable an account, since a leaver must be locked out at once.
+- Any one admin can disable an account, since that mustn't wait when someone leaves.
 - A notice gives days in its reader's time zone. Disabling an account that's already disabled adds nothing to it, but disabling someone who hasn't yet accepted their invitation does.
 - People lists a closed account as "Closed", with its role and any office, and an admin can neither disable nor enable it. Its old password is told "That account has been disabled."
