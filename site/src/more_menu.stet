@@ -16,5 +16,7 @@ pub view MoreMenu(target: Target, i_reported: Bool, children: view()) {
     </menus.MenuItem>
     children()
   </menus.Menu>
-  if @is_reporting { <ReportDialog target={target} on.close={@is_reporting = false}/> }
+  if @is_reporting {
+    <ReportDialog target={target} on.close={@is_reporting = false}/>
+  }
 }
